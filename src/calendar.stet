@@ -1,0 +1,45 @@
+// Fare days, fare weeks and collection deadlines, by the operator's local clock.
+import json { Json }
+import time
+import tzdata
+import zone
+
+const day_ms = 86_400_000
+
+pub type Weekday = monday | tuesday | wednesday | thursday | friday | saturday | sunday
+
+// The part of a tariff that says when days and weeks begin.
+pub data CalendarRules is Json {
+  time_zone: Text,             // an IANA name, such as Europe/London
+  day_starts: time.TimeOfDay,  // an earlier tap belongs to the day before
+  week_starts: Weekday,
+  collection_days: u32,  // how long after a week ends its charges may still rise
+}
+
+// A fare day, counted from 1 January 1970.
+pub type Day = Int
+
+pub type Calendar { rules: CalendarRules, zone: zone.Zone }
+
+// Returns none if there's no such time zone.
+pub fn Calendar.of(rules: CalendarRules) -> Calendar? {
+  Calendar { rules, zone: try tzdata.load(rules.time_zone) }
+}
+
+// This goes by the clock on the wall, so a fare day has 23 or 25 hours when the clocks change.
+pub fn Calendar.day_of(self, at: Moment) -> Day {
+  wall_ms = at.ms() + @zone.offset_at(at).seconds * 1000
+  (wall_ms - @rules.day_starts.ms_since_midnight()).floor_div(day_ms)
+}
+
+// Returns the first day of the fare week.
+pub fn Calendar.week_of(self, at: Moment) -> Day {
+  day = @day_of(at)
+  weekday = day + Int(Weekday.thursday)  // Day 0 was a Thursday.
+  day - (weekday - Int(@rules.week_starts)).floor_mod(7)
+}
+
+// Says whether news of travel at `traveled` is too late to raise its charge.
+pub fn Calendar.is_past_deadline(self, traveled: Moment, received: Moment) -> Bool {
+  @day_of(received) >= @week_of(traveled) + 7 + Int(@rules.collection_days)
+}

@@ -1,0 +1,49 @@
+fn at(text: Str) -> Moment { time.parse(text) else panic("not a time") }
+
+fn day(text: Str) -> Day {
+  (time.Date.parse(text) else panic("not a date")).day_number()
+}
+
+fn rules_in(time_zone: Str) -> CalendarRules {
+  day_starts = time.TimeOfDay { hour: 4, minute: 30, second: 0, ms: 0 }
+  CalendarRules { time_zone, day_starts, week_starts: :monday, collection_days: 3 }
+}
+
+fn calendar(rules: CalendarRules = rules_in("Europe/London")) -> Calendar {
+  Calendar.of(rules) else panic("not a time zone")
+}
+
+test "a night bus belongs to the day before" {
+  expect calendar().day_of(at("2027-01-05T04:29:59Z")) == day("2027-01-04")
+  expect calendar().day_of(at("2027-01-05T04:30:00Z")) == day("2027-01-05")
+}
+
+test "days follow the local clock when it changes" {
+  expect calendar().day_of(at("2027-03-28T03:29:59Z")) == day("2027-03-27")
+  expect calendar().day_of(at("2027-03-28T03:30:00Z")) == day("2027-03-28")
+  expect calendar().day_of(at("2027-10-31T04:29:59Z")) == day("2027-10-30")
+  expect calendar().day_of(at("2027-10-31T04:30:00Z")) == day("2027-10-31")
+}
+
+test "a week is the seven days from the tariff's first weekday" (days: i16, week_starts: Weekday) {
+  noon = at("1970-01-01T12:00:00Z") + 24h * Int(days)
+  week = calendar(CalendarRules { ..rules_in("UTC"), week_starts }).week_of(noon)
+  expect week <= Int(days) < week + 7
+  first = time.Date.from_day_number(week)
+  expect first.weekday() == Int(week_starts) + 1
+}
+
+test "a whole week shares one deadline" {
+  traveled = at(each("2027-01-04T04:30:00Z", "2027-01-11T04:29:59Z"))
+  expect not calendar().is_past_deadline(traveled, at("2027-01-14T04:29:59Z"))
+  expect calendar().is_past_deadline(traveled, at("2027-01-14T04:30:00Z"))
+}
+
+test "the first and last years have weeks and deadlines" {
+  first = at("0000-01-01T00:00:00Z")
+  last = at("9999-12-31T23:59:59Z")
+  expect calendar().is_past_deadline(first, last)
+  expect not calendar().is_past_deadline(last, last)
+}
+
+expect Calendar.of(rules_in("Europe/Atlantis")) is none

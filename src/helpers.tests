@@ -1,0 +1,31 @@
+// The tariff and the shorthand that the tests share.
+import time
+import ./calendar { CalendarRules }
+import ./tariff { Cap, Penalty, Rules, Tariff, Transfers, Zones }
+
+// Stops a and b are in zone 1, c is in zone 2 and d is in zone 3.
+pub fn sample_rules() -> Rules {
+  Rules {
+    calendar: CalendarRules {
+      time_zone: "UTC",
+      day_starts: time.TimeOfDay { hour: 4, minute: 0, second: 0, ms: 0 },
+      week_starts: :monday,
+      collection_days: 3,
+    },
+    stops: Map.of_pairs([("a", 1), ("b", 1), ("c", 2), ("d", 3)]),
+    fares: [200, 300, 450],
+    max_trip_minutes: 90,
+    repeat_seconds: 60,
+    transfers: Transfers { window_minutes: 60, max_count: 2, fee: 25 },
+    penalty: Penalty { cents: 500, is_capped: false },
+    caps: [
+      Cap { period: :daily, cents: 550, zones: Zones.only(1) },
+      Cap { period: :daily, cents: 1000, zones: none },
+      Cap { period: :weekly, cents: 1500, zones: none },
+    ],
+  }
+}
+
+pub fn sample_tariff(rules: Rules = sample_rules()) -> Tariff {
+  Tariff(rules) catch e { panic("a test's tariff is invalid: {e}") }
+}

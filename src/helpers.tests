@@ -2,6 +2,7 @@
 import time
 import ./calendar { CalendarRules }
 import ./tariff { Cap, Penalty, Rules, Tariff, Transfers, Zones }
+import ./trips { Kind, Tap }
 
 // Stops a and b are in zone 1, c is in zone 2 and d is in zone 3.
 pub fn sample_rules() -> Rules {
@@ -28,4 +29,19 @@ pub fn sample_rules() -> Rules {
 
 pub fn sample_tariff(rules: Rules = sample_rules()) -> Tariff {
   Tariff(rules) catch e { panic("a test's tariff is invalid: {e}") }
+}
+
+// Reads a time such as "4 08:30", which is on Monday 4 January 2027.
+pub fn january(day_and_time: Str) -> Moment {
+  (day, some(clock)) = day_and_time.cut(' ') else panic("expected a day and a time")
+  date = time.Date.of(2027, 1, day.to_int() else panic("not a day")) else panic("not a date")
+  date.at(time.TimeOfDay.parse(clock) else panic("not a time"))
+}
+
+pub fn on(at: Str, stop: Str = "a", vehicle: Str = "bus") -> Tap {
+  Tap { at: january(at), kind: :on, stop, vehicle }
+}
+
+pub fn off(at: Str, stop: Str = "b", vehicle: Str = "bus") -> Tap {
+  Tap { at: january(at), kind: :off, stop, vehicle }
 }

@@ -1,0 +1,84 @@
+// Taps, and how they pair up into trips. A trip is a ride on one vehicle.
+import json { Json }
+import ./tariff { Rules, Tariff, Zones }
+
+pub type Name = Text where it.size > 0, "can't be empty"
+
+pub type Kind = on | off
+
+// Two taps by one rider that are equal are the same tap.
+pub data Tap is Json { at: Moment, kind: Kind, stop: Name, vehicle: Name }
+
+pub type Outcome = complete | no_tap_off | no_tap_on
+
+pub data Trip { tap_count: Size, outcome: Outcome, zones: Zones }
+
+pub data UnknownStop { stop: Text }
+
+// Puts a rider's taps in the order that they were made, whatever order they were uploaded in.
+pub fn in_order(rules: Rules, taps: [Tap]) -> List<Tap> {
+  by_time = taps.sorted_by(tap => (tap.at, tap.vehicle[..], Int(tap.kind), tap.stop[..]))
+  var ordered = List<Tap>()
+  for tied in by_time.chunks_by(tap => tap.at) {
+    ordered.append(untied(rules, ordered.last(), tied))
+  }
+
+  ordered
+}
+
+// A reader's clock may be too coarse to tell taps apart. A rider then first leaves the vehicle that
+// they're on, next makes any trips that begin and end at this instant, and boards last.
+fn untied(rules: Rules, previous: Tap?, tied: [Tap]) -> List<Tap> {
+  if tied.size == 1 { return copy tied }
+  other_exits = tied.filter(tap => tap.kind is :off and not ends_trip(rules, previous, tap))
+  exited = Set.of(other_exits.map(tap => tap.vehicle))
+  tied.sorted_by(tap => {
+    if ends_trip(rules, previous, tap) { 0 } else if exited.has(tap.vehicle) { 1 } else { 2 }
+  })
+}
+
+fn ends_trip(rules: Rules, previous: Tap?, tap: Tap) -> Bool {
+  previous is some(start)
+    and start.kind is :on
+    and tap.kind is :off
+    and tap.vehicle == start.vehicle
+    and tap.at - start.at <= 1m * Int(rules.max_trip_minutes)
+}
+
+fn is_repeat(rules: Rules, first: Tap, tap: Tap) -> Bool {
+  tap.kind == first.kind
+    and tap.stop == first.stop
+    and tap.vehicle == first.vehicle
+    and tap.at - first.at <= 1s * Int(rules.repeat_seconds)
+}
+
+// Returns the position that follows the tap at `from` and its repeats.
+fn after_repeats(rules: Rules, taps: [Tap], from: Size) -> Size {
+  require from < taps.size
+
+  var next = from + 1
+  while next < taps.size and is_repeat(rules, taps[from], taps[next]) { next += 1 }
+  next
+}
+
+fn zone_of(rules: Rules, tap: Tap) -> Zones {
+  Zones.only(rules.stops.get(tap.stop) else fail UnknownStop { stop: tap.stop })
+}
+
+// Returns the trip that these taps begin with. They have to be in order.
+pub fn first_trip(rules: Rules, taps: [Tap]) -> Trip {
+  require taps.size > 0
+
+  start = taps[0]
+  zones = zone_of(rules, start)
+  next = after_repeats(rules, taps, 0)
+  if next < taps.size and ends_trip(rules, start, taps[next]) {
+    return Trip {
+      tap_count: after_repeats(rules, taps, next),
+      outcome: :complete,
+      zones: zones.widened(zone_of(rules, taps[next])),
+    }
+  }
+
+  Trip { tap_count: next, outcome: if start.kind is :on { :no_tap_off } else { :no_tap_on }, zones }
+}

@@ -45,3 +45,8 @@ pub fn on(at: Str, stop: Str = "a", vehicle: Str = "bus") -> Tap {
 pub fn off(at: Str, stop: Str = "b", vehicle: Str = "bus") -> Tap {
   Tap { at: january(at), kind: :off, stop, vehicle }
 }
+
+// The two taps of a ten-minute trip.
+pub fn ride(at: Str, from: Str = "a", to: Str = "b") -> List<Tap> {
+  [on(at, from), Tap { ..off(at, to), at: january(at) + 10m }]
+}

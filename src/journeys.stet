@@ -1,0 +1,71 @@
+// Joins trips into journeys, and works out what each costs before any cap.
+import json { Json }
+import ./tariff { Cents, Rules, Tariff, Zones }
+import ./trips { Outcome, Tap, Trip }
+
+pub type Taps = List<Tap> where it.size > 0, "can't be empty"
+
+// One or more trips that are paid for together. An unfinished trip is always a journey by itself,
+// whose fare is the penalty.
+pub data Journey is Json {
+  taps: Taps,
+  outcome: Outcome,
+  zones: Zones,
+  transfers: Size,
+  fare: Cents,
+}
+
+// A journey belongs to the day and the week in which it starts.
+pub fn Journey.start(self) -> Moment { @taps[0].at }
+
+// Returns a rider's journeys in order of time. The taps may be in any order.
+pub fn assemble(tariff: Tariff, taps: [Tap]) -> List<Journey> {
+  ordered = trips.in_order(tariff.rules, taps)
+  var journeys = List<Journey>(), used = 0
+  while used < ordered.size {
+    journey = first_journey(tariff, ordered[used..])
+    used += journey.taps.size
+    journeys.push(journey)
+  }
+
+  journeys
+}
+
+fn first_journey(tariff: Tariff, taps: [Tap]) -> Journey {
+  require taps.size > 0
+
+  rules = tariff.rules
+  first = trips.first_trip(rules, taps)
+  var journey = Journey {
+    taps: taps[..first.tap_count],
+    outcome: first.outcome,
+    zones: first.zones,
+    transfers: 0,
+    fare: if first.outcome is :complete { tariff.fare(first.zones) } else { rules.penalty.cents },
+  }
+
+  while journey.taps.size < taps.size {
+    rest = taps[journey.taps.size..]
+    next = trips.first_trip(rules, rest)
+    if next.outcome is not :complete or not journey.allows_transfer(rules, rest[0].at) { break }
+    journey.fare = joined_fare(tariff, journey, next)
+    journey.zones = journey.zones.widened(next.zones)
+    journey.transfers += 1
+    journey.taps.extend(rest[..next.tap_count])
+  }
+
+  journey
+}
+
+fn Journey.allows_transfer(self, rules: Rules, boarded: Moment) -> Bool {
+  @outcome is :complete
+    and @transfers < rules.transfers.max_count
+    and boarded - @start() <= 1m * Int(rules.transfers.window_minutes)
+}
+
+// One fare covers all of the zones, unless it's cheaper to pay for the next trip separately.
+fn joined_fare(tariff: Tariff, journey: Journey, next: Trip) -> Cents {
+  fees = tariff.rules.transfers.fee * (journey.transfers + 1)
+  through = tariff.fare(journey.zones.widened(next.zones)) + fees
+  min(through, journey.fare + tariff.fare(next.zones))
+}

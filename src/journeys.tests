@@ -1,0 +1,39 @@
+import ./helpers { off, on, ride, sample_rules, sample_tariff }
+
+fn fares(taps: [Tap], rules: Rules = sample_rules()) -> List<Int> {
+  assemble(sample_tariff(rules), taps).map(journey => journey.fare)
+}
+
+test "a transfer joins two trips under one fare and a fee" {
+  taps = ride("4 08:00") + ride("4 08:30", "b", "c")
+  expect assemble(sample_tariff(), taps.reversed()) == [
+    Journey {
+      taps,
+      outcome: :complete,
+      zones: Zones { first: 1, last: 2 },
+      transfers: 1,
+      fare: 325,
+    },
+  ]
+}
+
+test "the transfer window runs from the journey's first tap" {
+  expect fares(ride("4 08:00") + ride("4 08:30") + ride("4 09:00")) == [250]
+  expect fares(ride("4 08:00") + ride("4 08:30") + ride("4 09:00:01")) == [225, 200]
+}
+
+test "a journey has only so many transfers" {
+  taps = ride("4 08:00") + ride("4 08:15") + ride("4 08:30") + ride("4 08:45")
+  expect fares(taps) == [250, 200]
+}
+
+test "a transfer never costs more than separate trips" {
+  expect fares(ride("4 08:00") + ride("4 08:30", "d", "d")) == [400]
+}
+
+test "an unfinished trip costs the penalty, and is no part of a transfer" {
+  unfinished = each(on("4 08:20", "a", "tram"), off("4 08:20", "a", "tram"))
+  expect fares(ride("4 08:00") + [unfinished] + ride("4 08:40")) == [200, 500, 200]
+}
+
+expect fares([]) == []

@@ -50,3 +50,6 @@ pub fn off(at: Str, stop: Str = "b", vehicle: Str = "bus") -> Tap {
 pub fn ride(at: Str, from: Str = "a", to: Str = "b") -> List<Tap> {
   [on(at, from), Tap { ..off(at, to), at: january(at) + 10m }]
 }
+
+// A trip in zone 1 at each of these times.
+pub fn rides(times: [Str]) -> List<Tap> { times.flat_map(at => ride(at)) }

@@ -1,0 +1,44 @@
+import ./helpers { on, ride, rides, sample_rules, sample_tariff }
+import ./journeys { assemble }
+import ./tariff { Penalty, Rules, Zones }
+import ./trips { Tap }
+
+fn charges_for(taps: [Tap], rules: Rules = sample_rules()) -> List<Charge> {
+  tariff = sample_tariff(rules)
+  charge(tariff, assemble(tariff, taps))
+}
+
+fn amounts(taps: [Tap], rules: Rules = sample_rules()) -> List<Int> {
+  charges_for(taps, rules).map(each => each.charged)
+}
+
+test "the journey that reaches a cap is charged in part, and says which cap" {
+  last = charges_for(rides(["4 08:00", "4 10:00", "4 12:00"]))[2]
+  expect (last.charged, last.cap_discount) == (150, 50)
+  expect last.capped_by == Cap { period: :daily, cents: 550, zones: Zones.only(1) }
+}
+
+test "a daily cap lasts until the fare day ends, and goes by when a journey starts" {
+  taps = rides(["4 08:00", "4 10:00", "4 12:00", "5 03:55", "5 08:00"])
+  expect amounts(taps) == [200, 200, 150, 0, 200]
+}
+
+test "a journey that leaves a cap's zones counts only toward the wider caps" {
+  inner = rides(["4 08:00", "4 10:00", "4 12:00", "4 16:00"])
+  expect amounts(inner + ride("4 14:00", "a", "c") + ride("4 18:00", "a", "d"))
+    == [200, 200, 150, 300, 0, 150]
+}
+
+test "a weekly cap counts what was paid, and starts again each week" {
+  taps = rides(["4 08:00", "4 10:00", "4 12:00"])
+    + ["5", "6", "7", "10", "11"].flat_map(day => ride("{day} 08:00", "a", "d"))
+  expect amounts(taps) == [200, 200, 150, 450, 450, 50, 0, 450]
+}
+
+test "penalties are under the caps only if the tariff says so" {
+  taps = [on("4 06:00")] + rides(["4 08:00"]) + [on("4 10:00")]
+  expect amounts(taps) == [500, 200, 500]
+
+  capped = Rules { ..sample_rules(), penalty: Penalty { cents: 500, is_capped: true } }
+  expect amounts(taps, capped) == [500, 50, 0]
+}

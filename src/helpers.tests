@@ -1,5 +1,6 @@
 // The tariff and the shorthand that the tests share.
 import time
+import ./accounts { Account, SettledJourney, Upload }
 import ./calendar { CalendarRules }
 import ./tariff { Cap, Penalty, Rules, Tariff, Transfers, Zones }
 import ./trips { Kind, Tap }
@@ -53,3 +54,15 @@ pub fn ride(at: Str, from: Str = "a", to: Str = "b") -> List<Tap> {
 
 // A trip in zone 1 at each of these times.
 pub fn rides(times: [Str]) -> List<Tap> { times.flat_map(at => ride(at)) }
+
+pub fn settled(journeys: [(List<Tap>, Int)], rider: Str = "ann") -> Account {
+  Account { rider, journeys: journeys.map(((taps, charged)) => SettledJourney { taps, charged }) }
+}
+
+// The deadline for the week of 4 January is 14 January at 04:00.
+pub const in_time = "13 12:00"
+pub const overdue = "14 12:00"
+
+pub fn uploaded(taps: [Tap], received: Str = in_time, rider: Str = "ann") -> List<Upload> {
+  taps.map(tap => Upload { rider, tap, received: january(received) })
+}

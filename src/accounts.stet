@@ -1,0 +1,26 @@
+// What the fare office has settled with a rider, and which of the uploaded taps are news to it.
+import json { Json }
+import ./journeys { Taps }
+import ./tariff { Cents }
+import ./trips { Name, Tap }
+
+pub data SettledJourney is Json { taps: Taps, charged: Cents }
+
+pub data Account is Json { rider: Name, journeys: List<SettledJourney> }
+
+pub data Upload { rider: Name, tap: Tap, received: Moment }
+
+pub fn Account.taps(self) -> List<Tap> { @journeys.flat_map(journey => journey.taps) }
+
+// Returns each uploaded tap that isn't settled, with the time when it first arrived.
+pub fn new_taps(settled: [Tap], uploads: [Upload]) -> Map<Tap, Moment> {
+  known = Set.of(settled)
+  var arrivals = Map<Tap, Moment>()
+  for upload in uploads {
+    if known.has(upload.tap) { continue }
+    if arrivals.get(upload.tap) is some(earlier) and earlier <= upload.received { continue }
+    arrivals[upload.tap] = upload.received
+  }
+
+  arrivals
+}

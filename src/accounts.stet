@@ -6,7 +6,15 @@ import ./trips { Name, Tap }
 
 pub data SettledJourney is Json { taps: Taps, charged: Cents }
 
-pub data Account is Json { rider: Name, journeys: List<SettledJourney> }
+pub fn SettledJourney.first_tap(self) -> Tap {
+  @taps.min_by(tap => tap.at) else panic("a journey has a tap")
+}
+
+pub data Account is Json {
+  rider: Name,
+  journeys: List<SettledJourney>,
+  overdue_taps: List<Tap> = [],  // those of the journeys' taps that arrived after their deadline
+}
 
 pub data Upload { rider: Name, tap: Tap, received: Moment }
 

@@ -1,11 +1,22 @@
 // Charges a rider's journeys in order, each up to what the daily and weekly caps still allow.
 import json { Json }
+import ./accounts { SettledJourney }
 import ./calendar { Day }
 import ./journeys { Journey }
 import ./tariff { Cap, Cents, Tariff }
 
 // What a journey costs the rider, and why that's less than its fare.
-pub data Charge is Json { journey: Journey, capped_by: Cap?, cap_discount: Cents, charged: Cents }
+pub data Charge is Json {
+  journey: Journey,
+  capped_by: Cap?,
+  cap_discount: Cents,
+  waived: Cents,  // owed, but found out too late to collect
+  charged: Cents,
+}
+
+pub fn Charge.settled(self) -> SettledJourney {
+  SettledJourney { taps: @journey.taps, charged: @charged }
+}
 
 // What a rider has paid toward one cap, for each day or week.
 type Meter { cap: Cap, paid: Map<Day, Cents> }
@@ -41,12 +52,26 @@ fn Meter.record(edit self, tariff: Tariff, charge: Charge) {
   @paid.get_or_insert(period, 0) += charge.charged
 }
 
-pub fn charge(tariff: Tariff, journeys: [Journey]) -> List<Charge> {
+// The limits under which nothing is waived.
+pub fn full_fares(journeys: [Journey]) -> List<Cents> { journeys.map(journey => journey.fare) }
+
+// Each journey has a limit, above which its fare is waived. What's waived counts toward no cap.
+pub fn charge(tariff: Tariff, journeys: [Journey], limits: [Cents]) -> List<Charge> {
+  require limits.size == journeys.size
+
   var meters = tariff.rules.caps.map(cap => Meter { cap, paid: Map() })
   var charges = List<Charge>()
-  for journey in journeys {
-    (charged, capped_by) = capped_fare(tariff, meters, journey)
-    next = Charge { journey, capped_by, cap_discount: journey.fare - charged, charged }
+  for i, journey in journeys {
+    (owed, capped_by) = capped_fare(tariff, meters, journey)
+    charged = min(owed, limits[i])
+    next = Charge {
+      journey,
+      capped_by,
+      cap_discount: journey.fare - owed,
+      waived: owed - charged,
+      charged,
+    }
+
     for edit meter in meters { meter.record(tariff, next) }
     charges.push(next)
   }

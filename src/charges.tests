@@ -5,7 +5,8 @@ import ./trips { Tap }
 
 fn charges_for(taps: [Tap], rules: Rules = sample_rules()) -> List<Charge> {
   tariff = sample_tariff(rules)
-  charge(tariff, assemble(tariff, taps))
+  rebuilt = assemble(tariff, taps)
+  charge(tariff, rebuilt, full_fares(rebuilt))
 }
 
 fn amounts(taps: [Tap], rules: Rules = sample_rules()) -> List<Int> {

@@ -2,6 +2,7 @@
 import json { Json }
 import ./accounts { Account, SettledJourney, Upload }
 import ./charges { Charge }
+import ./deadlines
 import ./journeys
 import ./tariff { Cents, Tariff }
 import ./trips { Name, Tap }
@@ -11,6 +12,7 @@ pub data Correction is Json {
   adjustment: Int,  // the cents to collect, or if it's negative, to refund
   before: List<SettledJourney>,
   after: List<Charge>,
+  overdue_taps: List<Tap>,  // from this run and earlier ones
 }
 
 pub type Problem = settled_twice(Tap) | received_too_soon(Tap) | total_too_large
@@ -25,22 +27,34 @@ pub fn correct_rider(tariff: Tariff, account: Account, uploads: [Upload]) -> Cor
   check_arrivals(arrivals)
   paid = total_paid(account)
 
-  after = charges.charge(tariff, journeys.assemble(tariff, settled + arrivals.keys()))
+  var timely = Map<Tap, Moment>(), overdue_taps = account.overdue_taps
+  for tap, received in arrivals {
+    if tariff.calendar.is_past_deadline(tap.at, received) {
+      overdue_taps.push(tap)
+    } else {
+      timely[tap] = received
+    }
+  }
+
+  rebuilt = journeys.assemble(tariff, settled + arrivals.keys())
+  limits = deadlines.carried_over(deadlines.collectable(tariff, account, timely), rebuilt)
+  after = charges.charge(tariff, rebuilt, limits)
   Correction {
     rider: account.rider,
     adjustment: after.sum(charge => charge.charged) - paid,
     before: account.journeys,
     after,
+    overdue_taps: trips.in_order(tariff.rules, overdue_taps),
   }
 }
 
 // The account to keep once the adjustment is made, and to pass in with the next late taps.
 pub fn Correction.account(self) -> Account {
-  Account { rider: @rider, journeys: @after.map(charge => as_settled(charge)) }
-}
-
-pub fn as_settled(charge: Charge) -> SettledJourney {
-  SettledJourney { taps: charge.journey.taps, charged: charge.charged }
+  Account {
+    rider: @rider,
+    journeys: @after.map(charge => charge.settled()),
+    overdue_taps: @overdue_taps,
+  }
 }
 
 fn check_settled_once(settled: [Tap]) {

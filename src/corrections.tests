@@ -55,3 +55,59 @@ test "records that can't be right are refused" {
     uploaded([on("5 08:00")], "5 07:59"),
   ) fails Problem.received_too_soon(on("5 08:00"))
 }
+
+test "an overdue tap may lower a charge" {
+  account = settled([([on("4 08:00")], 500), (ride("4 08:30"), 200)])
+  expect outcome(account, uploaded([off("4 08:10")], overdue)) == (-475, [225])
+}
+
+test "an overdue trip is listed, and its fare is waived" {
+  correction = corrected(settled([]), uploaded(ride("4 08:00"), overdue))
+  expect correction.adjustment == 0
+  expect correction.after.map(charge => (charge.waived, charge.charged)) == [(200, 0)]
+  expect correction.overdue_taps == ride("4 08:00")
+}
+
+test "an overdue transfer doesn't raise the journey that it extends" {
+  account = settled([(ride("4 08:30"), 200)])
+  late = ride(each("4 08:00", "4 09:00"), "a", "d")
+  expect outcome(account, uploaded(late, overdue)) == (0, [200])
+}
+
+test "an overdue fare isn't taken out of a refund" {
+  late = uploaded([off("4 08:10")], each(in_time, overdue)) + uploaded(ride("5 08:00"), overdue)
+  expect outcome(settled([([on("4 08:00")], 500)]), late) == (-300, [200, 0])
+}
+
+test "a tap's first arrival decides whether it's overdue" {
+  (first, second) = each((in_time, overdue), (overdue, in_time))
+  late = uploaded(ride("4 08:00"), first) + uploaded(ride("4 08:00"), second)
+  expect outcome(settled([]), late) == (200, [200])
+}
+
+test "a later run doesn't collect what was waived" {
+  account = corrected(settled([]), uploaded(ride("4 08:00"), overdue)).account()
+  expect outcome(account, uploaded(ride("12 08:00"), "15 12:00")) == (200, [0, 200])
+
+  // The office has found a file that arrived before the deadline.
+  expect outcome(account, uploaded(ride("5 08:00"), in_time)) == (200, [0, 200])
+}
+
+test "an undercharge is put right only until its deadline" {
+  account = settled([(ride("4 08:00"), 50)])
+  expect outcome(account, uploaded(ride("12 08:00"), "14 03:59:59")) == (350, [200, 200])
+  expect outcome(account, uploaded(ride("12 08:00"), "14 04:00")) == (200, [50, 200])
+}
+
+test "an overdue trip doesn't raise the next week's charges by breaking up a transfer" {
+  account = settled([(rides(["11 04:10", "11 05:00"]), 225)])
+  correction = corrected(account, uploaded(ride("11 03:50"), overdue))
+  expect correction.after.map(charge => charge.charged) == [225, 0]
+  expect outcome(correction.account(), uploaded(ride("15 08:00"), "15 12:00"))
+    == (200, [225, 0, 200])
+}
+
+test "a closed week that was capped in another order is left alone" {
+  account = settled([(ride("4 08:00"), 150), (ride("4 10:00"), 200), (ride("4 12:00"), 200)])
+  expect outcome(account, uploaded(ride("12 08:00"), "15 12:00")) == (200, [150, 200, 200, 200])
+}

@@ -1,0 +1,90 @@
+// The library's front door. It corrects settled transit charges when missing taps arrive, and uses
+// no files, clock or network. Start with `Tariff.new` and `correct`.
+import json
+import ./accounts
+import ./corrections { Problem }
+import ./tariff
+import ./trips { Name, UnknownStop }
+
+pub type Rules = tariff.Rules
+pub type Tariff = tariff.Tariff
+pub type Tap = trips.Tap
+pub type Upload = accounts.Upload
+pub type SettledJourney = accounts.SettledJourney
+pub type Account = accounts.Account
+pub type Correction = corrections.Correction
+
+// Why a rider's records can't be used. One refusal fails the whole batch, so that no rider is
+// skipped without anyone noticing.
+pub data Refusal { rider: Text, reason: Reason }
+
+pub type Reason = two_accounts | unknown_stop(Text) | bad_record(Problem)
+
+pub Refusal is Shown {
+  fn text(self) -> Text {
+    reason = match @reason {
+      :two_accounts => "there's more than one settled account"
+      :unknown_stop(stop) => "the tariff has no stop {json.quote(stop)}"
+      :bad_record(:settled_twice(tap)) => "the tap at {tap.at} is settled twice"
+      :bad_record(:received_too_soon(tap)) => "the tap at {tap.at} was received before it was made"
+      :bad_record(:total_too_large) => "the settled charges are too large to add up"
+    }
+
+    "rider {json.quote(@rider)}: {reason}"
+  }
+}
+
+// Returns one correction for each rider who has a new tap, in order of rider. Each account has to
+// hold the whole of every fare week that a late tap may change, since caps count all of its
+// journeys.
+pub fn correct(fare_rules: Tariff, settled: [Account], late: [Upload]) -> List<Correction> {
+  positions = positions_by_rider(settled)
+  uploads = late.group_by(upload => upload.rider)
+  var results = List<Correction>()
+  for rider in uploads.keys().sorted() {
+    result = if positions.get(rider) is some(at) {
+      correct_or_refuse(fare_rules, settled[at], uploads[rider])
+    } else {
+      correct_or_refuse(fare_rules, Account { rider, journeys: [] }, uploads[rider])
+    }
+
+    if result is some(correction) { results.push(correction) }
+  }
+
+  results
+}
+
+// Returns the accounts to keep once these adjustments are made. New riders go at the end.
+pub fn settle(take settled: List<Account>, made: [Correction]) -> List<Account> {
+  positions = positions_by_rider(settled)
+  for correction in made {
+    if positions.get(correction.rider) is some(at) {
+      settled[at] = correction.account()
+    } else {
+      settled.push(correction.account())
+    }
+  }
+
+  settled
+}
+
+fn correct_or_refuse(fare_rules: Tariff, account: Account, uploads: [Upload]) -> Correction? {
+  corrections.correct_rider(fare_rules, account, uploads) catch e {
+    reason: Reason = match e {
+      UnknownStop(unknown) => :unknown_stop(unknown.stop)
+      Problem(problem) => :bad_record(problem)
+    }
+
+    fail Refusal { rider: account.rider, reason }
+  }
+}
+
+fn positions_by_rider(settled: [Account]) -> Map<Name, Size> {
+  var positions = Map<Name, Size>()
+  for at, account in settled {
+    if positions.has(account.rider) { fail Refusal { rider: account.rider, reason: :two_accounts } }
+    positions[account.rider] = at
+  }
+
+  positions
+}

@@ -1,0 +1,41 @@
+import ./helpers { in_time, off, on, ride, sample_tariff, settled, uploaded }
+
+fn three_accounts() -> List<Account> {
+  ["cy", "ann", "di"].map(rider => settled([([on("4 08:00")], 500)], rider))
+}
+
+// Bo is new, and Di's tap is a duplicate.
+fn late_taps() -> List<Upload> {
+  uploaded([off("4 08:10")], in_time, "cy")
+    + uploaded(ride("4 08:00"), in_time, "bo")
+    + uploaded([on("4 08:00")], in_time, "di")
+    + uploaded(ride("5 08:00"), in_time, "cy")
+}
+
+test "each rider with a new tap gets one adjustment" {
+  made = correct(sample_tariff(), three_accounts(), late_taps())
+  expect made.map(each => "{each.rider} {each.adjustment}") == ["bo 200", "cy -100"]
+}
+
+test "once a batch is settled, it changes nothing more" {
+  kept = settle(three_accounts(), correct(sample_tariff(), three_accounts(), late_taps()))
+  expect kept == [
+    settled([(ride("4 08:00"), 200), (ride("5 08:00"), 200)], "cy"),
+    three_accounts()[1],
+    three_accounts()[2],
+    settled([(ride("4 08:00"), 200)], "bo"),
+  ]
+  expect correct(sample_tariff(), kept, late_taps()).is_empty()
+}
+
+test "a refusal names the rider" {
+  expect correct(sample_tariff(), [settled([]), settled([])], []) fails Refusal {
+    rider: "ann",
+    reason: :two_accounts,
+  }
+
+  expect correct(sample_tariff(), [], uploaded([on("4 08:00", "z")])) fails Refusal {
+    rider: "ann",
+    reason: :unknown_stop("z"),
+  }
+}

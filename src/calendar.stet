@@ -43,3 +43,6 @@ pub fn Calendar.week_of(self, at: Moment) -> Day {
 pub fn Calendar.is_past_deadline(self, traveled: Moment, received: Moment) -> Bool {
   @day_of(received) >= @week_of(traveled) + 7 + Int(@rules.collection_days)
 }
+
+// Formats an instant as the operator's clocks showed it, by a strftime pattern.
+pub fn Calendar.format(self, pattern: Str, at: Moment) -> Text { @zone.format(pattern, at) }

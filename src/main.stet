@@ -5,20 +5,22 @@ import json
 import system
 import ./fares { Refusal }
 import ./formats
+import ./report
 
 // Corrects settled transit charges with the card taps that arrived late.
 data Options {
-  tariff: cli.File,       // the zones, fares, transfer rules and caps, as JSON
-  settled: cli.File,      // the journeys that have been charged, as JSON
-  late: cli.File,         // the late taps, as CSV
-  print: Output = :json,  // the corrections, or the accounts to keep for the next run
+  tariff: cli.File,   // the zones, fares, transfer rules and caps, as JSON
+  settled: cli.File,  // the journeys that have been charged, as JSON
+  late: cli.File,     // the late taps, as CSV
+  // the corrections as a report or as JSON, or the accounts to keep for the next run
+  print: Output = :report,
 }
 
 Options is cli.Cli {
   tariff as "TARIFF", settled as "SETTLED", late as "LATE", print as "--print"
 }
 
-type Output = json | accounts
+type Output = report | json | accounts
 
 data BadFile { message: Text }
 
@@ -33,6 +35,7 @@ fn run(options: Options) -> Text {
   late = load(options.late, text => formats.read_uploads(text))
   corrections = fares.correct(tariff, settled, late)
   match options.print {
+    :report => corrections.map(each => report.explain(tariff, each)).join("\n")
     :json => json.encode(corrections) + "\n"
     :accounts => json.encode(fares.settle(settled, corrections)) + "\n"
   }

@@ -5,6 +5,7 @@ import ./fares { Correction }
 const tariff_file: Str = embed "../example/tariff.json"
 const settled_file: Str = embed "../example/settled.json"
 const late_file: Str = embed "../example/late.csv"
+const report_file: Str = embed "../example/report.txt"
 const header = "rider,at,kind,stop,vehicle,received\n"
 
 fn with_example(scene: fn()) {
@@ -14,6 +15,12 @@ fn with_example(scene: fn()) {
 
 fn failure(exit_code: u8, message: Str) -> CommandResult {
   CommandResult { exit_code, stderr: "fares: {message}\n" }
+}
+
+test "the report explains each adjustment" with scenarios {
+  with_example(() => {
+    expect run_command("tariff settled late") == CommandResult { stdout: report_file }
+  })
 }
 
 test "the corrections are printed as JSON" with scenarios {

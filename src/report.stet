@@ -1,0 +1,83 @@
+// Explains a correction to a person.
+import printf
+import unicode
+import ./accounts { SettledJourney }
+import ./charges { Charge }
+import ./corrections { Correction }
+import ./tariff { Cap, Tariff }
+import ./trips { Tap }
+
+type Money = Decimal(2)
+
+// Lists the journeys before and after. A star marks each one that isn't the same in both lists.
+pub fn explain(tariff: Tariff, correction: Correction) -> Text {
+  before = Set.of(correction.before)
+  after = Set.of(correction.account().journeys)
+  var rows = List<List<Text>>()
+  for i, journey in correction.before {
+    rows.push(row(tariff, if i == 0 { "before" } else { "" }, journey, after.has(journey)))
+  }
+
+  for i, charge in correction.after {
+    journey = charge.settled()
+    cells = row(tariff, if i == 0 { "after" } else { "" }, journey, before.has(journey))
+    rows.push(cells + [reasons(charge)])
+  }
+
+  rider = printf.replace_control_chars(correction.rider)
+  listing = unicode.format_table(rows, [:left, :left, :left, :left, :right])
+  "{rider}: {verdict(correction.adjustment)}\n{listing}"
+}
+
+fn verdict(adjustment: Int) -> Text {
+  if adjustment == 0 { return "nothing to pay or refund" }
+  if adjustment > 0 { "collect {money(adjustment)}" } else { "refund {money(-adjustment)}" }
+}
+
+fn row(tariff: Tariff, heading: Str, journey: SettledJourney, is_same: Bool) -> List<Text> {
+  [
+    "  {heading}",
+    if is_same { "" } else { "*" },
+    tariff.calendar.format("%a %F", journey.first_tap().at),
+    journey.taps.map(tap => describe_tap(tariff, tap)).join(", "),
+    money(journey.charged),
+  ]
+}
+
+fn describe_tap(tariff: Tariff, tap: Tap) -> Text {
+  clock = tariff.calendar.format("%H:%M", tap.at)
+  "{clock} {tap.kind.name} {tap.stop}"
+}
+
+fn reasons(charge: Charge) -> Text {
+  journey = charge.journey
+  var parts: List<Text> = [
+    match journey.outcome {
+      :complete => "fare {money(journey.fare)}"
+      :no_tap_off => "penalty {money(journey.fare)} for no tap off"
+      :no_tap_on => "penalty {money(journey.fare)} for no tap on"
+    },
+  ]
+
+  if journey.transfers > 0 {
+    parts.push(journey.transfers.with_noun("transfer", "transfers"))
+  }
+
+  if charge.capped_by is some(cap) {
+    parts.push("{money(charge.cap_discount)} over the {cap_name(cap)}")
+  }
+
+  if charge.waived > 0 {
+    parts.push("{money(charge.waived)} waived after the deadline")
+  }
+
+  parts.join(", ")
+}
+
+fn cap_name(cap: Cap) -> Text {
+  zones = cap.zones else return "{cap.period.name} cap"
+  if zones.count() == 1 { return "{cap.period.name} cap for zone {zones.first}" }
+  "{cap.period.name} cap for zones {zones.first}-{zones.last}"
+}
+
+fn money(cents: Int) -> Text { Money.units(cents).text() }

@@ -1,0 +1,64 @@
+#!/usr/bin/env python3
+"""Runs the built program on a city's worth of riders, and on one rider with a very long history.
+
+An argument multiplies the sizes, for timing by hand.
+"""
+import datetime
+import json
+import os
+import pathlib
+import subprocess
+import sys
+
+SCALE = int(sys.argv[1]) if len(sys.argv) > 1 else 1
+TARIFF = pathlib.Path(__file__).resolve().parent.parent / "example" / "tariff.json"
+MONDAY = datetime.datetime(2027, 1, 4, 8)
+
+
+def tap(day, minute, kind):
+    at = MONDAY + datetime.timedelta(days=day, minutes=minute)
+    return {"at": f"{at.isoformat()}Z", "kind": kind, "stop": "Market", "vehicle": "bus-1"}
+
+
+def run(accounts, late_taps, output):
+    pathlib.Path("settled.json").write_text(json.dumps(accounts))
+    with open("late.csv", "w") as late:
+        late.write("rider,at,kind,stop,vehicle,received\n")
+        for rider, each, received in late_taps:
+            late.write(f"{rider},{each['at']},{each['kind']},Market,bus-1,{received}\n")
+    command = [os.environ["PROGRAM"], TARIFF, "settled.json", "late.csv", "--print", output]
+    return subprocess.run(command, check=True, stdout=subprocess.PIPE, timeout=60 * SCALE).stdout
+
+
+def one_long_history(weeks):
+    # Each Monday's penalty of 5.00 becomes a fare of 2.00, long after its deadline.
+    journeys = [{"taps": [tap(7 * week, 0, "on")], "charged": 500} for week in range(weeks)]
+    late_taps = [("ann", tap(7 * week, 10, "off"), "9999-01-01T00:00:00Z") for week in range(weeks)]
+    [correction] = json.loads(run([{"rider": "ann", "journeys": journeys}], late_taps, "json"))
+    assert correction["adjustment"] == -300 * weeks
+
+
+def one_stuck_clock(count):
+    # Every tap is at one instant, so they all have to be untied. They pair up by vehicle.
+    taps = [{**tap(0, 0, kind), "vehicle": f"v{n}"} for n in range(count) for kind in ("off", "on")]
+    accounts = [{"rider": "ann", "journeys": [{"taps": taps, "charged": 550}]}]
+    late_taps = [("ann", tap(1, 0, "on"), "2027-01-08T00:00:00Z")]
+    [correction] = json.loads(run(accounts, late_taps, "json"))
+    assert correction["adjustment"] == 500
+
+
+def many_riders(count):
+    # Monday's penalty becomes a fare, so the weekly cap of 12.00 makes Sunday's trip free.
+    journeys = [{"taps": [tap(0, 0, "on")], "charged": 500}] + [
+        {"taps": [tap(day, 0, "on"), tap(day, 10, "off")], "charged": 200} for day in range(1, 7)
+    ]
+    accounts = [{"rider": f"r{n}", "journeys": journeys} for n in range(count)]
+    late_taps = [(f"r{n}", tap(0, 10, "off"), "2027-01-12T00:00:00Z") for n in range(count)] * 2
+    assert run(accounts, late_taps, "report").count(b": refund 5.00\n") == count
+    assert run(accounts, late_taps, "accounts").count(b'"charged":0') == count
+    assert run(accounts, late_taps, "json").count(b'"adjustment":-500,') == count
+
+
+one_long_history(20_000 * SCALE)
+one_stuck_clock(20_000 * SCALE)
+many_riders(20_000 * SCALE)

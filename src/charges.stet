@@ -18,11 +18,55 @@ pub fn Charge.settled(self) -> SettledJourney {
   SettledJourney { taps: @journey.taps, charged: @charged }
 }
 
+pub spec fn counts_toward(tariff: Tariff, cap: Cap, period: Day, journey: Journey) -> Bool {
+  start = journey.taps[0].at
+  (journey.outcome is :complete or tariff.rules.penalty.is_capped)
+    and (if cap.zones is some(zones) {
+      zones.first <= journey.zones.first and journey.zones.last <= zones.last
+    } else {
+      true
+    })
+    and period
+      == if cap.period is :daily {
+        tariff.calendar.day_of(start)
+      } else {
+        tariff.calendar.week_of(start)
+      }
+}
+
+pub spec fn paid_toward(tariff: Tariff, cap: Cap, period: Day, charges: [Charge]) -> Int {
+  charges.sum(charge => if counts_toward(tariff, cap, period, charge.journey) {
+    charge.charged
+  } else {
+    0
+  })
+}
+
+pub spec fn keeps_caps(tariff: Tariff, charges: [Charge]) -> Bool {
+  every cap in tariff.rules.caps {
+    every period: Day { paid_toward(tariff, cap, period, charges) <= cap.cents }
+  }
+}
+
+// A fare is cut only by a cap that applies to it, and only to what that cap has left.
+pub spec fn has_just_discount(tariff: Tariff, earlier: [Charge], next: Charge) -> Bool {
+  cap = next.capped_by else return next.cap_discount == 0
+  period = period_of(tariff, cap, next.journey) else return false
+  tariff.rules.caps.has(cap)
+    and paid_toward(tariff, cap, period, earlier) + next.charged + next.waived == cap.cents
+}
+
 // What a rider has paid toward one cap, for each day or week.
 type Meter { cap: Cap, paid: Map<Day, Cents> }
 
+fn Meter.paid_in(self, period: Day) -> Cents { @paid.get(period) else 0 }
+
 // Returns the day or week in which the journey counts toward the cap, or none if it doesn't count.
 fn period_of(tariff: Tariff, cap: Cap, journey: Journey) -> Day? {
+  claim every period: Day {
+    (result == period) == counts_toward(tariff, cap, period, journey)
+  }
+
   if journey.outcome is not :complete and not tariff.rules.penalty.is_capped { return none }
   if cap.zones is some(zones) and not zones.contains(journey.zones) { return none }
   match cap.period {
@@ -31,13 +75,42 @@ fn period_of(tariff: Tariff, cap: Cap, journey: Journey) -> Day? {
   }
 }
 
+spec fn Meter.has_room(self, tariff: Tariff, journey: Journey, cents: Int) -> Bool {
+  every period: Day {
+    if counts_toward(tariff, @cap, period, journey) { @paid_in(period) + cents <= @cap.cents }
+  }
+}
+
+spec fn Meter.is_filled_by(self, tariff: Tariff, journey: Journey, cents: Int) -> Bool {
+  period_of(tariff, @cap, journey) is some(period) and @paid_in(period) + cents == @cap.cents
+}
+
 // Returns as much of the fare as the caps allow, and the tightest cap if that's not all of it.
 fn capped_fare(tariff: Tariff, meters: [Meter], journey: Journey) -> (Cents, Cap?) {
+  claim result.0 <= journey.fare
+  claim every meter in meters { meter.has_room(tariff, journey, result.0) }
+  claim if result.1 is some(cap) {
+    any meter in meters {
+      meter.cap == cap and meter.is_filled_by(tariff, journey, result.0)
+    }
+  } else {
+    result.0 == journey.fare
+  }
+
   var allowed = journey.fare
   var capped_by: Cap? = none
-  for meter in meters {
+  for i, meter in meters {
+    invariant every done in meters[..i] { done.has_room(tariff, journey, allowed) }
+    invariant if capped_by is some(cap) {
+      any done in meters {
+        done.cap == cap and done.is_filled_by(tariff, journey, allowed)
+      }
+    } else {
+      allowed == journey.fare
+    }
+
     period = period_of(tariff, meter.cap, journey) else continue
-    room = meter.cap.cents - (meter.paid.get(period) else 0)
+    room = meter.cap.cents - meter.paid_in(period)
     if room < allowed {
       allowed = room
       capped_by = meter.cap
@@ -47,9 +120,51 @@ fn capped_fare(tariff: Tariff, meters: [Meter], journey: Journey) -> (Cents, Cap
   (allowed, capped_by)
 }
 
+spec fn Meter.tracks(self, tariff: Tariff, charges: [Charge]) -> Bool {
+  every period: Day {
+    @paid_in(period) == paid_toward(tariff, @cap, period, charges) <= @cap.cents
+  }
+}
+
 fn Meter.record(edit self, tariff: Tariff, charge: Charge) {
+  claim @cap == old @cap
+  claim every period: Day {
+    counts = counts_toward(tariff, @cap, period, charge.journey)
+    @paid_in(period) == (old self).paid_in(period) + if counts { charge.charged } else { 0 }
+  }
+
   period = period_of(tariff, @cap, charge.journey) else return
-  @paid.get_or_insert(period, 0) += charge.charged
+  @paid[period] = @paid_in(period) + charge.charged
+}
+
+fn add_charge(
+  tariff: Tariff,
+  edit meters: List<Meter>,
+  edit charges: List<Charge>,
+  take next: Charge,
+) {
+  proved require every meter in meters {
+    meter.tracks(tariff, charges) and meter.has_room(tariff, next.journey, next.charged)
+  }
+
+  claim charges == old charges + [old next]
+  claim meters.size == (old meters).size
+  claim every i in 0..meters.size {
+    meters[i].cap == (old meters)[i].cap and meters[i].tracks(tariff, charges)
+  }
+
+  for i in 0..meters.size {
+    invariant meters.size == (old meters).size
+    invariant every m in i..meters.size { identical(meters[m], (old meters)[m]) }
+    invariant every m in 0..i {
+      meters[m].cap == (old meters)[m].cap and meters[m].tracks(tariff, charges + [next])
+    }
+
+    meters[i].record(tariff, next)
+    prove meters[i].tracks(tariff, charges + [next])
+  }
+
+  charges.push(next)
 }
 
 // The limits under which nothing is waived.
@@ -59,21 +174,43 @@ pub fn full_fares(journeys: [Journey]) -> List<Cents> { journeys.map(journey => 
 pub fn charge(tariff: Tariff, journeys: [Journey], limits: [Cents]) -> List<Charge> {
   require limits.size == journeys.size
 
+  claim keeps_caps(tariff, result)
+  claim result.map(each => each.journey) == journeys
+  claim every each in result {
+    each.charged + each.waived + each.cap_discount == each.journey.fare
+  }
+
+  claim every i in 0..result.size { has_just_discount(tariff, result[..i], result[i]) }
+  claim every i in 0..result.size {
+    result[i].charged == min(result[i].charged + result[i].waived, limits[i])
+  }
+
+  claim result.sum(each => each.charged) <= limits.sum()
+
   var meters = tariff.rules.caps.map(cap => Meter { cap, paid: Map() })
   var charges = List<Charge>()
   for i, journey in journeys {
+    invariant meters.size == tariff.rules.caps.size
+    invariant every m in 0..meters.size {
+      meters[m].cap == tariff.rules.caps[m] and meters[m].tracks(tariff, charges)
+    }
+
+    invariant charges.map(each => each.journey) == journeys[..i]
+    invariant every done in 0..charges.size {
+      has_just_discount(tariff, charges[..done], charges[done])
+    }
+
+    invariant charges.sum(each => each.charged) <= limits[..i].sum()
+
     (owed, capped_by) = capped_fare(tariff, meters, journey)
     charged = min(owed, limits[i])
-    next = Charge {
+    add_charge(tariff, edit meters, edit charges, Charge {
       journey,
       capped_by,
       cap_discount: journey.fare - owed,
       waived: owed - charged,
       charged,
-    }
-
-    for edit meter in meters { meter.record(tariff, next) }
-    charges.push(next)
+    })
   }
 
   charges

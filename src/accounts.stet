@@ -22,6 +22,18 @@ pub fn Account.taps(self) -> List<Tap> { @journeys.flat_map(journey => journey.t
 
 // Returns each uploaded tap that isn't settled, with the time when it first arrived.
 pub fn new_taps(settled: [Tap], uploads: [Upload]) -> Map<Tap, Moment> {
+  claim every tap: Tap {
+    result.has(tap) == (uploads.any(upload => upload.tap == tap) and not settled.has(tap))
+  }
+
+  claim every tap, first in result {
+    uploads.any(upload => upload.tap == tap and upload.received == first)
+  }
+
+  claim every upload in uploads {
+    if result.get(upload.tap) is some(first) { first <= upload.received }
+  }
+
   known = Set.of(settled)
   var arrivals = Map<Tap, Moment>()
   for upload in uploads {

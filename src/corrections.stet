@@ -19,6 +19,39 @@ pub type Problem = settled_twice(Tap) | received_too_soon(Tap) | total_too_large
 
 // Returns none if every upload is a duplicate of a settled tap.
 pub fn correct_rider(tariff: Tariff, account: Account, uploads: [Upload]) -> Correction? {
+  claim if uploads.all(upload => account.taps().has(upload.tap)) {
+    succeeds and result is none
+  } else {
+    fails or result is not none
+  }
+
+  claim if succeeds and result is some(made) {
+    made.rider == account.rider and made.before == account.journeys
+  }
+
+  claim if succeeds and result is some(made) {
+    made.adjustment
+      == made.after.sum(charge => charge.charged) - made.before.sum(journey => journey.charged)
+  }
+
+  claim if succeeds and result is some(made) { charges.keeps_caps(tariff, made.after) }
+  claim if succeeds and result is some(made) {
+    every tap: Tap {
+      is_known = account.taps().has(tap) or uploads.any(upload => upload.tap == tap)
+      made.after.flat_map(charge => charge.journey.taps).count_of(tap)
+        == if is_known { 1 } else { 0 }
+    }
+  }
+
+  claim if succeeds and result is some(made) {
+    if uploads.all(
+      upload => account.taps().has(upload.tap)
+        or tariff.calendar.is_past_deadline(upload.tap.at, upload.received)
+    ) {
+      made.adjustment <= 0
+    }
+  }
+
   settled = account.taps()
   arrivals = accounts.new_taps(settled, uploads)
   if arrivals.is_empty() { return none }
@@ -27,25 +60,46 @@ pub fn correct_rider(tariff: Tariff, account: Account, uploads: [Upload]) -> Cor
   check_arrivals(arrivals)
   paid = total_paid(account)
 
-  var timely = Map<Tap, Moment>(), overdue_taps = account.overdue_taps
-  for tap, received in arrivals {
-    if tariff.calendar.is_past_deadline(tap.at, received) {
-      overdue_taps.push(tap)
-    } else {
-      timely[tap] = received
-    }
+  (timely, overdue) = deadlines.split(tariff, arrivals)
+  prove every tap: Tap {
+    settled.count_of(tap) == if settled.has(tap) { 1 } else { 0 }
   }
 
-  rebuilt = journeys.assemble(tariff, settled + arrivals.keys())
-  limits = deadlines.carried_over(deadlines.collectable(tariff, account, timely), rebuilt)
-  after = charges.charge(tariff, rebuilt, limits)
+  prove every tap: Tap {
+    arrivals.keys().count_of(tap) == if arrivals.has(tap) { 1 } else { 0 }
+  }
+
+  prove every tap: Tap {
+    (settled + arrivals.keys()).count_of(tap)
+      == if settled.has(tap) or arrivals.has(tap) { 1 } else { 0 }
+  }
+
+  after =
+    recharge(tariff, settled + arrivals.keys(), deadlines.collectable(tariff, account, timely))
   Correction {
     rider: account.rider,
     adjustment: after.sum(charge => charge.charged) - paid,
     before: account.journeys,
     after,
-    overdue_taps: trips.in_order(tariff.rules, overdue_taps),
+    overdue_taps: trips.in_order(tariff.rules, account.overdue_taps + overdue),
   }
+}
+
+// Rebuilds the journeys, and charges none of them more than was collectable for its taps.
+fn recharge(tariff: Tariff, taps: [Tap], collectable: [SettledJourney]) -> List<Charge> {
+  claim if succeeds { charges.keeps_caps(tariff, result) }
+  claim if succeeds {
+    is_permutation(result.flat_map(charge => charge.journey.taps), taps)
+  }
+
+  claim if succeeds {
+    result.sum(charge => charge.charged) <= collectable.sum(journey => journey.charged)
+  }
+
+  rebuilt = journeys.assemble(tariff, taps)
+  after = charges.charge(tariff, rebuilt, deadlines.carried_over(collectable, rebuilt))
+  proof flat_map_same(after, charge => charge.journey.taps, rebuilt, journey => journey.taps)
+  after
 }
 
 // The account to keep once the adjustment is made, and to pass in with the next late taps.
@@ -58,8 +112,13 @@ pub fn Correction.account(self) -> Account {
 }
 
 fn check_settled_once(settled: [Tap]) {
+  claim succeeds == settled.all_distinct(tap => tap)
+
   var seen = Set<Tap>()
-  for tap in settled {
+  for i, tap in settled {
+    invariant every other: Tap { seen.has(other) == settled[..i].has(other) }
+    invariant settled[..i].all_distinct(each => each)
+
     if seen.has(tap) { fail Problem.settled_twice(tap) }
     seen.add(tap)
   }
@@ -73,6 +132,8 @@ fn check_arrivals(arrivals: Map<Tap, Moment>) {
 }
 
 fn total_paid(account: Account) -> Cents {
+  claim if succeeds { result == account.journeys.sum(journey => journey.charged) }
+
   var total = 0
   for journey in account.journeys {
     total = total.checked_add(journey.charged) else fail Problem.total_too_large

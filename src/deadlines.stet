@@ -6,16 +6,48 @@ import ./journeys { Journey }
 import ./tariff { Cents, Tariff }
 import ./trips { Tap }
 
+// Divides new taps into those that arrived in time, with their arrivals, and those that are
+// overdue.
+pub fn split(tariff: Tariff, arrivals: Map<Tap, Moment>) -> (Map<Tap, Moment>, List<Tap>) {
+  claim every tap, received in result.0 {
+    arrivals.get(tap) == received and not tariff.calendar.is_past_deadline(tap.at, received)
+  }
+
+  var timely = Map<Tap, Moment>(), overdue = List<Tap>()
+  for tap, received in arrivals {
+    if tariff.calendar.is_past_deadline(tap.at, received) {
+      overdue.push(tap)
+    } else {
+      timely[tap] = received
+    }
+  }
+
+  (timely, overdue)
+}
+
 // Moves each earlier charge to the rebuilt journey that now has its first tap. So a journey that
 // joins two others gets both of their charges, and one that's wholly new gets nothing.
 pub fn carried_over(earlier: [SettledJourney], rebuilt: [Journey]) -> List<Cents> {
+  claim result.size == rebuilt.size
+  claim result.sum() <= earlier.sum(journey => journey.charged)
+
   var unclaimed = Map<Tap, Cents>()
-  for journey in earlier { unclaimed[journey.first_tap()] = journey.charged }
+  for i, journey in earlier {
+    invariant unclaimed.values().sum() <= earlier[..i].sum(each => each.charged)
+
+    unclaimed[journey.first_tap()] = journey.charged
+  }
+
+  spec total = unclaimed.values().sum()
 
   var shares = List<Cents>()
   for journey in rebuilt {
+    invariant shares.sum() + unclaimed.values().sum() == total
+
     var share = 0
     for tap in journey.taps {
+      invariant share >= 0 and shares.sum() + share + unclaimed.values().sum() == total
+
       if unclaimed.swap_remove(tap) is some(charged) { share += charged }
     }
 
@@ -32,6 +64,8 @@ pub fn collectable(
   account: Account,
   timely: Map<Tap, Moment>,
 ) -> List<SettledJourney> {
+  claim if succeeds and timely.is_empty() { result == account.journeys }
+
   first_arrival = timely.values().min() else return account.journeys
   taps = account.taps() + timely.keys()
   rebuilt = journeys.assemble(tariff, taps)

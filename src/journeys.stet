@@ -20,9 +20,16 @@ pub fn Journey.start(self) -> Moment { @taps[0].at }
 
 // Returns a rider's journeys in order of time. The taps may be in any order.
 pub fn assemble(tariff: Tariff, taps: [Tap]) -> List<Journey> {
+  claim if succeeds {
+    is_permutation(result.flat_map(journey => journey.taps), taps)
+  }
+
   ordered = trips.in_order(tariff.rules, taps)
   var journeys = List<Journey>(), used = 0
   while used < ordered.size {
+    invariant 0 <= used <= ordered.size
+      and journeys.flat_map(journey => journey.taps) == ordered[..used]
+
     journey = first_journey(tariff, ordered[used..])
     used += journey.taps.size
     journeys.push(journey)
@@ -33,6 +40,10 @@ pub fn assemble(tariff: Tariff, taps: [Tap]) -> List<Journey> {
 
 fn first_journey(tariff: Tariff, taps: [Tap]) -> Journey {
   require taps.size > 0
+
+  claim if succeeds {
+    result.taps.size <= taps.size and result.taps == taps[..result.taps.size]
+  }
 
   rules = tariff.rules
   first = trips.first_trip(rules, taps)
@@ -65,6 +76,8 @@ fn Journey.allows_transfer(self, rules: Rules, boarded: Moment) -> Bool {
 
 // One fare covers all of the zones, unless it's cheaper to pay for the next trip separately.
 fn joined_fare(tariff: Tariff, journey: Journey, next: Trip) -> Cents {
+  claim result <= journey.fare + tariff.fare(next.zones)
+
   fees = tariff.rules.transfers.fee * (journey.transfers + 1)
   through = tariff.fare(journey.zones.widened(next.zones)) + fees
   min(through, journey.fare + tariff.fare(next.zones))

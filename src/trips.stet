@@ -17,9 +17,14 @@ pub data UnknownStop { stop: Text }
 
 // Puts a rider's taps in the order that they were made, whatever order they were uploaded in.
 pub fn in_order(rules: Rules, taps: [Tap]) -> List<Tap> {
+  claim is_permutation(result, taps)
+
   by_time = taps.sorted_by(tap => (tap.at, tap.vehicle[..], Int(tap.kind), tap.stop[..]))
   var ordered = List<Tap>()
-  for tied in by_time.chunks_by(tap => tap.at) {
+  instants = by_time.chunks_by(tap => tap.at)
+  for i, tied in instants {
+    invariant is_permutation(ordered, instants[..i].flat_map(run => run))
+
     ordered.append(untied(rules, ordered.last(), tied))
   }
 
@@ -29,6 +34,8 @@ pub fn in_order(rules: Rules, taps: [Tap]) -> List<Tap> {
 // A reader's clock may be too coarse to tell taps apart. A rider then first leaves the vehicle that
 // they're on, next makes any trips that begin and end at this instant, and boards last.
 fn untied(rules: Rules, previous: Tap?, tied: [Tap]) -> List<Tap> {
+  claim is_permutation(result, tied)
+
   if tied.size == 1 { return copy tied }
   other_exits = tied.filter(tap => tap.kind is :off and not ends_trip(rules, previous, tap))
   exited = Set.of(other_exits.map(tap => tap.vehicle))
@@ -68,6 +75,8 @@ fn zone_of(rules: Rules, tap: Tap) -> Zones {
 // Returns the trip that these taps begin with. They have to be in order.
 pub fn first_trip(rules: Rules, taps: [Tap]) -> Trip {
   require taps.size > 0
+
+  claim if succeeds { 0 < result.tap_count <= taps.size }
 
   start = taps[0]
   zones = zone_of(rules, start)

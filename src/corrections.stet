@@ -19,6 +19,8 @@ pub type Problem = settled_twice(Tap) | received_too_soon(Tap) | total_too_large
 
 // Returns none if every upload is a duplicate of a settled tap.
 pub fn correct_rider(tariff: Tariff, account: Account, uploads: [Upload]) -> Correction? {
+  require uploads.all(upload => upload.rider == account.rider)
+
   claim if uploads.all(upload => account.taps().has(upload.tap)) {
     succeeds and result is none
   } else {

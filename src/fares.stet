@@ -2,6 +2,7 @@
 // no files, clock or network. Start with `Tariff.new` and `correct`.
 import json
 import ./accounts
+import ./charges
 import ./corrections { Problem }
 import ./tariff
 import ./trips { Name, UnknownStop }
@@ -38,17 +39,28 @@ pub Refusal is Shown {
 // hold the whole of every fare week that a late tap may change, since caps count all of its
 // journeys.
 pub fn correct(fare_rules: Tariff, settled: [Account], late: [Upload]) -> List<Correction> {
+  claim if succeeds { result.all_distinct(made => made.rider) }
+  claim if succeeds {
+    every made in result { charges.keeps_caps(fare_rules, made.after) }
+  }
+
   positions = positions_by_rider(settled)
   uploads = late.group_by(upload => upload.rider)
   var results = List<Correction>()
-  for rider in uploads.keys().sorted() {
-    result = if positions.get(rider) is some(at) {
+  riders = uploads.keys().sorted()
+  for i, rider in riders {
+    invariant results.all_distinct(made => made.rider)
+    invariant every made in results {
+      riders[..i].has(made.rider) and charges.keeps_caps(fare_rules, made.after)
+    }
+
+    found = if positions.get(rider) is some(at) {
       correct_or_refuse(fare_rules, settled[at], uploads[rider])
     } else {
       correct_or_refuse(fare_rules, Account { rider, journeys: [] }, uploads[rider])
     }
 
-    if result is some(correction) { results.push(correction) }
+    if found is some(correction) { results.push(correction) }
   }
 
   results
@@ -69,6 +81,10 @@ pub fn settle(take settled: List<Account>, made: [Correction]) -> List<Account> 
 }
 
 fn correct_or_refuse(fare_rules: Tariff, account: Account, uploads: [Upload]) -> Correction? {
+  claim if succeeds and result is some(made) {
+    made.rider == account.rider and charges.keeps_caps(fare_rules, made.after)
+  }
+
   corrections.correct_rider(fare_rules, account, uploads) catch e {
     reason: Reason = match e {
       UnknownStop(unknown) => :unknown_stop(unknown.stop)
@@ -80,6 +96,10 @@ fn correct_or_refuse(fare_rules: Tariff, account: Account, uploads: [Upload]) ->
 }
 
 fn positions_by_rider(settled: [Account]) -> Map<Name, Size> {
+  claim if succeeds {
+    every rider, at in result { at < settled.size and settled[at].rider == rider }
+  }
+
   var positions = Map<Name, Size>()
   for at, account in settled {
     if positions.has(account.rider) { fail Refusal { rider: account.rider, reason: :two_accounts } }

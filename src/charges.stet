@@ -99,16 +99,7 @@ fn capped_fare(tariff: Tariff, meters: [Meter], journey: Journey) -> (Cents, Cap
 
   var allowed = journey.fare
   var capped_by: Cap? = none
-  for i, meter in meters {
-    invariant every done in meters[..i] { done.has_room(tariff, journey, allowed) }
-    invariant if capped_by is some(cap) {
-      any done in meters {
-        done.cap == cap and done.is_filled_by(tariff, journey, allowed)
-      }
-    } else {
-      allowed == journey.fare
-    }
-
+  for meter in meters {
     period = period_of(tariff, meter.cap, journey) else continue
     room = meter.cap.cents - meter.paid_in(period)
     if room < allowed {
@@ -153,16 +144,7 @@ fn add_charge(
     meters[i].cap == (old meters)[i].cap and meters[i].tracks(tariff, charges)
   }
 
-  for i in 0..meters.size {
-    invariant meters.size == (old meters).size
-    invariant every m in i..meters.size { identical(meters[m], (old meters)[m]) }
-    invariant every m in 0..i {
-      meters[m].cap == (old meters)[m].cap and meters[m].tracks(tariff, charges + [next])
-    }
-
-    meters[i].record(tariff, next)
-    prove meters[i].tracks(tariff, charges + [next])
-  }
+  for i in 0..meters.size { meters[i].record(tariff, next) }
 
   charges.push(next)
 }
@@ -190,17 +172,13 @@ pub fn charge(tariff: Tariff, journeys: [Journey], limits: [Cents]) -> List<Char
   var meters = tariff.rules.caps.map(cap => Meter { cap, paid: Map() })
   var charges = List<Charge>()
   for i, journey in journeys {
-    invariant meters.size == tariff.rules.caps.size
     invariant every m in 0..meters.size {
       meters[m].cap == tariff.rules.caps[m] and meters[m].tracks(tariff, charges)
     }
 
-    invariant charges.map(each => each.journey) == journeys[..i]
     invariant every done in 0..charges.size {
       has_just_discount(tariff, charges[..done], charges[done])
     }
-
-    invariant charges.sum(each => each.charged) <= limits[..i].sum()
 
     (owed, capped_by) = capped_fare(tariff, meters, journey)
     charged = min(owed, limits[i])

@@ -18,6 +18,7 @@ pub fn Charge.settled(self) -> SettledJourney {
   SettledJourney { taps: @journey.taps, charged: @charged }
 }
 
+// The claims' own statement of which journeys a cap covers. Keep it apart from `period_of`.
 pub spec fn counts_toward(tariff: Tariff, cap: Cap, period: Day, journey: Journey) -> Bool {
   start = journey.taps[0].at
   (journey.outcome is :complete or tariff.rules.penalty.is_capped)

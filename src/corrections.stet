@@ -21,6 +21,7 @@ pub type Problem = settled_twice(Tap) | received_too_soon(Tap) | total_too_large
 pub fn correct_rider(tariff: Tariff, account: Account, uploads: [Upload]) -> Correction? {
   require uploads.all(upload => upload.rider == account.rider)
 
+  // Duplicates change nothing, and a new tap is never ignored.
   claim if uploads.all(upload => account.taps().has(upload.tap)) {
     succeeds and result is none
   } else {
@@ -37,6 +38,8 @@ pub fn correct_rider(tariff: Tariff, account: Account, uploads: [Upload]) -> Cor
   }
 
   claim if succeeds and result is some(made) { charges.keeps_caps(tariff, made.after) }
+
+  // Every tap is in exactly one journey, and none is made up.
   claim if succeeds and result is some(made) {
     every tap: Tap {
       is_known = account.taps().has(tap) or uploads.any(upload => upload.tap == tap)
@@ -45,6 +48,7 @@ pub fn correct_rider(tariff: Tariff, account: Account, uploads: [Upload]) -> Cor
     }
   }
 
+  // Overdue taps alone never cost the rider anything.
   claim if succeeds and result is some(made) {
     if uploads.all(
       upload => account.taps().has(upload.tap)

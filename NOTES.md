@@ -20,3 +20,25 @@ SPEC.md leaves these open. Each says what the library does until the fare office
 4. A tap that arrives after the collection deadline never makes me pay more, then or in a later run.
 5. I get one adjustment, and it's exactly the difference between my journeys before and after.
 6. I never pay more than a journey's fare, and a transfer never costs more than separate trips.
+
+## Other rules
+- A rider with no new tap gets no correction, even if their settled charges are wrong. A rider with
+  one gets a correction, even if its adjustment is 0.
+- A new tap has all of that rider's supplied journeys repriced by the one tariff, so leave out weeks
+  that another tariff priced. An overcharge is always refunded. An undercharge is collected only if
+  one of the run's timely taps arrived before that week's deadline.
+- A journey belongs to the day and the week of its first tap, by the local clock.
+- The same tap again at the same stop and vehicle, within `repeat_seconds` of the first, is part of
+  the same trip.
+- Taps at the same instant are ordered so that a rider leaves one vehicle before boarding the next.
+- An unfinished trip is never part of a transfer. If penalties are capped, it's in its tap's zone.
+- A tap's earliest upload in a run decides whether it's overdue, and later runs don't revisit that.
+- An overdue tap leaves a rebuilt journey costing at most the earlier journeys whose first taps it
+  holds. So a wholly new journey is free, and so is the second half of one that's split.
+- A waived fare counts toward no cap, so only a timely trip brings a cap forward by its own fare.
+- Once a rider has overdue taps, a run with timely ones also holds each journey to what the tariff
+  would charge without the overdue taps.
+- The whole batch is refused if a rider has two accounts, or if a rider with a new tap has a tap
+  that's settled twice, a stop that the tariff lacks, a new tap received before it was made, or
+  settled charges whose sum overflows.
+- No amount in a tariff may be above 1,000,000,000 cents, so that sums can't overflow.

@@ -1,43 +1,74 @@
-// Runs the library on made-up travel, against a slow model of the sample tariff and against the
-// rules in NOTES.md. The model calls none of the library's code.
-import random
-import ./fares { Account, Correction, Tap, Tariff, Upload }
-import ./helpers { january, sample_rules, sample_tariff }
-import ./tariff { Penalty, Rules }
+// A slow model of what a rider pays when every tap comes in time. It calls none of the library's
+// code.
+import time
+import ./fares { Rules, Tap, Upload }
+import ./made_up { City }
+import ./tariff { Cap }
 
 data Ride { taps: List<Tap>, is_complete: Bool }
 
-fn zone(tap: Tap) -> Int {
-  if tap.stop == "d" { 3 } else if tap.stop == "c" { 2 } else { 1 }
+// A journey's taps, and what's paid for it.
+pub type Paid = (List<Tap>, Int)
+
+pub fn total(charges: [Paid]) -> Int { charges.sum(each => each.1) }
+
+pub fn day(city: City, at: Moment) -> time.Date {
+  wall = at + if at < city.place.change { city.place.before } else { city.place.after }
+  time.date(if time.time_of_day(wall) < city.rules.calendar.day_starts { wall - 24h } else { wall })
 }
 
-fn zone_fare(rides: [Ride]) -> Int {
-  zones = rides.flat_map(ride => ride.taps).map(tap => zone(tap)).sorted()
-  [200, 300, 450][zones[zones.size - 1] - zones[0]]
+pub fn week(city: City, at: Moment) -> time.Date {
+  var date = day(city, at)
+  while date.weekday() != Int(city.rules.calendar.week_starts) + 1 { date = later(date, -1) }
+  date
 }
 
-fn fare(journey: [Ride]) -> Int {
-  if not journey[0].is_complete { return 500 }
-  last = journey.size - 1
-  if last == 0 { return zone_fare(journey) }
-  min(zone_fare(journey) + 25 * last, fare(journey[..last]) + zone_fare(journey[last..]))
+fn later(date: time.Date, days: Int) -> time.Date { date.plus_days(days) else panic("no such day") }
+
+pub fn is_overdue(city: City, upload: Upload) -> Bool {
+  last_day = later(week(city, upload.tap.at), 6 + Int(city.rules.calendar.collection_days))
+  day(city, upload.received) > last_day
 }
 
-// No two of the taps may be at the same instant.
-fn model_journeys(taps: [Tap]) -> List<List<Ride>> {
+fn can_end(rules: Rules, start: Tap, tap: Tap) -> Bool {
+  (start.kind, tap.kind) == (:on, :off)
+    and tap.vehicle == start.vehicle
+    and (tap.at - start.at).ms() <= 60_000 * Int(rules.max_trip_minutes)
+}
+
+// At each instant, the rider leaves the vehicle that they're on, then deals with each other vehicle
+// that has a tap off, and boards last. Names settle what's left.
+fn in_order(rules: Rules, taps: [Tap]) -> List<Tap> {
+  var ordered = List<Tap>()
+  for at in Set.of(taps.map(tap => tap.at)).keys().sorted() {
+    tied = taps.filter(tap => tap.at == at).sorted_by(tap => "{tap.stop}")
+    leaving = tied.filter(tap => ordered.last() is some(last) and can_end(rules, last, tap))
+    var through = List<Tap>(), boarding = List<Tap>()
+    for vehicle in Set.of(tied.map(tap => tap.vehicle)).keys().sorted() {
+      own = tied.filter(tap => tap.vehicle == vehicle and not leaving.has(tap))
+      (ons, offs) = (own.filter(tap => tap.kind is :on), own.filter(tap => tap.kind is :off))
+      if offs.is_empty() { boarding.extend(ons) } else { through.extend(ons + offs) }
+    }
+
+    ordered.extend(leaving + through + boarding)
+  }
+
+  ordered
+}
+
+fn rides_of(rules: Rules, taps: [Tap]) -> List<Ride> {
   var rides = List<Ride>()
-  for tap in taps.sorted_by(tap => tap.at) {
+  for tap in in_order(rules, taps) {
     if edit rides.last() is some(ride) {
-      start = ride.taps[0]
       if ride.taps.first_where(other => other.kind == tap.kind) is some(like) {
         is_same_reader = like.stop == tap.stop and like.vehicle == tap.vehicle
         if is_same_reader
-            and tap.at - like.at <= 60s
+            and (tap.at - like.at).ms() <= 1000 * Int(rules.repeat_seconds)
             and not (ride.is_complete and tap.kind is :on) {
           ride.taps.push(tap)
           continue
         }
-      } else if tap.kind is :off and tap.vehicle == start.vehicle and tap.at - start.at <= 90m {
+      } else if can_end(rules, ride.taps[0], tap) {
         ride.taps.push(tap)
         ride.is_complete = true
         continue
@@ -47,13 +78,18 @@ fn model_journeys(taps: [Tap]) -> List<List<Ride>> {
     rides.push(Ride { taps: [tap], is_complete: false })
   }
 
+  rides
+}
+
+fn journeys_of(rules: Rules, taps: [Tap]) -> List<List<Ride>> {
   var journeys = List<List<Ride>>()
-  for ride in rides {
+  for ride in rides_of(rules, taps) {
     if edit journeys.last() is some(journey)
         and journey[0].is_complete
         and ride.is_complete
-        and journey.size < 3
-        and ride.taps[0].at - journey[0].taps[0].at <= 60m {
+        and journey.size <= Int(rules.transfers.max_count)
+        and (ride.taps[0].at - journey[0].taps[0].at).ms()
+          <= 60_000 * Int(rules.transfers.window_minutes) {
       journey.push(ride)
     } else {
       journeys.push([ride])
@@ -63,139 +99,63 @@ fn model_journeys(taps: [Tap]) -> List<List<Ride>> {
   journeys
 }
 
-fn day(tap: Tap) -> Int { (tap.at - january("4 04:00")).ms().floor_div(86_400_000) }
-
-fn week(tap: Tap) -> Int { day(tap).floor_div(7) }
-
-fn is_overdue(upload: Upload) -> Bool {
-  upload.received >= january("14 04:00") + 24h * 7 * week(upload.tap)
+fn zones(rules: Rules, rides: [Ride]) -> List<Int> {
+  rides.flat_map(ride => ride.taps).map(tap => Int(rules.stops[tap.stop])).sorted()
 }
 
-// Each journey's taps and charge, had all of these taps come in time.
-fn model_charges(taps: [Tap], caps_penalties: Bool) -> List<(List<Tap>, Int)> {
-  var charges = List<(List<Tap>, Int)>(), counted = List<(List<Tap>, Int)>()
-  for journey in model_journeys(taps) {
-    own = journey.flat_map(ride => ride.taps)
-    var cents = fare(journey)
-    if journey[0].is_complete or caps_penalties {
-      today = counted.filter(each => day(each.0[0]) == day(own[0]))
-      this_week = counted.filter(each => week(each.0[0]) == week(own[0]))
-      inner = today.filter(each => each.0.all(tap => zone(tap) == 1))
-      cents = min(cents, min(1000 - total(today), 1500 - total(this_week)))
-      if own.all(tap => zone(tap) == 1) { cents = min(cents, 550 - total(inner)) }
-      counted.push((own, cents))
-    }
+fn zone_fare(rules: Rules, rides: [Ride]) -> Int {
+  visited = zones(rules, rides)
+  rules.fares[visited[visited.size - 1] - visited[0]]
+}
 
-    charges.push((own, cents))
+fn fare(rules: Rules, journey: [Ride]) -> Int {
+  if not journey[0].is_complete { return rules.penalty.cents }
+  last = journey.size - 1
+  if last == 0 { return zone_fare(rules, journey) }
+  min(
+    zone_fare(rules, journey) + rules.transfers.fee * last,
+    fare(rules, journey[..last]) + zone_fare(rules, journey[last..]),
+  )
+}
+
+// A journey with all that the caps ask about it, and what's paid for it.
+data Entry { day: time.Date, week: time.Date, zones: List<Int>, is_capped: Bool, cents: Int }
+
+fn covers(cap: Cap, entry: Entry) -> Bool {
+  inside = cap.zones else return entry.is_capped
+  entry.is_capped and entry.zones.all(zone => Int(inside.first) <= zone <= Int(inside.last))
+}
+
+fn capped(city: City, earlier: [Entry], journey: [Ride]) -> Entry {
+  start = journey[0].taps[0].at
+  var entry = Entry {
+    day: day(city, start),
+    week: week(city, start),
+    zones: zones(city.rules, journey),
+    is_capped: journey[0].is_complete or city.rules.penalty.is_capped,
+    cents: fare(city.rules, journey),
   }
 
-  charges
-}
+  for cap in city.rules.caps.filter(cap => covers(cap, entry)) {
+    counted = earlier.filter(other => {
+      covers(cap, other)
+        and other.week == entry.week
+        and (cap.period is :weekly or other.day == entry.day)
+    })
 
-fn total(charges: [(List<Tap>, Int)]) -> Int { charges.sum(each => each.1) }
-
-fn charges_in(account: Account) -> List<(List<Tap>, Int)> {
-  account.journeys.map(journey => (journey.taps, Int(journey.charged)))
-}
-
-// Busy mornings around the start of a fare day and of a fare week, with some taps lost or fumbled.
-fn made_up_taps(edit rng: random.Rng) -> List<Tap> {
-  var taps = List<Tap>()
-  for date in [4, 5, 10, 11, 12] {
-    var at = january("{date} 03:00")
-    for _ in 0..rng.below(7) {
-      vehicle = ["bus", "tram"][rng.below(2)]
-      for is_on in [true, false] {
-        at += [1m, 5m, 10m, 10m, 20m, 30m, 90m][rng.below(7)]
-        stop = ["a", "a", "b", "b", "c", "d"][rng.below(6)]
-        tap = Tap { at, kind: if is_on { :on } else { :off }, stop, vehicle }
-        if rng.below(12) > 0 { taps.push(tap) }
-        if rng.below(12) == 0 { taps.push(Tap { ..tap, at: at + 20s }) }
-      }
-    }
+    entry.cents = min(entry.cents, cap.cents - counted.sum(other => other.cents))
   }
 
-  rng.shuffle(edit taps)
-  taps
+  entry
 }
 
-// The deadlines of the three weeks fall on 7, 14 and 21 January.
-fn made_up_uploads(edit rng: random.Rng, taps: [Tap]) -> List<Upload> {
-  taps.map(tap => {
-    delay = 24h * [0, 0, 0, 0, 1, 3, 6, 12][rng.below(8)]
-    Upload { rider: "ann", tap, received: tap.at + delay }
-  })
-}
-
-fn tariff_that(caps_penalties: Bool) -> Tariff {
-  sample_tariff(Rules {
-    ..sample_rules(),
-    penalty: Penalty { cents: 500, is_capped: caps_penalties },
-  })
-}
-
-// Returns the account after a run, having checked that the adjustment explains the change.
-fn run(rules: Tariff, account: Account, uploads: [Upload]) -> Account {
-  made = fares.correct(rules, [account], uploads)
-  next = fares.settle([account], made)[0]
-  expect made.sum(each => each.adjustment) == total(charges_in(next)) - total(charges_in(account))
-  next
-}
-
-fn no_travel() -> Account { Account { rider: "ann", journeys: [] } }
-
-test "taps that come in time are charged as the model says, however they're batched" (
-  seed: u64,
-  caps_penalties: Bool,
-) {
-  var rng = random.new(seed), account = no_travel()
-  taps = made_up_taps(edit rng).filter(tap => week(tap) >= 0)  // The week before is closed.
-  uploads = taps.map(tap => Upload { rider: "ann", tap, received: january("14 03:59") })
-  for batch in uploads.chunks(1 + rng.below(30)) {
-    account = run(tariff_that(caps_penalties), account, batch)
+pub fn charges(city: City, taps: [Tap]) -> List<Paid> {
+  var paid = List<Paid>(), entries = List<Entry>()
+  for journey in journeys_of(city.rules, taps) {
+    entry = capped(city, entries, journey)
+    paid.push((journey.flat_map(ride => ride.taps), entry.cents))
+    entries.push(entry)
   }
 
-  expect charges_in(account) == model_charges(taps, caps_penalties)
-}
-
-test "over many runs in any order, nobody pays more than if overdue taps had been lost" (
-  seed: u64,
-  caps_penalties: Bool,
-) {
-  var rng = random.new(seed), account = no_travel(), seen = List<Upload>()
-  var uploads = made_up_uploads(edit rng, made_up_taps(edit rng))
-  if rng.below(2) == 0 { uploads.sort_by(upload => upload.received) }
-  rules = tariff_that(caps_penalties)
-  for batch in uploads.chunks(1 + rng.below(20)) {
-    without_overdue = run(rules, account, batch.filter(upload => not is_overdue(upload)))
-    account = run(rules, account, batch)
-    seen.extend(batch)
-
-    paid = total(charges_in(account))
-    timely = seen.filter(upload => not is_overdue(upload)).map(upload => upload.tap)
-    expect paid <= total(charges_in(without_overdue))
-    expect paid <= total(model_charges(timely, caps_penalties))
-
-    // Overdue taps still take their place in the journeys.
-    everything = model_charges(seen.map(upload => upload.tap), caps_penalties)
-    expect account.journeys.map(journey => journey.taps) == everything.map(each => each.0)
-  }
-}
-
-test "neither duplicates nor the order of uploads change a correction" (seed: u64) {
-  var rng = random.new(seed)
-
-  // A coarse clock puts many taps at the same instant.
-  taps = made_up_taps(edit rng).map(tap => {
-    Tap { ..tap, at: Moment.from_ms(tap.at.ms().round_up(1_800_000)) }
-  })
-
-  uploads = made_up_uploads(edit rng, taps)
-  half = uploads.size / 2
-  account = run(sample_tariff(), no_travel(), uploads[..half])
-
-  var noisy = uploads + uploads.map(upload => Upload { ..upload, received: upload.received + 240h })
-  rng.shuffle(edit noisy)
-  expect fares.correct(sample_tariff(), [account], noisy)
-    == fares.correct(sample_tariff(), [account], uploads[half..])
+  paid
 }

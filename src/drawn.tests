@@ -1,0 +1,81 @@
+// Runs the library on made-up tariffs and travel, against the model and the rules in NOTES.md.
+import random
+import ./fares { Account, Tariff, Upload }
+import ./helpers { sample_tariff }
+import ./made_up
+import ./model { Paid, total }
+
+fn charges_in(account: Account) -> List<Paid> {
+  account.journeys.map(journey => (journey.taps, Int(journey.charged)))
+}
+
+// Returns the account after a run, having checked that the adjustment explains the change.
+fn run(rules: Tariff, account: Account, uploads: [Upload]) -> Account {
+  made = fares.correct(rules, [account], uploads)
+  next = fares.settle([account], made)[0]
+  expect made.sum(each => each.adjustment) == total(charges_in(next)) - total(charges_in(account))
+  next
+}
+
+fn no_travel() -> Account { Account { rider: "ann", journeys: [] } }
+
+test "taps that come in time are charged as the model says, however they're batched" (seed: u64) {
+  var rng = random.new(seed), account = no_travel(), city = made_up.city(edit rng)
+  city.rules.calendar.collection_days = 30  // so that every week is open in every run
+  rules = sample_tariff(city.rules)
+  taps = made_up.taps(edit rng, city)
+  uploads = taps.map(tap => Upload { rider: "ann", tap, received: city.place.change + 24h * 10 })
+  for batch in uploads.chunks(1 + rng.below(30)) { account = run(rules, account, batch) }
+
+  expect charges_in(account) == model.charges(city, taps)
+}
+
+test "one batch of timely taps over several weeks is charged as the model says" (seed: u64) {
+  var rng = random.new(seed)
+  city = made_up.city(edit rng)
+  taps = made_up.taps(edit rng, city)
+  uploads = taps.map(tap => Upload { rider: "ann", tap, received: tap.at })
+  account = run(sample_tariff(city.rules), no_travel(), uploads)
+  expect charges_in(account) == model.charges(city, taps)
+}
+
+test "over many runs in any order, nobody pays more than if overdue taps had been lost" (
+  seed: u64,
+) {
+  var rng = random.new(seed), account = no_travel(), seen = List<Upload>()
+  city = made_up.city(edit rng)
+  rules = sample_tariff(city.rules)
+  var uploads = made_up.uploads(edit rng, made_up.taps(edit rng, city))
+  if rng.below(2) == 0 { uploads.sort_by(upload => upload.received) }
+  for batch in uploads.chunks(1 + rng.below(20)) {
+    without_overdue = run(rules, account, batch.filter(each => not model.is_overdue(city, each)))
+    account = run(rules, account, batch)
+    seen.extend(batch)
+
+    paid = total(charges_in(account))
+    (late, timely) = (
+      seen.filter(upload => model.is_overdue(city, upload)).map(upload => upload.tap),
+      seen.filter(upload => not model.is_overdue(city, upload)).map(upload => upload.tap),
+    )
+    expect paid <= total(charges_in(without_overdue))
+    expect paid <= total(model.charges(city, timely))
+    expect Set.of(account.overdue_taps) == Set.of(late)
+
+    // Overdue taps still take their place in the journeys.
+    everything = model.charges(city, late + timely)
+    expect account.journeys.map(journey => journey.taps) == everything.map(each => each.0)
+  }
+}
+
+test "neither duplicates nor the order of uploads change a correction" (seed: u64) {
+  var rng = random.new(seed)
+  city = made_up.city(edit rng)
+  rules = sample_tariff(city.rules)
+  uploads = made_up.uploads(edit rng, made_up.taps(edit rng, city))
+  half = uploads.size / 2
+  account = run(rules, no_travel(), uploads[..half])
+
+  var noisy = uploads + uploads.map(upload => Upload { ..upload, received: upload.received + 240h })
+  rng.shuffle(edit noisy)
+  expect fares.correct(rules, [account], noisy) == fares.correct(rules, [account], uploads[half..])
+}

@@ -1,0 +1,122 @@
+// Makes up tariffs and travel for the drawn tests.
+import random { Rng }
+import time
+import ./calendar { CalendarRules, Weekday }
+import ./fares { Rules, Tap, Upload }
+import ./helpers { january, sample_rules }
+import ./tariff { Cap, Penalty, Transfers, Zones }
+
+// A time zone's offsets on each side of one change of its clocks. They're written out so that the
+// model doesn't share the library's time zone data.
+pub data Place { time_zone: Text, change: Moment, before: Duration, after: Duration }
+
+pub data City { rules: Rules, place: Place }
+
+fn place(time_zone: Str, change: Str, before: Duration, after: Duration) -> Place {
+  Place { time_zone, change: time.parse(change) else panic("not a time"), before, after }
+}
+
+fn places() -> List<Place> {
+  [
+    place("Europe/London", "2027-03-28T01:00:00Z", 0m, 60m),
+    place("Europe/London", "2027-10-31T01:00:00Z", 60m, 0m),
+    place("America/New_York", "2027-03-14T07:00:00Z", -5h, -4h),
+    place("America/New_York", "2027-11-07T06:00:00Z", -4h, -5h),
+    place("Australia/Lord_Howe", "2027-04-03T15:00:00Z", 11h, 630m),
+    place("Asia/Kathmandu", "1969-12-31T12:00:00Z", 330m, 330m),
+  ]
+}
+
+pub fn pick<T: Copy>(edit rng: Rng, choices: [T]) -> T { choices[rng.below(choices.size)] }
+
+// One city in four has the sample tariff. In the others, caps may overlap in any way, a wider
+// journey may have a lower fare, and a fare day may start in the hour that the clocks repeat.
+pub fn city(edit rng: Rng) -> City {
+  if rng.below(4) == 0 {
+    penalty = Penalty { cents: 500, is_capped: rng.below(2) == 0 }
+    return City {
+      rules: Rules { ..sample_rules(), penalty },
+      place: Place { time_zone: "UTC", change: january("10 12:00"), before: 0m, after: 0m },
+    }
+  }
+
+  local = pick(edit rng, places())
+  day_starts = pick(edit rng, ["00:00", "01:30", "04:00", "04:30", "23:00"])
+  var caps = List<Cap>()
+  for _ in 0..rng.below(5) { caps.push(cap(edit rng)) }
+
+  rules = Rules {
+    calendar: CalendarRules {
+      time_zone: local.time_zone,
+      day_starts: time.TimeOfDay.parse(day_starts) else panic("not a time"),
+      week_starts: pick(edit rng, Weekday.all),
+      collection_days: pick(edit rng, [0, 1, 3, 9]),
+    },
+    stops: Map.of_pairs([("a", 4), ("b", 4), ("c", 5), ("d", 6)]),
+    fares: [
+      pick(edit rng, [0, 150, 200, 200]),
+      pick(edit rng, [100, 200, 300, 300]),
+      pick(edit rng, [300, 450, 900]),
+    ],
+    max_trip_minutes: pick(edit rng, [10, 30, 90, 90]),
+    repeat_seconds: pick(edit rng, [0, 20, 60, 300]),
+    transfers: Transfers {
+      window_minutes: pick(edit rng, [0, 30, 60, 180]),
+      max_count: pick(edit rng, [0, 1, 2, 9]),
+      fee: pick(edit rng, [0, 25, 250]),
+    },
+    penalty: Penalty { cents: pick(edit rng, [0, 120, 500]), is_capped: rng.below(2) == 0 },
+    caps,
+  }
+
+  City { rules, place: local }
+}
+
+fn cap(edit rng: Rng) -> Cap {
+  (first, last) = pick(edit rng, [(4, 4), (4, 4), (4, 5), (5, 6), (6, 6)])
+  Cap {
+    period: if rng.below(2) == 0 { :daily } else { :weekly },
+    cents: pick(edit rng, [0, 201, 350, 550, 900, 1500]),
+    zones: if rng.below(3) == 0 { none } else { Zones { first: u16(first), last: u16(last) } },
+  }
+}
+
+// Busy hours around the start of a fare day, of a fare week and of the day when the clocks change,
+// with some taps lost or fumbled. Half of the riders meet readers whose clocks are so coarse that
+// many taps are at the same instant.
+pub fn taps(edit rng: Rng, town: City) -> List<Tap> {
+  calendar = town.rules.calendar
+  change_date = time.date(town.place.change + town.place.before)
+  change_day = change_date.at(calendar.day_starts) - town.place.before
+  week_start = Int(calendar.week_starts) + 1 - change_date.weekday()
+  tick = pick(edit rng, [1ms, 1ms, 10m, 30m])
+  var made = Set<Tap>()
+  for day in Set.of([0, week_start - 6, week_start - 1, week_start, week_start + 1]) {
+    var at = change_day + 24h * day - 1h
+    for _ in 0..rng.below(7) {
+      vehicle = pick(edit rng, ["bus", "tram"])
+      for is_on in [true, false] {
+        at += pick(edit rng, [1m, 5m, 10m, 10m, 20m, 30m, 90m])
+        stop = pick(edit rng, ["a", "a", "b", "b", "c", "d"])
+        tap = Tap { at: rounded(at, tick), kind: if is_on { :on } else { :off }, stop, vehicle }
+        if rng.below(12) > 0 { made.add(tap) }
+        if rng.below(12) == 0 { made.add(Tap { ..tap, at: rounded(at + 20s, tick) }) }
+      }
+    }
+  }
+
+  var shuffled = made.keys()
+  rng.shuffle(edit shuffled)
+  shuffled
+}
+
+fn rounded(at: Moment, tick: Duration) -> Moment {
+  Moment.from_ms(at.ms().floor_div(tick.ms()) * tick.ms())
+}
+
+pub fn uploads(edit rng: Rng, made: [Tap]) -> List<Upload> {
+  made.map(tap => {
+    delay = 24h * pick(edit rng, [0, 0, 0, 0, 1, 3, 6, 12])
+    Upload { rider: "ann", tap, received: tap.at + delay }
+  })
+}

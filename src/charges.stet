@@ -2,6 +2,7 @@
 import json { Json }
 import ./accounts { SettledJourney }
 import ./calendar { Day }
+import ./caps { Meters, Payment }
 import ./journeys { Journey }
 import ./tariff { Cap, Cents, Tariff }
 
@@ -18,7 +19,7 @@ pub fn Charge.settled(self) -> SettledJourney {
   SettledJourney { taps: @journey.taps, charged: @charged }
 }
 
-// The claims' own statement of which journeys a cap covers. Keep it apart from `period_of`.
+// The claims' own statement of which journeys a cap covers. Keep it apart from `caps.period_of`.
 pub spec fn counts_toward(tariff: Tariff, cap: Cap, period: Day, journey: Journey) -> Bool {
   start = journey.taps[0].at
   (journey.outcome is :complete or tariff.rules.penalty.is_capped)
@@ -49,105 +50,25 @@ pub spec fn keeps_caps(tariff: Tariff, charges: [Charge]) -> Bool {
   }
 }
 
+pub spec fn payments(tariff: Tariff, charges: [Charge]) -> [Payment] {
+  charges.map(each => Payment { travel: each.journey.travel(tariff), cents: each.charged })
+}
+
 // A fare is cut only by a cap that applies to it, and only to what that cap has left.
 pub spec fn has_just_discount(tariff: Tariff, earlier: [Charge], next: Charge) -> Bool {
   cap = next.capped_by else return next.cap_discount == 0
-  period = period_of(tariff, cap, next.journey) else return false
+  period = caps.period_of(cap, next.journey.travel(tariff)) else return false
   tariff.rules.caps.has(cap)
-    and paid_toward(tariff, cap, period, earlier) + next.charged + next.waived == cap.cents
+    and counts_toward(tariff, cap, period, next.journey)
+    and paid_toward(tariff, cap, period, earlier) + next.journey.fare - next.cap_discount
+      == cap.cents
 }
 
-// What a rider has paid toward one cap, for each day or week.
-type Meter { cap: Cap, paid: Map<Day, Cents> }
-
-fn Meter.paid_in(self, period: Day) -> Cents { @paid.get(period) else 0 }
-
-// Returns the day or week in which the journey counts toward the cap, or none if it doesn't count.
-fn period_of(tariff: Tariff, cap: Cap, journey: Journey) -> Day? {
-  claim every period: Day {
-    (result == period) == counts_toward(tariff, cap, period, journey)
-  }
-
-  if journey.outcome is not :complete and not tariff.rules.penalty.is_capped { return none }
-  if cap.zones is some(zones) and not zones.contains(journey.zones) { return none }
-  match cap.period {
-    :daily => tariff.calendar.day_of(journey.start())
-    :weekly => tariff.calendar.week_of(journey.start())
-  }
-}
-
-spec fn Meter.has_room(self, tariff: Tariff, journey: Journey, cents: Int) -> Bool {
-  every period: Day {
-    if counts_toward(tariff, @cap, period, journey) { @paid_in(period) + cents <= @cap.cents }
-  }
-}
-
-spec fn Meter.is_filled_by(self, tariff: Tariff, journey: Journey, cents: Int) -> Bool {
-  period_of(tariff, @cap, journey) is some(period) and @paid_in(period) + cents == @cap.cents
-}
-
-// Returns as much of the fare as the caps allow, and the tightest cap if that's not all of it.
-fn capped_fare(tariff: Tariff, meters: [Meter], journey: Journey) -> (Cents, Cap?) {
-  claim result.0 <= journey.fare
-  claim every meter in meters { meter.has_room(tariff, journey, result.0) }
-  claim if result.1 is some(cap) {
-    any meter in meters {
-      meter.cap == cap and meter.is_filled_by(tariff, journey, result.0)
-    }
-  } else {
-    result.0 == journey.fare
-  }
-
-  var allowed = journey.fare
-  var capped_by: Cap? = none
-  for meter in meters {
-    period = period_of(tariff, meter.cap, journey) else continue
-    room = meter.cap.cents - meter.paid_in(period)
-    if room < allowed {
-      allowed = room
-      capped_by = meter.cap
-    }
-  }
-
-  (allowed, capped_by)
-}
-
-spec fn Meter.tracks(self, tariff: Tariff, charges: [Charge]) -> Bool {
-  every period: Day {
-    @paid_in(period) == paid_toward(tariff, @cap, period, charges) <= @cap.cents
-  }
-}
-
-fn Meter.record(edit self, tariff: Tariff, charge: Charge) {
-  claim @cap == old @cap
-  claim every period: Day {
-    counts = counts_toward(tariff, @cap, period, charge.journey)
-    @paid_in(period) == (old self).paid_in(period) + if counts { charge.charged } else { 0 }
-  }
-
-  period = period_of(tariff, @cap, charge.journey) else return
-  @paid[period] = @paid_in(period) + charge.charged
-}
-
-fn add_charge(
-  tariff: Tariff,
-  edit meters: List<Meter>,
-  edit charges: List<Charge>,
-  take next: Charge,
-) {
-  proved require every meter in meters {
-    meter.tracks(tariff, charges) and meter.has_room(tariff, next.journey, next.charged)
-  }
-
-  claim charges == old charges + [old next]
-  claim meters.size == (old meters).size
-  claim every i in 0..meters.size {
-    meters[i].cap == (old meters)[i].cap and meters[i].tracks(tariff, charges)
-  }
-
-  for i in 0..meters.size { meters[i].record(tariff, next) }
-
-  charges.push(next)
+// The meters count just what the claims' own statement of the caps does.
+proof fn meters_agree(tariff: Tariff, charges: [Charge], cap: Cap, period: Day) {
+  about paid_toward(tariff, cap, period, charges)
+  claim paid_toward(tariff, cap, period, charges)
+    == caps.spent(cap, period, payments(tariff, charges))
 }
 
 // The limits under which nothing is waived.
@@ -170,20 +91,18 @@ pub fn charge(tariff: Tariff, journeys: [Journey], limits: [Cents]) -> List<Char
 
   claim result.sum(each => each.charged) <= limits.sum()
 
-  var meters = tariff.rules.caps.map(cap => Meter { cap, paid: Map() })
-  var charges = List<Charge>()
+  var meters = Meters(tariff.rules.caps), charges = List<Charge>()
   for i, journey in journeys {
-    invariant every m in 0..meters.size {
-      meters[m].cap == tariff.rules.caps[m] and meters[m].tracks(tariff, charges)
-    }
-
+    invariant meters.caps == tariff.rules.caps and meters.paid == payments(tariff, charges)
     invariant every done in 0..charges.size {
       has_just_discount(tariff, charges[..done], charges[done])
     }
 
-    (owed, capped_by) = capped_fare(tariff, meters, journey)
+    travel = journey.travel(tariff)
+    (owed, capped_by) = meters.allowed(travel)
     charged = min(owed, limits[i])
-    add_charge(tariff, edit meters, edit charges, Charge {
+    meters.record(travel, charged)
+    charges.push(Charge {
       journey,
       capped_by,
       cap_discount: journey.fare - owed,

@@ -1,5 +1,6 @@
 // Joins trips into journeys, and works out what each costs before any cap.
 import json { Json }
+import ./caps { Travel }
 import ./tariff { Cents, Rules, Tariff, Zones }
 import ./trips { Outcome, Tap, Trip }
 
@@ -17,6 +18,16 @@ pub data Journey is Json {
 
 // A journey belongs to the day and the week in which it starts.
 pub fn Journey.start(self) -> Moment { @taps[0].at }
+
+pub fn Journey.travel(self, tariff: Tariff) -> Travel {
+  Travel {
+    day: tariff.calendar.day_of(@start()),
+    week: tariff.calendar.week_of(@start()),
+    is_capped: @outcome is :complete or tariff.rules.penalty.is_capped,
+    zones: @zones,
+    fare: @fare,
+  }
+}
 
 // Returns a rider's journeys in order of time. The taps may be in any order.
 pub fn assemble(tariff: Tariff, taps: [Tap]) -> List<Journey> {

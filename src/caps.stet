@@ -100,6 +100,24 @@ pub fn Meters.allowed(self, travel: Travel) -> (Cents, Cap?) {
   (allowed, capped_by)
 }
 
+// Returns what would be allowed for `next`, if `cents` were paid for `first` before it.
+pub fn Meters.allowed_after(self, first: Travel, cents: Cents, next: Travel) -> Cents {
+  proved require cents <= capped_fare(@caps, @paid, first)
+
+  claim result == capped_fare(@caps, @paid + [Payment { travel: first, cents }], next)
+
+  var allowed = next.fare
+  for i, meter in @meters {
+    invariant allowed == capped_fare(@caps[..i], @paid + [Payment { travel: first, cents }], next)
+
+    period = period_of(meter.cap, next) else continue
+    pending = if period_of(meter.cap, first) == period { cents } else { 0 }
+    allowed = min(allowed, meter.cap.cents - meter.total(period) - pending)
+  }
+
+  allowed
+}
+
 pub fn Meters.record(edit self, travel: Travel, cents: Cents) {
   proved require cents <= capped_fare(@caps, @paid, travel)
 

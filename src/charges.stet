@@ -5,13 +5,15 @@ import ./calendar { Day }
 import ./caps { Meters, Payment }
 import ./journeys { Journey }
 import ./tariff { Cap, Cents, Tariff }
+import ./transfers
 
 // What a journey costs the rider, and why that's less than its fare.
 pub data Charge is Json {
   journey: Journey,
   capped_by: Cap?,
   cap_discount: Cents,
-  waived: Cents,  // owed, but found out too late to collect
+  transfer_discount: Cents,  // what it would still cost above separate trips
+  waived: Cents,             // owed, but found out too late to collect
   charged: Cents,
 }
 
@@ -81,7 +83,7 @@ pub fn charge(tariff: Tariff, journeys: [Journey], limits: [Cents]) -> List<Char
   claim keeps_caps(tariff, result)
   claim result.map(each => each.journey) == journeys
   claim every each in result {
-    each.charged + each.waived + each.cap_discount == each.journey.fare
+    each.charged + each.waived + each.transfer_discount + each.cap_discount == each.journey.fare
   }
 
   claim every i in 0..result.size { has_just_discount(tariff, result[..i], result[i]) }
@@ -99,13 +101,15 @@ pub fn charge(tariff: Tariff, journeys: [Journey], limits: [Cents]) -> List<Char
     }
 
     travel = journey.travel(tariff)
-    (owed, capped_by) = meters.allowed(travel)
+    (capped, capped_by) = meters.allowed(travel)
+    owed = min(capped, transfers.limit(meters, journey.legs))
     charged = min(owed, limits[i])
     meters.record(travel, charged)
     charges.push(Charge {
       journey,
       capped_by,
-      cap_discount: journey.fare - owed,
+      cap_discount: journey.fare - capped,
+      transfer_discount: capped - owed,
       waived: owed - charged,
       charged,
     })

@@ -43,3 +43,16 @@ test "penalties are under the caps only if the tariff says so" {
   capped = Rules { ..sample_rules(), penalty: Penalty { cents: 500, is_capped: true } }
   expect amounts(taps, capped) == [500, 50, 0]
 }
+
+test "a transfer to a trip that a cap makes free adds nothing" {
+  full = rides(["4 08:00", "4 10:00", "4 12:00"])
+  wide = ride("4 17:00", "b", "c") + ride("4 17:15", "c", "b")
+  expect amounts(full + wide) == [200, 200, 150, 325]
+  expect amounts(full + wide + ride("4 17:30")) == [200, 200, 150, 325]
+}
+
+test "what a transfer saved earlier in the week doesn't pay for a dearer one" {
+  monday = rides(["4 08:00", "4 08:30"])
+  tuesday = rides(["5 08:00", "5 10:00", "5 12:00", "5 17:00"]) + ride("5 17:20", "b", "c")
+  expect amounts(monday + tuesday) == [225, 200, 200, 150, 300]
+}

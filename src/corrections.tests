@@ -111,3 +111,14 @@ test "a closed week that was capped in another order is left alone" {
   account = settled([(ride("4 08:00"), 150), (ride("4 10:00"), 200), (ride("4 12:00"), 200)])
   expect outcome(account, uploaded(ride("12 08:00"), "15 12:00")) == (200, [150, 200, 200, 200])
 }
+
+test "a transfer out of a full cap's zones collects no more than a separate trip" {
+  account = settled([
+    (ride("4 08:00"), 200),
+    (ride("4 10:00"), 200),
+    (ride("4 12:00"), 150),
+    (ride("4 17:00"), 0),
+  ])
+  expect outcome(account, uploaded(ride("4 17:20", "b", "c"))) == (300, [200, 200, 150, 300])
+  expect outcome(account, uploaded(ride("4 18:20", "b", "c"))) == (300, [200, 200, 150, 0, 300])
+}

@@ -6,26 +6,36 @@ import ./trips { Outcome, Tap, Trip }
 
 pub type Taps = List<Tap> where it.size > 0, "can't be empty"
 
+// One of a journey's trips by itself, and the journey as it would be if it ended with that trip.
+pub data Leg { alone: Travel, so_far: Travel }
+
 // One or more trips that are paid for together. An unfinished trip is always a journey by itself,
 // whose fare is the penalty.
-pub data Journey is Json {
+pub data Journey {
   taps: Taps,
   outcome: Outcome,
   zones: Zones,
   transfers: Size,
   fare: Cents,
+  legs: List<Leg> = [],
 }
+
+Journey is Json { skip legs }
 
 // A journey belongs to the day and the week in which it starts.
 pub fn Journey.start(self) -> Moment { @taps[0].at }
 
 pub fn Journey.travel(self, tariff: Tariff) -> Travel {
+  travel_at(tariff, @start(), @outcome, @zones, @fare)
+}
+
+fn travel_at(tariff: Tariff, start: Moment, outcome: Outcome, zones: Zones, fare: Cents) -> Travel {
   Travel {
-    day: tariff.calendar.day_of(@start()),
-    week: tariff.calendar.week_of(@start()),
-    is_capped: @outcome is :complete or tariff.rules.penalty.is_capped,
-    zones: @zones,
-    fare: @fare,
+    day: tariff.calendar.day_of(start),
+    week: tariff.calendar.week_of(start),
+    is_capped: outcome is :complete or tariff.rules.penalty.is_capped,
+    zones,
+    fare,
   }
 }
 
@@ -66,6 +76,8 @@ fn first_journey(tariff: Tariff, taps: [Tap]) -> Journey {
     fare: if first.outcome is :complete { tariff.fare(first.zones) } else { rules.penalty.cents },
   }
 
+  start = journey.travel(tariff)
+  journey.legs.push(Leg { alone: start, so_far: start })
   while journey.taps.size < taps.size {
     rest = taps[journey.taps.size..]
     next = trips.first_trip(rules, rest)
@@ -74,6 +86,10 @@ fn first_journey(tariff: Tariff, taps: [Tap]) -> Journey {
     journey.zones = journey.zones.widened(next.zones)
     journey.transfers += 1
     journey.taps.extend(rest[..next.tap_count])
+    journey.legs.push(Leg {
+      alone: travel_at(tariff, rest[0].at, :complete, next.zones, tariff.fare(next.zones)),
+      so_far: Travel { ..start, zones: journey.zones, fare: journey.fare },
+    })
   }
 
   journey

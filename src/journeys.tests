@@ -6,6 +6,9 @@ fn fares(taps: [Tap], rules: Rules = sample_rules()) -> List<Int> {
 
 test "a transfer joins two trips under one fare and a fee" {
   taps = ride("4 08:00") + ride("4 08:30", "b", "c")
+  monday = sample_tariff().calendar.day_of(taps[0].at)
+  first = Travel { day: monday, week: monday, is_capped: true, zones: Zones.only(1), fare: 200 }
+  second = Travel { ..first, zones: Zones { first: 1, last: 2 }, fare: 300 }
   expect assemble(sample_tariff(), taps.reversed()) == [
     Journey {
       taps,
@@ -13,6 +16,10 @@ test "a transfer joins two trips under one fare and a fee" {
       zones: Zones { first: 1, last: 2 },
       transfers: 1,
       fare: 325,
+      legs: [
+        Leg { alone: first, so_far: first },
+        Leg { alone: second, so_far: Travel { ..second, fare: 325 } },
+      ],
     },
   ]
 }

@@ -149,10 +149,20 @@ fn capped(city: City, earlier: [Entry], journey: [Ride]) -> Entry {
   entry
 }
 
+// A transfer adds at most what its trip would cost as a new journey.
+fn priced(city: City, earlier: [Entry], journey: [Ride]) -> Entry {
+  joined = capped(city, earlier, journey)
+  last = journey.size - 1
+  if last == 0 { return joined }
+  so_far = priced(city, earlier, journey[..last])
+  apart = so_far.cents + capped(city, earlier + [so_far], journey[last..]).cents
+  Entry { ..joined, cents: min(joined.cents, apart) }
+}
+
 pub fn charges(city: City, taps: [Tap]) -> List<Paid> {
   var paid = List<Paid>(), entries = List<Entry>()
   for journey in journeys_of(city.rules, taps) {
-    entry = capped(city, entries, journey)
+    entry = priced(city, entries, journey)
     paid.push((journey.flat_map(ride => ride.taps), entry.cents))
     entries.push(entry)
   }

@@ -67,6 +67,10 @@ fn reasons(charge: Charge) -> Text {
     parts.push("{money(charge.cap_discount)} over the {cap_name(cap)}")
   }
 
+  if charge.transfer_discount > 0 {
+    parts.push("{money(charge.transfer_discount)} over the cost of separate trips")
+  }
+
   if charge.waived > 0 {
     parts.push("{money(charge.waived)} waived after the deadline")
   }

@@ -1,5 +1,5 @@
 import ./calendar { CalendarRules }
-import ./helpers { in_time, off, on, rides, sample_rules, sample_tariff, settled, uploaded }
+import ./helpers { in_time, off, on, ride, rides, sample_rules, sample_tariff, settled, uploaded }
 import ./tariff { Rules }
 
 fn report_on(taps: [Tap], rider: Str = "ann", tariff: Tariff = sample_tariff()) -> Text {
@@ -13,6 +13,12 @@ test "penalties and a zone's cap are named" {
   expect text.contains("5.00  penalty 5.00 for no tap on\n")
   expect text.contains("5.00  penalty 5.00 for no tap off\n")
   expect text.ends_with("1.50  fare 2.00, 0.50 over the daily cap for zone 1\n")
+}
+
+test "a fare that's cut to the cost of separate trips says so" {
+  taps = rides(["4 08:00", "4 10:00", "4 12:00", "4 17:00"]) + ride("4 17:20", "b", "c")
+  expect report_on(taps)
+    .ends_with("3.00  fare 3.25, 1 transfer, 0.25 over the cost of separate trips\n")
 }
 
 test "times are local" {

@@ -92,19 +92,31 @@ pub fn charge(tariff: Tariff, journeys: [Journey], limits: [Cents]) -> List<Char
   }
 
   claim result.sum(each => each.charged) <= limits.sum()
+  claim result.sum(each => each.charged)
+    <= transfers.cost_without_transfers(tariff.rules.caps, journeys)
 
   var meters = Meters(tariff.rules.caps), charges = List<Charge>()
+
+  // A transfer can also keep a cap from filling, and so make a later journey dearer. So the trips
+  // are charged separately too, and no week's journeys get ahead of what their trips came to.
+  var apart = Meters(tariff.rules.caps), saved = Map<Day, Cents>()
   for i, journey in journeys {
     invariant meters.caps == tariff.rules.caps and meters.paid == payments(tariff, charges)
+    invariant apart.caps == tariff.rules.caps
+      and apart.paid == transfers.without_transfers(apart.caps, journeys[..i])
+    invariant charges.sum(each => each.charged) + saved.values().sum()
+      == apart.paid.sum(each => each.cents)
     invariant every done in 0..charges.size {
       has_just_discount(tariff, charges[..done], charges[done])
     }
 
     travel = journey.travel(tariff)
     (capped, capped_by) = meters.allowed(travel)
-    owed = min(capped, transfers.limit(meters, journey.legs))
+    allowance = (saved.get(travel.week) else 0) + transfers.charge_apart(edit apart, journey.legs)
+    owed = min(capped, min(transfers.limit(meters, journey.legs), allowance))
     charged = min(owed, limits[i])
     meters.record(travel, charged)
+    saved[travel.week] = allowance - charged
     charges.push(Charge {
       journey,
       capped_by,

@@ -56,3 +56,22 @@ test "what a transfer saved earlier in the week doesn't pay for a dearer one" {
   tuesday = rides(["5 08:00", "5 10:00", "5 12:00", "5 17:00"]) + ride("5 17:20", "b", "c")
   expect amounts(monday + tuesday) == [225, 200, 200, 150, 300]
 }
+
+test "a transfer doesn't make later trips dearer by keeping a cap from filling" {
+  morning = rides(["4 08:00", "4 10:00"])
+  expect amounts(morning + ride("4 12:00") + ride("4 14:00", "b", "c") + ride("4 17:00"))
+    == [200, 200, 150, 300, 0]
+  expect amounts(morning + ride("4 12:00") + ride("4 12:20", "b", "c") + ride("4 17:00"))
+    == [200, 200, 325, 125]
+}
+
+test "a transfer into a capped day costs no more than the separate trip would" {
+  taps = rides(["5 03:50", "5 04:10", "5 08:00", "5 10:00", "5 12:00"])
+  expect amounts(taps) == [225, 200, 200, 125]
+}
+
+test "nor does a transfer into a capped week" {
+  week = ["12", "13", "14", "15"].flat_map(day => ride("{day} 08:00", "a", "d"))
+  expect amounts(rides(["11 02:30", "11 04:10"]) + week) == [200, 200, 450, 450, 400, 0]
+  expect amounts(rides(["11 03:50", "11 04:10"]) + week) == [225, 450, 450, 400, 0]
+}

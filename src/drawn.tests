@@ -79,3 +79,13 @@ test "neither duplicates nor the order of uploads change a correction" (seed: u6
   rng.shuffle(edit noisy)
   expect fares.correct(rules, [account], noisy) == fares.correct(rules, [account], uploads[half..])
 }
+
+test "nobody pays more than under the same tariff with no transfers" (seed: u64) {
+  var rng = random.new(seed), city = made_up.city(edit rng)
+  taps = made_up.taps(edit rng, city)
+  uploads = taps.map(tap => Upload { rider: "ann", tap, received: tap.at })
+  account = run(sample_tariff(city.rules), no_travel(), uploads)
+
+  city.rules.transfers.max_count = 0
+  expect total(charges_in(account)) <= total(model.charges(city, taps))
+}

@@ -159,10 +159,23 @@ fn priced(city: City, earlier: [Entry], journey: [Ride]) -> Entry {
   Entry { ..joined, cents: min(joined.cents, apart) }
 }
 
+fn in_week(entries: [Entry], first_day: time.Date) -> Int {
+  entries.filter(entry => entry.week == first_day).sum(entry => entry.cents)
+}
+
+// A week's journeys never get ahead of what their trips would have cost with no transfers at all.
 pub fn charges(city: City, taps: [Tap]) -> List<Paid> {
   var paid = List<Paid>(), entries = List<Entry>()
+  var apart = List<Entry>(), owed_apart = List<Entry>()
   for journey in journeys_of(city.rules, taps) {
-    entry = priced(city, entries, journey)
+    var entry = priced(city, entries, journey)
+    for ride in journey {
+      trip = capped(city, apart, [ride])
+      apart.push(trip)
+      owed_apart.push(Entry { ..trip, week: entry.week })
+    }
+
+    entry.cents = min(entry.cents, in_week(owed_apart, entry.week) - in_week(entries, entry.week))
     paid.push((journey.flat_map(ride => ride.taps), entry.cents))
     entries.push(entry)
   }

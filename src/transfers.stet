@@ -1,7 +1,7 @@
 // Stops a transfer from costing more than separate trips once the caps are counted. A joined fare
 // is never the higher one, but the joined journey may fall outside a cap that its trips are under.
 import ./caps { Meters, Payment, capped_fare }
-import ./journeys { Leg }
+import ./journeys { Journey, Leg }
 import ./tariff { Cap, Cents }
 
 // What a journey may cost after these payments, if no transfer adds more than the caps would let
@@ -35,4 +35,42 @@ pub fn limit(meters: Meters, legs: [Leg]) -> Cents {
   }
 
   owed
+}
+
+// These payments, followed by one for each trip as if it were a journey by itself.
+pub spec fn paid_apart(in_force: [Cap], paid: [Payment], legs: [Leg]) -> [Payment] {
+  last = legs.last() else return paid
+  before = paid_apart(in_force, paid, legs[..legs.size - 1])
+  before + [Payment { travel: last.alone, cents: capped_fare(in_force, before, last.alone) }]
+}
+
+// What the rider would have paid for these journeys' trips if there were no transfers.
+pub spec fn without_transfers(in_force: [Cap], made: [Journey]) -> [Payment] {
+  last = made.last() else return []
+  paid_apart(in_force, without_transfers(in_force, made[..made.size - 1]), last.legs)
+}
+
+pub spec fn cost_without_transfers(in_force: [Cap], made: [Journey]) -> Int {
+  without_transfers(in_force, made).sum(each => each.cents)
+}
+
+// Charges each trip as if it were a journey by itself, and returns what they come to.
+pub fn charge_apart(edit meters: Meters, legs: [Leg]) -> Cents {
+  claim meters.caps == old meters.caps
+  claim meters.paid == paid_apart(meters.caps, old meters.paid, legs)
+  claim result == meters.paid.sum(each => each.cents) - (old meters.paid).sum(each => each.cents)
+
+  var total = 0
+  for i, leg in legs {
+    invariant meters.caps == old meters.caps
+    invariant meters.paid == paid_apart(meters.caps, old meters.paid, legs[..i])
+    invariant total >= 0
+      and total == meters.paid.sum(each => each.cents) - (old meters.paid).sum(each => each.cents)
+
+    (cents, _) = meters.allowed(leg.alone)
+    meters.record(leg.alone, cents)
+    total += cents
+  }
+
+  total
 }

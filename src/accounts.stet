@@ -18,7 +18,9 @@ pub data Account is Json {
 
 pub data Upload { rider: Name, tap: Tap, received: Moment }
 
-pub fn Account.taps(self) -> List<Tap> { @journeys.flat_map(journey => journey.taps) }
+pub fn taps_in(settled: [SettledJourney]) -> List<Tap> { settled.flat_map(journey => journey.taps) }
+
+pub fn Account.taps(self) -> List<Tap> { taps_in(@journeys) }
 
 // Returns each uploaded tap that isn't settled, with the time when it first arrived.
 pub fn new_taps(settled: [Tap], uploads: [Upload]) -> Map<Tap, Moment> {

@@ -21,6 +21,8 @@ pub fn Charge.settled(self) -> SettledJourney {
   SettledJourney { taps: @journey.taps, charged: @charged }
 }
 
+pub fn settle(charges: [Charge]) -> List<SettledJourney> { charges.map(each => each.settled()) }
+
 // The claims' own statement of which journeys a cap covers. Keep it apart from `caps.period_of`.
 pub spec fn counts_toward(tariff: Tariff, cap: Cap, period: Day, journey: Journey) -> Bool {
   start = journey.taps[0].at

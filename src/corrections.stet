@@ -3,7 +3,6 @@ import json { Json }
 import ./accounts { Account, SettledJourney, Upload }
 import ./charges { Charge }
 import ./deadlines
-import ./journeys
 import ./tariff { Cents, Tariff }
 import ./trips { Name, Tap }
 
@@ -80,8 +79,12 @@ pub fn correct_rider(tariff: Tariff, account: Account, uploads: [Upload]) -> Cor
       == if settled.has(tap) or arrivals.has(tap) { 1 } else { 0 }
   }
 
-  after =
-    recharge(tariff, settled + arrivals.keys(), deadlines.collectable(tariff, account, timely))
+  var after = deadlines.collectable(tariff, account, timely)
+  if not overdue.is_empty() {
+    new_taps = timely.keys() + overdue
+    after = deadlines.recharge(tariff, account.journeys, new_taps, timely.values().min(), after)
+  }
+
   Correction {
     rider: account.rider,
     adjustment: after.sum(charge => charge.charged) - paid,
@@ -91,30 +94,9 @@ pub fn correct_rider(tariff: Tariff, account: Account, uploads: [Upload]) -> Cor
   }
 }
 
-// Rebuilds the journeys, and charges none of them more than was collectable for its taps.
-fn recharge(tariff: Tariff, taps: [Tap], collectable: [SettledJourney]) -> List<Charge> {
-  claim if succeeds { charges.keeps_caps(tariff, result) }
-  claim if succeeds {
-    is_permutation(result.flat_map(charge => charge.journey.taps), taps)
-  }
-
-  claim if succeeds {
-    result.sum(charge => charge.charged) <= collectable.sum(journey => journey.charged)
-  }
-
-  rebuilt = journeys.assemble(tariff, taps)
-  after = charges.charge(tariff, rebuilt, deadlines.carried_over(collectable, rebuilt))
-  proof flat_map_same(after, charge => charge.journey.taps, rebuilt, journey => journey.taps)
-  after
-}
-
 // The account to keep once the adjustment is made, and to pass in with the next late taps.
 pub fn Correction.account(self) -> Account {
-  Account {
-    rider: @rider,
-    journeys: @after.map(charge => charge.settled()),
-    overdue_taps: @overdue_taps,
-  }
+  Account { rider: @rider, journeys: charges.settle(@after), overdue_taps: @overdue_taps }
 }
 
 fn check_settled_once(settled: [Tap]) {

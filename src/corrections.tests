@@ -122,3 +122,18 @@ test "a transfer out of a full cap's zones collects no more than a separate trip
   expect outcome(account, uploaded(ride("4 17:20", "b", "c"))) == (300, [200, 200, 150, 300])
   expect outcome(account, uploaded(ride("4 18:20", "b", "c"))) == (300, [200, 200, 150, 0, 300])
 }
+
+test "an overdue fare isn't taken out of the refund of an overcharge, then or in a later run" {
+  account = settled([(ride("4 08:00"), 400), ([on("4 08:20", "b", "tram")], 0)])
+  later = uploaded(ride("19 08:00"), "21 12:00")
+  expect outcome(account, later) == (0, [200, 0, 200])
+
+  correction = corrected(account, uploaded([off("4 08:50", "d", "tram")], "20 12:00"))
+  expect correction.adjustment == -200
+  expect outcome(correction.account(), later) == (200, [200, 200])
+}
+
+test "an overdue tap doesn't move a charge to a journey that was settled for less" {
+  account = settled([(ride("4 08:00"), 0), (ride("4 08:30"), 200)])
+  expect outcome(account, uploaded([on("4 08:20", "b", "tram")], overdue)) == (-200, [0, 0, 0])
+}

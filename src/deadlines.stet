@@ -1,7 +1,7 @@
 // Works out the most that each rebuilt journey may be charged, so that an overdue tap, which is one
 // that arrived after the collection deadline, never raises a charge.
 import ./accounts { Account, SettledJourney }
-import ./charges
+import ./charges { Charge }
 import ./journeys { Journey }
 import ./tariff { Cents, Tariff }
 import ./trips { Tap }
@@ -57,39 +57,53 @@ pub fn carried_over(earlier: [SettledJourney], rebuilt: [Journey]) -> List<Cents
   shares
 }
 
-// Returns the rider's charges once the new taps that arrived in time are counted. This is the only
-// step that can raise one, and it never sees the new overdue taps.
-pub fn collectable(
+// A week is open if one of the run's timely taps arrived before its deadline. So a tap that's in
+// time for its own week doesn't reopen an older one, and overdue taps open none.
+fn is_open(tariff: Tariff, journey: Journey, first_timely: Moment?) -> Bool {
+  first_timely is some(received) and not tariff.calendar.is_past_deadline(journey.start(), received)
+}
+
+// Rebuilds the settled journeys with the new taps. None is charged more than `ceiling` has for its
+// taps, or in a closed week, more than was settled for them.
+pub fn recharge(
   tariff: Tariff,
-  account: Account,
-  timely: Map<Tap, Moment>,
-) -> List<SettledJourney> {
-  claim if succeeds and timely.is_empty() { result == account.journeys }
-
-  first_arrival = timely.values().min() else return account.journeys
-  taps = account.taps() + timely.keys()
-  rebuilt = journeys.assemble(tariff, taps)
-
-  // Without this limit, a timely tap would collect what an earlier run waived.
-  owed = if account.overdue_taps.is_empty() {
-    charges.full_fares(rebuilt)
+  settled: [SettledJourney],
+  new_taps: [Tap],
+  first_timely: Moment?,
+  ceiling: [Charge]?,
+) -> List<Charge> {
+  rebuilt = journeys.assemble(tariff, accounts.taps_in(settled) + new_taps)
+  paid = carried_over(settled, rebuilt)
+  owed = if ceiling is some(charged) {
+    carried_over(charges.settle(charged), rebuilt)
   } else {
-    carried_over(charged_without(tariff, taps, account.overdue_taps), rebuilt)
+    charges.full_fares(rebuilt)
   }
 
-  // A tap that's in time for its own week doesn't reopen an older one.
-  paid = carried_over(account.journeys, rebuilt)
   limits: List<Cents> = List.filled_by(rebuilt.size, i => {
-    is_closed = tariff.calendar.is_past_deadline(rebuilt[i].start(), first_arrival)
-    if is_closed { min(owed[i], paid[i]) } else { owed[i] }
+    if is_open(tariff, rebuilt[i], first_timely) { owed[i] } else { min(owed[i], paid[i]) }
   })
 
-  charges.charge(tariff, rebuilt, limits).map(charge => charge.settled())
+  charges.charge(tariff, rebuilt, limits)
+}
+
+// Returns the rider's charges once the new taps that arrived in time are counted, and any
+// overcharge is refunded. This is the only step that can raise a charge, and it never sees the new
+// overdue taps.
+pub fn collectable(tariff: Tariff, account: Account, timely: Map<Tap, Moment>) -> List<Charge> {
+  // Without this limit, a timely tap would collect what an earlier run waived.
+  ceiling: List<Charge>? = if account.overdue_taps.is_empty() {
+    none
+  } else {
+    charged_without(tariff, account.taps() + timely.keys(), account.overdue_taps)
+  }
+
+  recharge(tariff, account.journeys, timely.keys(), timely.values().min(), ceiling)
 }
 
 // Returns what the rider would be charged if the overdue taps had never arrived.
-fn charged_without(tariff: Tariff, taps: [Tap], overdue: [Tap]) -> List<SettledJourney> {
+fn charged_without(tariff: Tariff, taps: [Tap], overdue: [Tap]) -> List<Charge> {
   left_out = Set.of(overdue)
   rebuilt = journeys.assemble(tariff, taps.filter(tap => not left_out.has(tap)))
-  charges.charge(tariff, rebuilt, charges.full_fares(rebuilt)).map(charge => charge.settled())
+  charges.charge(tariff, rebuilt, charges.full_fares(rebuilt))
 }

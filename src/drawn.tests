@@ -89,3 +89,28 @@ test "nobody pays more than under the same tariff with no transfers" (seed: u64)
   city.rules.transfers.max_count = 0
   expect total(charges_in(account)) <= total(model.charges(city, taps))
 }
+
+test "on accounts that were settled anyhow, no later run costs more for an overdue tap" (
+  seed: u64,
+) {
+  var rng = random.new(seed)
+  city = made_up.city(edit rng)
+  rules = sample_tariff(city.rules)
+  taps = made_up.taps(edit rng, city)
+  settled_count = rng.below(taps.size + 1)
+  var uploads = made_up.uploads(edit rng, taps[settled_count..])
+  if rng.below(2) == 0 { uploads.sort_by(upload => upload.received) }
+
+  // The second account is the same rider's, in a world where the overdue uploads were lost.
+  var account = Account {
+    rider: "ann",
+    journeys: made_up.settled_anyhow(edit rng, taps[..settled_count]),
+  }
+
+  var if_lost = copy account
+  for batch in uploads.chunks(1 + rng.below(6)) {
+    account = run(rules, account, batch)
+    if_lost = run(rules, if_lost, batch.filter(upload => not model.is_overdue(city, upload)))
+    expect total(charges_in(account)) <= total(charges_in(if_lost))
+  }
+}

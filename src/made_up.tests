@@ -2,7 +2,7 @@
 import random { Rng }
 import time
 import ./calendar { CalendarRules, Weekday }
-import ./fares { Rules, Tap, Upload }
+import ./fares { Rules, SettledJourney, Tap, Upload }
 import ./helpers { january, sample_rules }
 import ./tariff { Cap, Penalty, Transfers, Zones }
 
@@ -119,4 +119,20 @@ pub fn uploads(edit rng: Rng, made: [Tap]) -> List<Upload> {
     delay = 24h * pick(edit rng, [0, 0, 0, 0, 1, 3, 6, 12])
     Upload { rider: "ann", tap, received: tap.at + delay }
   })
+}
+
+// Journeys that something other than the library has settled, which may be divided and charged in
+// any way.
+pub fn settled_anyhow(edit rng: Rng, made: [Tap]) -> List<SettledJourney> {
+  var journeys = List<SettledJourney>()
+  for tap in made.sorted_by(tap => tap.at) {
+    if edit journeys.last() is some(journey)
+        and rng.below(3) < if tap.kind is :off { 2 } else { 1 } {
+      journey.taps.push(tap)
+    } else {
+      journeys.push(SettledJourney { taps: [tap], charged: pick(edit rng, [0, 0, 100, 200, 900]) })
+    }
+  }
+
+  journeys
 }

@@ -14,6 +14,9 @@ pub data Account is Json {
   rider: Name,
   journeys: List<SettledJourney>,
   overdue_taps: List<Tap> = [],  // those of the journeys' taps that arrived after their deadline
+  // If there are any, the journeys as they'd be settled had those taps been lost. The journeys
+  // above can't tell, since an overdue tap may have merged their charges.
+  without_overdue: List<SettledJourney>? = none,
 }
 
 pub data Upload { rider: Name, tap: Tap, received: Moment }
@@ -21,6 +24,17 @@ pub data Upload { rider: Name, tap: Tap, received: Moment }
 pub fn taps_in(settled: [SettledJourney]) -> List<Tap> { settled.flat_map(journey => journey.taps) }
 
 pub fn Account.taps(self) -> List<Tap> { taps_in(@journeys) }
+
+// Leaves out the taps that aren't wanted, and any journey that's left with none.
+pub fn only_taps(settled: [SettledJourney], wanted: Set<Tap>) -> List<SettledJourney> {
+  var kept = List<SettledJourney>()
+  for journey in settled {
+    taps = journey.taps.filter(tap => wanted.has(tap))
+    if not taps.is_empty() { kept.push(SettledJourney { taps, charged: journey.charged }) }
+  }
+
+  kept
+}
 
 // Returns each uploaded tap that isn't settled, with the time when it first arrived.
 pub fn new_taps(settled: [Tap], uploads: [Upload]) -> Map<Tap, Moment> {

@@ -11,7 +11,8 @@ pub data Correction is Json {
   adjustment: Int,  // the cents to collect, or if it's negative, to refund
   before: List<SettledJourney>,
   after: List<Charge>,
-  overdue_taps: List<Tap>,  // from this run and earlier ones
+  overdue_taps: List<Tap>,                 // from this run and earlier ones
+  without_overdue: List<SettledJourney>?,  // for the account to keep
 }
 
 pub type Problem = settled_twice(Tap) | received_too_soon(Tap) | total_too_large
@@ -63,40 +64,32 @@ pub fn correct_rider(tariff: Tariff, account: Account, uploads: [Upload]) -> Cor
 
   check_settled_once(settled)
   check_arrivals(arrivals)
-  paid = total_paid(account)
-
-  (timely, overdue) = deadlines.split(tariff, arrivals)
-  prove every tap: Tap {
-    settled.count_of(tap) == if settled.has(tap) { 1 } else { 0 }
+  paid = total_paid(0, account.journeys)
+  if account.without_overdue is some(kept) {
+    check_settled_once(accounts.taps_in(kept))
+    _ = total_paid(paid, kept)
   }
 
-  prove every tap: Tap {
-    arrivals.keys().count_of(tap) == if arrivals.has(tap) { 1 } else { 0 }
-  }
-
-  prove every tap: Tap {
-    (settled + arrivals.keys()).count_of(tap)
-      == if settled.has(tap) or arrivals.has(tap) { 1 } else { 0 }
-  }
-
-  var after = deadlines.collectable(tariff, account, timely)
-  if not overdue.is_empty() {
-    new_taps = timely.keys() + overdue
-    after = deadlines.recharge(tariff, account.journeys, new_taps, timely.values().min(), after)
-  }
-
+  batch = deadlines.split(tariff, arrivals)
+  (after, without_overdue) = deadlines.apply(tariff, account, batch)
   Correction {
     rider: account.rider,
     adjustment: after.sum(charge => charge.charged) - paid,
     before: account.journeys,
     after,
-    overdue_taps: trips.in_order(tariff.rules, account.overdue_taps + overdue),
+    overdue_taps: trips.in_order(tariff.rules, account.overdue_taps + batch.overdue),
+    without_overdue,
   }
 }
 
 // The account to keep once the adjustment is made, and to pass in with the next late taps.
 pub fn Correction.account(self) -> Account {
-  Account { rider: @rider, journeys: charges.settle(@after), overdue_taps: @overdue_taps }
+  Account {
+    rider: @rider,
+    journeys: charges.settle(@after),
+    overdue_taps: @overdue_taps,
+    without_overdue: @without_overdue,
+  }
 }
 
 fn check_settled_once(settled: [Tap]) {
@@ -119,11 +112,11 @@ fn check_arrivals(arrivals: Map<Tap, Moment>) {
   }
 }
 
-fn total_paid(account: Account) -> Cents {
-  claim if succeeds { result == account.journeys.sum(journey => journey.charged) }
+fn total_paid(start: Cents, settled: [SettledJourney]) -> Cents {
+  claim if succeeds { result == start + settled.sum(journey => journey.charged) }
 
-  var total = 0
-  for journey in account.journeys {
+  var total = start
+  for journey in settled {
     total = total.checked_add(journey.charged) else fail Problem.total_too_large
   }
 

@@ -137,3 +137,49 @@ test "an overdue tap doesn't move a charge to a journey that was settled for les
   account = settled([(ride("4 08:00"), 0), (ride("4 08:30"), 200)])
   expect outcome(account, uploaded([on("4 08:20", "b", "tram")], overdue)) == (-200, [0, 0, 0])
 }
+
+test "an account that has overdue taps but no record without them is priced by the tariff" {
+  account = Account {
+    ..settled([(ride("4 08:00"), 200), (ride("12 08:00"), 0)]),
+    overdue_taps: [on("4 08:00")] + ride("12 08:00"),
+  }
+
+  expect outcome(account, uploaded(ride("13 08:00"), "15 12:00")) == (200, [200, 0, 200])
+}
+
+test "between runs, the office may drop old weeks and settle new journeys" {
+  var account = corrected(
+    settled([([on("4 08:00")], 500)]),
+    uploaded([off("4 08:10"), on("12 08:00")], "22 12:00"),
+  ).account()
+  account.journeys.remove(0)
+  account.journeys.push(SettledJourney { taps: ride("13 08:00"), charged: 150 })
+
+  correction = corrected(account, uploaded(ride("23 08:00"), "24 12:00"))
+  expect correction.after.map(charge => charge.charged) == [0, 150, 200]
+  expect correction.without_overdue
+    == settled([(ride("13 08:00"), 150), (ride("23 08:00"), 200)]).journeys
+}
+
+test "a damaged record of the journeys without overdue taps is refused" {
+  account =
+    corrected(settled([([on("4 08:00")], 500)]), uploaded([off("4 08:10")], overdue)).account()
+  late = uploaded(ride("15 08:00"), "15 12:00")
+  twice = settled([([on("4 08:00")], 500), ([on("4 08:00")], 0)]).journeys
+  expect corrected(Account { ..account, without_overdue: twice }, late) fails Problem.settled_twice(
+    on("4 08:00")
+  )
+
+  huge = settled([([on("4 08:00")], Int.max_value())]).journeys
+  expect corrected(Account { ..account, without_overdue: huge }, late) fails Problem.total_too_large
+}
+
+test "an overdue tap doesn't shrink the refund that a later, timely one brings to a closed week" {
+  account = settled([([on("11 03:20")], 0), ([on("11 03:50", "b", "tram")], 500)])
+  later = uploaded([off("11 04:05", "a", "tram")], "16 12:00")
+  expect outcome(account, later) == (-300, [0, 200])
+
+  correction = corrected(account, uploaded([off("11 03:30")], "15 12:00"))
+  expect correction.adjustment == 0
+  expect outcome(correction.account(), later) == (-300, [200])
+}

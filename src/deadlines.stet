@@ -6,23 +6,26 @@ import ./journeys { Journey }
 import ./tariff { Cents, Tariff }
 import ./trips { Tap }
 
-// Divides new taps into those that arrived in time, with their arrivals, and those that are
-// overdue.
-pub fn split(tariff: Tariff, arrivals: Map<Tap, Moment>) -> (Map<Tap, Moment>, List<Tap>) {
-  claim every tap, received in result.0 {
-    arrivals.get(tap) == received and not tariff.calendar.is_past_deadline(tap.at, received)
-  }
+// A run's new taps for one rider. They're sorted, so that the order of uploads can't matter.
+pub data Batch {
+  timely: List<Tap>,
+  overdue: List<Tap>,
+  first_timely: Moment?,  // when the first of the timely taps arrived
+}
 
-  var timely = Map<Tap, Moment>(), overdue = List<Tap>()
+pub fn split(tariff: Tariff, arrivals: Map<Tap, Moment>) -> Batch {
+  var timely = List<Tap>(), overdue = List<Tap>()
+  var first_timely: Moment? = none
   for tap, received in arrivals {
     if tariff.calendar.is_past_deadline(tap.at, received) {
       overdue.push(tap)
     } else {
-      timely[tap] = received
+      timely.push(tap)
+      first_timely = min(first_timely else received, received)
     }
   }
 
-  (timely, overdue)
+  Batch { timely: trips.by_time(timely), overdue: trips.by_time(overdue), first_timely }
 }
 
 // Moves each earlier charge to the rebuilt journey that now has its first tap. So a journey that
@@ -65,17 +68,17 @@ fn is_open(tariff: Tariff, journey: Journey, first_timely: Moment?) -> Bool {
 
 // Rebuilds the settled journeys with the new taps. None is charged more than `ceiling` has for its
 // taps, or in a closed week, more than was settled for them.
-pub fn recharge(
+fn recharge(
   tariff: Tariff,
   settled: [SettledJourney],
   new_taps: [Tap],
   first_timely: Moment?,
-  ceiling: [Charge]?,
+  ceiling: [SettledJourney]?,
 ) -> List<Charge> {
   rebuilt = journeys.assemble(tariff, accounts.taps_in(settled) + new_taps)
   paid = carried_over(settled, rebuilt)
-  owed = if ceiling is some(charged) {
-    carried_over(charges.settle(charged), rebuilt)
+  owed = if ceiling is some(most) {
+    carried_over(most, rebuilt)
   } else {
     charges.full_fares(rebuilt)
   }
@@ -87,23 +90,47 @@ pub fn recharge(
   charges.charge(tariff, rebuilt, limits)
 }
 
-// Returns the rider's charges once the new taps that arrived in time are counted, and any
-// overcharge is refunded. This is the only step that can raise a charge, and it never sees the new
-// overdue taps.
-pub fn collectable(tariff: Tariff, account: Account, timely: Map<Tap, Moment>) -> List<Charge> {
-  // Without this limit, a timely tap would collect what an earlier run waived.
-  ceiling: List<Charge>? = if account.overdue_taps.is_empty() {
-    none
-  } else {
-    charged_without(tariff, account.taps() + timely.keys(), account.overdue_taps)
+// Returns the account's journeys as they'd be settled if its overdue taps had been lost.
+pub fn without_overdue(tariff: Tariff, account: Account) -> List<SettledJourney> {
+  if account.overdue_taps.is_empty() { return account.journeys }
+  others = Set.of(account.taps()).difference(Set.of(account.overdue_taps))
+
+  // An account that lacks the record is taken to have been charged by the tariff.
+  kept = account.without_overdue else {
+    rebuilt = journeys.assemble(tariff, others.keys())
+    return charges.settle(charges.charge(tariff, rebuilt, charges.full_fares(rebuilt)))
   }
 
-  recharge(tariff, account.journeys, timely.keys(), timely.values().min(), ceiling)
+  // Since the last run, the office may have dropped old weeks and settled new journeys.
+  added = others.difference(Set.of(accounts.taps_in(kept)))
+  accounts.only_taps(kept, others) + accounts.only_taps(account.journeys, added)
 }
 
-// Returns what the rider would be charged if the overdue taps had never arrived.
-fn charged_without(tariff: Tariff, taps: [Tap], overdue: [Tap]) -> List<Charge> {
-  left_out = Set.of(overdue)
-  rebuilt = journeys.assemble(tariff, taps.filter(tap => not left_out.has(tap)))
-  charges.charge(tariff, rebuilt, charges.full_fares(rebuilt))
+// Returns the journeys as they'd be settled after this run, if every overdue tap had been lost.
+pub fn if_overdue_lost(tariff: Tariff, account: Account, batch: Batch) -> List<SettledJourney> {
+  settled = without_overdue(tariff, account)
+  if batch.timely.is_empty() { return settled }
+  charges.settle(recharge(tariff, settled, batch.timely, batch.first_timely, none))
+}
+
+// Returns the rider's new charges, and what to keep as the account's `without_overdue`.
+pub fn apply(
+  tariff: Tariff,
+  account: Account,
+  batch: Batch,
+) -> (List<Charge>, List<SettledJourney>?) {
+  if account.overdue_taps.is_empty() and batch.overdue.is_empty() {
+    return (recharge(tariff, account.journeys, batch.timely, batch.first_timely, none), none)
+  }
+
+  // The timely taps come first, which also refunds any overcharge. That's the only step that can
+  // raise a charge, and it mustn't collect what an earlier run waived.
+  if_lost = if_overdue_lost(tariff, account, batch)
+  ceiling: [SettledJourney]? = if account.overdue_taps.is_empty() { none } else { if_lost[..] }
+  collectable = recharge(tariff, account.journeys, batch.timely, batch.first_timely, ceiling)
+  if batch.overdue.is_empty() { return (collectable, if_lost) }
+
+  taps = batch.timely + batch.overdue
+  after = recharge(tariff, account.journeys, taps, batch.first_timely, charges.settle(collectable))
+  (after, if_lost)
 }

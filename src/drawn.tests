@@ -1,7 +1,7 @@
 // Runs the library on made-up tariffs and travel, against the model and the rules in NOTES.md.
 import random
-import ./fares { Account, Tariff, Upload }
-import ./helpers { sample_tariff }
+import ./fares { Account, SettledJourney, Tariff, Upload }
+import ./helpers { off, on, sample_tariff, uploaded }
 import ./made_up
 import ./model { Paid, total }
 
@@ -98,19 +98,53 @@ test "on accounts that were settled anyhow, no later run costs more for an overd
   rules = sample_tariff(city.rules)
   taps = made_up.taps(edit rng, city)
   settled_count = rng.below(taps.size + 1)
+  var by_office = made_up.settled_anyhow(edit rng, taps[..settled_count])
   var uploads = made_up.uploads(edit rng, taps[settled_count..])
   if rng.below(2) == 0 { uploads.sort_by(upload => upload.received) }
 
   // The second account is the same rider's, in a world where the overdue uploads were lost.
-  var account = Account {
-    rider: "ann",
-    journeys: made_up.settled_anyhow(edit rng, taps[..settled_count]),
-  }
-
-  var if_lost = copy account
+  var account = no_travel(), if_lost = no_travel()
   for batch in uploads.chunks(1 + rng.below(6)) {
+    // The office goes on settling journeys of its own between the runs.
+    added = by_office.split_off(rng.below(by_office.size + 1) / 2)
+    account.journeys.extend(added)
+    if_lost.journeys.extend(added)
+
     account = run(rules, account, batch)
     if_lost = run(rules, if_lost, batch.filter(upload => not model.is_overdue(city, upload)))
+    expect total(charges_in(account)) <= total(charges_in(if_lost))
+    expect (account.without_overdue else account.journeys) == if_lost.journeys
+  }
+}
+
+type Fate = settled_free | settled_dear | first_run | second_run
+
+// Drawn travel seldom has a timely tap change a closed week, so this tries every small case. The
+// week ends at 04:00, so only the last two taps are in time.
+test "no later run costs more for an overdue tap when journeys cross the end of a closed week" {
+  taps = [
+    on("11 03:20"),
+    off("11 03:30", each("b", "d")),
+    on("11 03:50", "b", "tram"),
+    off("11 03:55", "d", "tram"),
+    off("11 04:05", "a", "tram"),
+    on("11 04:10", "a", "tram"),
+  ]
+  var account = no_travel(), runs = [List<Upload>(), List<Upload>()]
+  for tap in taps {
+    match each(Fate.all) {
+      :settled_free => account.journeys.push(SettledJourney { taps: [tap], charged: 0 })
+      :settled_dear => account.journeys.push(SettledJourney { taps: [tap], charged: 500 })
+      :first_run => runs[0].extend(uploaded([tap], "15 12:00"))
+      :second_run => runs[1].extend(uploaded([tap], "16 12:00"))
+    }
+  }
+
+  rules = sample_tariff()
+  var if_lost = copy account
+  for batch in runs {
+    account = run(rules, account, batch)
+    if_lost = run(rules, if_lost, batch.filter(upload => upload.tap.at >= taps[4].at))
     expect total(charges_in(account)) <= total(charges_in(if_lost))
   }
 }

@@ -1,6 +1,7 @@
 // These tests run the real main on a simulated machine, with the files in example/.
 import server/scenarios { CommandResult, run_command, write_file }
 import ./fares { Correction }
+import ./helpers { on, settled }
 
 const tariff_file: Str = embed "../example/tariff.json"
 const settled_file: Str = embed "../example/settled.json"
@@ -37,6 +38,19 @@ test "the printed accounts know every tap, however exactly it was timed" with sc
     write_file("late", "{late_file}{exact}")
     write_file("next", run_command("tariff settled late --print accounts").stdout)
     expect run_command("tariff next late --print json") == CommandResult { stdout: "[]\n" }
+  })
+}
+
+test "the printed accounts keep an overdue tap from costing anything in a later run"
+    with scenarios {
+  with_example(() => {
+    account =
+      settled([([on("11 03:20", "Market", "1")], 0), ([on("11 03:50", "Market", "2")], 500)])
+    write_file("settled", json.encode([account]))
+    write_file("late", "{header}ann,2027-01-11T03:30:00Z,off,Station,1,2027-01-15T02:00:00Z\n")
+    write_file("next", run_command("tariff settled late --print accounts").stdout)
+    write_file("late", "{header}ann,2027-01-11T04:05:00Z,off,Station,2,2027-01-16T02:00:00Z\n")
+    expect run_command("tariff next late").stdout.starts_with("ann: refund 3.00\n")
   })
 }
 

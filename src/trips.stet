@@ -15,13 +15,17 @@ pub data Trip { tap_count: Size, outcome: Outcome, zones: Zones }
 
 pub data UnknownStop { stop: Text }
 
+// Sorts taps by time, and then by all of their other fields, so that no two different taps tie.
+pub fn by_time(taps: [Tap]) -> List<Tap> {
+  taps.sorted_by(tap => (tap.at, tap.vehicle[..], Int(tap.kind), tap.stop[..]))
+}
+
 // Puts a rider's taps in the order that they were made, whatever order they were uploaded in.
 pub fn in_order(rules: Rules, taps: [Tap]) -> List<Tap> {
   claim is_permutation(result, taps)
 
-  by_time = taps.sorted_by(tap => (tap.at, tap.vehicle[..], Int(tap.kind), tap.stop[..]))
   var ordered = List<Tap>()
-  instants = by_time.chunks_by(tap => tap.at)
+  instants = by_time(taps).chunks_by(tap => tap.at)
   for i, tied in instants {
     invariant is_permutation(ordered, instants[..i].flat_map(run => run))
 

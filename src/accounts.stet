@@ -7,6 +7,8 @@ import ./trips { Name, Tap }
 pub data SettledJourney is Json { taps: Taps, charged: Cents }
 
 pub fn SettledJourney.first_tap(self) -> Tap {
+  claim @taps.has(result) and @taps.all(tap => result.at <= tap.at)
+
   @taps.min_by(tap => tap.at) else panic("a journey has a tap")
 }
 
@@ -22,6 +24,13 @@ pub data Account is Json {
 pub data Upload { rider: Name, tap: Tap, received: Moment }
 
 pub fn taps_in(settled: [SettledJourney]) -> List<Tap> { settled.flat_map(journey => journey.taps) }
+
+pub spec fn total(settled: [SettledJourney]) -> Int { settled.sum(journey => journey.charged) }
+
+// What was charged for the journeys that began with one of these taps.
+pub spec fn charged_for(settled: [SettledJourney], taps: [Tap]) -> Int {
+  settled.sum(journey => if taps.has(journey.first_tap()) { journey.charged } else { 0 })
+}
 
 pub fn Account.taps(self) -> List<Tap> { taps_in(@journeys) }
 

@@ -68,6 +68,48 @@ pub spec fn has_just_discount(tariff: Tariff, earlier: [Charge], next: Charge) -
       == cap.cents
 }
 
+pub spec fn total(charges: [Charge]) -> Int { charges.sum(each => each.charged) }
+
+pub spec fn journeys_of(charges: [Charge]) -> [Journey] { charges.map(each => each.journey) }
+
+pub spec fn paid_in(tariff: Tariff, week: Day, charges: [Charge]) -> Int {
+  charges.sum(each => if each.journey.travel(tariff).week == week { each.charged } else { 0 })
+}
+
+// What's owed for a journey is exactly the least of its fare under the caps, its cost trip by trip,
+// and what its week has left of the cost without transfers.
+pub spec fn owed_for(tariff: Tariff, earlier: [Charge], journey: Journey) -> Int {
+  paid = payments(tariff, earlier)
+  travel = journey.travel(tariff)
+  apart = transfers.week_without_transfers(tariff, travel.week, journeys_of(earlier) + [journey])
+  min(
+    caps.capped_fare(tariff.rules.caps, paid, travel),
+    min(
+      transfers.trip_by_trip(tariff.rules.caps, paid, journey.legs),
+      apart - paid_in(tariff, travel.week, earlier),
+    ),
+  )
+}
+
+// Every cent of the fare is charged, waived, or taken off by one of the tariff's rules.
+pub spec fn is_priced(tariff: Tariff, earlier: [Charge], next: Charge) -> Bool {
+  next.charged + next.waived + next.transfer_discount + next.cap_discount == next.journey.fare
+    and next.charged + next.waived == owed_for(tariff, earlier, next.journey)
+    and has_just_discount(tariff, earlier, next)
+}
+
+pub spec fn are_priced(tariff: Tariff, charges: [Charge]) -> Bool {
+  every i in 0..charges.size { is_priced(tariff, charges[..i], charges[i]) }
+}
+
+// The rider pays no more than if every trip were a journey by itself, in all and in each week.
+pub spec fn beats_separate_trips(tariff: Tariff, charges: [Charge]) -> Bool {
+  made = journeys_of(charges)
+  total(charges) <= transfers.cost_without_transfers(tariff.rules.caps, made) and every week: Day {
+    paid_in(tariff, week, charges) <= transfers.week_without_transfers(tariff, week, made)
+  }
+}
+
 // The meters count just what the claims' own statement of the caps does.
 proof fn meters_agree(tariff: Tariff, charges: [Charge], cap: Cap, period: Day) {
   about paid_toward(tariff, cap, period, charges)
@@ -83,19 +125,14 @@ pub fn charge(tariff: Tariff, journeys: [Journey], limits: [Cents]) -> List<Char
   require limits.size == journeys.size
 
   claim keeps_caps(tariff, result)
-  claim result.map(each => each.journey) == journeys
-  claim every each in result {
-    each.charged + each.waived + each.transfer_discount + each.cap_discount == each.journey.fare
-  }
-
-  claim every i in 0..result.size { has_just_discount(tariff, result[..i], result[i]) }
+  claim journeys_of(result) == journeys
+  claim are_priced(tariff, result)
+  claim beats_separate_trips(tariff, result)
   claim every i in 0..result.size {
     result[i].charged == min(result[i].charged + result[i].waived, limits[i])
   }
 
-  claim result.sum(each => each.charged) <= limits.sum()
-  claim result.sum(each => each.charged)
-    <= transfers.cost_without_transfers(tariff.rules.caps, journeys)
+  claim total(result) <= limits.sum()
 
   var meters = Meters(tariff.rules.caps), charges = List<Charge>()
 
@@ -106,11 +143,14 @@ pub fn charge(tariff: Tariff, journeys: [Journey], limits: [Cents]) -> List<Char
     invariant meters.caps == tariff.rules.caps and meters.paid == payments(tariff, charges)
     invariant apart.caps == tariff.rules.caps
       and apart.paid == transfers.without_transfers(apart.caps, journeys[..i])
-    invariant charges.sum(each => each.charged) + saved.values().sum()
-      == apart.paid.sum(each => each.cents)
-    invariant every done in 0..charges.size {
-      has_just_discount(tariff, charges[..done], charges[done])
+    invariant journeys_of(charges) == journeys[..i]
+    invariant total(charges) + saved.values().sum() == apart.paid.sum(each => each.cents)
+    invariant every week: Day {
+      paid_in(tariff, week, charges) + (saved.get(week) else 0)
+        == transfers.week_without_transfers(tariff, week, journeys[..i])
     }
+
+    invariant are_priced(tariff, charges)
 
     travel = journey.travel(tariff)
     (capped, capped_by) = meters.allowed(travel)

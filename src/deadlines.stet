@@ -1,10 +1,10 @@
 // Works out the most that each rebuilt journey may be charged, so that an overdue tap, which is one
 // that arrived after the collection deadline, never raises a charge.
-import ./accounts { Account, SettledJourney }
+import ./accounts { Account, SettledJourney, charged_for, total }
 import ./charges { Charge }
 import ./journeys { Journey }
 import ./tariff { Cents, Tariff }
-import ./trips { Tap }
+import ./trips { Tap, are_distinct }
 
 // A run's new taps for one rider. They're sorted, so that the order of uploads can't matter.
 pub data Batch {
@@ -30,27 +30,59 @@ pub fn split(tariff: Tariff, arrivals: Map<Tap, Moment>) -> Batch {
 
 // Moves each earlier charge to the rebuilt journey that now has its first tap. So a journey that
 // joins two others gets both of their charges, and one that's wholly new gets nothing.
-pub fn carried_over(earlier: [SettledJourney], rebuilt: [Journey]) -> List<Cents> {
+fn carried_over(earlier: [SettledJourney], rebuilt: [Journey]) -> List<Cents> {
   claim result.size == rebuilt.size
-  claim result.sum() <= earlier.sum(journey => journey.charged)
+  claim result.sum() <= total(earlier)
+  claim if are_distinct(rebuilt.flat_map(journey => journey.taps)) {
+    every i in 0..result.size { result[i] == charged_for(earlier, rebuilt[i].taps) }
+  }
 
   var unclaimed = Map<Tap, Cents>()
   for i, journey in earlier {
-    invariant unclaimed.values().sum() <= earlier[..i].sum(each => each.charged)
+    invariant unclaimed.values().sum() == total(earlier[..i])
+    invariant every tap: Tap {
+      (unclaimed.get(tap) else 0) == charged_for(earlier[..i], [tap])
+    }
 
-    unclaimed[journey.first_tap()] = journey.charged
+    unclaimed.get_or_insert(journey.first_tap(), 0) += journey.charged
   }
 
-  spec total = unclaimed.values().sum()
-
+  spec is_once = are_distinct(rebuilt.flat_map(journey => journey.taps))
   var shares = List<Cents>()
-  for journey in rebuilt {
-    invariant shares.sum() + unclaimed.values().sum() == total
+  for i, journey in rebuilt {
+    spec seen = rebuilt[..i].flat_map(each => each.taps)
+
+    invariant shares.size == i and shares.sum() + unclaimed.values().sum() == total(earlier)
+    invariant every tap: Tap {
+      seen.has(tap) or (unclaimed.get(tap) else 0) == charged_for(earlier, [tap])
+    }
+
+    invariant if is_once {
+      every done in 0..i { shares[done] == charged_for(earlier, rebuilt[done].taps) }
+    }
+
+    prove if is_once { are_distinct(seen + journey.taps) } by {
+      flat_map_join(rebuilt[..i + 1], rebuilt[i + 1..], each => each.taps)
+      prove rebuilt[..i + 1] + rebuilt[i + 1..] == rebuilt
+    }
 
     var share = 0
-    for tap in journey.taps {
-      invariant share >= 0 and shares.sum() + share + unclaimed.values().sum() == total
+    for at, tap in journey.taps {
+      invariant share >= 0 and shares.sum() + share + unclaimed.values().sum() == total(earlier)
+      invariant every other: Tap {
+        seen.has(other)
+          or journey.taps[..at].has(other)
+          or (unclaimed.get(other) else 0) == charged_for(earlier, [other])
+      }
 
+      invariant if is_once { share == charged_for(earlier, journey.taps[..at]) }
+
+      prove if is_once { not seen.has(tap) and not journey.taps[..at].has(tap) } by {
+        prove (seen + journey.taps).count_of(tap) <= 1
+      }
+
+      proof one_more_tap(earlier, journey.taps[..at], tap)
+      prove journey.taps[..at + 1] == journey.taps[..at] + [tap]
       if unclaimed.swap_remove(tap) is some(charged) { share += charged }
     }
 
@@ -58,6 +90,12 @@ pub fn carried_over(earlier: [SettledJourney], rebuilt: [Journey]) -> List<Cents
   }
 
   shares
+}
+
+proof fn one_more_tap(settled: [SettledJourney], taps: [Tap], tap: Tap) {
+  claim if not taps.has(tap) {
+    charged_for(settled, taps + [tap]) == charged_for(settled, taps) + charged_for(settled, [tap])
+  }
 }
 
 // A week is open if one of the run's timely taps arrived before its deadline. So a tap that's in

@@ -39,8 +39,39 @@ fn travel_at(tariff: Tariff, start: Moment, outcome: Outcome, zones: Zones, fare
   }
 }
 
+// A journey's zones are those of its taps, and its fare is the tariff's, or the penalty.
+pub spec fn has_right_fare(tariff: Tariff, journey: Journey) -> Bool {
+  legs = journey.legs
+  trips.spans(tariff.rules, journey.taps, journey.zones)
+    and legs.size == journey.transfers + 1
+    and legs[0].so_far == legs[0].alone
+    and legs[legs.size - 1].so_far == journey.travel(tariff)
+    and if journey.outcome is :complete {
+      (every leg in legs { leg.alone.fare == listed_fare(tariff, leg.alone.zones) })
+        and every i in 1..legs.size { is_joined(tariff, i, legs[i - 1].so_far, legs[i]) }
+    } else {
+      journey.transfers == 0 and journey.fare == tariff.rules.penalty.cents
+    }
+}
+
+spec fn listed_fare(tariff: Tariff, zones: Zones) -> Int {
+  tariff.rules.fares.get(zones.last - zones.first) else 0
+}
+
+// With one more trip, a journey costs the lower of one fare with its fees, and the two fares apart.
+spec fn is_joined(tariff: Tariff, transfers: Int, before: Travel, leg: Leg) -> Bool {
+  through = listed_fare(tariff, leg.so_far.zones) + transfers * tariff.rules.transfers.fee
+  leg.so_far.zones == before.zones.widened(leg.alone.zones)
+    and leg.so_far.fare == min(through, before.fare + leg.alone.fare)
+}
+
 // Returns a rider's journeys in order of time. The taps may be in any order.
 pub fn assemble(tariff: Tariff, taps: [Tap]) -> List<Journey> {
+  claim if trips.has_stops(tariff.rules, taps) { succeeds }
+  claim if succeeds {
+    every journey in result { has_right_fare(tariff, journey) }
+  }
+
   claim if succeeds {
     is_permutation(result.flat_map(journey => journey.taps), taps)
   }
@@ -50,6 +81,7 @@ pub fn assemble(tariff: Tariff, taps: [Tap]) -> List<Journey> {
   while used < ordered.size {
     invariant 0 <= used <= ordered.size
       and journeys.flat_map(journey => journey.taps) == ordered[..used]
+    invariant every journey in journeys { has_right_fare(tariff, journey) }
 
     journey = first_journey(tariff, ordered[used..])
     used += journey.taps.size
@@ -62,6 +94,8 @@ pub fn assemble(tariff: Tariff, taps: [Tap]) -> List<Journey> {
 fn first_journey(tariff: Tariff, taps: [Tap]) -> Journey {
   require taps.size > 0
 
+  claim if trips.has_stops(tariff.rules, taps) { succeeds }
+  claim if succeeds { has_right_fare(tariff, result) }
   claim if succeeds {
     result.taps.size <= taps.size and result.taps == taps[..result.taps.size]
   }
@@ -79,6 +113,10 @@ fn first_journey(tariff: Tariff, taps: [Tap]) -> Journey {
   start = journey.travel(tariff)
   journey.legs.push(Leg { alone: start, so_far: start })
   while journey.taps.size < taps.size {
+    invariant journey.taps.size <= taps.size and journey.taps == taps[..journey.taps.size]
+    invariant has_right_fare(tariff, journey)
+    invariant start == Travel { ..journey.travel(tariff), zones: start.zones, fare: start.fare }
+
     rest = taps[journey.taps.size..]
     next = trips.first_trip(rules, rest)
     if next.outcome is not :complete or not journey.allows_transfer(rules, rest[0].at) { break }

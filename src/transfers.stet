@@ -1,8 +1,9 @@
 // Stops a transfer from costing more than separate trips once the caps are counted. A joined fare
 // is never the higher one, but the joined journey may fall outside a cap that its trips are under.
+import ./calendar { Day }
 import ./caps { Meters, Payment, capped_fare }
 import ./journeys { Journey, Leg }
-import ./tariff { Cap, Cents }
+import ./tariff { Cap, Cents, Tariff }
 
 // What a journey may cost after these payments, if no transfer adds more than the caps would let
 // that trip be charged as a new journey.
@@ -52,6 +53,16 @@ pub spec fn without_transfers(in_force: [Cap], made: [Journey]) -> [Payment] {
 
 pub spec fn cost_without_transfers(in_force: [Cap], made: [Journey]) -> Int {
   without_transfers(in_force, made).sum(each => each.cents)
+}
+
+// The part of that cost which is for the trips of one week's journeys.
+pub spec fn week_without_transfers(tariff: Tariff, week: Day, made: [Journey]) -> Int {
+  last = made.last() else return 0
+  earlier = made[..made.size - 1]
+  in_force = tariff.rules.caps
+  own = cost_without_transfers(in_force, made) - cost_without_transfers(in_force, earlier)
+  week_without_transfers(tariff, week, earlier)
+    + if last.travel(tariff).week == week { own } else { 0 }
 }
 
 // Charges each trip as if it were a journey by itself, and returns what they come to.

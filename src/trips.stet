@@ -67,6 +67,9 @@ fn is_repeat(rules: Rules, first: Tap, tap: Tap) -> Bool {
 fn after_repeats(rules: Rules, taps: [Tap], from: Size) -> Size {
   require from < taps.size
 
+  claim from < result <= taps.size
+  claim every i in from..result { taps[i].stop == taps[from].stop }
+
   var next = from + 1
   while next < taps.size and is_repeat(rules, taps[from], taps[next]) { next += 1 }
   next
@@ -76,11 +79,24 @@ fn zone_of(rules: Rules, tap: Tap) -> Zones {
   Zones.only(rules.stops.get(tap.stop) else fail UnknownStop { stop: tap.stop })
 }
 
+pub spec fn has_stops(rules: Rules, taps: [Tap]) -> Bool {
+  every tap in taps { rules.stops.has(tap.stop) }
+}
+
+// The zones run from the lowest of the taps' stops to the highest.
+pub spec fn spans(rules: Rules, taps: [Tap], zones: Zones) -> Bool {
+  taps.all(tap => rules.stops.get(tap.stop) is some(zone) and zones.first <= zone <= zones.last)
+    and taps.any(tap => rules.stops.get(tap.stop) == zones.first)
+    and taps.any(tap => rules.stops.get(tap.stop) == zones.last)
+}
+
 // Returns the trip that these taps begin with. They have to be in order.
 pub fn first_trip(rules: Rules, taps: [Tap]) -> Trip {
   require taps.size > 0
 
+  claim if has_stops(rules, taps) { succeeds }
   claim if succeeds { 0 < result.tap_count <= taps.size }
+  claim if succeeds { spans(rules, taps[..result.tap_count], result.zones) }
 
   start = taps[0]
   zones = zone_of(rules, start)
@@ -94,4 +110,8 @@ pub fn first_trip(rules: Rules, taps: [Tap]) -> Trip {
   }
 
   Trip { tap_count: next, outcome: if start.kind is :on { :no_tap_off } else { :no_tap_on }, zones }
+}
+
+pub spec fn are_distinct(taps: [Tap]) -> Bool {
+  every tap: Tap { taps.count_of(tap) <= 1 }
 }

@@ -23,7 +23,15 @@ pub data Account is Json {
 
 pub data Upload { rider: Name, tap: Tap, received: Moment }
 
-pub fn taps_in(settled: [SettledJourney]) -> List<Tap> { settled.flat_map(journey => journey.taps) }
+pub spec fn taps_in(settled: [SettledJourney]) -> [Tap] {
+  settled.flat_map(journey => journey.taps)
+}
+
+pub fn list_taps(settled: [SettledJourney]) -> List<Tap> {
+  claim result == taps_in(settled)
+
+  settled.flat_map(journey => journey.taps)
+}
 
 pub spec fn total(settled: [SettledJourney]) -> Int { settled.sum(journey => journey.charged) }
 
@@ -32,12 +40,23 @@ pub spec fn charged_for(settled: [SettledJourney], taps: [Tap]) -> Int {
   settled.sum(journey => if taps.has(journey.first_tap()) { journey.charged } else { 0 })
 }
 
-pub fn Account.taps(self) -> List<Tap> { taps_in(@journeys) }
+pub fn Account.taps(self) -> List<Tap> { list_taps(@journeys) }
 
 // Leaves out the taps that aren't wanted, and any journey that's left with none.
 pub fn only_taps(settled: [SettledJourney], wanted: Set<Tap>) -> List<SettledJourney> {
+  claim every tap: Tap {
+    taps_in(result).has(tap) == (taps_in(settled).has(tap) and wanted.has(tap))
+  }
+
+  claim if taps_in(settled).all(tap => wanted.has(tap)) { result == settled }
+  claim if not taps_in(settled).any(tap => wanted.has(tap)) { result.is_empty() }
+
   var kept = List<SettledJourney>()
-  for journey in settled {
+  for i, journey in settled {
+    invariant every tap: Tap {
+      taps_in(kept).has(tap) == (taps_in(settled[..i]).has(tap) and wanted.has(tap))
+    }
+
     taps = journey.taps.filter(tap => wanted.has(tap))
     if not taps.is_empty() { kept.push(SettledJourney { taps, charged: journey.charged }) }
   }
@@ -45,19 +64,21 @@ pub fn only_taps(settled: [SettledJourney], wanted: Set<Tap>) -> List<SettledJou
   kept
 }
 
+pub spec fn are_arrivals(settled: [Tap], uploads: [Upload], arrivals: Map<Tap, Moment>) -> Bool {
+  (every tap: Tap {
+    arrivals.has(tap) == (uploads.any(upload => upload.tap == tap) and not settled.has(tap))
+  })
+    and (every tap, first in arrivals {
+      uploads.any(upload => upload.tap == tap and upload.received == first)
+    })
+    and every upload in uploads {
+      if arrivals.get(upload.tap) is some(first) { first <= upload.received }
+    }
+}
+
 // Returns each uploaded tap that isn't settled, with the time when it first arrived.
 pub fn new_taps(settled: [Tap], uploads: [Upload]) -> Map<Tap, Moment> {
-  claim every tap: Tap {
-    result.has(tap) == (uploads.any(upload => upload.tap == tap) and not settled.has(tap))
-  }
-
-  claim every tap, first in result {
-    uploads.any(upload => upload.tap == tap and upload.received == first)
-  }
-
-  claim every upload in uploads {
-    if result.get(upload.tap) is some(first) { first <= upload.received }
-  }
+  claim are_arrivals(settled, uploads, result)
 
   known = Set.of(settled)
   var arrivals = Map<Tap, Moment>()

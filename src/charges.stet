@@ -3,9 +3,10 @@ import json { Json }
 import ./accounts { SettledJourney }
 import ./calendar { Day }
 import ./caps { Meters, Payment }
-import ./journeys { Journey }
+import ./journeys { Journey, has_right_fare }
 import ./tariff { Cap, Cents, Tariff }
 import ./transfers
+import ./trips { Tap }
 
 // What a journey costs the rider, and why that's less than its fare.
 pub data Charge is Json {
@@ -21,7 +22,13 @@ pub fn Charge.settled(self) -> SettledJourney {
   SettledJourney { taps: @journey.taps, charged: @charged }
 }
 
-pub fn settle(charges: [Charge]) -> List<SettledJourney> { charges.map(each => each.settled()) }
+pub fn settle(charges: [Charge]) -> List<SettledJourney> {
+  claim accounts.total(result) == total(charges) and accounts.taps_in(result) == taps_in(charges)
+
+  settled = charges.map(each => each.settled())
+  proof flat_map_same(settled, each => each.taps, charges, each => each.journey.taps)
+  settled
+}
 
 // The claims' own statement of which journeys a cap covers. Keep it apart from `caps.period_of`.
 pub spec fn counts_toward(tariff: Tariff, cap: Cap, period: Day, journey: Journey) -> Bool {
@@ -72,6 +79,8 @@ pub spec fn total(charges: [Charge]) -> Int { charges.sum(each => each.charged) 
 
 pub spec fn journeys_of(charges: [Charge]) -> [Journey] { charges.map(each => each.journey) }
 
+pub spec fn taps_in(charges: [Charge]) -> [Tap] { charges.flat_map(each => each.journey.taps) }
+
 pub spec fn paid_in(tariff: Tariff, week: Day, charges: [Charge]) -> Int {
   charges.sum(each => if each.journey.travel(tariff).week == week { each.charged } else { 0 })
 }
@@ -108,6 +117,15 @@ pub spec fn beats_separate_trips(tariff: Tariff, charges: [Charge]) -> Bool {
   total(charges) <= transfers.cost_without_transfers(tariff.rules.caps, made) and every week: Day {
     paid_in(tariff, week, charges) <= transfers.week_without_transfers(tariff, week, made)
   }
+}
+
+// All that the tariff says about a rider's charges, apart from the deadline.
+pub spec fn follow_tariff(tariff: Tariff, charges: [Charge]) -> Bool {
+  opaque
+  charges.all(each => has_right_fare(tariff, each.journey))
+    and are_priced(tariff, charges)
+    and keeps_caps(tariff, charges)
+    and beats_separate_trips(tariff, charges)
 }
 
 // The meters count just what the claims' own statement of the caps does.

@@ -1,8 +1,11 @@
 // Corrects one rider's charges.
+part proofs/corrections
+
 import json { Json }
-import ./accounts { Account, SettledJourney, Upload }
+import ./accounts { Account, SettledJourney, Upload, taps_in }
 import ./charges { Charge }
-import ./deadlines
+import ./deadlines { Batch }
+import ./promises { is_new, is_overdue }
 import ./tariff { Cents, Tariff }
 import ./trips { Name, Tap }
 
@@ -22,40 +25,26 @@ pub fn correct_rider(tariff: Tariff, account: Account, uploads: [Upload]) -> Cor
   require uploads.all(upload => upload.rider == account.rider)
 
   // Duplicates change nothing, and a new tap is never ignored.
-  claim if uploads.all(upload => account.taps().has(upload.tap)) {
+  claim if uploads.all(upload => not is_new(account, upload)) {
     succeeds and result is none
   } else {
     fails or result is not none
   }
 
+  claim if promises.are_usable(tariff, account, uploads) { succeeds }
+  claim if succeeds and result is some(made) { promises.explains_adjustment(account, made) }
+  claim if succeeds and result is some(made) { promises.places_each_tap(account, uploads, made) }
+  claim if succeeds and result is some(made) { charges.follow_tariff(tariff, made.after) }
   claim if succeeds and result is some(made) {
-    made.rider == account.rider and made.before == account.journeys
+    promises.keeps_deadlines(tariff, account, uploads, made)
   }
 
   claim if succeeds and result is some(made) {
-    made.adjustment
-      == made.after.sum(charge => charge.charged) - made.before.sum(journey => journey.charged)
+    promises.lists_overdue_taps(tariff, account, uploads, made)
   }
 
-  claim if succeeds and result is some(made) { charges.keeps_caps(tariff, made.after) }
-
-  // Every tap is in exactly one journey, and none is made up.
   claim if succeeds and result is some(made) {
-    every tap: Tap {
-      is_known = account.taps().has(tap) or uploads.any(upload => upload.tap == tap)
-      made.after.flat_map(charge => charge.journey.taps).count_of(tap)
-        == if is_known { 1 } else { 0 }
-    }
-  }
-
-  // Overdue taps alone never cost the rider anything.
-  claim if succeeds and result is some(made) {
-    if uploads.all(
-      upload => account.taps().has(upload.tap)
-        or tariff.calendar.is_past_deadline(upload.tap.at, upload.received)
-    ) {
-      made.adjustment <= 0
-    }
+    promises.waives_no_more(tariff, account, uploads, made)
   }
 
   settled = account.taps()
@@ -66,12 +55,18 @@ pub fn correct_rider(tariff: Tariff, account: Account, uploads: [Upload]) -> Cor
   check_arrivals(arrivals)
   paid = total_paid(0, account.journeys)
   if account.without_overdue is some(kept) {
-    check_settled_once(accounts.taps_in(kept))
+    check_settled_once(accounts.list_taps(kept))
     _ = total_paid(paid, kept)
   }
 
   batch = deadlines.split(tariff, arrivals)
+  proof batch_has_new_taps(tariff, account, uploads, arrivals, batch)
   (after, without_overdue) = deadlines.apply(tariff, account, batch)
+  prove every tap: Tap {
+    charges.taps_in(after).count_of(tap) == (settled + batch.timely + batch.overdue).count_of(tap)
+  }
+
+  proof open_weeks(tariff, account, uploads, arrivals, batch, after)
   Correction {
     rider: account.rider,
     adjustment: after.sum(charge => charge.charged) - paid,
@@ -93,12 +88,12 @@ pub fn Correction.account(self) -> Account {
 }
 
 fn check_settled_once(settled: [Tap]) {
-  claim succeeds == settled.all_distinct(tap => tap)
+  claim succeeds == trips.are_distinct(settled)
 
   var seen = Set<Tap>()
   for i, tap in settled {
     invariant every other: Tap { seen.has(other) == settled[..i].has(other) }
-    invariant settled[..i].all_distinct(each => each)
+    invariant trips.are_distinct(settled[..i])
 
     if seen.has(tap) { fail Problem.settled_twice(tap) }
     seen.add(tap)
@@ -107,13 +102,16 @@ fn check_settled_once(settled: [Tap]) {
 
 // Such a tap comes from a reader whose clock is wrong, and would be charged to the wrong day.
 fn check_arrivals(arrivals: Map<Tap, Moment>) {
+  claim succeeds == every tap, received in arrivals { tap.at <= received }
+
   for tap, received in arrivals {
     if received < tap.at { fail Problem.received_too_soon(tap) }
   }
 }
 
 fn total_paid(start: Cents, settled: [SettledJourney]) -> Cents {
-  claim if succeeds { result == start + settled.sum(journey => journey.charged) }
+  claim succeeds == (start + accounts.total(settled) <= Int.max_value())
+  claim if succeeds { result == start + accounts.total(settled) }
 
   var total = start
   for journey in settled {

@@ -1,6 +1,6 @@
 // Works out the most that each rebuilt journey may be charged, so that an overdue tap, which is one
 // that arrived after the collection deadline, never raises a charge.
-import ./accounts { Account, SettledJourney, charged_for, total }
+import ./accounts { Account, SettledJourney, charged_for, taps_in, total }
 import ./charges { Charge }
 import ./journeys { Journey }
 import ./tariff { Cents, Tariff }
@@ -13,10 +13,45 @@ pub data Batch {
   first_timely: Moment?,  // when the first of the timely taps arrived
 }
 
+pub spec fn is_timely(tariff: Tariff, arrivals: Map<Tap, Moment>, tap: Tap) -> Bool {
+  arrivals.get(tap) is some(received) and not tariff.calendar.is_past_deadline(tap.at, received)
+}
+
+pub spec fn is_split(tariff: Tariff, arrivals: Map<Tap, Moment>, batch: Batch) -> Bool {
+  (every tap: Tap {
+    batch.timely.count_of(tap) == if is_timely(tariff, arrivals, tap) { 1 } else { 0 }
+  })
+    and (every tap: Tap {
+      is_overdue = arrivals.has(tap) and not is_timely(tariff, arrivals, tap)
+      batch.overdue.count_of(tap) == if is_overdue { 1 } else { 0 }
+    })
+    and if batch.first_timely is some(first) {
+      batch.timely.any(tap => arrivals.get(tap) == first)
+        and batch.timely.all(tap => arrivals.get(tap) is some(received) and first <= received)
+    } else {
+      batch.timely.is_empty()
+    }
+}
+
 pub fn split(tariff: Tariff, arrivals: Map<Tap, Moment>) -> Batch {
+  claim is_split(tariff, arrivals, result)
+
   var timely = List<Tap>(), overdue = List<Tap>()
   var first_timely: Moment? = none
   for tap, received in arrivals {
+    invariant every other: Tap {
+      is_done = arrivals.has(other) and not _rest.has(other)
+      timely.count_of(other) == (if is_done and is_timely(tariff, arrivals, other) { 1 } else { 0 })
+        and overdue.count_of(other)
+          == if is_done and not is_timely(tariff, arrivals, other) { 1 } else { 0 }
+    }
+
+    invariant every other in timely {
+      first_timely is some(first) and arrivals.get(other) is some(at) and first <= at
+    }
+
+    invariant if first_timely is some(first) { timely.any(other => arrivals.get(other) == first) }
+
     if tariff.calendar.is_past_deadline(tap.at, received) {
       overdue.push(tap)
     } else {
@@ -100,8 +135,26 @@ proof fn one_more_tap(settled: [SettledJourney], taps: [Tap], tap: Tap) {
 
 // A week is open if one of the run's timely taps arrived before its deadline. So a tap that's in
 // time for its own week doesn't reopen an older one, and overdue taps open none.
-fn is_open(tariff: Tariff, journey: Journey, first_timely: Moment?) -> Bool {
+pub fn is_open(tariff: Tariff, journey: Journey, first_timely: Moment?) -> Bool {
   first_timely is some(received) and not tariff.calendar.is_past_deadline(journey.start(), received)
+}
+
+// The journey is charged all that's owed, up to the ceiling's charges for its taps and, unless its
+// week is open, up to the settled ones.
+pub spec fn is_held(
+  tariff: Tariff,
+  settled: [SettledJourney],
+  first_timely: Moment?,
+  ceiling: [SettledJourney]?,
+  made: Charge,
+) -> Bool {
+  var most = made.charged + made.waived
+  if ceiling is some(earlier) { most = min(most, charged_for(earlier, made.journey.taps)) }
+  if not is_open(tariff, made.journey, first_timely) {
+    most = min(most, charged_for(settled, made.journey.taps))
+  }
+
+  made.charged == most
 }
 
 // Rebuilds the settled journeys with the new taps. None is charged more than `ceiling` has for its
@@ -113,7 +166,17 @@ fn recharge(
   first_timely: Moment?,
   ceiling: [SettledJourney]?,
 ) -> List<Charge> {
-  rebuilt = journeys.assemble(tariff, accounts.taps_in(settled) + new_taps)
+  spec taps = taps_in(settled) + new_taps
+  claim if trips.has_stops(tariff.rules, taps) { succeeds }
+  claim if succeeds { charges.follow_tariff(tariff, result) }
+  claim if succeeds { is_permutation(charges.taps_in(result), taps) }
+  claim if succeeds and ceiling is some(most) { charges.total(result) <= total(most) }
+  claim if succeeds and first_timely is none { charges.total(result) <= total(settled) }
+  claim if succeeds and are_distinct(taps) {
+    every made in result { is_held(tariff, settled, first_timely, ceiling, made) }
+  }
+
+  rebuilt = journeys.assemble(tariff, accounts.list_taps(settled) + new_taps)
   paid = carried_over(settled, rebuilt)
   owed = if ceiling is some(most) {
     carried_over(most, rebuilt)
@@ -125,30 +188,48 @@ fn recharge(
     if is_open(tariff, rebuilt[i], first_timely) { owed[i] } else { min(owed[i], paid[i]) }
   })
 
-  charges.charge(tariff, rebuilt, limits)
+  after = charges.charge(tariff, rebuilt, limits)
+  proof flat_map_same(after, made => made.journey.taps, rebuilt, journey => journey.taps)
+  after
 }
 
 // Returns the account's journeys as they'd be settled if its overdue taps had been lost.
 pub fn without_overdue(tariff: Tariff, account: Account) -> List<SettledJourney> {
+  claim if trips.has_stops(tariff.rules, taps_in(account.journeys)) { succeeds }
+  claim if account.overdue_taps.is_empty() { succeeds and result == account.journeys }
+  claim if succeeds {
+    every tap: Tap {
+      taps_in(result).has(tap)
+        == (taps_in(account.journeys).has(tap) and not account.overdue_taps.has(tap))
+    }
+  }
+
   if account.overdue_taps.is_empty() { return account.journeys }
   others = Set.of(account.taps()).difference(Set.of(account.overdue_taps))
 
   // An account that lacks the record is taken to have been charged by the tariff.
   kept = account.without_overdue else {
     rebuilt = journeys.assemble(tariff, others.keys())
-    return charges.settle(charges.charge(tariff, rebuilt, charges.full_fares(rebuilt)))
+    priced = charges.charge(tariff, rebuilt, charges.full_fares(rebuilt))
+    proof flat_map_same(priced, made => made.journey.taps, rebuilt, journey => journey.taps)
+    return charges.settle(priced)
   }
 
   // Since the last run, the office may have dropped old weeks and settled new journeys.
-  added = others.difference(Set.of(accounts.taps_in(kept)))
+  added = others.difference(Set.of(accounts.list_taps(kept)))
   accounts.only_taps(kept, others) + accounts.only_taps(account.journeys, added)
 }
 
 // Returns the journeys as they'd be settled after this run, if every overdue tap had been lost.
-pub fn if_overdue_lost(tariff: Tariff, account: Account, batch: Batch) -> List<SettledJourney> {
+pub fn if_overdue_lost(
+  tariff: Tariff,
+  account: Account,
+  timely: [Tap],
+  first_timely: Moment?,
+) -> List<SettledJourney> {
   settled = without_overdue(tariff, account)
-  if batch.timely.is_empty() { return settled }
-  charges.settle(recharge(tariff, settled, batch.timely, batch.first_timely, none))
+  if timely.is_empty() { return settled }
+  charges.settle(recharge(tariff, settled, timely, first_timely, none))
 }
 
 // Returns the rider's new charges, and what to keep as the account's `without_overdue`.
@@ -157,18 +238,50 @@ pub fn apply(
   account: Account,
   batch: Batch,
 ) -> (List<Charge>, List<SettledJourney>?) {
+  spec taps = taps_in(account.journeys) + batch.timely + batch.overdue
+  proved require are_distinct(taps)
+  proved require batch.timely.is_empty() == (batch.first_timely is none)
+
+  claim if trips.has_stops(tariff.rules, taps) { succeeds }
+  claim if succeeds { charges.follow_tariff(tariff, result.0) }
+  claim if succeeds { is_permutation(charges.taps_in(result.0), taps) }
+  claim if succeeds and batch.timely.is_empty() {
+    charges.total(result.0) <= total(account.journeys)
+  }
+
+  claim if succeeds and result.1 is some(if_lost) { charges.total(result.0) <= total(if_lost) }
+  claim if succeeds {
+    every made in result.0 {
+      is_open(tariff, made.journey, batch.first_timely)
+        or made.charged <= charged_for(account.journeys, made.journey.taps)
+    }
+  }
+
+  claim if succeeds {
+    (result.1 is none) == (account.overdue_taps.is_empty() and batch.overdue.is_empty())
+  }
+
+  claim if succeeds and batch.overdue.is_empty() {
+    every made in result.0 {
+      is_held(tariff, account.journeys, batch.first_timely, result.1, made)
+    }
+  }
+
   if account.overdue_taps.is_empty() and batch.overdue.is_empty() {
     return (recharge(tariff, account.journeys, batch.timely, batch.first_timely, none), none)
   }
 
   // The timely taps come first, which also refunds any overcharge. That's the only step that can
   // raise a charge, and it mustn't collect what an earlier run waived.
-  if_lost = if_overdue_lost(tariff, account, batch)
+  if_lost = if_overdue_lost(tariff, account, batch.timely, batch.first_timely)
   ceiling: [SettledJourney]? = if account.overdue_taps.is_empty() { none } else { if_lost[..] }
   collectable = recharge(tariff, account.journeys, batch.timely, batch.first_timely, ceiling)
+  prove charges.total(collectable) <= total(if_lost) by { cases account.overdue_taps.is_empty() }
+
   if batch.overdue.is_empty() { return (collectable, if_lost) }
 
-  taps = batch.timely + batch.overdue
-  after = recharge(tariff, account.journeys, taps, batch.first_timely, charges.settle(collectable))
+  new_taps = batch.timely + batch.overdue
+  after =
+    recharge(tariff, account.journeys, new_taps, batch.first_timely, charges.settle(collectable))
   (after, if_lost)
 }

@@ -17,7 +17,15 @@ pub data UnknownStop { stop: Text }
 
 // Sorts taps by time, and then by all of their other fields, so that no two different taps tie.
 pub fn by_time(taps: [Tap]) -> List<Tap> {
+  claim is_permutation(result, taps)
+
   taps.sorted_by(tap => (tap.at, tap.vehicle[..], Int(tap.kind), tap.stop[..]))
+}
+
+pub proof fn one_order(some_taps: [Tap], same_taps: [Tap]) {
+  require is_permutation(some_taps, same_taps)
+
+  claim by_time(some_taps) == by_time(same_taps)
 }
 
 // Puts a rider's taps in the order that they were made, whatever order they were uploaded in.

@@ -1,0 +1,127 @@
+// The rules of NOTES.md, as the claims state them. Nothing here is run. Each rule is worded from a
+// rider's account and uploads, and not from the code that corrects them.
+import ./accounts { Account, Upload, charged_for, taps_in }
+import ./charges { Charge }
+import ./corrections { Correction }
+import ./tariff { Tariff }
+import ./trips { Tap }
+
+pub spec fn is_new(account: Account, upload: Upload) -> Bool {
+  not taps_in(account.journeys).has(upload.tap)
+}
+
+// Says whether the tap is overdue from an earlier run, or is new and first arrived too late.
+pub spec fn is_overdue(tariff: Tariff, account: Account, uploads: [Upload], tap: Tap) -> Bool {
+  account.overdue_taps.has(tap) or any first in uploads {
+    first.tap == tap
+      and is_new(account, first)
+      and tariff.calendar.is_past_deadline(tap.at, first.received)
+      and uploads.all(other => other.tap != tap or first.received <= other.received)
+  }
+}
+
+// Each tap is in exactly one journey, and none is made up.
+pub spec fn places_each_tap(account: Account, uploads: [Upload], made: Correction) -> Bool {
+  every tap: Tap {
+    is_known = taps_in(account.journeys).has(tap) or uploads.any(upload => upload.tap == tap)
+    charges.taps_in(made.after).count_of(tap) == if is_known { 1 } else { 0 }
+  }
+}
+
+pub spec fn explains_adjustment(account: Account, made: Correction) -> Bool {
+  made.rider == account.rider
+    and made.before == account.journeys
+    and made.adjustment == charges.total(made.after) - accounts.total(made.before)
+}
+
+// A journey costs more than was settled for its taps only if a new tap beat both its own deadline
+// and the journey's. So overdue taps alone raise no journey, and nor do they raise the total.
+pub spec fn keeps_deadlines(
+  tariff: Tariff,
+  account: Account,
+  uploads: [Upload],
+  made: Correction,
+) -> Bool {
+  calendar = tariff.calendar
+  (every each in made.after {
+    each.charged <= charged_for(account.journeys, each.journey.taps) or any upload in uploads {
+      is_new(account, upload)
+        and not calendar.is_past_deadline(upload.tap.at, upload.received)
+        and not calendar.is_past_deadline(each.journey.start(), upload.received)
+    }
+  })
+    and (made.adjustment <= 0 or any upload in uploads {
+      is_new(account, upload) and not calendar.is_past_deadline(upload.tap.at, upload.received)
+    })
+}
+
+pub spec fn lists_overdue_taps(
+  tariff: Tariff,
+  account: Account,
+  uploads: [Upload],
+  made: Correction,
+) -> Bool {
+  every tap: Tap {
+    made.overdue_taps.has(tap) == is_overdue(tariff, account, uploads, tap)
+  }
+}
+
+// The run's first new tap arrived after the journey's deadline, and the journey stays as settled.
+spec fn is_left_as_settled(
+  tariff: Tariff,
+  account: Account,
+  uploads: [Upload],
+  made: Charge,
+) -> Bool {
+  made.charged == charged_for(account.journeys, made.journey.taps) and any first in uploads {
+    is_new(account, first)
+      and tariff.calendar.is_past_deadline(made.journey.start(), first.received)
+      and uploads.all(other => not is_new(account, other) or first.received <= other.received)
+  }
+}
+
+// When no new tap is overdue, a fare is waived only down to what was settled for it after its
+// deadline, or to what its taps cost without the rider's earlier overdue ones.
+pub spec fn waives_no_more(
+  tariff: Tariff,
+  account: Account,
+  uploads: [Upload],
+  made: Correction,
+) -> Bool {
+  uploads.any(
+    upload => is_new(account, upload) and is_overdue(tariff, account, uploads, upload.tap)
+  )
+    or every each in made.after {
+      each.waived == 0
+        or is_left_as_settled(tariff, account, uploads, each)
+        or (not account.overdue_taps.is_empty()
+          and made.without_overdue is some(if_lost)
+          and each.charged == charged_for(if_lost, each.journey.taps))
+    }
+}
+
+pub spec fn are_kept(
+  tariff: Tariff,
+  account: Account,
+  uploads: [Upload],
+  made: Correction,
+) -> Bool {
+  explains_adjustment(account, made)
+    and places_each_tap(account, uploads, made)
+    and charges.follow_tariff(tariff, made.after)
+    and keeps_deadlines(tariff, account, uploads, made)
+    and lists_overdue_taps(tariff, account, uploads, made)
+    and waives_no_more(tariff, account, uploads, made)
+}
+
+// Records like these are never refused.
+pub spec fn are_usable(tariff: Tariff, account: Account, uploads: [Upload]) -> Bool {
+  kept = account.without_overdue else []
+  trips.are_distinct(taps_in(account.journeys))
+    and trips.are_distinct(taps_in(kept))
+    and accounts.total(account.journeys) + accounts.total(kept) <= Int.max_value()
+    and trips.has_stops(tariff.rules, taps_in(account.journeys))
+    and every upload in uploads {
+      tariff.rules.stops.has(upload.tap.stop) and upload.tap.at <= upload.received
+    }
+}

@@ -1,0 +1,67 @@
+// Ties a batch to the uploads that it was made from, in the words of promises.stet.
+part of corrections
+
+proof fn batch_has_new_taps(
+  tariff: Tariff,
+  account: Account,
+  uploads: [Upload],
+  arrivals: Map<Tap, Moment>,
+  batch: Batch,
+) {
+  require accounts.are_arrivals(taps_in(account.journeys), uploads, arrivals)
+  require deadlines.is_split(tariff, arrivals, batch)
+
+  claim every tap: Tap {
+    is_uploaded =
+      uploads.any(upload => upload.tap == tap) and not taps_in(account.journeys).has(tap)
+    batch.timely.count_of(tap) + batch.overdue.count_of(tap) == if is_uploaded { 1 } else { 0 }
+  }
+
+  claim every tap: Tap {
+    is_overdue(tariff, account, uploads, tap)
+      == (account.overdue_taps.has(tap) or batch.overdue.has(tap))
+  }
+
+  claim batch.timely.is_empty() or any upload in uploads {
+    is_new(account, upload) and not tariff.calendar.is_past_deadline(upload.tap.at, upload.received)
+  }
+
+  claim batch.overdue.is_empty()
+    or any upload in uploads { is_new(account, upload) and batch.overdue.has(upload.tap) }
+
+  prove batch.overdue.is_empty() or batch.overdue.count_of(batch.overdue[0]) > 0
+}
+
+proof fn open_weeks(
+  tariff: Tariff,
+  account: Account,
+  uploads: [Upload],
+  arrivals: Map<Tap, Moment>,
+  batch: Batch,
+  after: [Charge],
+) {
+  require accounts.are_arrivals(taps_in(account.journeys), uploads, arrivals)
+  require deadlines.is_split(tariff, arrivals, batch)
+  require not arrivals.is_empty()
+
+  claim every each in after {
+    if deadlines.is_open(tariff, each.journey, batch.first_timely) {
+      any upload in uploads {
+        is_new(account, upload)
+          and not tariff.calendar.is_past_deadline(upload.tap.at, upload.received)
+          and not tariff.calendar.is_past_deadline(each.journey.start(), upload.received)
+      }
+    }
+  }
+
+  claim every each in after {
+    if batch.overdue.is_empty()
+        and not deadlines.is_open(tariff, each.journey, batch.first_timely) {
+      any first in uploads {
+        is_new(account, first)
+          and tariff.calendar.is_past_deadline(each.journey.start(), first.received)
+          and uploads.all(other => not is_new(account, other) or first.received <= other.received)
+      }
+    }
+  }
+}

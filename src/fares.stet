@@ -2,8 +2,8 @@
 // no files, clock or network. Start with `Tariff.new` and `correct`.
 import json
 import ./accounts
-import ./charges
 import ./corrections { Problem }
+import ./promises { account_of, are_kept, are_usable, has_news, uploads_of }
 import ./tariff
 import ./trips { Name, UnknownStop }
 
@@ -39,20 +39,78 @@ pub Refusal is Shown {
 // hold the whole of every fare week that a late tap may change, since caps count all of its
 // journeys.
 pub fn correct(fare_rules: Tariff, settled: [Account], late: [Upload]) -> List<Correction> {
+  // A batch is refused only for a rider's bad records.
+  claim if settled.all_distinct(account => account.rider) and every upload in late {
+    are_usable(fare_rules, account_of(settled, upload.rider), uploads_of(late, upload.rider))
+  } {
+    succeeds
+  }
+
+  // There's one correction for each rider who has a new tap, and none for anyone else.
   claim if succeeds { result.all_distinct(made => made.rider) }
   claim if succeeds {
-    every made in result { charges.keeps_caps(fare_rules, made.after) }
+    every rider: Name {
+      result.any(made => made.rider == rider) == has_news(settled, late, rider)
+    }
+  }
+
+  // Each keeps the rules for its rider's own account and uploads.
+  claim if succeeds {
+    every made in result {
+      are_kept(fare_rules, account_of(settled, made.rider), uploads_of(late, made.rider), made)
+    }
+  }
+
+  // Each is what `correct_rider` gives, so the rules that compare two runs hold of it too.
+  claim if succeeds {
+    every made in result {
+      corrections.correct_rider(
+        fare_rules,
+        account_of(settled, made.rider),
+        uploads_of(late, made.rider),
+      ) returns some(own) and own == made
+    }
   }
 
   positions = positions_by_rider(settled)
   uploads = late.group_by(upload => upload.rider)
   var results = List<Correction>()
   riders = uploads.keys().sorted()
+  prove riders.all_distinct(rider => rider)
+  prove every rider: Name {
+    if has_news(settled, late, rider) { riders.has(rider) }
+  } by {
+    if uploads_of(late, rider).first() is some(upload) {
+      prove late.has(upload) and uploads.has(upload.rider)
+    }
+  }
+
   for i, rider in riders {
     invariant results.all_distinct(made => made.rider)
-    invariant every made in results {
-      riders[..i].has(made.rider) and charges.keeps_caps(fare_rules, made.after)
+    invariant every other: Name {
+      results.any(made => made.rider == other)
+        == (riders[..i].has(other) and has_news(settled, late, other))
     }
+
+    invariant every made in results {
+      are_kept(fare_rules, account_of(settled, made.rider), uploads_of(late, made.rider), made)
+    }
+
+    invariant every made in results {
+      corrections.correct_rider(
+        fare_rules,
+        account_of(settled, made.rider),
+        uploads_of(late, made.rider),
+      ) returns some(own) and own == made
+    }
+
+    prove uploads[rider] == uploads_of(late, rider)
+    prove account_of(settled, rider)
+      == if positions.get(rider) is some(at) {
+        settled[at]
+      } else {
+        Account { rider, journeys: [] }
+      }
 
     found = if positions.get(rider) is some(at) {
       correct_or_refuse(fare_rules, settled[at], uploads[rider])
@@ -60,6 +118,8 @@ pub fn correct(fare_rules: Tariff, settled: [Account], late: [Upload]) -> List<C
       correct_or_refuse(fare_rules, Account { rider, journeys: [] }, uploads[rider])
     }
 
+    prove not riders[..i].has(rider)
+    prove every made in results { made.rider != rider }
     if found is some(correction) { results.push(correction) }
   }
 
@@ -81,8 +141,17 @@ pub fn settle(take settled: List<Account>, made: [Correction]) -> List<Account> 
 }
 
 fn correct_or_refuse(fare_rules: Tariff, account: Account, uploads: [Upload]) -> Correction? {
+  claim if are_usable(fare_rules, account, uploads) { succeeds }
+  claim if succeeds {
+    (result is none) == uploads.all(upload => not promises.is_new(account, upload))
+  }
+
   claim if succeeds and result is some(made) {
-    made.rider == account.rider and charges.keeps_caps(fare_rules, made.after)
+    made.rider == account.rider and are_kept(fare_rules, account, uploads, made)
+  }
+
+  claim if succeeds {
+    corrections.correct_rider(fare_rules, account, uploads) returns own and own == result
   }
 
   corrections.correct_rider(fare_rules, account, uploads) catch e {
@@ -96,12 +165,19 @@ fn correct_or_refuse(fare_rules: Tariff, account: Account, uploads: [Upload]) ->
 }
 
 fn positions_by_rider(settled: [Account]) -> Map<Name, Size> {
+  claim succeeds == settled.all_distinct(account => account.rider)
+  claim if succeeds {
+    every at, account in settled { result.get(account.rider) == at }
+  }
+
   claim if succeeds {
     every rider, at in result { at < settled.size and settled[at].rider == rider }
   }
 
   var positions = Map<Name, Size>()
   for at, account in settled {
+    invariant every rider, earlier in positions { earlier < at and settled[earlier].rider == rider }
+
     if positions.has(account.rider) { fail Refusal { rider: account.rider, reason: :two_accounts } }
     positions[account.rider] = at
   }

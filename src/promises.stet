@@ -4,7 +4,7 @@ import ./accounts { Account, Upload, charged_for, taps_in }
 import ./charges { Charge }
 import ./corrections { Correction }
 import ./tariff { Tariff }
-import ./trips { Tap }
+import ./trips { Name, Tap }
 
 pub spec fn is_new(account: Account, upload: Upload) -> Bool {
   not taps_in(account.journeys).has(upload.tap)
@@ -106,6 +106,7 @@ pub spec fn are_kept(
   uploads: [Upload],
   made: Correction,
 ) -> Bool {
+  opaque
   explains_adjustment(account, made)
     and places_each_tap(account, uploads, made)
     and charges.follow_tariff(tariff, made.after)
@@ -124,4 +125,17 @@ pub spec fn are_usable(tariff: Tariff, account: Account, uploads: [Upload]) -> B
     and every upload in uploads {
       tariff.rules.stops.has(upload.tap.stop) and upload.tap.at <= upload.received
     }
+}
+
+// A rider's account in a batch. A new rider's is empty.
+pub spec fn account_of(settled: [Account], rider: Name) -> Account {
+  settled.first_where(account => account.rider == rider) else Account { rider, journeys: [] }
+}
+
+pub spec fn uploads_of(late: [Upload], rider: Name) -> [Upload] {
+  late.filter(upload => upload.rider == rider)
+}
+
+pub spec fn has_news(settled: [Account], late: [Upload], rider: Name) -> Bool {
+  uploads_of(late, rider).any(upload => is_new(account_of(settled, rider), upload))
 }

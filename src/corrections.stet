@@ -79,6 +79,8 @@ pub fn correct_rider(tariff: Tariff, account: Account, uploads: [Upload]) -> Cor
 
 // The account to keep once the adjustment is made, and to pass in with the next late taps.
 pub fn Correction.account(self) -> Account {
+  claim promises.records(result, self)
+
   Account {
     rider: @rider,
     journeys: charges.settle(@after),

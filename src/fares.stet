@@ -128,11 +128,22 @@ pub fn correct(fare_rules: Tariff, settled: [Account], late: [Upload]) -> List<C
 
 // Returns the accounts to keep once these adjustments are made. New riders go at the end.
 pub fn settle(take settled: List<Account>, made: [Correction]) -> List<Account> {
-  positions = positions_by_rider(settled)
-  for correction in made {
+  claim succeeds == (old settled).all_distinct(account => account.rider)
+  claim if succeeds { result.all_distinct(account => account.rider) }
+
+  // Each rider's last correction is recorded, and every other account stays as it was.
+  claim if succeeds { promises.are_settled(old settled, made, result) }
+
+  var positions = positions_by_rider(settled)
+  for i, correction in made {
+    invariant every rider, at in positions { at < settled.size and settled[at].rider == rider }
+    invariant every at, account in settled { positions.get(account.rider) == at }
+    invariant promises.are_settled(old settled, made[..i], settled)
+
     if positions.get(correction.rider) is some(at) {
       settled[at] = correction.account()
     } else {
+      positions[correction.rider] = settled.size
       settled.push(correction.account())
     }
   }

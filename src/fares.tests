@@ -39,3 +39,9 @@ test "a refusal names the rider" {
     reason: :unknown_stop("z"),
   }
 }
+
+test "a new rider gets one account, even if their corrections from two runs are settled together" {
+  first = correct(sample_tariff(), [], uploaded([on("4 08:00")]))
+  second = correct(sample_tariff(), settle([], first), uploaded([off("4 08:10")]))
+  expect settle([], first + second) == [settled([(ride("4 08:00"), 200)])]
+}

@@ -139,3 +139,32 @@ pub spec fn uploads_of(late: [Upload], rider: Name) -> [Upload] {
 pub spec fn has_news(settled: [Account], late: [Upload], rider: Name) -> Bool {
   uploads_of(late, rider).any(upload => is_new(account_of(settled, rider), upload))
 }
+
+// The account has the corrected journeys at their new charges, and all that the next run needs.
+pub spec fn records(account: Account, made: Correction) -> Bool {
+  account.rider == made.rider
+    and account.journeys.size == made.after.size
+    and (every i, journey in account.journeys {
+      journey.taps == made.after[i].journey.taps and journey.charged == made.after[i].charged
+    })
+    and account.overdue_taps == made.overdue_taps
+    and account.without_overdue == made.without_overdue
+}
+
+spec fn last_for(made: [Correction], rider: Name) -> Correction? {
+  last = try made.last()
+  if last.rider == rider { last } else { last_for(made[..made.size - 1], rider) }
+}
+
+pub spec fn are_settled(before: [Account], made: [Correction], after: [Account]) -> Bool {
+  after.size >= before.size
+    and (every i, account in before { after[i].rider == account.rider })
+    and (every each in made { after.any(account => account.rider == each.rider) })
+    and every i, account in after {
+      if last_for(made, account.rider) is some(last) {
+        records(account, last)
+      } else {
+        i < before.size and account == before[i]
+      }
+    }
+}

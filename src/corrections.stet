@@ -1,5 +1,5 @@
 // Corrects one rider's charges.
-part proofs/corrections
+part two_runs, proofs/corrections
 
 import json { Json }
 import ./accounts { Account, SettledJourney, Upload, taps_in }
@@ -47,10 +47,20 @@ pub fn correct_rider(tariff: Tariff, account: Account, uploads: [Upload]) -> Cor
     promises.waives_no_more(tariff, account, uploads, made)
   }
 
-  settled = account.taps()
-  arrivals = accounts.new_taps(settled, uploads)
+  // Only the batch of new taps matters, which is what the rules in two_runs.stet rest on.
+  claim if succeeds and result is some(made) {
+    batch = deadlines.split(tariff, arrivals_of(account, uploads))
+    deadlines.fits(account, batch)
+      and deadlines.apply(tariff, account, batch) returns (after, without_overdue)
+      and made.after == after
+      and made.without_overdue == without_overdue
+      and made.overdue_taps == all_overdue(tariff, account, batch)
+  }
+
+  arrivals = arrivals_of(account, uploads)
   if arrivals.is_empty() { return none }
 
+  settled = account.taps()
   check_settled_once(settled)
   check_arrivals(arrivals)
   paid = total_paid(0, account.journeys)
@@ -62,19 +72,30 @@ pub fn correct_rider(tariff: Tariff, account: Account, uploads: [Upload]) -> Cor
   batch = deadlines.split(tariff, arrivals)
   proof batch_has_new_taps(tariff, account, uploads, arrivals, batch)
   (after, without_overdue) = deadlines.apply(tariff, account, batch)
-  prove every tap: Tap {
-    charges.taps_in(after).count_of(tap) == (settled + batch.timely + batch.overdue).count_of(tap)
-  }
-
+  proof placed_once(account, uploads, batch, after)
   proof open_weeks(tariff, account, uploads, arrivals, batch, after)
   Correction {
     rider: account.rider,
     adjustment: after.sum(charge => charge.charged) - paid,
     before: account.journeys,
     after,
-    overdue_taps: trips.in_order(tariff.rules, account.overdue_taps + batch.overdue),
+    overdue_taps: all_overdue(tariff, account, batch),
     without_overdue,
   }
+}
+
+fn arrivals_of(account: Account, uploads: [Upload]) -> Map<Tap, Moment> {
+  claim accounts.are_arrivals(taps_in(account.journeys), uploads, result)
+
+  accounts.new_taps(account.taps(), uploads)
+}
+
+fn all_overdue(tariff: Tariff, account: Account, batch: Batch) -> List<Tap> {
+  claim every tap: Tap {
+    result.has(tap) == (account.overdue_taps.has(tap) or batch.overdue.has(tap))
+  }
+
+  trips.in_order(tariff.rules, account.overdue_taps + batch.overdue)
 }
 
 // The account to keep once the adjustment is made, and to pass in with the next late taps.

@@ -35,6 +35,8 @@ pub spec fn is_split(tariff: Tariff, arrivals: Map<Tap, Moment>, batch: Batch) -
 
 pub fn split(tariff: Tariff, arrivals: Map<Tap, Moment>) -> Batch {
   claim is_split(tariff, arrivals, result)
+  claim result.timely == trips.by_time(result.timely)
+    and result.overdue == trips.by_time(result.overdue)
 
   var timely = List<Tap>(), overdue = List<Tap>()
   var first_timely: Moment? = none
@@ -60,6 +62,8 @@ pub fn split(tariff: Tariff, arrivals: Map<Tap, Moment>) -> Batch {
     }
   }
 
+  proof trips.one_order(timely, trips.by_time(timely))
+  proof trips.one_order(overdue, trips.by_time(overdue))
   Batch { timely: trips.by_time(timely), overdue: trips.by_time(overdue), first_timely }
 }
 
@@ -232,6 +236,11 @@ pub fn if_overdue_lost(
   charges.settle(recharge(tariff, settled, timely, first_timely, none))
 }
 
+pub spec fn fits(account: Account, batch: Batch) -> Bool {
+  are_distinct(taps_in(account.journeys) + batch.timely + batch.overdue)
+    and batch.timely.is_empty() == (batch.first_timely is none)
+}
+
 // Returns the rider's new charges, and what to keep as the account's `without_overdue`.
 pub fn apply(
   tariff: Tariff,
@@ -239,8 +248,7 @@ pub fn apply(
   batch: Batch,
 ) -> (List<Charge>, List<SettledJourney>?) {
   spec taps = taps_in(account.journeys) + batch.timely + batch.overdue
-  proved require are_distinct(taps)
-  proved require batch.timely.is_empty() == (batch.first_timely is none)
+  proved require fits(account, batch)
 
   claim if trips.has_stops(tariff.rules, taps) { succeeds }
   claim if succeeds { charges.follow_tariff(tariff, result.0) }

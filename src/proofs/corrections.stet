@@ -11,6 +11,10 @@ proof fn batch_has_new_taps(
   require accounts.are_arrivals(taps_in(account.journeys), uploads, arrivals)
   require deadlines.is_split(tariff, arrivals, batch)
 
+  claim if promises.are_usable(tariff, account, uploads) {
+    trips.has_stops(tariff.rules, taps_in(account.journeys) + batch.timely + batch.overdue)
+  }
+
   claim every tap: Tap {
     is_uploaded =
       uploads.any(upload => upload.tap == tap) and not taps_in(account.journeys).has(tap)
@@ -63,5 +67,21 @@ proof fn open_weeks(
           and uploads.all(other => not is_new(account, other) or first.received <= other.received)
       }
     }
+  }
+}
+
+proof fn placed_once(account: Account, uploads: [Upload], batch: Batch, after: [Charge]) {
+  spec settled = taps_in(account.journeys)
+
+  require trips.are_distinct(settled)
+  require is_permutation(charges.taps_in(after), settled + batch.timely + batch.overdue)
+  require every tap: Tap {
+    is_uploaded = uploads.any(upload => upload.tap == tap) and not settled.has(tap)
+    batch.timely.count_of(tap) + batch.overdue.count_of(tap) == if is_uploaded { 1 } else { 0 }
+  }
+
+  claim every tap: Tap {
+    is_known = settled.has(tap) or uploads.any(upload => upload.tap == tap)
+    charges.taps_in(after).count_of(tap) == if is_known { 1 } else { 0 }
   }
 }

@@ -1,5 +1,5 @@
 // Corrects one rider's charges.
-part two_runs, proofs/corrections
+part two_runs, proofs/corrections, proofs/two_runs
 
 import json { Json }
 import ./accounts { Account, SettledJourney, Upload, taps_in }
@@ -47,6 +47,14 @@ pub fn correct_rider(tariff: Tariff, account: Account, uploads: [Upload]) -> Cor
     promises.waives_no_more(tariff, account, uploads, made)
   }
 
+  claim if succeeds and result is some(made) {
+    if made.without_overdue is some(kept) {
+      not made.overdue_taps.is_empty() and charges.total(made.after) <= accounts.total(kept)
+    } else {
+      made.overdue_taps.is_empty()
+    }
+  }
+
   // Only the batch of new taps matters, which is what the rules in two_runs.stet rest on.
   claim if succeeds and result is some(made) {
     batch = deadlines.split(tariff, arrivals_of(account, uploads))
@@ -91,6 +99,7 @@ fn arrivals_of(account: Account, uploads: [Upload]) -> Map<Tap, Moment> {
 }
 
 fn all_overdue(tariff: Tariff, account: Account, batch: Batch) -> List<Tap> {
+  claim result.size == account.overdue_taps.size + batch.overdue.size
   claim every tap: Tap {
     result.has(tap) == (account.overdue_taps.has(tap) or batch.overdue.has(tap))
   }
@@ -101,6 +110,9 @@ fn all_overdue(tariff: Tariff, account: Account, batch: Batch) -> List<Tap> {
 // The account to keep once the adjustment is made, and to pass in with the next late taps.
 pub fn Correction.account(self) -> Account {
   claim promises.records(result, self)
+  claim result.journeys == charges.settle(@after)
+  claim taps_in(result.journeys) == charges.taps_in(@after)
+    and accounts.total(result.journeys) == charges.total(@after)
 
   Account {
     rider: @rider,

@@ -197,15 +197,25 @@ fn recharge(
   after
 }
 
+// The journeys have just those of the account's taps that aren't overdue.
+pub spec fn are_others(account: Account, others: [SettledJourney]) -> Bool {
+  every tap: Tap {
+    taps_in(others).has(tap)
+      == (taps_in(account.journeys).has(tap) and not account.overdue_taps.has(tap))
+  }
+}
+
 // Returns the account's journeys as they'd be settled if its overdue taps had been lost.
 pub fn without_overdue(tariff: Tariff, account: Account) -> List<SettledJourney> {
   claim if trips.has_stops(tariff.rules, taps_in(account.journeys)) { succeeds }
   claim if account.overdue_taps.is_empty() { succeeds and result == account.journeys }
-  claim if succeeds {
-    every tap: Tap {
-      taps_in(result).has(tap)
-        == (taps_in(account.journeys).has(tap) and not account.overdue_taps.has(tap))
-    }
+  claim if succeeds { are_others(account, result) }
+
+  // If the office has changed nothing, it's just what the last run left.
+  claim if not account.overdue_taps.is_empty()
+      and account.without_overdue is some(kept)
+      and are_others(account, kept) {
+    succeeds and result == kept
   }
 
   if account.overdue_taps.is_empty() { return account.journeys }
@@ -225,7 +235,7 @@ pub fn without_overdue(tariff: Tariff, account: Account) -> List<SettledJourney>
 }
 
 // Returns the journeys as they'd be settled after this run, if every overdue tap had been lost.
-pub fn if_overdue_lost(
+inline fn if_overdue_lost(
   tariff: Tariff,
   account: Account,
   timely: [Tap],
@@ -272,6 +282,37 @@ pub fn apply(
   claim if succeeds and batch.overdue.is_empty() {
     every made in result.0 {
       is_held(tariff, account.journeys, batch.first_timely, result.1, made)
+    }
+  }
+
+  claim if succeeds and result.1 is some(if_lost) {
+    every tap: Tap {
+      taps_in(if_lost).has(tap)
+        == (batch.timely.has(tap)
+          or (taps_in(account.journeys).has(tap) and not account.overdue_taps.has(tap)))
+    }
+  }
+
+  claim if succeeds and result.1 is some(if_lost) {
+    before = without_overdue(tariff, account)
+    if_lost
+      == if batch.timely.is_empty() {
+        before
+      } else {
+        charges.settle(recharge(tariff, before, batch.timely, batch.first_timely, none))
+      }
+  }
+
+  // The overdue taps leave each journey all that's owed of what the timely ones alone would charge.
+  claim if succeeds {
+    ceiling = if account.overdue_taps.is_empty() { none } else { result.1 }
+    in_time = recharge(tariff, account.journeys, batch.timely, batch.first_timely, ceiling)
+    if batch.overdue.is_empty() {
+      result.0 == in_time
+    } else {
+      charges.total(result.0) <= charges.total(in_time) and every made in result.0 {
+        is_held(tariff, account.journeys, batch.first_timely, charges.settle(in_time), made)
+      }
     }
   }
 

@@ -34,25 +34,123 @@ pub proof fn duplicates_change_nothing(
   }
 }
 
-proof fn same_timely(tariff: Tariff, a: Map<Tap, Moment>, b: Map<Tap, Moment>) {
-  require every tap: Tap {
-    if deadlines.is_timely(tariff, a, tap) or deadlines.is_timely(tariff, b, tap) {
-      a.get(tap) == b.get(tap)
+// `in_time` has the same uploads, but for those of overdue taps. An account that lists a tap as
+// overdue still has to hold it, if it's uploaded again.
+spec fn lacks_overdue(
+  tariff: Tariff,
+  account: Account,
+  uploads: [Upload],
+  in_time: [Upload],
+) -> Bool {
+  (every upload in uploads {
+    if is_overdue(tariff, account, uploads, upload.tap) {
+      not in_time.has(upload)
+    } else {
+      in_time.has(upload)
+    }
+  })
+    and in_time.all(upload => uploads.has(upload))
+    and not uploads.any(upload => is_new(account, upload) and account.overdue_taps.has(upload.tap))
+}
+
+// In a batch with timely and overdue taps, the overdue ones raise neither the total nor any
+// journey. And a fare is waived only down to what it would be without them, or to what was settled
+// for it.
+pub proof fn overdue_taps_raise_nothing(
+  tariff: Tariff,
+  account: Account,
+  uploads: [Upload],
+  in_time: [Upload],
+) {
+  require are_for(account, uploads), lacks_overdue(tariff, account, uploads, in_time)
+
+  claim if correct_rider(tariff, account, uploads) returns some(made)
+      and correct_rider(tariff, account, in_time) returns some(other)
+      and charges.settle(other.after) returns without {
+    made.adjustment <= other.adjustment
+      and (made.after == other.after or every each in made.after {
+        most = accounts.charged_for(without, each.journey.taps)
+        each.charged <= most
+          and (each.waived == 0
+            or each.charged == most
+            or each.charged == accounts.charged_for(account.journeys, each.journey.taps))
+      })
+  }
+
+  if arrivals_of(account, uploads) returns a and arrivals_of(account, in_time) returns b {
+    only_timely(tariff, account, account, uploads, in_time, a, b)
+    same_timely(tariff, a, b)
+    if deadlines.split(tariff, a) returns batch and deadlines.split(tariff, b) returns plain {
+      no_overdue(tariff, b, plain)
+      if deadlines.fits(account, batch) and deadlines.fits(account, plain) {
+        same_in_time(tariff, account, batch, plain)
+      }
     }
   }
+}
 
-  claim if deadlines.split(tariff, a) returns one and deadlines.split(tariff, b) returns other {
-    one.timely == other.timely
-      and one.first_timely == other.first_timely
-      and if every tap: Tap { a.has(tap) == b.has(tap) } { one.overdue == other.overdue }
+// Say that a rider's overdue taps are always lost, in this run and in those before it. Then their
+// account is the real one's `without_overdue`, after this run as it was before it, and they've paid
+// at least as much. So an overdue tap costs nothing in any later run.
+pub proof fn overdue_taps_never_cost(
+  tariff: Tariff,
+  account: Account,
+  uploads: [Upload],
+  if_lost: Account,
+  in_time: [Upload],
+) {
+  require are_for(account, uploads), lacks_overdue(tariff, account, uploads, in_time)
+  require if_lost.rider == account.rider, if_lost.overdue_taps.is_empty()
+  require deadlines.without_overdue(tariff, account) returns before and if_lost.journeys == before
+
+  claim if correct_rider(tariff, account, uploads) returns some(made)
+      and correct_rider(tariff, if_lost, in_time) returns other {
+    next = if other is some(found) { found.account() } else { if_lost }
+    next.overdue_taps.is_empty()
+      and charges.total(made.after) <= accounts.total(next.journeys)
+      and if deadlines.without_overdue(tariff, made.account()) returns kept {
+        kept == next.journeys
+      }
   }
 
-  if deadlines.split(tariff, a) returns one and deadlines.split(tariff, b) returns other {
-    prove every tap: Tap { one.timely.count_of(tap) == other.timely.count_of(tap) }
-    trips.one_order(one.timely, other.timely)
-    if every tap: Tap { a.has(tap) == b.has(tap) } {
-      prove every tap: Tap { one.overdue.count_of(tap) == other.overdue.count_of(tap) }
-      trips.one_order(one.overdue, other.overdue)
+  // A run that has no news for the real account has none for the other.
+  claim if correct_rider(tariff, account, uploads) returns none
+      and correct_rider(tariff, if_lost, in_time) returns other {
+    other is none
+  }
+
+  if arrivals_of(account, uploads) returns a and arrivals_of(if_lost, in_time) returns b {
+    only_timely(tariff, account, if_lost, uploads, in_time, a, b)
+    same_timely(tariff, a, b)
+    if deadlines.split(tariff, a) returns batch and deadlines.split(tariff, b) returns plain {
+      no_overdue(tariff, b, plain)
+      batch_has_new_taps(tariff, account, uploads, a, batch)
+      prove every tap: Tap {
+        not (batch.timely.has(tap) and account.overdue_taps.has(tap))
+      }
+
+      if correct_rider(tariff, account, uploads) returns some(made)
+          and correct_rider(tariff, if_lost, in_time) returns other {
+        prove (other is none) == batch.timely.is_empty()
+        prove deadlines.fits(account, batch)
+        prove if other is some(found) {
+          deadlines.fits(if_lost, plain)
+            and found.without_overdue is none
+            and found.overdue_taps.is_empty()
+        }
+
+        if deadlines.apply(tariff, account, batch) returns (after, kept) {
+          prove made.after == after and made.without_overdue == kept
+          next = if other is some(found) { found.account() } else { if_lost }
+          same_if_lost(tariff, account, batch, if_lost, plain)
+          prove (kept else made.account().journeys) == next.journeys
+          prove every tap: Tap {
+            made.overdue_taps.has(tap) == (account.overdue_taps.has(tap) or batch.overdue.has(tap))
+          }
+
+          record_is_kept(tariff, account, batch, made.account())
+        }
+      }
     }
   }
 }

@@ -1,0 +1,124 @@
+// The lemmas behind two_runs.stet.
+part of corrections
+
+proof fn same_if_lost(
+  tariff: Tariff,
+  account: Account,
+  batch: Batch,
+  if_lost: Account,
+  plain: Batch,
+) {
+  require deadlines.fits(account, batch), plain.timely.is_empty() or deadlines.fits(if_lost, plain)
+  require plain.timely == batch.timely,
+    plain.first_timely == batch.first_timely,
+    plain.overdue.is_empty()
+  require if_lost.overdue_taps.is_empty()
+  require deadlines.without_overdue(tariff, account) returns before and if_lost.journeys == before
+
+  claim if deadlines.apply(tariff, account, batch) returns (after, kept) {
+    if batch.timely.is_empty() {
+      kept is none or kept == if_lost.journeys
+    } else if deadlines.apply(tariff, if_lost, plain) returns (in_time, _)
+        and charges.settle(in_time) returns next {
+      if kept is some(journeys) { journeys == next } else { after == in_time }
+    }
+  }
+}
+
+proof fn record_is_kept(tariff: Tariff, account: Account, batch: Batch, next: Account) {
+  require deadlines.fits(account, batch)
+  require every tap: Tap {
+    not (batch.timely.has(tap) and account.overdue_taps.has(tap))
+  }
+
+  require every tap: Tap {
+    next.overdue_taps.has(tap) == (account.overdue_taps.has(tap) or batch.overdue.has(tap))
+  }
+
+  claim if deadlines.apply(tariff, account, batch) returns (after, some(kept))
+      and taps_in(next.journeys) == charges.taps_in(after) {
+    deadlines.are_others(next, kept)
+  }
+
+  prove every tap: Tap {
+    taps_in(account.journeys).count_of(tap)
+        + batch.timely.count_of(tap)
+        + batch.overdue.count_of(tap)
+      <= 1
+  } by {
+    prove (taps_in(account.journeys) + batch.timely + batch.overdue).count_of(tap) <= 1
+  }
+}
+
+proof fn no_overdue(tariff: Tariff, arrivals: Map<Tap, Moment>, batch: Batch) {
+  require deadlines.is_split(tariff, arrivals, batch)
+  require every tap: Tap {
+    arrivals.has(tap) == deadlines.is_timely(tariff, arrivals, tap)
+  }
+
+  claim batch.overdue.is_empty() and batch.timely.is_empty() == arrivals.is_empty()
+
+  prove batch.overdue.is_empty() or batch.overdue.count_of(batch.overdue[0]) > 0
+}
+
+proof fn only_timely(
+  tariff: Tariff,
+  account: Account,
+  other: Account,
+  uploads: [Upload],
+  in_time: [Upload],
+  a: Map<Tap, Moment>,
+  b: Map<Tap, Moment>,
+) {
+  require lacks_overdue(tariff, account, uploads, in_time)
+  require every tap: Tap {
+    account.overdue_taps.has(tap)
+      or taps_in(account.journeys).has(tap) == taps_in(other.journeys).has(tap)
+  }
+
+  require accounts.are_arrivals(taps_in(account.journeys), uploads, a)
+  require accounts.are_arrivals(taps_in(other.journeys), in_time, b)
+
+  claim every tap: Tap {
+    b.get(tap) == if deadlines.is_timely(tariff, a, tap) { a.get(tap) } else { none }
+  }
+}
+
+proof fn same_timely(tariff: Tariff, a: Map<Tap, Moment>, b: Map<Tap, Moment>) {
+  require every tap: Tap {
+    if deadlines.is_timely(tariff, a, tap) or deadlines.is_timely(tariff, b, tap) {
+      a.get(tap) == b.get(tap)
+    }
+  }
+
+  claim if deadlines.split(tariff, a) returns one and deadlines.split(tariff, b) returns other {
+    one.timely == other.timely
+      and one.first_timely == other.first_timely
+      and if every tap: Tap { a.has(tap) == b.has(tap) } { one.overdue == other.overdue }
+  }
+
+  if deadlines.split(tariff, a) returns one and deadlines.split(tariff, b) returns other {
+    prove every tap: Tap { one.timely.count_of(tap) == other.timely.count_of(tap) }
+    trips.one_order(one.timely, other.timely)
+    if every tap: Tap { a.has(tap) == b.has(tap) } {
+      prove every tap: Tap { one.overdue.count_of(tap) == other.overdue.count_of(tap) }
+      trips.one_order(one.overdue, other.overdue)
+    }
+  }
+}
+
+proof fn same_in_time(tariff: Tariff, account: Account, batch: Batch, plain: Batch) {
+  require deadlines.fits(account, batch), deadlines.fits(account, plain)
+  require plain.timely == batch.timely,
+    plain.first_timely == batch.first_timely,
+    plain.overdue.is_empty()
+
+  claim if deadlines.apply(tariff, account, batch) returns (after, _)
+      and deadlines.apply(tariff, account, plain) returns (in_time, _)
+      and charges.settle(in_time) returns without {
+    charges.total(after) <= charges.total(in_time)
+      and (after == in_time or every each in after {
+        deadlines.is_held(tariff, account.journeys, batch.first_timely, without, each)
+      })
+  }
+}

@@ -86,9 +86,7 @@ pub fn Meters.allowed(self, travel: Travel) -> (Cents, Cap?) {
 
   var allowed = travel.fare
   var capped_by: Cap? = none
-  for i, meter in @meters {
-    invariant allowed == capped_fare(@caps[..i], @paid, travel)
-
+  for meter in @meters {
     period = period_of(meter.cap, travel) else continue
     room = meter.cap.cents - meter.total(period)
     if room < allowed {

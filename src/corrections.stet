@@ -128,7 +128,6 @@ fn check_settled_once(settled: [Tap]) {
   var seen = Set<Tap>()
   for i, tap in settled {
     invariant every other: Tap { seen.has(other) == settled[..i].has(other) }
-    invariant trips.are_distinct(settled[..i])
 
     if seen.has(tap) { fail Problem.settled_twice(tap) }
     seen.add(tap)

@@ -325,7 +325,6 @@ pub fn apply(
   if_lost = if_overdue_lost(tariff, account, batch.timely, batch.first_timely)
   ceiling: [SettledJourney]? = if account.overdue_taps.is_empty() { none } else { if_lost[..] }
   collectable = recharge(tariff, account.journeys, batch.timely, batch.first_timely, ceiling)
-  prove charges.total(collectable) <= total(if_lost) by { cases account.overdue_taps.is_empty() }
 
   if batch.overdue.is_empty() { return (collectable, if_lost) }
 

@@ -135,10 +135,9 @@ pub fn settle(take settled: List<Account>, made: [Correction]) -> List<Account> 
   claim if succeeds { promises.are_settled(old settled, made, result) }
 
   var positions = positions_by_rider(settled)
-  for i, correction in made {
+  for correction in made {
     invariant every rider, at in positions { at < settled.size and settled[at].rider == rider }
     invariant every at, account in settled { positions.get(account.rider) == at }
-    invariant promises.are_settled(old settled, made[..i], settled)
 
     if positions.get(correction.rider) is some(at) {
       settled[at] = correction.account()

@@ -81,7 +81,6 @@ pub fn assemble(tariff: Tariff, taps: [Tap]) -> List<Journey> {
   while used < ordered.size {
     invariant 0 <= used <= ordered.size
       and journeys.flat_map(journey => journey.taps) == ordered[..used]
-    invariant every journey in journeys { has_right_fare(tariff, journey) }
 
     journey = first_journey(tariff, ordered[used..])
     used += journey.taps.size
@@ -113,7 +112,6 @@ fn first_journey(tariff: Tariff, taps: [Tap]) -> Journey {
   start = journey.travel(tariff)
   journey.legs.push(Leg { alone: start, so_far: start })
   while journey.taps.size < taps.size {
-    invariant journey.taps.size <= taps.size and journey.taps == taps[..journey.taps.size]
     invariant has_right_fare(tariff, journey)
     invariant start == Travel { ..journey.travel(tariff), zones: start.zones, fare: start.fare }
 

@@ -25,8 +25,6 @@ pub fn limit(meters: Meters, legs: [Leg]) -> Cents {
 
   var owed = 0
   for i, leg in legs {
-    invariant owed >= 0 and owed == trip_by_trip(meters.caps, meters.paid, legs[..i])
-
     (joined, _) = meters.allowed(leg.so_far)
     owed = if i == 0 {
       joined
@@ -72,12 +70,7 @@ pub fn charge_apart(edit meters: Meters, legs: [Leg]) -> Cents {
   claim result == meters.paid.sum(each => each.cents) - (old meters.paid).sum(each => each.cents)
 
   var total = 0
-  for i, leg in legs {
-    invariant meters.caps == old meters.caps
-    invariant meters.paid == paid_apart(meters.caps, old meters.paid, legs[..i])
-    invariant total >= 0
-      and total == meters.paid.sum(each => each.cents) - (old meters.paid).sum(each => each.cents)
-
+  for leg in legs {
     (cents, _) = meters.allowed(leg.alone)
     meters.record(leg.alone, cents)
     total += cents

@@ -124,29 +124,14 @@ pub proof fn overdue_taps_never_cost(
     same_timely(tariff, a, b)
     if deadlines.split(tariff, a) returns batch and deadlines.split(tariff, b) returns plain {
       no_overdue(tariff, b, plain)
-      batch_has_new_taps(tariff, account, uploads, a, batch)
-      prove every tap: Tap {
-        not (batch.timely.has(tap) and account.overdue_taps.has(tap))
-      }
 
       if correct_rider(tariff, account, uploads) returns some(made)
           and correct_rider(tariff, if_lost, in_time) returns other {
         prove (other is none) == batch.timely.is_empty()
-        prove deadlines.fits(account, batch)
-        prove if other is some(found) {
-          deadlines.fits(if_lost, plain)
-            and found.without_overdue is none
-            and found.overdue_taps.is_empty()
-        }
 
         if deadlines.apply(tariff, account, batch) returns (after, kept) {
           prove made.after == after and made.without_overdue == kept
-          next = if other is some(found) { found.account() } else { if_lost }
           same_if_lost(tariff, account, batch, if_lost, plain)
-          prove (kept else made.account().journeys) == next.journeys
-          prove every tap: Tap {
-            made.overdue_taps.has(tap) == (account.overdue_taps.has(tap) or batch.overdue.has(tap))
-          }
 
           record_is_kept(tariff, account, batch, made.account())
         }

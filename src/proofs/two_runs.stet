@@ -57,8 +57,6 @@ proof fn no_overdue(tariff: Tariff, arrivals: Map<Tap, Moment>, batch: Batch) {
   }
 
   claim batch.overdue.is_empty() and batch.timely.is_empty() == arrivals.is_empty()
-
-  prove batch.overdue.is_empty() or batch.overdue.count_of(batch.overdue[0]) > 0
 }
 
 proof fn only_timely(

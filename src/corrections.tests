@@ -183,3 +183,23 @@ test "an overdue tap doesn't shrink the refund that a later, timely one brings t
   expect correction.adjustment == 0
   expect outcome(correction.account(), later) == (-300, [200])
 }
+
+test "an overdue transfer isn't set against the penalty that another overdue tap lifts" {
+  account = settled([([on("4 08:00")], 500)])
+  tap_off = uploaded([off("4 08:10")], overdue)
+  trip = uploaded(ride(each("4 07:30", "4 08:20"), "b", "d"), overdue)
+  expect outcome(account, tap_off) == (-300, [200])
+  expect outcome(account, tap_off + trip) == (-300, [200])
+  expect outcome(corrected(account, trip).account(), tap_off) == (-300, [200])
+}
+
+test "nor does it take the completed trip out of a full cap's zones" {
+  account = settled([
+    (ride("4 08:00"), 200),
+    (ride("4 10:00"), 200),
+    (ride("4 12:00"), 150),
+    ([on("4 17:00")], 500),
+  ])
+  late = uploaded([off("4 17:10")] + ride("4 17:20", "b", "d"), overdue)
+  expect outcome(account, late) == (-500, [200, 200, 150, 0])
+}

@@ -311,7 +311,9 @@ pub fn apply(
       result.0 == in_time
     } else {
       charges.total(result.0) <= charges.total(in_time) and every made in result.0 {
-        is_held(tariff, account.journeys, batch.first_timely, charges.settle(in_time), made)
+        made.charged <= charged_for(charges.settle(in_time), made.journey.taps)
+          and (is_held(tariff, account.journeys, batch.first_timely, charges.settle(in_time), made)
+            or has_overdue_transfer(result.0, account.overdue_taps + batch.overdue))
       }
     }
   }
@@ -331,5 +333,82 @@ pub fn apply(
   new_taps = batch.timely + batch.overdue
   after =
     recharge(tariff, account.journeys, new_taps, batch.first_timely, charges.settle(collectable))
-  (after, if_lost)
+  (waive_overdue_trips(tariff, after, account.overdue_taps + batch.overdue), if_lost)
+}
+
+pub spec fn has_overdue_transfer(after: [Charge], overdue: [Tap]) -> Bool {
+  after.any(each => each.journey.transfers > 0 and each.journey.taps.any(tap => overdue.has(tap)))
+}
+
+// Returns the taps of each trip that's known only from overdue taps, if it's joined to one that
+// isn't.
+fn overdue_trips(after: [Charge], overdue: [Tap]) -> Set<Tap> {
+  claim result.is_empty() or has_overdue_transfer(after, overdue)
+
+  is_late = Set.of(overdue)
+  var found = Set<Tap>()
+  for each in after {
+    invariant found.is_empty() or has_overdue_transfer(after, overdue)
+
+    journey = each.journey
+    late_count = journey.taps.count(tap => is_late.has(tap))
+    if journey.transfers == 0 or late_count == 0 or late_count == journey.taps.size { continue }
+
+    var from = 0
+    for leg in journey.legs {
+      taps = journey.taps[from..from + leg.tap_count]
+      if taps.all(tap => is_late.has(tap)) { found.extend(taps) }
+      from += leg.tap_count
+    }
+  }
+
+  found
+}
+
+// When one overdue tap lifts a penalty, a trip that others join to that journey mustn't use up the
+// refund. So no journey is charged more than it would be without such trips.
+fn waive_overdue_trips(tariff: Tariff, take after: List<Charge>, overdue: [Tap]) -> List<Charge> {
+  proved require charges.follow_tariff(tariff, after)
+
+  claim if trips.has_stops(tariff.rules, charges.taps_in(old after)) { succeeds }
+  claim if succeeds { charges.follow_tariff(tariff, result) }
+  claim if succeeds {
+    charges.taps_in(result) == charges.taps_in(old after)
+      and charges.total(result) <= charges.total(old after)
+  }
+
+  claim if succeeds {
+    result.size == (old after).size and every i, made in result {
+      made.journey == (old after)[i].journey and made.charged <= (old after)[i].charged
+    }
+  }
+
+  claim if succeeds { result == old after or has_overdue_transfer(result, overdue) }
+
+  claim if succeeds and result != old after and are_distinct(charges.taps_in(result)) {
+    without = charged_without(tariff, old after, overdue_trips(old after, overdue))
+    every i, made in result {
+      most = min((old after)[i].charged, charged_for(without, made.journey.taps))
+      made.charged == min(made.charged + made.waived, most)
+    }
+  }
+
+  left_out = overdue_trips(after, overdue)
+  if left_out.is_empty() { return after }
+
+  rebuilt = after.map(made => made.journey)
+  proof flat_map_same(rebuilt, journey => journey.taps, after, made => made.journey.taps)
+  shares = carried_over(charged_without(tariff, after, left_out), rebuilt)
+  limits: List<Cents> = List.filled_by(after.size, i => min(after[i].charged, shares[i]))
+  lowered = charges.charge(tariff, rebuilt, limits)
+  proof flat_map_same(lowered, made => made.journey.taps, after, made => made.journey.taps)
+  lowered
+}
+
+fn charged_without(tariff: Tariff, after: [Charge], left_out: Set<Tap>) -> List<SettledJourney> {
+  claim if trips.has_stops(tariff.rules, charges.taps_in(after)) { succeeds }
+
+  settled = charges.settle(after)
+  others = Set.of(accounts.list_taps(settled)).difference(left_out)
+  charges.settle(recharge(tariff, accounts.only_taps(settled, others), [], none, none))
 }

@@ -7,7 +7,7 @@ import ./trips { Outcome, Tap, Trip }
 pub type Taps = List<Tap> where it.size > 0, "can't be empty"
 
 // One of a journey's trips by itself, and the journey as it would be if it ended with that trip.
-pub data Leg { alone: Travel, so_far: Travel }
+pub data Leg { tap_count: Size, alone: Travel, so_far: Travel }
 
 // One or more trips that are paid for together. An unfinished trip is always a journey by itself,
 // whose fare is the penalty.
@@ -110,7 +110,7 @@ fn first_journey(tariff: Tariff, taps: [Tap]) -> Journey {
   }
 
   start = journey.travel(tariff)
-  journey.legs.push(Leg { alone: start, so_far: start })
+  journey.legs.push(Leg { tap_count: first.tap_count, alone: start, so_far: start })
   while journey.taps.size < taps.size {
     invariant has_right_fare(tariff, journey)
     invariant start == Travel { ..journey.travel(tariff), zones: start.zones, fare: start.fare }
@@ -123,6 +123,7 @@ fn first_journey(tariff: Tariff, taps: [Tap]) -> Journey {
     journey.transfers += 1
     journey.taps.extend(rest[..next.tap_count])
     journey.legs.push(Leg {
+      tap_count: next.tap_count,
       alone: travel_at(tariff, rest[0].at, :complete, next.zones, tariff.fare(next.zones)),
       so_far: Travel { ..start, zones: journey.zones, fare: journey.fare },
     })

@@ -17,8 +17,8 @@ test "a transfer joins two trips under one fare and a fee" {
       transfers: 1,
       fare: 325,
       legs: [
-        Leg { alone: first, so_far: first },
-        Leg { alone: second, so_far: Travel { ..second, fare: 325 } },
+        Leg { tap_count: 2, alone: first, so_far: first },
+        Leg { tap_count: 2, alone: second, so_far: Travel { ..second, fare: 325 } },
       ],
     },
   ]

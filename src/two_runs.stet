@@ -55,7 +55,7 @@ spec fn lacks_overdue(
 
 // In a batch with timely and overdue taps, the overdue ones raise neither the total nor any
 // journey. And a fare is waived only down to what it would be without them, or to what was settled
-// for it.
+// for it, unless a journey with a transfer has an overdue tap. `waive_overdue_trips` covers those.
 pub proof fn overdue_taps_raise_nothing(
   tariff: Tariff,
   account: Account,
@@ -73,7 +73,8 @@ pub proof fn overdue_taps_raise_nothing(
         each.charged <= most
           and (each.waived == 0
             or each.charged == most
-            or each.charged == accounts.charged_for(account.journeys, each.journey.taps))
+            or each.charged == accounts.charged_for(account.journeys, each.journey.taps)
+            or deadlines.has_overdue_transfer(made.after, made.overdue_taps))
       })
   }
 
@@ -84,6 +85,18 @@ pub proof fn overdue_taps_raise_nothing(
       no_overdue(tariff, b, plain)
       if deadlines.fits(account, batch) and deadlines.fits(account, plain) {
         same_in_time(tariff, account, batch, plain)
+        if correct_rider(tariff, account, uploads) returns some(made)
+            and correct_rider(tariff, account, in_time) returns some(other) {
+          prove deadlines.apply(tariff, account, batch) returns (after, _) and after == made.after
+          prove deadlines.apply(tariff, account, plain) returns (after, _) and after == other.after
+          prove every tap in account.overdue_taps + batch.overdue { made.overdue_taps.has(tap) }
+          prove if deadlines.has_overdue_transfer(
+            made.after,
+            account.overdue_taps + batch.overdue,
+          ) {
+            deadlines.has_overdue_transfer(made.after, made.overdue_taps)
+          }
+        }
       }
     }
   }

@@ -116,7 +116,9 @@ proof fn same_in_time(tariff: Tariff, account: Account, batch: Batch, plain: Bat
       and charges.settle(in_time) returns without {
     charges.total(after) <= charges.total(in_time)
       and (after == in_time or every each in after {
-        deadlines.is_held(tariff, account.journeys, batch.first_timely, without, each)
+        each.charged <= accounts.charged_for(without, each.journey.taps)
+          and (deadlines.is_held(tariff, account.journeys, batch.first_timely, without, each)
+            or deadlines.has_overdue_transfer(after, account.overdue_taps + batch.overdue))
       })
   }
 }

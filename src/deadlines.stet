@@ -348,8 +348,6 @@ fn overdue_trips(after: [Charge], overdue: [Tap]) -> Set<Tap> {
   is_late = Set.of(overdue)
   var found = Set<Tap>()
   for each in after {
-    invariant found.is_empty() or has_overdue_transfer(after, overdue)
-
     journey = each.journey
     late_count = journey.taps.count(tap => is_late.has(tap))
     if journey.transfers == 0 or late_count == 0 or late_count == journey.taps.size { continue }

@@ -37,6 +37,13 @@ def one_long_history(weeks):
     [correction] = json.loads(run([{"rider": "ann", "journeys": journeys}], late_taps, "json"))
     assert correction["adjustment"] == -300 * weeks
 
+    # The next run has the journeys without those taps to correct too, and collects only a new one.
+    accounts = json.loads(run([{"rider": "ann", "journeys": journeys}], late_taps, "accounts"))
+    assert len(accounts[0]["without_overdue"]) == weeks
+    timely = tap(7 * weeks, 0, "on")
+    [correction] = json.loads(run(accounts, [("ann", timely, timely["at"])], "json"))
+    assert correction["adjustment"] == 500
+
 
 def one_stuck_clock(count):
     # Every tap is at one instant, so they all have to be untied. They pair up by vehicle.

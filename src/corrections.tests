@@ -203,3 +203,10 @@ test "nor does it take the completed trip out of a full cap's zones" {
   late = uploaded([off("4 17:10")] + ride("4 17:20", "b", "d"), overdue)
   expect outcome(account, late) == (-500, [200, 200, 150, 0])
 }
+
+// NOTES.md asks the fare office about this.
+test "half of an overdue trip can bring a refund that the whole trip doesn't" {
+  account = settled([(rides(["4 08:00", "4 08:40"]), 225)])
+  expect outcome(account, uploaded([on("4 08:20")], overdue)) == (-25, [200, 0, 0])
+  expect outcome(account, uploaded(ride("4 08:20"), overdue)) == (0, [225])
+}

@@ -45,3 +45,19 @@ test "a new rider gets one account, even if their corrections from two runs are 
   second = correct(sample_tariff(), settle([], first), uploaded([off("4 08:10")]))
   expect settle([], first + second) == [settled([(ride("4 08:00"), 200)])]
 }
+
+test "a refusal says what's wrong with a rider's records" {
+  late = uploaded([on("5 08:00")])
+  (account, uploads, reason) = each(
+    (settled([([on("4 08:00")], 0), ([on("4 08:00")], 0)]), late, "is settled twice"),
+    (settled([]), uploaded([on("5 08:00")], "5 07:59"), "was received before it was made"),
+    (
+      settled([([on("4 08:00")], Int.max_value()), ([on("4 09:00")], 1)]),
+      late,
+      "too large to add up",
+    ),
+  )
+  var message = ""
+  _ = correct(sample_tariff(), [account], uploads) catch e { message = "{e}" }
+  expect message.starts_with(`rider "ann": `) and message.ends_with(reason)
+}

@@ -383,11 +383,16 @@ fn waive_overdue_trips(tariff: Tariff, take after: List<Charge>, overdue: [Tap])
 
   claim if succeeds { result == old after or has_overdue_transfer(result, overdue) }
 
-  claim if succeeds and result != old after and are_distinct(charges.taps_in(result)) {
-    without = charged_without(tariff, old after, overdue_trips(old after, overdue))
-    every i, made in result {
-      most = min((old after)[i].charged, charged_for(without, made.journey.taps))
-      made.charged == min(made.charged + made.waived, most)
+  claim if succeeds and are_distinct(charges.taps_in(result)) {
+    found = overdue_trips(old after, overdue)
+    if found.is_empty() {
+      result == old after
+    } else {
+      without = charged_without(tariff, old after, found)
+      every i, made in result {
+        most = min((old after)[i].charged, charged_for(without, made.journey.taps))
+        made.charged == min(made.charged + made.waived, most)
+      }
     }
   }
 

@@ -9,6 +9,13 @@ SPEC.md leaves these open. Each says what the library does until the fare office
   fare that an overdue tap reveals is waived, and is never set against a refund. This can cost the
   office money: if an overdue tap lowers Monday's fare in a capped week, the rider gets the
   difference back, and Friday's free ride isn't charged to fill the cap again.
+- **In rule 4, more than what?** More than if all of the rider's overdue taps had been lost. The
+  library doesn't try every subset of them, so half of an overdue trip can bring a refund that the
+  whole trip doesn't: a lone tap on splits a 2.25 journey and leaves 2.00, but with its tap off the
+  journey stays at 2.25.
+- **In rule 6, which trips are separate?** Both the one that a transfer adds, and all of a week's
+  at once. The library doesn't try every mix of transfers. So if one transfer keeps a cap from
+  filling and a later trip costs more for it, what another saved that week can cover the difference.
 - **Do caps cover penalties?** Operators differ, so every tariff has to say.
 - **What makes two uploads the same tap?** The same rider, instant, kind, stop and vehicle. Taps
   have no ids, so a reader that numbers its taps afresh can't charge anyone twice.
@@ -33,12 +40,22 @@ SPEC.md leaves these open. Each says what the library does until the fare office
 - Taps at the same instant are ordered so that a rider leaves one vehicle before boarding the next.
 - An unfinished trip is never part of a transfer. If penalties are capped, it's in its tap's zone.
 - A tap's earliest upload in a run decides whether it's overdue, and later runs don't revisit that.
+- A journey that starts in a closed week never costs more than was settled for it, even if it's an
+  overdue tap that joined a timely trip to that week.
+- An overcharge is refunded before overdue taps count, so their fares can't take its place.
 - An overdue tap leaves a rebuilt journey costing at most the earlier journeys whose first taps it
   holds. So a wholly new journey is free, and so is the second half of one that's split.
+- A run with overdue taps charges no journey more than it would cost without its trips that are
+  known only from overdue taps. So such a transfer doesn't use up the refund of a lifted penalty.
 - A waived fare counts toward no cap, so only a timely trip brings a cap forward by its own fare.
-- Once a rider has overdue taps, a run with timely ones also holds each journey to what the tariff
-  would charge without the overdue taps.
+- Once a rider has overdue taps, every run also holds each journey to what they'd have been charged
+  without those taps, which the account keeps as `without_overdue`. The office may drop weeks from
+  the account and add journeys to it, but if it raises a closed week's charge, that's refunded. An
+  account that lacks the record is taken to have been charged by the tariff.
+- When a journey is compared with separate trips, each trip counts toward the caps of its own day
+  and week. So a transfer across the start of a week can bring the new week's cap forward.
 - The whole batch is refused if a rider has two accounts, or if a rider with a new tap has a tap
   that's settled twice, a stop that the tariff lacks, a new tap received before it was made, or
-  settled charges whose sum overflows.
+  settled charges whose sum overflows. The journeys in `without_overdue` are checked for taps
+  that are there twice, and count toward that sum.
 - No amount in a tariff may be above 1,000,000,000 cents, so that sums can't overflow.

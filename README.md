@@ -20,7 +20,7 @@ the deadline. One lifts a penalty, and two show a trip that's too late to charge
 `--print json` gives the corrections as JSON, and `--print accounts` gives the settled file for the
 next run. The command exits with 1 if a rider's records are refused, 2 if an option or a file can't
 be used, and 3 if its output was lost. It holds everything in memory: 200,000 riders with 2.8
-million taps took 4 to 8 seconds and up to 2.3 GB.
+million taps took 4 to 5 seconds and 2 GB, or up to 7 seconds and 2.3 GB if all had overdue taps.
 
 ## Call it
 
@@ -41,7 +41,8 @@ pub fn run_batch(tariff: Tariff, settled: List<Account>, late: [Upload]) -> List
 
 `Tariff.new(rules)` checks a tariff, and [src/formats.stet](src/formats.stet) reads the three files.
 Pass in each rider's **whole fare weeks**, since a cap can only count the journeys that it's given.
-Keep each account's `overdue_taps`, which stop a later run from collecting what was waived.
+Keep each account's `overdue_taps` and `without_overdue`, which stop an overdue tap from costing
+anything in a later run.
 
 ## How fares work
 
@@ -54,6 +55,8 @@ Keep each account's `overdue_taps`, which stop a later run from collecting what 
   a fee for each transfer, but no transfer adds more than that trip's own fare.
 - A **cap** limits what's paid in a fare day or week, for all journeys or for those that stay within
   its `zones`. Every cap that fits applies. Penalties count only if `is_capped` is true.
+- A transfer can take a journey out of a cap's zones. So after the caps, too, no transfer adds more
+  than its trip would be charged by itself, and no week costs more than with no transfers at all.
 - The **deadline** is `collection_days` after the fare week ends. A tap that arrives from then on is
   *overdue*. It takes its place in the journeys, but what it would add to a charge is waived.
 
@@ -61,20 +64,46 @@ Keep each account's `overdue_taps`, which stop a later run from collecting what 
 
 ## What's proved
 
-For any correction that's made for a rider:
-- Each settled or uploaded tap is in exactly one of the corrected journeys, however often it was
-  uploaded. If every upload is already settled, there's no correction.
-- The corrected charges that count toward a cap never add up to more than it, in any day or week.
-  A cap cuts a fare only to what that cap has left, and no charge is above its journey's fare.
-- If all of the new taps are overdue, the adjustment is a refund or nothing.
-- The adjustment is the total after, less the total before. A batch has at most one for each rider.
+These hold of `fares.correct` and `fares.settle`, for any tariff and any accounts, whoever priced
+them. [src/promises.stet](src/promises.stet) states the rules for one run, and
+[src/two_runs.stet](src/two_runs.stet) those that compare two.
+
+- **A batch.** Each rider with a new tap gets exactly one correction, made from their own account
+  and uploads, and nobody else gets one. A batch is refused only for bad records. The adjustment is
+  the total after, less the total before.
+- **Taps.** Each settled or uploaded tap is in exactly one of the corrected journeys. Later copies
+  of a tap, copies of a settled one and the order of uploads don't change a correction.
+- **Fares and caps.** A journey's zones are those of its taps, and its fare is the tariff's for its
+  trips, or the penalty. No charge is above its fare, and the charges that count toward a cap never
+  add up to more than it, in any day or week.
+- **Transfers.** A journey costs no more than it does trip by trip, where each transfer adds at most
+  what the caps would let that trip be charged by itself. Neither a week's journeys nor all of them
+  cost more than if every trip were a journey.
+- **Overdue taps, in their run.** Alone, they raise neither the total nor any journey above what was
+  settled for its taps. Mixed with timely ones, they raise neither above what the timely ones would
+  charge. No journey rises unless a timely tap arrived before its own deadline.
+- **Overdue taps, later.** Each run leaves `without_overdue` just as the account would be had all
+  overdue taps been lost, and charges no more in total than it has. That carries from run to run if
+  the accounts are passed on unchanged.
+- **No fare is given away.** What's owed is exactly what the caps and the transfer rules leave. A
+  rider with no overdue taps is charged all of it, unless the week had closed, and then all of it up
+  to what was settled. With overdue taps, a fare is waived only down to what was settled for its
+  taps or what they cost without the overdue ones, or without a transfer that's wholly overdue.
+- **`settle`** records each rider's last correction in one account, and leaves the others alone.
+
+The proofs cover calls that return. Indexes and sums that the compiler can't show to be safe are
+checked at run time.
 
 ## What's only tested
 
-- Which day, week and deadline an instant belongs to, and a journey's zones. The proofs take these
-  as given.
-- Which taps make up a journey, and its fare. These are compared with a separate model.
-- That overdue taps cost nothing when they're mixed with timely ones, or in a later run, and that
-  fares which can still be collected aren't waived.
-- That the order of uploads, and later copies of a new tap, make no difference.
-- Handing each rider their own account and uploads, `settle`, the files and the report.
+The proofs take the first three as given.
+
+- Which day, week and deadline an instant belongs to.
+- Which taps make up a trip and which trips a journey, and each trip's own day and zones. These and
+  the calendar are compared with a separate model, on drawn tariffs and time zones, across changes
+  of the clocks, and with taps at the same instant.
+- Finding the transfers that are wholly overdue.
+- That overdue taps cost nothing later if the office adds journeys between runs, and that a run
+  still works if it drops weeks or doesn't keep `without_overdue`.
+- That bad records are refused, and with which message.
+- Checking a tariff, the files and the report.

@@ -39,6 +39,15 @@ test "a whole week shares one deadline" {
   expect calendar().is_past_deadline(traveled, at("2027-01-14T04:30:00Z"))
 }
 
+test "a deadline that has passed stays passed when the clocks go back" {
+  day_starts = time.TimeOfDay { hour: 1, minute: 30, second: 0, ms: 0 }
+  london = calendar(CalendarRules { ..rules_in("Europe/London"), day_starts, collection_days: 6 })
+  traveled = at("2027-10-20T08:00:00Z")
+  expect not london.is_past_deadline(traveled, at("2027-10-31T01:29:59+01:00"))
+  expect london.is_past_deadline(traveled, at("2027-10-31T01:30:00+01:00"))
+  expect london.is_past_deadline(traveled, at("2027-10-31T01:10:00+00:00"))
+}
+
 test "the first and last years have weeks and deadlines" {
   first = at("0000-01-01T00:00:00Z")
   last = at("9999-12-31T23:59:59Z")

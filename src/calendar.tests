@@ -25,6 +25,35 @@ test "days follow the local clock when it changes" {
   expect calendar().day_of(at("2027-10-31T04:30:00Z")) == day("2027-10-31")
 }
 
+test "across any change of the clocks, the fare day is the latest that they've shown" (
+  half_hours: u8,
+) {
+  // These change by 30 minutes, by 2 hours, at midnight, just after it, and by a whole day.
+  name = each(
+    "Europe/Berlin",
+    "Australia/Lord_Howe",
+    "Antarctica/Troll",
+    "America/Santiago",
+    "America/St_Johns",
+    "Pacific/Apia",
+  )
+  clocks = tzdata.load(name) else panic("not a time zone")
+  day_starts = time.time_of_day(at("2027-01-01T00:00:00Z") + 30m * Int(half_hours))
+  fare_days = calendar(CalendarRules { ..rules_in(name), day_starts })
+  var change = at("2010-01-01T00:00:00Z")
+  for _ in 0..6 {
+    change = clocks.next_change(change) else panic("the clocks don't change")
+    var latest = 0
+    for step in -20..20 {
+      for moment in [change + 10m * step - 1us, change + 10m * step] {
+        wall = clocks.to_local(moment)
+        latest = max(latest, wall.date.day_number() - if wall.time < day_starts { 1 } else { 0 })
+        expect fare_days.day_of(moment) == latest
+      }
+    }
+  }
+}
+
 test "a week is the seven days from the tariff's first weekday" (days: i16, week_starts: Weekday) {
   noon = at("1970-01-01T12:00:00Z") + 24h * Int(days)
   week = calendar(CalendarRules { ..rules_in("UTC"), week_starts }).week_of(noon)

@@ -13,6 +13,11 @@ pub type Paid = (List<Tap>, Int)
 pub fn total(charges: [Paid]) -> Int { charges.sum(each => each.1) }
 
 pub fn day(city: City, at: Moment) -> time.Date {
+  (now, earlier) = (day_shown(city, at), day_shown(city, min(at, city.place.change - 1us)))
+  if now < earlier { earlier } else { now }
+}
+
+fn day_shown(city: City, at: Moment) -> time.Date {
   wall = at + if at < city.place.change { city.place.before } else { city.place.after }
   time.date(if time.time_of_day(wall) < city.rules.calendar.day_starts { wall - 24h } else { wall })
 }

@@ -34,7 +34,8 @@ SPEC.md leaves these open. Each says what the library does until the fare office
 - A new tap has all of that rider's supplied journeys repriced by the one tariff, so leave out weeks
   that another tariff priced. An overcharge is always refunded. An undercharge is collected only if
   one of the run's timely taps arrived before that week's deadline.
-- A journey belongs to the day and the week of its first tap, by the local clock.
+- A journey belongs to the day and the week of its first tap, by the local clock. A fare day
+  starts when the clocks first reach `day_starts`, and goes on even if they're then put back.
 - The same tap again at the same stop and vehicle, within `repeat_seconds` of the first, is part of
   the same trip.
 - Taps at the same instant are ordered so that a rider leaves one vehicle before boarding the next.

@@ -27,7 +27,14 @@ pub fn Calendar.of(rules: CalendarRules) -> Calendar? {
 }
 
 // This goes by the clock on the wall, so a fare day has 23 or 25 hours when the clocks change.
+// A day that has begun goes on, even if the clocks are then put back to before its start.
 pub fn Calendar.day_of(self, at: Moment) -> Day {
+  shown = @day_shown(at)
+  change = @zone.previous_change(at + 1ms) else return shown  // It sees only milliseconds.
+  max(shown, @day_shown(change - 1us))
+}
+
+fn Calendar.day_shown(self, at: Moment) -> Day {
   wall_ms = at.ms() + @zone.offset_at(at).seconds * 1000
   (wall_ms - @rules.day_starts.ms_since_midnight()).floor_div(day_ms)
 }

@@ -204,6 +204,18 @@ test "nor does it take the completed trip out of a full cap's zones" {
   expect outcome(account, late) == (-500, [200, 200, 150, 0])
 }
 
+test "overdue taps that join two journeys and then split them don't move a charge between them" {
+  full = [(ride("4 08:00"), 200), (ride("4 10:00"), 200), (ride("4 12:00"), 150)]
+  account = settled(full + [(ride("4 17:00"), 0), ([off("4 17:50", "d", "tram")], 500)])
+  joining = uploaded([on("4 17:40", "b", "tram")], overdue)
+  splitting = uploaded([on("4 17:05", "a", "ferry")], "15 12:00")
+  expect outcome(account, joining + splitting).1[3] == 0
+
+  joined = corrected(account, joining).account()
+  expect joined.journeys[3].charged == 450
+  expect outcome(joined, splitting).1[3] == 0
+}
+
 // NOTES.md asks the fare office about this.
 test "half of an overdue trip can bring a refund that the whole trip doesn't" {
   account = settled([(rides(["4 08:00", "4 08:40"]), 225)])

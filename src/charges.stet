@@ -81,6 +81,13 @@ pub spec fn journeys_of(charges: [Charge]) -> [Journey] { charges.map(each => ea
 
 pub spec fn taps_in(charges: [Charge]) -> [Tap] { charges.flat_map(each => each.journey.taps) }
 
+// Neither the total nor any journey costs more than `most` has for its taps.
+pub spec fn are_within(charges: [Charge], most: [SettledJourney]) -> Bool {
+  total(charges) <= accounts.total(most) and every each in charges {
+    each.charged <= accounts.charged_for(most, each.journey.taps)
+  }
+}
+
 pub spec fn paid_in(tariff: Tariff, week: Day, charges: [Charge]) -> Int {
   charges.sum(each => if each.journey.travel(tariff).week == week { each.charged } else { 0 })
 }

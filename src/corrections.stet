@@ -49,7 +49,7 @@ pub fn correct_rider(tariff: Tariff, account: Account, uploads: [Upload]) -> Cor
 
   claim if succeeds and result is some(made) {
     if made.without_overdue is some(kept) {
-      not made.overdue_taps.is_empty() and charges.total(made.after) <= accounts.total(kept)
+      not made.overdue_taps.is_empty() and charges.are_within(made.after, kept)
     } else {
       made.overdue_taps.is_empty()
     }

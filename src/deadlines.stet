@@ -267,7 +267,7 @@ pub fn apply(
     charges.total(result.0) <= total(account.journeys)
   }
 
-  claim if succeeds and result.1 is some(if_lost) { charges.total(result.0) <= total(if_lost) }
+  claim if succeeds and result.1 is some(if_lost) { charges.are_within(result.0, if_lost) }
   claim if succeeds {
     every made in result.0 {
       is_open(tariff, made.journey, batch.first_timely)

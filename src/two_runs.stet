@@ -104,7 +104,7 @@ pub proof fn overdue_taps_raise_nothing(
 
 // Say that a rider's overdue taps are always lost, in this run and in those before it. Then their
 // account is the real one's `without_overdue`, after this run as it was before it, and they've paid
-// at least as much. So an overdue tap costs nothing in any later run.
+// at least as much for each journey. So an overdue tap costs nothing in any later run.
 pub proof fn overdue_taps_never_cost(
   tariff: Tariff,
   account: Account,
@@ -121,6 +121,7 @@ pub proof fn overdue_taps_never_cost(
     next = if other is some(found) { found.account() } else { if_lost }
     next.overdue_taps.is_empty()
       and charges.total(made.after) <= accounts.total(next.journeys)
+      and (made.overdue_taps.is_empty() or charges.are_within(made.after, next.journeys))
       and if deadlines.without_overdue(tariff, made.account()) returns kept {
         kept == next.journeys
       }

@@ -143,17 +143,19 @@ pub fn is_open(tariff: Tariff, journey: Journey, first_timely: Moment?) -> Bool 
   first_timely is some(received) and not tariff.calendar.is_past_deadline(journey.start(), received)
 }
 
-// The journey is charged all that's owed, up to the ceiling's charges for its taps and, unless its
+// The journey is charged all that's owed, up to each ceiling's charges for its taps and, unless its
 // week is open, up to the settled ones.
 pub spec fn is_held(
   tariff: Tariff,
   settled: [SettledJourney],
   first_timely: Moment?,
   ceiling: [SettledJourney]?,
+  second_ceiling: [SettledJourney]?,
   made: Charge,
 ) -> Bool {
   var most = made.charged + made.waived
   if ceiling is some(earlier) { most = min(most, charged_for(earlier, made.journey.taps)) }
+  if second_ceiling is some(earlier) { most = min(most, charged_for(earlier, made.journey.taps)) }
   if not is_open(tariff, made.journey, first_timely) {
     most = min(most, charged_for(settled, made.journey.taps))
   }
@@ -161,7 +163,7 @@ pub spec fn is_held(
   made.charged == most
 }
 
-// Rebuilds the settled journeys with the new taps. None is charged more than `ceiling` has for its
+// Rebuilds the settled journeys with the new taps. None is charged more than a ceiling has for its
 // taps, or in a closed week, more than was settled for them.
 fn recharge(
   tariff: Tariff,
@@ -169,32 +171,36 @@ fn recharge(
   new_taps: [Tap],
   first_timely: Moment?,
   ceiling: [SettledJourney]?,
+  second_ceiling: [SettledJourney]? = none,
 ) -> List<Charge> {
   spec taps = taps_in(settled) + new_taps
   claim if trips.has_stops(tariff.rules, taps) { succeeds }
   claim if succeeds { charges.follow_tariff(tariff, result) }
   claim if succeeds { is_permutation(charges.taps_in(result), taps) }
   claim if succeeds and ceiling is some(most) { charges.total(result) <= total(most) }
+  claim if succeeds and second_ceiling is some(most) { charges.total(result) <= total(most) }
   claim if succeeds and first_timely is none { charges.total(result) <= total(settled) }
   claim if succeeds and are_distinct(taps) {
-    every made in result { is_held(tariff, settled, first_timely, ceiling, made) }
+    every made in result {
+      is_held(tariff, settled, first_timely, ceiling, second_ceiling, made)
+    }
   }
 
   rebuilt = journeys.assemble(tariff, accounts.list_taps(settled) + new_taps)
   paid = carried_over(settled, rebuilt)
-  owed = if ceiling is some(most) {
-    carried_over(most, rebuilt)
-  } else {
-    charges.full_fares(rebuilt)
-  }
-
+  (first, second) = (allowed_by(ceiling, rebuilt), allowed_by(second_ceiling, rebuilt))
   limits: List<Cents> = List.filled_by(rebuilt.size, i => {
-    if is_open(tariff, rebuilt[i], first_timely) { owed[i] } else { min(owed[i], paid[i]) }
+    owed = min(first[i], second[i])
+    if is_open(tariff, rebuilt[i], first_timely) { owed } else { min(owed, paid[i]) }
   })
 
   after = charges.charge(tariff, rebuilt, limits)
   proof flat_map_same(after, made => made.journey.taps, rebuilt, journey => journey.taps)
   after
+}
+
+inline fn allowed_by(ceiling: [SettledJourney]?, rebuilt: [Journey]) -> List<Cents> {
+  if ceiling is some(most) { carried_over(most, rebuilt) } else { charges.full_fares(rebuilt) }
 }
 
 // The journeys have just those of the account's taps that aren't overdue.
@@ -281,7 +287,7 @@ pub fn apply(
 
   claim if succeeds and batch.overdue.is_empty() {
     every made in result.0 {
-      is_held(tariff, account.journeys, batch.first_timely, result.1, made)
+      is_held(tariff, account.journeys, batch.first_timely, result.1, none, made)
     }
   }
 
@@ -310,9 +316,10 @@ pub fn apply(
     if batch.overdue.is_empty() {
       result.0 == in_time
     } else {
+      most = charges.settle(in_time)
       charges.total(result.0) <= charges.total(in_time) and every made in result.0 {
-        made.charged <= charged_for(charges.settle(in_time), made.journey.taps)
-          and (is_held(tariff, account.journeys, batch.first_timely, charges.settle(in_time), made)
+        made.charged <= charged_for(most, made.journey.taps)
+          and (is_held(tariff, account.journeys, batch.first_timely, ceiling, most, made)
             or has_overdue_transfer(result.0, account.overdue_taps + batch.overdue))
       }
     }
@@ -330,9 +337,9 @@ pub fn apply(
 
   if batch.overdue.is_empty() { return (collectable, if_lost) }
 
-  new_taps = batch.timely + batch.overdue
-  after =
-    recharge(tariff, account.journeys, new_taps, batch.first_timely, charges.settle(collectable))
+  // An overdue tap may split a journey that earlier ones joined, so the ceiling applies again.
+  (new_taps, most) = (batch.timely + batch.overdue, charges.settle(collectable))
+  after = recharge(tariff, account.journeys, new_taps, batch.first_timely, ceiling, most)
   (waive_overdue_trips(tariff, after, account.overdue_taps + batch.overdue), if_lost)
 }
 

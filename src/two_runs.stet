@@ -74,6 +74,8 @@ pub proof fn overdue_taps_raise_nothing(
           and (each.waived == 0
             or each.charged == most
             or each.charged == accounts.charged_for(account.journeys, each.journey.taps)
+            or (made.without_overdue is some(if_lost)
+              and each.charged == accounts.charged_for(if_lost, each.journey.taps))
             or deadlines.has_overdue_transfer(made.after, made.overdue_taps))
       })
   }
@@ -87,7 +89,9 @@ pub proof fn overdue_taps_raise_nothing(
         same_in_time(tariff, account, batch, plain)
         if correct_rider(tariff, account, uploads) returns some(made)
             and correct_rider(tariff, account, in_time) returns some(other) {
-          prove deadlines.apply(tariff, account, batch) returns (after, _) and after == made.after
+          prove deadlines.apply(tariff, account, batch) returns (after, kept)
+            and after == made.after
+            and kept == made.without_overdue
           prove deadlines.apply(tariff, account, plain) returns (after, _) and after == other.after
           prove every tap in account.overdue_taps + batch.overdue { made.overdue_taps.has(tap) }
           prove if deadlines.has_overdue_transfer(

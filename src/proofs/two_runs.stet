@@ -111,14 +111,16 @@ proof fn same_in_time(tariff: Tariff, account: Account, batch: Batch, plain: Bat
     plain.first_timely == batch.first_timely,
     plain.overdue.is_empty()
 
-  claim if deadlines.apply(tariff, account, batch) returns (after, _)
+  claim if deadlines.apply(tariff, account, batch) returns (after, kept)
       and deadlines.apply(tariff, account, plain) returns (in_time, _)
       and charges.settle(in_time) returns without {
+    ceiling = if account.overdue_taps.is_empty() { none } else { kept }
     charges.total(after) <= charges.total(in_time)
       and (after == in_time or every each in after {
         each.charged <= accounts.charged_for(without, each.journey.taps)
-          and (deadlines.is_held(tariff, account.journeys, batch.first_timely, without, each)
-            or deadlines.has_overdue_transfer(after, account.overdue_taps + batch.overdue))
+          and (deadlines.is_held(
+            tariff, account.journeys, batch.first_timely, ceiling, without, each,
+          ) or deadlines.has_overdue_transfer(after, account.overdue_taps + batch.overdue))
       })
   }
 }

@@ -216,6 +216,13 @@ test "overdue taps that join two journeys and then split them don't move a charg
   expect outcome(joined, splitting).1[3] == 0
 }
 
+test "an unrelated tap doesn't let a transfer raise a journey after that journey's deadline" {
+  account = settled([(ride("11 03:40"), 200)])
+  transfer = uploaded(ride("11 04:10", "a", "d"), "16 12:00")
+  expect outcome(account, transfer) == (0, [200])
+  expect outcome(account, transfer + uploaded(ride("12 08:00"), in_time)) == (200, [200, 200])
+}
+
 // NOTES.md asks the fare office about this.
 test "half of an overdue trip can bring a refund that the whole trip doesn't" {
   account = settled([(rides(["4 08:00", "4 08:40"]), 225)])

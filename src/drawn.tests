@@ -1,7 +1,7 @@
 // Runs the library on made-up tariffs and travel, against the model and the rules in NOTES.md.
 import random
 import ./fares { Account, SettledJourney, Tariff, Upload }
-import ./helpers { off, on, sample_tariff, uploaded }
+import ./helpers { in_time, january, off, on, sample_tariff, uploaded }
 import ./made_up
 import ./model { Paid, total }
 
@@ -34,9 +34,12 @@ test "one batch of timely taps over several weeks is charged as the model says" 
   var rng = random.new(seed)
   city = made_up.city(edit rng)
   taps = made_up.taps(edit rng, city)
-  uploads = taps.map(tap => Upload { rider: "ann", tap, received: tap.at })
-  account = run(sample_tariff(city.rules), no_travel(), uploads)
-  expect charges_in(account) == model.charges(city, taps)
+  at_once = taps.map(tap => Upload { rider: "ann", tap, received: tap.at })
+  delayed = made_up.uploads(edit rng, taps).filter(upload => not model.is_overdue(city, upload))
+  for uploads in [at_once, delayed] {
+    account = run(sample_tariff(city.rules), no_travel(), uploads)
+    expect charges_in(account) == model.charges_by_deadline(city, uploads)
+  }
 }
 
 test "over many runs in any order, nobody pays more than if overdue taps had been lost" (
@@ -146,5 +149,36 @@ test "no later run costs more for an overdue tap when journeys cross the end of 
     account = run(rules, account, batch)
     if_lost = run(rules, if_lost, batch.filter(upload => upload.tap.at >= taps[4].at))
     expect total(charges_in(account)) <= total(charges_in(if_lost))
+  }
+}
+
+type Known = never_known | when_settled | before_deadline | after_deadline
+
+// The taps from 04:00 on are in time for their own week either way.
+test "no tap of the next week raises a journey once that journey's deadline has passed" {
+  week_end = january("11 04:00")
+  taps = [
+    on("11 03:40"),
+    off(each("11 03:50", "11 04:15")),
+    on("11 04:10", "b", "tram"),
+    on("11 04:20", "b", "tram"),
+    off("11 04:30", "d", "tram"),
+  ]
+  charged = each(0, 500)
+  var account = no_travel(), early = uploaded([on("12 08:00")], in_time), late = List<Upload>()
+  for tap in taps {
+    match each(Known.all) {
+      :never_known => {}
+      :when_settled => account.journeys.push(SettledJourney { taps: [tap], charged })
+      :before_deadline => early.extend(uploaded([tap], in_time))
+      :after_deadline => late.extend(uploaded([tap], "16 12:00"))
+    }
+  }
+
+  at_deadline = charges_in(run(sample_tariff(), account, early))
+  for journey in run(sample_tariff(), account, early + late).journeys {
+    if journey.taps[0].at < week_end {
+      expect journey.charged <= model.paid_for(at_deadline, journey.taps)
+    }
   }
 }

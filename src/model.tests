@@ -187,3 +187,16 @@ pub fn charges(city: City, taps: [Tap]) -> List<Paid> {
 
   paid
 }
+
+// What's paid for the journeys that begin with one of these taps.
+pub fn paid_for(paid: [Paid], taps: [Tap]) -> Int {
+  total(paid.filter(each => taps.has(each.0[0])))
+}
+
+// No journey costs more than it did with the taps that had arrived by its deadline.
+pub fn charges_by_deadline(city: City, uploads: [Upload]) -> List<Paid> {
+  charges(city, uploads.map(upload => upload.tap)).map(((taps, cents)) => {
+    known = uploads.filter(upload => not is_overdue(city, Upload { ..upload, tap: taps[0] }))
+    (taps, min(cents, paid_for(charges(city, known.map(upload => upload.tap)), taps)))
+  })
+}

@@ -43,6 +43,8 @@ SPEC.md leaves these open. Each says what the library does until the fare office
 - A tap's earliest upload in a run decides whether it's overdue, and later runs don't revisit that.
 - A journey that starts in a closed week never costs more than was settled for it, even if it's an
   overdue tap that joined a timely trip to that week.
+- A *straggler* is a tap that's in time for its own week, but changes a journey of the week before
+  after that one's deadline. The journey then costs at most the tariff's price at that deadline.
 - An overcharge is refunded before overdue taps count, so their fares can't take its place.
 - An overdue tap leaves a rebuilt journey costing at most the earlier journeys whose first taps it
   holds. So a wholly new journey is free, and so is the second half of one that's split.

@@ -3,7 +3,7 @@ import json { Json }
 import ./accounts { SettledJourney }
 import ./calendar { Day }
 import ./caps { Meters, Payment }
-import ./journeys { Journey, has_right_fare }
+import ./journeys { Journey, assemble, has_right_fare }
 import ./tariff { Cap, Cents, Tariff }
 import ./transfers
 import ./trips { Tap }
@@ -195,4 +195,15 @@ pub fn charge(tariff: Tariff, journeys: [Journey], limits: [Cents]) -> List<Char
   }
 
   charges
+}
+
+// Returns the journeys that these taps make, with nothing waived.
+pub fn by_tariff(tariff: Tariff, taps: [Tap]) -> List<SettledJourney> {
+  claim if trips.has_stops(tariff.rules, taps) { succeeds }
+  claim if succeeds { is_permutation(accounts.taps_in(result), taps) }
+
+  rebuilt = assemble(tariff, taps)
+  priced = charge(tariff, rebuilt, full_fares(rebuilt))
+  proof flat_map_same(priced, made => made.journey.taps, rebuilt, journey => journey.taps)
+  settle(priced)
 }

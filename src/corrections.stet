@@ -8,6 +8,7 @@ import ./deadlines { Batch }
 import ./promises { is_new, is_overdue }
 import ./tariff { Cents, Tariff }
 import ./trips { Name, Tap }
+import ./week_ends
 
 pub data Correction is Json {
   rider: Name,

@@ -5,13 +5,13 @@ import ./charges { Charge }
 import ./journeys { Journey }
 import ./tariff { Cents, Tariff }
 import ./trips { Tap, are_distinct }
+import ./week_ends { Arrival }
 
 // A run's new taps for one rider. They're sorted, so that the order of uploads can't matter.
-pub data Batch {
-  timely: List<Tap>,
-  overdue: List<Tap>,
-  first_timely: Moment?,  // when the first of the timely taps arrived
-}
+pub data Batch { timely: List<Tap>, overdue: List<Tap>, timing: Timing }
+
+// When the first of a run's timely taps arrived, and when each did.
+pub data Timing { first: Moment?, arrivals: List<Arrival> }
 
 pub spec fn is_timely(tariff: Tariff, arrivals: Map<Tap, Moment>, tap: Tap) -> Bool {
   arrivals.get(tap) is some(received) and not tariff.calendar.is_past_deadline(tap.at, received)
@@ -25,7 +25,11 @@ pub spec fn is_split(tariff: Tariff, arrivals: Map<Tap, Moment>, batch: Batch) -
       is_overdue = arrivals.has(tap) and not is_timely(tariff, arrivals, tap)
       batch.overdue.count_of(tap) == if is_overdue { 1 } else { 0 }
     })
-    and if batch.first_timely is some(first) {
+    and batch.timing.arrivals.size == batch.timely.size
+    and (every i, each in batch.timing.arrivals {
+      each.tap == batch.timely[i] and arrivals.get(each.tap) == each.received
+    })
+    and if batch.timing.first is some(first) {
       batch.timely.any(tap => arrivals.get(tap) == first)
         and batch.timely.all(tap => arrivals.get(tap) is some(received) and first <= received)
     } else {
@@ -64,12 +68,20 @@ pub fn split(tariff: Tariff, arrivals: Map<Tap, Moment>) -> Batch {
 
   proof trips.one_order(timely, trips.by_time(timely))
   proof trips.one_order(overdue, trips.by_time(overdue))
-  Batch { timely: trips.by_time(timely), overdue: trips.by_time(overdue), first_timely }
+  sorted = trips.by_time(timely)
+  Batch {
+    timely: sorted,
+    overdue: trips.by_time(overdue),
+    timing: Timing {
+      first: first_timely,
+      arrivals: sorted.map(tap => Arrival { tap, received: arrivals[tap] }),
+    },
+  }
 }
 
 // Moves each earlier charge to the rebuilt journey that now has its first tap. So a journey that
 // joins two others gets both of their charges, and one that's wholly new gets nothing.
-fn carried_over(earlier: [SettledJourney], rebuilt: [Journey]) -> List<Cents> {
+pub fn carried_over(earlier: [SettledJourney], rebuilt: [Journey]) -> List<Cents> {
   claim result.size == rebuilt.size
   claim result.sum() <= total(earlier)
   claim if are_distinct(rebuilt.flat_map(journey => journey.taps)) {
@@ -144,11 +156,11 @@ pub fn is_open(tariff: Tariff, journey: Journey, first_timely: Moment?) -> Bool 
 }
 
 // The journey is charged all that's owed, up to each ceiling's charges for its taps and, unless its
-// week is open, up to the settled ones.
+// week is open, up to the settled ones. Only a straggler can hold it lower.
 pub spec fn is_held(
   tariff: Tariff,
   settled: [SettledJourney],
-  first_timely: Moment?,
+  timing: Timing,
   ceiling: [SettledJourney]?,
   second_ceiling: [SettledJourney]?,
   made: Charge,
@@ -156,11 +168,12 @@ pub spec fn is_held(
   var most = made.charged + made.waived
   if ceiling is some(earlier) { most = min(most, charged_for(earlier, made.journey.taps)) }
   if second_ceiling is some(earlier) { most = min(most, charged_for(earlier, made.journey.taps)) }
-  if not is_open(tariff, made.journey, first_timely) {
+  if not is_open(tariff, made.journey, timing.first) {
     most = min(most, charged_for(settled, made.journey.taps))
   }
 
   made.charged == most
+    or (made.charged < most and week_ends.has_straggler(tariff, made.journey, timing.arrivals))
 }
 
 // Rebuilds the settled journeys with the new taps. None is charged more than a ceiling has for its
@@ -169,7 +182,7 @@ fn recharge(
   tariff: Tariff,
   settled: [SettledJourney],
   new_taps: [Tap],
-  first_timely: Moment?,
+  timing: Timing,
   ceiling: [SettledJourney]?,
   second_ceiling: [SettledJourney]? = none,
 ) -> List<Charge> {
@@ -179,19 +192,20 @@ fn recharge(
   claim if succeeds { is_permutation(charges.taps_in(result), taps) }
   claim if succeeds and ceiling is some(most) { charges.total(result) <= total(most) }
   claim if succeeds and second_ceiling is some(most) { charges.total(result) <= total(most) }
-  claim if succeeds and first_timely is none { charges.total(result) <= total(settled) }
+  claim if succeeds and timing.first is none { charges.total(result) <= total(settled) }
   claim if succeeds and are_distinct(taps) {
     every made in result {
-      is_held(tariff, settled, first_timely, ceiling, second_ceiling, made)
+      is_held(tariff, settled, timing, ceiling, second_ceiling, made)
     }
   }
 
   rebuilt = journeys.assemble(tariff, accounts.list_taps(settled) + new_taps)
   paid = carried_over(settled, rebuilt)
   (first, second) = (allowed_by(ceiling, rebuilt), allowed_by(second_ceiling, rebuilt))
+  at_deadline = week_ends.limits(tariff, rebuilt, new_taps, timing.arrivals)
   limits: List<Cents> = List.filled_by(rebuilt.size, i => {
-    owed = min(first[i], second[i])
-    if is_open(tariff, rebuilt[i], first_timely) { owed } else { min(owed, paid[i]) }
+    owed = min(at_deadline[i], min(first[i], second[i]))
+    if is_open(tariff, rebuilt[i], timing.first) { owed } else { min(owed, paid[i]) }
   })
 
   after = charges.charge(tariff, rebuilt, limits)
@@ -228,12 +242,7 @@ pub fn without_overdue(tariff: Tariff, account: Account) -> List<SettledJourney>
   others = Set.of(account.taps()).difference(Set.of(account.overdue_taps))
 
   // An account that lacks the record is taken to have been charged by the tariff.
-  kept = account.without_overdue else {
-    rebuilt = journeys.assemble(tariff, others.keys())
-    priced = charges.charge(tariff, rebuilt, charges.full_fares(rebuilt))
-    proof flat_map_same(priced, made => made.journey.taps, rebuilt, journey => journey.taps)
-    return charges.settle(priced)
-  }
+  kept = account.without_overdue else return charges.by_tariff(tariff, others.keys())
 
   // Since the last run, the office may have dropped old weeks and settled new journeys.
   added = others.difference(Set.of(accounts.list_taps(kept)))
@@ -245,16 +254,16 @@ inline fn if_overdue_lost(
   tariff: Tariff,
   account: Account,
   timely: [Tap],
-  first_timely: Moment?,
+  timing: Timing,
 ) -> List<SettledJourney> {
   settled = without_overdue(tariff, account)
   if timely.is_empty() { return settled }
-  charges.settle(recharge(tariff, settled, timely, first_timely, none))
+  charges.settle(recharge(tariff, settled, timely, timing, none))
 }
 
 pub spec fn fits(account: Account, batch: Batch) -> Bool {
   are_distinct(taps_in(account.journeys) + batch.timely + batch.overdue)
-    and batch.timely.is_empty() == (batch.first_timely is none)
+    and batch.timely.is_empty() == (batch.timing.first is none)
 }
 
 // Returns the rider's new charges, and what to keep as the account's `without_overdue`.
@@ -276,7 +285,7 @@ pub fn apply(
   claim if succeeds and result.1 is some(if_lost) { charges.are_within(result.0, if_lost) }
   claim if succeeds {
     every made in result.0 {
-      is_open(tariff, made.journey, batch.first_timely)
+      is_open(tariff, made.journey, batch.timing.first)
         or made.charged <= charged_for(account.journeys, made.journey.taps)
     }
   }
@@ -287,7 +296,7 @@ pub fn apply(
 
   claim if succeeds and batch.overdue.is_empty() {
     every made in result.0 {
-      is_held(tariff, account.journeys, batch.first_timely, result.1, none, made)
+      is_held(tariff, account.journeys, batch.timing, result.1, none, made)
     }
   }
 
@@ -305,41 +314,41 @@ pub fn apply(
       == if batch.timely.is_empty() {
         before
       } else {
-        charges.settle(recharge(tariff, before, batch.timely, batch.first_timely, none))
+        charges.settle(recharge(tariff, before, batch.timely, batch.timing, none))
       }
   }
 
   // The overdue taps leave each journey all that's owed of what the timely ones alone would charge.
   claim if succeeds {
     ceiling = if account.overdue_taps.is_empty() { none } else { result.1 }
-    in_time = recharge(tariff, account.journeys, batch.timely, batch.first_timely, ceiling)
+    in_time = recharge(tariff, account.journeys, batch.timely, batch.timing, ceiling)
     if batch.overdue.is_empty() {
       result.0 == in_time
     } else {
       most = charges.settle(in_time)
       charges.total(result.0) <= charges.total(in_time) and every made in result.0 {
         made.charged <= charged_for(most, made.journey.taps)
-          and (is_held(tariff, account.journeys, batch.first_timely, ceiling, most, made)
+          and (is_held(tariff, account.journeys, batch.timing, ceiling, most, made)
             or has_overdue_transfer(result.0, account.overdue_taps + batch.overdue))
       }
     }
   }
 
   if account.overdue_taps.is_empty() and batch.overdue.is_empty() {
-    return (recharge(tariff, account.journeys, batch.timely, batch.first_timely, none), none)
+    return (recharge(tariff, account.journeys, batch.timely, batch.timing, none), none)
   }
 
   // The timely taps come first, which also refunds any overcharge. That's the only step that can
   // raise a charge, and it mustn't collect what an earlier run waived.
-  if_lost = if_overdue_lost(tariff, account, batch.timely, batch.first_timely)
+  if_lost = if_overdue_lost(tariff, account, batch.timely, batch.timing)
   ceiling: [SettledJourney]? = if account.overdue_taps.is_empty() { none } else { if_lost[..] }
-  collectable = recharge(tariff, account.journeys, batch.timely, batch.first_timely, ceiling)
+  collectable = recharge(tariff, account.journeys, batch.timely, batch.timing, ceiling)
 
   if batch.overdue.is_empty() { return (collectable, if_lost) }
 
   // An overdue tap may split a journey that earlier ones joined, so the ceiling applies again.
   (new_taps, most) = (batch.timely + batch.overdue, charges.settle(collectable))
-  after = recharge(tariff, account.journeys, new_taps, batch.first_timely, ceiling, most)
+  after = recharge(tariff, account.journeys, new_taps, batch.timing, ceiling, most)
   (waive_overdue_trips(tariff, after, account.overdue_taps + batch.overdue), if_lost)
 }
 
@@ -420,5 +429,13 @@ fn charged_without(tariff: Tariff, after: [Charge], left_out: Set<Tap>) -> List<
 
   settled = charges.settle(after)
   others = Set.of(accounts.list_taps(settled)).difference(left_out)
-  charges.settle(recharge(tariff, accounts.only_taps(settled, others), [], none, none))
+  charges.settle(
+    recharge(
+      tariff,
+      accounts.only_taps(settled, others),
+      [],
+      Timing { first: none, arrivals: [] },
+      none,
+    )
+  )
 }

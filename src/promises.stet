@@ -5,6 +5,7 @@ import ./charges { Charge }
 import ./corrections { Correction }
 import ./tariff { Tariff }
 import ./trips { Name, Tap }
+import ./week_ends
 
 pub spec fn is_new(account: Account, upload: Upload) -> Bool {
   not taps_in(account.journeys).has(upload.tap)
@@ -80,8 +81,23 @@ spec fn is_left_as_settled(
   }
 }
 
+// A new tap that's soon enough to change the journey arrived after the journey's deadline.
+pub spec fn has_straggler(
+  tariff: Tariff,
+  account: Account,
+  uploads: [Upload],
+  made: Charge,
+) -> Bool {
+  any upload in uploads {
+    is_new(account, upload)
+      and not tariff.calendar.is_past_deadline(upload.tap.at, upload.received)
+      and week_ends.is_straggler(tariff, made.journey, upload.tap, upload.received)
+  }
+}
+
 // When no new tap is overdue, a fare is waived only down to what was settled for it after its
-// deadline, or to what its taps cost without the rider's earlier overdue ones.
+// deadline, or to what its taps cost without the rider's earlier overdue ones. How much is waived
+// for a straggler is only tested.
 pub spec fn waives_no_more(
   tariff: Tariff,
   account: Account,
@@ -94,6 +110,7 @@ pub spec fn waives_no_more(
     or every each in made.after {
       each.waived == 0
         or is_left_as_settled(tariff, account, uploads, each)
+        or has_straggler(tariff, account, uploads, each)
         or (not account.overdue_taps.is_empty()
           and made.without_overdue is some(if_lost)
           and each.charged == charged_for(if_lost, each.journey.taps))

@@ -55,7 +55,8 @@ spec fn lacks_overdue(
 
 // In a batch with timely and overdue taps, the overdue ones raise neither the total nor any
 // journey. And a fare is waived only down to what it would be without them, or to what was settled
-// for it, unless a journey with a transfer has an overdue tap. `waive_overdue_trips` covers those.
+// for it, unless it has a straggler, or a journey with a transfer has an overdue tap.
+// `waive_overdue_trips` covers the last of those.
 pub proof fn overdue_taps_raise_nothing(
   tariff: Tariff,
   account: Account,
@@ -76,6 +77,7 @@ pub proof fn overdue_taps_raise_nothing(
             or each.charged == accounts.charged_for(account.journeys, each.journey.taps)
             or (made.without_overdue is some(if_lost)
               and each.charged == accounts.charged_for(if_lost, each.journey.taps))
+            or promises.has_straggler(tariff, account, uploads, each)
             or deadlines.has_overdue_transfer(made.after, made.overdue_taps))
       })
   }
@@ -93,6 +95,7 @@ pub proof fn overdue_taps_raise_nothing(
             and after == made.after
             and kept == made.without_overdue
           prove deadlines.apply(tariff, account, plain) returns (after, _) and after == other.after
+          open_weeks(tariff, account, uploads, a, batch, made.after)
           prove every tap in account.overdue_taps + batch.overdue { made.overdue_taps.has(tap) }
           prove if deadlines.has_overdue_transfer(
             made.after,

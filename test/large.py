@@ -45,6 +45,19 @@ def one_long_history(weeks):
     assert correction["adjustment"] == 500
 
 
+def a_straggler_each_week(weeks):
+    # Each week's last trip, at 03:40, has a transfer at 04:10 that misses that week's deadline.
+    late_taps = [
+        ("ann", tap(7 * week, minute + ride, kind), tap(7 * week + days_late, 0, kind)["at"])
+        for week in range(weeks)
+        if (MONDAY + datetime.timedelta(weeks=week)).month in (11, 12, 1, 2)  # London is on UTC.
+        for minute, days_late in ((-260, 0), (-230, 5))
+        for ride, kind in ((0, "on"), (10, "off"))
+    ]
+    [correction] = json.loads(run([], late_taps, "json"))
+    assert correction["adjustment"] == 200 * len(late_taps) // 4
+
+
 def one_stuck_clock(count):
     # Every tap is at one instant, so they all have to be untied. They pair up by vehicle.
     taps = [{**tap(0, 0, kind), "vehicle": f"v{n}"} for n in range(count) for kind in ("off", "on")]
@@ -67,5 +80,6 @@ def many_riders(count):
 
 
 one_long_history(20_000 * SCALE)
+a_straggler_each_week(20_000 * SCALE)
 one_stuck_clock(20_000 * SCALE)
 many_riders(20_000 * SCALE)

@@ -9,9 +9,7 @@ proof fn same_if_lost(
   plain: Batch,
 ) {
   require deadlines.fits(account, batch), plain.timely.is_empty() or deadlines.fits(if_lost, plain)
-  require plain.timely == batch.timely,
-    plain.first_timely == batch.first_timely,
-    plain.overdue.is_empty()
+  require plain.timely == batch.timely, plain.timing == batch.timing, plain.overdue.is_empty()
   require if_lost.overdue_taps.is_empty()
   require deadlines.without_overdue(tariff, account) returns before and if_lost.journeys == before
 
@@ -91,13 +89,16 @@ proof fn same_timely(tariff: Tariff, a: Map<Tap, Moment>, b: Map<Tap, Moment>) {
 
   claim if deadlines.split(tariff, a) returns one and deadlines.split(tariff, b) returns other {
     one.timely == other.timely
-      and one.first_timely == other.first_timely
+      and one.timing == other.timing
       and if every tap: Tap { a.has(tap) == b.has(tap) } { one.overdue == other.overdue }
   }
 
   if deadlines.split(tariff, a) returns one and deadlines.split(tariff, b) returns other {
     prove every tap: Tap { one.timely.count_of(tap) == other.timely.count_of(tap) }
     trips.one_order(one.timely, other.timely)
+    prove every i, tap in one.timely { one.timely.count_of(tap) > 0 and a.get(tap) == b.get(tap) }
+    prove every i, each in one.timing.arrivals { each == other.timing.arrivals[i] }
+    prove one.timing.arrivals == other.timing.arrivals
     if every tap: Tap { a.has(tap) == b.has(tap) } {
       prove every tap: Tap { one.overdue.count_of(tap) == other.overdue.count_of(tap) }
       trips.one_order(one.overdue, other.overdue)
@@ -107,9 +108,7 @@ proof fn same_timely(tariff: Tariff, a: Map<Tap, Moment>, b: Map<Tap, Moment>) {
 
 proof fn same_in_time(tariff: Tariff, account: Account, batch: Batch, plain: Batch) {
   require deadlines.fits(account, batch), deadlines.fits(account, plain)
-  require plain.timely == batch.timely,
-    plain.first_timely == batch.first_timely,
-    plain.overdue.is_empty()
+  require plain.timely == batch.timely, plain.timing == batch.timing, plain.overdue.is_empty()
 
   claim if deadlines.apply(tariff, account, batch) returns (after, kept)
       and deadlines.apply(tariff, account, plain) returns (in_time, _)
@@ -118,9 +117,8 @@ proof fn same_in_time(tariff: Tariff, account: Account, batch: Batch, plain: Bat
     charges.total(after) <= charges.total(in_time)
       and (after == in_time or every each in after {
         each.charged <= accounts.charged_for(without, each.journey.taps)
-          and (deadlines.is_held(
-            tariff, account.journeys, batch.first_timely, ceiling, without, each,
-          ) or deadlines.has_overdue_transfer(after, account.overdue_taps + batch.overdue))
+          and (deadlines.is_held(tariff, account.journeys, batch.timing, ceiling, without, each)
+            or deadlines.has_overdue_transfer(after, account.overdue_taps + batch.overdue))
       })
   }
 }

@@ -1,0 +1,102 @@
+// A tap just after the start of a fare week can extend or cut short a journey of the week before.
+// It's a straggler if it arrives in time for its own week, but after that journey's deadline.
+import ./accounts { SettledJourney }
+import ./charges
+import ./deadlines
+import ./journeys { Journey }
+import ./tariff { Cents, Rules, Tariff }
+import ./trips { Tap }
+
+pub data Arrival { tap: Tap, received: Moment }
+
+// No tap that's longer than this after a journey's start can change its fare.
+fn reach(rules: Rules) -> Duration {
+  1m * (Int(rules.transfers.window_minutes) + Int(rules.max_trip_minutes))
+    + 1s * Int(rules.repeat_seconds)
+}
+
+pub fn is_straggler(tariff: Tariff, journey: Journey, tap: Tap, received: Moment) -> Bool {
+  tap.at - journey.start() <= reach(tariff.rules)
+    and tariff.calendar.is_past_deadline(journey.start(), received)
+}
+
+pub spec fn has_straggler(tariff: Tariff, journey: Journey, timely: [Arrival]) -> Bool {
+  any each in timely { is_straggler(tariff, journey, each.tap, each.received) }
+}
+
+// Returns the most that each journey may be charged, so that no straggler raises it. The new taps
+// that aren't timely are overdue, so they weren't known at the deadline either.
+pub fn limits(
+  tariff: Tariff,
+  rebuilt: [Journey],
+  new_taps: [Tap],
+  timely: [Arrival],
+) -> List<Cents> {
+  claim if has_stops(tariff, rebuilt) { succeeds }
+  claim if succeeds { are_limits(tariff, rebuilt, timely, result) }
+
+  calendar = tariff.calendar
+  suspects = timely.filter(
+    each => calendar.is_past_deadline(each.tap.at - reach(tariff.rules), each.received)
+  )
+  if suspects.is_empty() { return charges.full_fares(rebuilt) }
+
+  by_tap = Map.of(suspects, each => (each.tap, each))
+  overdue = Set.of(new_taps).difference(Set.of(timely.map(each => each.tap)))
+  weeks = rebuilt.chunks_by(journey => calendar.week_of(journey.start()))
+  var most = List<Cents>()
+  for i, week in weeks {
+    invariant are_limits(tariff, weeks[..i].flat_map(run => run), timely, most)
+
+    // Only its neighbors can change a week's journeys or their caps.
+    near = weeks[max(i - 1, 0)..min(i + 2, weeks.size)].flat_map(run => run)
+    prove if has_stops(tariff, rebuilt) { has_stops(tariff, near) } by {
+      prove every run in weeks { has_stops(tariff, run) }
+    }
+
+    most.append(week_limits(tariff, week, taps_except(near, overdue), by_tap))
+  }
+
+  most
+}
+
+fn taps_except(made: [Journey], left_out: Set<Tap>) -> List<Tap> {
+  claim every tap in result { made.any(journey => journey.taps.has(tap)) }
+
+  made.flat_map(journey => journey.taps).filter(tap => not left_out.has(tap))
+}
+
+spec fn has_stops(tariff: Tariff, made: [Journey]) -> Bool {
+  every journey in made { trips.has_stops(tariff.rules, journey.taps) }
+}
+
+spec fn are_limits(tariff: Tariff, made: [Journey], timely: [Arrival], most: [Cents]) -> Bool {
+  most.size == made.size and every i, journey in made {
+    most[i] == journey.fare or has_straggler(tariff, journey, timely)
+  }
+}
+
+// A journey that stragglers have changed costs at most what its taps did at the deadline.
+fn week_limits(
+  tariff: Tariff,
+  week: [Journey],
+  near: [Tap],
+  suspects: Map<Tap, Arrival>,
+) -> List<Cents> {
+  claim if trips.has_stops(tariff.rules, near) { succeeds }
+  claim if succeeds { are_limits(tariff, week, suspects.values(), result) }
+
+  late = near
+    .filter_map(tap => suspects.get(tap))
+    .filter(each => tariff.calendar.is_past_deadline(week[0].start(), each.received))
+  first = late.first() else return charges.full_fares(week)
+
+  unknown = Set.of(late.map(each => each.tap))
+  at_deadline = charges.by_tariff(tariff, near.filter(tap => not unknown.has(tap)))
+  unchanged = Set.of(at_deadline.map(journey => journey.taps))
+  shares = deadlines.carried_over(at_deadline, week)
+  List.filled_by(week.size, i => {
+    is_reached = is_straggler(tariff, week[i], first.tap, first.received)
+    if is_reached and not unchanged.has(week[i].taps) { shares[i] } else { week[i].fare }
+  })
+}

@@ -44,3 +44,13 @@ test "an unfinished trip costs the penalty, and is no part of a transfer" {
 }
 
 expect fares([]) == []
+
+test "of two vehicles boarded at one instant, the rider stays on the one that they tap off" {
+  wrong_vehicle = on("4 08:00", "a", each("a", "z"))
+  expect fares([wrong_vehicle] + ride("4 08:00")) == [500, 200]
+}
+
+test "a fumble that's at the same instant as the next tap costs no penalty" {
+  expect fares([on("4 08:00"), on("4 08:01"), off("4 08:01")]) == [200]
+  expect fares(ride("4 08:00") + [off("4 08:11")] + ride("4 08:11", "b", "a")) == [225]
+}

@@ -1,4 +1,5 @@
-import ./helpers { off, on, ride, sample_rules, sample_tariff }
+import random
+import ./helpers { january, off, on, ride, sample_rules, sample_tariff }
 
 fn fares(taps: [Tap], rules: Rules = sample_rules()) -> List<Int> {
   assemble(sample_tariff(rules), taps).map(journey => journey.fare)
@@ -53,4 +54,37 @@ test "of two vehicles boarded at one instant, the rider stays on the one that th
 test "a fumble that's at the same instant as the next tap costs no penalty" {
   expect fares([on("4 08:00"), on("4 08:01"), off("4 08:01")]) == [200]
   expect fares(ride("4 08:00") + [off("4 08:11")] + ride("4 08:11", "b", "a")) == [225]
+}
+
+test "however many of a rider's taps tie, only the trips that lack a tap cost a penalty" (
+  seed: u64,
+) {
+  var rng = random.new(seed), vehicles = ["w", "x", "y", "z"]
+  rng.shuffle(edit vehicles)
+
+  var at = january("4 08:00"), taps = Set<Tap>(), unfinished = 0
+  for vehicle in vehicles {
+    // Each tap is lost, made once, or fumbled.
+    (ons, offs) = (rng.below(4), rng.below(4))
+    if (ons == 0) != (offs == 0) { unfinished += 1 }
+    for i in 0..ons + offs {
+      if rng.below(3) == 0 { at += 30s }
+      taps.add(Tap { at, kind: if i < ons { :on } else { :off }, stop: "a", vehicle })
+    }
+  }
+
+  made = assemble(sample_tariff(), taps.keys())
+  expect made.count(journey => journey.outcome is not :complete) == unfinished
+}
+
+test "tapping off and on again at one stop costs no penalty, whichever of the taps tie" {
+  rode_before = each(true, false)
+  (first, second) = each(("4 08:00", "4 08:01"), ("4 08:01", "4 08:01"))
+  taps: List<Tap> = if rode_before {
+    [on("4 07:50"), off("4 08:00"), on(first, "b"), off(second)]
+  } else {
+    [on("4 08:00"), off(first, "a"), on(second), off("4 08:10")]
+  }
+
+  expect fares(taps) == [225]
 }

@@ -38,7 +38,9 @@ SPEC.md leaves these open. Each says what the library does until the fare office
   starts when the clocks first reach `day_starts`, and goes on even if they're then put back.
 - The same tap again at the same stop and vehicle, within `repeat_seconds` of the first, is part of
   the same trip.
-- Taps at the same instant are ordered so that a rider leaves one vehicle before boarding the next.
+- Taps at the same instant are ordered so that a rider leaves one vehicle before boarding the next,
+  a fumble stays with its trip, and the vehicle that they next tap off is boarded last. Names settle
+  the rest, so two trips on one vehicle that end at the same instant can cost penalties.
 - An unfinished trip is never part of a transfer. If penalties are capped, it's in its tap's zone.
 - A tap's earliest upload in a run decides whether it's overdue, and later runs don't revisit that.
 - A journey that starts in a closed week never costs more than was settled for it, even if it's an

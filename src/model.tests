@@ -41,21 +41,44 @@ fn can_end(rules: Rules, start: Tap, tap: Tap) -> Bool {
     and (tap.at - start.at).ms() <= 60_000 * Int(rules.max_trip_minutes)
 }
 
-// At each instant, the rider leaves the vehicle that they're on, then deals with each other vehicle
-// that has a tap off, and boards last. Names settle what's left.
+fn can_repeat(rules: Rules, first: Tap, tap: Tap) -> Bool {
+  first == Tap { ..tap, at: first.at }
+    and (tap.at - first.at).ms() <= 1000 * Int(rules.repeat_seconds)
+}
+
+// At each instant, the rider finishes with the vehicle that they're on, then deals with each other
+// vehicle that has a tap off, and then boards. What the next instant follows on from comes last.
+// Names settle what's left.
 fn in_order(rules: Rules, taps: [Tap]) -> List<Tap> {
   var ordered = List<Tap>()
-  for at in Set.of(taps.map(tap => tap.at)).keys().sorted() {
+  instants = Set.of(taps.map(tap => tap.at)).keys().sorted()
+  for i, at in instants {
     tied = taps.filter(tap => tap.at == at).sorted_by(tap => "{tap.stop}")
     leaving = tied.filter(tap => ordered.last() is some(last) and can_end(rules, last, tap))
-    var through = List<Tap>(), boarding = List<Tap>()
+    var fumbled = List<Tap>(), turns = List<(Bool, Bool, List<Tap>)>()
     for vehicle in Set.of(tied.map(tap => tap.vehicle)).keys().sorted() {
       own = tied.filter(tap => tap.vehicle == vehicle and not leaving.has(tap))
       (ons, offs) = (own.filter(tap => tap.kind is :on), own.filter(tap => tap.kind is :off))
-      if offs.is_empty() { boarding.extend(ons) } else { through.extend(ons + offs) }
+      next = taps.filter(tap => tap.vehicle == vehicle and instants.get(i + 1) == tap.at)
+      repeats = next.filter(tap => tied.any(first => can_repeat(rules, first, tap)))
+      is_aboard = next.any(tap => {
+        if repeats.has(tap) {
+          tap.kind is :on
+        } else {
+          can_end(rules, Tap { ..tap, at, kind: :on }, tap)
+        }
+      })
+
+      spare = if is_aboard or ons.is_empty() { offs } else { ons }
+      fumbled.extend(
+        spare.filter(tap => ordered.last() is some(last) and can_repeat(rules, last, tap))
+      )
+      is_followed = if offs.is_empty() { is_aboard } else { repeats.any(tap => tap.kind is :off) }
+      turns.push((is_followed, offs.is_empty(), (ons + offs).filter(tap => not fumbled.has(tap))))
     }
 
-    ordered.extend(leaving + through + boarding)
+    rest = turns.sorted_by(turn => (turn.0, turn.1)).flat_map(turn => turn.2)
+    ordered.extend(fumbled + leaving + rest)
   }
 
   ordered

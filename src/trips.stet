@@ -37,23 +37,61 @@ pub fn in_order(rules: Rules, taps: [Tap]) -> List<Tap> {
   for i, tied in instants {
     invariant is_permutation(ordered, instants[..i].flat_map(run => run))
 
-    ordered.append(untied(rules, ordered.last(), tied))
+    next = instants.get(i + 1) else tied[..0]
+    ordered.append(untied(rules, ordered.last(), tied, next))
   }
 
   ordered
 }
 
-// A reader's clock may be too coarse to tell taps apart. A rider then first leaves the vehicle that
-// they're on, next makes any trips that begin and end at this instant, and boards last.
-fn untied(rules: Rules, previous: Tap?, tied: [Tap]) -> List<Tap> {
+// A reader's clock may be too coarse to tell taps apart. Those at one instant go in this order.
+type Turn = fumble | leaving | whole_trip | boarding | leaving_last | boarding_last
+
+fn untied(rules: Rules, previous: Tap?, tied: [Tap], next: [Tap]) -> List<Tap> {
   claim is_permutation(result, tied)
 
-  if tied.size == 1 { return copy tied }
+  if tied.size <= 1 { return copy tied }
   other_exits = tied.filter(tap => tap.kind is :off and not ends_trip(rules, previous, tap))
   exited = Set.of(other_exits.map(tap => tap.vehicle))
+  boarded = Set.of(tied.filter(tap => tap.kind is :on).map(tap => tap.vehicle))
+  (stays_on, exits_again) = followed_by(rules, tied, next)
   tied.sorted_by(tap => {
-    if ends_trip(rules, previous, tap) { 0 } else if exited.has(tap.vehicle) { 1 } else { 2 }
+    // It only looks like a fumble if it's needed to begin or end another trip.
+    is_needed = if tap.kind is :on {
+      stays_on.has(tap.vehicle)
+    } else {
+      boarded.has(tap.vehicle) and not stays_on.has(tap.vehicle)
+    }
+
+    turn: Turn = if previous is some(last) and is_repeat(rules, last, tap) and not is_needed {
+      :fumble
+    } else if ends_trip(rules, previous, tap) {
+      :leaving
+    } else if exited.has(tap.vehicle) {
+      if exits_again.has(tap.vehicle) { :leaving_last } else { :whole_trip }
+    } else {
+      if stays_on.has(tap.vehicle) { :boarding_last } else { :boarding }
+    }
+
+    Int(turn)
   })
+}
+
+// Returns the vehicles that the next instant finds the rider on, and those whose tap off it
+// repeats.
+fn followed_by(rules: Rules, tied: [Tap], next: [Tap]) -> (Set<Name>, Set<Name>) {
+  known = Set.of(tied)
+  var stays_on = Set<Name>(), exits_again = Set<Name>()
+  for tap in next {
+    same = Tap { ..tap, at: tied[0].at }
+    if known.has(same) and is_repeat(rules, same, tap) {
+      if tap.kind is :on { stays_on.add(tap.vehicle) } else { exits_again.add(tap.vehicle) }
+    } else if ends_trip(rules, Tap { ..same, kind: :on }, tap) {
+      stays_on.add(tap.vehicle)
+    }
+  }
+
+  (stays_on, exits_again)
 }
 
 fn ends_trip(rules: Rules, previous: Tap?, tap: Tap) -> Bool {

@@ -67,6 +67,14 @@ def one_stuck_clock(count):
     assert correction["adjustment"] == 500
 
 
+def one_long_journey(count):
+    # The report has a line for each of the new journeys, and none is padded to fit the old one.
+    taps = [{**tap(0, 0, kind), "vehicle": f"v{n}"} for n in range(count) for kind in ("on", "off")]
+    accounts = [{"rider": "ann", "journeys": [{"taps": taps, "charged": 550}]}]
+    report = run(accounts, [("ann", tap(1, 0, "on"), "2027-01-08T00:00:00Z")], "report")
+    assert len(report) < 100 * len(taps), len(report)
+
+
 def many_riders(count):
     # Monday's penalty becomes a fare, so the weekly cap of 12.00 makes Sunday's trip free.
     journeys = [{"taps": [tap(0, 0, "on")], "charged": 500}] + [
@@ -82,4 +90,5 @@ def many_riders(count):
 one_long_history(20_000 * SCALE)
 a_straggler_each_week(20_000 * SCALE)
 one_stuck_clock(20_000 * SCALE)
+one_long_journey(4_000 * SCALE)
 many_riders(20_000 * SCALE)

@@ -30,3 +30,13 @@ test "times are local" {
 test "a rider's name can't forge a line" {
   expect report_on([on("4 08:00")], "ann\nbo").starts_with("ann\u{fffd}bo: collect 5.00\n")
 }
+
+test "a journey of any length is listed whole, with one charge, in lines of bounded width" (
+  fumbles: u8,
+) {
+  first = on("4 08:00")
+  text = report_on(List.filled_by(Int(fumbles) + 1, i => Tap { ..first, at: first.at + 1ms * i }))
+  expect text.count("08:00 on a") == Int(fumbles) + 1
+  expect text.count("5.00  penalty") == 1
+  expect text.lines().all(line => line.size <= 160)
+}

@@ -9,19 +9,23 @@ import ./trips { Tap }
 
 type Money = Decimal(2)
 
+// Every line is padded to the widest, so a longer journey goes on to further lines.
+const taps_per_line = 6
+
 // Lists the journeys before and after. A star marks each one that isn't the same in both lists.
 pub fn explain(tariff: Tariff, correction: Correction) -> Text {
   before = Set.of(correction.before)
   after = Set.of(correction.account().journeys)
   var rows = List<List<Text>>()
   for i, journey in correction.before {
-    rows.push(row(tariff, if i == 0 { "before" } else { "" }, journey, after.has(journey)))
+    heading = if i == 0 { "before" } else { "" }
+    rows.append(rows_for(tariff, heading, journey, after.has(journey), ""))
   }
 
   for i, charge in correction.after {
     journey = charge.settled()
-    cells = row(tariff, if i == 0 { "after" } else { "" }, journey, before.has(journey))
-    rows.push(cells + [reasons(charge)])
+    heading = if i == 0 { "after" } else { "" }
+    rows.append(rows_for(tariff, heading, journey, before.has(journey), reasons(charge)))
   }
 
   rider = printf.replace_control_chars(correction.rider)
@@ -34,14 +38,32 @@ fn verdict(adjustment: Int) -> Text {
   if adjustment > 0 { "collect {money(adjustment)}" } else { "refund {money(-adjustment)}" }
 }
 
-fn row(tariff: Tariff, heading: Str, journey: SettledJourney, is_same: Bool) -> List<Text> {
-  [
-    "  {heading}",
-    if is_same { "" } else { "*" },
-    tariff.calendar.format("%a %F", journey.first_tap().at),
-    journey.taps.map(tap => describe_tap(tariff, tap)).join(", "),
-    money(journey.charged),
-  ]
+fn rows_for(
+  tariff: Tariff,
+  heading: Str,
+  journey: SettledJourney,
+  is_same: Bool,
+  why: Str,
+) -> List<List<Text>> {
+  var rows = List<List<Text>>()
+  for taps in journey.taps.chunks(taps_per_line) {
+    listed = taps.map(tap => describe_tap(tariff, tap)).join(", ")
+    if rows.is_empty() {
+      day = tariff.calendar.format("%a %F", journey.first_tap().at)
+      rows.push([
+        "  {heading}",
+        if is_same { "" } else { "*" },
+        day,
+        listed,
+        money(journey.charged),
+        why,
+      ])
+    } else {
+      rows.push(["", "", "", listed])
+    }
+  }
+
+  rows
 }
 
 fn describe_tap(tariff: Tariff, tap: Tap) -> Text {

@@ -24,11 +24,11 @@ million taps took 4 to 5 seconds and 2 GB, or up to 7 seconds and 2.3 GB if all 
 
 ## Call it
 
-The library is [src/fares.stet](src/fares.stet). It uses no files, clock or network. From a module
-beside it:
+The library is [fares.stet](fares.stet). It uses no files, clock or network. Add this folder to your
+project with `stet add FOLDER transit/fares`, and then:
 
 ```stet
-import ./fares { Account, Tariff, Upload }
+import transit/fares { Account, Tariff, Upload }
 
 pub fn run_batch(tariff: Tariff, settled: List<Account>, late: [Upload]) -> List<Account> {
   corrections = fares.correct(tariff, settled, late)
@@ -39,7 +39,7 @@ pub fn run_batch(tariff: Tariff, settled: List<Account>, late: [Upload]) -> List
 }
 ```
 
-`Tariff.new(rules)` checks a tariff, and [src/formats.stet](src/formats.stet) reads the three files.
+`Tariff.new(rules)` checks a tariff, and `json.decode_strict` reads `Rules` and accounts.
 Pass in each rider's **whole fare weeks**, since a cap can only count the journeys that it's given.
 Keep each account's `overdue_taps` and `without_overdue`, which stop an overdue tap from costing
 anything in a later run.

@@ -1,6 +1,6 @@
 // Runs the library on made-up tariffs and travel, against the model and the rules in NOTES.md.
 import random
-import ./fares { Account, SettledJourney, Tariff, Upload }
+import ../fares { Account, SettledJourney, Tariff, Upload }
 import ./helpers { in_time, january, off, on, sample_tariff, uploaded }
 import ./made_up
 import ./model { Paid, total }

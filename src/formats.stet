@@ -1,7 +1,7 @@
 // Reads the fare office's files. The JSON is read strictly, so a misspelled rule isn't ignored.
 import csv
 import json
-import ./fares { Account, Rules, Tap, Tariff, Upload }
+import ../fares { Account, Rules, Tap, Tariff, Upload }
 import ./trips { Kind, Name }
 
 data Row { rider: Name, at: Moment, kind: Kind, stop: Name, vehicle: Name, received: Moment }

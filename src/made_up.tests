@@ -2,7 +2,7 @@
 import random { Rng }
 import time
 import ./calendar { CalendarRules, Weekday }
-import ./fares { Rules, SettledJourney, Tap, Upload }
+import ../fares { Rules, SettledJourney, Tap, Upload }
 import ./helpers { january, sample_rules }
 import ./tariff { Cap, Penalty, Transfers, Zones }
 

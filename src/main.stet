@@ -3,7 +3,7 @@ import cli
 import io
 import json
 import system
-import ./fares { Refusal }
+import ../fares { Refusal }
 import ./formats
 import ./report
 

@@ -1,6 +1,6 @@
 // These tests run the real main on a simulated machine, with the files in example/.
 import server/scenarios { CommandResult, run_command, write_file }
-import ./fares { Correction }
+import ../fares { Correction }
 import ./helpers { on, settled }
 
 const tariff_file: Str = embed "../example/tariff.json"

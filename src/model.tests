@@ -1,7 +1,7 @@
 // A slow model of what a rider pays when every tap comes in time. It calls none of the library's
 // code.
 import time
-import ./fares { Rules, Tap, Upload }
+import ../fares { Rules, Tap, Upload }
 import ./made_up { City }
 import ./tariff { Cap }
 

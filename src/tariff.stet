@@ -64,7 +64,7 @@ pub InvalidTariff is Shown {
 // Rules that have been checked, so that any journey between their stops has a fare.
 pub type Tariff { pub readonly rules: Rules, pub readonly calendar: Calendar }
 
-pub fn Tariff.new(take rules: Rules) -> Tariff {
+pub fn Tariff.new(take rules: Rules) -> Tariff fails InvalidTariff {
   calendar =
     Calendar.of(rules.calendar) else fail InvalidTariff.unknown_time_zone(rules.calendar.time_zone)
   zones = rules.stops.values()

@@ -1,19 +1,53 @@
 // The library's front door. It corrects settled transit charges when missing taps arrive, and uses
 // no files, clock or network. Start with `Tariff.new` and `correct`.
-import json
-import ./accounts
-import ./corrections { Problem }
-import ./promises { account_of, are_kept, are_usable, has_news, uploads_of }
-import ./tariff
-import ./trips { Name, UnknownStop }
 
-pub type Rules = tariff.Rules
+pub module
+
+import json
+import ./src/accounts
+import ./src/calendar
+import ./src/caps
+import ./src/charges
+import ./src/corrections
+import ./src/journeys
+import ./src/promises { account_of, are_kept, are_usable, has_news, uploads_of }
+import ./src/tariff
+import ./src/trips { UnknownStop }
+
+// A tariff and its parts.
 pub type Tariff = tariff.Tariff
-pub type Tap = trips.Tap
-pub type Upload = accounts.Upload
-pub type SettledJourney = accounts.SettledJourney
+pub type InvalidTariff = tariff.InvalidTariff
+pub type Rules = tariff.Rules
+pub type Transfers = tariff.Transfers
+pub type Penalty = tariff.Penalty
+pub type Cap = tariff.Cap
+pub type Period = tariff.Period
+pub type Zones = tariff.Zones
+pub type Zone = tariff.Zone
+pub type Price = tariff.Price
+pub type Cents = tariff.Cents
+pub type Calendar = calendar.Calendar
+pub type CalendarRules = calendar.CalendarRules
+pub type Weekday = calendar.Weekday
+pub type Day = calendar.Day
+
+// The office's records.
 pub type Account = accounts.Account
+pub type SettledJourney = accounts.SettledJourney
+pub type Upload = accounts.Upload
+pub type Tap = trips.Tap
+pub type Kind = trips.Kind
+pub type Name = trips.Name
+pub type Taps = journeys.Taps
+
+// What a run returns.
 pub type Correction = corrections.Correction
+pub type Problem = corrections.Problem
+pub type Charge = charges.Charge
+pub type Journey = journeys.Journey
+pub type Leg = journeys.Leg
+pub type Travel = caps.Travel
+pub type Outcome = trips.Outcome
 
 // Why a rider's records can't be used. One refusal fails the whole batch, so that no rider is
 // skipped without anyone noticing.
@@ -38,7 +72,8 @@ pub Refusal is Shown {
 // Returns one correction for each rider who has a new tap, in order of rider. Each account has to
 // hold the whole of every fare week that a late tap may change, since caps count all of its
 // journeys.
-pub fn correct(fare_rules: Tariff, settled: [Account], late: [Upload]) -> List<Correction> {
+pub fn correct(fare_rules: Tariff, settled: [Account], late: [Upload]) -> List<Correction>
+    fails Refusal {
   // A batch is refused only for a rider's bad records.
   claim if settled.all_distinct(account => account.rider) and every upload in late {
     are_usable(fare_rules, account_of(settled, upload.rider), uploads_of(late, upload.rider))
@@ -127,7 +162,7 @@ pub fn correct(fare_rules: Tariff, settled: [Account], late: [Upload]) -> List<C
 }
 
 // Returns the accounts to keep once these adjustments are made. New riders go at the end.
-pub fn settle(take settled: List<Account>, made: [Correction]) -> List<Account> {
+pub fn settle(take settled: List<Account>, made: [Correction]) -> List<Account> fails Refusal {
   claim succeeds == (old settled).all_distinct(account => account.rider)
   claim if succeeds { result.all_distinct(account => account.rider) }
 

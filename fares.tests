@@ -1,4 +1,4 @@
-import ./helpers { in_time, off, on, ride, sample_tariff, settled, uploaded }
+import ./src/helpers { in_time, off, on, ride, sample_tariff, settled, uploaded }
 
 fn three_accounts() -> List<Account> {
   ["cy", "ann", "di"].map(rider => settled([([on("4 08:00")], 500)], rider))

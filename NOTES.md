@@ -12,13 +12,31 @@ SPEC.md leaves these open. Each says what the library does until the fare office
 - **In rule 4, more than what?** More than if all of the rider's overdue taps had been lost. The
   library doesn't try every subset of them, so half of an overdue trip can bring a refund that the
   whole trip doesn't: a lone tap on splits a 2.25 journey and leaves 2.00, but with its tap off the
-  journey stays at 2.25.
+  journey stays at 2.25. A stray overdue tap between a tap on and its overdue tap off cancels the
+  whole refund of that penalty, unless it comes in a later run. Taking a run's uploads one at a time
+  would keep that refund, but would also refund fares for trips that are only half uploaded.
+- **Should a straggler be remembered?** It isn't (the word is defined below). So if a later run has
+  an upload from before the deadline, what was waived is collected as an undercharge. Running
+  uploads in the order that they arrived avoids that. Otherwise accounts need another field.
 - **In rule 6, which trips are separate?** Both the one that a transfer adds, and all of a week's
   at once. The library doesn't try every mix of transfers. So if one transfer keeps a cap from
   filling and a later trip costs more for it, what another saved that week can cover the difference.
 - **Do caps cover penalties?** Operators differ, so every tariff has to say.
 - **What makes two uploads the same tap?** The same rider, instant, kind, stop and vehicle. Taps
   have no ids, so a reader that numbers its taps afresh can't charge anyone twice.
+- **Can readers' clocks disagree?** They're trusted exactly. If a tap on is stamped five seconds
+  before the tap off that it followed, both trips are broken and cost four penalties. Pairing taps
+  by vehicle would forgive that, but would also let one card ride two vehicles at once.
+- **How may the office change an account?** It may drop weeks and add journeys between runs, but:
+  - A dropped week's taps are forgotten, so its old uploads are charged again if they're run again.
+    To refuse them, an account would have to say which weeks it covers.
+  - For a rider who ever had an overdue tap, a charge that the office raises is refunded if its week
+    has closed by their next run, unless it's raised in `without_overdue` too.
+  - `settle` replaces a corrected rider's whole account, and so drops any journey that `correct`
+    wasn't given. It could refuse instead, but the adjustment may have been made by then.
+- **Should a transfer across the start of a week bring the new week's cap forward?** It can, since
+  in the comparison with separate trips each counts toward the caps of its own day and week. That
+  favors the rider, by up to the fares of those trips.
 
 ## Rules that must always hold
 1. No tap of mine is in two journeys, and none is lost.
@@ -54,11 +72,8 @@ SPEC.md leaves these open. Each says what the library does until the fare office
   known only from overdue taps. So such a transfer doesn't use up the refund of a lifted penalty.
 - A waived fare counts toward no cap, so only a timely trip brings a cap forward by its own fare.
 - Once a rider has overdue taps, every run also holds each journey to what they'd have been charged
-  without those taps, which the account keeps as `without_overdue`. The office may drop weeks from
-  the account and add journeys to it, but if it raises a closed week's charge, that's refunded. An
-  account that lacks the record is taken to have been charged by the tariff.
-- When a journey is compared with separate trips, each trip counts toward the caps of its own day
-  and week. So a transfer across the start of a week can bring the new week's cap forward.
+  without those taps, which the account keeps as `without_overdue`. An account that lacks the record
+  is taken to have been charged by the tariff.
 - The whole batch is refused if a rider has two accounts, or if a rider with a new tap has a tap
   that's settled twice, a stop that the tariff lacks, a new tap received before it was made, or
   settled charges whose sum overflows. The journeys in `without_overdue` are checked for taps

@@ -161,7 +161,8 @@ pub fn correct(fare_rules: Tariff, settled: [Account], late: [Upload]) -> List<C
   results
 }
 
-// Returns the accounts to keep once these adjustments are made. New riders go at the end.
+// Returns the accounts to keep once these adjustments are made. New riders go at the end. A
+// correction replaces its rider's whole account, so pass the accounts that `correct` was given.
 pub fn settle(take settled: List<Account>, made: [Correction]) -> List<Account> fails Refusal {
   claim succeeds == (old settled).all_distinct(account => account.rider)
   claim if succeeds { result.all_distinct(account => account.rider) }

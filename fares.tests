@@ -61,3 +61,9 @@ test "a refusal says what's wrong with a rider's records" {
   _ = correct(sample_tariff(), [account], uploads) catch e { message = "{e}" }
   expect message.starts_with(`rider "ann": `) and message.ends_with(reason)
 }
+
+// NOTES.md asks the fare office about this.
+test "settling drops a journey that was added to the account after its correction was made" {
+  made = correct(sample_tariff(), [], uploaded(ride("4 08:00")))
+  expect settle([settled([(ride("5 08:00"), 200)])], made) == [settled([(ride("4 08:00"), 200)])]
+}

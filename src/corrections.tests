@@ -229,3 +229,36 @@ test "half of an overdue trip can bring a refund that the whole trip doesn't" {
   expect outcome(account, uploaded([on("4 08:20")], overdue)) == (-25, [200, 0, 0])
   expect outcome(account, uploaded(ride("4 08:20"), overdue)) == (0, [225])
 }
+
+// NOTES.md asks the fare office about this.
+test "a stray overdue tap can cancel the refund that another would have brought" {
+  account = settled([([on("4 08:00")], 500)])
+  tap_off = uploaded([off("4 08:10")], overdue)
+  stray = uploaded([on("4 08:05", "b", "tram")], "15 12:00")
+  expect outcome(account, tap_off + stray) == (0, [500, 0, 0])
+  expect outcome(corrected(account, tap_off).account(), stray) == (0, [200, 0, 0])
+}
+
+// NOTES.md asks the fare office about this.
+test "a straggler's fare is collected only if a later run has an upload from before the deadline" {
+  transfer = uploaded(ride("11 04:10", "a", "d"), "16 12:00")
+  account = corrected(settled([(ride("11 03:40"), 200)]), transfer).account()
+  expect outcome(account, uploaded(ride("12 08:00"), "17 12:00")) == (200, [200, 200])
+  expect outcome(account, uploaded(ride("12 08:00"), in_time)) == (475, [475, 200])
+}
+
+// NOTES.md asks the fare office about this.
+test "an old upload is charged again if its week has been dropped from the account" {
+  uploads = uploaded(ride("4 08:00")) + uploaded(ride("20 08:00"), "21 12:00")
+  var account = corrected(settled([]), uploads).account()
+  account.journeys.remove(0)
+  expect outcome(account, uploads) == (200, [200, 200])
+}
+
+// NOTES.md asks the fare office about this.
+test "a charge that the office raises is refunded after its deadline, if a tap was ever overdue" {
+  undercharged = settled([(ride("12 08:00"), 50)])
+  var account = corrected(undercharged, uploaded([on("4 08:00")], overdue)).account()
+  account.journeys = settled([(ride("12 08:00"), 200)]).journeys
+  expect outcome(account, uploaded(ride("23 08:00"), "24 12:00")) == (50, [50, 200])
+}

@@ -88,3 +88,9 @@ test "tapping off and on again at one stop costs no penalty, whichever of the ta
 
   expect fares(taps) == [225]
 }
+
+// NOTES.md asks the fare office about this.
+test "a transfer between readers whose clocks disagree costs four penalties" {
+  tram = [on("4 08:09:55", "b", "tram"), off("4 08:20", "a", "tram")]
+  expect fares(ride("4 08:00") + tram) == [500, 500, 500, 500]
+}

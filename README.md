@@ -59,6 +59,7 @@ anything in a later run.
   than its trip would be charged by itself, and no week costs more than with no transfers at all.
 - The **deadline** is `collection_days` after the fare week ends. A tap that arrives from then on is
   *overdue*. It takes its place in the journeys, but what it would add to a charge is waived.
+  So is what a *straggler*, a tap early in the next week, adds to a journey after its deadline.
 
 [NOTES.md](NOTES.md) has the finer rules, and the open questions for the fare office.
 
@@ -81,14 +82,16 @@ them. [src/promises.stet](src/promises.stet) states the rules for one run, and
   cost more than if every trip were a journey.
 - **Overdue taps, in their run.** Alone, they raise neither the total nor any journey above what was
   settled for its taps. Mixed with timely ones, they raise neither above what the timely ones would
-  charge. No journey rises unless a timely tap arrived before its own deadline.
+  charge. No journey rises unless some timely tap, in any journey, arrived before its deadline.
 - **Overdue taps, later.** Each run leaves `without_overdue` just as the account would be had all
-  overdue taps been lost, and charges no more in total than it has. That carries from run to run if
-  the accounts are passed on unchanged.
-- **No fare is given away.** What's owed is exactly what the caps and the transfer rules leave. A
+  overdue taps been lost, and charges no more than it has, in total or for any journey. That carries
+  from run to run if the accounts are passed on unchanged.
+- **How much is waived.** What's owed is exactly what the caps and the transfer rules leave. A
   rider with no overdue taps is charged all of it, unless the week had closed, and then all of it up
   to what was settled. With overdue taps, a fare is waived only down to what was settled for its
-  taps or what they cost without the overdue ones, or without a transfer that's wholly overdue.
+  taps or what they cost without the overdue ones. These limits on waivers leave out a journey that
+  a straggler could reach, and a rider who has a new overdue tap and any overdue tap in a journey
+  with a transfer.
 - **`settle`** records each rider's last correction in one account, and leaves the others alone.
 
 The proofs cover calls that return. Indexes and sums that the compiler can't show to be safe are
@@ -101,9 +104,10 @@ The proofs take the first three as given.
 - Which day, week and deadline an instant belongs to.
 - Which taps make up a trip and which trips a journey, and each trip's own day and zones. These and
   the calendar are compared with a separate model, on drawn tariffs and time zones, across changes
-  of the clocks, and with taps at the same instant.
-- Finding the transfers that are wholly overdue.
+  of the clocks, and with taps at the same instant. Ties are also tried against the real trips.
+- Finding the transfers that are wholly overdue, and that no more is waived for them.
+- That a straggler doesn't raise a journey, and that no more is waived for it.
 - That overdue taps cost nothing later if the office adds journeys between runs, and that a run
   still works if it drops weeks or doesn't keep `without_overdue`.
 - That bad records are refused, and with which message.
-- Checking a tariff, the files and the report.
+- Checking a tariff, the files, the report, and calling the library from another project.

@@ -98,7 +98,6 @@ proof fn same_timely(tariff: Tariff, a: Map<Tap, Moment>, b: Map<Tap, Moment>) {
     trips.one_order(one.timely, other.timely)
     prove every i, tap in one.timely { one.timely.count_of(tap) > 0 and a.get(tap) == b.get(tap) }
     prove every i, each in one.timing.arrivals { each == other.timing.arrivals[i] }
-    prove one.timing.arrivals == other.timing.arrivals
     if every tap: Tap { a.has(tap) == b.has(tap) } {
       prove every tap: Tap { one.overdue.count_of(tap) == other.overdue.count_of(tap) }
       trips.one_order(one.overdue, other.overdue)

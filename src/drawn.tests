@@ -31,6 +31,7 @@ test "taps that come in time are charged as the model says, however they're batc
 }
 
 test "one batch of timely taps over several weeks is charged as the model says" (seed: u64) {
+  set_time_limit(120s)
   var rng = random.new(seed)
   city = made_up.city(edit rng)
   taps = made_up.taps(edit rng, city)

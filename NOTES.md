@@ -3,40 +3,14 @@
 ## Open questions
 SPEC.md leaves these open. Each says what the library does until the fare office answers.
 
-- **When is the collection deadline?** Each fare week has its own, `collection_days` after the week
-  ends, since a weekly cap ties all of a week's charges together.
-- **Is "a charge" a journey's, or the rider's total?** A journey's, which is the safer reading. A
-  fare that an overdue tap reveals is waived, and is never set against a refund. This can cost the
-  office money: if an overdue tap lowers Monday's fare in a capped week, the rider gets the
-  difference back, and Friday's free ride isn't charged to fill the cap again.
-- **In rule 4, more than what?** More than if all of the rider's overdue taps had been lost. The
-  library doesn't try every subset of them, so half of an overdue trip can bring a refund that the
-  whole trip doesn't: a lone tap on splits a 2.25 journey and leaves 2.00, but with its tap off the
-  journey stays at 2.25. A stray overdue tap between a tap on and its overdue tap off cancels the
-  whole refund of that penalty, unless it comes in a later run. Taking a run's uploads one at a time
-  would keep that refund, but would also refund fares for trips that are only half uploaded.
 - **Should a straggler be remembered?** It isn't (the word is defined below). So if a later run has
   an upload from before the deadline, what was waived is collected as an undercharge. Running
   uploads in the order that they arrived avoids that. Otherwise accounts need another field.
-- **In rule 6, which trips are separate?** Both the one that a transfer adds, and all of a week's
-  at once. The library doesn't try every mix of transfers. So if one transfer keeps a cap from
-  filling and a later trip costs more for it, what another saved that week can cover the difference.
-- **Do caps cover penalties?** Operators differ, so every tariff has to say.
-- **What makes two uploads the same tap?** The same rider, instant, kind, stop and vehicle. Taps
-  have no ids, so a reader that numbers its taps afresh can't charge anyone twice.
 - **Can readers' clocks disagree?** They're trusted exactly. If a tap on is stamped five seconds
   before the tap off that it followed, both trips are broken and cost four penalties. Pairing taps
   by vehicle would forgive that, but would also let one card ride two vehicles at once.
-- **How may the office change an account?** It may drop weeks and add journeys between runs, but:
-  - A dropped week's taps are forgotten, so its old uploads are charged again if they're run again.
-    To refuse them, an account would have to say which weeks it covers.
-  - For a rider who ever had an overdue tap, a charge that the office raises is refunded if its week
-    has closed by their next run, unless it's raised in `without_overdue` too.
-  - `settle` replaces a corrected rider's whole account, and so drops any journey that `correct`
-    wasn't given. It could refuse instead, but the adjustment may have been made by then.
-- **Should a transfer across the start of a week bring the new week's cap forward?** It can, since
-  in the comparison with separate trips each counts toward the caps of its own day and week. That
-  favors the rider, by up to the fares of those trips.
+- **Should `settle` refuse a stale correction?** It replaces a corrected rider's whole account, and
+  so drops any journey that `correct` wasn't given.
 
 ## Rules that must always hold
 1. No tap of mine is in two journeys, and none is lost.
@@ -47,6 +21,24 @@ SPEC.md leaves these open. Each says what the library does until the fare office
 6. I never pay more than a journey's fare, and a transfer never costs more than separate trips.
 
 ## Other rules
+- Each fare week has its own collection deadline, `collection_days` after it ends.
+- A charge is a journey's, and not the rider's total. A fare that an overdue tap reveals is waived,
+  and is never set against a refund. So if an overdue tap lowers Monday's fare in a capped week,
+  the rider gets the difference back, and Friday's free ride isn't charged to fill the cap again.
+- Rule 4 compares with losing all of the taps that missed the deadline, and not every subset of
+  them. So half of an overdue trip can bring a refund that the whole trip doesn't. And a stray
+  overdue tap between a tap on and its overdue tap off cancels the refund of that penalty, unless
+  it comes in a later run.
+- In rule 6, the separate trips are the one that a transfer adds, and all of a week's at once, and
+  not every mix. So what one transfer saves can cover what another costs later that week.
+- In that comparison, each trip counts toward the caps of its own day and week. So a transfer across
+  the start of a week can bring the new week's cap forward, in the rider's favor.
+- Every tariff has to say whether caps cover penalties.
+- Two uploads are the same tap if they have the same rider, instant, kind, stop and vehicle.
+- Between runs, the office may add journeys and drop whole weeks. A dropped week's taps are
+  forgotten, so its uploads are charged again if they're rerun.
+- For a rider who ever had an overdue tap, a charge that the office raises is refunded if its week
+  has closed by their next run, unless it's raised in `without_overdue` too.
 - A rider with no new tap gets no correction, even if their settled charges are wrong. A rider with
   one gets a correction, even if its adjustment is 0.
 - A new tap has all of that rider's supplied journeys repriced by the one tariff, so leave out weeks

@@ -44,6 +44,12 @@ Pass in each rider's **whole fare weeks**, since a cap can only count the journe
 Keep each account's `overdue_taps` and `without_overdue`, which stop an overdue tap from costing
 anything in a later run.
 
+If the office edits the accounts, there are two limits:
+
+- **Never rerun a dropped week's uploads.** Its taps are forgotten, so they'd be charged again.
+- **If you raise a charge by hand, raise it in `without_overdue` too,** where the account has that.
+  Otherwise the rise is refunded once its week has closed.
+
 ## How fares work
 
 [example/tariff.json](example/tariff.json) has every setting. Amounts are in cents.

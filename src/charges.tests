@@ -76,7 +76,6 @@ test "nor does a transfer into a capped week" {
   expect amounts(rides(["11 03:50", "11 04:10"]) + week) == [225, 450, 450, 400, 0]
 }
 
-// NOTES.md asks the fare office about this.
 test "an earlier transfer's saving can cover what a later one keeps from a cap" {
   monday = rides(["4 08:00", "4 08:30"])
   tuesday = rides(["5 08:00", "5 10:00", "5 12:00"]) + ride("5 12:20", "b", "c") + ride("5 17:00")

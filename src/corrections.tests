@@ -223,14 +223,12 @@ test "an unrelated tap doesn't let a transfer raise a journey after that journey
   expect outcome(account, transfer + uploaded(ride("12 08:00"), in_time)) == (200, [200, 200])
 }
 
-// NOTES.md asks the fare office about this.
 test "half of an overdue trip can bring a refund that the whole trip doesn't" {
   account = settled([(rides(["4 08:00", "4 08:40"]), 225)])
   expect outcome(account, uploaded([on("4 08:20")], overdue)) == (-25, [200, 0, 0])
   expect outcome(account, uploaded(ride("4 08:20"), overdue)) == (0, [225])
 }
 
-// NOTES.md asks the fare office about this.
 test "a stray overdue tap can cancel the refund that another would have brought" {
   account = settled([([on("4 08:00")], 500)])
   tap_off = uploaded([off("4 08:10")], overdue)
@@ -247,7 +245,6 @@ test "a straggler's fare is collected only if a later run has an upload from bef
   expect outcome(account, uploaded(ride("12 08:00"), in_time)) == (475, [475, 200])
 }
 
-// NOTES.md asks the fare office about this.
 test "an old upload is charged again if its week has been dropped from the account" {
   uploads = uploaded(ride("4 08:00")) + uploaded(ride("20 08:00"), "21 12:00")
   var account = corrected(settled([]), uploads).account()
@@ -255,7 +252,6 @@ test "an old upload is charged again if its week has been dropped from the accou
   expect outcome(account, uploads) == (200, [200, 200])
 }
 
-// NOTES.md asks the fare office about this.
 test "a charge that the office raises is refunded after its deadline, if a tap was ever overdue" {
   undercharged = settled([(ride("12 08:00"), 50)])
   var account = corrected(undercharged, uploaded([on("4 08:00")], overdue)).account()

@@ -1,5 +1,11 @@
 import ./src/helpers { in_time, off, on, ride, sample_tariff, settled, uploaded }
 
+const example_file: Str = embed "example/tariff.json"
+
+fn example() -> Tariff { Tariff.new(json.decode_strict<Rules>(example_file)) }
+
+fn bus_ride(at: Str) -> List<Tap> { ride(at, "Market", "Station") }
+
 fn three_accounts() -> List<Account> {
   ["cy", "ann", "di"].map(rider => settled([([on("4 08:00")], 500)], rider))
 }
@@ -62,8 +68,16 @@ test "a refusal says what's wrong with a rider's records" {
   expect message.starts_with(`rider "ann": `) and message.ends_with(reason)
 }
 
-// NOTES.md asks the fare office about this.
-test "settling drops a journey that was added to the account after its correction was made" {
-  made = correct(sample_tariff(), [], uploaded(ride("4 08:00")))
-  expect settle([settled([(ride("5 08:00"), 200)])], made) == [settled([(ride("4 08:00"), 200)])]
+test "of two corrections that were made from the same accounts, only one can be settled" {
+  monday = correct(example(), [], uploaded(bus_ride("4 08:00"), "8 12:00"))
+  other_depot = uploaded(bus_ride("5 08:00"), "8 12:00")
+  tuesday = correct(example(), [], other_depot)
+  kept = settle([], monday)
+  expect settle(kept, tuesday) fails Refusal { rider: "ann", .. }
+  expect settle(kept, monday) fails Refusal { rider: "ann", .. }
+  expect settle([], monday + tuesday) fails Refusal { rider: "ann", .. }
+  expect settle([], monday + monday) fails Refusal { rider: "ann", .. }
+
+  expect settle([], monday + correct(example(), kept, other_depot))
+    == [settled([(bus_ride("4 08:00"), 200), (bus_ride("5 08:00"), 200)])]
 }

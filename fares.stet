@@ -170,6 +170,11 @@ pub fn settle(take settled: List<Account>, made: [Correction]) -> List<Account> 
   // Each rider's last correction is recorded, and every other account stays as it was.
   claim if succeeds { promises.are_settled(old settled, made, result) }
 
+  // Settling what `correct` made loses no tap, whichever accounts it was made from.
+  claim if succeeds and made.all(each => promises.keeps_taps(each)) {
+    promises.lose_no_tap(old settled, result)
+  }
+
   var positions = positions_by_rider(settled)
   for correction in made {
     invariant every rider, at in positions { at < settled.size and settled[at].rider == rider }

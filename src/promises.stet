@@ -29,6 +29,10 @@ pub spec fn places_each_tap(account: Account, uploads: [Upload], made: Correctio
   }
 }
 
+pub spec fn keeps_taps(made: Correction) -> Bool {
+  every tap in taps_in(made.before) { charges.taps_in(made.after).has(tap) }
+}
+
 pub spec fn explains_adjustment(account: Account, made: Correction) -> Bool {
   made.rider == account.rider
     and made.before == account.journeys
@@ -126,6 +130,7 @@ pub spec fn are_kept(
   opaque
   explains_adjustment(account, made)
     and places_each_tap(account, uploads, made)
+    and keeps_taps(made)
     and charges.follow_tariff(tariff, made.after)
     and keeps_deadlines(tariff, account, uploads, made)
     and lists_overdue_taps(tariff, account, uploads, made)
@@ -184,4 +189,11 @@ pub spec fn are_settled(before: [Account], made: [Correction], after: [Account])
         i < before.size and account == before[i]
       }
     }
+}
+
+pub spec fn lose_no_tap(before: [Account], after: [Account]) -> Bool {
+  after.size >= before.size and every i, account in before {
+    after[i].rider == account.rider
+      and taps_in(account.journeys).all(tap => taps_in(after[i].journeys).has(tap))
+  }
 }

@@ -9,8 +9,6 @@ SPEC.md leaves these open. Each says what the library does until the fare office
 - **Can readers' clocks disagree?** They're trusted exactly. If a tap on is stamped five seconds
   before the tap off that it followed, both trips are broken and cost four penalties. Pairing taps
   by vehicle would forgive that, but would also let one card ride two vehicles at once.
-- **Should `settle` refuse a stale correction?** It replaces a corrected rider's whole account, and
-  so drops any journey that `correct` wasn't given.
 
 ## Rules that must always hold
 1. No tap of mine is in two journeys, and none is lost.
@@ -19,6 +17,7 @@ SPEC.md leaves these open. Each says what the library does until the fare office
 4. A tap that arrives after the collection deadline never makes me pay more, then or in a later run.
 5. I get one adjustment, and it's exactly the difference between my journeys before and after.
 6. I never pay more than a journey's fare, and a transfer never costs more than separate trips.
+7. Settling never loses a tap that my account had.
 
 ## Other rules
 - Each fare week has its own collection deadline, `collection_days` after it ends.

@@ -32,12 +32,18 @@ import transit/fares { Account, Tariff, Upload }
 
 pub fn run_batch(tariff: Tariff, settled: List<Account>, late: [Upload]) -> List<Account> {
   corrections = fares.correct(tariff, settled, late)
+
+  // Settle first, since that can be refused, and only then move money.
+  kept = fares.settle(settled, corrections)
   for correction in corrections { Console.print("{correction.rider}: {correction.adjustment}") }
 
-  // Keep these, and pass them in with the next late taps.
-  fares.settle(settled, corrections)
+  kept  // Pass these in with the next late taps.
 }
 ```
+
+`settle` refuses the whole call, naming the rider, if a correction's `before` isn't exactly that
+rider's journeys and charges at that point, in the same order. Then run `correct` again on the
+latest accounts. Corrections from successive runs can be settled together, in order.
 
 `Tariff.new(rules)` checks a tariff, and `json.decode_strict` reads `Rules` and accounts.
 Pass in each rider's **whole fare weeks**, since a cap can only count the journeys that it's given.
@@ -98,7 +104,9 @@ them. [src/promises.stet](src/promises.stet) states the rules for one run, and
   taps or what they cost without the overdue ones. These limits on waivers leave out a journey that
   a straggler could reach, and a rider who has a new overdue tap and any overdue tap in a journey
   with a transfer.
-- **`settle`** records each rider's last correction in one account, and leaves the others alone.
+- **`settle`** records each rider's last correction in one account, and leaves the others alone. It
+  refuses just when a rider has two accounts or a correction is stale. Settling corrections that
+  `correct` made never loses a tap that an account had.
 
 The proofs cover calls that return. Indexes and sums that the compiler can't show to be safe are
 checked at run time.

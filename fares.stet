@@ -53,7 +53,7 @@ pub type Outcome = trips.Outcome
 // skipped without anyone noticing.
 pub data Refusal { rider: Text, reason: Reason }
 
-pub type Reason = two_accounts | unknown_stop(Text) | bad_record(Problem)
+pub type Reason = two_accounts | unknown_stop(Text) | bad_record(Problem) | stale_correction
 
 pub Refusal is Shown {
   fn text(self) -> Text {
@@ -63,6 +63,7 @@ pub Refusal is Shown {
       :bad_record(:settled_twice(tap)) => "the tap at {tap.at} is settled twice"
       :bad_record(:received_too_soon(tap)) => "the tap at {tap.at} was received before it was made"
       :bad_record(:total_too_large) => "the settled charges are too large to add up"
+      :stale_correction => "the account isn't the one that this correction was made from"
     }
 
     "rider {json.quote(@rider)}: {reason}"
@@ -161,10 +162,12 @@ pub fn correct(fare_rules: Tariff, settled: [Account], late: [Upload]) -> List<C
   results
 }
 
-// Returns the accounts to keep once these adjustments are made. New riders go at the end. A
-// correction replaces its rider's whole account, so pass the accounts that `correct` was given.
+// Returns the accounts to keep, with new riders at the end. Call it before any money is moved: it
+// refuses a correction whose `before` isn't what its rider has, after the corrections ahead of it.
 pub fn settle(take settled: List<Account>, made: [Correction]) -> List<Account> fails Refusal {
-  claim succeeds == (old settled).all_distinct(account => account.rider)
+  claim succeeds
+    == ((old settled).all_distinct(account => account.rider)
+      and promises.are_current(old settled, made))
   claim if succeeds { result.all_distinct(account => account.rider) }
 
   // Each rider's last correction is recorded, and every other account stays as it was.
@@ -176,19 +179,39 @@ pub fn settle(take settled: List<Account>, made: [Correction]) -> List<Account> 
   }
 
   var positions = positions_by_rider(settled)
-  for correction in made {
+  for i, correction in made {
     invariant every rider, at in positions { at < settled.size and settled[at].rider == rider }
     invariant every at, account in settled { positions.get(account.rider) == at }
+    invariant promises.are_settled(old settled, made[..i], settled)
+    invariant promises.are_current(old settled, made[..i])
+    invariant if made.all(each => promises.keeps_taps(each)) {
+      promises.lose_no_tap(old settled, settled)
+    }
+
+    prove promises.is_current(old settled, made[..i], correction)
+      == if positions.get(correction.rider) is some(at) {
+        correction.before == settled[at].journeys
+      } else {
+        correction.before.is_empty()
+      }
 
     if positions.get(correction.rider) is some(at) {
+      check_current(settled[at].journeys, correction)
       settled[at] = correction.account()
     } else {
+      check_current([], correction)
       positions[correction.rider] = settled.size
       settled.push(correction.account())
     }
   }
 
   settled
+}
+
+fn check_current(current: [SettledJourney], made: Correction) {
+  if made.before != current {
+    fail Refusal { rider: made.rider, reason: :stale_correction }
+  }
 }
 
 fn correct_or_refuse(fare_rules: Tariff, account: Account, uploads: [Upload]) -> Correction? {

@@ -73,11 +73,26 @@ test "of two corrections that were made from the same accounts, only one can be 
   other_depot = uploaded(bus_ride("5 08:00"), "8 12:00")
   tuesday = correct(example(), [], other_depot)
   kept = settle([], monday)
-  expect settle(kept, tuesday) fails Refusal { rider: "ann", .. }
-  expect settle(kept, monday) fails Refusal { rider: "ann", .. }
-  expect settle([], monday + tuesday) fails Refusal { rider: "ann", .. }
-  expect settle([], monday + monday) fails Refusal { rider: "ann", .. }
+  expect settle(kept, tuesday) fails Refusal { rider: "ann", reason: :stale_correction }
+  expect settle(kept, monday) fails Refusal { rider: "ann", reason: :stale_correction }
+  expect settle([], monday + tuesday) fails Refusal { rider: "ann", reason: :stale_correction }
+  expect settle([], monday + monday) fails Refusal { rider: "ann", reason: :stale_correction }
 
   expect settle([], monday + correct(example(), kept, other_depot))
     == [settled([(bus_ride("4 08:00"), 200), (bus_ride("5 08:00"), 200)])]
+}
+
+test "a correction is refused if its rider's journeys or charges have changed in any way" {
+  made = correct(sample_tariff(), three_accounts(), late_taps())
+  var changed = three_accounts()
+  changed[0] = each(
+    settled([([on("4 08:00")], 499)], "cy"),
+    settled([([on("4 08:01")], 500)], "cy"),
+    settled([([on("4 08:00")], 500), (ride("6 08:00"), 0)], "cy"),
+    settled([], "cy"),
+    settled([], "someone else"),
+  )
+  var message = ""
+  _ = settle(changed, made) catch e { message = "{e}" }
+  expect message == `rider "cy": the account isn't the one that this correction was made from`
 }

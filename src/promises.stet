@@ -178,6 +178,19 @@ spec fn last_for(made: [Correction], rider: Name) -> Correction? {
   if last.rider == rider { last } else { last_for(made[..made.size - 1], rider) }
 }
 
+// The correction starts from its rider's journeys, as the corrections ahead of it have left them.
+pub spec fn is_current(before: [Account], ahead: [Correction], made: Correction) -> Bool {
+  if last_for(ahead, made.rider) is some(last) {
+    made.before == last.after.map(charge => charge.settled())
+  } else {
+    made.before == account_of(before, made.rider).journeys
+  }
+}
+
+pub spec fn are_current(before: [Account], made: [Correction]) -> Bool {
+  every i, each in made { is_current(before, made[..i], each) }
+}
+
 pub spec fn are_settled(before: [Account], made: [Correction], after: [Account]) -> Bool {
   after.size >= before.size
     and (every i, account in before { after[i].rider == account.rider })

@@ -26,6 +26,7 @@ pub type Zones = tariff.Zones
 pub type Zone = tariff.Zone
 pub type Price = tariff.Price
 pub type Cents = tariff.Cents
+pub type Seconds = tariff.Seconds
 pub type Calendar = calendar.Calendar
 pub type CalendarRules = calendar.CalendarRules
 pub type Weekday = calendar.Weekday

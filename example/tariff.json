@@ -9,6 +9,7 @@
   "fares": [200, 300, 450],
   "max_trip_minutes": 90,
   "repeat_seconds": 60,
+  "clock_slack_seconds": 120,
   "transfers": { "window_minutes": 60, "max_count": 2, "fee": 25 },
   "penalty": { "cents": 500, "is_capped": false },
   "caps": [

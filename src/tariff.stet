@@ -7,6 +7,8 @@ pub type Cents = Int where 0 <= it
 // An amount in a tariff. The limit keeps any sum of fares from overflowing.
 pub type Price = Int where 0 <= it <= 1_000_000_000
 
+pub type Seconds = Int where 0 <= it
+
 pub type Zone = u16
 
 // A range of zones, with both of its ends.
@@ -47,6 +49,7 @@ pub data Rules is Json {
   transfers: Transfers,
   penalty: Penalty,
   caps: List<Cap>,
+  clock_slack_seconds: Seconds = 0,  // how far two readers' clocks may disagree at a transfer
 }
 
 pub type InvalidTariff = unknown_time_zone(Text) | no_stops | too_few_fares(needed: Int)

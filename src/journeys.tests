@@ -89,8 +89,42 @@ test "tapping off and on again at one stop costs no penalty, whichever of the ta
   expect fares(taps) == [225]
 }
 
-// NOTES.md asks the fare office about this.
-test "a transfer between readers whose clocks disagree costs four penalties" {
+test "with no slack, a transfer between readers whose clocks disagree costs four penalties" {
   tram = [on("4 08:09:55", "b", "tram"), off("4 08:20", "a", "tram")]
   expect fares(ride("4 08:00") + tram) == [500, 500, 500, 500]
+}
+
+fn with_slack() -> Rules { Rules { ..sample_rules(), clock_slack_seconds: 120 } }
+
+test "a rider's real trips are found, however early within the slack each tap on is stamped" (
+  seed: u64,
+) {
+  var rng = random.new(seed), vehicles = ["w", "x", "y", "z"]
+  rng.shuffle(edit vehicles)
+
+  var boarded = january("4 08:00"), left = boarded, real = List<List<Tap>>()
+  for vehicle in vehicles {
+    left = max(left, boarded + 30s) + 30s * rng.below(8)
+    var taps = Set<Tap>()
+    for i in 0..=rng.below(3) {
+      taps.add(Tap { at: min(boarded + 30s * i, left), kind: :on, stop: "a", vehicle })
+    }
+
+    for i in 0..=rng.below(3) {
+      taps.add(Tap { at: left + 30s * i, kind: :off, stop: "a", vehicle })
+    }
+
+    real.push(taps.keys())
+    boarded = if rng.below(4) == 0 {
+      left + 90s
+    } else {
+      max(boarded + 30s, left - 30s * rng.below(5))
+    }
+  }
+
+  taps = real.flat_map(trip => trip)
+  made = assemble(sample_tariff(with_slack()), taps)
+  expect made.flat_map(journey => journey.taps) == taps
+  expect made.flat_map(journey => journey.legs).map(leg => leg.tap_count)
+    == real.map(trip => trip.size)
 }

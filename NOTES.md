@@ -6,12 +6,11 @@ SPEC.md leaves these open. Each says what the library does until the fare office
 - **Should a straggler be remembered?** It isn't (the word is defined below). So if a later run has
   an upload from before the deadline, what was waived is collected as an undercharge. Running
   uploads in the order that they arrived avoids that. Otherwise accounts need another field.
-- **Can readers' clocks disagree?** They're trusted exactly. If a tap on is stamped five seconds
-  before the tap off that it followed, both trips are broken and cost four penalties. Pairing taps
-  by vehicle would forgive that, but would also let one card ride two vehicles at once.
+- **Does the slack cover two different taps on before one tap off?** Each is taken to follow it. So a
+  rider who tries the wrong tram first pays one penalty, as with true clocks, and not five.
 
 ## Rules that must always hold
-1. No tap of mine is in two journeys, and none is lost.
+1. Each of my taps is in exactly one journey, whatever the readers' clocks say.
 2. A tap that's uploaded again changes nothing.
 3. My corrected fares never exceed a cap that applies to them, by even a cent.
 4. A tap that arrives after the collection deadline never makes me pay more, then or in a later run.

@@ -21,6 +21,7 @@ the deadline. One lifts a penalty, and two show a trip that's too late to charge
 next run. The command exits with 1 if a rider's records are refused, 2 if an option or a file can't
 be used, and 3 if its output was lost. It holds everything in memory: 200,000 riders with 2.8
 million taps took 4 to 5 seconds and 2 GB, or up to 7 seconds and 2.3 GB if all had overdue taps.
+With a slack, the time grows with the square of one card's taps within it: 40,000 took 5 seconds.
 
 ## Call it
 
@@ -62,6 +63,13 @@ If the office edits the accounts, there are two limits:
 
 - A **trip** is a tap on, and the rider's next tap if that's off the same vehicle within
   `max_trip_minutes`. A tap without its partner costs the **penalty**.
+- Readers' clocks may disagree by **`clock_slack_seconds`**, which is 0 if it's left out. A tap on
+  that's stamped at most that long before the tap off that would otherwise finish the rider's trip
+  on another vehicle counts as following that tap off. Repeats of either stay with their own trips.
+  Stamps don't change, and still decide days, deadlines, a trip's length and the transfer window.
+- **No other overlap is forgiven.** Taps go by their stamps, and can cost penalties, if one trip lies
+  inside another, both are on one vehicle, the tap on isn't after the first trip's own, or it comes
+  between a tap off and its repeat.
 - A **journey** joins finished trips that follow each other, up to `max_count` transfers within
   `window_minutes` of its first tap. It costs the fare for the number of zones that it spans, plus
   a fee for each transfer, but no transfer adds more than that trip's own fare.
@@ -118,7 +126,8 @@ The proofs take the first three as given.
 - Which day, week and deadline an instant belongs to.
 - Which taps make up a trip and which trips a journey, and each trip's own day and zones. These and
   the calendar are compared with a separate model, on drawn tariffs and time zones, across changes
-  of the clocks, and with taps at the same instant. Ties are also tried against the real trips.
+  of the clocks, and with taps at the same instant or stamped early. Ties and the slack are also
+  tried against the real trips.
 - Finding the transfers that are wholly overdue, and that no more is waived for them.
 - That a straggler doesn't raise a journey, and that no more is waived for it.
 - That overdue taps cost nothing later if the office adds journeys between runs, and that a run

@@ -128,3 +128,38 @@ test "a rider's real trips are found, however early within the slack each tap on
   expect made.flat_map(journey => journey.legs).map(leg => leg.tap_count)
     == real.map(trip => trip.size)
 }
+
+test "the slack forgives no other overlap" {
+  (tram_on, tram_off) = (on("4 08:09", "b", "tram"), off("4 08:20", "a", "tram"))
+  taps: List<Tap> = each(
+    ride("4 08:00") + [tram_on, off("4 08:09:30", "a", "tram")],  // one trip inside another
+    [tram_on, on("4 08:09:30"), off("4 08:10"), tram_off],
+    ride("4 08:00") + [on("4 08:09", "b"), off("4 08:20", "a")],               // the same vehicle
+    ride("4 08:00") + [tram_on, off("4 08:09:30", "a", "ferry"), tram_off],    // a stray tap off
+    [on("4 08:00"), off("4 08:08:50"), tram_on, off("4 08:09:10"), tram_off],  // only a repeat
+    [on("4 06:39:50"), on("4 06:40:10"), tram_on, off("4 08:10"), tram_off],   // too long a trip
+    [tram_on, off("4 08:10"), tram_off],                                       // no trip to finish
+  )
+  expect assemble(sample_tariff(with_slack()), taps) == assemble(sample_tariff(), taps)
+}
+
+test "an early tap on keeps its stamp, for the transfer window and its trip's length" {
+  bus = [on("4 08:00"), off("4 09:01")]
+  tram_off = off("4 10:30", "a", "tram")
+  expect fares(bus + [on("4 08:59:59", "b", "tram"), tram_off], with_slack()) == [200, 500, 500]
+  expect fares(bus + [on("4 09:00", "b", "tram"), tram_off], with_slack()) == [225]
+  expect fares(bus + [on("4 09:00:01", "b", "tram"), tram_off], with_slack()) == [200, 200]
+}
+
+test "the slack doesn't take a later trip's tap off for a repeat" {
+  tram = [on("4 08:09", "b", "tram"), off("4 08:10:10", "b", "tram")]
+  expect fares(ride("4 08:00") + tram + [on("4 08:10:20"), off("4 08:10:50")], with_slack())
+    == [250]
+}
+
+// NOTES.md asks the fare office about this.
+test "each of two early taps on counts as following the tap off" {
+  tram = [on("4 08:09:55", "b", "tram"), off("4 08:20", "a", "tram")]
+  expect fares(ride("4 08:00") + [on("4 08:09", "b", "ferry")] + tram, with_slack())
+    == [200, 500, 200]
+}

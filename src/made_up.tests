@@ -35,7 +35,7 @@ pub fn city(edit rng: Rng) -> City {
   if rng.below(4) == 0 {
     penalty = Penalty { cents: 500, is_capped: rng.below(2) == 0 }
     return City {
-      rules: Rules { ..sample_rules(), penalty },
+      rules: Rules { ..sample_rules(), penalty, clock_slack_seconds: pick(edit rng, [0, 120]) },
       place: Place { time_zone: "UTC", change: january("10 12:00"), before: 0m, after: 0m },
     }
   }
@@ -67,6 +67,7 @@ pub fn city(edit rng: Rng) -> City {
     },
     penalty: Penalty { cents: pick(edit rng, [0, 120, 500]), is_capped: rng.below(2) == 0 },
     caps,
+    clock_slack_seconds: pick(edit rng, [0, 10, 120, 120, 1800]),
   }
 
   City { rules, place: local }
@@ -82,8 +83,8 @@ fn cap(edit rng: Rng) -> Cap {
 }
 
 // Busy hours around the start of a fare day, of a fare week and of the day when the clocks change,
-// with some taps lost or fumbled. Half of the riders meet readers whose clocks are so coarse that
-// many taps are at the same instant.
+// with some taps lost, fumbled or stamped early. Half of the riders meet readers whose clocks are
+// so coarse that many taps are at the same instant.
 pub fn taps(edit rng: Rng, town: City) -> List<Tap> {
   calendar = town.rules.calendar
   change_date = time.date(town.place.change + town.place.before)
@@ -96,7 +97,12 @@ pub fn taps(edit rng: Rng, town: City) -> List<Tap> {
     for _ in 0..rng.below(7) {
       vehicle = pick(edit rng, ["bus", "tram"])
       for is_on in [true, false] {
-        at += pick(edit rng, [1m, 5m, 10m, 10m, 20m, 30m, 90m])
+        at += if is_on and rng.below(5) == 0 {
+          pick(edit rng, [0s, -10s, -1m, -2m, -5m])
+        } else {
+          pick(edit rng, [1m, 5m, 10m, 10m, 20m, 30m, 90m])
+        }
+
         stop = pick(edit rng, ["a", "a", "b", "b", "c", "d"])
         tap = Tap { at: rounded(at, tick), kind: if is_on { :on } else { :off }, stop, vehicle }
         if rng.below(12) > 0 { made.add(tap) }

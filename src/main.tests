@@ -68,7 +68,7 @@ test "a file that can't be used exits with 2, and says where it's wrong" with sc
 
     write_file("bad", tariff_file.replace(`"zones"`, `"zone"`))
     expect run_command("bad settled late")
-      == failure(2, `bad: "caps[0]": line 15: zone isn't allowed here. Did you mean zones?`)
+      == failure(2, `bad: "caps[0]": line 16: zone isn't allowed here. Did you mean zones?`)
 
     write_file("bad", tariff_file.replace("300, ", ""))
     expect run_command("bad settled late")

@@ -46,20 +46,47 @@ fn can_repeat(rules: Rules, first: Tap, tap: Tap) -> Bool {
     and (tap.at - first.at).ms() <= 1000 * Int(rules.repeat_seconds)
 }
 
+// Returns the rest of the trip that `start` began, if taps on within the slack have to wait for it.
+fn overlapped(rules: Rules, start: Tap, left: [Tap]) -> List<Tap> {
+  exit = left.first_where(tap => can_end(rules, start, tap)) else return []
+  early = left.filter(tap => {
+    tap.kind is :on
+      and tap.vehicle != start.vehicle
+      and 0 <= (exit.at - tap.at).ms() <= 1000 * rules.clock_slack_seconds
+  })
+
+  fumbles = left.filter(tap => tap.at <= exit.at and can_repeat(rules, start, tap))
+  would_finish = left.all(tap => tap.at >= exit.at or early.has(tap) or fumbles.has(tap))
+  if rules.clock_slack_seconds == 0 or early.is_empty() or not would_finish { return [] }
+
+  own = fumbles + left.filter(tap => can_repeat(rules, exit, tap))
+  others = left.filter(tap => tap.vehicle == start.vehicle and not own.has(tap))
+  own.filter(tap => others.all(other => tap.at <= other.at))
+}
+
 // At each instant, the rider finishes with the vehicle that they're on, then deals with each other
 // vehicle that has a tap off, and then boards. What the next instant follows on from comes last.
 // Names settle what's left.
-fn in_order(rules: Rules, taps: [Tap]) -> List<Tap> {
+fn rides_of(rules: Rules, taps: [Tap]) -> List<Ride> {
   var ordered = List<Tap>()
-  instants = Set.of(taps.map(tap => tap.at)).keys().sorted()
-  for i, at in instants {
-    tied = taps.filter(tap => tap.at == at).sorted_by(tap => "{tap.stop}")
+  var rides = List<Ride>()
+  var left = taps.sorted_by(tap => (tap.at, tap.stop[..]))
+  while not left.is_empty() {
+    if rides.last() is some(ride) and not ride.is_complete {
+      first = overlapped(rules, ride.taps[0], left)
+      left = first + left.filter(tap => not first.has(tap))
+    }
+
+    instants = left.chunks_by(tap => tap.at).map(run => copy run)
+    at = left[0].at
+    tied = instants[0].sorted_by(tap => "{tap.stop}")
+    left.remove_range(0, tied.size)
     leaving = tied.filter(tap => ordered.last() is some(last) and can_end(rules, last, tap))
     var fumbled = List<Tap>(), turns = List<(Bool, Bool, List<Tap>)>()
     for vehicle in Set.of(tied.map(tap => tap.vehicle)).keys().sorted() {
       own = tied.filter(tap => tap.vehicle == vehicle and not leaving.has(tap))
       (ons, offs) = (own.filter(tap => tap.kind is :on), own.filter(tap => tap.kind is :off))
-      next = taps.filter(tap => tap.vehicle == vehicle and instants.get(i + 1) == tap.at)
+      next = instants[1..].first_items(1).flat_map(run => run).filter(tap => tap.vehicle == vehicle)
       repeats = next.filter(tap => tied.any(first => can_repeat(rules, first, tap)))
       is_aboard = next.any(tap => {
         if repeats.has(tap) {
@@ -78,35 +105,30 @@ fn in_order(rules: Rules, taps: [Tap]) -> List<Tap> {
     }
 
     rest = turns.sorted_by(turn => (turn.0, turn.1)).flat_map(turn => turn.2)
-    ordered.extend(fumbled + leaving + rest)
-  }
-
-  ordered
-}
-
-fn rides_of(rules: Rules, taps: [Tap]) -> List<Ride> {
-  var rides = List<Ride>()
-  for tap in in_order(rules, taps) {
-    if edit rides.last() is some(ride) {
-      if ride.taps.first_where(other => other.kind == tap.kind) is some(like) {
-        is_same_reader = like.stop == tap.stop and like.vehicle == tap.vehicle
-        if is_same_reader
-            and (tap.at - like.at).ms() <= 1000 * Int(rules.repeat_seconds)
-            and not (ride.is_complete and tap.kind is :on) {
-          ride.taps.push(tap)
-          continue
-        }
-      } else if can_end(rules, ride.taps[0], tap) {
-        ride.taps.push(tap)
-        ride.is_complete = true
-        continue
-      }
+    for tap in fumbled + leaving + rest {
+      ordered.push(tap)
+      add_tap(rules, edit rides, tap)
     }
-
-    rides.push(Ride { taps: [tap], is_complete: false })
   }
 
   rides
+}
+
+fn add_tap(rules: Rules, edit rides: List<Ride>, tap: Tap) {
+  if edit rides.last() is some(ride) {
+    if ride.taps.first_where(other => other.kind == tap.kind) is some(like) {
+      if can_repeat(rules, like, tap) and not (ride.is_complete and tap.kind is :on) {
+        ride.taps.push(tap)
+        return
+      }
+    } else if can_end(rules, ride.taps[0], tap) {
+      ride.taps.push(tap)
+      ride.is_complete = true
+      return
+    }
+  }
+
+  rides.push(Ride { taps: [tap], is_complete: false })
 }
 
 fn journeys_of(rules: Rules, taps: [Tap]) -> List<List<Ride>> {

@@ -32,16 +32,67 @@ pub proof fn one_order(some_taps: [Tap], same_taps: [Tap]) {
 pub fn in_order(rules: Rules, taps: [Tap]) -> List<Tap> {
   claim is_permutation(result, taps)
 
-  var ordered = List<Tap>()
-  instants = by_time(taps).chunks_by(tap => tap.at)
-  for i, tied in instants {
-    invariant is_permutation(ordered, instants[..i].flat_map(run => run))
+  var queue = by_time(taps), ordered = List<Tap>()
+  var boarded = 0  // where in `ordered` the latest tap that isn't a repeat is
+  while ordered.size < queue.size {
+    invariant ordered.size <= queue.size and is_permutation(ordered + queue[ordered.size..], taps)
 
-    next = instants.get(i + 1) else tied[..0]
-    ordered.append(untied(rules, ordered.last(), tied, next))
+    done = ordered.size
+    if ordered.get(boarded) is some(start) { finish_first(rules, start, edit queue[done..]) }
+    tied = first_instant(queue[done..])
+    ordered.append(untied(rules, ordered.last(), tied, first_instant(queue[done + tied.size..])))
+    for i in done..ordered.size {
+      if not is_repeat(rules, ordered[boarded], ordered[i]) { boarded = i }
+    }
   }
 
   ordered
+}
+
+fn first_instant(taps: [Tap]) -> [Tap] {
+  taps[..taps.find_where(tap => tap.at != taps[0].at) else taps.size]
+}
+
+// The taps have to be in order of time.
+fn stamped_by(taps: [Tap], last: Moment) -> [Tap] {
+  taps[..taps.partition_point(tap => tap.at <= last)]
+}
+
+// Two readers' clocks may disagree. If the next vehicle seems to be boarded just before this trip's
+// tap off, this moves the rest of the trip, with its repeats, to the front of the later taps.
+fn finish_first(rules: Rules, start: Tap, edit later: [Tap]) {
+  claim is_permutation(later, old later)
+
+  exit = overlapped_exit(rules, start, later) else return
+  var near = stamped_by(later, exit.at + 1s * Int(rules.repeat_seconds))
+
+  // Once the rider is back on this vehicle, a tap off is no longer a repeat.
+  if near.first_where(
+    tap => tap.vehicle == start.vehicle and not is_in_trip(rules, start, exit, tap)
+  ) is some(other) {
+    near = stamped_by(near, other.at)
+  }
+
+  count = near.size
+  later[..count].sort_by(tap => not is_in_trip(rules, start, exit, tap))
+}
+
+// Returns the trip's tap off, if all that's in its way is taps on to other vehicles that are
+// stamped within the slack before it.
+fn overlapped_exit(rules: Rules, start: Tap, later: [Tap]) -> Tap? {
+  if rules.clock_slack_seconds == 0 or start.kind is :off { return none }
+  early = try first_instant(later).first_where(tap => boards_another(start, tap))
+  within = stamped_by(later, early.at + 1s * rules.clock_slack_seconds)
+  next = try within.find_where(
+    tap => not boards_another(start, tap) and not is_repeat(rules, start, tap)
+  )
+  first_instant(within[next..]).first_where(tap => ends_trip(rules, start, tap))
+}
+
+fn boards_another(start: Tap, tap: Tap) -> Bool { tap.kind is :on and tap.vehicle != start.vehicle }
+
+fn is_in_trip(rules: Rules, start: Tap, exit: Tap, tap: Tap) -> Bool {
+  is_repeat(rules, exit, tap) or (tap.at <= exit.at and is_repeat(rules, start, tap))
 }
 
 // A reader's clock may be too coarse to tell taps apart. Those at one instant go in this order.

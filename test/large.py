@@ -58,6 +58,19 @@ def a_straggler_each_week(weeks):
     assert correction["adjustment"] == 200 * len(late_taps) // 4
 
 
+def an_early_tap_on_each_week(weeks):
+    # The tram is boarded a minute before the bus is left, so four penalties become one journey.
+    stamps = ((0, "on", "bus"), (9, "on", "tram"), (10, "off", "bus"), (20, "off", "tram"))
+    journeys = [
+        {"taps": [{**tap(7 * week, minute, kind), "vehicle": vehicle}], "charged": 500}
+        for week in range(weeks)
+        for minute, kind, vehicle in stamps
+    ]
+    late_taps = [("ann", tap(1, 0, "on"), "2027-01-08T00:00:00Z")]
+    [correction] = json.loads(run([{"rider": "ann", "journeys": journeys}], late_taps, "json"))
+    assert correction["adjustment"] == 500 + (225 - 2000) * weeks
+
+
 def one_stuck_clock(count):
     # Every tap is at one instant, so they all have to be untied. They pair up by vehicle.
     taps = [{**tap(0, 0, kind), "vehicle": f"v{n}"} for n in range(count) for kind in ("off", "on")]
@@ -89,6 +102,7 @@ def many_riders(count):
 
 one_long_history(20_000 * SCALE)
 a_straggler_each_week(20_000 * SCALE)
+an_early_tap_on_each_week(20_000 * SCALE)
 one_stuck_clock(20_000 * SCALE)
 one_long_journey(4_000 * SCALE)
 many_riders(20_000 * SCALE)

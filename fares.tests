@@ -145,3 +145,40 @@ test "the slack is a whole number from 0 up" {
   late = uploaded(bus_ride("4 08:00") + tram_to_hospital("4 08:00:01"))
   expect outcome(settled([]), late, Tariff.new(widest)) == (325, [(1, 325, 0)])
 }
+
+// The fare week ends between these two, and the transfer arrives after that week's deadline.
+fn night_ride() -> List<Tap> { bus_ride("11 03:40") }
+
+fn tram_to_airport(day: Int) -> List<Tap> {
+  [on("{day} 04:10", "Station", "tram"), off("{day} 04:20", "Airport", "tram")]
+}
+
+fn late_transfer() -> List<Upload> { uploaded(tram_to_airport(11), "16 12:00") }
+
+// Returns the account that a run passes on, by way of its file.
+fn after_run(account: Account, late: [Upload]) -> Account {
+  kept = settle([account], correct(example(), [account], late))
+  json.decode_strict<Account>(json.encode(kept[0]))
+}
+
+test "what's waived for a straggler stays waived when an older upload is run" {
+  account = settled([(night_ride(), 200)])
+  expect outcome(account, late_transfer()) == (0, [(1, 200, 275)])
+
+  kept = after_run(account, late_transfer())
+  expect outcome(kept, uploaded(bus_ride("12 08:00"))) == (200, [(1, 200, 275), (0, 200, 0)])
+  expect outcome(kept, uploaded(bus_ride("10 12:00"))) == (200, [(0, 200, 0), (1, 200, 275)])
+}
+
+test "a tap that beat the deadline still raises or lowers a journey that has a straggler" {
+  kept = after_run(settled([(night_ride(), 200)]), late_transfer())
+  expect outcome(kept, uploaded(bus_ride("11 03:20"))) == (25, [(2, 225, 275)])
+
+  sunday = ["10 08:00", "10 12:00"].flat_map(at => bus_ride(at))
+  expect outcome(kept, uploaded(sunday)) == (350, [(0, 200, 0), (0, 200, 0), (1, 150, 325)])
+}
+
+test "a straggler is waived even if it's run before the ride that it extends" {
+  kept = after_run(settled([]), late_transfer())
+  expect outcome(kept, uploaded(night_ride())) == (-250, [(1, 200, 275)])
+}

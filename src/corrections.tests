@@ -237,12 +237,11 @@ test "a stray overdue tap can cancel the refund that another would have brought"
   expect outcome(corrected(account, tap_off).account(), stray) == (0, [200, 0, 0])
 }
 
-// NOTES.md asks the fare office about this.
-test "a straggler's fare is collected only if a later run has an upload from before the deadline" {
+test "a straggler's fare isn't collected in a later run, whenever that run's uploads arrived" {
   transfer = uploaded(ride("11 04:10", "a", "d"), "16 12:00")
   account = corrected(settled([(ride("11 03:40"), 200)]), transfer).account()
   expect outcome(account, uploaded(ride("12 08:00"), "17 12:00")) == (200, [200, 200])
-  expect outcome(account, uploaded(ride("12 08:00"), in_time)) == (475, [475, 200])
+  expect outcome(account, uploaded(ride("12 08:00"), in_time)) == (200, [200, 200])
 }
 
 test "an old upload is charged again if its week has been dropped from the account" {

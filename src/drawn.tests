@@ -1,6 +1,6 @@
 // Runs the library on made-up tariffs and travel, against the model and the rules in NOTES.md.
 import random
-import ../fares { Account, SettledJourney, Tariff, Upload }
+import ../fares { Account, SettledJourney, Tap, Tariff, Upload }
 import ./helpers { in_time, january, off, on, sample_tariff, uploaded }
 import ./made_up
 import ./model { Paid, total }
@@ -69,6 +69,32 @@ test "over many runs in any order, nobody pays more than if overdue taps had bee
     everything = model.charges(city, late + timely)
     expect account.journeys.map(journey => journey.taps) == everything.map(each => each.0)
   }
+}
+
+test "over many runs in any order, no journey costs more than its price at its deadline" (
+  seed: u64,
+) {
+  set_time_limit(120s)
+  var rng = random.new(seed), account = no_travel()
+  city = made_up.city(edit rng)
+  rules = sample_tariff(city.rules)
+  uploads = made_up.uploads(edit rng, made_up.taps(edit rng, city))
+  timely = uploads.filter(upload => not model.is_overdue(city, upload))
+  prices = model.charges_by_deadline(city, timely)
+  for batch in timely.chunks(1 + rng.below(20)) { account = run(rules, account, batch) }
+  for journey in account.journeys {
+    expect journey.charged <= model.paid_for(prices, journey.taps)
+  }
+
+  // A file from before all of the deadlines collects just those prices.
+  account = run(rules, account, old_file())
+  expect charges_in(account)[1..] == prices
+}
+
+// One tap that's older than all drawn travel, and so opens every week.
+fn old_file() -> List<Upload> {
+  long_ago = Moment.epoch() - 24h * 100
+  [Upload { rider: "ann", tap: Tap { ..on("4 08:00"), at: long_ago }, received: long_ago }]
 }
 
 test "neither duplicates nor the order of uploads change a correction" (seed: u64) {
@@ -177,7 +203,8 @@ test "no tap of the next week raises a journey once that journey's deadline has 
   }
 
   at_deadline = charges_in(run(sample_tariff(), account, early))
-  for journey in run(sample_tariff(), account, early + late).journeys {
+  late_first = run(sample_tariff(), run(sample_tariff(), account, late), early)
+  for journey in run(sample_tariff(), account, early + late).journeys + late_first.journeys {
     if journey.taps[0].at < week_end {
       expect journey.charged <= model.paid_for(at_deadline, journey.taps)
     }

@@ -3,9 +3,6 @@
 ## Open questions
 SPEC.md leaves these open. Each says what the library does until the fare office answers.
 
-- **Should a straggler be remembered?** It isn't (the word is defined below). So if a later run has
-  an upload from before the deadline, what was waived is collected as an undercharge. Running
-  uploads in the order that they arrived avoids that. Otherwise accounts need another field.
 - **Does the slack cover two different taps on before one tap off?** Each is taken to follow it. So a
   rider who tries the wrong tram first pays one penalty, as with true clocks, and not five.
 
@@ -13,7 +10,7 @@ SPEC.md leaves these open. Each says what the library does until the fare office
 1. Each of my taps is in exactly one journey, whatever the readers' clocks say.
 2. A tap that's uploaded again changes nothing.
 3. My corrected fares never exceed a cap that applies to them, by even a cent.
-4. A tap that arrives after the collection deadline never makes me pay more, then or in a later run.
+4. A tap that arrives after a journey's deadline never raises that journey, then or in a later run.
 5. I get one adjustment, and it's exactly the difference between my journeys before and after.
 6. I never pay more than a journey's fare, and a transfer never costs more than separate trips.
 7. Settling never loses a tap that my account had.
@@ -54,7 +51,9 @@ SPEC.md leaves these open. Each says what the library does until the fare office
 - A journey that starts in a closed week never costs more than was settled for it, even if it's an
   overdue tap that joined a timely trip to that week.
 - A *straggler* is a tap that's in time for its own week, but changes a journey of the week before
-  after that one's deadline. The journey then costs at most the tariff's price at that deadline.
+  after that one's deadline. The journey then costs at most its *price at the deadline*, which is
+  the tariff's for the taps that had arrived by then, whichever runs they came in.
+- An account without `stragglers` has none, so it doesn't know of a waiver from before that field.
 - An overcharge is refunded before overdue taps count, so their fares can't take its place.
 - An overdue tap leaves a rebuilt journey costing at most the earlier journeys whose first taps it
   holds. So a wholly new journey is free, and so is the second half of one that's split.

@@ -48,8 +48,8 @@ latest accounts. Corrections from successive runs can be settled together, in or
 
 `Tariff.new(rules)` checks a tariff, and `json.decode_strict` reads `Rules` and accounts.
 Pass in each rider's **whole fare weeks**, since a cap can only count the journeys that it's given.
-Keep each account's `overdue_taps` and `without_overdue`, which stop an overdue tap from costing
-anything in a later run.
+Keep each account's `overdue_taps`, `without_overdue` and `stragglers`, which stop a later run from
+collecting what was waived. Files that lack them still open.
 
 If the office edits the accounts, there are two limits:
 

@@ -35,6 +35,7 @@ pub type Day = calendar.Day
 // The office's records.
 pub type Account = accounts.Account
 pub type SettledJourney = accounts.SettledJourney
+pub type Arrival = accounts.Arrival
 pub type Upload = accounts.Upload
 pub type Tap = trips.Tap
 pub type Kind = trips.Kind

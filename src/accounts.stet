@@ -12,6 +12,8 @@ pub fn SettledJourney.first_tap(self) -> Tap {
   @taps.min_by(tap => tap.at) else panic("a journey has a tap")
 }
 
+pub data Arrival is Json { tap: Tap, received: Moment }
+
 pub data Account is Json {
   rider: Name,
   journeys: List<SettledJourney>,
@@ -19,6 +21,8 @@ pub data Account is Json {
   // If there are any, the journeys as they'd be settled had those taps been lost. The journeys
   // above can't tell, since an overdue tap may have merged their charges.
   without_overdue: List<SettledJourney>? = none,
+  // Taps from early in a week that arrived in time for it, but not for the week before.
+  stragglers: List<Arrival> = [],
 }
 
 pub data Upload { rider: Name, tap: Tap, received: Moment }

@@ -2,13 +2,13 @@
 part two_runs, proofs/corrections, proofs/two_runs
 
 import json { Json }
-import ./accounts { Account, SettledJourney, Upload, taps_in }
+import ./accounts { Account, Arrival, SettledJourney, Upload, taps_in }
 import ./charges { Charge }
 import ./deadlines { Batch }
 import ./promises { is_new, is_overdue }
 import ./tariff { Cents, Tariff }
 import ./trips { Name, Tap }
-import ./week_ends
+import ./week_ends { Missed }
 
 pub data Correction is Json {
   rider: Name,
@@ -17,6 +17,7 @@ pub data Correction is Json {
   after: List<Charge>,
   overdue_taps: List<Tap>,                 // from this run and earlier ones
   without_overdue: List<SettledJourney>?,  // for the account to keep
+  stragglers: List<Arrival>,               // from this run and earlier ones
 }
 
 pub type Problem = settled_twice(Tap) | received_too_soon(Tap) | total_too_large
@@ -45,6 +46,10 @@ pub fn correct_rider(tariff: Tariff, account: Account, uploads: [Upload]) -> Cor
   }
 
   claim if succeeds and result is some(made) {
+    promises.lists_stragglers(tariff, account, uploads, made)
+  }
+
+  claim if succeeds and result is some(made) {
     promises.waives_no_more(tariff, account, uploads, made)
   }
 
@@ -59,11 +64,13 @@ pub fn correct_rider(tariff: Tariff, account: Account, uploads: [Upload]) -> Cor
   // Only the batch of new taps matters, which is what the rules in two_runs.stet rest on.
   claim if succeeds and result is some(made) {
     batch = deadlines.split(tariff, arrivals_of(account, uploads))
+    missed = missed_by(tariff, account, batch)
     deadlines.fits(account, batch)
-      and deadlines.apply(tariff, account, batch) returns (after, without_overdue)
+      and deadlines.apply(tariff, account, batch, missed) returns (after, without_overdue)
       and made.after == after
       and made.without_overdue == without_overdue
-      and made.overdue_taps == all_overdue(tariff, account, batch)
+      and made.overdue_taps == missed.overdue
+      and made.stragglers == missed.stragglers
   }
 
   arrivals = arrivals_of(account, uploads)
@@ -80,16 +87,19 @@ pub fn correct_rider(tariff: Tariff, account: Account, uploads: [Upload]) -> Cor
 
   batch = deadlines.split(tariff, arrivals)
   proof batch_has_new_taps(tariff, account, uploads, arrivals, batch)
-  (after, without_overdue) = deadlines.apply(tariff, account, batch)
+  missed = missed_by(tariff, account, batch)
+  (after, without_overdue) = deadlines.apply(tariff, account, batch, missed)
   proof placed_once(account, uploads, batch, after)
   proof open_weeks(tariff, account, uploads, arrivals, batch, after)
+  proof stragglers_are_new(tariff, account, uploads, arrivals, batch)
   Correction {
     rider: account.rider,
     adjustment: after.sum(charge => charge.charged) - paid,
     before: account.journeys,
     after,
-    overdue_taps: all_overdue(tariff, account, batch),
+    overdue_taps: missed.overdue,
     without_overdue,
+    stragglers: missed.stragglers,
   }
 }
 
@@ -99,13 +109,14 @@ fn arrivals_of(account: Account, uploads: [Upload]) -> Map<Tap, Moment> {
   accounts.new_taps(account.taps(), uploads)
 }
 
-fn all_overdue(tariff: Tariff, account: Account, batch: Batch) -> List<Tap> {
-  claim result.size == account.overdue_taps.size + batch.overdue.size
-  claim every tap: Tap {
-    result.has(tap) == (account.overdue_taps.has(tap) or batch.overdue.has(tap))
-  }
+fn missed_by(tariff: Tariff, account: Account, batch: Batch) -> Missed {
+  claim deadlines.are_all_overdue(account, batch, result.overdue)
+  claim result.stragglers == account.stragglers + batch.timing.stragglers(tariff)
 
-  trips.in_order(tariff.rules, account.overdue_taps + batch.overdue)
+  Missed {
+    overdue: trips.in_order(tariff.rules, account.overdue_taps + batch.overdue),
+    stragglers: account.stragglers + batch.timing.stragglers(tariff),
+  }
 }
 
 // The account to keep once the adjustment is made, and to pass in with the next late taps.
@@ -120,6 +131,7 @@ pub fn Correction.account(self) -> Account {
     journeys: charges.settle(@after),
     overdue_taps: @overdue_taps,
     without_overdue: @without_overdue,
+    stragglers: @stragglers,
   }
 }
 

@@ -257,3 +257,10 @@ test "a charge that the office raises is refunded after its deadline, if a tap w
   account.journeys = settled([(ride("12 08:00"), 200)]).journeys
   expect outcome(account, uploaded(ride("23 08:00"), "24 12:00")) == (50, [50, 200])
 }
+
+test "waived overdue fares fill no cap in the price at the deadline" {
+  dear = ["4 08:00", "5 08:00", "6 08:00", "7 08:00"].flat_map(at => ride(at, "a", "d"))
+  account = corrected(settled([(ride("11 03:40"), 200)]), uploaded(dear, overdue)).account()
+  transfer = uploaded(ride("11 04:10", "a", "d"), "16 12:00")
+  expect outcome(account, transfer) == (0, [0, 0, 0, 0, 200])
+}

@@ -1,17 +1,21 @@
 // Works out the most that each rebuilt journey may be charged, so that an overdue tap, which is one
 // that arrived after the collection deadline, never raises a charge.
-import ./accounts { Account, SettledJourney, charged_for, taps_in, total }
+import ./accounts { Account, Arrival, SettledJourney, charged_for, taps_in, total }
 import ./charges { Charge }
 import ./journeys { Journey }
 import ./tariff { Cents, Tariff }
 import ./trips { Tap, are_distinct }
-import ./week_ends { Arrival }
+import ./week_ends { Missed }
 
 // A run's new taps for one rider. They're sorted, so that the order of uploads can't matter.
 pub data Batch { timely: List<Tap>, overdue: List<Tap>, timing: Timing }
 
 // When the first of a run's timely taps arrived, and when each did.
 pub data Timing { first: Moment?, arrivals: List<Arrival> }
+
+pub fn Timing.stragglers(self, tariff: Tariff) -> List<Arrival> {
+  @arrivals.filter(each => week_ends.may_straggle(tariff, each.tap, each.received))
+}
 
 pub spec fn is_timely(tariff: Tariff, arrivals: Map<Tap, Moment>, tap: Tap) -> Bool {
   arrivals.get(tap) is some(received) and not tariff.calendar.is_past_deadline(tap.at, received)
@@ -160,7 +164,8 @@ pub fn is_open(tariff: Tariff, journey: Journey, first_timely: Moment?) -> Bool 
 pub spec fn is_held(
   tariff: Tariff,
   settled: [SettledJourney],
-  timing: Timing,
+  first_timely: Moment?,
+  missed: Missed,
   ceiling: [SettledJourney]?,
   second_ceiling: [SettledJourney]?,
   made: Charge,
@@ -168,12 +173,12 @@ pub spec fn is_held(
   var most = made.charged + made.waived
   if ceiling is some(earlier) { most = min(most, charged_for(earlier, made.journey.taps)) }
   if second_ceiling is some(earlier) { most = min(most, charged_for(earlier, made.journey.taps)) }
-  if not is_open(tariff, made.journey, timing.first) {
+  if not is_open(tariff, made.journey, first_timely) {
     most = min(most, charged_for(settled, made.journey.taps))
   }
 
   made.charged == most
-    or (made.charged < most and week_ends.has_straggler(tariff, made.journey, timing.arrivals))
+    or (made.charged < most and week_ends.has_straggler(tariff, made.journey, missed.stragglers))
 }
 
 // Rebuilds the settled journeys with the new taps. None is charged more than a ceiling has for its
@@ -182,7 +187,8 @@ fn recharge(
   tariff: Tariff,
   settled: [SettledJourney],
   new_taps: [Tap],
-  timing: Timing,
+  first_timely: Moment?,
+  missed: Missed,
   ceiling: [SettledJourney]?,
   second_ceiling: [SettledJourney]? = none,
 ) -> List<Charge> {
@@ -192,20 +198,20 @@ fn recharge(
   claim if succeeds { is_permutation(charges.taps_in(result), taps) }
   claim if succeeds and ceiling is some(most) { charges.total(result) <= total(most) }
   claim if succeeds and second_ceiling is some(most) { charges.total(result) <= total(most) }
-  claim if succeeds and timing.first is none { charges.total(result) <= total(settled) }
+  claim if succeeds and first_timely is none { charges.total(result) <= total(settled) }
   claim if succeeds and are_distinct(taps) {
     every made in result {
-      is_held(tariff, settled, timing, ceiling, second_ceiling, made)
+      is_held(tariff, settled, first_timely, missed, ceiling, second_ceiling, made)
     }
   }
 
   rebuilt = journeys.assemble(tariff, accounts.list_taps(settled) + new_taps)
   paid = carried_over(settled, rebuilt)
   (first, second) = (allowed_by(ceiling, rebuilt), allowed_by(second_ceiling, rebuilt))
-  at_deadline = week_ends.limits(tariff, rebuilt, new_taps, timing.arrivals)
+  at_deadline = week_ends.limits(tariff, rebuilt, missed)
   limits: List<Cents> = List.filled_by(rebuilt.size, i => {
     owed = min(at_deadline[i], min(first[i], second[i]))
-    if is_open(tariff, rebuilt[i], timing.first) { owed } else { min(owed, paid[i]) }
+    if is_open(tariff, rebuilt[i], first_timely) { owed } else { min(owed, paid[i]) }
   })
 
   after = charges.charge(tariff, rebuilt, limits)
@@ -253,12 +259,13 @@ pub fn without_overdue(tariff: Tariff, account: Account) -> List<SettledJourney>
 inline fn if_overdue_lost(
   tariff: Tariff,
   account: Account,
-  timely: [Tap],
-  timing: Timing,
+  batch: Batch,
+  stragglers: [Arrival],
 ) -> List<SettledJourney> {
   settled = without_overdue(tariff, account)
-  if timely.is_empty() { return settled }
-  charges.settle(recharge(tariff, settled, timely, timing, none))
+  if batch.timely.is_empty() { return settled }
+  missed = Missed { overdue: [], stragglers }
+  charges.settle(recharge(tariff, settled, batch.timely, batch.timing.first, missed, none))
 }
 
 pub spec fn fits(account: Account, batch: Batch) -> Bool {
@@ -266,14 +273,21 @@ pub spec fn fits(account: Account, batch: Batch) -> Bool {
     and batch.timely.is_empty() == (batch.timing.first is none)
 }
 
+pub spec fn are_all_overdue(account: Account, batch: Batch, overdue: [Tap]) -> Bool {
+  overdue.size == account.overdue_taps.size + batch.overdue.size and every tap: Tap {
+    overdue.has(tap) == (account.overdue_taps.has(tap) or batch.overdue.has(tap))
+  }
+}
+
 // Returns the rider's new charges, and what to keep as the account's `without_overdue`.
 pub fn apply(
   tariff: Tariff,
   account: Account,
   batch: Batch,
+  missed: Missed,
 ) -> (List<Charge>, List<SettledJourney>?) {
   spec taps = taps_in(account.journeys) + batch.timely + batch.overdue
-  proved require fits(account, batch)
+  proved require fits(account, batch), are_all_overdue(account, batch, missed.overdue)
 
   claim if trips.has_stops(tariff.rules, taps) { succeeds }
   claim if succeeds { charges.follow_tariff(tariff, result.0) }
@@ -295,8 +309,9 @@ pub fn apply(
   }
 
   claim if succeeds and batch.overdue.is_empty() {
+    earlier = Missed { ..missed, overdue: account.overdue_taps }
     every made in result.0 {
-      is_held(tariff, account.journeys, batch.timing, result.1, none, made)
+      is_held(tariff, account.journeys, batch.timing.first, earlier, result.1, none, made)
     }
   }
 
@@ -310,46 +325,58 @@ pub fn apply(
 
   claim if succeeds and result.1 is some(if_lost) {
     before = without_overdue(tariff, account)
-    if_lost
-      == if batch.timely.is_empty() {
-        before
-      } else {
-        charges.settle(recharge(tariff, before, batch.timely, batch.timing, none))
-      }
+    others = Missed { ..missed, overdue: [] }
+    if batch.timely.is_empty() {
+      if_lost == before
+    } else {
+      recharge(tariff, before, batch.timely, batch.timing.first, others, none) returns after
+        and if_lost == charges.settle(after)
+    }
+  }
+
+  claim if succeeds and result.1 is none {
+    recharge(tariff, account.journeys, batch.timely, batch.timing.first, missed, none) returns after
+      and result.0 == after
   }
 
   // The overdue taps leave each journey all that's owed of what the timely ones alone would charge.
   claim if succeeds {
     ceiling = if account.overdue_taps.is_empty() { none } else { result.1 }
-    in_time = recharge(tariff, account.journeys, batch.timely, batch.timing, ceiling)
+    earlier = Missed { ..missed, overdue: account.overdue_taps }
+    in_time = recharge(tariff, account.journeys, batch.timely, batch.timing.first, earlier, ceiling)
     if batch.overdue.is_empty() {
       result.0 == in_time
     } else {
       most = charges.settle(in_time)
       charges.total(result.0) <= charges.total(in_time) and every made in result.0 {
         made.charged <= charged_for(most, made.journey.taps)
-          and (is_held(tariff, account.journeys, batch.timing, ceiling, most, made)
-            or has_overdue_transfer(result.0, account.overdue_taps + batch.overdue))
+          and (is_held(tariff, account.journeys, batch.timing.first, missed, ceiling, most, made)
+            or has_overdue_transfer(result.0, missed.overdue))
       }
     }
   }
 
-  if account.overdue_taps.is_empty() and batch.overdue.is_empty() {
-    return (recharge(tariff, account.journeys, batch.timely, batch.timing, none), none)
+  if missed.overdue.is_empty() {
+    return (
+      recharge(tariff, account.journeys, batch.timely, batch.timing.first, missed, none),
+      none,
+    )
   }
 
   // The timely taps come first, which also refunds any overcharge. That's the only step that can
   // raise a charge, and it mustn't collect what an earlier run waived.
-  if_lost = if_overdue_lost(tariff, account, batch.timely, batch.timing)
+  if_lost = if_overdue_lost(tariff, account, batch, missed.stragglers)
   ceiling: [SettledJourney]? = if account.overdue_taps.is_empty() { none } else { if_lost[..] }
-  collectable = recharge(tariff, account.journeys, batch.timely, batch.timing, ceiling)
+  earlier = Missed { ..missed, overdue: account.overdue_taps }
+  collectable =
+    recharge(tariff, account.journeys, batch.timely, batch.timing.first, earlier, ceiling)
 
   if batch.overdue.is_empty() { return (collectable, if_lost) }
 
   // An overdue tap may split a journey that earlier ones joined, so the ceiling applies again.
   (new_taps, most) = (batch.timely + batch.overdue, charges.settle(collectable))
-  after = recharge(tariff, account.journeys, new_taps, batch.timing, ceiling, most)
-  (waive_overdue_trips(tariff, after, account.overdue_taps + batch.overdue), if_lost)
+  after = recharge(tariff, account.journeys, new_taps, batch.timing.first, missed, ceiling, most)
+  (waive_overdue_trips(tariff, after, missed.overdue), if_lost)
 }
 
 pub spec fn has_overdue_transfer(after: [Charge], overdue: [Tap]) -> Bool {
@@ -434,7 +461,8 @@ fn charged_without(tariff: Tariff, after: [Charge], left_out: Set<Tap>) -> List<
       tariff,
       accounts.only_taps(settled, others),
       [],
-      Timing { first: none, arrivals: [] },
+      none,
+      Missed { overdue: [], stragglers: [] },
       none,
     )
   )

@@ -1,6 +1,6 @@
 // The rules of NOTES.md, as the claims state them. Nothing here is run. Each rule is worded from a
 // rider's account and uploads, and not from the code that corrects them.
-import ./accounts { Account, Upload, charged_for, taps_in }
+import ./accounts { Account, Arrival, Upload, charged_for, taps_in }
 import ./charges { Charge }
 import ./corrections { Correction }
 import ./tariff { Tariff }
@@ -71,6 +71,36 @@ pub spec fn lists_overdue_taps(
   }
 }
 
+// Says whether this is a new tap's first arrival, in time for its week but not for the one before.
+pub spec fn is_new_straggler(
+  tariff: Tariff,
+  account: Account,
+  uploads: [Upload],
+  first: Arrival,
+) -> Bool {
+  uploads.any(
+    upload => upload.tap == first.tap
+      and upload.received == first.received
+      and is_new(account, upload)
+  )
+    and uploads.all(other => other.tap != first.tap or first.received <= other.received)
+    and not tariff.calendar.is_past_deadline(first.tap.at, first.received)
+    and week_ends.may_straggle(tariff, first.tap, first.received)
+}
+
+// No straggler is forgotten, and none is made up.
+pub spec fn lists_stragglers(
+  tariff: Tariff,
+  account: Account,
+  uploads: [Upload],
+  made: Correction,
+) -> Bool {
+  every each: Arrival {
+    made.stragglers.has(each)
+      == (account.stragglers.has(each) or is_new_straggler(tariff, account, uploads, each))
+  }
+}
+
 // The run's first new tap arrived after the journey's deadline, and the journey stays as settled.
 spec fn is_left_as_settled(
   tariff: Tariff,
@@ -82,20 +112,6 @@ spec fn is_left_as_settled(
     is_new(account, first)
       and tariff.calendar.is_past_deadline(made.journey.start(), first.received)
       and uploads.all(other => not is_new(account, other) or first.received <= other.received)
-  }
-}
-
-// A new tap that's soon enough to change the journey arrived after the journey's deadline.
-pub spec fn has_straggler(
-  tariff: Tariff,
-  account: Account,
-  uploads: [Upload],
-  made: Charge,
-) -> Bool {
-  any upload in uploads {
-    is_new(account, upload)
-      and not tariff.calendar.is_past_deadline(upload.tap.at, upload.received)
-      and week_ends.is_straggler(tariff, made.journey, upload.tap, upload.received)
   }
 }
 
@@ -114,7 +130,7 @@ pub spec fn waives_no_more(
     or every each in made.after {
       each.waived == 0
         or is_left_as_settled(tariff, account, uploads, each)
-        or has_straggler(tariff, account, uploads, each)
+        or week_ends.has_straggler(tariff, each.journey, made.stragglers)
         or (not account.overdue_taps.is_empty()
           and made.without_overdue is some(if_lost)
           and each.charged == charged_for(if_lost, each.journey.taps))
@@ -134,6 +150,7 @@ pub spec fn are_kept(
     and charges.follow_tariff(tariff, made.after)
     and keeps_deadlines(tariff, account, uploads, made)
     and lists_overdue_taps(tariff, account, uploads, made)
+    and lists_stragglers(tariff, account, uploads, made)
     and waives_no_more(tariff, account, uploads, made)
 }
 
@@ -171,6 +188,7 @@ pub spec fn records(account: Account, made: Correction) -> Bool {
     })
     and account.overdue_taps == made.overdue_taps
     and account.without_overdue == made.without_overdue
+    and account.stragglers == made.stragglers
 }
 
 spec fn last_for(made: [Correction], rider: Name) -> Correction? {

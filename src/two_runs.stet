@@ -77,7 +77,7 @@ pub proof fn overdue_taps_raise_nothing(
             or each.charged == accounts.charged_for(account.journeys, each.journey.taps)
             or (made.without_overdue is some(if_lost)
               and each.charged == accounts.charged_for(if_lost, each.journey.taps))
-            or promises.has_straggler(tariff, account, uploads, each)
+            or week_ends.has_straggler(tariff, each.journey, made.stragglers)
             or deadlines.has_overdue_transfer(made.after, made.overdue_taps))
       })
   }
@@ -85,24 +85,21 @@ pub proof fn overdue_taps_raise_nothing(
   if arrivals_of(account, uploads) returns a and arrivals_of(account, in_time) returns b {
     only_timely(tariff, account, account, uploads, in_time, a, b)
     same_timely(tariff, a, b)
-    if deadlines.split(tariff, a) returns batch and deadlines.split(tariff, b) returns plain {
+    if deadlines.split(tariff, a) returns batch
+        and deadlines.split(tariff, b) returns plain
+        and missed_by(tariff, account, batch) returns missed
+        and missed_by(tariff, account, plain) returns plain_missed {
       no_overdue(tariff, b, plain)
+      prove plain_missed.stragglers == missed.stragglers
       if deadlines.fits(account, batch) and deadlines.fits(account, plain) {
-        same_in_time(tariff, account, batch, plain)
+        same_in_time(tariff, account, batch, plain, missed, plain_missed)
         if correct_rider(tariff, account, uploads) returns some(made)
             and correct_rider(tariff, account, in_time) returns some(other) {
-          prove deadlines.apply(tariff, account, batch) returns (after, kept)
+          prove deadlines.apply(tariff, account, batch, missed) returns (after, kept)
             and after == made.after
             and kept == made.without_overdue
-          prove deadlines.apply(tariff, account, plain) returns (after, _) and after == other.after
-          open_weeks(tariff, account, uploads, a, batch, made.after)
-          prove every tap in account.overdue_taps + batch.overdue { made.overdue_taps.has(tap) }
-          prove if deadlines.has_overdue_transfer(
-            made.after,
-            account.overdue_taps + batch.overdue,
-          ) {
-            deadlines.has_overdue_transfer(made.after, made.overdue_taps)
-          }
+          prove deadlines.apply(tariff, account, plain, plain_missed) returns (after, _)
+            and after == other.after
         }
       }
     }
@@ -121,12 +118,14 @@ pub proof fn overdue_taps_never_cost(
 ) {
   require are_for(account, uploads), lacks_overdue(tariff, account, uploads, in_time)
   require if_lost.rider == account.rider, if_lost.overdue_taps.is_empty()
+  require if_lost.stragglers == account.stragglers
   require deadlines.without_overdue(tariff, account) returns before and if_lost.journeys == before
 
   claim if correct_rider(tariff, account, uploads) returns some(made)
       and correct_rider(tariff, if_lost, in_time) returns other {
     next = if other is some(found) { found.account() } else { if_lost }
     next.overdue_taps.is_empty()
+      and next.stragglers == made.stragglers
       and charges.total(made.after) <= accounts.total(next.journeys)
       and (made.overdue_taps.is_empty() or charges.are_within(made.after, next.journeys))
       and if deadlines.without_overdue(tariff, made.account()) returns kept {
@@ -143,18 +142,22 @@ pub proof fn overdue_taps_never_cost(
   if arrivals_of(account, uploads) returns a and arrivals_of(if_lost, in_time) returns b {
     only_timely(tariff, account, if_lost, uploads, in_time, a, b)
     same_timely(tariff, a, b)
-    if deadlines.split(tariff, a) returns batch and deadlines.split(tariff, b) returns plain {
+    if deadlines.split(tariff, a) returns batch
+        and deadlines.split(tariff, b) returns plain
+        and missed_by(tariff, account, batch) returns missed
+        and missed_by(tariff, if_lost, plain) returns plain_missed {
       no_overdue(tariff, b, plain)
+      prove plain_missed.stragglers == missed.stragglers
 
       if correct_rider(tariff, account, uploads) returns some(made)
           and correct_rider(tariff, if_lost, in_time) returns other {
         prove (other is none) == batch.timely.is_empty()
 
-        if deadlines.apply(tariff, account, batch) returns (after, kept) {
+        if deadlines.apply(tariff, account, batch, missed) returns (after, kept) {
           prove made.after == after and made.without_overdue == kept
-          same_if_lost(tariff, account, batch, if_lost, plain)
+          same_if_lost(tariff, account, batch, if_lost, plain, missed, plain_missed)
 
-          record_is_kept(tariff, account, batch, made.account())
+          record_is_kept(tariff, account, batch, missed, made.account())
         }
       }
     }

@@ -1,13 +1,14 @@
 // A tap just after the start of a fare week can extend or cut short a journey of the week before.
 // It's a straggler if it arrives in time for its own week, but after that journey's deadline.
-import ./accounts { SettledJourney }
+import ./accounts { Arrival }
 import ./charges
 import ./deadlines
 import ./journeys { Journey }
 import ./tariff { Cents, Rules, Tariff }
 import ./trips { Tap }
 
-pub data Arrival { tap: Tap, received: Moment }
+// All of a rider's taps that missed a deadline, in this run or an earlier one.
+pub data Missed { overdue: List<Tap>, stragglers: List<Arrival> }
 
 // No tap that's longer than this after a journey's start can change its fare.
 fn reach(rules: Rules) -> Duration {
@@ -15,38 +16,33 @@ fn reach(rules: Rules) -> Duration {
     + 1s * Int(rules.repeat_seconds)
 }
 
+// The journey that such a tap changes may only be uploaded later, so the account keeps them all.
+pub fn may_straggle(tariff: Tariff, tap: Tap, received: Moment) -> Bool {
+  tariff.calendar.is_past_deadline(tap.at - reach(tariff.rules), received)
+}
+
 pub fn is_straggler(tariff: Tariff, journey: Journey, tap: Tap, received: Moment) -> Bool {
   tap.at - journey.start() <= reach(tariff.rules)
     and tariff.calendar.is_past_deadline(journey.start(), received)
 }
 
-pub spec fn has_straggler(tariff: Tariff, journey: Journey, timely: [Arrival]) -> Bool {
-  any each in timely { is_straggler(tariff, journey, each.tap, each.received) }
+pub spec fn has_straggler(tariff: Tariff, journey: Journey, stragglers: [Arrival]) -> Bool {
+  any each in stragglers { is_straggler(tariff, journey, each.tap, each.received) }
 }
 
-// Returns the most that each journey may be charged, so that no straggler raises it. The new taps
-// that aren't timely are overdue, so they weren't known at the deadline either.
-pub fn limits(
-  tariff: Tariff,
-  rebuilt: [Journey],
-  new_taps: [Tap],
-  timely: [Arrival],
-) -> List<Cents> {
+// Returns the most that each journey may be charged, so that no straggler raises it.
+pub fn limits(tariff: Tariff, rebuilt: [Journey], missed: Missed) -> List<Cents> {
   claim if has_stops(tariff, rebuilt) { succeeds }
-  claim if succeeds { are_limits(tariff, rebuilt, timely, result) }
+  claim if succeeds { are_limits(tariff, rebuilt, missed.stragglers, result) }
 
-  calendar = tariff.calendar
-  suspects = timely.filter(
-    each => calendar.is_past_deadline(each.tap.at - reach(tariff.rules), each.received)
-  )
-  if suspects.is_empty() { return charges.full_fares(rebuilt) }
+  if missed.stragglers.is_empty() { return charges.full_fares(rebuilt) }
 
-  by_tap = Map.of(suspects, each => (each.tap, each))
-  overdue = Set.of(new_taps).difference(Set.of(timely.map(each => each.tap)))
-  weeks = rebuilt.chunks_by(journey => calendar.week_of(journey.start()))
+  by_tap = Map.of(missed.stragglers, each => (each.tap, each))
+  overdue = Set.of(missed.overdue)
+  weeks = rebuilt.chunks_by(journey => tariff.calendar.week_of(journey.start()))
   var most = List<Cents>()
   for i, week in weeks {
-    invariant are_limits(tariff, weeks[..i].flat_map(run => run), timely, most)
+    invariant are_limits(tariff, weeks[..i].flat_map(run => run), missed.stragglers, most)
 
     // Only its neighbors can change a week's journeys or their caps.
     near = weeks[max(i - 1, 0)..min(i + 2, weeks.size)].flat_map(run => run)
@@ -70,9 +66,9 @@ spec fn has_stops(tariff: Tariff, made: [Journey]) -> Bool {
   every journey in made { trips.has_stops(tariff.rules, journey.taps) }
 }
 
-spec fn are_limits(tariff: Tariff, made: [Journey], timely: [Arrival], most: [Cents]) -> Bool {
+spec fn are_limits(tariff: Tariff, made: [Journey], stragglers: [Arrival], most: [Cents]) -> Bool {
   most.size == made.size and every i, journey in made {
-    most[i] == journey.fare or has_straggler(tariff, journey, timely)
+    most[i] == journey.fare or has_straggler(tariff, journey, stragglers)
   }
 }
 

@@ -59,12 +59,6 @@ proof fn open_weeks(
   }
 
   claim every each in after {
-    if week_ends.has_straggler(tariff, each.journey, batch.timing.arrivals) {
-      promises.has_straggler(tariff, account, uploads, each)
-    }
-  }
-
-  claim every each in after {
     if batch.overdue.is_empty()
         and not deadlines.is_open(tariff, each.journey, batch.timing.first) {
       any first in uploads {
@@ -73,6 +67,28 @@ proof fn open_weeks(
           and uploads.all(other => not is_new(account, other) or first.received <= other.received)
       }
     }
+  }
+}
+
+proof fn stragglers_are_new(
+  tariff: Tariff,
+  account: Account,
+  uploads: [Upload],
+  arrivals: Map<Tap, Moment>,
+  batch: Batch,
+) {
+  require accounts.are_arrivals(taps_in(account.journeys), uploads, arrivals)
+  require deadlines.is_split(tariff, arrivals, batch)
+
+  claim every each: Arrival {
+    promises.is_new_straggler(tariff, account, uploads, each)
+      == (batch.timing.arrivals.has(each)
+        and week_ends.may_straggle(tariff, each.tap, each.received))
+  }
+
+  prove every each: Arrival {
+    batch.timing.arrivals.has(each)
+      == (batch.timely.count_of(each.tap) > 0 and arrivals.get(each.tap) == each.received)
   }
 }
 

@@ -7,24 +7,34 @@ proof fn same_if_lost(
   batch: Batch,
   if_lost: Account,
   plain: Batch,
+  missed: Missed,
+  plain_missed: Missed,
 ) {
   require deadlines.fits(account, batch), plain.timely.is_empty() or deadlines.fits(if_lost, plain)
   require plain.timely == batch.timely, plain.timing == batch.timing, plain.overdue.is_empty()
   require if_lost.overdue_taps.is_empty()
+  require deadlines.are_all_overdue(account, batch, missed.overdue)
+  require plain_missed == Missed { ..missed, overdue: [] }
   require deadlines.without_overdue(tariff, account) returns before and if_lost.journeys == before
 
-  claim if deadlines.apply(tariff, account, batch) returns (after, kept) {
+  claim if deadlines.apply(tariff, account, batch, missed) returns (after, kept) {
     if batch.timely.is_empty() {
       kept is none or kept == if_lost.journeys
-    } else if deadlines.apply(tariff, if_lost, plain) returns (in_time, _)
+    } else if deadlines.apply(tariff, if_lost, plain, plain_missed) returns (in_time, _)
         and charges.settle(in_time) returns next {
       if kept is some(journeys) { journeys == next } else { after == in_time }
     }
   }
 }
 
-proof fn record_is_kept(tariff: Tariff, account: Account, batch: Batch, next: Account) {
-  require deadlines.fits(account, batch)
+proof fn record_is_kept(
+  tariff: Tariff,
+  account: Account,
+  batch: Batch,
+  missed: Missed,
+  next: Account,
+) {
+  require deadlines.fits(account, batch), deadlines.are_all_overdue(account, batch, missed.overdue)
   require every tap: Tap {
     not (batch.timely.has(tap) and account.overdue_taps.has(tap))
   }
@@ -33,7 +43,7 @@ proof fn record_is_kept(tariff: Tariff, account: Account, batch: Batch, next: Ac
     next.overdue_taps.has(tap) == (account.overdue_taps.has(tap) or batch.overdue.has(tap))
   }
 
-  claim if deadlines.apply(tariff, account, batch) returns (after, some(kept))
+  claim if deadlines.apply(tariff, account, batch, missed) returns (after, some(kept))
       and taps_in(next.journeys) == charges.taps_in(after) {
     deadlines.are_others(next, kept)
   }
@@ -105,19 +115,30 @@ proof fn same_timely(tariff: Tariff, a: Map<Tap, Moment>, b: Map<Tap, Moment>) {
   }
 }
 
-proof fn same_in_time(tariff: Tariff, account: Account, batch: Batch, plain: Batch) {
+proof fn same_in_time(
+  tariff: Tariff,
+  account: Account,
+  batch: Batch,
+  plain: Batch,
+  missed: Missed,
+  plain_missed: Missed,
+) {
+  require deadlines.are_all_overdue(account, batch, missed.overdue)
+  require deadlines.are_all_overdue(account, plain, plain_missed.overdue)
+  require plain_missed.stragglers == missed.stragglers
   require deadlines.fits(account, batch), deadlines.fits(account, plain)
   require plain.timely == batch.timely, plain.timing == batch.timing, plain.overdue.is_empty()
 
-  claim if deadlines.apply(tariff, account, batch) returns (after, kept)
-      and deadlines.apply(tariff, account, plain) returns (in_time, _)
+  claim if deadlines.apply(tariff, account, batch, missed) returns (after, kept)
+      and deadlines.apply(tariff, account, plain, plain_missed) returns (in_time, _)
       and charges.settle(in_time) returns without {
     ceiling = if account.overdue_taps.is_empty() { none } else { kept }
     charges.total(after) <= charges.total(in_time)
       and (after == in_time or every each in after {
         each.charged <= accounts.charged_for(without, each.journey.taps)
-          and (deadlines.is_held(tariff, account.journeys, batch.timing, ceiling, without, each)
-            or deadlines.has_overdue_transfer(after, account.overdue_taps + batch.overdue))
+          and (deadlines.is_held(
+            tariff, account.journeys, batch.timing.first, missed, ceiling, without, each,
+          ) or deadlines.has_overdue_transfer(after, missed.overdue))
       })
   }
 }

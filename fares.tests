@@ -134,7 +134,10 @@ test "beyond the slack, or without the setting, it costs four penalties" {
 
 test "overdue taps get the slack too, and their transfer is waived" {
   late = uploaded([off("4 08:10", "Station")] + tram_to_hospital("4 08:09:55"), "20 12:00")
-  expect outcome(settled([([on("4 08:00", "Market")], 500)]), late) == (-300, [(1, 200, 125)])
+  account = settled([([on("4 08:00", "Market")], 500)])
+  expect outcome(account, late) == (-300, [(1, 200, 125)])
+  expect outcome(after_run(account, late), uploaded(bus_ride("12 08:00")))
+    == (200, [(1, 200, 125), (0, 200, 0)])
 }
 
 test "the slack is a whole number from 0 up" {
@@ -181,4 +184,28 @@ test "a tap that beat the deadline still raises or lowers a journey that has a s
 test "a straggler is waived even if it's run before the ride that it extends" {
   kept = after_run(settled([]), late_transfer())
   expect outcome(kept, uploaded(night_ride())) == (-250, [(1, 200, 275)])
+}
+
+test "a waiver on a journey whose penalty was lifted late survives an older upload" {
+  overdue_transfer = [on("11 03:52", "Station", "tram"), off("11 03:58", "Airport", "tram")]
+  (left, transfer) = each(
+    ("11 04:05", late_transfer()),
+    ("11 03:50", late_transfer()),
+    ("11 03:50", uploaded(overdue_transfer, "16 12:00")),
+  )
+  tap_off = uploaded([off(left, "Station")], "15 12:00")
+  kept = after_run(after_run(settled([(night_ride()[..1], 500)]), tap_off), transfer)
+  expect kept.journeys.map(journey => journey.charged) == [200]
+
+  expect outcome(kept, uploaded(bus_ride("12 08:00"))) == (200, [(1, 200, 275), (0, 200, 0)])
+  expect outcome(kept, uploaded(bus_ride("11 03:20"))) == (25, [(2, 225, 275)])
+}
+
+test "an older upload doesn't bring back a penalty that was lifted and then waived" {
+  (left, stray) = each(("11 04:15", "11 04:10"), ("11 03:50", "11 03:45"))
+  var kept = settled([(night_ride()[..1], 500)])
+  kept = after_run(kept, uploaded([off(left, "Station")], "15 12:00"))
+  kept = after_run(kept, uploaded([on(stray, "Station", "tram")], "16 12:00"))
+  (adjustment, charged) = outcome(kept, uploaded(bus_ride("12 08:00")))
+  expect adjustment == 200 and charged[0] == (0, 200, 300)
 }

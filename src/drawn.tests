@@ -210,3 +210,35 @@ test "no tap of the next week raises a journey once that journey's deadline has 
     }
   }
 }
+
+test "whenever the taps around a week's end arrived, an unrelated old upload raises no journey" {
+  taps = [
+    on("11 03:40"),
+    off(each("11 03:50", "11 04:05", "11 04:15")),
+    on(each("11 03:55", "11 04:10"), "b", "tram"),
+    off(each("11 03:58", "11 04:30"), "d", "tram"),
+    on("11 04:40", "d", "ferry"),
+  ]
+  times = [in_time, "15 12:00", "16 12:00"]
+  var uploads = List<Upload>(), account = no_travel()
+  for tap in taps { uploads.extend(uploaded([tap], times[each(0..3)])) }
+
+  rules = sample_tariff()
+  for time in times {
+    account = run(rules, account, uploads.filter(upload => upload.received == january(time)))
+  }
+
+  expect charges_in(run(rules, account, old_file()))[1..] == charges_in(account)
+}
+
+test "after any runs of drawn travel, an unrelated old upload raises no journey" (seed: u64) {
+  var rng = random.new(seed), account = no_travel()
+  city = made_up.city(edit rng)
+  rules = sample_tariff(city.rules)
+  uploads = made_up.uploads(edit rng, made_up.taps(edit rng, city))
+  for batch in uploads.chunks(1 + rng.below(20)) { account = run(rules, account, batch) }
+
+  for i, journey in run(rules, account, old_file()).journeys[1..] {
+    expect journey.charged <= account.journeys[i].charged
+  }
+}

@@ -3,6 +3,10 @@
 ## Open questions
 SPEC.md leaves these open. Each says what the library does until the fare office answers.
 
+- **May a waiver outlast the lower limit on waivers?** A late tap off turns a 5.00 penalty into 2.00,
+  and a late transfer's 2.75 is waived. The price at the deadline is 5.00, so by that limit alone, an
+  older upload would collect the 2.75. Rule 4 wins, and the journey stays at 2.00. That's a second
+  exception in the claims, which never goes below what was settled.
 - **Does the slack cover two different taps on before one tap off?** Each is taken to follow it. So a
   rider who tries the wrong tram first pays one penalty, as with true clocks, and not five.
 
@@ -54,6 +58,9 @@ SPEC.md leaves these open. Each says what the library does until the fare office
   after that one's deadline. The journey then costs at most its *price at the deadline*, which is
   the tariff's for the taps that had arrived by then, whichever runs they came in.
 - An account without `stragglers` has none, so it doesn't know of a waiver from before that field.
+- A journey that overdue taps have lowered, or a penalty that a straggler could have lifted, rises
+  again only if it gains a tap that beat its deadline. Neither that nor any other journey near an
+  earlier run's straggler rises for a trip whose taps all missed the deadline.
 - An overcharge is refunded before overdue taps count, so their fares can't take its place.
 - An overdue tap leaves a rebuilt journey costing at most the earlier journeys whose first taps it
   holds. So a wholly new journey is free, and so is the second half of one that's split.

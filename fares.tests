@@ -209,3 +209,20 @@ test "an older upload doesn't bring back a penalty that was lifted and then waiv
   (adjustment, charged) = outcome(kept, uploaded(bus_ride("12 08:00")))
   expect adjustment == 200 and charged[0] == (0, 200, 300)
 }
+
+test "a straggler's journey still rises to its price at the deadline, if it was below that" {
+  undercharged = after_run(settled([(night_ride(), 50)]), late_transfer())
+  expect outcome(undercharged, uploaded(bus_ride("12 08:00")))
+    == (350, [(1, 200, 275), (0, 200, 0)])
+
+  // The stray tap turns a capped fare into penalties, which makes room under the day's cap.
+  full = settled([(bus_ride("10 08:00"), 200), (bus_ride("10 12:00"), 200), (night_ride(), 150)])
+  stray = uploaded([on("10 08:05", "Market", "tram")])
+  expect outcome(after_run(full, late_transfer()), stray).1.last() == (1, 200, 275)
+}
+
+test "a timely transfer is charged for, on a journey whose penalty an overdue tap lifted" {
+  account = settled([([on("4 08:00", "Market")], 500)])
+  kept = after_run(account, uploaded([off("4 08:10", "Station")], "20 12:00"))
+  expect outcome(kept, uploaded(tram_to_hospital("4 08:12"))) == (125, [(1, 325, 0)])
+}

@@ -5,6 +5,7 @@ import ./charges { Charge }
 import ./journeys { Journey }
 import ./tariff { Cents, Tariff }
 import ./trips { Tap, are_distinct }
+import ./waivers { History }
 import ./week_ends { Missed }
 
 // A run's new taps for one rider. They're sorted, so that the order of uploads can't matter.
@@ -159,64 +160,141 @@ pub fn is_open(tariff: Tariff, journey: Journey, first_timely: Moment?) -> Bool 
   first_timely is some(received) and not tariff.calendar.is_past_deadline(journey.start(), received)
 }
 
-// The journey is charged all that's owed, up to each ceiling's charges for its taps and, unless its
-// week is open, up to the settled ones. Only a straggler can hold it lower.
-pub spec fn is_held(
+// The journey's fare, up to each ceiling's charges for its taps and, unless its week is open, up to
+// the settled ones.
+spec fn ceiling_for(
   tariff: Tariff,
   settled: [SettledJourney],
+  first_timely: Moment?,
+  ceiling: [SettledJourney]?,
+  second_ceiling: [SettledJourney]?,
+  journey: Journey,
+) -> Int {
+  var most: Int = journey.fare
+  if ceiling is some(earlier) { most = min(most, charged_for(earlier, journey.taps)) }
+  if second_ceiling is some(earlier) { most = min(most, charged_for(earlier, journey.taps)) }
+  if is_open(tariff, journey, first_timely) {
+    most
+  } else {
+    min(most, charged_for(settled, journey.taps))
+  }
+}
+
+// The journey is charged all that's owed, up to that. Only a straggler or an earlier waiver can
+// hold it lower.
+pub spec fn is_held(
+  tariff: Tariff,
+  past: History,
   first_timely: Moment?,
   missed: Missed,
   ceiling: [SettledJourney]?,
   second_ceiling: [SettledJourney]?,
   made: Charge,
 ) -> Bool {
-  var most = made.charged + made.waived
-  if ceiling is some(earlier) { most = min(most, charged_for(earlier, made.journey.taps)) }
-  if second_ceiling is some(earlier) { most = min(most, charged_for(earlier, made.journey.taps)) }
-  if not is_open(tariff, made.journey, first_timely) {
-    most = min(most, charged_for(settled, made.journey.taps))
-  }
-
+  ceilings = ceiling_for(tariff, past.settled, first_timely, ceiling, second_ceiling, made.journey)
+  most = min(made.charged + made.waived, ceilings)
   made.charged == most
-    or (made.charged < most and week_ends.has_straggler(tariff, made.journey, missed.stragglers))
+    or (made.charged < most
+      and (week_ends.has_straggler(tariff, made.journey, missed.stragglers)
+        or waivers.stays_lowered(tariff, past, made.journey, made.charged)))
 }
 
 // Rebuilds the settled journeys with the new taps. None is charged more than a ceiling has for its
 // taps, or in a closed week, more than was settled for them.
 fn recharge(
   tariff: Tariff,
-  settled: [SettledJourney],
+  past: History,
   new_taps: [Tap],
   first_timely: Moment?,
   missed: Missed,
   ceiling: [SettledJourney]?,
   second_ceiling: [SettledJourney]? = none,
 ) -> List<Charge> {
-  spec taps = taps_in(settled) + new_taps
+  spec taps = taps_in(past.settled) + new_taps
   claim if trips.has_stops(tariff.rules, taps) { succeeds }
   claim if succeeds { charges.follow_tariff(tariff, result) }
   claim if succeeds { is_permutation(charges.taps_in(result), taps) }
   claim if succeeds and ceiling is some(most) { charges.total(result) <= total(most) }
   claim if succeeds and second_ceiling is some(most) { charges.total(result) <= total(most) }
-  claim if succeeds and first_timely is none { charges.total(result) <= total(settled) }
+  claim if succeeds and first_timely is none { charges.total(result) <= total(past.settled) }
   claim if succeeds and are_distinct(taps) {
     every made in result {
-      is_held(tariff, settled, first_timely, missed, ceiling, second_ceiling, made)
+      is_held(tariff, past, first_timely, missed, ceiling, second_ceiling, made)
     }
   }
 
-  rebuilt = journeys.assemble(tariff, accounts.list_taps(settled) + new_taps)
-  paid = carried_over(settled, rebuilt)
-  (first, second) = (allowed_by(ceiling, rebuilt), allowed_by(second_ceiling, rebuilt))
-  at_deadline = week_ends.limits(tariff, rebuilt, missed)
-  limits: List<Cents> = List.filled_by(rebuilt.size, i => {
-    owed = min(at_deadline[i], min(first[i], second[i]))
-    if is_open(tariff, rebuilt[i], first_timely) { owed } else { min(owed, paid[i]) }
-  })
-
+  rebuilt = journeys.assemble(tariff, accounts.list_taps(past.settled) + new_taps)
+  limits = limits_for(tariff, past.settled, rebuilt, first_timely, missed, ceiling, second_ceiling)
   after = charges.charge(tariff, rebuilt, limits)
   proof flat_map_same(after, made => made.journey.taps, rebuilt, journey => journey.taps)
   after
+}
+
+// Does the same for an account's timely taps, without collecting what an earlier run waived.
+fn add_timely(
+  tariff: Tariff,
+  past: History,
+  timely: [Tap],
+  first_timely: Moment?,
+  missed: Missed,
+  ceiling: [SettledJourney]?,
+) -> List<Charge> {
+  spec taps = taps_in(past.settled) + timely
+  claim if trips.has_stops(tariff.rules, taps) { succeeds }
+  claim if succeeds { charges.follow_tariff(tariff, result) }
+  claim if succeeds { is_permutation(charges.taps_in(result), taps) }
+  claim if succeeds and ceiling is some(most) { charges.total(result) <= total(most) }
+  claim if succeeds and first_timely is none { charges.total(result) <= total(past.settled) }
+  claim if succeeds and are_distinct(taps) {
+    every made in result {
+      is_held(tariff, past, first_timely, missed, ceiling, none, made)
+    }
+  }
+
+  rebuilt = journeys.assemble(tariff, accounts.list_taps(past.settled) + timely)
+  limits = limits_for(tariff, past.settled, rebuilt, first_timely, missed, ceiling, none)
+  var after = charges.charge(tariff, rebuilt, limits)
+  proof flat_map_same(after, made => made.journey.taps, rebuilt, journey => journey.taps)
+  if missed.overdue.is_empty() and past.stragglers.is_empty() { return after }
+
+  most = waivers.limits(tariff, past, timely, missed, after)
+  lower: List<Cents> = List.filled_by(limits.size, i => min(limits[i], most[i]))
+  after = charges.charge(tariff, rebuilt, lower)
+  proof flat_map_same(after, made => made.journey.taps, rebuilt, journey => journey.taps)
+  after
+}
+
+fn limits_for(
+  tariff: Tariff,
+  settled: [SettledJourney],
+  rebuilt: [Journey],
+  first_timely: Moment?,
+  missed: Missed,
+  ceiling: [SettledJourney]?,
+  second_ceiling: [SettledJourney]?,
+) -> List<Cents> {
+  spec taps = rebuilt.flat_map(journey => journey.taps)
+  claim if trips.has_stops(tariff.rules, taps) { succeeds }
+  claim if succeeds { result.size == rebuilt.size }
+  claim if succeeds and ceiling is some(most) { result.sum() <= total(most) }
+  claim if succeeds and second_ceiling is some(most) { result.sum() <= total(most) }
+  claim if succeeds and first_timely is none { result.sum() <= total(settled) }
+  claim if succeeds and are_distinct(taps) {
+    every i, journey in rebuilt {
+      most = ceiling_for(tariff, settled, first_timely, ceiling, second_ceiling, journey)
+      cents = min(result[i], journey.fare)
+      cents == most
+        or (cents < most and week_ends.has_straggler(tariff, journey, missed.stragglers))
+    }
+  }
+
+  paid = carried_over(settled, rebuilt)
+  (first, second) = (allowed_by(ceiling, rebuilt), allowed_by(second_ceiling, rebuilt))
+  at_deadline = week_ends.limits(tariff, rebuilt, missed)
+  List.filled_by(rebuilt.size, i => {
+    owed = min(at_deadline[i], min(first[i], second[i]))
+    if is_open(tariff, rebuilt[i], first_timely) { owed } else { min(owed, paid[i]) }
+  })
 }
 
 inline fn allowed_by(ceiling: [SettledJourney]?, rebuilt: [Journey]) -> List<Cents> {
@@ -258,14 +336,26 @@ pub fn without_overdue(tariff: Tariff, account: Account) -> List<SettledJourney>
 // Returns the journeys as they'd be settled after this run, if every overdue tap had been lost.
 inline fn if_overdue_lost(
   tariff: Tariff,
-  account: Account,
+  past: History,
   batch: Batch,
   stragglers: [Arrival],
 ) -> List<SettledJourney> {
-  settled = without_overdue(tariff, account)
-  if batch.timely.is_empty() { return settled }
-  missed = Missed { overdue: [], stragglers }
-  charges.settle(recharge(tariff, settled, batch.timely, batch.timing.first, missed, none))
+  if batch.timely.is_empty() { return past.without_overdue }
+  (other, missed) =
+    (History { ..past, settled: past.without_overdue }, Missed { overdue: [], stragglers })
+  charges.settle(add_timely(tariff, other, batch.timely, batch.timing.first, missed, none))
+}
+
+pub spec fn history_of(tariff: Tariff, account: Account) -> History {
+  if not account.overdue_taps.is_empty() and without_overdue(tariff, account) returns if_lost {
+    history(account, if_lost)
+  } else {
+    history(account, account.journeys)
+  }
+}
+
+fn history(account: Account, if_lost: [SettledJourney]) -> History {
+  History { settled: account.journeys, without_overdue: if_lost, stragglers: account.stragglers }
 }
 
 pub spec fn fits(account: Account, batch: Batch) -> Bool {
@@ -310,8 +400,9 @@ pub fn apply(
 
   claim if succeeds and batch.overdue.is_empty() {
     earlier = Missed { ..missed, overdue: account.overdue_taps }
+    past = history_of(tariff, account)
     every made in result.0 {
-      is_held(tariff, account.journeys, batch.timing.first, earlier, result.1, none, made)
+      is_held(tariff, past, batch.timing.first, earlier, result.1, none, made)
     }
   }
 
@@ -324,58 +415,65 @@ pub fn apply(
   }
 
   claim if succeeds and result.1 is some(if_lost) {
-    before = without_overdue(tariff, account)
+    before = history_of(tariff, account).without_overdue
+    past = History { settled: before, without_overdue: before, stragglers: account.stragglers }
     others = Missed { ..missed, overdue: [] }
     if batch.timely.is_empty() {
       if_lost == before
     } else {
-      recharge(tariff, before, batch.timely, batch.timing.first, others, none) returns after
+      add_timely(tariff, past, batch.timely, batch.timing.first, others, none) returns after
         and if_lost == charges.settle(after)
     }
   }
 
   claim if succeeds and result.1 is none {
-    recharge(tariff, account.journeys, batch.timely, batch.timing.first, missed, none) returns after
+    settled = account.journeys
+    past = History { settled, without_overdue: settled, stragglers: account.stragglers }
+    add_timely(tariff, past, batch.timely, batch.timing.first, missed, none) returns after
       and result.0 == after
   }
 
   // The overdue taps leave each journey all that's owed of what the timely ones alone would charge.
   claim if succeeds {
     ceiling = if account.overdue_taps.is_empty() { none } else { result.1 }
+    past = history_of(tariff, account)
     earlier = Missed { ..missed, overdue: account.overdue_taps }
-    in_time = recharge(tariff, account.journeys, batch.timely, batch.timing.first, earlier, ceiling)
+    in_time = add_timely(tariff, past, batch.timely, batch.timing.first, earlier, ceiling)
     if batch.overdue.is_empty() {
       result.0 == in_time
     } else {
       most = charges.settle(in_time)
       charges.total(result.0) <= charges.total(in_time) and every made in result.0 {
         made.charged <= charged_for(most, made.journey.taps)
-          and (is_held(tariff, account.journeys, batch.timing.first, missed, ceiling, most, made)
+          and (is_held(tariff, past, batch.timing.first, missed, ceiling, most, made)
             or has_overdue_transfer(result.0, missed.overdue))
       }
     }
   }
 
   if missed.overdue.is_empty() {
-    return (
-      recharge(tariff, account.journeys, batch.timely, batch.timing.first, missed, none),
-      none,
-    )
+    past = history(account, account.journeys)
+    return (add_timely(tariff, past, batch.timely, batch.timing.first, missed, none), none)
   }
 
   // The timely taps come first, which also refunds any overcharge. That's the only step that can
   // raise a charge, and it mustn't collect what an earlier run waived.
-  if_lost = if_overdue_lost(tariff, account, batch, missed.stragglers)
+  before = without_overdue(tariff, account)
+  past = history(account, before)
+  prove past == history_of(tariff, account)
+  if_lost = if_overdue_lost(tariff, past, batch, missed.stragglers)
   ceiling: [SettledJourney]? = if account.overdue_taps.is_empty() { none } else { if_lost[..] }
   earlier = Missed { ..missed, overdue: account.overdue_taps }
-  collectable =
-    recharge(tariff, account.journeys, batch.timely, batch.timing.first, earlier, ceiling)
+  collectable = add_timely(tariff, past, batch.timely, batch.timing.first, earlier, ceiling)
+  prove if account.overdue_taps.is_empty() and not batch.timely.is_empty() {
+    if_lost == charges.settle(collectable)
+  }
 
   if batch.overdue.is_empty() { return (collectable, if_lost) }
 
   // An overdue tap may split a journey that earlier ones joined, so the ceiling applies again.
   (new_taps, most) = (batch.timely + batch.overdue, charges.settle(collectable))
-  after = recharge(tariff, account.journeys, new_taps, batch.timing.first, missed, ceiling, most)
+  after = recharge(tariff, past, new_taps, batch.timing.first, missed, ceiling, most)
   (waive_overdue_trips(tariff, after, missed.overdue), if_lost)
 }
 
@@ -385,7 +483,7 @@ pub spec fn has_overdue_transfer(after: [Charge], overdue: [Tap]) -> Bool {
 
 // Returns the taps of each trip that's known only from overdue taps, if it's joined to one that
 // isn't.
-fn overdue_trips(after: [Charge], overdue: [Tap]) -> Set<Tap> {
+pub fn overdue_trips(after: [Charge], overdue: [Tap]) -> Set<Tap> {
   claim result.is_empty() or has_overdue_transfer(after, overdue)
 
   is_late = Set.of(overdue)
@@ -451,19 +549,16 @@ fn waive_overdue_trips(tariff: Tariff, take after: List<Charge>, overdue: [Tap])
   lowered
 }
 
-fn charged_without(tariff: Tariff, after: [Charge], left_out: Set<Tap>) -> List<SettledJourney> {
+pub fn charged_without(
+  tariff: Tariff,
+  after: [Charge],
+  left_out: Set<Tap>,
+) -> List<SettledJourney> {
   claim if trips.has_stops(tariff.rules, charges.taps_in(after)) { succeeds }
 
   settled = charges.settle(after)
   others = Set.of(accounts.list_taps(settled)).difference(left_out)
-  charges.settle(
-    recharge(
-      tariff,
-      accounts.only_taps(settled, others),
-      [],
-      none,
-      Missed { overdue: [], stragglers: [] },
-      none,
-    )
-  )
+  kept = accounts.only_taps(settled, others)
+  rebuilt = journeys.assemble(tariff, accounts.list_taps(kept))
+  charges.settle(charges.charge(tariff, rebuilt, carried_over(kept, rebuilt)))
 }

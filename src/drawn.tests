@@ -86,9 +86,13 @@ test "over many runs in any order, no journey costs more than its price at its d
     expect journey.charged <= model.paid_for(prices, journey.taps)
   }
 
-  // A file from before all of the deadlines collects just those prices.
-  account = run(rules, account, old_file())
-  expect charges_in(account)[1..] == prices
+  // A file from before all of the deadlines collects just those prices, but takes back no refund.
+  reopened = charges_in(run(rules, account, old_file()))[1..]
+  expect reopened.map(each => each.0) == prices.map(each => each.0)
+  for i, (taps, cents) in reopened {
+    expect cents == prices[i].1
+      or (cents < prices[i].1 and model.has_late_tap_off(city, timely, taps[0]))
+  }
 }
 
 // One tap that's older than all drawn travel, and so opens every week.

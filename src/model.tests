@@ -245,3 +245,15 @@ pub fn charges_by_deadline(city: City, uploads: [Upload]) -> List<Paid> {
     (taps, min(cents, paid_for(charges(city, known.map(upload => upload.tap)), taps)))
   })
 }
+
+// Says whether a tap off that missed the deadline of `first` could end a trip that was known by
+// then.
+pub fn has_late_tap_off(city: City, uploads: [Upload], first: Tap) -> Bool {
+  late = uploads.filter(upload => is_overdue(city, Upload { ..upload, tap: first }))
+  latest = first.at + 1m * Int(city.rules.transfers.window_minutes)
+  uploads.any(start => {
+    start.tap.at <= latest
+      and not late.has(start)
+      and late.any(end => start.tap.at <= end.tap.at and can_end(city.rules, start.tap, end.tap))
+  })
+}

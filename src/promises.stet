@@ -3,8 +3,10 @@
 import ./accounts { Account, Arrival, Upload, charged_for, taps_in }
 import ./charges { Charge }
 import ./corrections { Correction }
+import ./deadlines
 import ./tariff { Tariff }
 import ./trips { Name, Tap }
+import ./waivers
 import ./week_ends
 
 pub spec fn is_new(account: Account, upload: Upload) -> Bool {
@@ -115,9 +117,14 @@ spec fn is_left_as_settled(
   }
 }
 
+// An earlier run's late taps may have lowered the journey, and it costs no less than was settled.
+pub spec fn keeps_waiver(tariff: Tariff, account: Account, made: Charge) -> Bool {
+  waivers.stays_lowered(tariff, deadlines.history_of(tariff, account), made.journey, made.charged)
+}
+
 // When no new tap is overdue, a fare is waived only down to what was settled for it after its
-// deadline, or to what its taps cost without the rider's earlier overdue ones. How much is waived
-// for a straggler is only tested.
+// deadline or since late taps lowered it, or to what its taps cost without the rider's earlier
+// overdue ones. How much is waived for a straggler is only tested.
 pub spec fn waives_no_more(
   tariff: Tariff,
   account: Account,
@@ -131,6 +138,7 @@ pub spec fn waives_no_more(
       each.waived == 0
         or is_left_as_settled(tariff, account, uploads, each)
         or week_ends.has_straggler(tariff, each.journey, made.stragglers)
+        or keeps_waiver(tariff, account, each)
         or (not account.overdue_taps.is_empty()
           and made.without_overdue is some(if_lost)
           and each.charged == charged_for(if_lost, each.journey.taps))

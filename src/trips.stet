@@ -145,7 +145,7 @@ fn followed_by(rules: Rules, tied: [Tap], next: [Tap]) -> (Set<Name>, Set<Name>)
   (stays_on, exits_again)
 }
 
-fn ends_trip(rules: Rules, previous: Tap?, tap: Tap) -> Bool {
+pub fn ends_trip(rules: Rules, previous: Tap?, tap: Tap) -> Bool {
   previous is some(start)
     and start.kind is :on
     and tap.kind is :off

@@ -78,6 +78,7 @@ pub proof fn overdue_taps_raise_nothing(
             or (made.without_overdue is some(if_lost)
               and each.charged == accounts.charged_for(if_lost, each.journey.taps))
             or week_ends.has_straggler(tariff, each.journey, made.stragglers)
+            or promises.keeps_waiver(tariff, account, each)
             or deadlines.has_overdue_transfer(made.after, made.overdue_taps))
       })
   }

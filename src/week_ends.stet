@@ -30,6 +30,34 @@ pub spec fn has_straggler(tariff: Tariff, journey: Journey, stragglers: [Arrival
   any each in stragglers { is_straggler(tariff, journey, each.tap, each.received) }
 }
 
+// Says for each journey whether a straggler could ever have lowered it. For a penalty, that takes
+// its tap off.
+pub fn are_reached(tariff: Tariff, made: [Journey], stragglers: [Arrival]) -> List<Bool> {
+  claim result.size == made.size and every i, journey in made {
+    if result[i] { has_straggler(tariff, journey, stragglers) }
+  }
+
+  sorted = stragglers.sorted_by(each => each.tap.at)
+  made.map(journey => {
+    later = sorted[sorted.partition_point(each => each.tap.at < journey.start())..]
+    near =
+      later[..later.partition_point(each => each.tap.at - journey.start() <= reach(tariff.rules))]
+    near.any(each => {
+      is_straggler(tariff, journey, each.tap, each.received)
+        and (journey.outcome is :complete
+          or trips.ends_trip(tariff.rules, journey.taps[0], each.tap))
+    })
+  })
+}
+
+// Returns the taps that are stragglers for the journey that they're in.
+pub fn straggling_taps(tariff: Tariff, made: [Journey], stragglers: [Arrival]) -> List<Tap> {
+  arrivals = Map.of(stragglers, each => (each.tap, each.received))
+  made.flat_map(journey => journey.taps.filter(tap => {
+    arrivals.get(tap) is some(received) and is_straggler(tariff, journey, tap, received)
+  }))
+}
+
 // Returns the most that each journey may be charged, so that no straggler raises it.
 pub fn limits(tariff: Tariff, rebuilt: [Journey], missed: Missed) -> List<Cents> {
   claim if has_stops(tariff, rebuilt) { succeeds }

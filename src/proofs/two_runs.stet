@@ -12,7 +12,7 @@ proof fn same_if_lost(
 ) {
   require deadlines.fits(account, batch), plain.timely.is_empty() or deadlines.fits(if_lost, plain)
   require plain.timely == batch.timely, plain.timing == batch.timing, plain.overdue.is_empty()
-  require if_lost.overdue_taps.is_empty()
+  require if_lost.overdue_taps.is_empty(), if_lost.stragglers == account.stragglers
   require deadlines.are_all_overdue(account, batch, missed.overdue)
   require plain_missed == Missed { ..missed, overdue: [] }
   require deadlines.without_overdue(tariff, account) returns before and if_lost.journeys == before
@@ -132,13 +132,13 @@ proof fn same_in_time(
   claim if deadlines.apply(tariff, account, batch, missed) returns (after, kept)
       and deadlines.apply(tariff, account, plain, plain_missed) returns (in_time, _)
       and charges.settle(in_time) returns without {
+    past = deadlines.history_of(tariff, account)
     ceiling = if account.overdue_taps.is_empty() { none } else { kept }
     charges.total(after) <= charges.total(in_time)
       and (after == in_time or every each in after {
         each.charged <= accounts.charged_for(without, each.journey.taps)
-          and (deadlines.is_held(
-            tariff, account.journeys, batch.timing.first, missed, ceiling, without, each,
-          ) or deadlines.has_overdue_transfer(after, missed.overdue))
+          and (deadlines.is_held(tariff, past, batch.timing.first, missed, ceiling, without, each)
+            or deadlines.has_overdue_transfer(after, missed.overdue))
       })
   }
 }

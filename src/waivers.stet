@@ -1,0 +1,66 @@
+// A journey that late taps have lowered costs less than it would without them. So the ceilings
+// leave room to collect what was waived on it, when an older upload opens its week again.
+import ./accounts { Arrival, SettledJourney, charged_for }
+import ./charges { Charge }
+import ./deadlines { carried_over }
+import ./journeys { Journey }
+import ./tariff { Cents, Tariff }
+import ./trips { Tap }
+import ./week_ends { Missed }
+
+// What the earlier runs have left. For a rider with no overdue taps, the two lists are the same.
+pub data History {
+  settled: [SettledJourney],
+  without_overdue: [SettledJourney],
+  stragglers: [Arrival],
+}
+
+// An earlier run's late taps may have lowered the journey, and this is no less than was settled.
+pub spec fn stays_lowered(tariff: Tariff, past: History, journey: Journey, cents: Int) -> Bool {
+  paid = charged_for(past.settled, journey.taps)
+  paid <= cents
+    and (paid < charged_for(past.without_overdue, journey.taps)
+      or week_ends.has_straggler(tariff, journey, past.stragglers))
+}
+
+// Returns the most that each journey may be charged, given what the timely taps would make of it.
+pub fn limits(
+  tariff: Tariff,
+  past: History,
+  timely: [Tap],
+  missed: Missed,
+  reopened: [Charge],
+) -> List<Cents> {
+  claim if trips.has_stops(tariff.rules, charges.taps_in(reopened)) { succeeds }
+  claim if succeeds { result.size == reopened.size }
+  claim if succeeds and trips.are_distinct(charges.taps_in(reopened)) {
+    every i, each in reopened {
+      result[i] == each.journey.fare or stays_lowered(tariff, past, each.journey, result[i])
+    }
+  }
+
+  rebuilt = reopened.map(each => each.journey)
+  proof flat_map_same(rebuilt, journey => journey.taps, reopened, each => each.journey.taps)
+  paid = carried_over(past.settled, rebuilt)
+  if_lost = carried_over(past.without_overdue, rebuilt)
+  are_reached = week_ends.are_reached(tariff, rebuilt, past.stragglers)
+
+  late = missed.overdue + week_ends.straggling_taps(tariff, rebuilt, missed.stragglers)
+  in_time = Set.of(timely).difference(Set.of(late))
+  late_trips = deadlines.overdue_trips(reopened, late)
+  other_trips = if late_trips.is_empty() {
+    reopened.map(each => each.charged)
+  } else {
+    carried_over(deadlines.charged_without(tariff, reopened, late_trips), rebuilt)
+  }
+
+  List.filled_by(rebuilt.size, i => {
+    is_lowered = paid[i] < if_lost[i]
+    if not is_lowered and not are_reached[i] { return rebuilt[i].fare }
+
+    // No record says whether a straggler lowered a fare, or a cap or an undercharge did.
+    may_rise = rebuilt[i].taps.any(tap => in_time.has(tap))
+      or (not is_lowered and rebuilt[i].outcome is :complete)
+    if may_rise { max(paid[i], other_trips[i]) } else { paid[i] }
+  })
+}

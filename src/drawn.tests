@@ -1,7 +1,7 @@
 // Runs the library on made-up tariffs and travel, against the model and the rules in NOTES.md.
 import random
 import ../fares { Account, SettledJourney, Tap, Tariff, Upload }
-import ./helpers { in_time, january, off, on, sample_tariff, uploaded }
+import ./helpers { in_time, january, off, on, sample_rules, sample_tariff, settled, uploaded }
 import ./made_up
 import ./model { Paid, total }
 
@@ -245,4 +245,17 @@ test "after any runs of drawn travel, an unrelated old upload raises no journey"
   for i, journey in run(rules, account, old_file()).journeys[1..] {
     expect journey.charged <= account.journeys[i].charged
   }
+}
+
+// With the slack, a late tap off can finish a trip that comes before another of the same week.
+test "a straggler that makes room under a cap doesn't raise the journey after its own" {
+  var rules = sample_rules()
+  rules.clock_slack_seconds = 120
+  rules.penalty.is_capped = true
+  rules.transfers.max_count = 0
+  tram = [on("11 03:59:55", "b", "tram"), off("11 04:10", "a", "tram")]
+  account = settled([([on("10 08:00", "d")], 500), ([on("11 03:50")], 500), (tram, 0)])
+  late = uploaded([off("11 04:00:05")], "16 12:00") + uploaded([on("12 08:00")], in_time)
+  expect charges_in(run(sample_tariff(rules), account, late)).map(each => each.1)
+    == [500, 200, 0, 500]
 }

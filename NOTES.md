@@ -56,7 +56,8 @@ SPEC.md leaves these open. Each says what the library does until the fare office
   overdue tap that joined a timely trip to that week.
 - A *straggler* is a tap that's in time for its own week, but changes a journey of the week before
   after that one's deadline. The journey then costs at most its *price at the deadline*, which is
-  the tariff's for the taps that had arrived by then, whichever runs they came in.
+  the tariff's for the taps that had arrived by then, whichever runs they came in. So do that
+  week's later journeys.
 - An account without `stragglers` has none, so it doesn't know of a waiver from before that field.
 - A journey that overdue taps have lowered, or a penalty that a straggler could have lifted, rises
   again only if it gains a tap that beat its deadline. Neither that nor any other journey near an

@@ -100,7 +100,8 @@ spec fn are_limits(tariff: Tariff, made: [Journey], stragglers: [Arrival], most:
   }
 }
 
-// A journey that stragglers have changed costs at most what its taps did at the deadline.
+// A journey that stragglers have changed costs at most what its taps did at the deadline. So do the
+// ones after it, since it may have made room under their caps.
 fn week_limits(
   tariff: Tariff,
   week: [Journey],
@@ -113,14 +114,18 @@ fn week_limits(
   late = near
     .filter_map(tap => suspects.get(tap))
     .filter(each => tariff.calendar.is_past_deadline(week[0].start(), each.received))
-  first = late.first() else return charges.full_fares(week)
+  first = late.min_by(each => each.tap.at) else return charges.full_fares(week)
 
   unknown = Set.of(late.map(each => each.tap))
   at_deadline = charges.by_tariff(tariff, near.filter(tap => not unknown.has(tap)))
   unchanged = Set.of(at_deadline.map(journey => journey.taps))
   shares = deadlines.carried_over(at_deadline, week)
+  changed = week.find_where(journey => {
+    is_straggler(tariff, journey, first.tap, first.received) and not unchanged.has(journey.taps)
+  }) else week.size
+
   List.filled_by(week.size, i => {
     is_reached = is_straggler(tariff, week[i], first.tap, first.received)
-    if is_reached and not unchanged.has(week[i].taps) { shares[i] } else { week[i].fare }
+    if is_reached and i >= changed { shares[i] } else { week[i].fare }
   })
 }

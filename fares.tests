@@ -226,3 +226,17 @@ test "a timely transfer is charged for, on a journey whose penalty an overdue ta
   kept = after_run(account, uploaded([off("4 08:10", "Station")], "20 12:00"))
   expect outcome(kept, uploaded(tram_to_hospital("4 08:12"))) == (125, [(1, 325, 0)])
 }
+
+// The transfer on the 4th counts toward the cap of the night ride's week, so the price at the
+// deadline has to start from the week before.
+test "a straggler doesn't raise a ride that a transfer from the week before made free" {
+  to_airport = [5, 6].map(day => [on("{day} 08:00", "Market"), off("{day} 08:40", "Airport")])
+  account = settled([
+    (bus_ride("4 03:40") + tram_to_airport(4), 475),
+    (to_airport[0], 450),
+    (to_airport[1], 300),
+    (night_ride(), 0),
+  ])
+  (adjustment, after) = outcome(account, late_transfer() + uploaded(bus_ride("12 08:00")))
+  expect (adjustment, after.map(each => each.1)) == (200, [475, 450, 300, 0, 200])
+}

@@ -106,12 +106,16 @@ them. [src/promises.stet](src/promises.stet) states the rules for one run, and
 - **Overdue taps, later.** Each run leaves `without_overdue` just as the account would be had all
   overdue taps been lost, and charges no more than it has, in total or for any journey. That carries
   from run to run if the accounts are passed on unchanged.
+- **Stragglers.** Each run keeps the account's, and adds just the new taps that could be ones.
 - **How much is waived.** What's owed is exactly what the caps and the transfer rules leave. A
   rider with no overdue taps is charged all of it, unless the week had closed, and then all of it up
   to what was settled. With overdue taps, a fare is waived only down to what was settled for its
-  taps or what they cost without the overdue ones. These limits on waivers leave out a journey that
-  a straggler could reach, and a rider who has a new overdue tap and any overdue tap in a journey
-  with a transfer.
+  taps or what they cost without the overdue ones. A journey that a straggler could reach may also be
+  waived down to its price at the deadline. That's the tariff's, for the taps of its week and the
+  two beside it that had arrived by then. There are two limits to this:
+  - If overdue taps lowered a journey in an earlier run, or an earlier run's straggler could reach
+    it, the proofs allow any waiver down to what was settled for it.
+  - They leave out a rider who has a new overdue tap and any overdue tap in a journey with a transfer.
 - **`settle`** records each rider's last correction in one account, and leaves the others alone. It
   refuses just when a rider has two accounts or a correction is stale. Settling corrections that
   `correct` made never loses a tap that an account had.
@@ -129,7 +133,9 @@ The proofs take the first three as given.
   of the clocks, and with taps at the same instant or stamped early. Ties and the slack are also
   tried against the real trips.
 - Finding the transfers that are wholly overdue, and that no more is waived for them.
-- That a straggler doesn't raise a journey, and that no more is waived for it.
+- That a straggler doesn't raise a journey, in its run or a later one, and how far one can reach.
+- That an older upload doesn't collect what was waived on a journey that late taps had lowered, and
+  that its own taps are still charged for.
 - That overdue taps cost nothing later if the office adds journeys between runs, and that a run
   still works if it drops weeks or doesn't keep `without_overdue`.
 - That bad records are refused, and with which message.

@@ -240,3 +240,8 @@ test "a straggler doesn't raise a ride that a transfer from the week before made
   (adjustment, after) = outcome(account, late_transfer() + uploaded(bus_ride("12 08:00")))
   expect (adjustment, after.map(each => each.1)) == (200, [475, 450, 300, 0, 200])
 }
+
+test "a straggler's journey is waived only down to its price at the deadline" {
+  late = late_transfer() + uploaded(bus_ride("12 08:00"))
+  expect outcome(settled([(night_ride(), 200)]), late) == (200, [(1, 200, 275), (0, 200, 0)])
+}

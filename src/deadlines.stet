@@ -180,8 +180,8 @@ spec fn ceiling_for(
   }
 }
 
-// The journey is charged all that's owed, up to that. Only a straggler or an earlier waiver can
-// hold it lower.
+// The journey is charged all that's owed, up to that. Only its price at the deadline or an earlier
+// waiver can hold it lower.
 pub spec fn is_held(
   tariff: Tariff,
   past: History,
@@ -189,14 +189,20 @@ pub spec fn is_held(
   missed: Missed,
   ceiling: [SettledJourney]?,
   second_ceiling: [SettledJourney]?,
+  after: [Charge],
   made: Charge,
 ) -> Bool {
   ceilings = ceiling_for(tariff, past.settled, first_timely, ceiling, second_ceiling, made.journey)
   most = min(made.charged + made.waived, ceilings)
   made.charged == most
     or (made.charged < most
-      and (week_ends.has_straggler(tariff, made.journey, missed.stragglers)
-        or waivers.stays_lowered(tariff, past, made.journey, made.charged)))
+      and (week_ends.is_price_at_deadline(
+        tariff,
+        charges.journeys_of(after),
+        missed,
+        made.journey,
+        made.charged,
+      ) or waivers.stays_lowered(tariff, past, made.journey, made.charged)))
 }
 
 // Rebuilds the settled journeys with the new taps. None is charged more than a ceiling has for its
@@ -219,7 +225,7 @@ fn recharge(
   claim if succeeds and first_timely is none { charges.total(result) <= total(past.settled) }
   claim if succeeds and are_distinct(taps) {
     every made in result {
-      is_held(tariff, past, first_timely, missed, ceiling, second_ceiling, made)
+      is_held(tariff, past, first_timely, missed, ceiling, second_ceiling, result, made)
     }
   }
 
@@ -247,7 +253,7 @@ fn add_timely(
   claim if succeeds and first_timely is none { charges.total(result) <= total(past.settled) }
   claim if succeeds and are_distinct(taps) {
     every made in result {
-      is_held(tariff, past, first_timely, missed, ceiling, none, made)
+      is_held(tariff, past, first_timely, missed, ceiling, none, result, made)
     }
   }
 
@@ -284,7 +290,8 @@ fn limits_for(
       most = ceiling_for(tariff, settled, first_timely, ceiling, second_ceiling, journey)
       cents = min(result[i], journey.fare)
       cents == most
-        or (cents < most and week_ends.has_straggler(tariff, journey, missed.stragglers))
+        or (cents < most
+          and week_ends.is_price_at_deadline(tariff, rebuilt, missed, journey, cents))
     }
   }
 
@@ -402,7 +409,7 @@ pub fn apply(
     earlier = Missed { ..missed, overdue: account.overdue_taps }
     past = history_of(tariff, account)
     every made in result.0 {
-      is_held(tariff, past, batch.timing.first, earlier, result.1, none, made)
+      is_held(tariff, past, batch.timing.first, earlier, result.1, none, result.0, made)
     }
   }
 
@@ -445,7 +452,7 @@ pub fn apply(
       most = charges.settle(in_time)
       charges.total(result.0) <= charges.total(in_time) and every made in result.0 {
         made.charged <= charged_for(most, made.journey.taps)
-          and (is_held(tariff, past, batch.timing.first, missed, ceiling, most, made)
+          and (is_held(tariff, past, batch.timing.first, missed, ceiling, most, result.0, made)
             or has_overdue_transfer(result.0, missed.overdue))
       }
     }
@@ -512,7 +519,8 @@ fn waive_overdue_trips(tariff: Tariff, take after: List<Charge>, overdue: [Tap])
   claim if trips.has_stops(tariff.rules, charges.taps_in(old after)) { succeeds }
   claim if succeeds { charges.follow_tariff(tariff, result) }
   claim if succeeds {
-    charges.taps_in(result) == charges.taps_in(old after)
+    charges.journeys_of(result) == charges.journeys_of(old after)
+      and charges.taps_in(result) == charges.taps_in(old after)
       and charges.total(result) <= charges.total(old after)
   }
 

@@ -7,7 +7,7 @@ import ./deadlines
 import ./tariff { Tariff }
 import ./trips { Name, Tap }
 import ./waivers
-import ./week_ends
+import ./week_ends { Missed }
 
 pub spec fn is_new(account: Account, upload: Upload) -> Bool {
   not taps_in(account.journeys).has(upload.tap)
@@ -117,14 +117,25 @@ spec fn is_left_as_settled(
   }
 }
 
+pub spec fn is_priced_at_deadline(
+  tariff: Tariff,
+  overdue: List<Tap>,
+  made: Correction,
+  each: Charge,
+) -> Bool {
+  missed = Missed { overdue, stragglers: made.stragglers }
+  rebuilt = charges.journeys_of(made.after)
+  week_ends.is_price_at_deadline(tariff, rebuilt, missed, each.journey, each.charged)
+}
+
 // An earlier run's late taps may have lowered the journey, and it costs no less than was settled.
 pub spec fn keeps_waiver(tariff: Tariff, account: Account, made: Charge) -> Bool {
   waivers.stays_lowered(tariff, deadlines.history_of(tariff, account), made.journey, made.charged)
 }
 
 // When no new tap is overdue, a fare is waived only down to what was settled for it after its
-// deadline or since late taps lowered it, or to what its taps cost without the rider's earlier
-// overdue ones. How much is waived for a straggler is only tested.
+// deadline or since late taps lowered it, to what its taps cost without the rider's earlier overdue
+// ones, or if it has a straggler, to its price at the deadline.
 pub spec fn waives_no_more(
   tariff: Tariff,
   account: Account,
@@ -137,7 +148,7 @@ pub spec fn waives_no_more(
     or every each in made.after {
       each.waived == 0
         or is_left_as_settled(tariff, account, uploads, each)
-        or week_ends.has_straggler(tariff, each.journey, made.stragglers)
+        or is_priced_at_deadline(tariff, account.overdue_taps, made, each)
         or keeps_waiver(tariff, account, each)
         or (not account.overdue_taps.is_empty()
           and made.without_overdue is some(if_lost)

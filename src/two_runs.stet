@@ -77,7 +77,7 @@ pub proof fn overdue_taps_raise_nothing(
             or each.charged == accounts.charged_for(account.journeys, each.journey.taps)
             or (made.without_overdue is some(if_lost)
               and each.charged == accounts.charged_for(if_lost, each.journey.taps))
-            or week_ends.has_straggler(tariff, each.journey, made.stragglers)
+            or promises.is_priced_at_deadline(tariff, made.overdue_taps, made, each)
             or promises.keeps_waiver(tariff, account, each)
             or deadlines.has_overdue_transfer(made.after, made.overdue_taps))
       })

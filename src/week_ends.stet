@@ -1,11 +1,11 @@
 // A tap just after the start of a fare week can extend or cut short a journey of the week before.
 // It's a straggler if it arrives in time for its own week, but after that journey's deadline.
-import ./accounts { Arrival }
+import ./accounts { Arrival, charged_for }
 import ./charges
 import ./deadlines
 import ./journeys { Journey }
 import ./tariff { Cents, Rules, Tariff }
-import ./trips { Tap }
+import ./trips { Tap, are_distinct }
 
 // All of a rider's taps that missed a deadline, in this run or an earlier one.
 pub data Missed { overdue: List<Tap>, stragglers: List<Arrival> }
@@ -58,19 +58,79 @@ pub fn straggling_taps(tariff: Tariff, made: [Journey], stragglers: [Arrival]) -
   }))
 }
 
+spec fn had_arrived(tariff: Tariff, missed: Missed, traveled: Moment, tap: Tap) -> Bool {
+  not missed.overdue.has(tap) and every each in missed.stragglers {
+    each.tap != tap or not tariff.calendar.is_past_deadline(traveled, each.received)
+  }
+}
+
+// With just the `known` taps and nothing waived, the tariff charges this much for the journey's.
+spec fn is_price_with(tariff: Tariff, known: [Tap], journey: Journey, cents: Int) -> Bool {
+  opaque
+  known.size <= 1 << 48  // The code's lists are no longer than this.
+    and charges.by_tariff(tariff, known) returns priced
+    and cents == charged_for(priced, journey.taps)
+}
+
+// The journey has a straggler, and this is its price at the deadline: the tariff's, with the taps
+// of its week and the two beside it that had arrived by then. Keep it apart from `limits`.
+pub spec fn is_price_at_deadline(
+  tariff: Tariff,
+  rebuilt: [Journey],
+  missed: Missed,
+  journey: Journey,
+  cents: Int,
+) -> Bool {
+  opaque
+  weeks = rebuilt.chunks_by(each => tariff.calendar.week_of(each.start()))
+  has_straggler(tariff, journey, missed.stragglers)
+    and any i in 0..weeks.size { is_price_in(tariff, weeks, i, missed, journey, cents) }
+}
+
+spec fn is_price_in(
+  tariff: Tariff,
+  weeks: [[Journey]],
+  i: Int,
+  missed: Missed,
+  journey: Journey,
+  cents: Int,
+) -> Bool {
+  opaque
+  week = weeks.get(i) else return false
+  beside = weeks[max(i - 1, 0)..min(i + 2, weeks.size)].flat_map(run => run)
+  week.has(journey)
+    and is_price_with(
+      tariff,
+      taps_at_deadline(tariff, missed, week[0].start(), beside),
+      journey,
+      cents,
+    )
+}
+
+spec fn taps_at_deadline(
+  tariff: Tariff,
+  missed: Missed,
+  traveled: Moment,
+  made: [Journey],
+) -> [Tap] {
+  taps_of(made).filter(tap => had_arrived(tariff, missed, traveled, tap))
+}
+
+spec fn taps_of(made: [Journey]) -> [Tap] { made.flat_map(journey => journey.taps) }
+
 // Returns the most that each journey may be charged, so that no straggler raises it.
 pub fn limits(tariff: Tariff, rebuilt: [Journey], missed: Missed) -> List<Cents> {
   claim if has_stops(tariff, rebuilt) { succeeds }
-  claim if succeeds { are_limits(tariff, rebuilt, missed.stragglers, result) }
+  claim if succeeds { are_limits(tariff, rebuilt, missed, rebuilt, result) }
 
   if missed.stragglers.is_empty() { return charges.full_fares(rebuilt) }
 
-  by_tap = Map.of(missed.stragglers, each => (each.tap, each))
+  by_tap = missed.stragglers.group_by(each => each.tap)
   overdue = Set.of(missed.overdue)
   weeks = rebuilt.chunks_by(journey => tariff.calendar.week_of(journey.start()))
   var most = List<Cents>()
   for i, week in weeks {
-    invariant are_limits(tariff, weeks[..i].flat_map(run => run), missed.stragglers, most)
+    invariant are_limits(tariff, rebuilt, missed, weeks[..i].flat_map(run => run), most)
 
     // Only its neighbors can change a week's journeys or their caps.
     near = weeks[max(i - 1, 0)..min(i + 2, weeks.size)].flat_map(run => run)
@@ -78,46 +138,118 @@ pub fn limits(tariff: Tariff, rebuilt: [Journey], missed: Missed) -> List<Cents>
       prove every run in weeks { has_stops(tariff, run) }
     }
 
-    most.append(week_limits(tariff, week, taps_except(near, overdue), by_tap))
+    prove if are_distinct(taps_of(rebuilt)) { are_distinct(taps_of(week)) } by {
+      prove weeks[..i + 1] + weeks[i + 1..] == weeks
+      flat_map_join(weeks[..i + 1], weeks[i + 1..], run => run)
+      part_is_distinct(weeks[..i].flat_map(run => run), week, weeks[i + 1..].flat_map(run => run))
+    }
+
+    (known, late) =
+      split_at_deadline(tariff, week[0].start(), near, overdue, by_tap, proof_only(missed))
+    found = week_limits(tariff, week, known, late)
+    prove every at, journey in week {
+      if is_price_with(tariff, known, journey, found[at]) {
+        is_price_in(tariff, weeks, i, missed, journey, found[at])
+      }
+    }
+
+    prove are_limits(tariff, rebuilt, missed, week, found)
+    most.append(found)
   }
 
   most
 }
 
-fn taps_except(made: [Journey], left_out: Set<Tap>) -> List<Tap> {
-  claim every tap in result { made.any(journey => journey.taps.has(tap)) }
+proof fn part_is_distinct(before: [Journey], week: [Journey], after: [Journey]) {
+  claim if are_distinct(taps_of(before + week + after)) { are_distinct(taps_of(week)) }
 
-  made.flat_map(journey => journey.taps).filter(tap => not left_out.has(tap))
+  flat_map_join(before + week, after, journey => journey.taps)
+  flat_map_join(before, week, journey => journey.taps)
+  prove every tap: Tap {
+    taps_of(week).count_of(tap) <= taps_of(before + week + after).count_of(tap)
+  }
+}
+
+// Returns the taps that had arrived by the deadline for `traveled`, and the stragglers that hadn't.
+fn split_at_deadline(
+  tariff: Tariff,
+  traveled: Moment,
+  near: [Journey],
+  overdue: Set<Tap>,
+  by_tap: Map<Tap, List<Arrival>>,
+  missed: ProofOnly<Missed>,
+) -> (List<Tap>, List<Arrival>) {
+  proved require every tap: Tap { overdue.has(tap) == missed.overdue.has(tap) }
+  proved require every tap: Tap {
+    (by_tap.get(tap) else []) == missed.stragglers.filter(each => each.tap == tap)
+  }
+
+  claim result.0 == taps_at_deadline(tariff, missed, traveled, near)
+  claim if has_stops(tariff, near) { trips.has_stops(tariff.rules, result.0) }
+  claim every each in result.1 { missed.stragglers.has(each) }
+
+  taps = near.flat_map(journey => journey.taps)
+  prove if has_stops(tariff, near) { trips.has_stops(tariff.rules, taps) }
+  late = taps
+    .flat_map(tap => by_tap.get(tap) else [])
+    .filter(each => tariff.calendar.is_past_deadline(traveled, each.received))
+  prove every each: Arrival {
+    late.has(each)
+      == (taps.has(each.tap)
+        and missed.stragglers.has(each)
+        and tariff.calendar.is_past_deadline(traveled, each.received))
+  }
+
+  unknown = Set.of(late.map(each => each.tap))
+  prove every tap in taps {
+    unknown.has(tap) == any each in missed.stragglers {
+      each.tap == tap and tariff.calendar.is_past_deadline(traveled, each.received)
+    }
+  } by {
+    prove unknown.has(tap) == late.any(each => each.tap == tap)
+  }
+
+  prove every tap in taps {
+    had_arrived(tariff, missed, traveled, tap) == (not overdue.has(tap) and not unknown.has(tap))
+  }
+
+  (taps.filter(tap => not overdue.has(tap) and not unknown.has(tap)), late)
 }
 
 spec fn has_stops(tariff: Tariff, made: [Journey]) -> Bool {
   every journey in made { trips.has_stops(tariff.rules, journey.taps) }
 }
 
-spec fn are_limits(tariff: Tariff, made: [Journey], stragglers: [Arrival], most: [Cents]) -> Bool {
-  most.size == made.size and every i, journey in made {
-    most[i] == journey.fare or has_straggler(tariff, journey, stragglers)
-  }
+spec fn are_limits(
+  tariff: Tariff,
+  rebuilt: [Journey],
+  missed: Missed,
+  made: [Journey],
+  most: [Cents],
+) -> Bool {
+  most.size == made.size
+    and if are_distinct(taps_of(rebuilt)) {
+      every i, journey in made {
+        most[i] == journey.fare or is_price_at_deadline(tariff, rebuilt, missed, journey, most[i])
+      }
+    }
 }
 
 // A journey that stragglers have changed costs at most what its taps did at the deadline. So do the
 // ones after it, since it may have made room under their caps.
-fn week_limits(
-  tariff: Tariff,
-  week: [Journey],
-  near: [Tap],
-  suspects: Map<Tap, Arrival>,
-) -> List<Cents> {
-  claim if trips.has_stops(tariff.rules, near) { succeeds }
-  claim if succeeds { are_limits(tariff, week, suspects.values(), result) }
+fn week_limits(tariff: Tariff, week: [Journey], known: [Tap], late: [Arrival]) -> List<Cents> {
+  claim if trips.has_stops(tariff.rules, known) { succeeds }
+  claim if succeeds { result.size == week.size }
+  claim if succeeds and are_distinct(taps_of(week)) {
+    every i, journey in week {
+      result[i] == journey.fare
+        or (has_straggler(tariff, journey, late)
+          and is_price_with(tariff, known, journey, result[i]))
+    }
+  }
 
-  late = near
-    .filter_map(tap => suspects.get(tap))
-    .filter(each => tariff.calendar.is_past_deadline(week[0].start(), each.received))
   first = late.min_by(each => each.tap.at) else return charges.full_fares(week)
-
-  unknown = Set.of(late.map(each => each.tap))
-  at_deadline = charges.by_tariff(tariff, near.filter(tap => not unknown.has(tap)))
+  at_deadline = charges.by_tariff(tariff, known)
   unchanged = Set.of(at_deadline.map(journey => journey.taps))
   shares = deadlines.carried_over(at_deadline, week)
   changed = week.find_where(journey => {

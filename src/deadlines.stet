@@ -264,6 +264,10 @@ fn add_timely(
   if missed.overdue.is_empty() and past.stragglers.is_empty() { return after }
 
   most = waivers.limits(tariff, past, timely, missed, after)
+  if List.filled_by(after.size, i => after[i].charged <= most[i]).all(is_within => is_within) {
+    return after
+  }
+
   lower: List<Cents> = List.filled_by(limits.size, i => min(limits[i], most[i]))
   after = charges.charge(tariff, rebuilt, lower)
   proof flat_map_same(after, made => made.journey.taps, rebuilt, journey => journey.taps)

@@ -57,6 +57,12 @@ def a_straggler_each_week(weeks):
     [correction] = json.loads(run([], late_taps, "json"))
     assert correction["adjustment"] == 200 * len(late_taps) // 4
 
+    # An older upload opens every week again, and only its own penalty is collected.
+    accounts = json.loads(run([], late_taps, "accounts"))
+    older = tap(-5, 0, "on")
+    [correction] = json.loads(run(accounts, [("ann", older, older["at"])], "json"))
+    assert correction["adjustment"] == 500
+
 
 def an_early_tap_on_each_week(weeks):
     # The tram is boarded a minute before the bus is left, so four penalties become one journey.

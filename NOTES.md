@@ -1,12 +1,16 @@
 # Notes
 
 ## Open questions
-SPEC.md leaves these open. Each says what the library does until the fare office answers.
+SPEC.md and the tickets leave these open. Each says what the library does until the fare office answers.
 
 - **May a waiver outlast the lower limit on waivers?** A late tap off turns a 5.00 penalty into 2.00,
   and a late transfer's 2.75 is waived. The price at the deadline is 5.00, so by that limit alone, an
   older upload would collect the 2.75. Rule 4 wins, and the journey stays at 2.00. That's a second
   exception in the claims, which never goes below what was settled.
+- **Should stragglers in two runs be able to put an undercharge right?** If a 2.00 ride was settled
+  at 0.50, and one straggler joins it to a paid journey and a later one splits them, it ends at 2.00.
+  That's its price at the deadline, and the ticket allows no waiver below it. Going back to 0.50
+  would take a record of the charges before the join.
 - **Does the slack cover two different taps on before one tap off?** Each is taken to follow it. So a
   rider who tries the wrong tram first pays one penalty, as with true clocks, and not five.
 

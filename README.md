@@ -80,6 +80,7 @@ If the office edits the accounts, there are two limits:
 - The **deadline** is `collection_days` after the fare week ends. A tap that arrives from then on is
   *overdue*. It takes its place in the journeys, but what it would add to a charge is waived.
   So is what a *straggler*, a tap early in the next week, adds to a journey after its deadline.
+  Both stay waived in later runs, but a tap that beat the deadline is charged whenever it's run.
 
 [NOTES.md](NOTES.md) has the finer rules, and the open questions for the fare office.
 

@@ -54,9 +54,9 @@ spec fn lacks_overdue(
 }
 
 // In a batch with timely and overdue taps, the overdue ones raise neither the total nor any
-// journey. And a fare is waived only down to what it would be without them, or to what was settled
-// for it, unless it has a straggler, or a journey with a transfer has an overdue tap.
-// `waive_overdue_trips` covers the last of those.
+// journey. And a fare is waived only down to what it would be without them, to what was settled for
+// it, or to its price at the deadline, unless a journey with a transfer has an overdue tap.
+// `waive_overdue_trips` covers that.
 pub proof fn overdue_taps_raise_nothing(
   tariff: Tariff,
   account: Account,

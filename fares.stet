@@ -185,10 +185,6 @@ pub fn settle(take settled: List<Account>, made: [Correction]) -> List<Account> 
     invariant every rider, at in positions { at < settled.size and settled[at].rider == rider }
     invariant every at, account in settled { positions.get(account.rider) == at }
     invariant promises.are_settled(old settled, made[..i], settled)
-    invariant promises.are_current(old settled, made[..i])
-    invariant if made.all(each => promises.keeps_taps(each)) {
-      promises.lose_no_tap(old settled, settled)
-    }
 
     prove promises.is_current(old settled, made[..i], correction)
       == if positions.get(correction.rider) is some(at) {

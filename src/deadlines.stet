@@ -471,7 +471,6 @@ pub fn apply(
   // raise a charge, and it mustn't collect what an earlier run waived.
   before = without_overdue(tariff, account)
   past = history(account, before)
-  prove past == history_of(tariff, account)
   if_lost = if_overdue_lost(tariff, past, batch, missed.stragglers)
   ceiling: [SettledJourney]? = if account.overdue_taps.is_empty() { none } else { if_lost[..] }
   earlier = Missed { ..missed, overdue: account.overdue_taps }

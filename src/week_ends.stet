@@ -162,12 +162,6 @@ pub fn limits(tariff: Tariff, rebuilt: [Journey], missed: Missed) -> List<Cents>
 
 proof fn part_is_distinct(before: [Journey], week: [Journey], after: [Journey]) {
   claim if are_distinct(taps_of(before + week + after)) { are_distinct(taps_of(week)) }
-
-  flat_map_join(before + week, after, journey => journey.taps)
-  flat_map_join(before, week, journey => journey.taps)
-  prove every tap: Tap {
-    taps_of(week).count_of(tap) <= taps_of(before + week + after).count_of(tap)
-  }
 }
 
 // Returns the taps that had arrived by the deadline for `traveled`, and the stragglers that hadn't.

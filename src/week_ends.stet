@@ -153,6 +153,17 @@ pub fn limits(tariff: Tariff, rebuilt: [Journey], missed: Missed) -> List<Cents>
       }
     }
 
+    prove every journey in week {
+      if has_straggler(tariff, journey, late) { has_straggler(tariff, journey, missed.stragglers) }
+    }
+
+    prove every at, journey in week {
+      if has_straggler(tariff, journey, missed.stragglers)
+          and is_price_in(tariff, weeks, i, missed, journey, found[at]) {
+        is_price_at_deadline(tariff, rebuilt, missed, journey, found[at])
+      }
+    }
+
     prove are_limits(tariff, rebuilt, missed, week, found)
     most.append(found)
   }

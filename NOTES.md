@@ -1,7 +1,7 @@
 # Notes
 
 ## Open questions
-SPEC.md and the tickets leave these open. Each says what the library does until the fare office answers.
+Each says what the library does until the fare office answers.
 
 - **May a waiver outlast the lower limit on waivers?** A late tap off turns a 5.00 penalty into 2.00,
   and a late transfer's 2.75 is waived. The price at the deadline is 5.00, so by that limit alone, an

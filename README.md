@@ -23,6 +23,9 @@ be used, and 3 if its output was lost. It holds everything in memory: 200,000 ri
 million taps took 4 to 5 seconds and 2 GB, or up to 7 seconds and 2.3 GB if all had overdue taps.
 With a slack, the time grows with the square of one card's taps within it: 40,000 took 5 seconds.
 
+Save the accounts before you move any money, and give each run the ones that the last run printed.
+The command sees one settled file, so it can't tell if that's out of date.
+
 ## Call it
 
 The library is [fares.stet](fares.stet). It uses no files, clock or network. Add this folder to your
@@ -116,7 +119,8 @@ them. [src/promises.stet](src/promises.stet) states the rules for one run, and
   two beside it that had arrived by then. There are two limits to this:
   - If overdue taps lowered a journey in an earlier run, or an earlier run's straggler could reach
     it, the proofs allow any waiver down to what was settled for it.
-  - They leave out a rider who has a new overdue tap and any overdue tap in a journey with a transfer.
+  - They leave out a rider who has a new overdue tap, and any overdue tap in a journey with a
+    transfer.
 - **`settle`** records each rider's last correction in one account, and leaves the others alone. It
   refuses just when a rider has two accounts or a correction is stale. Settling corrections that
   `correct` made never loses a tap that an account had.

@@ -1,27 +1,18 @@
 # Notes
 
 ## Open questions
-Each says what the library does until the fare office answers.
-
-- **May a waiver outlast the lower limit on waivers?** A late tap off turns a 5.00 penalty into 2.00,
-  and a late transfer's 2.75 is waived. The price at the deadline is 5.00, so by that limit alone, an
-  older upload would collect the 2.75. Rule 4 wins, and the journey stays at 2.00. That's a second
-  exception in the claims, which never goes below what was settled.
-- **Should stragglers in two runs be able to put an undercharge right?** If a 2.00 ride was settled
-  at 0.50, and one straggler joins it to a paid journey and a later one splits them, it ends at 2.00.
-  That's its price at the deadline, and the ticket allows no waiver below it. Going back to 0.50
-  would take a record of the charges before the join.
-- **Does the slack cover two different taps on before one tap off?** Each is taken to follow it. So a
-  rider who tries the wrong tram first pays one penalty, as with true clocks, and not five.
+None.
 
 ## Rules that must always hold
 1. Each of my taps is in exactly one journey, whatever the readers' clocks say.
 2. A tap that's uploaded again changes nothing.
-3. My corrected fares never exceed a cap that applies to them, by even a cent.
+3. My fares never exceed the caps of their own day and week, by even a cent.
 4. A tap that arrives after a journey's deadline never raises that journey, then or in a later run.
 5. I get one adjustment, and it's exactly the difference between my journeys before and after.
-6. I never pay more than a journey's fare, and a transfer never costs more than separate trips.
+6. I never pay more than a journey's fare, and a transfer never costs more than separate trips, even
+   across a change of prices.
 7. Settling never loses a tap that my account had.
+8. A change of prices never reprices a journey that was over before the change began.
 
 ## Other rules
 - Each fare week has its own collection deadline, `collection_days` after it ends.
@@ -44,9 +35,12 @@ Each says what the library does until the fare office answers.
   has closed by their next run, unless it's raised in `without_overdue` too.
 - A rider with no new tap gets no correction, even if their settled charges are wrong. A rider with
   one gets a correction, even if its adjustment is 0.
-- A new tap has all of that rider's supplied journeys repriced by the one tariff, so leave out weeks
-  that another tariff priced. An overcharge is always refunded. An undercharge is collected only if
-  one of the run's timely taps arrived before that week's deadline.
+- A new tap has all of that rider's supplied journeys priced again, each at its own day's prices,
+  even if a change was entered after its date. An overcharge is always refunded. An undercharge is
+  collected only if one of the run's timely taps arrived before that week's deadline.
+- A change is in force from its date even if it gives no setting. A setting that's null is refused,
+  since `"caps": null` could mean no caps or the same ones.
+- A weekly cap for some zones counts each journey by the zones that its stops had on its own day.
 - A journey belongs to the day and the week of its first tap, by the local clock. A fare day
   starts when the clocks first reach `day_starts`, and goes on even if they're then put back.
 - The same tap again at the same stop and vehicle, within `repeat_seconds` of the first, is part of
@@ -54,6 +48,8 @@ Each says what the library does until the fare office answers.
 - Taps at the same instant are ordered so that a rider leaves one vehicle before boarding the next,
   a fumble stays with its trip, and the vehicle that they next tap off is boarded last. Names settle
   the rest, so two trips on one vehicle that end at the same instant can cost penalties.
+- If several different taps on come within the slack before one tap off, each follows it. So a rider
+  who tries the wrong tram first pays one penalty, as with true clocks, and not five.
 - An unfinished trip is never part of a transfer. If penalties are capped, it's in its tap's zone.
 - A tap's earliest upload in a run decides whether it's overdue, and later runs don't revisit that.
 - A journey that starts in a closed week never costs more than was settled for it, even if it's an
@@ -62,10 +58,15 @@ Each says what the library does until the fare office answers.
   after that one's deadline. The journey then costs at most its *price at the deadline*, which is
   the tariff's for the taps that had arrived by then, whichever runs they came in. So do that
   week's later journeys.
+- How far a straggler can reach goes by the transfer window of the journey's day, and not its own.
+- If stragglers in two runs join an undercharged journey to another and then split them, it can end
+  at its price at the deadline.
 - An account without `stragglers` has none, so it doesn't know of a waiver from before that field.
 - A journey that overdue taps have lowered, or a penalty that a straggler could have lifted, rises
   again only if it gains a tap that beat its deadline. Neither that nor any other journey near an
-  earlier run's straggler rises for a trip whose taps all missed the deadline.
+  earlier run's straggler rises for a trip whose taps all missed the deadline. So such a
+  journey can stay below its price at the deadline, but is never waived below what was settled.
+- A timely trip that joins such a journey is charged for.
 - An overcharge is refunded before overdue taps count, so their fares can't take its place.
 - An overdue tap leaves a rebuilt journey costing at most the earlier journeys whose first taps it
   holds. So a wholly new journey is free, and so is the second half of one that's split.

@@ -17,7 +17,10 @@ import ./src/trips { UnknownStop }
 // A tariff and its parts.
 pub type Tariff = tariff.Tariff
 pub type InvalidTariff = tariff.InvalidTariff
+pub type ChangeFault = tariff.ChangeFault
 pub type Rules = tariff.Rules
+pub type Change = tariff.Change
+pub type Prices = tariff.Prices
 pub type Transfers = tariff.Transfers
 pub type Penalty = tariff.Penalty
 pub type Cap = tariff.Cap

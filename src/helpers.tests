@@ -32,10 +32,12 @@ pub fn sample_tariff(rules: Rules = sample_rules()) -> Tariff {
   Tariff(rules) catch e { panic("a test's tariff is invalid: {e}") }
 }
 
+pub fn in_january(day: Int) -> time.Date { time.Date.of(2027, 1, day) else panic("not a date") }
+
 // Reads a time such as "4 08:30", which is on Monday 4 January 2027.
 pub fn january(day_and_time: Str) -> Moment {
   (day, some(clock)) = day_and_time.cut(' ') else panic("expected a day and a time")
-  date = time.Date.of(2027, 1, day.to_int() else panic("not a day")) else panic("not a date")
+  date = in_january(day.to_int() else panic("not a day"))
   date.at(time.TimeOfDay.parse(clock) else panic("not a time"))
 }
 

@@ -84,6 +84,42 @@ test "a file that can't be used exits with 2, and says where it's wrong" with sc
   })
 }
 
+fn write_changes(changes: [Str]) {
+  listed = changes.join(", ")
+  write_file("tariff", tariff_file.replace(`"fares"`, `"changes": [` + listed + `], "fares"`))
+}
+
+const fourth_zone = `{"from": "2027-01-06", "stops": {"Airport": 4}, "fares": [220, 330, 500, 600]}`
+
+test "a tariff with a bad change exits with 2, and says which change it is" with scenarios {
+  (sixth, seventh) = (`{"from": "2027-01-06"}`, `{"from": "2027-01-07"}`)
+  too_early = "changes[1], from 2027-01-06: its date has to be later than the one before it"
+  too_few = "there has to be a fare for each number of zones up to 4"
+  cases: List<(List<Str>, Text)> = [
+    ([sixth, sixth], too_early),
+    ([seventh, sixth], too_early),
+    ([sixth, `{"from": "2027-02-30"}`], `"changes[1].from": must be a date, such as 2026-01-02`),
+    (
+      [`{"from": "2027-01-06", "repeat_seconds": 30}`],
+      `"changes[0]": line 9: the name at column 38 isn't allowed here`,
+    ),
+    (
+      [`{"from": "2027-01-06", "stops": {"Harbor": 1}}`],
+      `changes[0], from 2027-01-06: "Harbor" isn't in the main stops, where a new stop belongs`,
+    ),
+    ([`{"from": "2027-01-06", "stops": {"Airport": 4}}`], "changes[0], from 2027-01-06: {too_few}"),
+    (
+      [fourth_zone, `{"from": "2027-01-07", "fares": [220, 330, 500]}`],
+      "changes[1], from 2027-01-07: {too_few}",
+    ),
+  ]
+  (changes, message) = cases[each(0..cases.size)]
+  with_example(() => {
+    write_changes(changes)
+    expect run_command("tariff settled late") == failure(2, "tariff: {message}")
+  })
+}
+
 test "a damaged file is corrected or refused, and never crashes the command" (
   position: u16,
   new_byte: u8?,

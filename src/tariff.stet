@@ -1,6 +1,8 @@
-// The fare office's rules: zones, fares, transfers, penalties and caps.
+// The fare office's rules: zones, fares, transfers, penalties and caps, and the dates on which they
+// change.
 import json { Json }
-import ./calendar { Calendar, CalendarRules }
+import time { Date }
+import ./calendar { Calendar, CalendarRules, Day }
 
 pub type Cents = Int where 0 <= it
 
@@ -40,6 +42,19 @@ pub data Transfers is Json {
 // What a trip costs if its tap on or its tap off is missing.
 pub data Penalty is Json { cents: Price, is_capped: Bool }
 
+// New prices, from the start of a fare day. What's left out carries on from the day before.
+pub data Change {
+  from: Date,
+  fares: List<Price>? = none,
+  penalty: Penalty? = none,
+  transfers: Transfers? = none,
+  caps: List<Cap>? = none,
+  stops: Map<Text, Zone> = Map(),  // just those that move
+}
+
+// A null could mean either no caps or the same ones, so it's refused.
+Change is Json { null_is_none = false }
+
 pub data Rules is Json {
   calendar: CalendarRules,
   stops: Map<Text, Zone>,
@@ -50,32 +65,124 @@ pub data Rules is Json {
   penalty: Penalty,
   caps: List<Cap>,
   clock_slack_seconds: Seconds = 0,  // how far two readers' clocks may disagree at a transfer
+  changes: List<Change> = [],        // in order of date
 }
 
-pub type InvalidTariff = unknown_time_zone(Text) | no_stops | too_few_fares(needed: Int)
+// The settings that a change can replace, as they stand on some day.
+pub data Prices {
+  from: Date?,  // the date of the latest change, if there has been one
+  stops: Map<Text, Zone>,
+  fares: List<Price>,
+  transfers: Transfers,
+  penalty: Penalty,
+  caps: List<Cap>,
+}
+
+// The fare for travel across these zones, which have to lie between the stops.
+pub fn Prices.fare(self, zones: Zones) -> Price { @fares[zones.count() - 1] }
+
+fn Prices.fares_needed(self) -> Int {
+  zones = @stops.values()
+  (some(first), some(last)) = (zones.min(), zones.max()) else return 0
+  Zones { first, last }.count()
+}
+
+fn Prices.after(self, change: Change) -> Prices fails ChangeFault {
+  if @from is some(earlier) and change.from.day_number() <= earlier.day_number() {
+    fail ChangeFault.out_of_order
+  }
+
+  var stops = @stops
+  for stop, zone in change.stops {
+    if not stops.has(stop) { fail ChangeFault.unknown_stop(stop) }
+    stops[stop] = zone
+  }
+
+  next = Prices {
+    from: change.from,
+    stops,
+    fares: change.fares else @fares,
+    transfers: change.transfers else @transfers,
+    penalty: change.penalty else @penalty,
+    caps: change.caps else @caps,
+  }
+
+  needed = next.fares_needed()
+  if next.fares.size < needed { fail ChangeFault.too_few_fares(needed) }
+  next
+}
+
+pub type InvalidTariff =
+  | unknown_time_zone(Text)
+  | no_stops
+  | too_few_fares(needed: Int)
+  | bad_change(index: Size, from: Date, fault: ChangeFault)
+
+pub type ChangeFault = out_of_order | unknown_stop(Text) | too_few_fares(needed: Int)
 
 pub InvalidTariff is Shown {
   fn text(self) -> Text {
     match self {
       :unknown_time_zone(name) => "there's no time zone {json.quote(name)}"
       :no_stops => "there are no stops"
-      :too_few_fares(needed) => "there has to be a fare for each number of zones up to {needed}"
+      :too_few_fares(needed) => ask_for_fares(needed)
+      :bad_change(index, from, fault) => "changes[{index}], from {from}: {fault.explanation()}"
     }
   }
 }
 
-// Rules that have been checked, so that any journey between their stops has a fare.
-pub type Tariff { pub readonly rules: Rules, pub readonly calendar: Calendar }
+fn ChangeFault.explanation(self) -> Text {
+  match self {
+    :out_of_order => "its date has to be later than the one before it"
+    :unknown_stop(stop) => "{json.quote(stop)} isn't in the main stops, where a new stop belongs"
+    :too_few_fares(needed) => ask_for_fares(needed)
+  }
+}
+
+fn ask_for_fares(needed: Int) -> Text {
+  "there has to be a fare for each number of zones up to {needed}"
+}
+
+// Rules that have been checked, so that any journey between their stops has a fare on any day.
+pub type Tariff {
+  pub readonly rules: Rules,
+  pub readonly calendar: Calendar,
+  schedule: List<Prices>,  // the main prices, and then those after each change
+  change_days: List<Day>,
+}
 
 pub fn Tariff.new(take rules: Rules) -> Tariff fails InvalidTariff {
   calendar =
     Calendar.of(rules.calendar) else fail InvalidTariff.unknown_time_zone(rules.calendar.time_zone)
-  zones = rules.stops.values()
-  (some(first), some(last)) = (zones.min(), zones.max()) else fail InvalidTariff.no_stops
-  needed = Zones { first, last }.count()
+  if rules.stops.is_empty() { fail InvalidTariff.no_stops }
+
+  main = Prices {
+    from: none,
+    stops: rules.stops,
+    fares: rules.fares,
+    transfers: rules.transfers,
+    penalty: rules.penalty,
+    caps: rules.caps,
+  }
+
+  needed = main.fares_needed()
   if rules.fares.size < needed { fail InvalidTariff.too_few_fares(needed) }
 
-  Tariff { rules, calendar }
+  var schedule: List<Prices> = [main]
+  for i, change in rules.changes {
+    next = schedule[i].after(change) catch fault {
+      fail InvalidTariff.bad_change(i, change.from, fault)
+    }
+
+    schedule.push(next)
+  }
+
+  change_days: List<Day> = rules.changes.map(change => change.from.day_number())
+  Tariff { rules, calendar, schedule, change_days }
+}
+
+pub fn Tariff.prices_on(self, day: Day) -> read Prices {
+  @schedule[@change_days.partition_point(first => first <= day)]
 }
 
 // The fare for travel across these zones, which have to lie between the tariff's stops.

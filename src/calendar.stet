@@ -40,8 +40,9 @@ fn Calendar.day_shown(self, at: Moment) -> Day {
 }
 
 // Returns the first day of the fare week.
-pub fn Calendar.week_of(self, at: Moment) -> Day {
-  day = @day_of(at)
+pub fn Calendar.week_of(self, at: Moment) -> Day { @week_with(@day_of(at)) }
+
+pub fn Calendar.week_with(self, day: Day) -> Day {
   weekday = day + Int(Weekday.thursday)  // Day 0 was a Thursday.
   day - (weekday - Int(@rules.week_starts)).floor_mod(7)
 }

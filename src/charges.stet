@@ -33,7 +33,8 @@ pub fn settle(charges: [Charge]) -> List<SettledJourney> {
 // The claims' own statement of which journeys a cap covers. Keep it apart from `caps.period_of`.
 pub spec fn counts_toward(tariff: Tariff, cap: Cap, period: Day, journey: Journey) -> Bool {
   start = journey.taps[0].at
-  (journey.outcome is :complete or tariff.rules.penalty.is_capped)
+  (journey.outcome is :complete
+      or tariff.prices_on(tariff.calendar.day_of(start)).penalty.is_capped)
     and (if cap.zones is some(zones) {
       zones.first <= journey.zones.first and journey.zones.last <= zones.last
     } else {

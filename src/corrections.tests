@@ -265,7 +265,6 @@ test "waived overdue fares fill no cap in the price at the deadline" {
   expect outcome(account, transfer) == (0, [0, 0, 0, 0, 200])
 }
 
-// NOTES.md asks the fare office about this.
 test "stragglers that join two journeys and later split them can put an undercharge right" {
   account = settled([(ride("11 03:40"), 50), ([off("11 04:30", "d", "tram")], 500)])
   joined = corrected(account, uploaded([on("11 04:10", "b", "tram")], "15 12:00")).account()

@@ -1,7 +1,9 @@
 // Joins trips into journeys, and works out what each costs before any cap.
 import json { Json }
+import time { Date }
+import ./calendar { Day }
 import ./caps { Travel }
-import ./tariff { Cents, Rules, Tariff, Zones }
+import ./tariff { Cents, Prices, Tariff, Transfers, Zones }
 import ./trips { Outcome, Tap, Trip }
 
 pub type Taps = List<Tap> where it.size > 0, "can't be empty"
@@ -17,52 +19,79 @@ pub data Journey {
   zones: Zones,
   transfers: Size,
   fare: Cents,
+  prices_from: Date?,  // the latest change that's in force on its day
   legs: List<Leg> = [],
 }
 
-Journey is Json { skip legs }
+Journey is Json {
+  skip legs
+  writes_null = true
+}
 
 // A journey belongs to the day and the week in which it starts.
 pub fn Journey.start(self) -> Moment { @taps[0].at }
 
 pub fn Journey.travel(self, tariff: Tariff) -> Travel {
-  travel_at(tariff, @start(), @outcome, @zones, @fare)
+  travel_on(tariff, tariff.calendar.day_of(@start()), @outcome, @zones, @fare)
 }
 
-fn travel_at(tariff: Tariff, start: Moment, outcome: Outcome, zones: Zones, fare: Cents) -> Travel {
+fn travel_on(tariff: Tariff, day: Day, outcome: Outcome, zones: Zones, fare: Cents) -> Travel {
   Travel {
-    day: tariff.calendar.day_of(start),
-    week: tariff.calendar.week_of(start),
-    is_capped: outcome is :complete or tariff.rules.penalty.is_capped,
+    day,
+    week: tariff.calendar.week_with(day),
+    is_capped: outcome is :complete or tariff.prices_on(day).penalty.is_capped,
     zones,
     fare,
   }
 }
 
-// A journey's zones are those of its taps, and its fare is the tariff's, or the penalty.
+// A journey's zones are those of its taps, and its fare is the tariff's, or the penalty. They all
+// go by the day of its first tap.
 pub spec fn has_right_fare(tariff: Tariff, journey: Journey) -> Bool {
   legs = journey.legs
-  trips.spans(tariff.rules, journey.taps, journey.zones)
+  prices = tariff.prices_on(tariff.calendar.day_of(journey.taps[0].at))
+  trips.spans(prices, journey.taps, journey.zones)
+    and journey.prices_from == prices.from
     and legs.size == journey.transfers + 1
-    and legs[0].so_far == legs[0].alone
     and legs[legs.size - 1].so_far == journey.travel(tariff)
     and if journey.outcome is :complete {
-      (every leg in legs { leg.alone.fare == listed_fare(tariff, leg.alone.zones) })
-        and every i in 1..legs.size { is_joined(tariff, i, legs[i - 1].so_far, legs[i]) }
+      are_joined(tariff, prices, journey.taps, legs)
     } else {
-      journey.transfers == 0 and journey.fare == tariff.rules.penalty.cents
+      journey.transfers == 0
+        and legs[0].so_far == legs[0].alone
+        and journey.fare == prices.penalty.cents
     }
 }
 
-spec fn listed_fare(tariff: Tariff, zones: Zones) -> Int {
-  tariff.rules.fares.get(zones.last - zones.first) else 0
+spec fn listed_fare(prices: Prices, zones: Zones) -> Int {
+  prices.fares.get(zones.last - zones.first) else 0
+}
+
+// A finished trip by itself goes by the day of its own first tap.
+spec fn is_priced_alone(tariff: Tariff, taps: [Tap], alone: Travel) -> Bool {
+  first = taps.first() else return false
+  prices = tariff.prices_on(tariff.calendar.day_of(first.at))
+  alone.day == tariff.calendar.day_of(first.at)
+    and alone.week == tariff.calendar.week_of(first.at)
+    and alone.is_capped
+    and trips.spans(prices, taps, alone.zones)
+    and alone.fare == listed_fare(prices, alone.zones)
 }
 
 // With one more trip, a journey costs the lower of one fare with its fees, and the two fares apart.
-spec fn is_joined(tariff: Tariff, transfers: Int, before: Travel, leg: Leg) -> Bool {
-  through = listed_fare(tariff, leg.so_far.zones) + transfers * tariff.rules.transfers.fee
-  leg.so_far.zones == before.zones.widened(leg.alone.zones)
-    and leg.so_far.fare == min(through, before.fare + leg.alone.fare)
+spec fn are_joined(tariff: Tariff, prices: Prices, taps: [Tap], legs: [Leg]) -> Bool {
+  leg = legs.last() else return taps.is_empty()
+  (earlier, from) = (legs[..legs.size - 1], taps.size - leg.tap_count)
+  through = listed_fare(prices, leg.so_far.zones) + earlier.size * prices.transfers.fee
+  from >= 0
+    and are_joined(tariff, prices, taps[..from], earlier)
+    and is_priced_alone(tariff, taps[from..], leg.alone)
+    and if earlier.last() is some(before) {
+      trips.spans(prices, taps, leg.so_far.zones)
+        and leg.so_far.fare == min(through, before.so_far.fare + leg.alone.fare)
+    } else {
+      leg.so_far == leg.alone
+    }
 }
 
 // Returns a rider's journeys in order of time. The taps may be in any order.
@@ -99,32 +128,37 @@ fn first_journey(tariff: Tariff, taps: [Tap]) -> Journey {
     result.taps.size <= taps.size and result.taps == taps[..result.taps.size]
   }
 
-  rules = tariff.rules
-  first = trips.first_trip(rules, taps)
+  day = tariff.calendar.day_of(taps[0].at)
+  prices = tariff.prices_on(day)
+  first = trips.first_trip(tariff.rules, prices, taps)
   var journey = Journey {
     taps: taps[..first.tap_count],
     outcome: first.outcome,
     zones: first.zones,
     transfers: 0,
-    fare: if first.outcome is :complete { tariff.fare(first.zones) } else { rules.penalty.cents },
+    fare: if first.outcome is :complete { prices.fare(first.zones) } else { prices.penalty.cents },
+    prices_from: prices.from,
   }
 
-  start = journey.travel(tariff)
+  start = travel_on(tariff, day, journey.outcome, journey.zones, journey.fare)
   journey.legs.push(Leg { tap_count: first.tap_count, alone: start, so_far: start })
   while journey.taps.size < taps.size {
     invariant has_right_fare(tariff, journey)
     invariant start == Travel { ..journey.travel(tariff), zones: start.zones, fare: start.fare }
 
     rest = taps[journey.taps.size..]
-    next = trips.first_trip(rules, rest)
-    if next.outcome is not :complete or not journey.allows_transfer(rules, rest[0].at) { break }
-    journey.fare = joined_fare(tariff, journey, next)
+    if not journey.allows_transfer(prices.transfers, rest[0].at) { break }
+    next = trips.first_trip(tariff.rules, prices, rest)
+    if next.outcome is not :complete { break }
+
+    alone = by_itself(tariff, rest[..next.tap_count])
+    journey.fare = joined_fare(prices, journey, next, alone.fare)
     journey.zones = journey.zones.widened(next.zones)
     journey.transfers += 1
     journey.taps.extend(rest[..next.tap_count])
     journey.legs.push(Leg {
       tap_count: next.tap_count,
-      alone: travel_at(tariff, rest[0].at, :complete, next.zones, tariff.fare(next.zones)),
+      alone,
       so_far: Travel { ..start, zones: journey.zones, fare: journey.fare },
     })
   }
@@ -132,17 +166,30 @@ fn first_journey(tariff: Tariff, taps: [Tap]) -> Journey {
   journey
 }
 
-fn Journey.allows_transfer(self, rules: Rules, boarded: Moment) -> Bool {
+// Prices a finished trip by its own day, which may be after a change that its journey's isn't.
+fn by_itself(tariff: Tariff, trip: [Tap]) -> Travel {
+  require trip.size > 0
+
+  claim if trips.has_stops(tariff.rules, trip) { succeeds }
+  claim if succeeds { is_priced_alone(tariff, trip, result) }
+
+  day = tariff.calendar.day_of(trip[0].at)
+  prices = tariff.prices_on(day)
+  zones = trips.zones_of(prices, trip)
+  travel_on(tariff, day, :complete, zones, prices.fare(zones))
+}
+
+fn Journey.allows_transfer(self, rules: Transfers, boarded: Moment) -> Bool {
   @outcome is :complete
-    and @transfers < rules.transfers.max_count
-    and boarded - @start() <= 1m * Int(rules.transfers.window_minutes)
+    and @transfers < rules.max_count
+    and boarded - @start() <= 1m * Int(rules.window_minutes)
 }
 
 // One fare covers all of the zones, unless it's cheaper to pay for the next trip separately.
-fn joined_fare(tariff: Tariff, journey: Journey, next: Trip) -> Cents {
-  claim result <= journey.fare + tariff.fare(next.zones)
+fn joined_fare(prices: Prices, journey: Journey, next: Trip, separately: Cents) -> Cents {
+  claim result <= journey.fare + separately
 
-  fees = tariff.rules.transfers.fee * (journey.transfers + 1)
-  through = tariff.fare(journey.zones.widened(next.zones)) + fees
-  min(through, journey.fare + tariff.fare(next.zones))
+  fees = prices.transfers.fee * (journey.transfers + 1)
+  through = prices.fare(journey.zones.widened(next.zones)) + fees
+  min(through, journey.fare + separately)
 }

@@ -1,5 +1,6 @@
 import random
 import ./helpers { january, off, on, ride, sample_rules, sample_tariff }
+import ./tariff { Rules }
 
 fn fares(taps: [Tap], rules: Rules = sample_rules()) -> List<Int> {
   assemble(sample_tariff(rules), taps).map(journey => journey.fare)
@@ -17,6 +18,7 @@ test "a transfer joins two trips under one fare and a fee" {
       zones: Zones { first: 1, last: 2 },
       transfers: 1,
       fare: 325,
+      prices_from: none,
       legs: [
         Leg { tap_count: 2, alone: first, so_far: first },
         Leg { tap_count: 2, alone: second, so_far: Travel { ..second, fare: 325 } },
@@ -157,7 +159,6 @@ test "the slack doesn't take a later trip's tap off for a repeat" {
     == [250]
 }
 
-// NOTES.md asks the fare office about this.
 test "each of two early taps on counts as following the tap off" {
   tram = [on("4 08:09:55", "b", "tram"), off("4 08:20", "a", "tram")]
   expect fares(ride("4 08:00") + [on("4 08:09", "b", "ferry")] + tram, with_slack())

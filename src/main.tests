@@ -1,7 +1,7 @@
 // These tests run the real main on a simulated machine, with the files in example/.
 import server/scenarios { CommandResult, run_command, write_file }
 import ../fares { Correction }
-import ./helpers { on, settled }
+import ./helpers { on, ride, settled }
 
 const tariff_file: Str = embed "../example/tariff.json"
 const settled_file: Str = embed "../example/settled.json"
@@ -90,6 +90,28 @@ fn write_changes(changes: [Str]) {
 }
 
 const fourth_zone = `{"from": "2027-01-06", "stops": {"Airport": 4}, "fares": [220, 330, 500, 600]}`
+
+test "only a journey that has a change in force names its date" with scenarios {
+  with_example(() => {
+    write_changes([`{"from": "2027-01-11", "fares": [220, 330, 500]}`])
+    paid = ["4 08:00", "5 08:00"].map(at => (ride(at, "Market", "Station"), 200))
+    write_file("settled", json.encode([settled(paid)]))
+    rows = ["08:00:00Z,on,Market", "08:10:00Z,off,Station"].map(
+      tap => "ann,2027-01-12T{tap},bus,2027-01-13T12:00:00Z\n"
+    )
+    write_file("late", header + rows.join(""))
+
+    text = run_command("tariff settled late").stdout
+    expect text.starts_with("ann: collect 2.20\n") and text.count("prices from") == 1
+    expect text.ends_with("2.20  fare 2.20, prices from 2027-01-11\n")
+
+    printed = run_command("tariff settled late --print json").stdout
+    expect printed.count(`"fare":200,"prices_from":null}`) == 2
+    expect printed.count(`"fare":220,"prices_from":"2027-01-11"}`) == 1
+    expect printed.count("null") == 2
+    expect not run_command("tariff settled late --print accounts").stdout.contains("prices_from")
+  })
+}
 
 test "a tariff with a bad change exits with 2, and says which change it is" with scenarios {
   (sixth, seventh) = (`{"from": "2027-01-06"}`, `{"from": "2027-01-07"}`)

@@ -97,6 +97,8 @@ fn reasons(charge: Charge) -> Text {
     parts.push("{money(charge.waived)} waived after the deadline")
   }
 
+  if journey.prices_from is some(date) { parts.push("prices from {date}") }
+
   parts.join(", ")
 }
 

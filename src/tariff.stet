@@ -184,6 +184,3 @@ pub fn Tariff.new(take rules: Rules) -> Tariff fails InvalidTariff {
 pub fn Tariff.prices_on(self, day: Day) -> read Prices {
   @schedule[@change_days.partition_point(first => first <= day)]
 }
-
-// The fare for travel across these zones, which have to lie between the tariff's stops.
-pub fn Tariff.fare(self, zones: Zones) -> Price { @rules.fares[zones.count() - 1] }

@@ -1,9 +1,10 @@
 import ./helpers { in_january, sample_rules, sample_tariff }
 
 test "a fare goes by how many zones are crossed" {
-  expect sample_tariff().fare(Zones.only(3)) == 200
-  expect sample_tariff().fare(Zones.only(3).widened(Zones.only(2))) == 300
-  expect sample_tariff().fare(Zones.only(1).widened(Zones.only(3))) == 450
+  prices = copy sample_tariff().prices_on(0)
+  expect prices.fare(Zones.only(3)) == 200
+  expect prices.fare(Zones.only(3).widened(Zones.only(2))) == 300
+  expect prices.fare(Zones.only(1).widened(Zones.only(3))) == 450
 }
 
 test "a tariff that couldn't price every journey is refused" {

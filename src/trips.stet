@@ -1,6 +1,6 @@
 // Taps, and how they pair up into trips. A trip is a ride on one vehicle.
 import json { Json }
-import ./tariff { Rules, Tariff, Zones }
+import ./tariff { Prices, Rules, Zones }
 
 pub type Name = Text where it.size > 0, "can't be empty"
 
@@ -172,8 +172,8 @@ fn after_repeats(rules: Rules, taps: [Tap], from: Size) -> Size {
   next
 }
 
-fn zone_of(rules: Rules, tap: Tap) -> Zones {
-  Zones.only(rules.stops.get(tap.stop) else fail UnknownStop { stop: tap.stop })
+fn zone_of(prices: Prices, tap: Tap) -> Zones {
+  Zones.only(prices.stops.get(tap.stop) else fail UnknownStop { stop: tap.stop })
 }
 
 pub spec fn has_stops(rules: Rules, taps: [Tap]) -> Bool {
@@ -181,28 +181,45 @@ pub spec fn has_stops(rules: Rules, taps: [Tap]) -> Bool {
 }
 
 // The zones run from the lowest of the taps' stops to the highest.
-pub spec fn spans(rules: Rules, taps: [Tap], zones: Zones) -> Bool {
-  taps.all(tap => rules.stops.get(tap.stop) is some(zone) and zones.first <= zone <= zones.last)
-    and taps.any(tap => rules.stops.get(tap.stop) == zones.first)
-    and taps.any(tap => rules.stops.get(tap.stop) == zones.last)
+pub spec fn spans(prices: Prices, taps: [Tap], zones: Zones) -> Bool {
+  taps.all(tap => prices.stops.get(tap.stop) is some(zone) and zones.first <= zone <= zones.last)
+    and taps.any(tap => prices.stops.get(tap.stop) == zones.first)
+    and taps.any(tap => prices.stops.get(tap.stop) == zones.last)
 }
 
-// Returns the trip that these taps begin with. They have to be in order.
-pub fn first_trip(rules: Rules, taps: [Tap]) -> Trip {
+pub fn zones_of(prices: Prices, taps: [Tap]) -> Zones {
   require taps.size > 0
 
-  claim if has_stops(rules, taps) { succeeds }
+  claim if taps.all(tap => prices.stops.has(tap.stop)) { succeeds }
+  claim if succeeds { spans(prices, taps, result) }
+
+  var zones = zone_of(prices, taps[0])
+  for i in 1..taps.size {
+    invariant spans(prices, taps[..i], zones)
+
+    zones = zones.widened(zone_of(prices, taps[i]))
+  }
+
+  zones
+}
+
+// Returns the trip that these taps begin with, in the zones of these prices. The taps have to be in
+// order.
+pub fn first_trip(rules: Rules, prices: Prices, taps: [Tap]) -> Trip {
+  require taps.size > 0
+
+  claim if taps.all(tap => prices.stops.has(tap.stop)) { succeeds }
   claim if succeeds { 0 < result.tap_count <= taps.size }
-  claim if succeeds { spans(rules, taps[..result.tap_count], result.zones) }
+  claim if succeeds { spans(prices, taps[..result.tap_count], result.zones) }
 
   start = taps[0]
-  zones = zone_of(rules, start)
+  zones = zone_of(prices, start)
   next = after_repeats(rules, taps, 0)
   if next < taps.size and ends_trip(rules, start, taps[next]) {
     return Trip {
       tap_count: after_repeats(rules, taps, next),
       outcome: :complete,
-      zones: zones.widened(zone_of(rules, taps[next])),
+      zones: zones.widened(zone_of(prices, taps[next])),
     }
   }
 

@@ -1,7 +1,9 @@
 import random
-import ./helpers { off, on, sample_rules }
+import ./helpers { off, on, sample_rules, sample_tariff }
 
-fn trip(taps: [Tap]) -> Trip { first_trip(sample_rules(), taps) }
+fn trip(taps: [Tap]) -> Trip {
+  first_trip(sample_rules(), sample_tariff().prices_on(0), taps)
+}
 
 test "a tap on and the next tap off make a trip" {
   expect trip([on("4 08:00", "d"), off("4 09:30", "c"), on("4 10:00")])

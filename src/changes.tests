@@ -1,0 +1,104 @@
+// Changes of prices, on the example tariff.
+import json
+import time
+import ../fares { Account, Correction, Tap, Upload }
+import ./helpers { in_january, off, on, ride, sample_tariff, settled, uploaded }
+import ./tariff { Cap, Change, Penalty, Rules, Tariff, Transfers, Zone }
+
+const example_file: Str = embed "../example/tariff.json"
+
+fn example(changes: List<Change>) -> Tariff {
+  sample_tariff(Rules { ..json.decode_strict<Rules>(example_file), changes })
+}
+
+fn rise(day: Int) -> Change { Change { from: in_january(day), fares: [220, 330, 500] } }
+fn cut(day: Int) -> Change { Change { from: in_january(day), fares: [100, 150, 200] } }
+
+fn bus(at: Str, to: Str = "Station") -> List<Tap> { ride(at, "Market", to) }
+
+fn tram(day: Int) -> List<Tap> {
+  [on("{day} 04:10", "Station", "tram"), off("{day} 04:20", "Airport", "tram")]
+}
+
+fn corrected(changes: List<Change>, account: Account, late: [Upload]) -> Correction {
+  fares.correct(example(changes), [account], late)[0]
+}
+
+// Corrects a new rider whose taps each arrive a day after they're made.
+fn first_run(changes: List<Change>, taps: [Tap]) -> Correction {
+  corrected(
+    changes,
+    settled([]),
+    taps.map(tap => Upload { rider: "ann", tap, received: tap.at + 24h }),
+  )
+}
+
+fn amounts(made: Correction) -> List<Int> { made.after.map(each => each.charged) }
+fn waivers(made: Correction) -> List<Int> { made.after.map(each => each.waived) }
+fn dates(made: Correction) -> List<time.Date?> { made.after.map(each => each.journey.prices_from) }
+
+test "a rise or a cut leaves the earlier rides as they were settled" {
+  account = settled([(bus("4 08:00"), 200), (bus("5 08:00"), 200)])
+  (change, fare) = each((rise(11), 220), (cut(11), 100))
+  made = corrected([change], account, uploaded(bus("12 08:00"), "13 12:00"))
+  expect (made.adjustment, amounts(made)) == (fare, [200, 200, fare])
+  expect dates(made) == [none, none, in_january(11)]
+}
+
+test "a change starts with its fare day by the local clock, and carries on through the next" {
+  (first, third) = (try time.Date.of(2027, 7, 1), try time.Date.of(2027, 7, 3))
+  changes: List<Change> = [
+    Change { from: first, penalty: Penalty { cents: 800, is_capped: false } },
+    Change { ..rise(1), from: third },
+  ]
+  cases: List<(Str, Int, time.Date?)> = [
+    ("2027-07-01T02:59:59Z", 500, none),
+    ("2027-07-01T03:00:00Z", 800, first),
+    ("2027-07-03T08:00:00Z", 800, third),
+  ]
+  for (at, cents, from) in cases {
+    made = first_run(changes, [Tap { ..on("4 08:00", "Market"), at: try time.parse(at) }])
+    expect (amounts(made), dates(made)) == ([cents], [from])
+  }
+}
+
+test "a journey across a change keeps its day's rules, and its later trip is compared at the new" {
+  no_window = Transfers { window_minutes: 0, max_count: 2, fee: 50 }
+  (change, fare) = each((Change { ..rise(6), transfers: no_window }, 475), (cut(6), 400))
+  made = first_run([change], bus("6 03:40") + tram(6))
+  expect (amounts(made), dates(made)) == ([fare], [none])
+}
+
+test "a trip by itself has the zones of its own day, and its journey has those of the first" {
+  moved = Change { from: in_january(6), stops: Map.of_pairs([("Airport", 1)]) }
+  [joined] = first_run([moved], bus("6 03:40") + tram(6)).after else panic("not one journey")
+  expect (joined.charged, joined.journey.zones.last) == (400, 3)
+}
+
+test "a stop that moves takes the fares and the caps of its new zone" {
+  moved = Change { from: in_january(6), stops: Map.of_pairs([("Hospital", 1)]) }
+  taps = ["5 08:00", "6 08:00", "6 12:00", "6 17:00"].flat_map(at => bus(at, "Hospital"))
+  made = first_run([moved], taps)
+  expect amounts(made) == [300, 200, 200, 150]
+  expect made.after[3].capped_by == example([]).rules.caps[0]
+}
+
+test "a stop can move to a new zone, if the change gives a fare for it" {
+  stops: Map<Text, Zone> = Map.of_pairs([("Airport", 4)])
+  moved = Change { from: in_january(6), stops, fares: [220, 330, 500, 600] }
+  expect amounts(first_run([moved], bus("6 08:00", "Airport"))) == [600]
+}
+
+test "an overdue tap off finishes its ride at the prices of that ride's day" {
+  account = settled([(bus("4 08:00")[..1], 500)])
+  made = corrected([rise(11)], account, uploaded(bus("4 08:00")[1..], "20 12:00"))
+  expect made.adjustment == -300
+}
+
+test "a change that's entered after its date is collected only in open weeks, but always refunded" {
+  account = settled([(bus("4 08:00"), 200), (bus("11 08:00"), 200)])
+  late = uploaded(bus("12 08:00"), "15 12:00")
+  made = corrected([rise(4)], account, late)
+  expect (made.adjustment, amounts(made), waivers(made)) == (240, [200, 220, 220], [20, 0, 0])
+  expect amounts(corrected([cut(4)], account, late)) == [100, 100, 100]
+}

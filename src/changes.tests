@@ -3,7 +3,7 @@ import json
 import time
 import ../fares { Account, Correction, Tap, Upload }
 import ./helpers { in_january, off, on, ride, sample_tariff, settled, uploaded }
-import ./tariff { Cap, Change, Penalty, Rules, Tariff, Transfers, Zone }
+import ./tariff { Cap, Change, Penalty, Price, Rules, Tariff, Transfers, Zone }
 
 const example_file: Str = embed "../example/tariff.json"
 
@@ -101,4 +101,33 @@ test "a change that's entered after its date is collected only in open weeks, bu
   made = corrected([rise(4)], account, late)
   expect (made.adjustment, amounts(made), waivers(made)) == (240, [200, 220, 220], [20, 0, 0])
   expect amounts(corrected([cut(4)], account, late)) == [100, 100, 100]
+}
+
+fn daily(cents: Price) -> Cap { Cap { period: :daily, cents, zones: none } }
+fn weekly(cents: Price) -> Cap { Cap { period: :weekly, cents, zones: none } }
+
+test "a midweek change brings its daily caps at once, and its weekly caps the week after" {
+  taps = [5, 6, 7, 8, 11, 12, 13, 14, 15, 16].flat_map(day => bus("{day} 08:00", "Airport"))
+  change = Change { from: in_january(6), caps: [daily(400), weekly(2000)] }
+  expect amounts(first_run([change], taps)) == [450, 400, 350, 0, 400, 400, 400, 400, 400, 0]
+  expect amounts(first_run([Change { ..change, caps: [] }], taps))
+    == [450, 450, 300, 0, 450, 450, 450, 450, 450, 450]
+}
+
+test "a change on a week's first day brings its weekly caps at once" {
+  taps = bus("11 03:40", "Airport") + bus("11 08:00", "Airport") + bus("12 08:00")
+  change = Change { from: in_january(11), caps: [weekly(300)] }
+  expect amounts(first_run([change], taps)) == [450, 300, 0]
+}
+
+test "a transfer across a change adds no more than the new caps would let its trip be charged" {
+  change = Change { from: in_january(6), caps: [daily(100)] }
+  [joined] = first_run([change], bus("6 03:40") + tram(6)).after else panic("not one journey")
+  expect (joined.charged, joined.transfer_discount) == (300, 175)
+}
+
+test "of two caps that are as tight, the one that's listed first is named" {
+  (first, second) = each((daily(100), weekly(100)), (weekly(100), daily(100)))
+  changes: List<Change> = [Change { from: in_january(4), caps: [first, second] }, rise(5)]
+  expect first_run(changes, bus(each("4 08:00", "5 08:00"))).after[0].capped_by == first
 }

@@ -56,9 +56,12 @@ pub spec fn paid_toward(tariff: Tariff, cap: Cap, period: Day, charges: [Charge]
   })
 }
 
+// A day is held to the daily caps of that day, and a week to the weekly caps of its first day.
 pub spec fn keeps_caps(tariff: Tariff, charges: [Charge]) -> Bool {
-  every cap in tariff.rules.caps {
-    every period: Day { paid_toward(tariff, cap, period, charges) <= cap.cents }
+  every period: Day {
+    every cap in tariff.prices_on(period).caps {
+      paid_toward(tariff, cap, period, charges) <= cap.cents
+    }
   }
 }
 
@@ -70,7 +73,7 @@ pub spec fn payments(tariff: Tariff, charges: [Charge]) -> [Payment] {
 pub spec fn has_just_discount(tariff: Tariff, earlier: [Charge], next: Charge) -> Bool {
   cap = next.capped_by else return next.cap_discount == 0
   period = caps.period_of(cap, next.journey.travel(tariff)) else return false
-  tariff.rules.caps.has(cap)
+  tariff.prices_on(period).caps.has(cap)
     and counts_toward(tariff, cap, period, next.journey)
     and paid_toward(tariff, cap, period, earlier) + next.journey.fare - next.cap_discount
       == cap.cents
@@ -100,9 +103,9 @@ pub spec fn owed_for(tariff: Tariff, earlier: [Charge], journey: Journey) -> Int
   travel = journey.travel(tariff)
   apart = transfers.week_without_transfers(tariff, travel.week, journeys_of(earlier) + [journey])
   min(
-    caps.capped_fare(tariff.rules.caps, paid, travel),
+    caps.capped_fare(tariff, paid, travel),
     min(
-      transfers.trip_by_trip(tariff.rules.caps, paid, journey.legs),
+      transfers.trip_by_trip(tariff, paid, journey.legs),
       apart - paid_in(tariff, travel.week, earlier),
     ),
   )
@@ -122,7 +125,7 @@ pub spec fn are_priced(tariff: Tariff, charges: [Charge]) -> Bool {
 // The rider pays no more than if every trip were a journey by itself, in all and in each week.
 pub spec fn beats_separate_trips(tariff: Tariff, charges: [Charge]) -> Bool {
   made = journeys_of(charges)
-  total(charges) <= transfers.cost_without_transfers(tariff.rules.caps, made) and every week: Day {
+  total(charges) <= transfers.cost_without_transfers(tariff, made) and every week: Day {
     paid_in(tariff, week, charges) <= transfers.week_without_transfers(tariff, week, made)
   }
 }
@@ -160,15 +163,15 @@ pub fn charge(tariff: Tariff, journeys: [Journey], limits: [Cents]) -> List<Char
 
   claim total(result) <= limits.sum()
 
-  var meters = Meters(tariff.rules.caps), charges = List<Charge>()
+  var meters = Meters(tariff), charges = List<Charge>()
 
   // A transfer can also keep a cap from filling, and so make a later journey dearer. So the trips
   // are charged separately too, and no week's journeys get ahead of what their trips came to.
-  var apart = Meters(tariff.rules.caps), saved = Map<Day, Cents>()
+  var apart = Meters(tariff), saved = Map<Day, Cents>()
   for i, journey in journeys {
-    invariant meters.caps == tariff.rules.caps and meters.paid == payments(tariff, charges)
-    invariant apart.caps == tariff.rules.caps
-      and apart.paid == transfers.without_transfers(apart.caps, journeys[..i])
+    invariant identical(meters.tariff, tariff) and meters.paid == payments(tariff, charges)
+    invariant identical(apart.tariff, tariff)
+      and apart.paid == transfers.without_transfers(tariff, journeys[..i])
     invariant journeys_of(charges) == journeys[..i]
     invariant total(charges) + saved.values().sum() == apart.paid.sum(each => each.cents)
     invariant every week: Day {

@@ -3,25 +3,25 @@
 import ./calendar { Day }
 import ./caps { Meters, Payment, capped_fare }
 import ./journeys { Journey, Leg }
-import ./tariff { Cap, Cents, Tariff }
+import ./tariff { Cents, Tariff }
 
 // What a journey may cost after these payments, if no transfer adds more than the caps would let
 // that trip be charged as a new journey.
-pub spec fn trip_by_trip(in_force: [Cap], paid: [Payment], legs: [Leg]) -> Int {
+pub spec fn trip_by_trip(tariff: Tariff, paid: [Payment], legs: [Leg]) -> Int {
   last = legs.last() else return 0
-  joined = capped_fare(in_force, paid, last.so_far)
+  joined = capped_fare(tariff, paid, last.so_far)
   if legs.size == 1 { return joined }
 
   so_far = Payment {
     travel: legs[legs.size - 2].so_far,
-    cents: trip_by_trip(in_force, paid, legs[..legs.size - 1]),
+    cents: trip_by_trip(tariff, paid, legs[..legs.size - 1]),
   }
 
-  min(joined, so_far.cents + capped_fare(in_force, paid + [so_far], last.alone))
+  min(joined, so_far.cents + capped_fare(tariff, paid + [so_far], last.alone))
 }
 
 pub fn limit(meters: Meters, legs: [Leg]) -> Cents {
-  claim result == trip_by_trip(meters.caps, meters.paid, legs)
+  claim result == trip_by_trip(meters.tariff, meters.paid, legs)
 
   var owed = 0
   for i, leg in legs {
@@ -37,36 +37,35 @@ pub fn limit(meters: Meters, legs: [Leg]) -> Cents {
 }
 
 // These payments, followed by one for each trip as if it were a journey by itself.
-pub spec fn paid_apart(in_force: [Cap], paid: [Payment], legs: [Leg]) -> [Payment] {
+pub spec fn paid_apart(tariff: Tariff, paid: [Payment], legs: [Leg]) -> [Payment] {
   last = legs.last() else return paid
-  before = paid_apart(in_force, paid, legs[..legs.size - 1])
-  before + [Payment { travel: last.alone, cents: capped_fare(in_force, before, last.alone) }]
+  before = paid_apart(tariff, paid, legs[..legs.size - 1])
+  before + [Payment { travel: last.alone, cents: capped_fare(tariff, before, last.alone) }]
 }
 
 // What the rider would have paid for these journeys' trips if there were no transfers.
-pub spec fn without_transfers(in_force: [Cap], made: [Journey]) -> [Payment] {
+pub spec fn without_transfers(tariff: Tariff, made: [Journey]) -> [Payment] {
   last = made.last() else return []
-  paid_apart(in_force, without_transfers(in_force, made[..made.size - 1]), last.legs)
+  paid_apart(tariff, without_transfers(tariff, made[..made.size - 1]), last.legs)
 }
 
-pub spec fn cost_without_transfers(in_force: [Cap], made: [Journey]) -> Int {
-  without_transfers(in_force, made).sum(each => each.cents)
+pub spec fn cost_without_transfers(tariff: Tariff, made: [Journey]) -> Int {
+  without_transfers(tariff, made).sum(each => each.cents)
 }
 
 // The part of that cost which is for the trips of one week's journeys.
 pub spec fn week_without_transfers(tariff: Tariff, week: Day, made: [Journey]) -> Int {
   last = made.last() else return 0
   earlier = made[..made.size - 1]
-  in_force = tariff.rules.caps
-  own = cost_without_transfers(in_force, made) - cost_without_transfers(in_force, earlier)
+  own = cost_without_transfers(tariff, made) - cost_without_transfers(tariff, earlier)
   week_without_transfers(tariff, week, earlier)
     + if last.travel(tariff).week == week { own } else { 0 }
 }
 
 // Charges each trip as if it were a journey by itself, and returns what they come to.
 pub fn charge_apart(edit meters: Meters, legs: [Leg]) -> Cents {
-  claim meters.caps == old meters.caps
-  claim meters.paid == paid_apart(meters.caps, old meters.paid, legs)
+  claim identical(meters.tariff, old meters.tariff)
+  claim meters.paid == paid_apart(meters.tariff, old meters.paid, legs)
   claim result == meters.paid.sum(each => each.cents) - (old meters.paid).sum(each => each.cents)
 
   var total = 0

@@ -49,7 +49,11 @@ pub fn Calendar.week_with(self, day: Day) -> Day {
 
 // Says whether news of travel at `traveled` is too late to raise its charge.
 pub fn Calendar.is_past_deadline(self, traveled: Moment, received: Moment) -> Bool {
-  @day_of(received) >= @week_of(traveled) + 7 + Int(@rules.collection_days)
+  @is_closed(@day_of(traveled), received)
+}
+
+pub fn Calendar.is_closed(self, day: Day, received: Moment) -> Bool {
+  @day_of(received) >= @week_with(day) + 7 + Int(@rules.collection_days)
 }
 
 // Formats an instant as the operator's clocks showed it, by a strftime pattern.

@@ -131,3 +131,35 @@ test "of two caps that are as tight, the one that's listed first is named" {
   changes: List<Change> = [Change { from: in_january(4), caps: [first, second] }, rise(5)]
   expect first_run(changes, bus(each("4 08:00", "5 08:00"))).after[0].capped_by == first
 }
+
+fn window(day: Int, window_minutes: u32) -> Change {
+  Change { from: in_january(day), transfers: Transfers { window_minutes, max_count: 2, fee: 25 } }
+}
+
+test "a straggler is waived as far back as its journey's own window reaches" {
+  changes: List<Change> = [window(6, 180), window(11, 60)]
+  account = settled([(bus("11 01:30"), 200)])
+  (straggler, tuesday) = (uploaded(tram(11), "16 12:00"), uploaded(bus("12 08:00"), "13 12:00"))
+  kept = corrected(changes, account, straggler).account()
+  for made in [
+    corrected(changes, account, straggler + tuesday),
+    corrected(changes, kept, tuesday),
+  ] {
+    expect (made.adjustment, amounts(made), waivers(made)) == (200, [200, 200], [275, 0])
+  }
+
+  expect corrected(changes, account, uploaded(tram(11), "13 12:00") + tuesday).adjustment == 475
+}
+
+test "a straggler is kept if only an earlier day's window reaches it" {
+  changes: List<Change> = [window(9, 3 * 24 * 60), window(10, 0)]
+  kept = corrected(changes, settled([]), uploaded(bus("11 20:00", "Airport"), "16 12:00")).account()
+  made = corrected(changes, kept, uploaded(bus("9 08:00"), "13 12:00"))
+  expect (amounts(made), waivers(made)) == ([200], [275])
+}
+
+test "a wide window makes no straggler of a tap that none of its closed days can reach" {
+  changes: List<Change> =
+    each([window(11, 600)], [window(20, 600)], [window(5, 600), window(10, 60)])
+  expect corrected(changes, settled([]), uploaded(bus("11 08:00"), "16 12:00")).stragglers == []
+}

@@ -147,7 +147,8 @@ fn ask_for_fares(needed: Int) -> Text {
 pub type Tariff {
   pub readonly rules: Rules,
   pub readonly calendar: Calendar,
-  schedule: List<Prices>,  // the main prices, and then those after each change
+  pub readonly widest_window: u32,  // for transfers on any day, in minutes
+  schedule: List<Prices>,           // the main prices, and then those after each change
   change_days: List<Day>,
 }
 
@@ -168,19 +169,32 @@ pub fn Tariff.new(take rules: Rules) -> Tariff fails InvalidTariff {
   needed = main.fares_needed()
   if rules.fares.size < needed { fail InvalidTariff.too_few_fares(needed) }
 
-  var schedule: List<Prices> = [main]
+  var schedule: List<Prices> = [main], widest_window = rules.transfers.window_minutes
   for i, change in rules.changes {
     next = schedule[i].after(change) catch fault {
       fail InvalidTariff.bad_change(i, change.from, fault)
     }
 
+    widest_window = max(widest_window, next.transfers.window_minutes)
     schedule.push(next)
   }
 
   change_days: List<Day> = rules.changes.map(change => change.from.day_number())
-  Tariff { rules, calendar, schedule, change_days }
+  Tariff { rules, calendar, widest_window, schedule, change_days }
 }
 
-pub fn Tariff.prices_on(self, day: Day) -> read Prices {
-  @schedule[@change_days.partition_point(first => first <= day)]
+fn Tariff.changes_by(self, day: Day) -> Size { @change_days.partition_point(first => first <= day) }
+
+pub fn Tariff.prices_on(self, day: Day) -> read Prices { @schedule[@changes_by(day)] }
+
+pub fn Tariff.prices_at(self, at: Moment) -> read Prices {
+  // Finding the day takes longer than the rest.
+  if @change_days.is_empty() { @schedule[0] } else { @prices_on(@calendar.day_of(at)) }
+}
+
+// Returns all of the prices that are in force on some day from `first` to `last`.
+pub fn Tariff.prices_between(self, first: Day, last: Day) -> [Prices] {
+  require first <= last
+
+  @schedule[@changes_by(first)..@changes_by(last) + 1]
 }

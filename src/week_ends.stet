@@ -11,18 +11,31 @@ import ./trips { Tap, are_distinct }
 pub data Missed { overdue: List<Tap>, stragglers: List<Arrival> }
 
 // No tap that's longer than this after a journey's start can change its fare.
-fn reach(rules: Rules) -> Duration {
-  1m * (Int(rules.transfers.window_minutes) + Int(rules.max_trip_minutes))
-    + 1s * Int(rules.repeat_seconds)
+fn reach(rules: Rules, window_minutes: u32) -> Duration {
+  1m * (Int(window_minutes) + Int(rules.max_trip_minutes)) + 1s * Int(rules.repeat_seconds)
+}
+
+// It's the journey's own transfer window that counts, whatever the window is when the tap is made.
+fn reach_of(tariff: Tariff, journey: Journey) -> Duration {
+  reach(tariff.rules, tariff.prices_at(journey.start()).transfers.window_minutes)
 }
 
 // The journey that such a tap changes may only be uploaded later, so the account keeps them all.
 pub fn may_straggle(tariff: Tariff, tap: Tap, received: Moment) -> Bool {
-  tariff.calendar.is_past_deadline(tap.at - reach(tariff.rules), received)
+  calendar = tariff.calendar
+  farthest = calendar.day_of(tap.at - reach(tariff.rules, tariff.widest_window))
+  if not calendar.is_closed(farthest, received) { return false }
+
+  // Under each set of prices, the earliest journey that the tap reaches has the first deadline.
+  tariff.prices_between(farthest, calendar.day_of(tap.at)).any(prices => {
+    reached = calendar.day_of(tap.at - reach(tariff.rules, prices.transfers.window_minutes))
+    day = if prices.from is some(date) { max(reached, date.day_number()) } else { reached }
+    tariff.prices_on(day).from == prices.from and calendar.is_closed(day, received)
+  })
 }
 
 pub fn is_straggler(tariff: Tariff, journey: Journey, tap: Tap, received: Moment) -> Bool {
-  tap.at - journey.start() <= reach(tariff.rules)
+  tap.at - journey.start() <= reach_of(tariff, journey)
     and tariff.calendar.is_past_deadline(journey.start(), received)
 }
 
@@ -40,8 +53,8 @@ pub fn are_reached(tariff: Tariff, made: [Journey], stragglers: [Arrival]) -> Li
   sorted = stragglers.sorted_by(each => each.tap.at)
   made.map(journey => {
     later = sorted[sorted.partition_point(each => each.tap.at < journey.start())..]
-    near =
-      later[..later.partition_point(each => each.tap.at - journey.start() <= reach(tariff.rules))]
+    farthest = reach_of(tariff, journey)
+    near = later[..later.partition_point(each => each.tap.at - journey.start() <= farthest)]
     near.any(each => {
       is_straggler(tariff, journey, each.tap, each.received)
         and (journey.outcome is :complete

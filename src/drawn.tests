@@ -121,7 +121,31 @@ test "nobody pays more than under the same tariff with no transfers" (seed: u64)
   account = run(sample_tariff(city.rules), no_travel(), uploads)
 
   city.rules.transfers.max_count = 0
+  for edit change in city.rules.changes { change.transfers = none }
   expect total(charges_in(account)) <= total(model.charges(city, taps))
+}
+
+test "no change of prices, whatever it is, reprices a journey that was over before it began" (
+  seed: u64,
+) {
+  var rng = random.new(seed), city = made_up.city(edit rng)
+  taps = made_up.taps(edit rng, city)
+  from = model.day(city, (taps.first() else return).at)
+  city.rules.changes.retain(change => change.from.is_before(from))
+  without = sample_tariff(city.rules)
+  city.rules.changes.push(made_up.change(edit rng, city.rules, from))
+  with_change = sample_tariff(city.rules)
+
+  var account = no_travel(), unchanged = no_travel()
+  for batch in made_up.uploads(edit rng, taps).chunks(1 + rng.below(40)) {
+    account = run(with_change, account, batch)
+    unchanged = run(without, unchanged, batch)
+    for i, journey in account.journeys {
+      if journey.taps.all(tap => model.day(city, tap.at).is_before(from)) {
+        expect journey == unchanged.journeys[i]
+      }
+    }
+  }
 }
 
 test "on accounts that were settled anyhow, no later run costs more for an overdue tap" (

@@ -4,7 +4,7 @@ import time
 import ./calendar { CalendarRules, Weekday }
 import ../fares { Rules, SettledJourney, Tap, Upload }
 import ./helpers { january, sample_rules }
-import ./tariff { Cap, Penalty, Transfers, Zones }
+import ./tariff { Cap, Change, Penalty, Price, Transfers, Zone, Zones }
 
 // A time zone's offsets on each side of one change of its clocks. They're written out so that the
 // model doesn't share the library's time zone data.
@@ -29,22 +29,50 @@ fn places() -> List<Place> {
 
 pub fn pick<T: Copy>(edit rng: Rng, choices: [T]) -> T { choices[rng.below(choices.size)] }
 
+// Half of the cities change their prices, on or just after the days that their riders travel.
+pub fn city(edit rng: Rng) -> City {
+  var town = steady_city(edit rng)
+  if rng.below(2) == 0 { return town }
+
+  first_day = time.date(town.place.change + town.place.before)
+  for day in Set.of(busy_days(town).flat_map(day => [day, day + 1])).keys().sorted() {
+    from = first_day.plus_days(day) else panic("no such day")
+    if rng.below(2) == 0 { town.rules.changes.push(change(edit rng, town.rules, from)) }
+  }
+
+  town
+}
+
+pub fn change(edit rng: Rng, rules: Rules, from: time.Date) -> Change {
+  var made = Change { from }
+  if rng.below(2) == 0 { made.fares = fares(edit rng) }
+  if rng.below(2) == 0 { made.penalty = penalty(edit rng) }
+  if rng.below(2) == 0 { made.caps = caps(edit rng, rules.stops["a"]) }
+  if rng.below(2) == 0 { made.transfers = transfers(edit rng) }
+  for stop, _ in rules.stops {
+    if rng.below(5) == 0 { made.stops[stop] = pick(edit rng, rules.stops.values()) }
+  }
+
+  made
+}
+
 // One city in four has the sample tariff. In the others, caps may overlap in any way, a wider
 // journey may have a lower fare, and a fare day may start in the hour that the clocks repeat.
-pub fn city(edit rng: Rng) -> City {
+fn steady_city(edit rng: Rng) -> City {
   if rng.below(4) == 0 {
-    penalty = Penalty { cents: 500, is_capped: rng.below(2) == 0 }
+    usual = Penalty { cents: 500, is_capped: rng.below(2) == 0 }
     return City {
-      rules: Rules { ..sample_rules(), penalty, clock_slack_seconds: pick(edit rng, [0, 120]) },
+      rules: Rules {
+        ..sample_rules(),
+        penalty: usual,
+        clock_slack_seconds: pick(edit rng, [0, 120]),
+      },
       place: Place { time_zone: "UTC", change: january("10 12:00"), before: 0m, after: 0m },
     }
   }
 
   local = pick(edit rng, places())
   day_starts = pick(edit rng, ["00:00", "01:30", "04:00", "04:30", "23:00"])
-  var caps = List<Cap>()
-  for _ in 0..rng.below(5) { caps.push(cap(edit rng)) }
-
   rules = Rules {
     calendar: CalendarRules {
       time_zone: local.time_zone,
@@ -53,33 +81,59 @@ pub fn city(edit rng: Rng) -> City {
       collection_days: pick(edit rng, [0, 1, 3, 9]),
     },
     stops: Map.of_pairs([("a", 4), ("b", 4), ("c", 5), ("d", 6)]),
-    fares: [
-      pick(edit rng, [0, 150, 200, 200]),
-      pick(edit rng, [100, 200, 300, 300]),
-      pick(edit rng, [300, 450, 900]),
-    ],
+    fares: fares(edit rng),
     max_trip_minutes: pick(edit rng, [10, 30, 90, 90]),
     repeat_seconds: pick(edit rng, [0, 20, 60, 300]),
-    transfers: Transfers {
-      window_minutes: pick(edit rng, [0, 30, 60, 180]),
-      max_count: pick(edit rng, [0, 1, 2, 9]),
-      fee: pick(edit rng, [0, 25, 250]),
-    },
-    penalty: Penalty { cents: pick(edit rng, [0, 120, 500]), is_capped: rng.below(2) == 0 },
-    caps,
+    transfers: transfers(edit rng),
+    penalty: penalty(edit rng),
+    caps: caps(edit rng, 4),
     clock_slack_seconds: pick(edit rng, [0, 10, 120, 120, 1800]),
   }
 
   City { rules, place: local }
 }
 
-fn cap(edit rng: Rng) -> Cap {
-  (first, last) = pick(edit rng, [(4, 4), (4, 4), (4, 5), (5, 6), (6, 6)])
+fn fares(edit rng: Rng) -> List<Price> {
+  [
+    pick(edit rng, [0, 150, 200, 200]),
+    pick(edit rng, [100, 200, 300, 300]),
+    pick(edit rng, [300, 450, 900]),
+  ]
+}
+
+fn transfers(edit rng: Rng) -> Transfers {
+  Transfers {
+    window_minutes: pick(edit rng, [0, 30, 60, 180]),
+    max_count: pick(edit rng, [0, 1, 2, 9]),
+    fee: pick(edit rng, [0, 25, 250]),
+  }
+}
+
+fn penalty(edit rng: Rng) -> Penalty {
+  Penalty { cents: pick(edit rng, [0, 120, 500]), is_capped: rng.below(2) == 0 }
+}
+
+fn caps(edit rng: Rng, lowest: Zone) -> List<Cap> {
+  var made = List<Cap>()
+  for _ in 0..rng.below(5) { made.push(cap(edit rng, lowest)) }
+  made
+}
+
+fn cap(edit rng: Rng, lowest: Zone) -> Cap {
+  (first, last) = pick(edit rng, [(0, 0), (0, 0), (0, 1), (1, 2), (2, 2)])
+  zones = Zones { first: lowest + u16(first), last: lowest + u16(last) }
   Cap {
     period: if rng.below(2) == 0 { :daily } else { :weekly },
     cents: pick(edit rng, [0, 201, 350, 550, 900, 1500]),
-    zones: if rng.below(3) == 0 { none } else { Zones { first: u16(first), last: u16(last) } },
+    zones: if rng.below(3) == 0 { none } else { zones },
   }
+}
+
+// The days of travel, counted from the one when the clocks change.
+fn busy_days(town: City) -> List<Int> {
+  change_date = time.date(town.place.change + town.place.before)
+  week_start = Int(town.rules.calendar.week_starts) + 1 - change_date.weekday()
+  Set.of([0, week_start - 6, week_start - 1, week_start, week_start + 1]).keys()
 }
 
 // Busy hours around the start of a fare day, of a fare week and of the day when the clocks change,
@@ -89,10 +143,9 @@ pub fn taps(edit rng: Rng, town: City) -> List<Tap> {
   calendar = town.rules.calendar
   change_date = time.date(town.place.change + town.place.before)
   change_day = change_date.at(calendar.day_starts) - town.place.before
-  week_start = Int(calendar.week_starts) + 1 - change_date.weekday()
   tick = pick(edit rng, [1ms, 1ms, 10m, 30m])
   var made = Set<Tap>()
-  for day in Set.of([0, week_start - 6, week_start - 1, week_start, week_start + 1]) {
+  for day in busy_days(town) {
     var at = change_day + 24h * day - 1h
     for _ in 0..rng.below(7) {
       vehicle = pick(edit rng, ["bus", "tram"])

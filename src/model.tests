@@ -35,6 +35,24 @@ pub fn is_overdue(city: City, upload: Upload) -> Bool {
   day(city, upload.received) > last_day
 }
 
+// The main settings, with each change up to that date written over them.
+fn rules_on(city: City, date: time.Date) -> Rules {
+  var rules = Rules { ..city.rules, changes: [] }
+  for change in city.rules.changes {
+    if change.from.is_after(date) { continue }
+    if change.fares is some(fares) { rules.fares = fares }
+    if change.penalty is some(penalty) { rules.penalty = penalty }
+    if change.transfers is some(transfers) { rules.transfers = transfers }
+    if change.caps is some(caps) { rules.caps = caps }
+    for stop, zone in change.stops { rules.stops[stop] = zone }
+  }
+
+  rules
+}
+
+// A journey, or a trip by itself, goes by the day of its first tap.
+fn rules_for(city: City, rides: [Ride]) -> Rules { rules_on(city, day(city, rides[0].taps[0].at)) }
+
 fn can_end(rules: Rules, start: Tap, tap: Tap) -> Bool {
   (start.kind, tap.kind) == (:on, :off)
     and tap.vehicle == start.vehicle
@@ -131,15 +149,15 @@ fn add_tap(rules: Rules, edit rides: List<Ride>, tap: Tap) {
   rides.push(Ride { taps: [tap], is_complete: false })
 }
 
-fn journeys_of(rules: Rules, taps: [Tap]) -> List<List<Ride>> {
+fn journeys_of(city: City, taps: [Tap]) -> List<List<Ride>> {
   var journeys = List<List<Ride>>()
-  for ride in rides_of(rules, taps) {
+  for ride in rides_of(city.rules, taps) {
     if edit journeys.last() is some(journey)
         and journey[0].is_complete
         and ride.is_complete
-        and journey.size <= Int(rules.transfers.max_count)
+        and journey.size <= Int(rules_for(city, journey).transfers.max_count)
         and (ride.taps[0].at - journey[0].taps[0].at).ms()
-          <= 60_000 * Int(rules.transfers.window_minutes) {
+          <= 60_000 * Int(rules_for(city, journey).transfers.window_minutes) {
       journey.push(ride)
     } else {
       journeys.push([ride])
@@ -158,13 +176,14 @@ fn zone_fare(rules: Rules, rides: [Ride]) -> Int {
   rules.fares[visited[visited.size - 1] - visited[0]]
 }
 
-fn fare(rules: Rules, journey: [Ride]) -> Int {
+fn fare(city: City, journey: [Ride]) -> Int {
+  rules = rules_for(city, journey)
   if not journey[0].is_complete { return rules.penalty.cents }
   last = journey.size - 1
   if last == 0 { return zone_fare(rules, journey) }
   min(
     zone_fare(rules, journey) + rules.transfers.fee * last,
-    fare(rules, journey[..last]) + zone_fare(rules, journey[last..]),
+    fare(city, journey[..last]) + fare(city, journey[last..]),
   )
 }
 
@@ -178,15 +197,18 @@ fn covers(cap: Cap, entry: Entry) -> Bool {
 
 fn capped(city: City, earlier: [Entry], journey: [Ride]) -> Entry {
   start = journey[0].taps[0].at
+  rules = rules_for(city, journey)
   var entry = Entry {
     day: day(city, start),
     week: week(city, start),
-    zones: zones(city.rules, journey),
-    is_capped: journey[0].is_complete or city.rules.penalty.is_capped,
-    cents: fare(city.rules, journey),
+    zones: zones(rules, journey),
+    is_capped: journey[0].is_complete or rules.penalty.is_capped,
+    cents: fare(city, journey),
   }
 
-  for cap in city.rules.caps.filter(cap => covers(cap, entry)) {
+  daily = rules.caps.filter(cap => cap.period is :daily)
+  weekly = rules_on(city, entry.week).caps.filter(cap => cap.period is :weekly)
+  for cap in (daily + weekly).filter(cap => covers(cap, entry)) {
     counted = earlier.filter(other => {
       covers(cap, other)
         and other.week == entry.week
@@ -217,7 +239,7 @@ fn in_week(entries: [Entry], first_day: time.Date) -> Int {
 pub fn charges(city: City, taps: [Tap]) -> List<Paid> {
   var paid = List<Paid>(), entries = List<Entry>()
   var apart = List<Entry>(), owed_apart = List<Entry>()
-  for journey in journeys_of(city.rules, taps) {
+  for journey in journeys_of(city, taps) {
     var entry = priced(city, entries, journey)
     for ride in journey {
       trip = capped(city, apart, [ride])
@@ -250,7 +272,7 @@ pub fn charges_by_deadline(city: City, uploads: [Upload]) -> List<Paid> {
 // then.
 pub fn has_late_tap_off(city: City, uploads: [Upload], first: Tap) -> Bool {
   late = uploads.filter(upload => is_overdue(city, Upload { ..upload, tap: first }))
-  latest = first.at + 1m * Int(city.rules.transfers.window_minutes)
+  latest = first.at + 1m * Int(rules_on(city, day(city, first.at)).transfers.window_minutes)
   uploads.any(start => {
     start.tap.at <= latest
       and not late.has(start)

@@ -283,3 +283,12 @@ test "a straggler that makes room under a cap doesn't raise the journey after it
   expect charges_in(run(sample_tariff(rules), account, late)).map(each => each.1)
     == [500, 200, 0, 500]
 }
+
+// The tap off shows which of the two vehicles was boarded last, and so which penalty comes first.
+test "a straggler that reorders two taps at one instant doesn't move a charge between them" {
+  var rules = sample_rules()
+  rules.penalty.is_capped = true
+  account = settled([([on("11 03:50")], 500), ([on("11 03:50", "a", "tram")], 50)])
+  late = uploaded([off("11 04:10")], "16 12:00") + uploaded([on("12 08:00")], in_time)
+  expect charges_in(run(sample_tariff(rules), account, late)).map(each => each.1) == [50, 200, 500]
+}

@@ -236,7 +236,8 @@ fn in_week(entries: [Entry], first_day: time.Date) -> Int {
 }
 
 // A week's journeys never get ahead of what their trips would have cost with no transfers at all.
-pub fn charges(city: City, taps: [Tap]) -> List<Paid> {
+// What's above a journey's limit is waived, and counts toward no cap.
+fn charges_within(city: City, taps: [Tap], limit: fn([Tap]) -> Int) -> List<Paid> {
   var paid = List<Paid>(), entries = List<Entry>()
   var apart = List<Entry>(), owed_apart = List<Entry>()
   for journey in journeys_of(city, taps) {
@@ -248,11 +249,17 @@ pub fn charges(city: City, taps: [Tap]) -> List<Paid> {
     }
 
     entry.cents = min(entry.cents, in_week(owed_apart, entry.week) - in_week(entries, entry.week))
-    paid.push((journey.flat_map(ride => ride.taps), entry.cents))
+    own = journey.flat_map(ride => ride.taps)
+    entry.cents = min(entry.cents, limit(own))
+    paid.push((own, entry.cents))
     entries.push(entry)
   }
 
   paid
+}
+
+pub fn charges(city: City, taps: [Tap]) -> List<Paid> {
+  charges_within(city, taps, _ => Int.max_value())
 }
 
 // What's paid for the journeys that begin with one of these taps.
@@ -262,9 +269,9 @@ pub fn paid_for(paid: [Paid], taps: [Tap]) -> Int {
 
 // No journey costs more than it did with the taps that had arrived by its deadline.
 pub fn charges_by_deadline(city: City, uploads: [Upload]) -> List<Paid> {
-  charges(city, uploads.map(upload => upload.tap)).map(((taps, cents)) => {
+  charges_within(city, uploads.map(upload => upload.tap), taps => {
     known = uploads.filter(upload => not is_overdue(city, Upload { ..upload, tap: taps[0] }))
-    (taps, min(cents, paid_for(charges(city, known.map(upload => upload.tap)), taps)))
+    paid_for(charges(city, known.map(upload => upload.tap)), taps)
   })
 }
 

@@ -270,10 +270,15 @@ fn week_limits(tariff: Tariff, week: [Journey], known: [Tap], late: [Arrival]) -
   at_deadline = charges.by_tariff(tariff, known)
   unchanged = Set.of(at_deadline.map(journey => journey.taps))
   shares = deadlines.carried_over(at_deadline, week)
-  changed = week.find_where(journey => {
-    is_straggler(tariff, journey, first.tap, first.received) and not unchanged.has(journey.taps)
-  }) else week.size
 
+  // A later tap can also reorder journeys that start at one instant, and leave their taps alone.
+  may_have_changed = List.filled_by(week.size, i => {
+    is_tied = week.get(i + 1) is some(next) and next.start() == week[i].start()
+    is_straggler(tariff, week[i], first.tap, first.received)
+      and (is_tied or not unchanged.has(week[i].taps))
+  })
+
+  changed = may_have_changed.find(true) else week.size
   List.filled_by(week.size, i => {
     is_reached = is_straggler(tariff, week[i], first.tap, first.received)
     if is_reached and i >= changed { shares[i] } else { week[i].fare }

@@ -1,4 +1,4 @@
-import ./src/helpers { in_time, off, on, ride, sample_tariff, settled, uploaded }
+import ./src/helpers { in_time, off, on, overdue, ride, sample_tariff, settled, uploaded }
 
 const example_file: Str = embed "example/tariff.json"
 
@@ -225,6 +225,19 @@ test "a timely transfer is charged for, on a journey whose penalty an overdue ta
   account = settled([([on("4 08:00", "Market")], 500)])
   kept = after_run(account, uploaded([off("4 08:10", "Station")], "20 12:00"))
   expect outcome(kept, uploaded(tram_to_hospital("4 08:12"))) == (125, [(1, 325, 0)])
+}
+
+// Monday's ride stays at 2.00, though it's now known to have gone to the airport.
+test "a fare that stays waived doesn't fill a cap against a timely transfer" {
+  var kept = settled([
+    ([on("4 08:00", "Market")], 500),
+    (ride("5 08:00", "Market", "Airport"), 450),
+    ([on("6 08:00", "Market")], 500),
+  ])
+  kept = after_run(kept, uploaded([off("4 08:10", "Station"), off("6 08:10", "Station")], overdue))
+  kept = after_run(kept, uploaded([off("4 08:05", "Airport")], overdue))
+  late = uploaded(ride("6 08:20", "Station", "Hospital"))
+  expect outcome(kept, late) == (125, [(0, 200, 250), (0, 0, 500), (0, 450, 0), (1, 325, 0)])
 }
 
 // The transfer on the 4th counts toward the cap of the night ride's week, so the price at the

@@ -58,9 +58,12 @@ pub fn limits(
     is_lowered = paid[i] < if_lost[i]
     if not is_lowered and not are_reached[i] { return rebuilt[i].fare }
 
+    // `reopened` counts fares toward the caps that will be waived, so it may charge too little.
+    gains_tap = rebuilt[i].taps.any(tap => in_time.has(tap))
+    if gains_tap and late_trips.is_empty() { return rebuilt[i].fare }
+
     // No record says whether a straggler lowered a fare, or a cap or an undercharge did.
-    may_rise = rebuilt[i].taps.any(tap => in_time.has(tap))
-      or (not is_lowered and rebuilt[i].outcome is :complete)
+    may_rise = gains_tap or (not is_lowered and rebuilt[i].outcome is :complete)
     if may_rise { max(paid[i], other_trips[i]) } else { paid[i] }
   })
 }

@@ -20,13 +20,13 @@ def tap(day, minute, kind):
     return {"at": f"{at.isoformat()}Z", "kind": kind, "stop": "Market", "vehicle": "bus-1"}
 
 
-def run(accounts, late_taps, output):
+def run(accounts, late_taps, output, tariff=TARIFF):
     pathlib.Path("settled.json").write_text(json.dumps(accounts))
     with open("late.csv", "w") as late:
         late.write("rider,at,kind,stop,vehicle,received\n")
         for rider, each, received in late_taps:
             late.write(f"{rider},{each['at']},{each['kind']},Market,bus-1,{received}\n")
-    command = [os.environ["PROGRAM"], TARIFF, "settled.json", "late.csv", "--print", output]
+    command = [os.environ["PROGRAM"], tariff, "settled.json", "late.csv", "--print", output]
     return subprocess.run(command, check=True, stdout=subprocess.PIPE, timeout=60 * SCALE).stdout
 
 
@@ -106,9 +106,29 @@ def many_riders(count):
     assert run(accounts, late_taps, "json").count(b'"adjustment":-500,') == count
 
 
+def a_change_each_day(days):
+    # Each day has its own fare, and its own cap of a cent less. The last day's window is the widest.
+    changes = [
+        {
+            "from": tap(day, 0, "on")["at"][:10],
+            "fares": [day + 1] * 3,
+            "caps": [{"period": "daily", "cents": day}],
+        }
+        for day in range(days)
+    ]
+    changes[-1]["transfers"] = {"window_minutes": 600, "max_count": 2, "fee": 25}
+    tariff = pathlib.Path("changing.json")
+    tariff.write_text(json.dumps({**json.loads(TARIFF.read_text()), "changes": changes}))
+    taps = [tap(day, 0, "on") for day in range(days)] + [tap(day, 10, "off") for day in range(days)]
+    late_taps = [("ann", each, each["at"]) for each in taps]
+    [correction] = json.loads(run([], late_taps, "json", tariff))
+    assert [each["charged"] for each in correction["after"]] == list(range(days))
+
+
 one_long_history(20_000 * SCALE)
 a_straggler_each_week(20_000 * SCALE)
 an_early_tap_on_each_week(20_000 * SCALE)
 one_stuck_clock(20_000 * SCALE)
 one_long_journey(4_000 * SCALE)
 many_riders(20_000 * SCALE)
+a_change_each_day(20_000 * SCALE)

@@ -1,5 +1,7 @@
 // The fare office's rules: zones, fares, transfers, penalties and caps, and the dates on which they
 // change.
+part proofs/tariff
+
 import json { Json }
 import time { Date }
 import ./calendar { Calendar, CalendarRules, Day }
@@ -88,12 +90,19 @@ fn Prices.fares_needed(self) -> Int {
 }
 
 fn Prices.after(self, change: Change) -> Prices fails ChangeFault {
+  claim if succeeds { is_next(self, change, result) }
+
   if @from is some(earlier) and change.from.day_number() <= earlier.day_number() {
     fail ChangeFault.out_of_order
   }
 
   var stops = @stops
   for stop, zone in change.stops {
+    invariant every other: Text {
+      is_moved = change.stops.has(other) and not _rest.has(other)
+      stops.get(other) == if is_moved { change.stops.get(other) } else { @stops.get(other) }
+    }
+
     if not stops.has(stop) { fail ChangeFault.unknown_stop(stop) }
     stops[stop] = zone
   }
@@ -151,8 +160,16 @@ pub type Tariff {
   schedule: List<Prices>,           // the main prices, and then those after each change
   change_days: List<Day>,
 }
+  claim @schedule.size == @change_days.size + 1
+  claim every prices in @schedule {
+    every stop, _ in @rules.stops { prices.stops.has(stop) }
+  }
+
+  claim is_schedule(@rules, @schedule, @change_days)
 
 pub fn Tariff.new(take rules: Rules) -> Tariff fails InvalidTariff {
+  claim if succeeds { identical(result.rules, old rules) }
+
   calendar =
     Calendar.of(rules.calendar) else fail InvalidTariff.unknown_time_zone(rules.calendar.time_zone)
   if rules.stops.is_empty() { fail InvalidTariff.no_stops }
@@ -171,6 +188,12 @@ pub fn Tariff.new(take rules: Rules) -> Tariff fails InvalidTariff {
 
   var schedule: List<Prices> = [main], widest_window = rules.transfers.window_minutes
   for i, change in rules.changes {
+    invariant schedule.size == i + 1 and are_in_force(rules, [], 0, schedule[0])
+    invariant every at in 0..i { is_next(schedule[at], rules.changes[at], schedule[at + 1]) }
+    invariant every prices in schedule {
+      every stop, _ in rules.stops { prices.stops.has(stop) }
+    }
+
     next = schedule[i].after(change) catch fault {
       fail InvalidTariff.bad_change(i, change.from, fault)
     }
@@ -197,4 +220,57 @@ pub fn Tariff.prices_between(self, first: Day, last: Day) -> [Prices] {
   require first <= last
 
   @schedule[@changes_by(first)..@changes_by(last) + 1]
+}
+
+spec data Settings {
+  from: Date?,
+  fares: [Price],
+  transfers: Transfers,
+  penalty: Penalty,
+  caps: [Cap],
+}
+
+// Each setting comes from the last change that gives it and has begun, or else from the main ones.
+// This is the claims' own statement of that, so keep it apart from `Prices.after`.
+spec fn settings_on(rules: Rules, changes: [Change], day: Day) -> Settings {
+  last = changes.last() else return Settings {
+    from: none,
+    fares: rules.fares,
+    transfers: rules.transfers,
+    penalty: rules.penalty,
+    caps: rules.caps,
+  }
+
+  var settings = settings_on(rules, changes[..changes.size - 1], day)
+  if day < last.from.day_number() { return settings }
+
+  settings.from = last.from
+  if last.fares is some(fares) { settings.fares = fares }
+  if last.transfers is some(transfers) { settings.transfers = transfers }
+  if last.penalty is some(penalty) { settings.penalty = penalty }
+  if last.caps is some(caps) { settings.caps = caps }
+  settings
+}
+
+spec fn zone_on(rules: Rules, changes: [Change], day: Day, stop: Text) -> Zone? {
+  last = changes.last() else return rules.stops.get(stop)
+  if last.from.day_number() <= day and last.stops.has(stop) { return last.stops.get(stop) }
+  zone_on(rules, changes[..changes.size - 1], day, stop)
+}
+
+spec fn are_in_force(rules: Rules, changes: [Change], day: Day, prices: Prices) -> Bool {
+  settings = settings_on(rules, changes, day)
+  (prices.from, prices.transfers, prices.penalty)
+      == (settings.from, settings.transfers, settings.penalty)
+    and prices.fares == settings.fares
+    and prices.caps == settings.caps
+    and every stop: Text { prices.stops.get(stop) == zone_on(rules, changes, day, stop) }
+}
+
+// A day's prices follow from the changes that have begun by then, and no later one affects them.
+pub proof fn prices_follow_changes(tariff: Tariff, day: Day) {
+  claim are_in_force(tariff.rules, tariff.rules.changes, day, tariff.prices_on(day))
+
+  in_order(tariff.rules, tariff.schedule, tariff.change_days, tariff.change_days.size)
+  in_force_after(tariff, day, tariff.rules.changes.size)
 }

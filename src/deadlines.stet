@@ -180,11 +180,11 @@ spec fn ceiling_for(
   }
 }
 
-// The journey is charged all that's owed, up to that. Only its price at the deadline or an earlier
-// waiver can hold it lower.
+// The journey is charged all that's owed, up to that. Only its price at the deadline can hold it
+// lower.
 pub spec fn is_held(
   tariff: Tariff,
-  past: History,
+  settled: [SettledJourney],
   first_timely: Moment?,
   missed: Missed,
   ceiling: [SettledJourney]?,
@@ -192,17 +192,34 @@ pub spec fn is_held(
   after: [Charge],
   made: Charge,
 ) -> Bool {
-  ceilings = ceiling_for(tariff, past.settled, first_timely, ceiling, second_ceiling, made.journey)
+  ceilings = ceiling_for(tariff, settled, first_timely, ceiling, second_ceiling, made.journey)
   most = min(made.charged + made.waived, ceilings)
   made.charged == most
     or (made.charged < most
-      and (week_ends.is_price_at_deadline(
+      and week_ends.is_price_at_deadline(
         tariff,
         charges.journeys_of(after),
         missed,
         made.journey,
         made.charged,
-      ) or waivers.stays_lowered(tariff, past, made.journey, made.charged)))
+      ))
+}
+
+// Where only timely taps are added, an earlier waiver can hold it lower too.
+pub spec fn is_held_or_lowered(
+  tariff: Tariff,
+  past: History,
+  first_timely: Moment?,
+  missed: Missed,
+  ceiling: [SettledJourney]?,
+  after: [Charge],
+  made: Charge,
+) -> Bool {
+  ceilings = ceiling_for(tariff, past.settled, first_timely, ceiling, none, made.journey)
+  rebuilt = charges.journeys_of(after)
+  is_held(tariff, past.settled, first_timely, missed, ceiling, none, after, made)
+    or (made.charged < min(made.charged + made.waived, ceilings)
+      and waivers.stays_lowered(tariff, past, missed, rebuilt, made.journey, made.charged))
 }
 
 // Rebuilds the settled journeys with the new taps. None is charged more than a ceiling has for its
@@ -225,7 +242,7 @@ fn recharge(
   claim if succeeds and first_timely is none { charges.total(result) <= total(past.settled) }
   claim if succeeds and are_distinct(taps) {
     every made in result {
-      is_held(tariff, past, first_timely, missed, ceiling, second_ceiling, result, made)
+      is_held(tariff, past.settled, first_timely, missed, ceiling, second_ceiling, result, made)
     }
   }
 
@@ -253,7 +270,7 @@ fn add_timely(
   claim if succeeds and first_timely is none { charges.total(result) <= total(past.settled) }
   claim if succeeds and are_distinct(taps) {
     every made in result {
-      is_held(tariff, past, first_timely, missed, ceiling, none, result, made)
+      is_held_or_lowered(tariff, past, first_timely, missed, ceiling, result, made)
     }
   }
 
@@ -413,7 +430,7 @@ pub fn apply(
     earlier = Missed { ..missed, overdue: account.overdue_taps }
     past = history_of(tariff, account)
     every made in result.0 {
-      is_held(tariff, past, batch.timing.first, earlier, result.1, none, result.0, made)
+      is_held_or_lowered(tariff, past, batch.timing.first, earlier, result.1, result.0, made)
     }
   }
 
@@ -456,8 +473,9 @@ pub fn apply(
       most = charges.settle(in_time)
       charges.total(result.0) <= charges.total(in_time) and every made in result.0 {
         made.charged <= charged_for(most, made.journey.taps)
-          and (is_held(tariff, past, batch.timing.first, missed, ceiling, most, result.0, made)
-            or has_overdue_transfer(result.0, missed.overdue))
+          and (is_held(
+            tariff, past.settled, batch.timing.first, missed, ceiling, most, result.0, made,
+          ) or has_overdue_transfer(result.0, missed.overdue))
       }
     }
   }
@@ -488,7 +506,7 @@ pub fn apply(
 }
 
 pub spec fn has_overdue_transfer(after: [Charge], overdue: [Tap]) -> Bool {
-  after.any(each => each.journey.transfers > 0 and each.journey.taps.any(tap => overdue.has(tap)))
+  charges.journeys_of(after).any(journey => journeys.has_late_transfer(journey, overdue))
 }
 
 // Returns the taps of each trip that's known only from overdue taps, if it's joined to one that
@@ -504,7 +522,10 @@ pub fn overdue_trips(after: [Charge], overdue: [Tap]) -> Set<Tap> {
     if journey.transfers == 0 or late_count == 0 or late_count == journey.taps.size { continue }
 
     var from = 0
-    for leg in journey.legs {
+    for i, leg in journey.legs {
+      invariant from == journey.legs[..i].sum(earlier => earlier.tap_count)
+      invariant found.is_empty() or has_overdue_transfer(after, overdue)
+
       taps = journey.taps[from..from + leg.tap_count]
       if taps.all(tap => is_late.has(tap)) { found.extend(taps) }
       from += leg.tap_count

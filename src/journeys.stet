@@ -94,6 +94,15 @@ spec fn are_joined(tariff: Tariff, prices: Prices, taps: [Tap], legs: [Leg]) -> 
     }
 }
 
+// One of the journey's trips is known only from the late taps, and a transfer joins it to another.
+pub spec fn has_late_transfer(journey: Journey, late: [Tap]) -> Bool {
+  journey.transfers > 0 and any i, leg in journey.legs {
+    from = journey.legs[..i].sum(earlier => earlier.tap_count)
+    from + leg.tap_count <= journey.taps.size
+      and journey.taps[from..from + leg.tap_count].all(tap => late.has(tap))
+  }
+}
+
 // Returns a rider's journeys in order of time. The taps may be in any order.
 pub fn assemble(tariff: Tariff, taps: [Tap]) -> List<Journey> {
   claim if trips.has_stops(tariff.rules, taps) { succeeds }

@@ -104,7 +104,7 @@ pub spec fn lists_stragglers(
 }
 
 // The run's first new tap arrived after the journey's deadline, and the journey stays as settled.
-spec fn is_left_as_settled(
+pub spec fn is_left_as_settled(
   tariff: Tariff,
   account: Account,
   uploads: [Upload],
@@ -129,8 +129,12 @@ pub spec fn is_priced_at_deadline(
 }
 
 // An earlier run's late taps may have lowered the journey, and it costs no less than was settled.
-pub spec fn keeps_waiver(tariff: Tariff, account: Account, made: Charge) -> Bool {
-  waivers.stays_lowered(tariff, deadlines.history_of(tariff, account), made.journey, made.charged)
+// It has no new tap that beat its deadline, unless the rider has a late transfer.
+spec fn keeps_waiver(tariff: Tariff, account: Account, made: Correction, each: Charge) -> Bool {
+  past = deadlines.history_of(tariff, account)
+  missed = Missed { overdue: account.overdue_taps, stragglers: made.stragglers }
+  rebuilt = charges.journeys_of(made.after)
+  waivers.stays_lowered(tariff, past, missed, rebuilt, each.journey, each.charged)
 }
 
 // When no new tap is overdue, a fare is waived only down to what was settled for it after its
@@ -149,7 +153,7 @@ pub spec fn waives_no_more(
       each.waived == 0
         or is_left_as_settled(tariff, account, uploads, each)
         or is_priced_at_deadline(tariff, account.overdue_taps, made, each)
-        or keeps_waiver(tariff, account, each)
+        or keeps_waiver(tariff, account, made, each)
         or (not account.overdue_taps.is_empty()
           and made.without_overdue is some(if_lost)
           and each.charged == charged_for(if_lost, each.journey.taps))

@@ -55,8 +55,8 @@ spec fn lacks_overdue(
 
 // In a batch with timely and overdue taps, the overdue ones raise neither the total nor any
 // journey. And a fare is waived only down to what it would be without them, to what was settled for
-// it, or to its price at the deadline, unless a journey with a transfer has an overdue tap.
-// `waive_overdue_trips` covers that.
+// it in a closed week, or to its price at the deadline, unless a transfer joins a trip that's
+// wholly overdue. `waive_overdue_trips` covers that.
 pub proof fn overdue_taps_raise_nothing(
   tariff: Tariff,
   account: Account,
@@ -74,11 +74,10 @@ pub proof fn overdue_taps_raise_nothing(
         each.charged <= most
           and (each.waived == 0
             or each.charged == most
-            or each.charged == accounts.charged_for(account.journeys, each.journey.taps)
+            or promises.is_left_as_settled(tariff, account, in_time, each)
             or (made.without_overdue is some(if_lost)
               and each.charged == accounts.charged_for(if_lost, each.journey.taps))
             or promises.is_priced_at_deadline(tariff, made.overdue_taps, made, each)
-            or promises.keeps_waiver(tariff, account, each)
             or deadlines.has_overdue_transfer(made.after, made.overdue_taps))
       })
   }
@@ -101,6 +100,7 @@ pub proof fn overdue_taps_raise_nothing(
             and kept == made.without_overdue
           prove deadlines.apply(tariff, account, plain, plain_missed) returns (after, _)
             and after == other.after
+          open_weeks(tariff, account, in_time, b, plain, made.after)
         }
       }
     }

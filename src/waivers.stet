@@ -16,11 +16,24 @@ pub data History {
 }
 
 // An earlier run's late taps may have lowered the journey, and this is no less than was settled.
-pub spec fn stays_lowered(tariff: Tariff, past: History, journey: Journey, cents: Int) -> Bool {
+// That's no reason to waive anything on a journey that gains a tap which beat its deadline, unless
+// the rider has a late transfer.
+pub spec fn stays_lowered(
+  tariff: Tariff,
+  past: History,
+  missed: Missed,
+  rebuilt: [Journey],
+  journey: Journey,
+  cents: Int,
+) -> Bool {
+  opaque
   paid = charged_for(past.settled, journey.taps)
+  late = week_ends.late_taps(tariff, rebuilt, missed)
   paid <= cents
     and (paid < charged_for(past.without_overdue, journey.taps)
       or week_ends.has_straggler(tariff, journey, past.stragglers))
+    and (journey.taps.all(tap => accounts.taps_in(past.settled).has(tap) or late.has(tap))
+      or rebuilt.any(each => journeys.has_late_transfer(each, late)))
 }
 
 // Returns the most that each journey may be charged, given what the timely taps would make of it.
@@ -31,11 +44,23 @@ pub fn limits(
   missed: Missed,
   reopened: [Charge],
 ) -> List<Cents> {
+  proved require every tap in charges.taps_in(reopened) {
+    accounts.taps_in(past.settled).has(tap) or timely.has(tap)
+  }
+
   claim if trips.has_stops(tariff.rules, charges.taps_in(reopened)) { succeeds }
   claim if succeeds { result.size == reopened.size }
   claim if succeeds and trips.are_distinct(charges.taps_in(reopened)) {
     every i, each in reopened {
-      result[i] == each.journey.fare or stays_lowered(tariff, past, each.journey, result[i])
+      result[i] == each.journey.fare
+        or stays_lowered(
+          tariff,
+          past,
+          missed,
+          charges.journeys_of(reopened),
+          each.journey,
+          result[i],
+        )
     }
   }
 
@@ -52,6 +77,22 @@ pub fn limits(
     reopened.map(each => each.charged)
   } else {
     carried_over(deadlines.charged_without(tariff, reopened, late_trips), rebuilt)
+  }
+
+  spec all_late = week_ends.late_taps(tariff, rebuilt, missed)
+  prove rebuilt == charges.journeys_of(reopened)
+  prove every tap in late { all_late.has(tap) }
+  prove late_trips.is_empty()
+      or rebuilt.any(each => journeys.has_late_transfer(each, all_late)) by {
+    prove every each in rebuilt {
+      if journeys.has_late_transfer(each, late) { journeys.has_late_transfer(each, all_late) }
+    }
+  }
+
+  prove every journey in rebuilt {
+    every tap in journey.taps {
+      in_time.has(tap) or accounts.taps_in(past.settled).has(tap) or all_late.has(tap)
+    }
   }
 
   List.filled_by(rebuilt.size, i => {

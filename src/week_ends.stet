@@ -63,8 +63,21 @@ pub fn are_reached(tariff: Tariff, made: [Journey], stragglers: [Arrival]) -> Li
   })
 }
 
+// The taps that missed their own deadline, or that of the journey that they're in.
+pub spec fn late_taps(tariff: Tariff, made: [Journey], missed: Missed) -> [Tap] {
+  missed.overdue + made.flat_map(journey => journey.taps.filter(tap => {
+    missed.stragglers.any(
+      each => each.tap == tap and is_straggler(tariff, journey, tap, each.received)
+    )
+  }))
+}
+
 // Returns the taps that are stragglers for the journey that they're in.
 pub fn straggling_taps(tariff: Tariff, made: [Journey], stragglers: [Arrival]) -> List<Tap> {
+  claim every tap in result {
+    late_taps(tariff, made, Missed { overdue: [], stragglers }).has(tap)
+  }
+
   arrivals = Map.of(stragglers, each => (each.tap, each.received))
   made.flat_map(journey => journey.taps.filter(tap => {
     arrivals.get(tap) is some(received) and is_straggler(tariff, journey, tap, received)

@@ -132,13 +132,12 @@ proof fn same_in_time(
   claim if deadlines.apply(tariff, account, batch, missed) returns (after, kept)
       and deadlines.apply(tariff, account, plain, plain_missed) returns (in_time, _)
       and charges.settle(in_time) returns without {
-    past = deadlines.history_of(tariff, account)
     ceiling = if account.overdue_taps.is_empty() { none } else { kept }
     charges.total(after) <= charges.total(in_time)
       and (after == in_time or every each in after {
         each.charged <= accounts.charged_for(without, each.journey.taps)
           and (deadlines.is_held(
-            tariff, past, batch.timing.first, missed, ceiling, without, after, each,
+            tariff, account.journeys, batch.timing.first, missed, ceiling, without, after, each,
           ) or deadlines.has_overdue_transfer(after, missed.overdue))
       })
   }

@@ -163,3 +163,20 @@ test "a wide window makes no straggler of a tap that none of its closed days can
     each([window(11, 600)], [window(20, 600)], [window(5, 600), window(10, 60)])
   expect corrected(changes, settled([]), uploaded(bus("11 08:00"), "16 12:00")).stragglers == []
 }
+
+// NOTES.md asks the fare office about this. But for the stray tap, the journey ran on past 04:00.
+test "a piece that an overdue tap cuts from a journey across a change costs no more than it did" {
+  late =
+    uploaded(bus("6 03:40") + tram(6)) + uploaded([on("6 03:45", "Market", "ferry")], "20 12:00")
+  expect amounts(corrected([], settled([]), late)) == [475, 0, 0, 0]
+  expect amounts(corrected([cut(6)], settled([]), late)) == [400, 0, 0, 0]
+}
+
+// NOTES.md asks the fare office about this too.
+test "a tap that was run before a wider window was entered isn't known to be a straggler" {
+  late = uploaded(bus("11 08:00", "Airport"), "16 12:00")
+  wider: List<Change> = [window(6, 360)]
+  (aware, unaware) = (corrected(wider, settled([]), late), corrected([], settled([]), late))
+  expect amounts(corrected(wider, aware.account(), uploaded(bus("11 03:40")))) == [200]
+  expect amounts(corrected(wider, unaware.account(), uploaded(bus("11 03:40")))) == [475]
+}

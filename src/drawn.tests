@@ -136,12 +136,20 @@ test "no change of prices, whatever it is, reprices a journey that was over befo
   city.rules.changes.push(made_up.change(edit rng, city.rules, from))
   with_change = sample_tariff(city.rules)
 
-  var account = no_travel(), unchanged = no_travel()
+  var account = no_travel(), unchanged = no_travel(), unfinished = List<Moment>()
   for batch in made_up.uploads(edit rng, taps).chunks(1 + rng.below(40)) {
     account = run(with_change, account, batch)
     unchanged = run(without, unchanged, batch)
+
+    // A journey that ran on past the change wasn't over, even if a late tap then cuts it up.
+    for journey in account.journeys + (account.without_overdue else []) {
+      if journey.taps.any(tap => not model.day(city, tap.at).is_before(from)) {
+        unfinished.push(journey.taps[0].at)
+      }
+    }
+
     for i, journey in account.journeys {
-      if journey.taps.all(tap => model.day(city, tap.at).is_before(from)) {
+      if unfinished.all(start => journey.taps[0].at < start) {
         expect journey == unchanged.journeys[i]
       }
     }

@@ -1,9 +1,9 @@
 // A tap just after the start of a fare week can extend or cut short a journey of the week before.
 // It's a straggler if it arrives in time for its own week, but after that journey's deadline.
-import ./accounts { Arrival, charged_for }
+import ./accounts { Arrival, SettledJourney, charged_for }
 import ./charges
 import ./deadlines
-import ./journeys { Journey }
+import ./journeys { Journey, Taps }
 import ./tariff { Cents, Rules, Tariff }
 import ./trips { Tap, are_distinct }
 
@@ -281,19 +281,33 @@ fn week_limits(tariff: Tariff, week: [Journey], known: [Tap], late: [Arrival]) -
 
   first = late.min_by(each => each.tap.at) else return charges.full_fares(week)
   at_deadline = charges.by_tariff(tariff, known)
-  unchanged = Set.of(at_deadline.map(journey => journey.taps))
   shares = deadlines.carried_over(at_deadline, week)
-
-  // A later tap can also reorder journeys that start at one instant, and leave their taps alone.
-  may_have_changed = List.filled_by(week.size, i => {
-    is_tied = week.get(i + 1) is some(next) and next.start() == week[i].start()
-    is_straggler(tariff, week[i], first.tap, first.received)
-      and (is_tied or not unchanged.has(week[i].taps))
-  })
-
-  changed = may_have_changed.find(true) else week.size
+  changed = first_changed(tariff, week, at_deadline, first) else week.size
   List.filled_by(week.size, i => {
     is_reached = is_straggler(tariff, week[i], first.tap, first.received)
     if is_reached and i >= changed { shares[i] } else { week[i].fare }
   })
+}
+
+// Returns the first journey that the straggler reaches and that isn't as it was at the deadline.
+fn first_changed(
+  tariff: Tariff,
+  week: [Journey],
+  at_deadline: [SettledJourney],
+  straggler: Arrival,
+) -> Size? {
+  var positions = Map<Taps, Size>()
+  for at, journey in at_deadline { positions[journey.taps] = at }
+
+  for i, journey in week {
+    if not is_straggler(tariff, journey, straggler.tap, straggler.received) { continue }
+    at = positions.get(journey.taps) else return i
+
+    // A later tap can also reorder journeys that start at one instant, and leave their taps alone.
+    ahead = at_deadline.get(at - 1) else continue
+    is_still_ahead = i > 0 and week[i - 1].taps[0] == ahead.taps[0]
+    if ahead.taps[0].at == journey.start() and not is_still_ahead { return i }
+  }
+
+  none
 }

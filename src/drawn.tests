@@ -300,3 +300,13 @@ test "a straggler that reorders two taps at one instant doesn't move a charge be
   late = uploaded([off("11 04:10")], "16 12:00") + uploaded([on("12 08:00")], in_time)
   expect charges_in(run(sample_tariff(rules), account, late)).map(each => each.1) == [50, 200, 500]
 }
+
+// The stray tap parts the ride from its straggling tap off, but the penalty doesn't come back.
+test "a penalty that a straggler had lifted doesn't leave its room under a cap to the next journey" {
+  var rules = sample_rules()
+  rules.penalty.is_capped = true
+  tariff = sample_tariff(rules)
+  lifted = run(tariff, settled([([on("11 03:50")], 500)]), uploaded([off("11 04:10")], "16 12:00"))
+  stray = uploaded([off("11 03:55", "a", "tram")], in_time)
+  expect charges_in(run(tariff, lifted, stray)).map(each => each.1)[..2] == [200, 50]
+}

@@ -282,26 +282,32 @@ fn week_limits(tariff: Tariff, week: [Journey], known: [Tap], late: [Arrival]) -
   first = late.min_by(each => each.tap.at) else return charges.full_fares(week)
   at_deadline = charges.by_tariff(tariff, known)
   shares = deadlines.carried_over(at_deadline, week)
-  changed = first_changed(tariff, week, at_deadline, first) else week.size
+  changed = first_changed(tariff, week, at_deadline, first, late) else week.size
   List.filled_by(week.size, i => {
     is_reached = is_straggler(tariff, week[i], first.tap, first.received)
     if is_reached and i >= changed { shares[i] } else { week[i].fare }
   })
 }
 
-// Returns the first journey that the straggler reaches and that isn't as it was at the deadline.
+// Returns the first journey that the first straggler reaches and that may not be as it was at the
+// deadline.
 fn first_changed(
   tariff: Tariff,
   week: [Journey],
   at_deadline: [SettledJourney],
-  straggler: Arrival,
+  first: Arrival,
+  late: [Arrival],
 ) -> Size? {
   var positions = Map<Taps, Size>()
   for at, journey in at_deadline { positions[journey.taps] = at }
 
+  reached = are_reached(tariff, week, late)
   for i, journey in week {
-    if not is_straggler(tariff, journey, straggler.tap, straggler.received) { continue }
+    if not is_straggler(tariff, journey, first.tap, first.received) { continue }
     at = positions.get(journey.taps) else return i
+
+    // A penalty that was lifted in an earlier run stays lower, even if it's a penalty again.
+    if reached[i] and journey.outcome is not :complete { return i }
 
     // A later tap can also reorder journeys that start at one instant, and leave their taps alone.
     ahead = at_deadline.get(at - 1) else continue

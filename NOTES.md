@@ -1,7 +1,19 @@
 # Notes
 
 ## Open questions
-None.
+Each says what the library does until the fare office answers.
+
+- **May a tariff without changes give new answers, where the old ones broke a rule?** It does in
+  three rare cases, which all take a full cap and a late tap. A timely trip that joins a lowered
+  journey is charged for, where a waived fare used to fill its cap. And a straggler no longer passes
+  a journey's room under a cap to another, either by reordering two taps at one instant, or by
+  lifting a penalty that a stray tap then brings back.
+- **Was a journey over, if it's only over because a late tap cut it up?** A ride at 03:40 and a tram
+  at 04:10 cost 4.75, or 4.00 if fares are cut from 04:00. If an overdue stray tap makes the ride a
+  penalty, that's held to the same 4.75 or 4.00. So the cut reprices it, and rule 4 outranks rule 8.
+- **Should a wider transfer window that's entered after its date find stragglers in past runs?** It
+  doesn't, since accounts keep arrival times only for taps that the tariff could then reach. Such a
+  tap counts as timely for the journey that it now joins, so enter a wider window before its date.
 
 ## Rules that must always hold
 1. Each of my taps is in exactly one journey, whatever the readers' clocks say.
@@ -66,7 +78,7 @@ None.
   again only if it gains a tap that beat its deadline. Neither that nor any other journey near an
   earlier run's straggler rises for a trip whose taps all missed the deadline. So such a
   journey can stay below its price at the deadline, but is never waived below what was settled.
-- A timely trip that joins such a journey is charged for.
+- A timely trip that joins a journey that late taps have lowered is charged for.
 - An overcharge is refunded before overdue taps count, so their fares can't take its place.
 - An overdue tap leaves a rebuilt journey costing at most the earlier journeys whose first taps it
   holds. So a wholly new journey is free, and so is the second half of one that's split.

@@ -21,6 +21,7 @@ the deadline. One lifts a penalty, and two show a trip that's too late to charge
 next run. The command exits with 1 if a rider's records are refused, 2 if an option or a file can't
 be used, and 3 if its output was lost. It holds everything in memory: 200,000 riders with 2.8
 million taps took 4 to 5 seconds and 2 GB, or up to 7 seconds and 2.3 GB if all had overdue taps.
+Fifty changes of prices added under 10%, or half if one's transfer window was years long.
 With a slack, the time grows with the square of one card's taps within it: 40,000 took 5 seconds.
 
 Save the accounts before you move any money, and give each run the ones that the last run printed.
@@ -62,7 +63,7 @@ If the office edits the accounts, there are two limits:
 
 ## How fares work
 
-[example/tariff.json](example/tariff.json) has every setting. Amounts are in cents.
+[example/tariff.json](example/tariff.json) has every setting but `changes`. Amounts are in cents.
 
 - A **trip** is a tap on, and the rider's next tap if that's off the same vehicle within
   `max_trip_minutes`. A tap without its partner costs the **penalty**.
@@ -85,6 +86,39 @@ If the office edits the accounts, there are two limits:
   So is what a *straggler*, a tap early in the next week, adds to a journey after its deadline.
   Both stay waived in later runs, but a tap that beat the deadline is charged whenever it's run.
 
+## Changing prices
+
+Keep one tariff, and add each change to it in order of date:
+
+```json
+{
+  "calendar": {
+    "time_zone": "Europe/London", "day_starts": "04:00", "week_starts": "monday",
+    "collection_days": 3
+  },
+  "stops": { "Market": 1, "Station": 1, "Hospital": 2, "Airport": 3 },
+  "fares": [200, 300, 450],
+  "max_trip_minutes": 90,
+  "repeat_seconds": 60,
+  "transfers": { "window_minutes": 60, "max_count": 2, "fee": 25 },
+  "penalty": { "cents": 500, "is_capped": false },
+  "caps": [{ "period": "daily", "cents": 900 }, { "period": "weekly", "cents": 1200 }],
+  "changes": [{ "from": "2027-01-11", "fares": [220, 330, 500], "stops": { "Hospital": 1 } }]
+}
+```
+
+- A **change** starts with the fare day of its date. It may give `fares`, `penalty`, `transfers` and
+  `caps`, which each replace that setting whole, and `stops`, which moves just the stops that it
+  names. What's left out carries on. A new stop belongs in the main list.
+- A journey goes by the prices of its first tap's fare day, whenever its taps arrive. A transfer is
+  compared with its trip by itself, which goes by the day of that trip's own first tap.
+- A day has the daily caps in force that day, and a week has the weekly caps of its first day.
+- If a change is in force on a journey's day, its line in the report ends with the latest one's
+  date, as in "prices from 2027-01-11". In the JSON that's the journey's `prices_from`, or null.
+- A tariff is refused if a change's date isn't real or isn't later than the last, if it has another
+  setting or an unknown stop, or if it leaves too few fares for the zones. The message names the
+  change by its position, where the first is `changes[0]`.
+
 [NOTES.md](NOTES.md) has the finer rules, and the open questions for the fare office.
 
 ## What's proved
@@ -98,12 +132,15 @@ them. [src/promises.stet](src/promises.stet) states the rules for one run, and
   the total after, less the total before.
 - **Taps.** Each settled or uploaded tap is in exactly one of the corrected journeys. Later copies
   of a tap, copies of a settled one and the order of uploads don't change a correction.
+- **Changes.** A day's prices are the main settings with the changes that have begun by then, and no
+  later change affects them. [src/tariff.stet](src/tariff.stet) states that.
 - **Fares and caps.** A journey's zones are those of its taps, and its fare is the tariff's for its
-  trips, or the penalty. No charge is above its fare, and the charges that count toward a cap never
-  add up to more than it, in any day or week.
+  trips, or the penalty, all at the prices of its first tap's day. Each trip by itself has those of
+  its own day. No charge is above its fare. The charges that count toward a daily cap of their day,
+  or a weekly cap of their week's first day, never add up to more than it.
 - **Transfers.** A journey costs no more than it does trip by trip, where each transfer adds at most
   what the caps would let that trip be charged by itself. Neither a week's journeys nor all of them
-  cost more than if every trip were a journey.
+  cost more than if every trip were a journey. Both hold across a change.
 - **Overdue taps, in their run.** Alone, they raise neither the total nor any journey above what was
   settled for its taps. Mixed with timely ones, they raise neither above what the timely ones would
   charge. No journey rises unless some timely tap, in any journey, arrived before its deadline.
@@ -118,9 +155,10 @@ them. [src/promises.stet](src/promises.stet) states the rules for one run, and
   waived down to its price at the deadline. That's the tariff's, for the taps of its week and the
   two beside it that had arrived by then. There are two limits to this:
   - If overdue taps lowered a journey in an earlier run, or an earlier run's straggler could reach
-    it, the proofs allow any waiver down to what was settled for it.
-  - They leave out a rider who has a new overdue tap, and any overdue tap in a journey with a
-    transfer.
+    it, the proofs allow any waiver down to what was settled for it. They don't if it gains a tap
+    that beat its deadline, unless the rider has a *late transfer*. That's a trip that's joined to
+    another, and whose taps all missed their own deadline or their journey's.
+  - They leave out a rider who has a new overdue tap, and a late transfer whose taps are all overdue.
 - **`settle`** records each rider's last correction in one account, and leaves the others alone. It
   refuses just when a rider has two accounts or a correction is stale. Settling corrections that
   `correct` made never loses a tap that an account had.
@@ -133,14 +171,17 @@ checked at run time.
 The proofs take the first three as given.
 
 - Which day, week and deadline an instant belongs to.
-- Which taps make up a trip and which trips a journey, and each trip's own day and zones. These and
-  the calendar are compared with a separate model, on drawn tariffs and time zones, across changes
-  of the clocks, and with taps at the same instant or stamped early. Ties and the slack are also
-  tried against the real trips.
+- Which taps make up a trip and which trips a journey, including which day's transfer window and
+  count apply. These and the calendar are compared with a separate model, on drawn tariffs and time
+  zones, across changes of the clocks and of prices, and with taps at the same instant or stamped
+  early. Ties and the slack are also tried against the real trips.
 - Finding the transfers that are wholly overdue, and that no more is waived for them.
-- That a straggler doesn't raise a journey, in its run or a later one, and how far one can reach.
+- That a change leaves the final charges of earlier journeys alone, over any runs. NOTES.md has the
+  one exception.
+- That a straggler doesn't raise a journey, in its run or a later one, and how far one can reach
+  under each day's transfer window.
 - That an older upload doesn't collect what was waived on a journey that late taps had lowered, and
-  that its own taps are still charged for.
+  that its own taps are still charged for if the rider has a late transfer.
 - That overdue taps cost nothing later if the office adds journeys between runs, and that a run
   still works if it drops weeks or doesn't keep `without_overdue`.
 - That bad records are refused, and with which message.

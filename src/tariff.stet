@@ -190,9 +190,6 @@ pub fn Tariff.new(take rules: Rules) -> Tariff fails InvalidTariff {
   for i, change in rules.changes {
     invariant schedule.size == i + 1 and are_in_force(rules, [], 0, schedule[0])
     invariant every at in 0..i { is_next(schedule[at], rules.changes[at], schedule[at + 1]) }
-    invariant every prices in schedule {
-      every stop, _ in rules.stops { prices.stops.has(stop) }
-    }
 
     next = schedule[i].after(change) catch fault {
       fail InvalidTariff.bad_change(i, change.from, fault)

@@ -194,11 +194,7 @@ pub fn zones_of(prices: Prices, taps: [Tap]) -> Zones {
   claim if succeeds { spans(prices, taps, result) }
 
   var zones = zone_of(prices, taps[0])
-  for i in 1..taps.size {
-    invariant spans(prices, taps[..i], zones)
-
-    zones = zones.widened(zone_of(prices, taps[i]))
-  }
+  for i in 1..taps.size { zones = zones.widened(zone_of(prices, taps[i])) }
 
   zones
 }

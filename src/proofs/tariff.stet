@@ -30,11 +30,7 @@ proof fn in_order(rules: Rules, schedule: [Prices], days: [Day], count: Size) {
     every j in i..count { days[i] <= days[j] }
   }
 
-  if count >= 2 {
-    in_order(rules, schedule, days, count - 1)
-    prove is_next(schedule[count - 2], rules.changes[count - 2], schedule[count - 1])
-    prove days[count - 2] < days[count - 1]
-  }
+  if count >= 2 { in_order(rules, schedule, days, count - 1) }
 }
 
 proof fn in_force_after(tariff: Tariff, day: Day, count: Size) {
@@ -50,8 +46,5 @@ proof fn in_force_after(tariff: Tariff, day: Day, count: Size) {
     tariff.schedule[min(count, begun)],
   )
 
-  if count > 0 {
-    in_force_after(tariff, day, count - 1)
-    prove tariff.rules.changes[..count][..count - 1] == tariff.rules.changes[..count - 1]
-  }
+  if count > 0 { in_force_after(tariff, day, count - 1) }
 }

@@ -21,7 +21,7 @@ the deadline. One lifts a penalty, and two show a trip that's too late to charge
 next run. The command exits with 1 if a rider's records are refused, 2 if an option or a file can't
 be used, and 3 if its output was lost. It holds everything in memory: 200,000 riders with 2.8
 million taps took 4 to 5 seconds and 2 GB, or up to 7 seconds and 2.3 GB if all had overdue taps.
-Fifty changes of prices added under 10%, or half if one's transfer window was years long.
+Fifty changes of prices add about 10%, and didn't double it even with a transfer window of years.
 With a slack, the time grows with the square of one card's taps within it: 40,000 took 5 seconds.
 
 Save the accounts before you move any money, and give each run the ones that the last run printed.
@@ -158,7 +158,7 @@ them. [src/promises.stet](src/promises.stet) states the rules for one run, and
     it, the proofs allow any waiver down to what was settled for it. They don't if it gains a tap
     that beat its deadline, unless the rider has a *late transfer*. That's a trip that's joined to
     another, and whose taps all missed their own deadline or their journey's.
-  - They leave out a rider who has a new overdue tap, and a late transfer whose taps are all overdue.
+  - They leave out a rider who has both a new overdue tap and a wholly overdue late transfer.
 - **`settle`** records each rider's last correction in one account, and leaves the others alone. It
   refuses just when a rider has two accounts or a correction is stale. Settling corrections that
   `correct` made never loses a tap that an account had.

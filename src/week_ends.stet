@@ -27,11 +27,22 @@ pub fn may_straggle(tariff: Tariff, tap: Tap, received: Moment) -> Bool {
   if not calendar.is_closed(farthest, received) { return false }
 
   // Under each set of prices, the earliest journey that the tap reaches has the first deadline.
-  tariff.prices_between(farthest, calendar.day_of(tap.at)).any(prices => {
-    reached = calendar.day_of(tap.at - reach(tariff.rules, prices.transfers.window_minutes))
+  in_force = tariff.prices_between(farthest, calendar.day_of(tap.at))
+  for i, prices in in_force {
+    earliest = tap.at - reach(tariff.rules, prices.transfers.window_minutes)
+    replaced = if in_force.get(i + 1) is some(next) { next.from } else { none }
+
+    // Finding a fare day is slow, and each starts less than two days after its date does in UTC.
+    if replaced is some(date) and earliest - date.start_of_day() >= 48h { continue }
+
+    reached = calendar.day_of(earliest)
+    if replaced is some(date) and reached >= date.day_number() { continue }
+
     day = if prices.from is some(date) { max(reached, date.day_number()) } else { reached }
-    tariff.prices_on(day).from == prices.from and calendar.is_closed(day, received)
-  })
+    if calendar.is_closed(day, received) { return true }
+  }
+
+  false
 }
 
 pub fn is_straggler(tariff: Tariff, journey: Journey, tap: Tap, received: Moment) -> Bool {

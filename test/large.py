@@ -107,7 +107,7 @@ def many_riders(count):
 
 
 def a_change_each_day(days):
-    # Each day has its own fare, and its own cap of a cent less. The last day's window is the widest.
+    # Each day has its own fare, and a cap of a cent less. The last day's window is the widest.
     changes = [
         {
             "from": tap(day, 0, "on")["at"][:10],

@@ -3,17 +3,15 @@
 ## Open questions
 Each says what the library does until the fare office answers.
 
-- **May a tariff without changes give new answers, where the old ones broke a rule?** It does in
-  three rare cases, which all take a full cap and a late tap. A timely trip that joins a lowered
-  journey is charged for, where a waived fare used to fill its cap. And a straggler no longer passes
-  a journey's room under a cap to another, either by reordering two taps at one instant, or by
-  lifting a penalty that a stray tap then brings back.
-- **Was a journey over, if it's only over because a late tap cut it up?** A ride at 03:40 and a tram
-  at 04:10 cost 4.75, or 4.00 if fares are cut from 04:00. If an overdue stray tap makes the ride a
-  penalty, that's held to the same 4.75 or 4.00. So the cut reprices it, and rule 4 outranks rule 8.
-- **Should a wider transfer window that's entered after its date find stragglers in past runs?** It
-  doesn't, since accounts keep arrival times only for taps that the tariff could then reach. Such a
-  tap counts as timely for the journey that it now joins, so enter a wider window before its date.
+- **May an agreed journey fall below its agreed charge?** It does where rule 3, 4 or 6 needs it to,
+  as when an earlier trip turns up and fills its cap. It keeps the mark, and the lower charge is
+  then the agreed one.
+- **Should a late tap that ends an agreement bring back the fare?** It doesn't, even when an older
+  upload opens that week again, since rule 4 outranks the ticket. The mark goes, and the fare is
+  waived.
+- **Should a refund in a capped week make room for that week's other fares?** It does until the
+  deadline, since only what's charged counts toward caps. If Monday's 4.50 is forgiven, Wednesday's
+  ride that was capped at 3.00 goes up to 4.50 in the next run.
 
 ## Rules that must always hold
 1. Each of my taps is in exactly one journey, whatever the readers' clocks say.
@@ -24,7 +22,9 @@ Each says what the library does until the fare office answers.
 6. I never pay more than a journey's fare, and a transfer never costs more than separate trips, even
    across a change of prices.
 7. Settling never loses a tap that my account had.
-8. A change of prices never reprices a journey that was over before the change began.
+8. A change of prices never reprices a journey that was over before the change began. One that
+   ran across the change wasn't over, so a piece that a late tap cuts from it may be repriced.
+9. What the office has forgiven is never collected again while my journey has the same taps.
 
 ## Other rules
 - Each fare week has its own collection deadline, `collection_days` after it ends.

@@ -115,6 +115,9 @@ Keep one tariff, and add each change to it in order of date:
 - A day has the daily caps in force that day, and a week has the weekly caps of its first day.
 - If a change is in force on a journey's day, its line in the report ends with the latest one's
   date, as in "prices from 2027-01-11". In the JSON that's the journey's `prices_from`, or null.
+- **Enter a wider transfer window before its date.** Accounts keep arrival times only for the taps
+  that the tariff could then join to the week before. A tap that was run under the narrower window
+  counts as timely for the journey that it now joins, and so can raise it after its deadline.
 - A tariff is refused if a change's date isn't real or isn't later than the last, if it has another
   setting or an unknown stop, or if it leaves too few fares for the zones. The message names the
   change by its position, where the first is `changes[0]`.

@@ -164,7 +164,7 @@ test "a wide window makes no straggler of a tap that none of its closed days can
   expect corrected(changes, settled([]), uploaded(bus("11 08:00"), "16 12:00")).stragglers == []
 }
 
-// NOTES.md asks the fare office about this. But for the stray tap, the journey ran on past 04:00.
+// But for the stray tap, the journey ran on past 04:00.
 test "a piece that an overdue tap cuts from a journey across a change costs no more than it did" {
   late =
     uploaded(bus("6 03:40") + tram(6)) + uploaded([on("6 03:45", "Market", "ferry")], "20 12:00")
@@ -172,7 +172,7 @@ test "a piece that an overdue tap cuts from a journey across a change costs no m
   expect amounts(corrected([cut(6)], settled([]), late)) == [400, 0, 0, 0]
 }
 
-// NOTES.md asks the fare office about this too.
+// This is why README.md says to enter a wider window before its date.
 test "a tap that was run before a wider window was entered isn't known to be a straggler" {
   late = uploaded(bus("11 08:00", "Airport"), "16 12:00")
   wider: List<Change> = [window(6, 360)]

@@ -4,7 +4,13 @@ import ./journeys { Taps }
 import ./tariff { Cents }
 import ./trips { Name, Tap }
 
-pub data SettledJourney is Json { taps: Taps, charged: Cents }
+pub data SettledJourney {
+  taps: Taps,
+  charged: Cents,
+  agreed: Bool = false,  // the office's mark, which keeps the charge while the taps are the same
+}
+
+SettledJourney is Json { omits_defaults = true }
 
 pub fn SettledJourney.first_tap(self) -> Tap {
   claim @taps.has(result) and @taps.all(tap => result.at <= tap.at)
@@ -62,7 +68,7 @@ pub fn only_taps(settled: [SettledJourney], wanted: Set<Tap>) -> List<SettledJou
     }
 
     taps = journey.taps.filter(tap => wanted.has(tap))
-    if not taps.is_empty() { kept.push(SettledJourney { taps, charged: journey.charged }) }
+    if not taps.is_empty() { kept.push(SettledJourney { ..journey, taps }) }
   }
 
   kept

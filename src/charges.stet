@@ -14,12 +14,14 @@ pub data Charge is Json {
   capped_by: Cap?,
   cap_discount: Cents,
   transfer_discount: Cents,  // what it would still cost above separate trips
-  waived: Cents,             // owed, but found out too late to collect
+  agreed: Bool,
+  forgiven: Cents,  // owed, but above the agreed charge
+  waived: Cents,    // owed, but found out too late to collect
   charged: Cents,
 }
 
 pub fn Charge.settled(self) -> SettledJourney {
-  SettledJourney { taps: @journey.taps, charged: @charged }
+  SettledJourney { taps: @journey.taps, charged: @charged, agreed: @agreed }
 }
 
 pub fn settle(charges: [Charge]) -> List<SettledJourney> {
@@ -111,10 +113,19 @@ pub spec fn owed_for(tariff: Tariff, earlier: [Charge], journey: Journey) -> Int
   )
 }
 
-// Every cent of the fare is charged, waived, or taken off by one of the tariff's rules.
+// All that's owed above an agreed charge is forgiven, and nothing else is.
+pub spec fn forgives_excess(made: Charge) -> Bool {
+  most = made.journey.agreed_charge else return not made.agreed and made.forgiven == 0
+  made.agreed
+    and made.charged + made.waived == min(made.charged + made.waived + made.forgiven, most)
+}
+
+// Every cent of the fare is charged, waived, forgiven, or taken off by one of the tariff's rules.
 pub spec fn is_priced(tariff: Tariff, earlier: [Charge], next: Charge) -> Bool {
-  next.charged + next.waived + next.transfer_discount + next.cap_discount == next.journey.fare
-    and next.charged + next.waived == owed_for(tariff, earlier, next.journey)
+  owed = next.charged + next.waived + next.forgiven
+  owed + next.transfer_discount + next.cap_discount == next.journey.fare
+    and owed == owed_for(tariff, earlier, next.journey)
+    and forgives_excess(next)
     and has_just_discount(tariff, earlier, next)
 }
 
@@ -149,7 +160,7 @@ proof fn meters_agree(tariff: Tariff, charges: [Charge], cap: Cap, period: Day) 
 // The limits under which nothing is waived.
 pub fn full_fares(journeys: [Journey]) -> List<Cents> { journeys.map(journey => journey.fare) }
 
-// Each journey has a limit, above which its fare is waived. What's waived counts toward no cap.
+// Each journey has a limit, above which its fare is waived. Only what's charged counts toward caps.
 pub fn charge(tariff: Tariff, journeys: [Journey], limits: [Cents]) -> List<Charge> {
   require limits.size == journeys.size
 
@@ -185,7 +196,8 @@ pub fn charge(tariff: Tariff, journeys: [Journey], limits: [Cents]) -> List<Char
     (capped, capped_by) = meters.allowed(travel)
     allowance = (saved.get(travel.week) else 0) + transfers.charge_apart(edit apart, journey.legs)
     owed = min(capped, min(transfers.limit(meters, journey.legs), allowance))
-    charged = min(owed, limits[i])
+    due = min(owed, journey.agreed_charge else owed)
+    charged = min(due, limits[i])
     meters.record(travel, charged)
     saved[travel.week] = allowance - charged
     charges.push(Charge {
@@ -193,7 +205,9 @@ pub fn charge(tariff: Tariff, journeys: [Journey], limits: [Cents]) -> List<Char
       capped_by,
       cap_discount: journey.fare - capped,
       transfer_discount: capped - owed,
-      waived: owed - charged,
+      agreed: journey.agreed_charge is not none,
+      forgiven: owed - due,
+      waived: due - charged,
       charged,
     })
   }

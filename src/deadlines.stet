@@ -1,6 +1,7 @@
 // Works out the most that each rebuilt journey may be charged, so that an overdue tap, which is one
 // that arrived after the collection deadline, never raises a charge.
 import ./accounts { Account, Arrival, SettledJourney, charged_for, taps_in, total }
+import ./agreements
 import ./charges { Charge }
 import ./journeys { Journey }
 import ./tariff { Cents, Tariff }
@@ -246,7 +247,7 @@ fn recharge(
     }
   }
 
-  rebuilt = journeys.assemble(tariff, accounts.list_taps(past.settled) + new_taps)
+  rebuilt = agreements.with_new_taps(tariff, past.settled, new_taps)
   limits = limits_for(tariff, past.settled, rebuilt, first_timely, missed, ceiling, second_ceiling)
   after = charges.charge(tariff, rebuilt, limits)
   proof flat_map_same(after, made => made.journey.taps, rebuilt, journey => journey.taps)
@@ -274,7 +275,7 @@ fn add_timely(
     }
   }
 
-  rebuilt = journeys.assemble(tariff, accounts.list_taps(past.settled) + timely)
+  rebuilt = agreements.with_new_taps(tariff, past.settled, timely)
   limits = limits_for(tariff, past.settled, rebuilt, first_timely, missed, ceiling, none)
   var after = charges.charge(tariff, rebuilt, limits)
   proof flat_map_same(after, made => made.journey.taps, rebuilt, journey => journey.taps)

@@ -21,10 +21,12 @@ pub data Journey {
   fare: Cents,
   prices_from: Date?,  // the latest change that's in force on its day
   legs: List<Leg> = [],
+  agreed_charge: Cents? = none,  // if the office has agreed one for just these taps
 }
 
 Journey is Json {
   skip legs
+  skip agreed_charge
   writes_null = true
 }
 

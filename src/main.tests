@@ -84,6 +84,35 @@ test "a file that can't be used exits with 2, and says where it's wrong" with sc
   })
 }
 
+// Marks Ann's second journey.
+fn write_mark(value: Str) {
+  write_file(
+    "settled",
+    settled_file.replace(`"charged": 300`, `"charged": 300, "agreed": ` + value),
+  )
+}
+
+test "a mark is written only where it's true, even for a rider with no new tap" with scenarios {
+  (value, count) = each(("true", 1), ("false", 0))
+  with_example(() => {
+    write_mark(value)
+    write_file("late", header)
+    printed = run_command("tariff settled late --print accounts")
+    expect printed.exit_code == 0 and printed.stdout.count("agreed") == count
+    expect printed.stdout.count(`"charged":300,"agreed":true}`) == count
+  })
+}
+
+test "a mark that isn't true or false exits with 2" with scenarios {
+  value = each(`"yes"`, "1", "null")
+  reason = if value == "null" { "is null" } else { "must be true or false" }
+  with_example(() => {
+    write_mark(value)
+    expect run_command("tariff settled late")
+      == failure(2, `settled: "[0].journeys[1].agreed": ` + reason)
+  })
+}
+
 fn write_changes(changes: [Str]) {
   listed = changes.join(", ")
   write_file("tariff", tariff_file.replace(`"fares"`, `"changes": [` + listed + `], "fares"`))

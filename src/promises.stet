@@ -207,7 +207,9 @@ pub spec fn records(account: Account, made: Correction) -> Bool {
   account.rider == made.rider
     and account.journeys.size == made.after.size
     and (every i, journey in account.journeys {
-      journey.taps == made.after[i].journey.taps and journey.charged == made.after[i].charged
+      journey.taps == made.after[i].journey.taps
+        and journey.charged == made.after[i].charged
+        and journey.agreed == made.after[i].agreed
     })
     and account.overdue_taps == made.overdue_taps
     and account.without_overdue == made.without_overdue

@@ -97,6 +97,7 @@ fn reasons(charge: Charge) -> Text {
     parts.push("{money(charge.waived)} waived after the deadline")
   }
 
+  if charge.forgiven > 0 { parts.push("{money(charge.forgiven)} forgiven") }
   if journey.prices_from is some(date) { parts.push("prices from {date}") }
 
   parts.join(", ")

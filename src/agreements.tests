@@ -1,0 +1,123 @@
+// The tests that are named by a number are the cases of the ticket that added agreed charges.
+import ../fares { Account, Correction, Upload }
+import ./formats
+import ./helpers { off, on, ride, settled, uploaded }
+import ./report
+
+const example_file: Str = embed "../example/tariff.json"
+
+fn example() -> Tariff { formats.read_tariff(example_file) }
+
+fn bus(at: Str, to: Str = "Station") -> List<Tap> { ride(at, "Market", to) }
+
+fn tram(at: Str, to: Str = "Hospital") -> List<Tap> {
+  ride(at, "Station", to).map(tap => Tap { ..tap, vehicle: "tram" })
+}
+
+fn lone_tap(day: Int) -> List<Tap> { [on("{day} 08:00", "Market")] }
+
+fn to_airport(days: [Int]) -> List<Tap> { days.flat_map(day => bus("{day} 08:00", "Airport")) }
+
+fn next_day(taps: [Tap]) -> List<Upload> {
+  taps.map(tap => Upload { rider: "ann", tap, received: tap.at + 24h })
+}
+
+// The office marks one journey, and touches nothing else.
+fn agree(take account: Account, at: Size, charged: Cents) -> Account {
+  account.journeys[at].charged = charged
+  account.journeys[at].agreed = true
+  account
+}
+
+fn agreed_at(taps: List<Tap>, charged: Cents) -> Account { agree(settled([(taps, 0)]), 0, charged) }
+
+// The account goes by way of its file.
+fn run(account: Account, late: [Upload], tariff: Tariff = example()) -> Correction {
+  fares.correct(tariff, formats.read_accounts(json.encode([account])), late)[0]
+}
+
+// What's charged, forgiven and waived on each journey.
+fn amounts(made: Correction) -> List<(Int, Int, Int)> {
+  made.after.map(each => (each.charged, each.forgiven, each.waived))
+}
+
+fn marks_written(made: Correction) -> Int { json.encode(made.account()).count("agreed") }
+
+test "1: a forgiven penalty isn't collected by later rides" {
+  made = run(agreed_at(lone_tap(4), 0), next_day(bus("5 08:00")))
+  expect made.adjustment == 200
+  lines = report.explain(example(), made).lines()
+  expect not lines[1].contains("*") and not lines[2].contains("*")
+  expect lines[2].ends_with("penalty 5.00 for no tap off, 5.00 forgiven")
+  expect made.account().journeys[0].agreed and marks_written(made) == 1
+  expect run(made.account(), next_day(bus("6 08:00"))).adjustment == 200
+
+  expect run(settled([(lone_tap(4), 0)]), next_day(bus("5 08:00"))).adjustment == 700
+}
+
+test "2: only the agreed charge counts toward a cap, whatever order its taps are in" {
+  made = run(agreed_at(to_airport([4]).reversed(), 100), next_day(to_airport([5, 6, 7])))
+  expect made.adjustment == 1100
+  expect amounts(made) == [(100, 350, 0), (450, 0, 0), (450, 0, 0), (200, 0, 0)]
+  expect json.encode(made.after[0]).contains(`"agreed":true,"forgiven":350,`)
+  expect json.encode(made).count(`"agreed":false,"forgiven":0,`) == 3
+}
+
+test "3: a tap off ends the agreement for a lone tap" {
+  made = run(agreed_at(lone_tap(4), 0), uploaded([off("4 08:10", "Station")], "6 12:00"))
+  expect made.adjustment == 200 and marks_written(made) == 0
+  expect report.explain(example(), made).ends_with("fare 2.00\n")
+}
+
+test "4: a transfer ends the agreement for a ride" {
+  made = run(agreed_at(bus("4 08:00"), 50), uploaded(tram("4 08:20"), "6 12:00"))
+  expect made.adjustment == 275 and marks_written(made) == 0
+  expect amounts(made) == [(325, 0, 0)]
+}
+
+test "5: what's forgiven goes by its day's prices, and isn't called waived in a closed week" {
+  change = `"changes": [{"from": "2027-01-04", "penalty": {"cents": 800, "is_capped": false}}]`
+  dearer = formats.read_tariff(example_file.replace(`"fares"`, change + `, "fares"`))
+  made = run(agreed_at(lone_tap(4), 200), next_day(bus("18 08:00")), dearer)
+  expect made.adjustment == 200 and amounts(made)[0] == (200, 600, 0)
+  expect report.explain(dearer, made)
+    .contains("penalty 8.00 for no tap off, 6.00 forgiven, prices from 2027-01-04\n")
+}
+
+test "a journey that loses a tap loses its mark" {
+  made = run(agreed_at(bus("4 08:00"), 50), next_day([on("4 08:05", "Market", "ferry")]))
+  expect made.adjustment == 1450 and marks_written(made) == 0
+}
+
+test "what's forgiven is counted after the caps" {
+  account = agreed_at(to_airport([6]), 100)
+  made = run(account, next_day(to_airport([4, 5])))
+  expect report.explain(example(), made)
+    .ends_with("1.00  fare 4.50, 1.50 over the weekly cap, 2.00 forgiven\n")
+}
+
+// NOTES.md asks the fare office about this.
+test "an agreed charge gives way to a cap or to the fare, and keeps its mark" {
+  capped = run(agreed_at(to_airport([6]), 400), next_day(to_airport([4, 5])))
+  expect amounts(capped)[2] == (300, 0, 0) and capped.after[2].agreed
+  expect not report.explain(example(), capped).contains("forgiven")
+
+  dear = run(agreed_at(bus("4 08:00"), each(201, Int.max_value())), next_day(bus("5 08:00")))
+  expect amounts(dear)[0] == (200, 0, 0) and dear.after[0].agreed
+}
+
+// NOTES.md asks about this too.
+test "a refund in a capped week makes room for its other fares, until the deadline" {
+  full = settled([(to_airport([4]), 450), (to_airport([5]), 450), (to_airport([6]), 300)])
+  expect amounts(run(agree(full, 0, 0), next_day(bus("12 08:00"))))[2] == (450, 0, 0)
+  expect amounts(run(agree(full, 0, 0), next_day(bus("18 08:00"))))[2] == (300, 0, 150)
+}
+
+test "a correction that was made before a journey was marked can't be settled" {
+  account = settled([(lone_tap(4), 0)])
+  made = run(account, next_day(bus("5 08:00")))
+  expect fares.settle([agree(account, 0, 0)], [made]) fails fares.Refusal {
+    rider: "ann",
+    reason: :stale_correction,
+  }
+}

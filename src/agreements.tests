@@ -121,3 +121,24 @@ test "a correction that was made before a journey was marked can't be settled" {
     reason: :stale_correction,
   }
 }
+
+// The transfer keeps the zone's cap from filling, so the last ride is cut from 1.50 to 1.25.
+fn dear_transfer() -> List<Tap> {
+  ["5 08:00", "5 10:00", "5 12:00", "5 17:00"].flat_map(at => bus(at)) + tram("5 12:20")
+}
+
+test "what's forgiven doesn't pay for a dearer transfer later that week" {
+  made = run(agreed_at(each(lone_tap(4), bus("4 08:00")), 0), next_day(dear_transfer()))
+  expect made.adjustment == 850 and amounts(made)[4] == (125, 0, 0)
+}
+
+test "what an agreed journey's own transfer saved still does" {
+  account = agreed_at(bus("4 08:00") + bus("4 08:30"), each(0, 225))
+  expect run(account, next_day(dear_transfer())).adjustment == 875
+}
+
+test "what's forgiven is counted after the transfer rules" {
+  account = agree(run(settled([]), next_day(dear_transfer())).account(), 3, 100)
+  expect report.explain(example(), run(account, next_day(bus("6 08:00"))))
+    .contains("0.25 over the cost of separate trips, 0.25 forgiven\n")
+}

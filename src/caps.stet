@@ -5,7 +5,7 @@ import ./tariff { Cap, Cents, Tariff, Zones }
 // All that a cap asks about a journey or a trip.
 pub data Travel { day: Day, week: Day, is_capped: Bool, zones: Zones, fare: Cents }
 
-pub spec data Payment { travel: Travel, cents: Int }
+pub data Payment { travel: Travel, cents: Int }
 
 // Returns the day or week in which the travel counts toward the cap, or none if it doesn't count.
 pub fn period_of(cap: Cap, travel: Travel) -> Day? {
@@ -113,22 +113,15 @@ fn Meters.allowed_in(self, period: Day, travel: Travel) -> (Cents, Size) {
   (allowed, tightest)
 }
 
-// Returns what would be allowed for `next`, if `cents` were paid for `first` before it.
-pub fn Meters.allowed_after(self, first: Travel, cents: Cents, next: Travel) -> Cents {
-  proved require cents <= capped_fare(@tariff, @paid, first)
+// Returns what would be allowed for `next`, if the pending payments were made before it.
+pub fn Meters.allowed_after(self, pending: [Payment], next: Travel) -> Cents {
+  claim result == capped_fare(@tariff, @paid + pending, next)
 
-  claim result == capped_fare(@tariff, @paid + [Payment { travel: first, cents }], next)
-
-  min(
-    @allowed_in_after(next.day, first, cents, next),
-    @allowed_in_after(next.week, first, cents, next),
-  )
+  min(@allowed_in_after(next.day, pending, next), @allowed_in_after(next.week, pending, next))
 }
 
-fn Meters.allowed_in_after(self, period: Day, first: Travel, cents: Cents, next: Travel) -> Cents {
-  spec paid = @paid + [Payment { travel: first, cents }]
-  proved require cents <= capped_fare(@tariff, @paid, first)
-
+fn Meters.allowed_in_after(self, period: Day, pending: [Payment], next: Travel) -> Cents {
+  spec paid = @paid + pending
   claim result == capped_in(listed_for(@tariff, period), period, paid, next)
 
   listed = listed_for(@tariff, period)
@@ -137,8 +130,8 @@ fn Meters.allowed_in_after(self, period: Day, first: Travel, cents: Cents, next:
     invariant allowed == capped_in(listed[..at], period, paid, next)
 
     if period_of(cap, next) != period { continue }
-    pending = if period_of(cap, first) == period { cents } else { 0 }
-    allowed = min(allowed, cap.cents - total_of(@totals, period, at) - pending)
+    more = pending.sum(each => if period_of(cap, each.travel) == period { each.cents } else { 0 })
+    allowed = min(allowed, cap.cents - total_of(@totals, period, at) - more)
   }
 
   allowed

@@ -99,11 +99,12 @@ pub spec fn paid_in(tariff: Tariff, week: Day, charges: [Charge]) -> Int {
 }
 
 // What's owed for a journey is exactly the least of its fare under the caps, its cost trip by trip,
-// and what its week has left of the cost without transfers.
+// and what its week has left of the cost without transfers. Its own agreement comes after those.
 pub spec fn owed_for(tariff: Tariff, earlier: [Charge], journey: Journey) -> Int {
   paid = payments(tariff, earlier)
   travel = journey.travel(tariff)
-  apart = transfers.week_without_transfers(tariff, travel.week, journeys_of(earlier) + [journey])
+  in_full = Journey { ..journey, agreed_charge: none }
+  apart = transfers.week_without_transfers(tariff, travel.week, journeys_of(earlier) + [in_full])
   min(
     caps.capped_fare(tariff, paid, travel),
     min(
@@ -194,12 +195,15 @@ pub fn charge(tariff: Tariff, journeys: [Journey], limits: [Cents]) -> List<Char
 
     travel = journey.travel(tariff)
     (capped, capped_by) = meters.allowed(travel)
-    allowance = (saved.get(travel.week) else 0) + transfers.charge_apart(edit apart, journey.legs)
+    in_full = journey.agreed_charge.map(_ => transfers.cost_apart(apart, journey.legs))
+    separately = transfers.charge_apart(edit apart, journey)
+    savings = saved.get(travel.week) else 0
+    allowance = savings + (in_full else separately)
     owed = min(capped, min(transfers.limit(meters, journey.legs), allowance))
     due = min(owed, journey.agreed_charge else owed)
     charged = min(due, limits[i])
     meters.record(travel, charged)
-    saved[travel.week] = allowance - charged
+    saved[travel.week] = savings + separately - charged
     charges.push(Charge {
       journey,
       capped_by,

@@ -30,6 +30,26 @@ test "taps that come in time are charged as the model says, however they're batc
   expect charges_in(account) == model.charges(city, taps)
 }
 
+test "agreed journeys keep their marks, and all are charged as the model says" (seed: u64) {
+  set_time_limit(120s)
+  var rng = random.new(seed), account = no_travel(), city = made_up.city(edit rng)
+  city.rules.calendar.collection_days = 30
+  rules = sample_tariff(city.rules)
+  for taps in made_up.taps(edit rng, city).chunks(5 + rng.below(15)) {
+    made_up.appeals(edit rng, edit account.journeys)
+    agreed =
+      charges_in(Account { ..account, journeys: account.journeys.filter(each => each.agreed) })
+    expected = model.charges(city, account.taps() + taps, agreed)
+    received = city.place.change + 24h * 10
+    account = run(rules, account, taps.map(tap => Upload { rider: "ann", tap, received }))
+
+    expect charges_in(account) == expected
+    for journey in account.journeys {
+      expect journey.agreed == agreed.any(each => Set.of(each.0) == Set.of(journey.taps))
+    }
+  }
+}
+
 test "one batch of timely taps over several weeks is charged as the model says" (seed: u64) {
   set_time_limit(120s)
   var rng = random.new(seed)

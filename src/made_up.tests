@@ -195,3 +195,12 @@ pub fn settled_anyhow(edit rng: Rng, made: [Tap]) -> List<SettledJourney> {
 
   journeys
 }
+
+// The office agrees some of the journeys, at their charge or less.
+pub fn appeals(edit rng: Rng, edit journeys: [SettledJourney]) {
+  for edit journey in journeys {
+    if rng.below(4) > 0 { continue }
+    journey.charged = pick(edit rng, [0, journey.charged / 2, journey.charged])
+    journey.agreed = true
+  }
+}

@@ -5,6 +5,7 @@ pub module
 
 import json
 import ./src/accounts
+import ./src/agreements
 import ./src/calendar
 import ./src/caps
 import ./src/charges
@@ -38,6 +39,7 @@ pub type Day = calendar.Day
 // The office's records.
 pub type Account = accounts.Account
 pub type SettledJourney = accounts.SettledJourney
+pub type Agreement = agreements.Agreement
 pub type Arrival = accounts.Arrival
 pub type Upload = accounts.Upload
 pub type Tap = trips.Tap

@@ -1,5 +1,6 @@
 // What the fare office has settled with a rider, and which of the uploaded taps are news to it.
 import json { Json }
+import ./agreements { Agreement }
 import ./journeys { Taps }
 import ./tariff { Cents }
 import ./trips { Name, Tap }
@@ -27,6 +28,8 @@ pub data Account is Json {
   // If there are any, the journeys as they'd be settled had those taps been lost. The journeys
   // above can't tell, since an overdue tap may have merged their charges.
   without_overdue: List<SettledJourney>? = none,
+  // The marks that `without_overdue` already allows for, so that a run can tell which are new.
+  copied_agreements: List<Agreement>? = none,
   // Taps from early in a week that arrived in time for it, but not for the week before.
   stragglers: List<Arrival> = [],
 }

@@ -7,6 +7,8 @@ import ./trips { Tap }
 
 pub data Agreement is Json { taps: Taps, charged: Cents }
 
+pub fn Agreement.has_any(self, taps: Set<Tap>) -> Bool { @taps.any(tap => taps.has(tap)) }
+
 pub fn marked_in(settled: [SettledJourney]) -> List<Agreement> {
   settled
     .filter(journey => journey.agreed)
@@ -14,16 +16,16 @@ pub fn marked_in(settled: [SettledJourney]) -> List<Agreement> {
 }
 
 // Agreed charges by their taps, which are sorted so that their order can't matter.
-pub type Index = Map<List<Tap>, Cents>
+type Index = Map<List<Tap>, Cents>
 
 // Of two agreements for the same taps, the later one counts.
-pub fn index(agreed: [Agreement]) -> Index {
+fn index(agreed: [Agreement]) -> Index {
   var by_taps = Index()
   for each in agreed { by_taps[trips.by_time(each.taps)] = each.charged }
   by_taps
 }
 
-pub fn charge_for(by_taps: Index, taps: [Tap]) -> Cents? { by_taps.get(trips.by_time(taps)) }
+fn charge_for(by_taps: Index, taps: [Tap]) -> Cents? { by_taps.get(trips.by_time(taps)) }
 
 // Returns the journeys that the taps make. One that has just an agreement's taps gets its charge.
 pub fn rebuild(tariff: Tariff, taps: [Tap], agreed: [Agreement]) -> List<Journey> {

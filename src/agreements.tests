@@ -142,3 +142,57 @@ test "what's forgiven is counted after the transfer rules" {
   expect report.explain(example(), run(account, next_day(bus("6 08:00"))))
     .contains("0.25 over the cost of separate trips, 0.25 forgiven\n")
 }
+
+fn after_overdue(account: Account, taps: [Tap]) -> Account {
+  run(account, uploaded(taps, "20 12:00")).account()
+}
+
+test "6: the office needn't mark the journeys without overdue taps" {
+  account = agree(after_overdue(settled([(lone_tap(5), 500)]), bus("4 08:00")), 1, 100)
+  made = run(account, uploaded(bus("6 08:00"), "7 12:00"))
+  expect made.adjustment == 200
+  expect amounts(made) == [(0, 0, 200), (100, 400, 0), (200, 0, 0)]
+}
+
+test "what's forgiven fills no cap for a rider with overdue taps" {
+  var account = agree(after_overdue(settled([(to_airport([4]), 450)]), lone_tap(9)), 0, 100)
+  if each(false, true) { account.without_overdue = none }
+  expect amounts(run(account, next_day(to_airport([5, 6, 7]))))
+    == [(100, 350, 0), (450, 0, 0), (450, 0, 0), (200, 0, 0), (0, 0, 500)]
+}
+
+test "for such a rider too, the office can change an agreed charge or take the mark off" {
+  var account = after_overdue(agreed_at(lone_tap(5), 100), bus("4 08:00"))
+  cents = each(0, 300)
+  later = next_day(bus(each("6 08:00", "25 08:00")))
+  expect amounts(run(agree(account, 1, cents), later))[1] == (cents, 500 - cents, 0)
+
+  account.journeys[1].agreed = false
+  expect amounts(run(account, next_day(bus("6 08:00"))))[1] == (500, 0, 0)
+}
+
+// NOTES.md asks the fare office about this.
+test "an overdue tap ends an agreement, but no later run collects for that" {
+  (taps, late) = each((lone_tap(4), bus("4 08:00")), (bus("4 08:00"), tram("4 08:20")))
+  var account = after_overdue(agreed_at(taps, 50), late)
+  if each(false, true) {
+    account = after_overdue(account, [on("4 08:15", "Market", "ferry")])
+  }
+
+  for day in [5, 6] {
+    made = run(account, next_day(bus("{day} 08:00")))
+    expect made.adjustment == 200 and not made.after[0].agreed
+    expect made.after[0].charged == 50 and made.after[0].forgiven == 0
+    account = made.account()
+  }
+}
+
+// But for the overdue stray tap, the tram would have joined the agreed ride and ended its mark.
+test "a mark that only an overdue tap has kept doesn't raise the journeys after it" {
+  var account = after_overdue(agreed_at(to_airport([4]), 0), [on("4 08:15", "Market", "ferry")])
+  for taps in [tram("4 08:20"), [on("4 08:17", "Market", "boat")], to_airport([5, 6])] {
+    account = run(account, next_day(taps)).account()
+  }
+
+  expect account.journeys.map(journey => journey.charged) == [0, 0, 500, 300, 450, 0]
+}

@@ -1,9 +1,10 @@
 // Charges a rider's journeys in order, each up to what the daily and weekly caps still allow.
 import json { Json }
 import ./accounts { SettledJourney }
+import ./agreements { Agreement }
 import ./calendar { Day }
 import ./caps { Meters, Payment }
-import ./journeys { Journey, assemble, has_right_fare }
+import ./journeys { Journey, has_right_fare }
 import ./tariff { Cap, Cents, Tariff }
 import ./transfers
 import ./trips { Tap }
@@ -220,11 +221,11 @@ pub fn charge(tariff: Tariff, journeys: [Journey], limits: [Cents]) -> List<Char
 }
 
 // Returns the journeys that these taps make, with nothing waived.
-pub fn by_tariff(tariff: Tariff, taps: [Tap]) -> List<SettledJourney> {
+pub fn by_tariff(tariff: Tariff, taps: [Tap], agreed: [Agreement] = []) -> List<SettledJourney> {
   claim if trips.has_stops(tariff.rules, taps) { succeeds }
   claim if succeeds { is_permutation(accounts.taps_in(result), taps) }
 
-  rebuilt = assemble(tariff, taps)
+  rebuilt = agreements.rebuild(tariff, taps, agreed)
   priced = charge(tariff, rebuilt, full_fares(rebuilt))
   proof flat_map_same(priced, made => made.journey.taps, rebuilt, journey => journey.taps)
   settle(priced)

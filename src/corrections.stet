@@ -3,6 +3,7 @@ part two_runs, proofs/corrections, proofs/two_runs
 
 import json { Json }
 import ./accounts { Account, Arrival, SettledJourney, Upload, taps_in }
+import ./agreements
 import ./charges { Charge }
 import ./deadlines { Batch }
 import ./promises { is_new, is_overdue }
@@ -126,11 +127,14 @@ pub fn Correction.account(self) -> Account {
   claim taps_in(result.journeys) == charges.taps_in(@after)
     and accounts.total(result.journeys) == charges.total(@after)
 
+  journeys = charges.settle(@after)
+  marked = agreements.marked_in(journeys)
   Account {
     rider: @rider,
-    journeys: charges.settle(@after),
+    journeys,
     overdue_taps: @overdue_taps,
     without_overdue: @without_overdue,
+    copied_agreements: if @without_overdue is none or marked.is_empty() { none } else { marked },
     stragglers: @stragglers,
   }
 }

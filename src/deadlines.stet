@@ -4,6 +4,7 @@ import ./accounts { Account, Arrival, SettledJourney, charged_for, taps_in, tota
 import ./agreements
 import ./charges { Charge }
 import ./journeys { Journey }
+import ./late_agreements
 import ./tariff { Cents, Tariff }
 import ./trips { Tap, are_distinct }
 import ./waivers { History }
@@ -347,7 +348,8 @@ pub fn without_overdue(tariff: Tariff, account: Account) -> List<SettledJourney>
   // If the office has changed nothing, it's just what the last run left.
   claim if not account.overdue_taps.is_empty()
       and account.without_overdue is some(kept)
-      and are_others(account, kept) {
+      and are_others(account, kept)
+      and agreements.marked_in(account.journeys) == (account.copied_agreements else []) {
     succeeds and result == kept
   }
 
@@ -355,11 +357,15 @@ pub fn without_overdue(tariff: Tariff, account: Account) -> List<SettledJourney>
   others = Set.of(account.taps()).difference(Set.of(account.overdue_taps))
 
   // An account that lacks the record is taken to have been charged by the tariff.
-  kept = account.without_overdue else return charges.by_tariff(tariff, others.keys())
+  kept = account.without_overdue else {
+    marked = agreements.marked_in(account.journeys)
+    return late_agreements.shared(marked, charges.by_tariff(tariff, others.keys(), marked))
+  }
 
   // Since the last run, the office may have dropped old weeks and settled new journeys.
   added = others.difference(Set.of(accounts.list_taps(kept)))
-  accounts.only_taps(kept, others) + accounts.only_taps(account.journeys, added)
+  current = accounts.only_taps(kept, others) + accounts.only_taps(account.journeys, added)
+  late_agreements.with_edits(account, current)
 }
 
 // Returns the journeys as they'd be settled after this run, if every overdue tap had been lost.
@@ -398,7 +404,7 @@ pub spec fn are_all_overdue(account: Account, batch: Batch, overdue: [Tap]) -> B
   }
 }
 
-// Returns the rider's new charges, and what to keep as the account's `without_overdue`.
+// Returns the rider's new charges, and if they have overdue taps, their journeys without those.
 pub fn apply(
   tariff: Tariff,
   account: Account,

@@ -203,6 +203,26 @@ test "on accounts that were settled anyhow, no later run costs more for an overd
   }
 }
 
+test "with agreed journeys too, no later run costs more for an overdue tap" (seed: u64) {
+  var rng = random.new(seed)
+  city = made_up.city(edit rng)
+  rules = sample_tariff(city.rules)
+  var uploads = made_up.uploads(edit rng, made_up.taps(edit rng, city))
+  later = uploads.split_off(rng.below(uploads.size + 1))
+  var account = run(rules, no_travel(), uploads.filter(each => not model.is_overdue(city, each)))
+  made_up.appeals(edit rng, edit account.journeys)
+
+  var if_lost = copy account
+  for batch in later.chunks(1 + rng.below(6)) {
+    account = run(rules, account, batch)
+    if_lost = run(rules, if_lost, batch.filter(upload => not model.is_overdue(city, upload)))
+    expect (account.without_overdue else account.journeys) == if_lost.journeys
+    for journey in account.journeys {
+      expect journey.charged <= model.paid_for(charges_in(if_lost), journey.taps)
+    }
+  }
+}
+
 type Fate = settled_free | settled_dear | first_run | second_run
 
 // Drawn travel seldom has a timely tap change a closed week, so this tries every small case. The

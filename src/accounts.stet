@@ -32,6 +32,8 @@ pub data Account is Json {
   copied_agreements: List<Agreement>? = none,
   // Taps from early in a week that arrived in time for it, but not for the week before.
   stragglers: List<Arrival> = [],
+  // Agreements that a straggler may have ended. They still count in a price at the deadline.
+  lapsed_agreements: List<Agreement>? = none,
 }
 
 pub data Upload { rider: Name, tap: Tap, received: Moment }

@@ -16,19 +16,23 @@ pub fn marked_in(settled: [SettledJourney]) -> List<Agreement> {
 }
 
 // Agreed charges by their taps, which are sorted so that their order can't matter.
-type Index = Map<List<Tap>, Cents>
+pub type Index = Map<List<Tap>, Cents>
 
 // Of two agreements for the same taps, the later one counts.
-fn index(agreed: [Agreement]) -> Index {
+pub fn index(agreed: [Agreement]) -> Index {
   var by_taps = Index()
   for each in agreed { by_taps[trips.by_time(each.taps)] = each.charged }
   by_taps
 }
 
+pub fn latest(agreed: [Agreement]) -> List<Agreement> {
+  index(agreed).map((taps, charged) => Agreement { taps, charged })
+}
+
 fn charge_for(by_taps: Index, taps: [Tap]) -> Cents? { by_taps.get(trips.by_time(taps)) }
 
 // Returns the journeys that the taps make. One that has just an agreement's taps gets its charge.
-pub fn rebuild(tariff: Tariff, taps: [Tap], agreed: [Agreement]) -> List<Journey> {
+pub fn rebuild(tariff: Tariff, taps: [Tap], agreed: Index) -> List<Journey> {
   claim if trips.has_stops(tariff.rules, taps) { succeeds }
   claim if succeeds {
     every journey in result { has_right_fare(tariff, journey) }
@@ -41,8 +45,7 @@ pub fn rebuild(tariff: Tariff, taps: [Tap], agreed: [Agreement]) -> List<Journey
   rebuilt = journeys.assemble(tariff, taps)
   if agreed.is_empty() { return rebuilt }
 
-  by_taps = index(agreed)
-  rebuilt.map(journey => Journey { ..journey, agreed_charge: charge_for(by_taps, journey.taps) })
+  rebuilt.map(journey => Journey { ..journey, agreed_charge: charge_for(agreed, journey.taps) })
 }
 
 // Rebuilds the settled journeys, with the marks of those that the new taps leave alone.
@@ -51,5 +54,5 @@ pub inline fn with_new_taps(
   settled: [SettledJourney],
   new_taps: [Tap],
 ) -> List<Journey> {
-  rebuild(tariff, accounts.list_taps(settled) + new_taps, marked_in(settled))
+  rebuild(tariff, accounts.list_taps(settled) + new_taps, index(marked_in(settled)))
 }

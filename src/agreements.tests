@@ -196,3 +196,36 @@ test "a mark that only an overdue tap has kept doesn't raise the journeys after 
 
   expect account.journeys.map(journey => journey.charged) == [0, 0, 500, 300, 450, 0]
 }
+
+// The fare week ends between the ride and the tram, which arrives after that week's deadline.
+fn night_ride() -> List<Tap> { bus("11 03:40") }
+
+fn straggler(at: Str = "11 04:10") -> List<Upload> { uploaded(tram(at), "16 12:00") }
+
+test "a straggler ends an agreement, but neither its run nor a later one collects for that" {
+  (account, older) = (agreed_at(night_ride(), 50), next_day(bus("12 08:00")))
+  made = each(run(account, straggler() + older), run(run(account, straggler()).account(), older))
+  expect amounts(made) == [(50, 0, 275), (200, 0, 0)] and marks_written(made) == 0
+
+  // A tap that beat the deadline would have ended it anyway.
+  expect amounts(run(made.account(), next_day(bus("11 03:20"))))[0] == (225, 0, 125)
+}
+
+test "nor do stragglers that join an agreed journey to a trip, and later part them" {
+  var account = run(agreed_at(night_ride(), 50), straggler()).account()
+  account = run(account, uploaded([on("11 04:05", "Market", "ferry")], "16 12:00")).account()
+  expect amounts(run(account, next_day(bus("12 08:00"))))[0] == (50, 0, 150)
+}
+
+test "nor does one raise a journey that the office agreed after an earlier straggler" {
+  account = agree(run(settled([(night_ride(), 200)]), straggler()).account(), 0, 50)
+  older = next_day(bus("12 08:00"))
+  expect amounts(run(account, older))[0] == (50, 275, 0)
+  expect amounts(run(run(account, straggler("11 04:30")).account(), older))[0] == (50, 0, 300)
+}
+
+test "what's forgiven fills no cap in a price at the deadline" {
+  full = [(to_airport([4]), 450), (to_airport([5]), 450), (to_airport([6]), 450)]
+  account = agree(settled(full + [(night_ride(), 200)]), 0, 0)
+  expect amounts(run(account, straggler()))[3] == (200, 0, 100)
+}

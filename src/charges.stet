@@ -1,7 +1,7 @@
 // Charges a rider's journeys in order, each up to what the daily and weekly caps still allow.
 import json { Json }
 import ./accounts { SettledJourney }
-import ./agreements { Agreement }
+import ./agreements { Index }
 import ./calendar { Day }
 import ./caps { Meters, Payment }
 import ./journeys { Journey, has_right_fare }
@@ -221,7 +221,7 @@ pub fn charge(tariff: Tariff, journeys: [Journey], limits: [Cents]) -> List<Char
 }
 
 // Returns the journeys that these taps make, with nothing waived.
-pub fn by_tariff(tariff: Tariff, taps: [Tap], agreed: [Agreement] = []) -> List<SettledJourney> {
+pub fn by_tariff(tariff: Tariff, taps: [Tap], agreed: Index) -> List<SettledJourney> {
   claim if trips.has_stops(tariff.rules, taps) { succeeds }
   claim if succeeds { is_permutation(accounts.taps_in(result), taps) }
 

@@ -3,9 +3,10 @@ part two_runs, proofs/corrections, proofs/two_runs
 
 import json { Json }
 import ./accounts { Account, Arrival, SettledJourney, Upload, taps_in }
-import ./agreements
+import ./agreements { Agreement }
 import ./charges { Charge }
 import ./deadlines { Batch }
+import ./late_agreements
 import ./promises { is_new, is_overdue }
 import ./tariff { Cents, Tariff }
 import ./trips { Name, Tap }
@@ -16,9 +17,10 @@ pub data Correction is Json {
   adjustment: Int,  // the cents to collect, or if it's negative, to refund
   before: List<SettledJourney>,
   after: List<Charge>,
-  overdue_taps: List<Tap>,                 // from this run and earlier ones
-  without_overdue: List<SettledJourney>?,  // for the account to keep
-  stragglers: List<Arrival>,               // from this run and earlier ones
+  overdue_taps: List<Tap>,                     // from this run and earlier ones
+  without_overdue: List<SettledJourney>?,      // for the account to keep
+  stragglers: List<Arrival>,                   // from this run and earlier ones
+  lapsed_agreements: List<Agreement>? = none,  // from this run and earlier ones
 }
 
 pub type Problem = settled_twice(Tap) | received_too_soon(Tap) | total_too_large
@@ -72,6 +74,8 @@ pub fn correct_rider(tariff: Tariff, account: Account, uploads: [Upload]) -> Cor
       and made.without_overdue == without_overdue
       and made.overdue_taps == missed.overdue
       and made.stragglers == missed.stragglers
+      and lapsed_by(tariff, account, batch, missed) returns lapsed
+      and made.lapsed_agreements == lapsed
   }
 
   arrivals = arrivals_of(account, uploads)
@@ -101,6 +105,7 @@ pub fn correct_rider(tariff: Tariff, account: Account, uploads: [Upload]) -> Cor
     overdue_taps: missed.overdue,
     without_overdue,
     stragglers: missed.stragglers,
+    lapsed_agreements: lapsed_by(tariff, account, batch, missed),
   }
 }
 
@@ -111,13 +116,30 @@ fn arrivals_of(account: Account, uploads: [Upload]) -> Map<Tap, Moment> {
 }
 
 fn missed_by(tariff: Tariff, account: Account, batch: Batch) -> Missed {
-  claim deadlines.are_all_overdue(account, batch, result.overdue)
-  claim result.stragglers == account.stragglers + batch.timing.stragglers(tariff)
-
-  Missed {
-    overdue: trips.in_order(tariff.rules, account.overdue_taps + batch.overdue),
-    stragglers: account.stragglers + batch.timing.stragglers(tariff),
+  claim if trips.has_stops(tariff.rules, taps_in(account.journeys) + batch.timely) { succeeds }
+  claim if succeeds { deadlines.are_all_overdue(account, batch, result.overdue) }
+  claim if succeeds {
+    result.stragglers == account.stragglers + batch.timing.stragglers(tariff)
   }
+
+  overdue = trips.in_order(tariff.rules, account.overdue_taps + batch.overdue)
+  stragglers = account.stragglers + batch.timing.stragglers(tariff)
+  if stragglers.is_empty() { return Missed { overdue, stragglers } }
+
+  others = deadlines.without_overdue(tariff, account)
+  marked = late_agreements.at_deadline(tariff, others, batch.timely, stragglers)
+  Missed { overdue, stragglers, agreed: (account.lapsed_agreements else []) + marked }
+}
+
+fn lapsed_by(tariff: Tariff, account: Account, batch: Batch, missed: Missed) -> List<Agreement>? {
+  claim if trips.has_stops(tariff.rules, taps_in(account.journeys) + batch.timely) { succeeds }
+
+  if missed.agreed.is_empty() or batch.timely.is_empty() { return account.lapsed_agreements }
+
+  others = deadlines.without_overdue(tariff, account)
+  lapsing = late_agreements.lapsing(tariff, others, batch.timely, missed)
+  if lapsing.is_empty() { return account.lapsed_agreements }
+  agreements.latest((account.lapsed_agreements else []) + lapsing)
 }
 
 // The account to keep once the adjustment is made, and to pass in with the next late taps.
@@ -136,6 +158,7 @@ pub fn Correction.account(self) -> Account {
     without_overdue: @without_overdue,
     copied_agreements: if @without_overdue is none or marked.is_empty() { none } else { marked },
     stragglers: @stragglers,
+    lapsed_agreements: @lapsed_agreements,
   }
 }
 

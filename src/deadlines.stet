@@ -359,7 +359,8 @@ pub fn without_overdue(tariff: Tariff, account: Account) -> List<SettledJourney>
   // An account that lacks the record is taken to have been charged by the tariff.
   kept = account.without_overdue else {
     marked = agreements.marked_in(account.journeys)
-    return late_agreements.shared(marked, charges.by_tariff(tariff, others.keys(), marked))
+    priced = charges.by_tariff(tariff, others.keys(), agreements.index(marked))
+    return late_agreements.shared(marked, priced)
   }
 
   // Since the last run, the office may have dropped old weeks and settled new journeys.
@@ -373,12 +374,12 @@ inline fn if_overdue_lost(
   tariff: Tariff,
   past: History,
   batch: Batch,
-  stragglers: [Arrival],
+  missed: Missed,
 ) -> List<SettledJourney> {
   if batch.timely.is_empty() { return past.without_overdue }
-  (other, missed) =
-    (History { ..past, settled: past.without_overdue }, Missed { overdue: [], stragglers })
-  charges.settle(add_timely(tariff, other, batch.timely, batch.timing.first, missed, none))
+  (other, in_time) =
+    (History { ..past, settled: past.without_overdue }, Missed { ..missed, overdue: [] })
+  charges.settle(add_timely(tariff, other, batch.timely, batch.timing.first, in_time, none))
 }
 
 pub spec fn history_of(tariff: Tariff, account: Account) -> History {
@@ -496,7 +497,7 @@ pub fn apply(
   // raise a charge, and it mustn't collect what an earlier run waived.
   before = without_overdue(tariff, account)
   past = history(account, before)
-  if_lost = if_overdue_lost(tariff, past, batch, missed.stragglers)
+  if_lost = if_overdue_lost(tariff, past, batch, missed)
   ceiling: [SettledJourney]? = if account.overdue_taps.is_empty() { none } else { if_lost[..] }
   earlier = Missed { ..missed, overdue: account.overdue_taps }
   collectable = add_timely(tariff, past, batch.timely, batch.timing.first, earlier, ceiling)

@@ -223,6 +223,42 @@ test "with agreed journeys too, no later run costs more for an overdue tap" (see
   }
 }
 
+test "whatever arrives, an agreed journey keeps its mark and never rises while its taps last" (
+  seed: u64,
+) {
+  var rng = random.new(seed), account = no_travel()
+  city = made_up.city(edit rng)
+  rules = sample_tariff(city.rules)
+  uploads = made_up.uploads(edit rng, made_up.taps(edit rng, city))
+  for batch in (uploads + old_file()).chunks(1 + rng.below(20)) {
+    made_up.appeals(edit rng, edit account.journeys)
+    agreed = account.journeys.filter(each => each.agreed)
+    account = run(rules, account, batch)
+    for journey in account.journeys {
+      before = agreed.first_where(each => Set.of(each.taps) == Set.of(journey.taps))
+      expect journey.agreed == (before is not none)
+      if before is some(marked) { expect journey.charged <= marked.charged }
+    }
+  }
+}
+
+test "after any runs and appeals, an unrelated upload waives nothing on an agreed journey" (
+  seed: u64,
+) {
+  var rng = random.new(seed), account = no_travel()
+  city = made_up.city(edit rng)
+  rules = sample_tariff(city.rules)
+  uploads = made_up.uploads(edit rng, made_up.taps(edit rng, city))
+  for batch in uploads.chunks(1 + rng.below(20)) {
+    account = run(rules, account, batch)
+    made_up.appeals(edit rng, edit account.journeys)
+  }
+
+  for made in fares.correct(rules, [account], old_file())[0].after {
+    if made.agreed { expect made.waived == 0 }
+  }
+}
+
 type Fate = settled_free | settled_dear | first_run | second_run
 
 // Drawn travel seldom has a timely tap change a closed week, so this tries every small case. The
@@ -267,12 +303,12 @@ test "no tap of the next week raises a journey once that journey's deadline has 
     on("11 04:20", "b", "tram"),
     off("11 04:30", "d", "tram"),
   ]
-  charged = each(0, 500)
+  (charged, agreed) = each((0, false), (500, false), (100, true))
   var account = no_travel(), early = uploaded([on("12 08:00")], in_time), late = List<Upload>()
   for tap in taps {
     match each(Known.all) {
       :never_known => {}
-      :when_settled => account.journeys.push(SettledJourney { taps: [tap], charged })
+      :when_settled => account.journeys.push(SettledJourney { taps: [tap], charged, agreed })
       :before_deadline => early.extend(uploaded([tap], in_time))
       :after_deadline => late.extend(uploaded([tap], "16 12:00"))
     }

@@ -1,9 +1,12 @@
 // A rider is held to what they'd have paid without their late taps. This carries the office's
 // agreements into that comparison, so that what's forgiven fills no cap there, and a late tap that
 // ends an agreement can't bring its fare back.
-import ./accounts { Account, SettledJourney, taps_in }
+import ./accounts { Account, Arrival, SettledJourney, taps_in }
 import ./agreements { Agreement, marked_in }
+import ./charges
+import ./tariff { Tariff }
 import ./trips { Tap }
+import ./week_ends { Missed }
 
 // Brings the journeys without overdue taps up to date with the marks that the office has made or
 // taken off since the last run. Older marks are left to last or end by those journeys' own taps.
@@ -20,6 +23,56 @@ pub fn with_edits(account: Account, take others: List<SettledJourney>) -> List<S
   (now, before, overdue) = (Set.of(marked), Set.of(copied), Set.of(account.overdue_taps))
   withdrawn = copied.filter(each => not now.has(each) and not each.has_any(overdue))
   shared(marked.filter(each => not before.has(each)), unmarked(withdrawn, others))
+}
+
+// Returns what's agreed for the journeys as they were at their deadlines. Stragglers may have
+// changed one before the office agreed it.
+pub fn at_deadline(
+  tariff: Tariff,
+  settled: [SettledJourney],
+  timely: [Tap],
+  stragglers: [Arrival],
+) -> List<Agreement> {
+  claim if trips.has_stops(tariff.rules, taps_in(settled) + timely) { succeeds }
+
+  marked = marked_in(settled)
+  late = too_late(tariff, marked, stragglers)
+  if late.is_empty() { return marked }
+
+  ended = Set.of(ended_by(tariff, settled, timely.filter(tap => not late.has(tap))))
+  known = accounts.list_taps(settled).filter(tap => not late.has(tap))
+  priced = charges.by_tariff(tariff, known, agreements.index(marked))
+  marked_in(shared(marked.filter(each => not ended.has(each)), priced)) + marked
+}
+
+// Returns those of them that a straggler could have ended in this run, for the account to keep.
+pub fn lapsing(
+  tariff: Tariff,
+  settled: [SettledJourney],
+  timely: [Tap],
+  missed: Missed,
+) -> List<Agreement> {
+  claim if trips.has_stops(tariff.rules, taps_in(settled) + timely) { succeeds }
+
+  ended = Set.of(ended_by(tariff, settled, timely).flat_map(each => each.taps))
+  sorted = missed.stragglers.sorted_by(each => each.tap.at)
+  missed.agreed.filter(each => {
+    each.has_any(ended) and week_ends.is_near(tariff, each, sorted)
+  })
+}
+
+fn too_late(tariff: Tariff, agreed: [Agreement], stragglers: [Arrival]) -> Set<Tap> {
+  sorted = stragglers.sorted_by(each => each.tap.at)
+  Set.of(agreed.flat_map(each => week_ends.too_late_for(tariff, each, sorted)))
+}
+
+// Returns the agreements whose journeys the new taps would change.
+fn ended_by(tariff: Tariff, settled: [SettledJourney], new_taps: [Tap]) -> List<Agreement> {
+  claim if trips.has_stops(tariff.rules, taps_in(settled) + new_taps) { succeeds }
+
+  rebuilt = agreements.with_new_taps(tariff, settled, new_taps)
+  lasting = Set.of(rebuilt.filter(each => each.agreed_charge is not none).map(each => each.taps[0]))
+  marked_in(settled).filter(each => not each.has_any(lasting))
 }
 
 // Marks the journeys that begin with one of an agreement's taps, and divides its charge among them.

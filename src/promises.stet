@@ -214,6 +214,7 @@ pub spec fn records(account: Account, made: Correction) -> Bool {
     and account.overdue_taps == made.overdue_taps
     and account.without_overdue == made.without_overdue
     and account.stragglers == made.stragglers
+    and account.lapsed_agreements == made.lapsed_agreements
 }
 
 spec fn last_for(made: [Correction], rider: Name) -> Correction? {

@@ -1,6 +1,7 @@
 // A tap just after the start of a fare week can extend or cut short a journey of the week before.
 // It's a straggler if it arrives in time for its own week, but after that journey's deadline.
 import ./accounts { Arrival, SettledJourney, charged_for }
+import ./agreements { Agreement, Index }
 import ./charges
 import ./deadlines
 import ./journeys { Journey, Taps }
@@ -8,7 +9,11 @@ import ./tariff { Cents, Rules, Tariff }
 import ./trips { Tap, are_distinct }
 
 // All of a rider's taps that missed a deadline, in this run or an earlier one.
-pub data Missed { overdue: List<Tap>, stragglers: List<Arrival> }
+pub data Missed {
+  overdue: List<Tap>,
+  stragglers: List<Arrival>,
+  agreed: List<Agreement> = [],  // what would be agreed, had they been lost
+}
 
 // No tap that's longer than this after a journey's start can change its fare.
 fn reach(rules: Rules, window_minutes: u32) -> Duration {
@@ -16,8 +21,8 @@ fn reach(rules: Rules, window_minutes: u32) -> Duration {
 }
 
 // It's the journey's own transfer window that counts, whatever the window is when the tap is made.
-fn reach_of(tariff: Tariff, journey: Journey) -> Duration {
-  reach(tariff.rules, tariff.prices_at(journey.start()).transfers.window_minutes)
+fn reach_from(tariff: Tariff, start: Moment) -> Duration {
+  reach(tariff.rules, tariff.prices_at(start).transfers.window_minutes)
 }
 
 // The journey that such a tap changes may only be uploaded later, so the account keeps them all.
@@ -46,7 +51,7 @@ pub fn may_straggle(tariff: Tariff, tap: Tap, received: Moment) -> Bool {
 }
 
 pub fn is_straggler(tariff: Tariff, journey: Journey, tap: Tap, received: Moment) -> Bool {
-  tap.at - journey.start() <= reach_of(tariff, journey)
+  tap.at - journey.start() <= reach_from(tariff, journey.start())
     and tariff.calendar.is_past_deadline(journey.start(), received)
 }
 
@@ -63,15 +68,35 @@ pub fn are_reached(tariff: Tariff, made: [Journey], stragglers: [Arrival]) -> Li
 
   sorted = stragglers.sorted_by(each => each.tap.at)
   made.map(journey => {
-    later = sorted[sorted.partition_point(each => each.tap.at < journey.start())..]
-    farthest = reach_of(tariff, journey)
-    near = later[..later.partition_point(each => each.tap.at - journey.start() <= farthest)]
-    near.any(each => {
+    within_reach(tariff, journey.start(), sorted).any(each => {
       is_straggler(tariff, journey, each.tap, each.received)
         and (journey.outcome is :complete
           or trips.ends_trip(tariff.rules, journey.taps[0], each.tap))
     })
   })
+}
+
+fn within_reach(tariff: Tariff, start: Moment, sorted: [Arrival]) -> [Arrival] {
+  later = sorted[sorted.partition_point(each => each.tap.at < start)..]
+  farthest = reach_from(tariff, start)
+  later[..later.partition_point(each => each.tap.at - start <= farthest)]
+}
+
+// Returns the taps that could change an agreed journey, and that arrived after its deadline. The
+// stragglers have to be in order of time.
+pub fn too_late_for(tariff: Tariff, agreement: Agreement, sorted: [Arrival]) -> List<Tap> {
+  start = trips.by_time(agreement.taps)[0].at
+  within_reach(tariff, start, sorted)
+    .filter(each => tariff.calendar.is_past_deadline(start, each.received))
+    .map(each => each.tap)
+}
+
+// Says whether a straggler could share a journey with the agreed taps. One that's in time for them
+// can still join them to the week before.
+pub fn is_near(tariff: Tariff, agreement: Agreement, sorted: [Arrival]) -> Bool {
+  (at, farthest) = (agreement.taps[0].at, reach(tariff.rules, tariff.widest_window))
+  next = sorted.get(sorted.partition_point(each => at - each.tap.at > farthest)) else return false
+  next.tap.at - at <= farthest
 }
 
 // The taps that missed their own deadline, or that of the journey that they're in.
@@ -102,10 +127,16 @@ spec fn had_arrived(tariff: Tariff, missed: Missed, traveled: Moment, tap: Tap) 
 }
 
 // With just the `known` taps and nothing waived, the tariff charges this much for the journey's.
-spec fn is_price_with(tariff: Tariff, known: [Tap], journey: Journey, cents: Int) -> Bool {
+spec fn is_price_with(
+  tariff: Tariff,
+  known: [Tap],
+  agreed: Index,
+  journey: Journey,
+  cents: Int,
+) -> Bool {
   opaque
   known.size <= 1 << 48  // The code's lists are no longer than this.
-    and charges.by_tariff(tariff, known) returns priced
+    and charges.by_tariff(tariff, known, agreed) returns priced
     and cents == charged_for(priced, journey.taps)
 }
 
@@ -139,6 +170,7 @@ spec fn is_price_in(
     and is_price_with(
       tariff,
       taps_at_deadline(tariff, missed, week[0].start(), beside),
+      agreements.index(missed.agreed),
       journey,
       cents,
     )
@@ -164,6 +196,7 @@ pub fn limits(tariff: Tariff, rebuilt: [Journey], missed: Missed) -> List<Cents>
 
   by_tap = missed.stragglers.group_by(each => each.tap)
   overdue = Set.of(missed.overdue)
+  agreed = agreements.index(missed.agreed)
   weeks = rebuilt.chunks_by(journey => tariff.calendar.week_of(journey.start()))
   var most = List<Cents>()
   for i, week in weeks {
@@ -183,9 +216,9 @@ pub fn limits(tariff: Tariff, rebuilt: [Journey], missed: Missed) -> List<Cents>
 
     (known, late) =
       split_at_deadline(tariff, week[0].start(), near, overdue, by_tap, proof_only(missed))
-    found = week_limits(tariff, week, known, late)
+    found = week_limits(tariff, week, known, agreed, late)
     prove every at, journey in week {
-      if is_price_with(tariff, known, journey, found[at]) {
+      if is_price_with(tariff, known, agreed, journey, found[at]) {
         is_price_in(tariff, weeks, i, missed, journey, found[at])
       }
     }
@@ -279,19 +312,25 @@ spec fn are_limits(
 
 // A journey that stragglers have changed costs at most what its taps did at the deadline. So do the
 // ones after it, since it may have made room under their caps.
-fn week_limits(tariff: Tariff, week: [Journey], known: [Tap], late: [Arrival]) -> List<Cents> {
+fn week_limits(
+  tariff: Tariff,
+  week: [Journey],
+  known: [Tap],
+  agreed: Index,
+  late: [Arrival],
+) -> List<Cents> {
   claim if trips.has_stops(tariff.rules, known) { succeeds }
   claim if succeeds { result.size == week.size }
   claim if succeeds and are_distinct(taps_of(week)) {
     every i, journey in week {
       result[i] == journey.fare
         or (has_straggler(tariff, journey, late)
-          and is_price_with(tariff, known, journey, result[i]))
+          and is_price_with(tariff, known, agreed, journey, result[i]))
     }
   }
 
   first = late.min_by(each => each.tap.at) else return charges.full_fares(week)
-  at_deadline = charges.by_tariff(tariff, known)
+  at_deadline = charges.by_tariff(tariff, known, agreed)
   shares = deadlines.carried_over(at_deadline, week)
   changed = first_changed(tariff, week, at_deadline, first, late) else week.size
   List.filled_by(week.size, i => {
@@ -316,6 +355,9 @@ fn first_changed(
   for i, journey in week {
     if not is_straggler(tariff, journey, first.tap, first.received) { continue }
     at = positions.get(journey.taps) else return i
+
+    // Stragglers can end an agreement in one run, and give the journey its old taps in the next.
+    if at_deadline[at].agreed and journey.agreed_charge is none { return i }
 
     // A penalty that was lifted in an earlier run stays lower, even if it's a penalty again.
     if reached[i] and journey.outcome is not :complete { return i }

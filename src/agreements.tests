@@ -229,3 +229,37 @@ test "what's forgiven fills no cap in a price at the deadline" {
   account = agree(settled(full + [(night_ride(), 200)]), 0, 0)
   expect amounts(run(account, straggler()))[3] == (200, 0, 100)
 }
+
+test "what's forgiven on a journey that has overdue taps fills no cap" {
+  joined = after_overdue(settled([(to_airport([4]), 450)]), tram("4 08:20"))
+  expect amounts(run(agree(joined, 0, 100), next_day(to_airport([5, 6, 7]))))
+    == [(100, 375, 0), (450, 0, 0), (450, 0, 0), (200, 0, 0)]
+}
+
+test "a timely tap ends such an agreement, and the journey is priced like any other" {
+  lifted = after_overdue(settled([(lone_tap(4), 500)]), bus("4 08:00") + each([], tram("4 08:20")))
+  var account = agree(lifted, 0, 0)
+  if each(false, true) { account = run(account, next_day(bus("5 08:00"))).account() }
+
+  earlier = next_day(bus("4 07:40"))
+  expect run(account, earlier).after[0] == run(lifted, earlier).after[0]
+  expect run(account, earlier).adjustment == 225
+}
+
+test "an overdue tap that ends it, or taking its mark off, brings back nothing that was waived" {
+  lifted = after_overdue(settled([(lone_tap(4), 500)]), bus("4 08:00") + tram("4 08:20"))
+  var account = run(agree(lifted, 0, 50), next_day(bus("5 08:00"))).account()
+  if each(false, true) {
+    account = after_overdue(account, tram("4 08:40"))
+  } else {
+    account.journeys[0].agreed = false
+  }
+
+  expect run(account, next_day(bus("6 08:00"))).adjustment == 200
+}
+
+test "a charge that's raised and agreed stays, unless only overdue taps show the trip" {
+  account = after_overdue(settled([(bus("5 08:00"), 50)]), bus("4 08:00"))
+  made = run(agree(agree(account, 0, 150), 1, 150), next_day(bus("25 08:00")))
+  expect amounts(made) == [(0, 50, 150), (150, 50, 0), (200, 0, 0)]
+}

@@ -372,14 +372,23 @@ pub fn without_overdue(tariff: Tariff, account: Account) -> List<SettledJourney>
 // Returns the journeys as they'd be settled after this run, if every overdue tap had been lost.
 inline fn if_overdue_lost(
   tariff: Tariff,
-  past: History,
+  account: Account,
+  before: [SettledJourney],
   batch: Batch,
   missed: Missed,
 ) -> List<SettledJourney> {
-  if batch.timely.is_empty() { return past.without_overdue }
-  (other, in_time) =
-    (History { ..past, settled: past.without_overdue }, Missed { ..missed, overdue: [] })
-  charges.settle(add_timely(tariff, other, batch.timely, batch.timing.first, in_time, none))
+  if batch.timely.is_empty() { return before }
+
+  ended = late_agreements.ended_in_time(tariff, account, batch.timely, missed.stragglers)
+  settled: [SettledJourney] = if ended.is_empty() {
+    before
+  } else {
+    late_agreements.unmarked(ended, before)
+  }
+
+  past = History { settled, without_overdue: settled, stragglers: account.stragglers }
+  others = Missed { ..missed, overdue: [] }
+  charges.settle(add_timely(tariff, past, batch.timely, batch.timing.first, others, none))
 }
 
 pub spec fn history_of(tariff: Tariff, account: Account) -> History {
@@ -497,7 +506,7 @@ pub fn apply(
   // raise a charge, and it mustn't collect what an earlier run waived.
   before = without_overdue(tariff, account)
   past = history(account, before)
-  if_lost = if_overdue_lost(tariff, past, batch, missed)
+  if_lost = if_overdue_lost(tariff, account, before, batch, missed)
   ceiling: [SettledJourney]? = if account.overdue_taps.is_empty() { none } else { if_lost[..] }
   earlier = Missed { ..missed, overdue: account.overdue_taps }
   collectable = add_timely(tariff, past, batch.timely, batch.timing.first, earlier, ceiling)

@@ -25,6 +25,37 @@ pub fn with_edits(account: Account, take others: List<SettledJourney>) -> List<S
   shared(marked.filter(each => not before.has(each)), unmarked(withdrawn, others))
 }
 
+// The office agreed the journey after overdue taps had changed it.
+pub spec fn is_agreed_late(journey: SettledJourney, overdue: [Tap]) -> Bool {
+  journey.agreed and journey.taps.any(tap => overdue.has(tap))
+}
+
+pub fn with_overdue_taps(settled: [SettledJourney], overdue: [Tap]) -> List<Agreement> {
+  marked = marked_in(settled)
+  if marked.is_empty() { return marked }
+
+  late = Set.of(overdue)
+  marked.filter(each => each.has_any(late))
+}
+
+// Returns those agreements, if a tap which beat their deadline ends them. Their marks in
+// `without_overdue` have to go too, though that tap may change nothing there.
+pub fn ended_in_time(
+  tariff: Tariff,
+  account: Account,
+  timely: [Tap],
+  stragglers: [Arrival],
+) -> List<Agreement> {
+  claim if trips.has_stops(tariff.rules, taps_in(account.journeys) + timely) { succeeds }
+
+  agreed = with_overdue_taps(account.journeys, account.overdue_taps)
+  if agreed.is_empty() { return agreed }
+
+  late = too_late(tariff, agreed, stragglers)
+  ended = Set.of(ended_by(tariff, account.journeys, timely.filter(tap => not late.has(tap))))
+  agreed.filter(each => ended.has(each))
+}
+
 // Returns what's agreed for the journeys as they were at their deadlines. Stragglers may have
 // changed one before the office agreed it.
 pub fn at_deadline(
@@ -96,7 +127,7 @@ pub fn shared(agreed: [Agreement], take others: List<SettledJourney>) -> List<Se
   others
 }
 
-fn unmarked(ended: [Agreement], others: [SettledJourney]) -> List<SettledJourney> {
+pub fn unmarked(ended: [Agreement], others: [SettledJourney]) -> List<SettledJourney> {
   claim taps_in(result) == taps_in(others)
 
   taps = Set.of(ended.flat_map(each => each.taps))

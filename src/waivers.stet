@@ -4,6 +4,7 @@ import ./accounts { Arrival, SettledJourney, charged_for }
 import ./charges { Charge }
 import ./deadlines { carried_over }
 import ./journeys { Journey }
+import ./late_agreements { is_agreed_late }
 import ./tariff { Cents, Tariff }
 import ./trips { Tap }
 import ./week_ends { Missed }
@@ -31,6 +32,9 @@ pub spec fn stays_lowered(
   late = week_ends.late_taps(tariff, rebuilt, missed)
   paid <= cents
     and (paid < charged_for(past.without_overdue, journey.taps)
+      or past.settled.any(
+        each => is_agreed_late(each, missed.overdue) and each.taps.any(tap => journey.taps.has(tap))
+      )
       or week_ends.has_straggler(tariff, journey, past.stragglers))
     and (journey.taps.all(tap => accounts.taps_in(past.settled).has(tap) or late.has(tap))
       or rebuilt.any(each => journeys.has_late_transfer(each, late)))
@@ -70,6 +74,10 @@ pub fn limits(
   if_lost = carried_over(past.without_overdue, rebuilt)
   are_reached = week_ends.are_reached(tariff, rebuilt, past.stragglers)
 
+  // An agreement lowers both lists alike, which hides what its overdue taps had taken off.
+  agreed = late_agreements.with_overdue_taps(past.settled, missed.overdue)
+  agreed_taps = Set.of(agreed.flat_map(each => each.taps))
+
   late = missed.overdue + week_ends.straggling_taps(tariff, rebuilt, missed.stragglers)
   in_time = Set.of(timely).difference(Set.of(late))
   late_trips = deadlines.overdue_trips(reopened, late)
@@ -96,7 +104,7 @@ pub fn limits(
   }
 
   List.filled_by(rebuilt.size, i => {
-    is_lowered = paid[i] < if_lost[i]
+    is_lowered = paid[i] < if_lost[i] or rebuilt[i].taps.any(tap => agreed_taps.has(tap))
     if not is_lowered and not are_reached[i] { return rebuilt[i].fare }
 
     // `reopened` counts fares toward the caps that will be waived, so it may charge too little.

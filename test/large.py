@@ -64,6 +64,27 @@ def a_straggler_each_week(weeks):
     assert correction["adjustment"] == 500
 
 
+def an_agreement_each_week(weeks):
+    # Each week's last trip is agreed at 0.50, and then every other one gains a straggling transfer.
+    def trip(week, minute):
+        return [tap(7 * week, minute, "on"), tap(7 * week, minute + 10, "off")]
+
+    months = [(MONDAY + datetime.timedelta(weeks=week)).month for week in range(weeks)]
+    winter = [week for week, month in enumerate(months) if month in (11, 12, 1, 2)]
+    journeys = [{"taps": trip(week, -260), "charged": 50, "agreed": True} for week in winter]
+    late_taps = [
+        ("ann", each, tap(7 * week + 5, 0, "on")["at"])
+        for week in winter[::2]
+        for each in trip(week, -230)
+    ] + [("ann", tap(2, 0, "on"), "9999-01-01T00:00:00Z")]
+    accounts = json.loads(run([{"rider": "ann", "journeys": journeys}], late_taps, "accounts"))
+
+    older = tap(-5, 0, "on")
+    [correction] = json.loads(run(accounts, [("ann", older, older["at"])], "json"))
+    assert correction["adjustment"] == 500
+    assert sum(each["forgiven"] for each in correction["after"]) == 150 * len(winter[1::2])
+
+
 def an_early_tap_on_each_week(weeks):
     # The tram is boarded a minute before the bus is left, so four penalties become one journey.
     stamps = ((0, "on", "bus"), (9, "on", "tram"), (10, "off", "bus"), (20, "off", "tram"))
@@ -127,6 +148,7 @@ def a_change_each_day(days):
 
 one_long_history(20_000 * SCALE)
 a_straggler_each_week(20_000 * SCALE)
+an_agreement_each_week(20_000 * SCALE)
 an_early_tap_on_each_week(20_000 * SCALE)
 one_stuck_clock(20_000 * SCALE)
 one_long_journey(4_000 * SCALE)

@@ -55,6 +55,16 @@ pub spec fn charged_for(settled: [SettledJourney], taps: [Tap]) -> Int {
   settled.sum(journey => if taps.has(journey.first_tap()) { journey.charged } else { 0 })
 }
 
+pub spec fn are_unmarked(settled: [SettledJourney]) -> Bool {
+  settled.all(journey => not journey.agreed)
+}
+
+pub spec fn has_no_agreement(account: Account) -> Bool {
+  are_unmarked(account.journeys)
+    and are_unmarked(account.without_overdue else [])
+    and account.lapsed_agreements is none
+}
+
 pub fn Account.taps(self) -> List<Tap> { list_taps(@journeys) }
 
 // Leaves out the taps that aren't wanted, and any journey that's left with none.
@@ -65,6 +75,7 @@ pub fn only_taps(settled: [SettledJourney], wanted: Set<Tap>) -> List<SettledJou
 
   claim if taps_in(settled).all(tap => wanted.has(tap)) { result == settled }
   claim if not taps_in(settled).any(tap => wanted.has(tap)) { result.is_empty() }
+  claim if are_unmarked(settled) { are_unmarked(result) }
 
   var kept = List<SettledJourney>()
   for i, journey in settled {

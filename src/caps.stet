@@ -5,7 +5,14 @@ import ./tariff { Cap, Cents, Tariff, Zones }
 // All that a cap asks about a journey or a trip.
 pub data Travel { day: Day, week: Day, is_capped: Bool, zones: Zones, fare: Cents }
 
-pub data Payment { travel: Travel, cents: Int }
+pub spec data Payment { travel: Travel, cents: Int }
+
+// A payment that's only being tried out.
+pub data Pending { travel: Travel, cents: Cents }
+
+pub spec fn as_paid(pending: [Pending]) -> [Payment] {
+  pending.map(each => Payment { travel: each.travel, cents: each.cents })
+}
 
 // Returns the day or week in which the travel counts toward the cap, or none if it doesn't count.
 pub fn period_of(cap: Cap, travel: Travel) -> Day? {
@@ -114,14 +121,14 @@ fn Meters.allowed_in(self, period: Day, travel: Travel) -> (Cents, Size) {
 }
 
 // Returns what would be allowed for `next`, if the pending payments were made before it.
-pub fn Meters.allowed_after(self, pending: [Payment], next: Travel) -> Cents {
-  claim result == capped_fare(@tariff, @paid + pending, next)
+pub fn Meters.allowed_after(self, pending: [Pending], next: Travel) -> Cents {
+  claim result == capped_fare(@tariff, @paid + as_paid(pending), next)
 
   min(@allowed_in_after(next.day, pending, next), @allowed_in_after(next.week, pending, next))
 }
 
-fn Meters.allowed_in_after(self, period: Day, pending: [Payment], next: Travel) -> Cents {
-  spec paid = @paid + pending
+fn Meters.allowed_in_after(self, period: Day, pending: [Pending], next: Travel) -> Cents {
+  spec paid = @paid + as_paid(pending)
   claim result == capped_in(listed_for(@tariff, period), period, paid, next)
 
   listed = listed_for(@tariff, period)

@@ -224,6 +224,7 @@ pub fn charge(tariff: Tariff, journeys: [Journey], limits: [Cents]) -> List<Char
 pub fn by_tariff(tariff: Tariff, taps: [Tap], agreed: Index) -> List<SettledJourney> {
   claim if trips.has_stops(tariff.rules, taps) { succeeds }
   claim if succeeds { is_permutation(accounts.taps_in(result), taps) }
+  claim if succeeds and agreed.is_empty() { accounts.are_unmarked(result) }
 
   rebuilt = agreements.rebuild(tariff, taps, agreed)
   priced = charge(tariff, rebuilt, full_fares(rebuilt))

@@ -40,6 +40,7 @@ pub fn correct_rider(tariff: Tariff, account: Account, uploads: [Upload]) -> Cor
   claim if succeeds and result is some(made) { promises.explains_adjustment(account, made) }
   claim if succeeds and result is some(made) { promises.places_each_tap(account, uploads, made) }
   claim if succeeds and result is some(made) { charges.follow_tariff(tariff, made.after) }
+  claim if succeeds and result is some(made) { promises.keeps_agreements(account, made.after) }
   claim if succeeds and result is some(made) {
     promises.keeps_deadlines(tariff, account, uploads, made)
   }
@@ -67,8 +68,8 @@ pub fn correct_rider(tariff: Tariff, account: Account, uploads: [Upload]) -> Cor
   // Only the batch of new taps matters, which is what the rules in two_runs.stet rest on.
   claim if succeeds and result is some(made) {
     batch = deadlines.split(tariff, arrivals_of(account, uploads))
-    missed = missed_by(tariff, account, batch)
     deadlines.fits(account, batch)
+      and missed_by(tariff, account, batch) returns missed
       and deadlines.apply(tariff, account, batch, missed) returns (after, without_overdue)
       and made.after == after
       and made.without_overdue == without_overdue
@@ -80,6 +81,7 @@ pub fn correct_rider(tariff: Tariff, account: Account, uploads: [Upload]) -> Cor
 
   arrivals = arrivals_of(account, uploads)
   if arrivals.is_empty() { return none }
+  prove uploads.any(upload => is_new(account, upload))
 
   settled = account.taps()
   check_settled_once(settled)
@@ -93,10 +95,25 @@ pub fn correct_rider(tariff: Tariff, account: Account, uploads: [Upload]) -> Cor
   batch = deadlines.split(tariff, arrivals)
   proof batch_has_new_taps(tariff, account, uploads, arrivals, batch)
   missed = missed_by(tariff, account, batch)
+  prove agreed_at_deadline(tariff, account, uploads) == missed.agreed
   (after, without_overdue) = deadlines.apply(tariff, account, batch, missed)
   proof placed_once(account, uploads, batch, after)
+  proof marks_are_kept(tariff, account, after)
   proof open_weeks(tariff, account, uploads, arrivals, batch, after)
   proof stragglers_are_new(tariff, account, uploads, arrivals, batch)
+  spec earlier = Missed {
+    overdue: account.overdue_taps,
+    stragglers: missed.stragglers,
+    agreed: missed.agreed,
+  }
+
+  prove earlier == Missed { ..missed, overdue: account.overdue_taps }
+  proof within_fares(tariff, after)
+  prove every each: Arrival {
+    missed.stragglers.has(each)
+      == (account.stragglers.has(each) or promises.is_new_straggler(tariff, account, uploads, each))
+  }
+
   Correction {
     rider: account.rider,
     adjustment: after.sum(charge => charge.charged) - paid,
@@ -118,34 +135,78 @@ fn arrivals_of(account: Account, uploads: [Upload]) -> Map<Tap, Moment> {
 fn missed_by(tariff: Tariff, account: Account, batch: Batch) -> Missed {
   claim if trips.has_stops(tariff.rules, taps_in(account.journeys) + batch.timely) { succeeds }
   claim if succeeds { deadlines.are_all_overdue(account, batch, result.overdue) }
+  claim if succeeds and accounts.has_no_agreement(account) { result.agreed.is_empty() }
   claim if succeeds {
     result.stragglers == account.stragglers + batch.timing.stragglers(tariff)
+  }
+
+  claim if succeeds {
+    if result.stragglers.is_empty() {
+      result.agreed.is_empty()
+    } else {
+      others = deadlines.history_of(tariff, account).without_overdue
+      late_agreements.at_deadline(tariff, others, batch.timely, result.stragglers) returns marked
+        and result.agreed == (account.lapsed_agreements else []) + marked
+    }
   }
 
   overdue = trips.in_order(tariff.rules, account.overdue_taps + batch.overdue)
   stragglers = account.stragglers + batch.timing.stragglers(tariff)
   if stragglers.is_empty() { return Missed { overdue, stragglers } }
 
-  others = deadlines.without_overdue(tariff, account)
+  others: [SettledJourney] = if account.overdue_taps.is_empty() {
+    account.journeys
+  } else {
+    deadlines.without_overdue(tariff, account)
+  }
+
   marked = late_agreements.at_deadline(tariff, others, batch.timely, stragglers)
   Missed { overdue, stragglers, agreed: (account.lapsed_agreements else []) + marked }
 }
 
+// The agreements that count in this run's prices at the deadline.
+pub spec fn agreed_at_deadline(
+  tariff: Tariff,
+  account: Account,
+  uploads: [Upload],
+) -> List<Agreement> {
+  opaque
+  if uploads.size <= 1 << 48
+      and arrivals_of(account, uploads) returns arrivals
+      and deadlines.split(tariff, arrivals) returns batch
+      and missed_by(tariff, account, batch) returns missed {
+    return missed.agreed
+  }
+
+  []
+}
+
 fn lapsed_by(tariff: Tariff, account: Account, batch: Batch, missed: Missed) -> List<Agreement>? {
   claim if trips.has_stops(tariff.rules, taps_in(account.journeys) + batch.timely) { succeeds }
+  claim if succeeds {
+    if missed.agreed.is_empty() or batch.timely.is_empty() {
+      result == account.lapsed_agreements
+    } else {
+      deadlines.without_overdue(tariff, account) returns others
+        and late_agreements.lapsed(
+          tariff, account.lapsed_agreements, others, batch.timely, missed,
+        ) returns all
+        and result == all
+    }
+  }
 
   if missed.agreed.is_empty() or batch.timely.is_empty() { return account.lapsed_agreements }
 
   others = deadlines.without_overdue(tariff, account)
-  lapsing = late_agreements.lapsing(tariff, others, batch.timely, missed)
-  if lapsing.is_empty() { return account.lapsed_agreements }
-  agreements.latest((account.lapsed_agreements else []) + lapsing)
+  late_agreements.lapsed(tariff, account.lapsed_agreements, others, batch.timely, missed)
 }
 
 // The account to keep once the adjustment is made, and to pass in with the next late taps.
 pub fn Correction.account(self) -> Account {
   claim promises.records(result, self)
   claim result.journeys == charges.settle(@after)
+  claim @without_overdue is none
+    or agreements.marked_in(result.journeys) == (result.copied_agreements else [])
   claim taps_in(result.journeys) == charges.taps_in(@after)
     and accounts.total(result.journeys) == charges.total(@after)
 

@@ -239,6 +239,10 @@ fn recharge(
   claim if trips.has_stops(tariff.rules, taps) { succeeds }
   claim if succeeds { charges.follow_tariff(tariff, result) }
   claim if succeeds { is_permutation(charges.taps_in(result), taps) }
+  claim if succeeds {
+    agreements.have_marks(past.settled, charges.journeys_of(result))
+  }
+
   claim if succeeds and ceiling is some(most) { charges.total(result) <= total(most) }
   claim if succeeds and second_ceiling is some(most) { charges.total(result) <= total(most) }
   claim if succeeds and first_timely is none { charges.total(result) <= total(past.settled) }
@@ -268,6 +272,10 @@ fn add_timely(
   claim if trips.has_stops(tariff.rules, taps) { succeeds }
   claim if succeeds { charges.follow_tariff(tariff, result) }
   claim if succeeds { is_permutation(charges.taps_in(result), taps) }
+  claim if succeeds {
+    agreements.have_marks(past.settled, charges.journeys_of(result))
+  }
+
   claim if succeeds and ceiling is some(most) { charges.total(result) <= total(most) }
   claim if succeeds and first_timely is none { charges.total(result) <= total(past.settled) }
   claim if succeeds and are_distinct(taps) {
@@ -344,6 +352,7 @@ pub fn without_overdue(tariff: Tariff, account: Account) -> List<SettledJourney>
   claim if trips.has_stops(tariff.rules, taps_in(account.journeys)) { succeeds }
   claim if account.overdue_taps.is_empty() { succeeds and result == account.journeys }
   claim if succeeds { are_others(account, result) }
+  claim if succeeds and accounts.has_no_agreement(account) { accounts.are_unmarked(result) }
 
   // If the office has changed nothing, it's just what the last run left.
   claim if not account.overdue_taps.is_empty()
@@ -379,14 +388,8 @@ inline fn if_overdue_lost(
 ) -> List<SettledJourney> {
   if batch.timely.is_empty() { return before }
 
-  ended = late_agreements.ended_in_time(tariff, account, batch.timely, missed.stragglers)
-  settled: [SettledJourney] = if ended.is_empty() {
-    before
-  } else {
-    late_agreements.unmarked(ended, before)
-  }
-
-  past = History { settled, without_overdue: settled, stragglers: account.stragglers }
+  changed = late_agreements.without_ended(tariff, account, before, batch.timely, missed.stragglers)
+  past = history_if_lost(account, changed else before)
   others = Missed { ..missed, overdue: [] }
   charges.settle(add_timely(tariff, past, batch.timely, batch.timing.first, others, none))
 }
@@ -401,6 +404,10 @@ pub spec fn history_of(tariff: Tariff, account: Account) -> History {
 
 fn history(account: Account, if_lost: [SettledJourney]) -> History {
   History { settled: account.journeys, without_overdue: if_lost, stragglers: account.stragglers }
+}
+
+fn history_if_lost(account: Account, if_lost: [SettledJourney]) -> History {
+  History { settled: if_lost, without_overdue: if_lost, stragglers: account.stragglers }
 }
 
 pub spec fn fits(account: Account, batch: Batch) -> Bool {
@@ -427,6 +434,10 @@ pub fn apply(
   claim if trips.has_stops(tariff.rules, taps) { succeeds }
   claim if succeeds { charges.follow_tariff(tariff, result.0) }
   claim if succeeds { is_permutation(charges.taps_in(result.0), taps) }
+  claim if succeeds {
+    agreements.have_marks(account.journeys, charges.journeys_of(result.0))
+  }
+
   claim if succeeds and batch.timely.is_empty() {
     charges.total(result.0) <= total(account.journeys)
   }
@@ -461,19 +472,37 @@ pub fn apply(
 
   claim if succeeds and result.1 is some(if_lost) {
     before = history_of(tariff, account).without_overdue
-    past = History { settled: before, without_overdue: before, stragglers: account.stragglers }
     others = Missed { ..missed, overdue: [] }
     if batch.timely.is_empty() {
       if_lost == before
     } else {
-      add_timely(tariff, past, batch.timely, batch.timing.first, others, none) returns after
+      late_agreements.without_ended(
+        tariff, account, before, batch.timely, missed.stragglers,
+      ) returns changed
+        and add_timely(
+          tariff,
+          history_if_lost(account, changed else before),
+          batch.timely,
+          batch.timing.first,
+          others,
+          none,
+        ) returns after
         and if_lost == charges.settle(after)
     }
   }
 
+  claim if succeeds
+      and result.1 is some(if_lost)
+      and not batch.timely.is_empty()
+      and not late_agreements.has_late_agreement(account) {
+    past = history_if_lost(account, history_of(tariff, account).without_overdue)
+    others = Missed { ..missed, overdue: [] }
+    add_timely(tariff, past, batch.timely, batch.timing.first, others, none) returns after
+      and if_lost == charges.settle(after)
+  }
+
   claim if succeeds and result.1 is none {
-    settled = account.journeys
-    past = History { settled, without_overdue: settled, stragglers: account.stragglers }
+    past = history_if_lost(account, account.journeys)
     add_timely(tariff, past, batch.timely, batch.timing.first, missed, none) returns after
       and result.0 == after
   }

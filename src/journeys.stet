@@ -109,7 +109,9 @@ pub spec fn has_late_transfer(journey: Journey, late: [Tap]) -> Bool {
 pub fn assemble(tariff: Tariff, taps: [Tap]) -> List<Journey> {
   claim if trips.has_stops(tariff.rules, taps) { succeeds }
   claim if succeeds {
-    every journey in result { has_right_fare(tariff, journey) }
+    every journey in result {
+      has_right_fare(tariff, journey) and journey.agreed_charge is none
+    }
   }
 
   claim if succeeds {
@@ -134,7 +136,10 @@ fn first_journey(tariff: Tariff, taps: [Tap]) -> Journey {
   require taps.size > 0
 
   claim if trips.has_stops(tariff.rules, taps) { succeeds }
-  claim if succeeds { has_right_fare(tariff, result) }
+  claim if succeeds {
+    has_right_fare(tariff, result) and result.agreed_charge is none
+  }
+
   claim if succeeds {
     result.taps.size <= taps.size and result.taps == taps[..result.taps.size]
   }

@@ -1,7 +1,7 @@
 // A rider is held to what they'd have paid without their late taps. This carries the office's
 // agreements into that comparison, so that what's forgiven fills no cap there, and a late tap that
 // ends an agreement can't bring its fare back.
-import ./accounts { Account, Arrival, SettledJourney, taps_in }
+import ./accounts { Account, Arrival, SettledJourney, are_unmarked, taps_in }
 import ./agreements { Agreement, marked_in }
 import ./charges
 import ./tariff { Tariff }
@@ -15,6 +15,8 @@ pub fn with_edits(account: Account, take others: List<SettledJourney>) -> List<S
   claim if marked_in(account.journeys) == (account.copied_agreements else []) {
     result == old others
   }
+
+  claim if are_unmarked(account.journeys) and are_unmarked(old others) { are_unmarked(result) }
 
   (marked, copied) = (marked_in(account.journeys), account.copied_agreements else [])
   if marked == copied { return others }
@@ -30,7 +32,15 @@ pub spec fn is_agreed_late(journey: SettledJourney, overdue: [Tap]) -> Bool {
   journey.agreed and journey.taps.any(tap => overdue.has(tap))
 }
 
+pub spec fn has_late_agreement(account: Account) -> Bool {
+  account.journeys.any(journey => is_agreed_late(journey, account.overdue_taps))
+}
+
 pub fn with_overdue_taps(settled: [SettledJourney], overdue: [Tap]) -> List<Agreement> {
+  claim every each in result {
+    settled.any(journey => journey.taps == each.taps and is_agreed_late(journey, overdue))
+  }
+
   marked = marked_in(settled)
   if marked.is_empty() { return marked }
 
@@ -38,22 +48,24 @@ pub fn with_overdue_taps(settled: [SettledJourney], overdue: [Tap]) -> List<Agre
   marked.filter(each => each.has_any(late))
 }
 
-// Returns those agreements, if a tap which beat their deadline ends them. Their marks in
-// `without_overdue` have to go too, though that tap may change nothing there.
-pub fn ended_in_time(
+// A tap that beat its deadline may end such an agreement, and yet change none of the journeys
+// without overdue taps. If so, this returns those with its marks taken off.
+pub fn without_ended(
   tariff: Tariff,
   account: Account,
+  others: [SettledJourney],
   timely: [Tap],
   stragglers: [Arrival],
-) -> List<Agreement> {
+) -> List<SettledJourney>? {
   claim if trips.has_stops(tariff.rules, taps_in(account.journeys) + timely) { succeeds }
+  claim if not has_late_agreement(account) { succeeds and result is none }
 
   agreed = with_overdue_taps(account.journeys, account.overdue_taps)
-  if agreed.is_empty() { return agreed }
+  if agreed.is_empty() { return none }
 
   late = too_late(tariff, agreed, stragglers)
   ended = Set.of(ended_by(tariff, account.journeys, timely.filter(tap => not late.has(tap))))
-  agreed.filter(each => ended.has(each))
+  if ended.is_empty() { none } else { unmarked(agreed.filter(each => ended.has(each)), others) }
 }
 
 // Returns what's agreed for the journeys as they were at their deadlines. Stragglers may have
@@ -65,6 +77,7 @@ pub fn at_deadline(
   stragglers: [Arrival],
 ) -> List<Agreement> {
   claim if trips.has_stops(tariff.rules, taps_in(settled) + timely) { succeeds }
+  claim if are_unmarked(settled) { succeeds and result.is_empty() }
 
   marked = marked_in(settled)
   late = too_late(tariff, marked, stragglers)
@@ -76,20 +89,21 @@ pub fn at_deadline(
   marked_in(shared(marked.filter(each => not ended.has(each)), priced)) + marked
 }
 
-// Returns those of them that a straggler could have ended in this run, for the account to keep.
-pub fn lapsing(
+// Adds those that a straggler could have ended in this run to the ones from earlier runs.
+pub fn lapsed(
   tariff: Tariff,
+  earlier: List<Agreement>?,
   settled: [SettledJourney],
   timely: [Tap],
   missed: Missed,
-) -> List<Agreement> {
+) -> List<Agreement>? {
   claim if trips.has_stops(tariff.rules, taps_in(settled) + timely) { succeeds }
 
   ended = Set.of(ended_by(tariff, settled, timely).flat_map(each => each.taps))
   sorted = missed.stragglers.sorted_by(each => each.tap.at)
-  missed.agreed.filter(each => {
-    each.has_any(ended) and week_ends.is_near(tariff, each, sorted)
-  })
+  found =
+    missed.agreed.filter(each => each.has_any(ended) and week_ends.is_near(tariff, each, sorted))
+  if found.is_empty() { earlier } else { agreements.latest((earlier else []) + found) }
 }
 
 fn too_late(tariff: Tariff, agreed: [Agreement], stragglers: [Arrival]) -> Set<Tap> {
@@ -109,6 +123,7 @@ fn ended_by(tariff: Tariff, settled: [SettledJourney], new_taps: [Tap]) -> List<
 // Marks the journeys that begin with one of an agreement's taps, and divides its charge among them.
 pub fn shared(agreed: [Agreement], take others: List<SettledJourney>) -> List<SettledJourney> {
   claim taps_in(result) == taps_in(old others)
+  claim if agreed.is_empty() { result == old others }
 
   var positions = Map<Tap, Size>()
   for at, journey in others { positions[journey.first_tap()] = at }
@@ -127,7 +142,7 @@ pub fn shared(agreed: [Agreement], take others: List<SettledJourney>) -> List<Se
   others
 }
 
-pub fn unmarked(ended: [Agreement], others: [SettledJourney]) -> List<SettledJourney> {
+fn unmarked(ended: [Agreement], others: [SettledJourney]) -> List<SettledJourney> {
   claim taps_in(result) == taps_in(others)
 
   taps = Set.of(ended.flat_map(each => each.taps))

@@ -1,6 +1,7 @@
 // The rules of NOTES.md, as the claims state them. Nothing here is run. Each rule is worded from a
 // rider's account and uploads, and not from the code that corrects them.
-import ./accounts { Account, Arrival, Upload, charged_for, taps_in }
+import ./accounts { Account, Arrival, SettledJourney, Upload, charged_for, taps_in }
+import ./agreements { Agreement, is_mark_for }
 import ./charges { Charge }
 import ./corrections { Correction }
 import ./deadlines
@@ -62,6 +63,57 @@ pub spec fn keeps_deadlines(
     })
 }
 
+// A journey is agreed just if the office marked one with the same taps. It then never costs more
+// than was settled, and what's forgiven is exactly what's owed above that.
+pub spec fn keeps_agreements(account: Account, after: [Charge]) -> Bool {
+  opaque
+  every each in after {
+    owed = each.charged + each.waived + each.forgiven
+    each.agreed == account.journeys.any(marked => is_mark_for(marked, each.journey))
+      and (each.agreed or each.forgiven == 0)
+      and every marked in account.journeys {
+        if is_mark_for(marked, each.journey) {
+          each.charged <= marked.charged and each.forgiven == max(owed - marked.charged, 0)
+        }
+      }
+  }
+}
+
+// So if no tap has missed a deadline, it's charged just what was agreed, or what's owed if that's
+// less. That holds in a closed week too.
+pub proof fn nothing_agreed_is_waived(
+  tariff: Tariff,
+  account: Account,
+  uploads: [Upload],
+  made: Correction,
+) {
+  require are_kept(tariff, account, uploads, made)
+  require made.overdue_taps.is_empty(), made.stragglers.is_empty()
+
+  claim every each in made.after { not each.agreed or each.waived == 0 }
+
+  prove keeps_agreements(account, made.after)
+  prove lists_overdue_taps(tariff, account, uploads, made)
+  prove waives_no_more(tariff, account, uploads, made)
+  prove every each in made.after {
+    every marked in account.journeys {
+      if is_mark_for(marked, each.journey) {
+        marked.charged <= charged_for(account.journeys, each.journey.taps)
+      }
+    }
+  } by {
+    counts_each(account.journeys, each.journey.taps)
+  }
+
+  if account.overdue_taps.first() is some(tap) { prove is_overdue(tariff, account, uploads, tap) }
+}
+
+proof fn counts_each(settled: [SettledJourney], taps: [Tap]) {
+  claim every each in settled {
+    if is_permutation(each.taps, taps) { each.charged <= charged_for(settled, taps) }
+  }
+}
+
 pub spec fn lists_overdue_taps(
   tariff: Tariff,
   account: Account,
@@ -120,19 +172,26 @@ pub spec fn is_left_as_settled(
 pub spec fn is_priced_at_deadline(
   tariff: Tariff,
   overdue: List<Tap>,
+  agreed: List<Agreement>,
   made: Correction,
   each: Charge,
 ) -> Bool {
-  missed = Missed { overdue, stragglers: made.stragglers }
+  missed = Missed { overdue, stragglers: made.stragglers, agreed }
   rebuilt = charges.journeys_of(made.after)
   week_ends.is_price_at_deadline(tariff, rebuilt, missed, each.journey, each.charged)
 }
 
 // An earlier run's late taps may have lowered the journey, and it costs no less than was settled.
 // It has no new tap that beat its deadline, unless the rider has a late transfer.
-spec fn keeps_waiver(tariff: Tariff, account: Account, made: Correction, each: Charge) -> Bool {
+spec fn keeps_waiver(
+  tariff: Tariff,
+  account: Account,
+  agreed: List<Agreement>,
+  made: Correction,
+  each: Charge,
+) -> Bool {
   past = deadlines.history_of(tariff, account)
-  missed = Missed { overdue: account.overdue_taps, stragglers: made.stragglers }
+  missed = Missed { overdue: account.overdue_taps, stragglers: made.stragglers, agreed }
   rebuilt = charges.journeys_of(made.after)
   waivers.stays_lowered(tariff, past, missed, rebuilt, each.journey, each.charged)
 }
@@ -146,14 +205,15 @@ pub spec fn waives_no_more(
   uploads: [Upload],
   made: Correction,
 ) -> Bool {
+  agreed = corrections.agreed_at_deadline(tariff, account, uploads)
   uploads.any(
     upload => is_new(account, upload) and is_overdue(tariff, account, uploads, upload.tap)
   )
     or every each in made.after {
       each.waived == 0
         or is_left_as_settled(tariff, account, uploads, each)
-        or is_priced_at_deadline(tariff, account.overdue_taps, made, each)
-        or keeps_waiver(tariff, account, made, each)
+        or is_priced_at_deadline(tariff, account.overdue_taps, agreed, made, each)
+        or keeps_waiver(tariff, account, agreed, made, each)
         or (not account.overdue_taps.is_empty()
           and made.without_overdue is some(if_lost)
           and each.charged == charged_for(if_lost, each.journey.taps))
@@ -171,6 +231,7 @@ pub spec fn are_kept(
     and places_each_tap(account, uploads, made)
     and keeps_taps(made)
     and charges.follow_tariff(tariff, made.after)
+    and keeps_agreements(account, made.after)
     and keeps_deadlines(tariff, account, uploads, made)
     and lists_overdue_taps(tariff, account, uploads, made)
     and lists_stragglers(tariff, account, uploads, made)

@@ -1,7 +1,7 @@
 // Stops a transfer from costing more than separate trips once the caps are counted. A joined fare
 // is never the higher one, but the joined journey may fall outside a cap that its trips are under.
 import ./calendar { Day }
-import ./caps { Meters, Payment, capped_fare }
+import ./caps { Meters, Payment, Pending, capped_fare }
 import ./journeys { Journey, Leg }
 import ./tariff { Cents, Tariff }
 
@@ -29,7 +29,7 @@ pub fn limit(meters: Meters, legs: [Leg]) -> Cents {
     owed = if i == 0 {
       joined
     } else {
-      so_far = Payment { travel: legs[i - 1].so_far, cents: owed }
+      so_far = Pending { travel: legs[i - 1].so_far, cents: owed }
       min(joined, owed + meters.allowed_after([so_far], leg.alone))
     }
   }
@@ -112,11 +112,12 @@ pub fn charge_apart(edit meters: Meters, journey: Journey) -> Cents {
 pub fn cost_apart(meters: Meters, legs: [Leg]) -> Cents {
   claim result == added(meters.paid, paid_apart(meters.tariff, meters.paid, legs, none))
 
-  var pending = List<Payment>()
+  var pending = List<Pending>()
   for i, leg in legs {
-    invariant meters.paid + pending == paid_apart(meters.tariff, meters.paid, legs[..i], none)
+    invariant meters.paid + caps.as_paid(pending)
+      == paid_apart(meters.tariff, meters.paid, legs[..i], none)
 
-    pending.push(Payment { travel: leg.alone, cents: meters.allowed_after(pending, leg.alone) })
+    pending.push(Pending { travel: leg.alone, cents: meters.allowed_after(pending, leg.alone) })
   }
 
   pending.sum(each => each.cents)

@@ -68,6 +68,7 @@ pub proof fn overdue_taps_raise_nothing(
   claim if correct_rider(tariff, account, uploads) returns some(made)
       and correct_rider(tariff, account, in_time) returns some(other)
       and charges.settle(other.after) returns without {
+    agreed = agreed_at_deadline(tariff, account, uploads)
     made.adjustment <= other.adjustment
       and (made.after == other.after or every each in made.after {
         most = accounts.charged_for(without, each.journey.taps)
@@ -77,7 +78,7 @@ pub proof fn overdue_taps_raise_nothing(
             or promises.is_left_as_settled(tariff, account, in_time, each)
             or (made.without_overdue is some(if_lost)
               and each.charged == accounts.charged_for(if_lost, each.journey.taps))
-            or promises.is_priced_at_deadline(tariff, made.overdue_taps, made, each)
+            or promises.is_priced_at_deadline(tariff, made.overdue_taps, agreed, made, each)
             or deadlines.has_overdue_transfer(made.after, made.overdue_taps))
       })
   }
@@ -90,17 +91,42 @@ pub proof fn overdue_taps_raise_nothing(
         and missed_by(tariff, account, batch) returns missed
         and missed_by(tariff, account, plain) returns plain_missed {
       no_overdue(tariff, b, plain)
+      prove plain_missed.agreed == missed.agreed
       prove plain_missed.stragglers == missed.stragglers
       if deadlines.fits(account, batch) and deadlines.fits(account, plain) {
         same_in_time(tariff, account, batch, plain, missed, plain_missed)
         if correct_rider(tariff, account, uploads) returns some(made)
-            and correct_rider(tariff, account, in_time) returns some(other) {
+            and correct_rider(tariff, account, in_time) returns some(other)
+            and charges.settle(other.after) returns _ {
           prove deadlines.apply(tariff, account, batch, missed) returns (after, kept)
             and after == made.after
             and kept == made.without_overdue
           prove deadlines.apply(tariff, account, plain, plain_missed) returns (after, _)
             and after == other.after
+          prove agreed_at_deadline(tariff, account, uploads) == missed.agreed
+          prove promises.explains_adjustment(account, made)
+            and promises.explains_adjustment(account, other)
+          prove charges.total(made.after) <= charges.total(other.after)
+          prove made.adjustment <= other.adjustment
           open_weeks(tariff, account, in_time, b, plain, made.after)
+          prove missed == Missed {
+            overdue: made.overdue_taps,
+            stragglers: made.stragglers,
+            agreed: missed.agreed,
+          }
+
+          prove every each in made.after {
+            promises.is_priced_at_deadline(tariff, made.overdue_taps, missed.agreed, made, each)
+              == week_ends.is_price_at_deadline(
+                tariff,
+                charges.journeys_of(made.after),
+                missed,
+                each.journey,
+                each.charged,
+              )
+          }
+
+          within_fares(tariff, made.after)
         }
       }
     }
@@ -110,6 +136,7 @@ pub proof fn overdue_taps_raise_nothing(
 // Say that a rider's overdue taps are always lost, in this run and in those before it. Then their
 // account is the real one's `without_overdue`, after this run as it was before it, and they've paid
 // at least as much for each journey. So an overdue tap costs nothing in any later run.
+// That rider has no journey like one that the office agreed with overdue taps in it.
 pub proof fn overdue_taps_never_cost(
   tariff: Tariff,
   account: Account,
@@ -120,6 +147,8 @@ pub proof fn overdue_taps_never_cost(
   require are_for(account, uploads), lacks_overdue(tariff, account, uploads, in_time)
   require if_lost.rider == account.rider, if_lost.overdue_taps.is_empty()
   require if_lost.stragglers == account.stragglers
+  require if_lost.lapsed_agreements == account.lapsed_agreements
+  require not late_agreements.has_late_agreement(account)
   require deadlines.without_overdue(tariff, account) returns before and if_lost.journeys == before
 
   claim if correct_rider(tariff, account, uploads) returns some(made)
@@ -127,6 +156,7 @@ pub proof fn overdue_taps_never_cost(
     next = if other is some(found) { found.account() } else { if_lost }
     next.overdue_taps.is_empty()
       and next.stragglers == made.stragglers
+      and next.lapsed_agreements == made.lapsed_agreements
       and charges.total(made.after) <= accounts.total(next.journeys)
       and (made.overdue_taps.is_empty() or charges.are_within(made.after, next.journeys))
       and if deadlines.without_overdue(tariff, made.account()) returns kept {
@@ -145,10 +175,8 @@ pub proof fn overdue_taps_never_cost(
     same_timely(tariff, a, b)
     if deadlines.split(tariff, a) returns batch
         and deadlines.split(tariff, b) returns plain
-        and missed_by(tariff, account, batch) returns missed
-        and missed_by(tariff, if_lost, plain) returns plain_missed {
+        and missed_by(tariff, account, batch) returns missed {
       no_overdue(tariff, b, plain)
-      prove plain_missed.stragglers == missed.stragglers
 
       if correct_rider(tariff, account, uploads) returns some(made)
           and correct_rider(tariff, if_lost, in_time) returns other {
@@ -156,7 +184,12 @@ pub proof fn overdue_taps_never_cost(
 
         if deadlines.apply(tariff, account, batch, missed) returns (after, kept) {
           prove made.after == after and made.without_overdue == kept
-          same_if_lost(tariff, account, batch, if_lost, plain, missed, plain_missed)
+          prove other is not none or kept == if_lost.journeys
+          if missed_by(tariff, if_lost, plain) returns plain_missed {
+            prove plain_missed.stragglers == missed.stragglers
+            prove plain_missed.agreed == missed.agreed
+            same_if_lost(tariff, account, batch, if_lost, plain, missed, plain_missed)
+          }
 
           record_is_kept(tariff, account, batch, missed, made.account())
         }

@@ -97,6 +97,12 @@ pub fn limits(
     }
   }
 
+  prove every tap: Tap {
+    if agreed_taps.has(tap) {
+      past.settled.any(each => is_agreed_late(each, missed.overdue) and each.taps.has(tap))
+    }
+  }
+
   prove every journey in rebuilt {
     every tap in journey.taps {
       in_time.has(tap) or accounts.taps_in(past.settled).has(tap) or all_late.has(tap)

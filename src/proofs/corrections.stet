@@ -107,3 +107,42 @@ proof fn placed_once(account: Account, uploads: [Upload], batch: Batch, after: [
     charges.taps_in(after).count_of(tap) == if is_known { 1 } else { 0 }
   }
 }
+
+proof fn marks_are_kept(tariff: Tariff, account: Account, after: [Charge]) {
+  require trips.are_distinct(taps_in(account.journeys)), charges.follow_tariff(tariff, after)
+  require agreements.have_marks(account.journeys, charges.journeys_of(after))
+
+  claim promises.keeps_agreements(account, after)
+
+  prove charges.are_priced(tariff, after)
+  prove every i in 0..after.size { charges.forgives_excess(after[i]) }
+  prove every each in after {
+    every one in account.journeys {
+      every other in account.journeys {
+        if agreements.is_mark_for(one, each.journey)
+            and agreements.is_mark_for(other, each.journey) {
+          one.charged == other.charged
+        }
+      }
+    }
+  } by {
+    in_one_journey(account.journeys, each.journey.taps[0])
+  }
+}
+
+proof fn in_one_journey(settled: [SettledJourney], tap: Tap) {
+  require taps_in(settled).count_of(tap) <= 1
+
+  claim every one in settled {
+    every other in settled {
+      if one.taps.has(tap) and other.taps.has(tap) { one.charged == other.charged }
+    }
+  }
+
+  if settled.last() is some(last) {
+    earlier = settled[..settled.size - 1]
+    prove taps_in(settled) == taps_in(earlier) + last.taps
+    in_one_journey(earlier, tap)
+    prove if last.taps.has(tap) { not taps_in(earlier).has(tap) }
+  }
+}

@@ -14,6 +14,7 @@ proof fn same_if_lost(
   require plain.timely == batch.timely, plain.timing == batch.timing, plain.overdue.is_empty()
   require if_lost.overdue_taps.is_empty(), if_lost.stragglers == account.stragglers
   require deadlines.are_all_overdue(account, batch, missed.overdue)
+  require not late_agreements.has_late_agreement(account)
   require plain_missed == Missed { ..missed, overdue: [] }
   require deadlines.without_overdue(tariff, account) returns before and if_lost.journeys == before
 
@@ -24,6 +25,14 @@ proof fn same_if_lost(
         and charges.settle(in_time) returns next {
       if kept is some(journeys) { journeys == next } else { after == in_time }
     }
+  }
+
+  prove deadlines.history_of(tariff, account).without_overdue == if_lost.journeys
+
+  if late_agreements.without_ended(
+    tariff, account, if_lost.journeys, batch.timely, missed.stragglers,
+  ) returns changed {
+    prove changed is none
   }
 }
 
@@ -125,7 +134,7 @@ proof fn same_in_time(
 ) {
   require deadlines.are_all_overdue(account, batch, missed.overdue)
   require deadlines.are_all_overdue(account, plain, plain_missed.overdue)
-  require plain_missed.stragglers == missed.stragglers
+  require plain_missed == Missed { ..missed, overdue: plain_missed.overdue }
   require deadlines.fits(account, batch), deadlines.fits(account, plain)
   require plain.timely == batch.timely, plain.timing == batch.timing, plain.overdue.is_empty()
 
@@ -141,4 +150,10 @@ proof fn same_in_time(
           ) or deadlines.has_overdue_transfer(after, missed.overdue))
       })
   }
+}
+
+proof fn within_fares(tariff: Tariff, after: [Charge]) {
+  require charges.follow_tariff(tariff, after)
+
+  claim every each in after { each.charged + each.waived <= each.journey.fare }
 }

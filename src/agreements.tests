@@ -263,3 +263,14 @@ test "a charge that's raised and agreed stays, unless only overdue taps show the
   made = run(agree(agree(account, 0, 150), 1, 150), next_day(bus("25 08:00")))
   expect amounts(made) == [(0, 50, 150), (150, 50, 0), (200, 0, 0)]
 }
+
+test "an unrelated overdue tap doesn't hold an agreed journey to its cost without a transfer" {
+  lifted = after_overdue(settled([(lone_tap(4), 500)]), bus("4 08:00") + tram("4 08:20"))
+  expect amounts(run(agree(lifted, 0, 300), uploaded(lone_tap(5), "20 12:00")))[0] == (300, 25, 0)
+}
+
+test "an overdue transfer that's waived doesn't fill an agreed journey's cap" {
+  week = settled([(lone_tap(4), 500), (to_airport([5]), 450), (to_airport([6]), 450)])
+  late = uploaded(bus("4 08:00") + tram("4 08:20", "Airport"), "20 12:00")
+  expect amounts(run(agree(week, 2, 400), late)) == [(200, 0, 275), (450, 0, 0), (400, 50, 0)]
+}

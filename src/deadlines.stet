@@ -248,7 +248,11 @@ fn recharge(
   claim if succeeds and first_timely is none { charges.total(result) <= total(past.settled) }
   claim if succeeds and are_distinct(taps) {
     every made in result {
-      is_held(tariff, past.settled, first_timely, missed, ceiling, second_ceiling, result, made)
+      most = ceiling_for(tariff, past.settled, first_timely, ceiling, second_ceiling, made.journey)
+      made.charged <= most
+        and (is_held(
+          tariff, past.settled, first_timely, missed, ceiling, second_ceiling, result, made,
+        ) or has_overdue_transfer(result, missed.overdue))
     }
   }
 
@@ -256,7 +260,7 @@ fn recharge(
   limits = limits_for(tariff, past.settled, rebuilt, first_timely, missed, ceiling, second_ceiling)
   after = charges.charge(tariff, rebuilt, limits)
   proof flat_map_same(after, made => made.journey.taps, rebuilt, journey => journey.taps)
-  after
+  waive_overdue_trips(tariff, after, limits, missed.overdue)
 }
 
 // Does the same for an account's timely taps, without collecting what an earlier run waived.
@@ -547,8 +551,7 @@ pub fn apply(
 
   // An overdue tap may split a journey that earlier ones joined, so the ceiling applies again.
   (new_taps, most) = (batch.timely + batch.overdue, charges.settle(collectable))
-  after = recharge(tariff, past, new_taps, batch.timing.first, missed, ceiling, most)
-  (waive_overdue_trips(tariff, after, missed.overdue), if_lost)
+  (recharge(tariff, past, new_taps, batch.timing.first, missed, ceiling, most), if_lost)
 }
 
 pub spec fn has_overdue_transfer(after: [Charge], overdue: [Tap]) -> Bool {
@@ -582,8 +585,15 @@ pub fn overdue_trips(after: [Charge], overdue: [Tap]) -> Set<Tap> {
 }
 
 // When one overdue tap lifts a penalty, a trip that others join to that journey mustn't use up the
-// refund. So no journey is charged more than it would be without such trips.
-fn waive_overdue_trips(tariff: Tariff, take after: List<Charge>, overdue: [Tap]) -> List<Charge> {
+// refund. So no journey is charged more than it would be without such trips. An agreed one keeps
+// the limit that it had, since a fare that's now waived may have filled its cap.
+fn waive_overdue_trips(
+  tariff: Tariff,
+  take after: List<Charge>,
+  limits: [Cents],
+  overdue: [Tap],
+) -> List<Charge> {
+  proved require limits.size == after.size and every i, made in after { made.charged <= limits[i] }
   proved require charges.follow_tariff(tariff, after)
 
   claim if trips.has_stops(tariff.rules, charges.taps_in(old after)) { succeeds }
@@ -591,12 +601,14 @@ fn waive_overdue_trips(tariff: Tariff, take after: List<Charge>, overdue: [Tap])
   claim if succeeds {
     charges.journeys_of(result) == charges.journeys_of(old after)
       and charges.taps_in(result) == charges.taps_in(old after)
-      and charges.total(result) <= charges.total(old after)
+      and charges.total(result) <= limits.sum()
   }
 
   claim if succeeds {
     result.size == (old after).size and every i, made in result {
-      made.journey == (old after)[i].journey and made.charged <= (old after)[i].charged
+      was = (old after)[i]
+      made.journey == was.journey
+        and made.charged <= min(made.journey.fare, if was.agreed { limits[i] } else { was.charged })
     }
   }
 
@@ -609,7 +621,9 @@ fn waive_overdue_trips(tariff: Tariff, take after: List<Charge>, overdue: [Tap])
     } else {
       without = charged_without(tariff, old after, found)
       every i, made in result {
-        most = min((old after)[i].charged, charged_for(without, made.journey.taps))
+        was = (old after)[i]
+        share = charged_for(without, made.journey.taps)
+        most = if was.agreed { limits[i] } else { min(was.charged, share) }
         made.charged == min(made.charged + made.waived, most)
       }
     }
@@ -621,8 +635,11 @@ fn waive_overdue_trips(tariff: Tariff, take after: List<Charge>, overdue: [Tap])
   rebuilt = after.map(made => made.journey)
   proof flat_map_same(rebuilt, journey => journey.taps, after, made => made.journey.taps)
   shares = carried_over(charged_without(tariff, after, left_out), rebuilt)
-  limits: List<Cents> = List.filled_by(after.size, i => min(after[i].charged, shares[i]))
-  lowered = charges.charge(tariff, rebuilt, limits)
+  lower: List<Cents> = List.filled_by(after.size, i => {
+    if after[i].agreed { limits[i] } else { min(after[i].charged, shares[i]) }
+  })
+
+  lowered = charges.charge(tariff, rebuilt, lower)
   proof flat_map_same(lowered, made => made.journey.taps, after, made => made.journey.taps)
   lowered
 }

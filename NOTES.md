@@ -44,12 +44,21 @@ Each says what the library does until the fare office answers.
 - Between runs, the office may add journeys and drop whole weeks. A dropped week's taps are
   forgotten, so its uploads are charged again if they're rerun.
 - For a rider who ever had an overdue tap, a charge that the office raises is refunded if its week
-  has closed by their next run, unless it's raised in `without_overdue` too.
+  has closed by their next run, unless it's agreed, or raised in `without_overdue` too.
 - A rider with no new tap gets no correction, even if their settled charges are wrong. A rider with
   one gets a correction, even if its adjustment is 0.
 - A new tap has all of that rider's supplied journeys priced again, each at its own day's prices,
   even if a change was entered after its date. An overcharge is always refunded. An undercharge is
   collected only if one of the run's timely taps arrived before that week's deadline.
+- What's forgiven isn't a transfer's saving, so it covers no dearer transfer later that week.
+- A mark also goes if a run groups its taps differently with no new tap among them.
+- In rule 4's comparison, the journeys that begin with an agreed journey's taps share its charge.
+  They keep it if a late tap ends the agreement, until a timely tap changes them too. So a journey
+  that's known only from overdue taps is free, whatever was agreed for it.
+- If the office takes a mark off, what was forgiven is an undercharge. If that journey has an
+  overdue tap, it's waived instead.
+- If an agreement ends near a straggler, and the journey later gets its old taps back, it has no
+  mark but can be held to the agreed charge.
 - A change is in force from its date even if it gives no setting. A setting that's null is refused,
   since `"caps": null` could mean no caps or the same ones.
 - A weekly cap for some zones counts each journey by the zones that its stops had on its own day.
@@ -83,7 +92,8 @@ Each says what the library does until the fare office answers.
 - An overdue tap leaves a rebuilt journey costing at most the earlier journeys whose first taps it
   holds. So a wholly new journey is free, and so is the second half of one that's split.
 - A run with overdue taps charges no journey more than it would cost without its trips that are
-  known only from overdue taps. So such a transfer doesn't use up the refund of a lifted penalty.
+  known only from overdue taps, unless it's agreed. So such a transfer doesn't use up the refund of
+  a lifted penalty.
 - A waived fare counts toward no cap, so only a timely trip brings a cap forward by its own fare.
 - Once a rider has overdue taps, every run also holds each journey to what they'd have been charged
   without those taps, which the account keeps as `without_overdue`. An account that lacks the record

@@ -20,7 +20,8 @@ the deadline. One lifts a penalty, and two show a trip that's too late to charge
 `--print json` gives the corrections as JSON, and `--print accounts` gives the settled file for the
 next run. The command exits with 1 if a rider's records are refused, 2 if an option or a file can't
 be used, and 3 if its output was lost. It holds everything in memory: 200,000 riders with 2.8
-million taps took 4 to 5 seconds and 2 GB, or up to 7 seconds and 2.3 GB if all had overdue taps.
+million taps took 4 to 5 seconds and 2 GB, or up to 7 seconds and 2.5 GB if all had overdue taps.
+With nearly every journey agreed as well, that's 8 seconds and 3 GB.
 Fifty changes of prices add about 10%, and didn't double it even with a transfer window of years.
 With a slack, the time grows with the square of one card's taps within it: 40,000 took 5 seconds.
 
@@ -53,13 +54,14 @@ latest accounts. Corrections from successive runs can be settled together, in or
 `Tariff.new(rules)` checks a tariff, and `json.decode_strict` reads `Rules` and accounts.
 Pass in each rider's **whole fare weeks**, since a cap can only count the journeys that it's given.
 Keep each account's `overdue_taps`, `without_overdue` and `stragglers`, which stop a later run from
-collecting what was waived. Files that lack them still open.
+collecting what was waived, and any `copied_agreements` and `lapsed_agreements`, which do that for
+agreed journeys. Files that lack them still open.
 
 If the office edits the accounts, there are two limits:
 
 - **Never rerun a dropped week's uploads.** Its taps are forgotten, so they'd be charged again.
 - **If you raise a charge by hand, raise it in `without_overdue` too,** where the account has that.
-  Otherwise the rise is refunded once its week has closed.
+  Otherwise the rise is refunded once its week has closed, unless you mark it as agreed.
 
 ## How fares work
 
@@ -85,6 +87,23 @@ If the office edits the accounts, there are two limits:
   *overdue*. It takes its place in the journeys, but what it would add to a charge is waived.
   So is what a *straggler*, a tap early in the next week, adds to a journey after its deadline.
   Both stay waived in later runs, but a tap that beat the deadline is charged whenever it's run.
+
+## Agreeing a charge
+
+When you refund a rider yourself, lower that journey's `charged` in their account's `journeys`, and
+mark it:
+
+    { "taps": [...], "charged": 0, "agreed": true }
+
+- Later runs leave it at that charge, and only what's charged counts toward caps. It can still fall,
+  if the fare, a cap or a transfer rule allows less, or if it would cost less without a late tap.
+- The mark lasts while the rebuilt journey has exactly the same taps, in any order. Once a new tap
+  changes them, the mark goes, and the journey is priced like any other. If that tap missed the
+  journey's deadline, what it would add is waived.
+- The next accounts write the mark only where it's true. Left out, it's false, and any other value
+  makes the file unusable. You needn't edit `without_overdue`, since the next run copies it there.
+- What the agreement takes off, after the caps and the transfer rules, is **forgiven**. The report
+  says "5.00 forgiven", and in the JSON each entry in `after` has `agreed`, and `forgiven` in cents.
 
 ## Changing prices
 
@@ -143,20 +162,27 @@ them. [src/promises.stet](src/promises.stet) states the rules for one run, and
   or a weekly cap of their week's first day, never add up to more than it.
 - **Transfers.** A journey costs no more than it does trip by trip, where each transfer adds at most
   what the caps would let that trip be charged by itself. Neither a week's journeys nor all of them
-  cost more than if every trip were a journey. Both hold across a change.
+  cost more than if every trip were a journey. Both hold across a change. In that comparison, an
+  agreement takes as much off a journey's trips as off its fare.
+- **Agreed charges.** A corrected journey is agreed just if a marked one had the same taps, and the
+  next account keeps that mark. It's never charged more than was settled. Exactly what's owed above
+  that is forgiven, and nothing on any other journey. For a rider with no overdue taps or
+  stragglers, it's charged just what was settled, or what's owed if that's less.
 - **Overdue taps, in their run.** Alone, they raise neither the total nor any journey above what was
   settled for its taps. Mixed with timely ones, they raise neither above what the timely ones would
   charge. No journey rises unless some timely tap, in any journey, arrived before its deadline.
 - **Overdue taps, later.** Each run leaves `without_overdue` just as the account would be had all
   overdue taps been lost, and charges no more than it has, in total or for any journey. That carries
-  from run to run if the accounts are passed on unchanged.
+  from run to run if the accounts are passed on unchanged. If an agreed journey has an overdue tap,
+  only the limit is proved, and what `without_overdue` holds is tested.
 - **Stragglers.** Each run keeps the account's, and adds just the new taps that could be ones.
-- **How much is waived.** What's owed is exactly what the caps and the transfer rules leave. A
-  rider with no overdue taps is charged all of it, unless the week had closed, and then all of it up
-  to what was settled. With overdue taps, a fare is waived only down to what was settled for its
-  taps or what they cost without the overdue ones. A journey that a straggler could reach may also be
-  waived down to its price at the deadline. That's the tariff's, for the taps of its week and the
-  two beside it that had arrived by then. There are two limits to this:
+- **How much is waived.** What's owed is exactly what the caps and the transfer rules leave. A rider
+  with no overdue taps is charged all of it that isn't forgiven, unless the week had closed, and
+  then all of that up to what was settled. With overdue taps, a fare is waived only down to what was
+  settled for its taps or what they cost without the overdue ones. A journey that a straggler could
+  reach may also be waived down to its price at the deadline. That's the tariff's, for the taps of
+  its week and the two beside it that had arrived by then, less any agreements for them. There are
+  two limits to this:
   - If overdue taps lowered a journey in an earlier run, or an earlier run's straggler could reach
     it, the proofs allow any waiver down to what was settled for it. They don't if it gains a tap
     that beat its deadline, unless the rider has a *late transfer*. That's a trip that's joined to
@@ -187,5 +213,9 @@ The proofs take the first three as given.
   that its own taps are still charged for if the rider has a late transfer.
 - That overdue taps cost nothing later if the office adds journeys between runs, and that a run
   still works if it drops weeks or doesn't keep `without_overdue`.
+- That a late tap which ends an agreement doesn't bring the fare back, if it's a straggler or the
+  journey already had overdue taps, and which agreements count in a price at the deadline.
+- For a rider with late taps, that new marks reach `without_overdue`, that what's forgiven fills no
+  cap, and that an agreed charge isn't waived without need.
 - That bad records are refused, and with which message.
 - Checking a tariff, the files, the report, and calling the library from another project.

@@ -89,7 +89,7 @@ pub fn at_deadline(
   marked_in(shared(marked.filter(each => not ended.has(each)), priced)) + marked
 }
 
-// Adds those that a straggler could have ended in this run to the ones from earlier runs.
+// Adds the agreements that a straggler could have ended in this run to those from earlier runs.
 pub fn lapsed(
   tariff: Tariff,
   earlier: List<Agreement>?,

@@ -95,19 +95,12 @@ pub fn correct_rider(tariff: Tariff, account: Account, uploads: [Upload]) -> Cor
   batch = deadlines.split(tariff, arrivals)
   proof batch_has_new_taps(tariff, account, uploads, arrivals, batch)
   missed = missed_by(tariff, account, batch)
-  prove agreed_at_deadline(tariff, account, uploads) == missed.agreed
   (after, without_overdue) = deadlines.apply(tariff, account, batch, missed)
   proof placed_once(account, uploads, batch, after)
   proof marks_are_kept(tariff, account, after)
   proof open_weeks(tariff, account, uploads, arrivals, batch, after)
   proof stragglers_are_new(tariff, account, uploads, arrivals, batch)
-  spec earlier = Missed {
-    overdue: account.overdue_taps,
-    stragglers: missed.stragglers,
-    agreed: missed.agreed,
-  }
 
-  prove earlier == Missed { ..missed, overdue: account.overdue_taps }
   proof within_fares(tariff, after)
   prove every each: Arrival {
     missed.stragglers.has(each)

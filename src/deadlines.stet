@@ -543,9 +543,6 @@ pub fn apply(
   ceiling: [SettledJourney]? = if account.overdue_taps.is_empty() { none } else { if_lost[..] }
   earlier = Missed { ..missed, overdue: account.overdue_taps }
   collectable = add_timely(tariff, past, batch.timely, batch.timing.first, earlier, ceiling)
-  prove if account.overdue_taps.is_empty() and not batch.timely.is_empty() {
-    if_lost == charges.settle(collectable)
-  }
 
   if batch.overdue.is_empty() { return (collectable, if_lost) }
 

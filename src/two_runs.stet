@@ -184,7 +184,6 @@ pub proof fn overdue_taps_never_cost(
 
         if deadlines.apply(tariff, account, batch, missed) returns (after, kept) {
           prove made.after == after and made.without_overdue == kept
-          prove other is not none or kept == if_lost.journeys
           if missed_by(tariff, if_lost, plain) returns plain_missed {
             prove plain_missed.stragglers == missed.stragglers
             prove plain_missed.agreed == missed.agreed

@@ -114,7 +114,6 @@ proof fn marks_are_kept(tariff: Tariff, account: Account, after: [Charge]) {
 
   claim promises.keeps_agreements(account, after)
 
-  prove charges.are_priced(tariff, after)
   prove every i in 0..after.size { charges.forgives_excess(after[i]) }
   prove every each in after {
     every one in account.journeys {
@@ -141,7 +140,6 @@ proof fn in_one_journey(settled: [SettledJourney], tap: Tap) {
 
   if settled.last() is some(last) {
     earlier = settled[..settled.size - 1]
-    prove taps_in(settled) == taps_in(earlier) + last.taps
     in_one_journey(earlier, tap)
     prove if last.taps.has(tap) { not taps_in(earlier).has(tap) }
   }

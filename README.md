@@ -183,10 +183,11 @@ them. [src/promises.stet](src/promises.stet) states the rules for one run, and
   reach may also be waived down to its price at the deadline. That's the tariff's, for the taps of
   its week and the two beside it that had arrived by then, less any agreements for them. There are
   two limits to this:
-  - If overdue taps lowered a journey in an earlier run, or an earlier run's straggler could reach
-    it, the proofs allow any waiver down to what was settled for it. They don't if it gains a tap
-    that beat its deadline, unless the rider has a *late transfer*. That's a trip that's joined to
-    another, and whose taps all missed their own deadline or their journey's.
+  - If overdue taps lowered a journey in an earlier run, or it was agreed with one in it, or an
+    earlier run's straggler could reach it, the proofs allow any waiver down to what was settled for
+    it. They don't if it gains a tap that beat its deadline, unless the rider has a *late transfer*.
+    That's a trip that's joined to another, and whose taps all missed their own deadline or their
+    journey's.
   - They leave out a rider who has both a new overdue tap and a wholly overdue late transfer.
 - **`settle`** records each rider's last correction in one account, and leaves the others alone. It
   refuses just when a rider has two accounts or a correction is stale. Settling corrections that

@@ -165,9 +165,10 @@ them. [src/promises.stet](src/promises.stet) states the rules for one run, and
   cost more than if every trip were a journey. Both hold across a change. In that comparison, an
   agreement takes as much off a journey's trips as off its fare.
 - **Agreed charges.** A corrected journey is agreed just if a marked one had the same taps, and the
-  next account keeps that mark. It's never charged more than was settled. Exactly what's owed above
-  that is forgiven, and nothing on any other journey. For a rider with no overdue taps or
-  stragglers, it's charged just what was settled, or what's owed if that's less.
+  next account keeps that mark. It's never charged more than was settled, though other journeys can
+  rise into the room that it leaves under a cap. Exactly what's owed above the settled charge is
+  forgiven, and nothing on any other journey. For a rider with no overdue taps or stragglers, it's
+  charged just what was settled, or what's owed if that's less.
 - **Overdue taps, in their run.** Alone, they raise neither the total nor any journey above what was
   settled for its taps. Mixed with timely ones, they raise neither above what the timely ones would
   charge. No journey rises unless some timely tap, in any journey, arrived before its deadline.
@@ -175,20 +176,23 @@ them. [src/promises.stet](src/promises.stet) states the rules for one run, and
   overdue taps been lost, and charges no more than it has, in total or for any journey. That carries
   from run to run if the accounts are passed on unchanged. If an agreed journey has an overdue tap,
   only the limit is proved, and what `without_overdue` holds is tested.
-- **Stragglers.** Each run keeps the account's, and adds just the new taps that could be ones.
-- **How much is waived.** What's owed is exactly what the caps and the transfer rules leave. A rider
-  with no overdue taps is charged all of it that isn't forgiven, unless the week had closed, and
-  then all of that up to what was settled. With overdue taps, a fare is waived only down to what was
-  settled for its taps or what they cost without the overdue ones. A journey that a straggler could
-  reach may also be waived down to its price at the deadline. That's the tariff's, for the taps of
-  its week and the two beside it that had arrived by then, less any agreements for them. There are
-  two limits to this:
-  - If overdue taps lowered a journey in an earlier run, or it was agreed with one in it, or an
-    earlier run's straggler could reach it, the proofs allow any waiver down to what was settled for
-    it. They don't if it gains a tap that beat its deadline, unless the rider has a *late transfer*.
-    That's a trip that's joined to another, and whose taps all missed their own deadline or their
-    journey's.
-  - They leave out a rider who has both a new overdue tap and a wholly overdue late transfer.
+- **Stragglers.** Each run keeps the account's, and adds only new taps that were in time for their
+  own week. Finding them, and that they raise no journey, are only tested.
+- **Charging in full.** What's owed is exactly what the caps and the transfer rules leave. A rider
+  with no overdue taps or stragglers is charged all of it that isn't forgiven, but in a closed week
+  no more than was settled.
+- **How much is waived.** For other riders, a journey may also be waived down to what was settled
+  for its taps, or to what they cost without the overdue ones. If a straggler could reach it, it may
+  be waived down to its *price at the deadline*. That should be the tariff's price for the taps that
+  had arrived by then, less any agreements, but working it out is only tested.
+- **Two gaps in that limit.** Here a *late transfer* is a trip that's joined to another, and whose
+  taps all missed their own deadline or their journey's.
+  - If a run brings an overdue tap for a rider who has a wholly overdue late transfer, the proofs
+    don't limit what's waived on any of that rider's journeys.
+  - The proofs let some journeys stay as low as they were settled: those that earlier overdue taps
+    lowered, that an earlier straggler could reach, or that were agreed with an overdue tap in them.
+    That ends when the journey gains a tap that beat its deadline, unless the rider has a late
+    transfer.
 - **`settle`** records each rider's last correction in one account, and leaves the others alone. It
   refuses just when a rider has two accounts or a correction is stale. Settling corrections that
   `correct` made never loses a tap that an account had.
@@ -198,7 +202,8 @@ checked at run time.
 
 ## What's only tested
 
-The proofs take the first three as given.
+The proofs take the first three as given. The tests miss some cases: [REVIEWS.md](REVIEWS.md) has
+one where a waived fare is collected later, and three where too much is waived.
 
 - Which day, week and deadline an instant belongs to.
 - Which taps make up a trip and which trips a journey, including which day's transfer window and
@@ -208,8 +213,8 @@ The proofs take the first three as given.
 - Finding the transfers that are wholly overdue, and that no more is waived for them.
 - That a change leaves the final charges of earlier journeys alone, over any runs. NOTES.md has the
   one exception.
-- That a straggler doesn't raise a journey, in its run or a later one, and how far one can reach
-  under each day's transfer window.
+- Which taps are stragglers, how far one can reach under each day's transfer window, and a journey's
+  price at the deadline. That a straggler doesn't raise a journey, in its run or a later one.
 - That an older upload doesn't collect what was waived on a journey that late taps had lowered, and
   that its own taps are still charged for if the rider has a late transfer.
 - That overdue taps cost nothing later if the office adds journeys between runs, and that a run

@@ -91,3 +91,76 @@ These follow README.md or NOTES.md, but could hurt someone. I saw each of them.
   overdue tap on another vehicle comes before it in the same run, the rider gets nothing back.
 - **Two slips by the office bring no warning.** Rerunning a dropped week's ride charges it again.
   And for a rider who has had an overdue tap, a charge that's raised by hand is refunded.
+
+## 2027-01-08, a second review, of 7c758c4
+I found two more bugs. Each needs an overdue transfer, and neither needs an agreement or a
+straggler. The code hasn't changed, so the four above are still open.
+
+I looked where the first review didn't:
+- 45,000 drawn histories of timely taps, in shuffled runs, against a model of my own. They had zone
+  caps, changes of prices, and ten time zones, mostly as the clocks changed. All agreed but two with
+  tied taps, which the model doesn't order. Uploading every tap again changed nothing.
+- 45,000 more with late taps. No journey ended above its price at the deadline.
+- 30,000 with clocks within the slack and a new vehicle for each trip. All found the real trips.
+- 168,000 with overdue taps or the office's edits, mostly in midweek, looking for charges that moved
+  or were waived without need. I read just the smallest cases of each kind.
+- README.md's example from another project, and `settle` with corrections that were repeated,
+  reversed, read back from JSON or made before a mark.
+- The largest settings, many spellings of a time, a Windows file through a link, a full disk, and
+  20,000 riders under 20,000 stops, 90 caps and 50 changes, which took 6 seconds.
+
+The cases are written as in the first review.
+
+### Bugs
+
+**5. A waived overdue transfer is collected later, when a timely tap makes room under a cap.**
+- The tariff is the example's, but with `"is_capped": true` for the penalty.
+- Settled on the 4th: lone taps on at Market at 06:00, at 5.00, and at 08:00, at 0.50. That's what
+  the program charges for them, under the daily cap for zone 1.
+- Run 1, all received on the 20th, has the tap off at Station at 08:10, and the tram from Station at
+  08:20 to Airport at 08:30. That journey stays at 0.50, with "3.50 waived after the deadline".
+- Run 2 has the first ride's tap off at Station at 06:10, received on the 6th.
+
+Run 2 should refund 1.50, and leave each journey at 2.00. Both of the tram's taps are overdue, and
+README.md says that what they'd add is waived, and stays waived in later runs. The day does cost
+4.00 without the tram, or with all the taps in one run, or with the two runs swapped. **It refunds
+nothing.** The second journey goes to 3.50 with the same taps, so the rider pays 1.50 for the tram.
+A later timely run leaves that, and an unrelated overdue tap refunds it. Rule 4 allows this, since
+it compares with a capped penalty.
+
+**6. A waived overdue transfer across a week's end uses up the new week's cap.**
+- Settled: a ride on the 11th at 03:40, at 2.00, and rides that go to Airport on the 12th, the 13th
+  and the 14th, at 4.50, 4.50 and 3.00.
+- One run has the tram on the 11th from Station at 04:10 to Airport at 04:20, received on the 25th,
+  which is after both weeks' deadlines.
+
+It should adjust by nothing, as it does if the 03:40 ride isn't there. NOTES.md lets a transfer
+bring the new week's cap forward, but also says "A waived fare counts toward no cap, so only a
+timely trip brings a cap forward by its own fare". **It refunds 4.50**, for a trip that added
+nothing to any charge. The 13th falls to 3.00 and the 14th to 0.00, each "over the cost of separate
+trips". A ride on the 15th, received on the 16th and run next, is free too, though that week has
+cost only 7.50 of its 12.00. Unlike in bug 2, no penalty is lifted, and the refund isn't called
+waived.
+
+### For the owner to decide
+I saw each of these too.
+
+- **An overdue ride can make a paid one free.** On the 4th, a ride at 08:30 and the tram from
+  Station at 09:20 to Airport at 09:30 are settled as one journey, at 4.75. A ride at 08:00,
+  received on the 20th, splits the tram off, and its whole fare is waived. That refunds 2.50.
+- **Dropping a closed week can raise the next one.** A ride on the 11th at 03:40, bug 6's tram, and
+  rides that go to Airport on the 12th and the 13th all come in time, and cost 4.75, 4.50 and 3.00.
+  The office drops the week of the 4th. A ride on the 18th, received on the 19th, collects 3.50,
+  since the 13th rises to 4.50.
+- **A rise in prices that was called waived can still be collected.** A ride on the 4th is settled
+  at 2.00, and its fare is then changed to 2.20. A run with a ride received on the 15th says "0.20
+  waived after the deadline". The next, with a ride received on the 13th, collects the 0.20.
+- **A refund with no mark depends on the rider's past.** A lone tap on the 18th is lowered to 0.00
+  by hand. A ride on the 19th, received on the 20th, collects 7.00, as in the ticket. If the rider
+  had an overdue ride on the 4th, it collects 2.00, with "5.00 waived after the deadline" in a week
+  that's still open.
+- **A stray space defeats the check for duplicates.** If a settled ride is sent again in time with
+  the vehicle `bus ` for `bus`, it collects two penalties, 10.00. With a space after the rider's
+  name, it's charged again in a new account. Neither brings a warning.
+- **An unchanged journey gets a star** in the report if its taps were listed out of order, as in the
+  ticket's case 2.

@@ -1,45 +1,11 @@
 // The tests that are named by a number are the cases of the ticket that added agreed charges.
 import ../fares { Account, Correction, Upload }
+import ./cases {
+  agree, agreed_at, amounts, bus, example, example_file, lone_tap, next_day, run, to_airport, tram,
+}
 import ./formats
-import ./helpers { off, on, ride, settled, uploaded }
+import ./helpers { off, on, settled, uploaded }
 import ./report
-
-const example_file: Str = embed "../example/tariff.json"
-
-fn example() -> Tariff { formats.read_tariff(example_file) }
-
-fn bus(at: Str, to: Str = "Station") -> List<Tap> { ride(at, "Market", to) }
-
-fn tram(at: Str, to: Str = "Hospital") -> List<Tap> {
-  ride(at, "Station", to).map(tap => Tap { ..tap, vehicle: "tram" })
-}
-
-fn lone_tap(day: Int) -> List<Tap> { [on("{day} 08:00", "Market")] }
-
-fn to_airport(days: [Int]) -> List<Tap> { days.flat_map(day => bus("{day} 08:00", "Airport")) }
-
-fn next_day(taps: [Tap]) -> List<Upload> {
-  taps.map(tap => Upload { rider: "ann", tap, received: tap.at + 24h })
-}
-
-// The office marks one journey, and touches nothing else.
-fn agree(take account: Account, at: Size, charged: Cents) -> Account {
-  account.journeys[at].charged = charged
-  account.journeys[at].agreed = true
-  account
-}
-
-fn agreed_at(taps: List<Tap>, charged: Cents) -> Account { agree(settled([(taps, 0)]), 0, charged) }
-
-// The account goes by way of its file.
-fn run(account: Account, late: [Upload], tariff: Tariff = example()) -> Correction {
-  fares.correct(tariff, formats.read_accounts(json.encode([account])), late)[0]
-}
-
-// What's charged, forgiven and waived on each journey.
-fn amounts(made: Correction) -> List<(Int, Int, Int)> {
-  made.after.map(each => (each.charged, each.forgiven, each.waived))
-}
 
 fn marks_written(made: Correction) -> Int { json.encode(made.account()).count("agreed") }
 

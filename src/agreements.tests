@@ -1,7 +1,8 @@
 // The tests that are named by a number are the cases of the ticket that added agreed charges.
 import ../fares { Account, Correction, Upload }
 import ./cases {
-  agree, agreed_at, amounts, bus, example, example_file, lone_tap, next_day, run, to_airport, tram,
+  agree, agreed_at, amounts, bus, example, example_file, lone_tap, next_day, outcome, run,
+  to_airport, tram,
 }
 import ./formats
 import ./helpers { off, on, settled, uploaded }
@@ -21,10 +22,11 @@ test "1: a forgiven penalty isn't collected by later rides" {
   expect run(settled([(lone_tap(4), 0)]), next_day(bus("5 08:00"))).adjustment == 700
 }
 
-test "2: only the agreed charge counts toward a cap, whatever order its taps are in" {
-  made = run(agreed_at(to_airport([4]).reversed(), 100), next_day(to_airport([5, 6, 7])))
-  expect made.adjustment == 1100
-  expect amounts(made) == [(100, 350, 0), (450, 0, 0), (450, 0, 0), (200, 0, 0)]
+test "2: what's forgiven counts toward a cap, whatever order its taps are in" {
+  late = uploaded(to_airport([5, 6, 7]), "8 12:00")
+  made = run(agreed_at(to_airport([4]).reversed(), 100), late)
+  expect made.adjustment == 750
+  expect amounts(made) == [(100, 350, 0), (450, 0, 0), (300, 0, 0), (0, 0, 0)]
   expect json.encode(made.after[0]).contains(`"agreed":true,"forgiven":350,`)
   expect json.encode(made).count(`"agreed":false,"forgiven":0,`) == 3
 }
@@ -72,11 +74,24 @@ test "an agreed charge gives way to a cap or to the fare, and keeps its mark" {
   expect amounts(dear)[0] == (200, 0, 0) and dear.after[0].agreed
 }
 
-// NOTES.md asks about this too.
-test "a refund in a capped week makes room for its other fares, until the deadline" {
-  full = settled([(to_airport([4]), 450), (to_airport([5]), 450), (to_airport([6]), 300)])
-  expect amounts(run(agree(full, 0, 0), next_day(bus("12 08:00"))))[2] == (450, 0, 0)
-  expect amounts(run(agree(full, 0, 0), next_day(bus("18 08:00"))))[2] == (300, 0, 150)
+fn airport_week(charged: [Int]) -> Account {
+  settled(List.filled_by(charged.size, i => (to_airport([4 + i]), charged[i])))
+}
+
+test "a refund in a capped week isn't taken back from its other rides" {
+  made = run(agree(airport_week([450, 450, 300, 0]), 0, 0), uploaded(to_airport([8]), "9 12:00"))
+  expect made.adjustment == 0
+  expect run(made.account(), uploaded(bus("11 08:00"), "12 12:00")).adjustment == 200
+}
+
+test "a refund that was already taken back is an overcharge" {
+  made = run(agree(airport_week([0, 450, 450, 300]), 0, 0), uploaded(bus("18 08:00"), "19 12:00"))
+  expect outcome(made) == (-250, [0, 450, 300, 0, 200])
+}
+
+test "what's forgiven counts toward a day's cap" {
+  made = run(agreed_at(bus("4 08:00"), 0), uploaded(bus("4 12:00") + bus("4 17:00"), "5 12:00"))
+  expect outcome(made) == (350, [0, 200, 150])
 }
 
 test "a correction that was made before a journey was marked can't be settled" {

@@ -42,3 +42,8 @@ pub fn run(account: Account, late: [Upload], tariff: Tariff = example()) -> Corr
 pub fn amounts(made: Correction) -> List<(Int, Int, Int)> {
   made.after.map(each => (each.charged, each.forgiven, each.waived))
 }
+
+// The adjustment, and what each journey is charged afterward.
+pub fn outcome(made: Correction) -> (Int, List<Int>) {
+  (made.adjustment, made.after.map(each => each.charged))
+}

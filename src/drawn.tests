@@ -30,7 +30,7 @@ test "taps that come in time are charged as the model says, however they're batc
   expect charges_in(account) == model.charges(city, taps)
 }
 
-test "agreed journeys keep their marks, and all are charged as the model says" (seed: u64) {
+test "agreed journeys keep their marks, and the others cost what they would with none" (seed: u64) {
   set_time_limit(120s)
   var rng = random.new(seed), account = no_travel(), city = made_up.city(edit rng)
   city.rules.calendar.collection_days = 30
@@ -39,14 +39,27 @@ test "agreed journeys keep their marks, and all are charged as the model says" (
     made_up.appeals(edit rng, edit account.journeys)
     agreed =
       charges_in(Account { ..account, journeys: account.journeys.filter(each => each.agreed) })
-    expected = model.charges(city, account.taps() + taps, agreed)
+    unmarked = model.charges(city, account.taps() + taps)
     received = city.place.change + 24h * 10
     account = run(rules, account, taps.map(tap => Upload { rider: "ann", tap, received }))
 
-    expect charges_in(account) == expected
-    for journey in account.journeys {
-      expect journey.agreed == agreed.any(each => Set.of(each.0) == Set.of(journey.taps))
-    }
+    expect account.journeys == unmarked.map(((own, cents)) => {
+      mark = agreed.first_where(each => Set.of(each.0) == Set.of(own)).map(each => each.1)
+      SettledJourney { taps: own, charged: min(cents, mark else cents), agreed: mark is not none }
+    })
+  }
+}
+
+test "after any runs, no appeal is taken back from another journey" (seed: u64) {
+  var rng = random.new(seed), account = no_travel()
+  city = made_up.city(edit rng)
+  rules = sample_tariff(city.rules)
+  uploads = made_up.uploads(edit rng, made_up.taps(edit rng, city))
+  for batch in uploads.chunks(1 + rng.below(20)) { account = run(rules, account, batch) }
+
+  made_up.appeals(edit rng, edit account.journeys)
+  for i, journey in run(rules, account, old_file()).journeys[1..] {
+    expect journey.charged <= account.journeys[i].charged
   }
 }
 

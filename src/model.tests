@@ -236,28 +236,20 @@ fn in_week(entries: [Entry], first_day: time.Date) -> Int {
 }
 
 // A week's journeys never get ahead of what their trips would have cost with no transfers at all.
-// What's above a journey's agreed charge or its limit isn't paid, and counts toward no cap.
-fn charges_within(city: City, taps: [Tap], agreed: [Paid], limit: fn([Tap]) -> Int) -> List<Paid> {
+// What's above a journey's limit is waived, and counts toward no cap.
+fn charges_within(city: City, taps: [Tap], limit: fn([Tap]) -> Int) -> List<Paid> {
   var paid = List<Paid>(), entries = List<Entry>()
   var apart = List<Entry>(), owed_apart = List<Entry>()
   for journey in journeys_of(city, taps) {
     var entry = priced(city, entries, journey)
-    own = journey.flat_map(ride => ride.taps)
-    var left = journey.sum(ride => fare(city, [ride]))
-    if agreed.first_where(each => Set.of(each.0) == Set.of(own)) is some((_, cents)) {
-      entry.cents = min(entry.cents, cents)
-      left -= max(fare(city, journey) - cents, 0)
-    }
-
     for ride in journey {
-      var trip = capped(city, apart, [ride])
-      trip.cents = min(trip.cents, left)
-      left -= trip.cents
+      trip = capped(city, apart, [ride])
       apart.push(trip)
       owed_apart.push(Entry { ..trip, week: entry.week })
     }
 
     entry.cents = min(entry.cents, in_week(owed_apart, entry.week) - in_week(entries, entry.week))
+    own = journey.flat_map(ride => ride.taps)
     entry.cents = min(entry.cents, limit(own))
     paid.push((own, entry.cents))
     entries.push(entry)
@@ -266,8 +258,8 @@ fn charges_within(city: City, taps: [Tap], agreed: [Paid], limit: fn([Tap]) -> I
   paid
 }
 
-pub fn charges(city: City, taps: [Tap], agreed: [Paid] = []) -> List<Paid> {
-  charges_within(city, taps, agreed, _ => Int.max_value())
+pub fn charges(city: City, taps: [Tap]) -> List<Paid> {
+  charges_within(city, taps, _ => Int.max_value())
 }
 
 // What's paid for the journeys that begin with one of these taps.
@@ -277,7 +269,7 @@ pub fn paid_for(paid: [Paid], taps: [Tap]) -> Int {
 
 // No journey costs more than it did with the taps that had arrived by its deadline.
 pub fn charges_by_deadline(city: City, uploads: [Upload]) -> List<Paid> {
-  charges_within(city, uploads.map(upload => upload.tap), [], taps => {
+  charges_within(city, uploads.map(upload => upload.tap), taps => {
     known = uploads.filter(upload => not is_overdue(city, Upload { ..upload, tap: taps[0] }))
     paid_for(charges(city, known.map(upload => upload.tap)), taps)
   })

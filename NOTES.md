@@ -1,17 +1,7 @@
 # Notes
 
 ## Open questions
-Each says what the library does until the fare office answers.
-
-- **May an agreed journey fall below its agreed charge?** It does where rule 3, 4 or 6 needs it to,
-  as when an earlier trip turns up and fills its cap. It keeps the mark, and the lower charge is
-  then the agreed one.
-- **Should a late tap that ends an agreement bring back the fare?** It doesn't, even when an older
-  upload opens that week again, since rule 4 outranks the ticket. The mark goes, and the fare is
-  waived.
-- **Should a refund in a capped week make room for that week's other fares?** It does until the
-  deadline, since only what's charged counts toward caps. If Monday's 4.50 is forgiven, Wednesday's
-  ride that was capped at 3.00 goes up to 4.50 in the next run.
+There are none.
 
 ## Rules that must always hold
 1. Each of my taps is in exactly one journey, whatever the readers' clocks say.
@@ -24,7 +14,8 @@ Each says what the library does until the fare office answers.
 7. Settling never loses a tap that my account had.
 8. A change of prices never reprices a journey that was over before the change began. One that
    ran across the change wasn't over, so a piece that a late tap cuts from it may be repriced.
-9. What the office has forgiven is never collected again while my journey has the same taps.
+9. What the office has forgiven is never collected again, from that journey or another, while it has
+   the same taps.
 
 ## Other rules
 - Each fare week has its own collection deadline, `collection_days` after it ends.
@@ -50,7 +41,11 @@ Each says what the library does until the fare office answers.
 - A new tap has all of that rider's supplied journeys priced again, each at its own day's prices,
   even if a change was entered after its date. An overcharge is always refunded. An undercharge is
   collected only if one of the run's timely taps arrived before that week's deadline.
-- What's forgiven isn't a transfer's saving, so it covers no dearer transfer later that week.
+- An agreed journey falls below its agreed charge where rule 3, 4 or 6 needs it to, as when an
+  earlier trip turns up and fills its cap. It keeps the mark, and the lower charge is then the agreed
+  one.
+- A late tap that ends an agreement doesn't bring back the fare, even when an older upload opens
+  that week again. The mark goes, and the fare is waived.
 - A mark also goes if a run groups its taps differently with no new tap among them.
 - In rule 4's comparison, the journeys that begin with an agreed journey's taps share its charge.
   They keep it if a late tap ends the agreement, until a timely tap changes them too. So a journey

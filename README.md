@@ -95,8 +95,8 @@ mark it:
 
     { "taps": [...], "charged": 0, "agreed": true }
 
-- Later runs leave it at that charge, and only what's charged counts toward caps. It can still fall,
-  if the fare, a cap or a transfer rule allows less, or if it would cost less without a late tap.
+- Later runs leave it at that charge. It can still fall, if the fare, a cap or a transfer rule
+  allows less, or if it would cost less without a late tap.
 - The mark lasts while the rebuilt journey has exactly the same taps, in any order. Once a new tap
   changes them, the mark goes, and the journey is priced like any other. If that tap missed the
   journey's deadline, what it would add is waived.
@@ -104,6 +104,8 @@ mark it:
   makes the file unusable. You needn't edit `without_overdue`, since the next run copies it there.
 - What the agreement takes off, after the caps and the transfer rules, is **forgiven**. The report
   says "5.00 forgiven", and in the JSON each entry in `after` has `agreed`, and `forgiven` in cents.
+- What's forgiven counts as if it were paid, toward every cap and in the comparison with separate
+  trips. So for a rider with no late taps, every other journey costs what it would with no mark.
 
 ## Changing prices
 

@@ -64,7 +64,6 @@ test "what's forgiven is counted after the caps" {
     .ends_with("1.00  fare 4.50, 1.50 over the weekly cap, 2.00 forgiven\n")
 }
 
-// NOTES.md asks the fare office about this.
 test "an agreed charge gives way to a cap or to the fare, and keeps its mark" {
   capped = run(agreed_at(to_airport([6]), 400), next_day(to_airport([4, 5])))
   expect amounts(capped)[2] == (300, 0, 0) and capped.after[2].agreed
@@ -135,11 +134,11 @@ test "6: the office needn't mark the journeys without overdue taps" {
   expect amounts(made) == [(0, 0, 200), (100, 400, 0), (200, 0, 0)]
 }
 
-test "what's forgiven fills no cap for a rider with overdue taps" {
+test "what's forgiven counts toward caps for a rider with overdue taps" {
   var account = agree(after_overdue(settled([(to_airport([4]), 450)]), lone_tap(9)), 0, 100)
   if each(false, true) { account.without_overdue = none }
   expect amounts(run(account, next_day(to_airport([5, 6, 7]))))
-    == [(100, 350, 0), (450, 0, 0), (450, 0, 0), (200, 0, 0), (0, 0, 500)]
+    == [(100, 350, 0), (450, 0, 0), (300, 0, 0), (0, 0, 0), (0, 0, 500)]
 }
 
 test "for such a rider too, the office can change an agreed charge or take the mark off" {
@@ -152,7 +151,6 @@ test "for such a rider too, the office can change an agreed charge or take the m
   expect amounts(run(account, next_day(bus("6 08:00"))))[1] == (500, 0, 0)
 }
 
-// NOTES.md asks the fare office about this.
 test "an overdue tap ends an agreement, but no later run collects for that" {
   (taps, late) = each((lone_tap(4), bus("4 08:00")), (bus("4 08:00"), tram("4 08:20")))
   var account = after_overdue(agreed_at(taps, 50), late)
@@ -205,16 +203,20 @@ test "nor does one raise a journey that the office agreed after an earlier strag
   expect amounts(run(run(account, straggler("11 04:30")).account(), older))[0] == (50, 0, 300)
 }
 
-test "what's forgiven fills no cap in a price at the deadline" {
+test "what's forgiven counts toward caps in a price at the deadline" {
   full = [(to_airport([4]), 450), (to_airport([5]), 450), (to_airport([6]), 450)]
   account = agree(settled(full + [(night_ride(), 200)]), 0, 0)
-  expect amounts(run(account, straggler()))[3] == (200, 0, 100)
+  expect amounts(run(account, straggler()))[3] == (0, 0, 0)
+
+  sunday = settled([(bus("10 08:00"), 200), (bus("10 12:00"), 200), (night_ride(), 150)])
+  late = straggler() + next_day(bus("12 08:00"))
+  expect amounts(run(agree(sunday, 0, 0), late))[2] == (150, 0, 175)
 }
 
-test "what's forgiven on a journey that has overdue taps fills no cap" {
+test "what's forgiven on a journey that has overdue taps counts toward caps" {
   joined = after_overdue(settled([(to_airport([4]), 450)]), tram("4 08:20"))
   expect amounts(run(agree(joined, 0, 100), next_day(to_airport([5, 6, 7]))))
-    == [(100, 375, 0), (450, 0, 0), (450, 0, 0), (200, 0, 0)]
+    == [(100, 375, 0), (450, 0, 0), (275, 0, 0), (0, 0, 0)]
 }
 
 test "a timely tap ends such an agreement, and the journey is priced like any other" {

@@ -25,6 +25,9 @@ pub fn Charge.settled(self) -> SettledJourney {
   SettledJourney { taps: @journey.taps, charged: @charged, agreed: @agreed }
 }
 
+// What counts as paid, toward the caps and in the comparison with separate trips.
+pub spec fn counted(made: Charge) -> Int { made.charged + made.forgiven }
+
 pub fn settle(charges: [Charge]) -> List<SettledJourney> {
   claim accounts.total(result) == total(charges) and accounts.taps_in(result) == taps_in(charges)
 
@@ -53,7 +56,7 @@ pub spec fn counts_toward(tariff: Tariff, cap: Cap, period: Day, journey: Journe
 
 pub spec fn paid_toward(tariff: Tariff, cap: Cap, period: Day, charges: [Charge]) -> Int {
   charges.sum(charge => if counts_toward(tariff, cap, period, charge.journey) {
-    charge.charged
+    counted(charge)
   } else {
     0
   })
@@ -69,7 +72,7 @@ pub spec fn keeps_caps(tariff: Tariff, charges: [Charge]) -> Bool {
 }
 
 pub spec fn payments(tariff: Tariff, charges: [Charge]) -> [Payment] {
-  charges.map(each => Payment { travel: each.journey.travel(tariff), cents: each.charged })
+  charges.map(each => Payment { travel: each.journey.travel(tariff), cents: counted(each) })
 }
 
 // A fare is cut only by a cap that applies to it, and only to what that cap has left.
@@ -96,7 +99,7 @@ pub spec fn are_within(charges: [Charge], most: [SettledJourney]) -> Bool {
 }
 
 pub spec fn paid_in(tariff: Tariff, week: Day, charges: [Charge]) -> Int {
-  charges.sum(each => if each.journey.travel(tariff).week == week { each.charged } else { 0 })
+  charges.sum(each => if each.journey.travel(tariff).week == week { counted(each) } else { 0 })
 }
 
 // What's owed for a journey is exactly the least of its fare under the caps, its cost trip by trip,
@@ -104,8 +107,7 @@ pub spec fn paid_in(tariff: Tariff, week: Day, charges: [Charge]) -> Int {
 pub spec fn owed_for(tariff: Tariff, earlier: [Charge], journey: Journey) -> Int {
   paid = payments(tariff, earlier)
   travel = journey.travel(tariff)
-  in_full = Journey { ..journey, agreed_charge: none }
-  apart = transfers.week_without_transfers(tariff, travel.week, journeys_of(earlier) + [in_full])
+  apart = transfers.week_without_transfers(tariff, travel.week, journeys_of(earlier) + [journey])
   min(
     caps.capped_fare(tariff, paid, travel),
     min(
@@ -162,7 +164,7 @@ proof fn meters_agree(tariff: Tariff, charges: [Charge], cap: Cap, period: Day) 
 // The limits under which nothing is waived.
 pub fn full_fares(journeys: [Journey]) -> List<Cents> { journeys.map(journey => journey.fare) }
 
-// Each journey has a limit, above which its fare is waived. Only what's charged counts toward caps.
+// Each journey has a limit, above which its fare is waived. What's waived counts toward no cap.
 pub fn charge(tariff: Tariff, journeys: [Journey], limits: [Cents]) -> List<Charge> {
   require limits.size == journeys.size
 
@@ -186,7 +188,8 @@ pub fn charge(tariff: Tariff, journeys: [Journey], limits: [Cents]) -> List<Char
     invariant identical(apart.tariff, tariff)
       and apart.paid == transfers.without_transfers(tariff, journeys[..i])
     invariant journeys_of(charges) == journeys[..i]
-    invariant total(charges) + saved.values().sum() == apart.paid.sum(each => each.cents)
+    invariant charges.sum(each => counted(each)) + saved.values().sum()
+      == apart.paid.sum(each => each.cents)
     invariant every week: Day {
       paid_in(tariff, week, charges) + (saved.get(week) else 0)
         == transfers.week_without_transfers(tariff, week, journeys[..i])
@@ -196,22 +199,20 @@ pub fn charge(tariff: Tariff, journeys: [Journey], limits: [Cents]) -> List<Char
 
     travel = journey.travel(tariff)
     (capped, capped_by) = meters.allowed(travel)
-    in_full = journey.agreed_charge.map(_ => transfers.cost_apart(apart, journey.legs))
-    separately = transfers.charge_apart(edit apart, journey)
-    savings = saved.get(travel.week) else 0
-    allowance = savings + (in_full else separately)
+    allowance = (saved.get(travel.week) else 0) + transfers.charge_apart(edit apart, journey.legs)
     owed = min(capped, min(transfers.limit(meters, journey.legs), allowance))
     due = min(owed, journey.agreed_charge else owed)
     charged = min(due, limits[i])
-    meters.record(travel, charged)
-    saved[travel.week] = savings + separately - charged
+    forgiven = owed - due
+    meters.record(travel, charged + forgiven)
+    saved[travel.week] = allowance - charged - forgiven
     charges.push(Charge {
       journey,
       capped_by,
       cap_discount: journey.fare - capped,
       transfer_discount: capped - owed,
       agreed: journey.agreed_charge is not none,
-      forgiven: owed - due,
+      forgiven,
       waived: due - charged,
       charged,
     })

@@ -1,6 +1,5 @@
 // A rider is held to what they'd have paid without their late taps. This carries the office's
-// agreements into that comparison, so that what's forgiven fills no cap there, and a late tap that
-// ends an agreement can't bring its fare back.
+// agreements into that comparison, so that a late tap that ends one can't bring its fare back.
 import ./accounts { Account, Arrival, SettledJourney, are_unmarked, taps_in }
 import ./agreements { Agreement, marked_in }
 import ./charges

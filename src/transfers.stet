@@ -37,21 +37,11 @@ pub fn limit(meters: Meters, legs: [Leg]) -> Cents {
   owed
 }
 
-// An agreement takes as much off a journey's separate trips as it does off its fare. Otherwise
-// what's forgiven would count as a saving, and pay for a dearer transfer later in the week.
-pub spec fn agreed_apart(journey: Journey) -> Int? {
-  agreed = try journey.agreed_charge
-  journey.legs.sum(leg => leg.alone.fare) - max(journey.fare - agreed, 0)
-}
-
-// These payments, followed by one for each trip as if it were a journey by itself. Together, the
-// trips cost no more than `most`.
-pub spec fn paid_apart(tariff: Tariff, paid: [Payment], legs: [Leg], most: Int?) -> [Payment] {
+// These payments, followed by one for each trip as if it were a journey by itself.
+pub spec fn paid_apart(tariff: Tariff, paid: [Payment], legs: [Leg]) -> [Payment] {
   last = legs.last() else return paid
-  before = paid_apart(tariff, paid, legs[..legs.size - 1], most)
-  capped = capped_fare(tariff, before, last.alone)
-  cents = if most is some(all) { min(capped, all - added(paid, before)) } else { capped }
-  before + [Payment { travel: last.alone, cents }]
+  before = paid_apart(tariff, paid, legs[..legs.size - 1])
+  before + [Payment { travel: last.alone, cents: capped_fare(tariff, before, last.alone) }]
 }
 
 pub spec fn added(before: [Payment], after: [Payment]) -> Int {
@@ -61,12 +51,7 @@ pub spec fn added(before: [Payment], after: [Payment]) -> Int {
 // What the rider would have paid for these journeys' trips if there were no transfers.
 pub spec fn without_transfers(tariff: Tariff, made: [Journey]) -> [Payment] {
   last = made.last() else return []
-  paid_apart(
-    tariff,
-    without_transfers(tariff, made[..made.size - 1]),
-    last.legs,
-    agreed_apart(last),
-  )
+  paid_apart(tariff, without_transfers(tariff, made[..made.size - 1]), last.legs)
 }
 
 pub spec fn cost_without_transfers(tariff: Tariff, made: [Journey]) -> Int {
@@ -83,42 +68,17 @@ pub spec fn week_without_transfers(tariff: Tariff, week: Day, made: [Journey]) -
 }
 
 // Charges each trip as if it were a journey by itself, and returns what they come to.
-pub fn charge_apart(edit meters: Meters, journey: Journey) -> Cents {
+pub fn charge_apart(edit meters: Meters, legs: [Leg]) -> Cents {
   claim identical(meters.tariff, old meters.tariff)
-  claim meters.paid
-    == paid_apart(meters.tariff, old meters.paid, journey.legs, agreed_apart(journey))
+  claim meters.paid == paid_apart(meters.tariff, old meters.paid, legs)
   claim result == added(old meters.paid, meters.paid)
 
-  most = journey.agreed_charge.map(agreed => {
-    journey.legs.sum(leg => leg.alone.fare) - max(journey.fare - agreed, 0)
-  })
-
   var total = 0
-  for i, leg in journey.legs {
-    invariant identical(meters.tariff, old meters.tariff)
-      and total == added(old meters.paid, meters.paid)
-    invariant meters.paid == paid_apart(meters.tariff, old meters.paid, journey.legs[..i], most)
-
-    (capped, _) = meters.allowed(leg.alone)
-    cents = if most is some(all) { min(capped, all - total) } else { capped }
+  for leg in legs {
+    (cents, _) = meters.allowed(leg.alone)
     meters.record(leg.alone, cents)
     total += cents
   }
 
   total
-}
-
-// Returns what the trips would come to with no agreement, without charging them.
-pub fn cost_apart(meters: Meters, legs: [Leg]) -> Cents {
-  claim result == added(meters.paid, paid_apart(meters.tariff, meters.paid, legs, none))
-
-  var pending = List<Pending>()
-  for i, leg in legs {
-    invariant meters.paid + caps.as_paid(pending)
-      == paid_apart(meters.tariff, meters.paid, legs[..i], none)
-
-    pending.push(Pending { travel: leg.alone, cents: meters.allowed_after(pending, leg.alone) })
-  }
-
-  pending.sum(each => each.cents)
 }

@@ -272,6 +272,18 @@ test "after any runs and appeals, an unrelated upload waives nothing on an agree
   }
 }
 
+test "no run charges a journey for a trip that's known only from overdue taps" (seed: u64) {
+  var rng = random.new(seed), account = no_travel()
+  city = made_up.city(edit rng)
+  rules = sample_tariff(city.rules)
+  for batch in made_up.runs(edit rng, city) + [old_file()] {
+    account = run(rules, account, batch)
+    most = model.fares_without(city, account.taps(), account.overdue_taps)
+    for i, journey in account.journeys { expect journey.agreed or journey.charged <= most[i] }
+    if rng.below(4) == 0 { made_up.appeals(edit rng, edit account.journeys) }
+  }
+}
+
 type Fate = settled_free | settled_dear | first_run | second_run
 
 // Drawn travel seldom has a timely tap change a closed week, so this tries every small case. The

@@ -2,7 +2,7 @@
 import random { Rng }
 import time
 import ./calendar { CalendarRules, Weekday }
-import ../fares { Rules, SettledJourney, Tap, Upload }
+import ../fares { Kind, Rules, SettledJourney, Tap, Upload }
 import ./helpers { january, sample_rules }
 import ./tariff { Cap, Change, Penalty, Price, Transfers, Zone, Zones }
 
@@ -34,7 +34,7 @@ pub fn city(edit rng: Rng) -> City {
   var town = steady_city(edit rng)
   if rng.below(2) == 0 { return town }
 
-  first_day = time.date(town.place.change + town.place.before)
+  first_day = change_date(town)
   for day in Set.of(busy_days(town).flat_map(day => [day, day + 1])).keys().sorted() {
     from = first_day.plus_days(day) else panic("no such day")
     if rng.below(2) == 0 { town.rules.changes.push(change(edit rng, town.rules, from)) }
@@ -131,22 +131,29 @@ fn cap(edit rng: Rng, lowest: Zone) -> Cap {
 
 // The days of travel, counted from the one when the clocks change.
 fn busy_days(town: City) -> List<Int> {
-  change_date = time.date(town.place.change + town.place.before)
-  week_start = Int(town.rules.calendar.week_starts) + 1 - change_date.weekday()
-  Set.of([0, week_start - 6, week_start - 1, week_start, week_start + 1]).keys()
+  first = week_start(town)
+  Set.of([0, first - 6, first - 1, first, first + 1]).keys()
+}
+
+fn week_start(town: City) -> Int {
+  Int(town.rules.calendar.week_starts) + 1 - change_date(town).weekday()
+}
+
+fn change_date(town: City) -> time.Date { time.date(town.place.change + town.place.before) }
+
+// When the fare day would start, if the clocks didn't change.
+fn start_of(town: City, day: Int) -> Moment {
+  change_date(town).at(town.rules.calendar.day_starts) - town.place.before + 24h * day
 }
 
 // Busy hours around the start of a fare day, of a fare week and of the day when the clocks change,
 // with some taps lost, fumbled or stamped early. Half of the riders meet readers whose clocks are
 // so coarse that many taps are at the same instant.
 pub fn taps(edit rng: Rng, town: City) -> List<Tap> {
-  calendar = town.rules.calendar
-  change_date = time.date(town.place.change + town.place.before)
-  change_day = change_date.at(calendar.day_starts) - town.place.before
   tick = pick(edit rng, [1ms, 1ms, 10m, 30m])
   var made = Set<Tap>()
   for day in busy_days(town) {
-    var at = change_day + 24h * day - 1h
+    var at = start_of(town, day) - 1h
     for _ in 0..rng.below(7) {
       vehicle = pick(edit rng, ["bus", "tram"])
       for is_on in [true, false] {
@@ -178,6 +185,28 @@ pub fn uploads(edit rng: Rng, made: [Tap]) -> List<Upload> {
     delay = 24h * pick(edit rng, [0, 0, 0, 0, 1, 3, 6, 12])
     Upload { rider: "ann", tap, received: tap.at + delay }
   })
+}
+
+// A few runs' uploads, of trips that mostly make transfers. A trip's taps mostly come together, so
+// many whole trips are late.
+pub fn runs(edit rng: Rng, town: City) -> List<List<Upload>> {
+  delays = [0h, 0h, 0h, 24h * 5, 24h * 30]
+  var made = List.filled(1 + rng.below(5), List<Upload>())
+  for day in busy_days(town) {
+    var at = start_of(town, day) - 50m
+    for _ in 0..rng.below(6) {
+      vehicle = pick(edit rng, ["bus", "tram"])
+      var run = rng.below(made.size), delay = pick(edit rng, delays)
+      for kind in Kind.all {
+        at += pick(edit rng, [6m, 10m, 10m, 20m])
+        tap = Tap { at, kind, stop: pick(edit rng, ["a", "a", "b", "b", "c", "d"]), vehicle }
+        if rng.below(3) == 0 { (run, delay) = (rng.below(made.size), pick(edit rng, delays)) }
+        if rng.below(12) > 0 { made[run].push(Upload { rider: "ann", tap, received: at + delay }) }
+      }
+    }
+  }
+
+  made
 }
 
 // Journeys that something other than the library has settled, which may be divided and charged in

@@ -187,6 +187,14 @@ fn fare(city: City, journey: [Ride]) -> Int {
   )
 }
 
+// Each journey's fare, without those of its trips whose taps are all overdue.
+pub fn fares_without(city: City, taps: [Tap], overdue: [Tap]) -> List<Int> {
+  journeys_of(city, taps).map(journey => {
+    others = journey.filter(ride => not ride.taps.all(tap => overdue.has(tap)))
+    if others.is_empty() { 0 } else { fare(city, others) }
+  })
+}
+
 // A journey with all that the caps ask about it, and what's paid for it.
 data Entry { day: time.Date, week: time.Date, zones: List<Int>, is_capped: Bool, cents: Int }
 

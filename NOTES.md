@@ -86,9 +86,9 @@ There are none.
 - An overcharge is refunded before overdue taps count, so their fares can't take its place.
 - An overdue tap leaves a rebuilt journey costing at most the earlier journeys whose first taps it
   holds. So a wholly new journey is free, and so is the second half of one that's split.
-- A run with overdue taps charges no journey more than it would cost without its trips that are
-  known only from overdue taps, unless it's agreed. So such a transfer doesn't use up the refund of
-  a lifted penalty.
+- No run charges a journey for a trip in it that's known only from overdue taps, unless its charge
+  is agreed. So such a transfer doesn't use up the refund of a lifted penalty, or take the place of
+  a trip that it splits off. Nor does another journey pay for the cap whose zones it leaves.
 - A waived fare counts toward no cap, so only a timely trip brings a cap forward by its own fare.
 - Once a rider has overdue taps, every run also holds each journey to what they'd have been charged
   without those taps, which the account keeps as `without_overdue`. An account that lacks the record

@@ -53,6 +53,7 @@ pub type Problem = corrections.Problem
 pub type Charge = charges.Charge
 pub type Journey = journeys.Journey
 pub type Leg = journeys.Leg
+pub type Payable = journeys.Payable
 pub type Travel = caps.Travel
 pub type Outcome = trips.Outcome
 

@@ -10,7 +10,7 @@ import ./transfers
 import ./trips { Tap }
 
 // What a journey costs the rider, and why that's less than its fare.
-pub data Charge is Json {
+pub data Charge {
   journey: Journey,
   capped_by: Cap?,
   cap_discount: Cents,
@@ -19,7 +19,10 @@ pub data Charge is Json {
   forgiven: Cents,  // owed, but above the agreed charge
   waived: Cents,    // owed, but found out too late to collect
   charged: Cents,
+  collectable: Cents = 0,  // as much of what's owed as would be without any overdue trips
 }
+
+Charge is Json { skip collectable }
 
 pub fn Charge.settled(self) -> SettledJourney {
   SettledJourney { taps: @journey.taps, charged: @charged, agreed: @agreed }
@@ -180,6 +183,10 @@ pub fn charge(tariff: Tariff, journeys: [Journey], limits: [Cents]) -> List<Char
 
   var meters = Meters(tariff), charges = List<Charge>()
 
+  // An overdue trip can take a journey out of a cap's zones, so these meters leave such trips out.
+  var if_lost = Meters(tariff)
+  has_overdue = journeys.any(journey => journey.payable is not none)
+
   // A transfer can also keep a cap from filling, and so make a later journey dearer. So the trips
   // are charged separately too, and no week's journeys get ahead of what their trips came to.
   var apart = Meters(tariff), saved = Map<Day, Cents>()
@@ -199,12 +206,25 @@ pub fn charge(tariff: Tariff, journeys: [Journey], limits: [Cents]) -> List<Char
 
     travel = journey.travel(tariff)
     (capped, capped_by) = meters.allowed(travel)
-    allowance = (saved.get(travel.week) else 0) + transfers.charge_apart(edit apart, journey.legs)
+    savings = saved.get(travel.week) else 0
+    without_overdue: Cents = if has_overdue {
+      legs = journey.payable_legs()
+      min(transfers.limit(if_lost, legs), savings + transfers.cost_apart(apart, legs))
+    } else {
+      capped
+    }
+
+    allowance = savings + transfers.charge_apart(edit apart, journey.legs)
     owed = min(capped, min(transfers.limit(meters, journey.legs), allowance))
+    collectable = min(owed, without_overdue)
     due = min(owed, journey.agreed_charge else owed)
-    charged = min(due, limits[i])
+    charged = min(if journey.agreed_charge is none { collectable } else { due }, limits[i])
     forgiven = owed - due
     meters.record(travel, charged + forgiven)
+    if has_overdue and journey.payable_legs().last() is some(leg) {
+      if_lost.record(leg.so_far, min(charged + forgiven, collectable))
+    }
+
     saved[travel.week] = allowance - charged - forgiven
     charges.push(Charge {
       journey,
@@ -215,6 +235,7 @@ pub fn charge(tariff: Tariff, journeys: [Journey], limits: [Cents]) -> List<Char
       forgiven,
       waived: due - charged,
       charged,
+      collectable,
     })
   }
 

@@ -5,6 +5,7 @@ import ./agreements
 import ./charges { Charge }
 import ./journeys { Journey }
 import ./late_agreements
+import ./payable
 import ./tariff { Cents, Tariff }
 import ./trips { Tap, are_distinct }
 import ./waivers { History }
@@ -256,7 +257,7 @@ fn recharge(
     }
   }
 
-  rebuilt = agreements.with_new_taps(tariff, past.settled, new_taps)
+  rebuilt = rebuild(tariff, past.settled, new_taps, missed.overdue)
   limits = limits_for(tariff, past.settled, rebuilt, first_timely, missed, ceiling, second_ceiling)
   after = charges.charge(tariff, rebuilt, limits)
   proof flat_map_same(after, made => made.journey.taps, rebuilt, journey => journey.taps)
@@ -288,7 +289,7 @@ fn add_timely(
     }
   }
 
-  rebuilt = agreements.with_new_taps(tariff, past.settled, timely)
+  rebuilt = rebuild(tariff, past.settled, timely, missed.overdue)
   limits = limits_for(tariff, past.settled, rebuilt, first_timely, missed, ceiling, none)
   var after = charges.charge(tariff, rebuilt, limits)
   proof flat_map_same(after, made => made.journey.taps, rebuilt, journey => journey.taps)
@@ -303,6 +304,15 @@ fn add_timely(
   after = charges.charge(tariff, rebuilt, lower)
   proof flat_map_same(after, made => made.journey.taps, rebuilt, journey => journey.taps)
   after
+}
+
+pub fn rebuild(
+  tariff: Tariff,
+  settled: [SettledJourney],
+  new_taps: [Tap],
+  overdue: [Tap],
+) -> List<Journey> {
+  payable.set_aside(tariff, agreements.with_new_taps(tariff, settled, new_taps), overdue)
 }
 
 fn limits_for(

@@ -11,6 +11,9 @@ pub type Taps = List<Tap> where it.size > 0, "can't be empty"
 // One of a journey's trips by itself, and the journey as it would be if it ended with that trip.
 pub data Leg { tap_count: Size, alone: Travel, so_far: Travel }
 
+// The first `count` legs are a journey as it would be without its overdue trips, which follow them.
+pub data Payable { legs: List<Leg>, count: Size } where count <= legs.size
+
 // One or more trips that are paid for together. An unfinished trip is always a journey by itself,
 // whose fare is the penalty.
 pub data Journey {
@@ -22,11 +25,13 @@ pub data Journey {
   prices_from: Date?,  // the latest change that's in force on its day
   legs: List<Leg> = [],
   agreed_charge: Cents? = none,  // if the office has agreed one for just these taps
+  payable: Payable? = none,      // if any of its trips is known only from overdue taps
 }
 
 Journey is Json {
   skip legs
   skip agreed_charge
+  skip payable
   writes_null = true
 }
 
@@ -35,6 +40,10 @@ pub fn Journey.start(self) -> Moment { @taps[0].at }
 
 pub fn Journey.travel(self, tariff: Tariff) -> Travel {
   travel_on(tariff, tariff.calendar.day_of(@start()), @outcome, @zones, @fare)
+}
+
+pub fn Journey.payable_legs(self) -> [Leg] {
+  if @payable is some(part) { part.legs[..part.count] } else { @legs }
 }
 
 fn travel_on(tariff: Tariff, day: Day, outcome: Outcome, zones: Zones, fare: Cents) -> Travel {
@@ -168,9 +177,9 @@ fn first_journey(tariff: Tariff, taps: [Tap]) -> Journey {
     if next.outcome is not :complete { break }
 
     alone = by_itself(tariff, rest[..next.tap_count])
-    journey.fare = joined_fare(prices, journey, next, alone.fare)
     journey.zones = journey.zones.widened(next.zones)
     journey.transfers += 1
+    journey.fare = joined_fare(prices, journey.zones, journey.transfers, journey.fare + alone.fare)
     journey.taps.extend(rest[..next.tap_count])
     journey.legs.push(Leg {
       tap_count: next.tap_count,
@@ -202,10 +211,8 @@ fn Journey.allows_transfer(self, rules: Transfers, boarded: Moment) -> Bool {
 }
 
 // One fare covers all of the zones, unless it's cheaper to pay for the next trip separately.
-fn joined_fare(prices: Prices, journey: Journey, next: Trip, separately: Cents) -> Cents {
-  claim result <= journey.fare + separately
+pub fn joined_fare(prices: Prices, zones: Zones, transfers: Size, separately: Cents) -> Cents {
+  claim result <= separately
 
-  fees = prices.transfers.fee * (journey.transfers + 1)
-  through = prices.fare(journey.zones.widened(next.zones)) + fees
-  min(through, journey.fare + separately)
+  min(prices.fare(zones) + prices.transfers.fee * transfers, separately)
 }

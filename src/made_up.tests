@@ -200,8 +200,13 @@ pub fn runs(edit rng: Rng, town: City) -> List<List<Upload>> {
       for kind in Kind.all {
         at += pick(edit rng, [6m, 10m, 10m, 20m])
         tap = Tap { at, kind, stop: pick(edit rng, ["a", "a", "b", "b", "c", "d"]), vehicle }
-        if rng.below(3) == 0 { (run, delay) = (rng.below(made.size), pick(edit rng, delays)) }
-        if rng.below(12) > 0 { made[run].push(Upload { rider: "ann", tap, received: at + delay }) }
+        if rng.below(3) == 0 {
+          (run, delay) = (rng.below(made.size), pick(edit rng, delays))
+        }
+
+        if rng.below(12) > 0 {
+          made[run].push(Upload { rider: "ann", tap, received: at + delay })
+        }
       }
     }
   }

@@ -82,3 +82,18 @@ pub fn charge_apart(edit meters: Meters, legs: [Leg]) -> Cents {
 
   total
 }
+
+// Returns what the trips would come to, without charging them.
+pub fn cost_apart(meters: Meters, legs: [Leg]) -> Cents {
+  claim result == added(meters.paid, paid_apart(meters.tariff, meters.paid, legs))
+
+  var pending = List<Pending>()
+  for i, leg in legs {
+    invariant meters.paid + caps.as_paid(pending)
+      == paid_apart(meters.tariff, meters.paid, legs[..i])
+
+    pending.push(Pending { travel: leg.alone, cents: meters.allowed_after(pending, leg.alone) })
+  }
+
+  pending.sum(each => each.cents)
+}

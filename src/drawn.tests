@@ -284,6 +284,28 @@ test "no run charges a journey for a trip that's known only from overdue taps" (
   }
 }
 
+// There are no caps, since a penalty that's lifted could rightly fill one.
+test "a journey that overdue taps have never changed costs just what it does without them" (
+  seed: u64,
+) {
+  set_time_limit(120s)
+  var rng = random.new(seed), city = made_up.city(edit rng)
+  city.rules.caps = []
+  for edit change in city.rules.changes { change.caps = none }
+  rules = sample_tariff(city.rules)
+  for _ in 0..10 {
+    var account = no_travel(), changed = Set<Tap>()
+    for batch in made_up.runs(edit rng, city) {
+      account = run(rules, account, batch)
+      if_lost = account.without_overdue else continue
+      for journey in account.journeys {
+        if not if_lost.any(each => each.taps == journey.taps) { changed.extend(journey.taps) }
+        expect if_lost.has(journey) or journey.taps.any(tap => changed.has(tap))
+      }
+    }
+  }
+}
+
 type Fate = settled_free | settled_dear | first_run | second_run
 
 // Drawn travel seldom has a timely tap change a closed week, so this tries every small case. The

@@ -1,5 +1,7 @@
 // Trips that are known only from overdue taps, on the example tariff.
-import ./cases { amounts, bus, example_file, lone_tap, outcome, run, tram }
+import ./cases {
+  agree, amounts, bus, example_file, lone_tap, next_day, outcome, run, to_airport, tram,
+}
 import ./formats
 import ./helpers { off, on, settled, uploaded }
 
@@ -33,4 +35,42 @@ test "a ride that came in time is charged, though it would be a transfer but for
   made = each(run(settled([]), night + last), run(run(settled([]), night).account(), last))
   expect outcome(made) == (200, [0, 200])
   expect outcome(run(made.account(), uploaded(lone_tap(5), "18 12:00"))) == (0, [0, 0, 200])
+}
+
+test "a waived transfer fills no cap in its own week" {
+  week = settled([(lone_tap(4), 500), (to_airport([5]), 450), (to_airport([6]), 450)])
+  expect outcome(run(week, overdue_transfer())) == (-300, [200, 450, 450])
+}
+
+fn full_week() -> List<(List<Tap>, Int)> {
+  [(to_airport([12]), 450), (to_airport([13]), 450), (to_airport([14]), 300)]
+}
+
+test "nor in the next week, whether it's overdue or a straggler" {
+  account = settled([(bus("11 03:40"), 200)] + full_week())
+  late = uploaded(tram("11 04:10", "Airport"), each("25 12:00", "16 12:00"))
+  expect outcome(run(account, late)) == (0, [200, 450, 450, 300])
+
+  timely = uploaded(tram("11 04:10", "Airport"), "13 12:00")
+  expect outcome(run(account, timely)) == (-175, [475, 450, 300, 0])
+}
+
+test "nor if its whole journey is waived" {
+  night = uploaded(bus("11 03:40") + tram("11 04:10", "Airport"), each("25 12:00", "16 12:00"))
+  expect outcome(run(settled(full_week()), night)) == (0, [0, 450, 450, 300])
+}
+
+test "nor if it takes a journey and its saving out of that week" {
+  account = settled([
+    (bus("11 04:10") + bus("11 04:30"), 225),
+    (to_airport([12]), 450),
+    (to_airport([13]), 450),
+  ])
+  expect outcome(run(account, uploaded(bus("11 03:40"), "25 12:00"))) == (0, [225, 450, 450])
+}
+
+test "nor once the office has agreed its journey's charge" {
+  week = settled([(bus("4 08:00"), 200), (to_airport([5]), 450), (to_airport([6]), 450)])
+  joined = run(week, overdue_transfer()).account()
+  expect outcome(run(agree(joined, 0, 0), next_day(to_airport([7])))) == (100, [0, 450, 450, 100])
 }

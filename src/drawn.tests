@@ -306,6 +306,36 @@ test "a journey that overdue taps have never changed costs just what it does wit
   }
 }
 
+// It can still lower its own journey, or regroup others, which ends the comparison.
+test "a trip that's known only from overdue taps changes no other journey's charge" (seed: u64) {
+  set_time_limit(120s)
+  var rng = random.new(seed)
+  city = made_up.city(edit rng)
+  rules = sample_tariff(city.rules)
+  runs = made_up.runs(edit rng, city)
+  for trip in model.finished_trips(city, runs.flat_map(batch => batch.map(each => each.tap))) {
+    var account = no_travel(), if_lost = no_travel()
+    late = trip.map(tap => Upload { rider: "ann", tap, received: tap.at + 24h * 30 })
+    found = rng.below(runs.size)
+    for i, batch in runs {
+      others = batch.filter(upload => not trip.has(upload.tap))
+      account = run(rules, account, if i == found { others + late } else { others })
+      if_lost = run(rules, if_lost, others)
+
+      actual = charges_in(account)
+        .map(((taps, cents)) => (taps.filter(tap => not trip.has(tap)), cents))
+        .filter(each => not each.0.is_empty())
+      expected = charges_in(if_lost)
+      is_lowered = account.journeys.any(each => {
+        each.taps.has(trip[0]) and each.charged < model.paid_for(expected, each.taps)
+      })
+
+      if is_lowered or actual.map(each => each.0) != expected.map(each => each.0) { break }
+      expect actual == expected
+    }
+  }
+}
+
 type Fate = settled_free | settled_dear | first_run | second_run
 
 // Drawn travel seldom has a timely tap change a closed week, so this tries every small case. The

@@ -187,6 +187,11 @@ fn fare(city: City, journey: [Ride]) -> Int {
   )
 }
 
+// The taps of each finished trip.
+pub fn finished_trips(city: City, taps: [Tap]) -> List<List<Tap>> {
+  rides_of(city.rules, taps).filter(ride => ride.is_complete).map(ride => ride.taps)
+}
+
 // Each journey's fare, without those of its trips whose taps are all overdue.
 pub fn fares_without(city: City, taps: [Tap], overdue: [Tap]) -> List<Int> {
   journeys_of(city, taps).map(journey => {
@@ -250,15 +255,24 @@ fn charges_within(city: City, taps: [Tap], limit: fn([Tap]) -> Int) -> List<Paid
   var apart = List<Entry>(), owed_apart = List<Entry>()
   for journey in journeys_of(city, taps) {
     var entry = priced(city, entries, journey)
-    for ride in journey {
-      trip = capped(city, apart, [ride])
+    own = journey.flat_map(ride => ride.taps)
+    var in_full = copy apart
+    for ride in journey { in_full.push(capped(city, in_full, [ride])) }
+    saved = in_week(owed_apart, entry.week) - in_week(entries, entry.week)
+    owed = min(entry.cents, saved + in_full[apart.size..].sum(trip => trip.cents))
+    entry.cents = min(owed, limit(own))
+
+    // From the first trip that isn't paid for in full, only what's left of the charge counts.
+    var left = entry.cents, is_waived = false
+    for i, ride in journey {
+      var trip = capped(city, apart, [ride])
+      if entry.cents < min(owed, fare(city, journey[..i + 1])) { is_waived = true }
+      if is_waived { trip.cents = min(trip.cents, max(left, 0)) }
+      left -= trip.cents
       apart.push(trip)
       owed_apart.push(Entry { ..trip, week: entry.week })
     }
 
-    entry.cents = min(entry.cents, in_week(owed_apart, entry.week) - in_week(entries, entry.week))
-    own = journey.flat_map(ride => ride.taps)
-    entry.cents = min(entry.cents, limit(own))
     paid.push((own, entry.cents))
     entries.push(entry)
   }
@@ -277,10 +291,21 @@ pub fn paid_for(paid: [Paid], taps: [Tap]) -> Int {
 
 // No journey costs more than it did with the taps that had arrived by its deadline.
 pub fn charges_by_deadline(city: City, uploads: [Upload]) -> List<Paid> {
+  var prices = Map<Size, List<Paid>>()  // by how many taps had arrived
+  for upload in uploads {
+    known = known_for(city, uploads, upload.tap)
+    if known.size < uploads.size and not prices.has(known.size) {
+      prices[known.size] = charges_by_deadline(city, known)
+    }
+  }
+
   charges_within(city, uploads.map(upload => upload.tap), taps => {
-    known = uploads.filter(upload => not is_overdue(city, Upload { ..upload, tap: taps[0] }))
-    paid_for(charges(city, known.map(upload => upload.tap)), taps)
+    paid_for(prices.get(known_for(city, uploads, taps[0]).size) else return Int.max_value(), taps)
   })
+}
+
+fn known_for(city: City, uploads: [Upload], tap: Tap) -> List<Upload> {
+  uploads.filter(upload => not is_overdue(city, Upload { ..upload, tap }))
 }
 
 // Says whether a tap off that missed the deadline of `first` could end a trip that was known by

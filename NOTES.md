@@ -86,6 +86,7 @@ There are none.
 - An overcharge is refunded before overdue taps count, so their fares can't take its place.
 - An overdue tap leaves a rebuilt journey costing at most the earlier journeys whose first taps it
   holds. So a wholly new journey is free, and so is the second half of one that's split.
+  A journey that would only have been a transfer, had part of the overdue taps been lost, isn't.
 - No run charges a journey for a trip in it that's known only from overdue taps, unless its charge
   is agreed. So such a transfer doesn't use up the refund of a lifted penalty, or take the place of
   a trip that it splits off. Nor does another journey pay for the cap whose zones it leaves.

@@ -249,11 +249,7 @@ fn recharge(
   claim if succeeds and first_timely is none { charges.total(result) <= total(past.settled) }
   claim if succeeds and are_distinct(taps) {
     every made in result {
-      most = ceiling_for(tariff, past.settled, first_timely, ceiling, second_ceiling, made.journey)
-      made.charged <= most
-        and (is_held(
-          tariff, past.settled, first_timely, missed, ceiling, second_ceiling, result, made,
-        ) or has_overdue_transfer(result, missed.overdue))
+      is_held(tariff, past.settled, first_timely, missed, ceiling, second_ceiling, result, made)
     }
   }
 
@@ -261,7 +257,7 @@ fn recharge(
   limits = limits_for(tariff, past.settled, rebuilt, first_timely, missed, ceiling, second_ceiling)
   after = charges.charge(tariff, rebuilt, limits)
   proof flat_map_same(after, made => made.journey.taps, rebuilt, journey => journey.taps)
-  waive_overdue_trips(tariff, after, limits, missed.overdue)
+  after
 }
 
 // Does the same for an account's timely taps, without collecting what an earlier run waived.
@@ -290,20 +286,20 @@ fn add_timely(
   }
 
   rebuilt = rebuild(tariff, past.settled, timely, missed.overdue)
-  limits = limits_for(tariff, past.settled, rebuilt, first_timely, missed, ceiling, none)
-  var after = charges.charge(tariff, rebuilt, limits)
-  proof flat_map_same(after, made => made.journey.taps, rebuilt, journey => journey.taps)
-  if missed.overdue.is_empty() and past.stragglers.is_empty() { return after }
-
-  most = waivers.limits(tariff, past, timely, missed, after)
-  if List.filled_by(after.size, i => after[i].charged <= most[i]).all(is_within => is_within) {
-    return after
+  var limits = limits_for(tariff, past.settled, rebuilt, first_timely, missed, ceiling, none)
+  if not missed.overdue.is_empty() or not past.stragglers.is_empty() {
+    limits = lower_of(limits, waivers.limits(tariff, past, timely, missed, rebuilt, limits))
   }
 
-  lower: List<Cents> = List.filled_by(limits.size, i => min(limits[i], most[i]))
-  after = charges.charge(tariff, rebuilt, lower)
+  after = charges.charge(tariff, rebuilt, limits)
   proof flat_map_same(after, made => made.journey.taps, rebuilt, journey => journey.taps)
   after
+}
+
+pub fn lower_of(limits: [Cents], others: [Cents]) -> List<Cents> {
+  require limits.size == others.size
+
+  List.filled_by(limits.size, i => min(limits[i], others[i]))
 }
 
 pub fn rebuild(
@@ -533,9 +529,9 @@ pub fn apply(
       most = charges.settle(in_time)
       charges.total(result.0) <= charges.total(in_time) and every made in result.0 {
         made.charged <= charged_for(most, made.journey.taps)
-          and (is_held(
+          and is_held(
             tariff, past.settled, batch.timing.first, missed, ceiling, most, result.0, made,
-          ) or has_overdue_transfer(result.0, missed.overdue))
+          )
       }
     }
   }
@@ -559,108 +555,4 @@ pub fn apply(
   // An overdue tap may split a journey that earlier ones joined, so the ceiling applies again.
   (new_taps, most) = (batch.timely + batch.overdue, charges.settle(collectable))
   (recharge(tariff, past, new_taps, batch.timing.first, missed, ceiling, most), if_lost)
-}
-
-pub spec fn has_overdue_transfer(after: [Charge], overdue: [Tap]) -> Bool {
-  charges.journeys_of(after).any(journey => journeys.has_late_transfer(journey, overdue))
-}
-
-// Returns the taps of each trip that's known only from overdue taps, if it's joined to one that
-// isn't.
-pub fn overdue_trips(after: [Charge], overdue: [Tap]) -> Set<Tap> {
-  claim result.is_empty() or has_overdue_transfer(after, overdue)
-
-  is_late = Set.of(overdue)
-  var found = Set<Tap>()
-  for each in after {
-    journey = each.journey
-    late_count = journey.taps.count(tap => is_late.has(tap))
-    if journey.transfers == 0 or late_count == 0 or late_count == journey.taps.size { continue }
-
-    var from = 0
-    for i, leg in journey.legs {
-      invariant from == journey.legs[..i].sum(earlier => earlier.tap_count)
-      invariant found.is_empty() or has_overdue_transfer(after, overdue)
-
-      taps = journey.taps[from..from + leg.tap_count]
-      if taps.all(tap => is_late.has(tap)) { found.extend(taps) }
-      from += leg.tap_count
-    }
-  }
-
-  found
-}
-
-// When one overdue tap lifts a penalty, a trip that others join to that journey mustn't use up the
-// refund. So no journey is charged more than it would be without such trips. An agreed one keeps
-// the limit that it had, since a fare that's now waived may have filled its cap.
-fn waive_overdue_trips(
-  tariff: Tariff,
-  take after: List<Charge>,
-  limits: [Cents],
-  overdue: [Tap],
-) -> List<Charge> {
-  proved require limits.size == after.size and every i, made in after { made.charged <= limits[i] }
-  proved require charges.follow_tariff(tariff, after)
-
-  claim if trips.has_stops(tariff.rules, charges.taps_in(old after)) { succeeds }
-  claim if succeeds { charges.follow_tariff(tariff, result) }
-  claim if succeeds {
-    charges.journeys_of(result) == charges.journeys_of(old after)
-      and charges.taps_in(result) == charges.taps_in(old after)
-      and charges.total(result) <= limits.sum()
-  }
-
-  claim if succeeds {
-    result.size == (old after).size and every i, made in result {
-      was = (old after)[i]
-      made.journey == was.journey
-        and made.charged <= min(made.journey.fare, if was.agreed { limits[i] } else { was.charged })
-    }
-  }
-
-  claim if succeeds { result == old after or has_overdue_transfer(result, overdue) }
-
-  claim if succeeds and are_distinct(charges.taps_in(result)) {
-    found = overdue_trips(old after, overdue)
-    if found.is_empty() {
-      result == old after
-    } else {
-      without = charged_without(tariff, old after, found)
-      every i, made in result {
-        was = (old after)[i]
-        share = charged_for(without, made.journey.taps)
-        most = if was.agreed { limits[i] } else { min(was.charged, share) }
-        made.charged == min(made.charged + made.waived, most)
-      }
-    }
-  }
-
-  left_out = overdue_trips(after, overdue)
-  if left_out.is_empty() { return after }
-
-  rebuilt = after.map(made => made.journey)
-  proof flat_map_same(rebuilt, journey => journey.taps, after, made => made.journey.taps)
-  shares = carried_over(charged_without(tariff, after, left_out), rebuilt)
-  lower: List<Cents> = List.filled_by(after.size, i => {
-    if after[i].agreed { limits[i] } else { min(after[i].charged, shares[i]) }
-  })
-
-  lowered = charges.charge(tariff, rebuilt, lower)
-  proof flat_map_same(lowered, made => made.journey.taps, after, made => made.journey.taps)
-  lowered
-}
-
-pub fn charged_without(
-  tariff: Tariff,
-  after: [Charge],
-  left_out: Set<Tap>,
-) -> List<SettledJourney> {
-  claim if trips.has_stops(tariff.rules, charges.taps_in(after)) { succeeds }
-
-  settled = charges.settle(after)
-  others = Set.of(accounts.list_taps(settled)).difference(left_out)
-  kept = accounts.only_taps(settled, others)
-  rebuilt = journeys.assemble(tariff, accounts.list_taps(kept))
-  charges.settle(charges.charge(tariff, rebuilt, carried_over(kept, rebuilt)))
 }

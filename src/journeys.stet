@@ -105,9 +105,9 @@ spec fn are_joined(tariff: Tariff, prices: Prices, taps: [Tap], legs: [Leg]) -> 
     }
 }
 
-// One of the journey's trips is known only from the late taps, and a transfer joins it to another.
-pub spec fn has_late_transfer(journey: Journey, late: [Tap]) -> Bool {
-  journey.transfers > 0 and any i, leg in journey.legs {
+// One of the journey's trips is known only from the late taps.
+pub spec fn has_late_trip(journey: Journey, late: [Tap]) -> Bool {
+  any i, leg in journey.legs {
     from = journey.legs[..i].sum(earlier => earlier.tap_count)
     from + leg.tap_count <= journey.taps.size
       and journey.taps[from..from + leg.tap_count].all(tap => late.has(tap))

@@ -182,7 +182,7 @@ pub spec fn is_priced_at_deadline(
 }
 
 // An earlier run's late taps may have lowered the journey, and it costs no less than was settled.
-// It has no new tap that beat its deadline, unless the rider has a late transfer.
+// It has no new tap that beat its deadline, unless it has a late transfer.
 spec fn keeps_waiver(
   tariff: Tariff,
   account: Account,

@@ -55,8 +55,7 @@ spec fn lacks_overdue(
 
 // In a batch with timely and overdue taps, the overdue ones raise neither the total nor any
 // journey. And a fare is waived only down to what it would be without them, to what was settled for
-// it in a closed week, or to its price at the deadline, unless a transfer joins a trip that's
-// wholly overdue. `waive_overdue_trips` covers that.
+// it in a closed week, or to its price at the deadline.
 pub proof fn overdue_taps_raise_nothing(
   tariff: Tariff,
   account: Account,
@@ -78,8 +77,7 @@ pub proof fn overdue_taps_raise_nothing(
             or promises.is_left_as_settled(tariff, account, in_time, each)
             or (made.without_overdue is some(if_lost)
               and each.charged == accounts.charged_for(if_lost, each.journey.taps))
-            or promises.is_priced_at_deadline(tariff, made.overdue_taps, agreed, made, each)
-            or deadlines.has_overdue_transfer(made.after, made.overdue_taps))
+            or promises.is_priced_at_deadline(tariff, made.overdue_taps, agreed, made, each))
       })
   }
 

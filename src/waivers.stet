@@ -1,10 +1,11 @@
 // A journey that late taps have lowered costs less than it would without them. So the ceilings
 // leave room to collect what was waived on it, when an older upload opens its week again.
 import ./accounts { Arrival, SettledJourney, charged_for }
-import ./charges { Charge }
+import ./charges
 import ./deadlines { carried_over }
 import ./journeys { Journey }
 import ./late_agreements { is_agreed_late }
+import ./payable
 import ./tariff { Cents, Tariff }
 import ./trips { Tap }
 import ./week_ends { Missed }
@@ -18,7 +19,7 @@ pub data History {
 
 // An earlier run's late taps may have lowered the journey, and this is no less than was settled.
 // That's no reason to waive anything on a journey that gains a tap which beat its deadline, unless
-// the rider has a late transfer.
+// it has a late transfer.
 pub spec fn stays_lowered(
   tariff: Tariff,
   past: History,
@@ -37,39 +38,30 @@ pub spec fn stays_lowered(
       )
       or week_ends.has_straggler(tariff, journey, past.stragglers))
     and (journey.taps.all(tap => accounts.taps_in(past.settled).has(tap) or late.has(tap))
-      or rebuilt.any(each => journeys.has_late_transfer(each, late)))
+      or (journey.transfers > 0 and journeys.has_late_trip(journey, late)))
 }
 
-// Returns the most that each journey may be charged, given what the timely taps would make of it.
+// Returns the most that each journey may be charged, now that the timely taps have rebuilt it.
 pub fn limits(
   tariff: Tariff,
   past: History,
   timely: [Tap],
   missed: Missed,
-  reopened: [Charge],
+  rebuilt: [Journey],
+  ceilings: [Cents],
 ) -> List<Cents> {
-  proved require every tap in charges.taps_in(reopened) {
-    accounts.taps_in(past.settled).has(tap) or timely.has(tap)
-  }
+  spec taps = rebuilt.flat_map(journey => journey.taps)
+  require ceilings.size == rebuilt.size
+  proved require every tap in taps { accounts.taps_in(past.settled).has(tap) or timely.has(tap) }
 
-  claim if trips.has_stops(tariff.rules, charges.taps_in(reopened)) { succeeds }
-  claim if succeeds { result.size == reopened.size }
-  claim if succeeds and trips.are_distinct(charges.taps_in(reopened)) {
-    every i, each in reopened {
-      result[i] == each.journey.fare
-        or stays_lowered(
-          tariff,
-          past,
-          missed,
-          charges.journeys_of(reopened),
-          each.journey,
-          result[i],
-        )
+  claim if trips.has_stops(tariff.rules, taps) { succeeds }
+  claim if succeeds { result.size == rebuilt.size }
+  claim if succeeds and trips.are_distinct(taps) {
+    every i, journey in rebuilt {
+      result[i] == journey.fare or stays_lowered(tariff, past, missed, rebuilt, journey, result[i])
     }
   }
 
-  rebuilt = reopened.map(each => each.journey)
-  proof flat_map_same(rebuilt, journey => journey.taps, reopened, each => each.journey.taps)
   paid = carried_over(past.settled, rebuilt)
   if_lost = carried_over(past.without_overdue, rebuilt)
   are_reached = week_ends.are_reached(tariff, rebuilt, past.stragglers)
@@ -78,25 +70,12 @@ pub fn limits(
   agreed = late_agreements.with_overdue_taps(past.settled, missed.overdue)
   agreed_taps = Set.of(agreed.flat_map(each => each.taps))
 
-  late = missed.overdue + week_ends.straggling_taps(tariff, rebuilt, missed.stragglers)
+  straggling = week_ends.straggling_taps(tariff, rebuilt, missed.stragglers)
+  late = missed.overdue + straggling
   in_time = Set.of(timely).difference(Set.of(late))
-  late_trips = deadlines.overdue_trips(reopened, late)
-  other_trips = if late_trips.is_empty() {
-    reopened.map(each => each.charged)
-  } else {
-    carried_over(deadlines.charged_without(tariff, reopened, late_trips), rebuilt)
-  }
 
   spec all_late = week_ends.late_taps(tariff, rebuilt, missed)
-  prove rebuilt == charges.journeys_of(reopened)
   prove every tap in late { all_late.has(tap) }
-  prove late_trips.is_empty()
-      or rebuilt.any(each => journeys.has_late_transfer(each, all_late)) by {
-    prove every each in rebuilt {
-      if journeys.has_late_transfer(each, late) { journeys.has_late_transfer(each, all_late) }
-    }
-  }
-
   prove every tap: Tap {
     if agreed_taps.has(tap) {
       past.settled.any(each => is_agreed_late(each, missed.overdue) and each.taps.has(tap))
@@ -109,16 +88,28 @@ pub fn limits(
     }
   }
 
+  are_lowered = List.filled_by(rebuilt.size, i => {
+    paid[i] < if_lost[i]
+      or rebuilt[i].taps.any(tap => agreed_taps.has(tap))
+      or (are_reached[i] and rebuilt[i].outcome is not :complete)
+  })
+
+  held: List<Cents> = List.filled_by(rebuilt.size, i => {
+    stays = are_lowered[i] and not rebuilt[i].taps.any(tap => in_time.has(tap))
+    if stays { paid[i] } else { rebuilt[i].fare }
+  })
+
+  if straggling.is_empty() { return held }
+
+  // Where such a journey does rise, it's not for a trip whose taps all missed its deadline.
+  on_time = payable.set_aside(tariff, copy rebuilt, late)
+  other_trips = charges.charge(tariff, on_time, deadlines.lower_of(ceilings, held))
   List.filled_by(rebuilt.size, i => {
-    is_lowered = paid[i] < if_lost[i] or rebuilt[i].taps.any(tap => agreed_taps.has(tap))
-    if not is_lowered and not are_reached[i] { return rebuilt[i].fare }
-
-    // `reopened` counts fares toward the caps that will be waived, so it may charge too little.
-    gains_tap = rebuilt[i].taps.any(tap => in_time.has(tap))
-    if gains_tap and late_trips.is_empty() { return rebuilt[i].fare }
-
-    // No record says whether a straggler lowered a fare, or a cap or an undercharge did.
-    may_rise = gains_tap or (not is_lowered and rebuilt[i].outcome is :complete)
-    if may_rise { max(paid[i], other_trips[i]) } else { paid[i] }
+    has_late_transfer = rebuilt[i].transfers > 0 and on_time[i].payable is not none
+    if has_late_transfer and (are_lowered[i] or are_reached[i]) {
+      max(paid[i], other_trips[i].charged)
+    } else {
+      held[i]
+    }
   })
 }

@@ -145,9 +145,9 @@ proof fn same_in_time(
     charges.total(after) <= charges.total(in_time)
       and (after == in_time or every each in after {
         each.charged <= accounts.charged_for(without, each.journey.taps)
-          and (deadlines.is_held(
+          and deadlines.is_held(
             tariff, account.journeys, batch.timing.first, missed, ceiling, without, after, each,
-          ) or deadlines.has_overdue_transfer(after, missed.overdue))
+          )
       })
   }
 }

@@ -16,6 +16,7 @@ There are none.
    ran across the change wasn't over, so a piece that a late tap cuts from it may be repriced.
 9. What the office has forgiven is never collected again, from that journey or another, while it has
    the same taps.
+10. A waived fare counts toward no cap.
 
 ## Other rules
 - Each fare week has its own collection deadline, `collection_days` after it ends.
@@ -29,7 +30,9 @@ There are none.
 - In rule 6, the separate trips are the one that a transfer adds, and all of a week's at once, and
   not every mix. So what one transfer saves can cover what another costs later that week.
 - In that comparison, each trip counts toward the caps of its own day and week. So a transfer across
-  the start of a week can bring the new week's cap forward, in the rider's favor.
+  the start of a week can bring the new week's cap forward, in the rider's favor. But a trip that's
+  waived, for any reason, counts only as far as its journey's charge pays for it. And a journey is
+  in the week of its first trip that isn't wholly overdue.
 - Every tariff has to say whether caps cover penalties.
 - Two uploads are the same tap if they have the same rider, instant, kind, stop and vehicle.
 - Between runs, the office may add journeys and drop whole weeks. A dropped week's taps are
@@ -90,7 +93,6 @@ There are none.
 - No run charges a journey for a trip in it that's known only from overdue taps, unless its charge
   is agreed. So such a transfer doesn't use up the refund of a lifted penalty, or take the place of
   a trip that it splits off. Nor does another journey pay for the cap whose zones it leaves.
-- A waived fare counts toward no cap, so only a timely trip brings a cap forward by its own fare.
 - Once a rider has overdue taps, every run also holds each journey to what they'd have been charged
   without those taps, which the account keeps as `without_overdue`. An account that lacks the record
   is taken to have been charged by the tariff.

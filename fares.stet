@@ -13,6 +13,7 @@ import ./src/corrections
 import ./src/journeys
 import ./src/promises { account_of, are_kept, are_usable, has_news, uploads_of }
 import ./src/tariff
+import ./src/transfers
 import ./src/trips { UnknownStop }
 
 // A tariff and its parts.
@@ -51,6 +52,7 @@ pub type Taps = journeys.Taps
 pub type Correction = corrections.Correction
 pub type Problem = corrections.Problem
 pub type Charge = charges.Charge
+pub type Covered = transfers.Covered
 pub type Journey = journeys.Journey
 pub type Leg = journeys.Leg
 pub type Payable = journeys.Payable

@@ -216,7 +216,7 @@ test "what's forgiven counts toward caps in a price at the deadline" {
 test "what's forgiven on a journey that has overdue taps counts toward caps" {
   joined = after_overdue(settled([(to_airport([4]), 450)]), tram("4 08:20"))
   expect amounts(run(agree(joined, 0, 100), next_day(to_airport([5, 6, 7]))))
-    == [(100, 375, 0), (450, 0, 0), (275, 0, 0), (0, 0, 0)]
+    == [(100, 375, 0), (450, 0, 0), (300, 0, 0), (0, 0, 0)]
 }
 
 test "a timely tap ends such an agreement, and the journey is priced like any other" {

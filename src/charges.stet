@@ -4,9 +4,9 @@ import ./accounts { SettledJourney }
 import ./agreements { Index }
 import ./calendar { Day }
 import ./caps { Meters, Payment }
-import ./journeys { Journey, has_right_fare }
+import ./journeys { Journey, Leg, has_right_fare }
 import ./tariff { Cap, Cents, Tariff }
-import ./transfers
+import ./transfers { Covered }
 import ./trips { Tap }
 
 // What a journey costs the rider, and why that's less than its fare.
@@ -20,16 +20,19 @@ pub data Charge {
   waived: Cents,    // owed, but found out too late to collect
   charged: Cents,
   collectable: Cents = 0,  // as much of what's owed as would be without any overdue trips
+  counted: Cents = 0,      // what counts as paid
+  covered: Covered = Covered {},
 }
 
-Charge is Json { skip collectable }
+Charge is Json {
+  skip collectable
+  skip counted
+  skip covered
+}
 
 pub fn Charge.settled(self) -> SettledJourney {
   SettledJourney { taps: @journey.taps, charged: @charged, agreed: @agreed }
 }
-
-// What counts as paid, toward the caps and in the comparison with separate trips.
-pub spec fn counted(made: Charge) -> Int { made.charged + made.forgiven }
 
 pub fn settle(charges: [Charge]) -> List<SettledJourney> {
   claim accounts.total(result) == total(charges) and accounts.taps_in(result) == taps_in(charges)
@@ -59,7 +62,7 @@ pub spec fn counts_toward(tariff: Tariff, cap: Cap, period: Day, journey: Journe
 
 pub spec fn paid_toward(tariff: Tariff, cap: Cap, period: Day, charges: [Charge]) -> Int {
   charges.sum(charge => if counts_toward(tariff, cap, period, charge.journey) {
-    counted(charge)
+    charge.counted
   } else {
     0
   })
@@ -75,7 +78,7 @@ pub spec fn keeps_caps(tariff: Tariff, charges: [Charge]) -> Bool {
 }
 
 pub spec fn payments(tariff: Tariff, charges: [Charge]) -> [Payment] {
-  charges.map(each => Payment { travel: each.journey.travel(tariff), cents: counted(each) })
+  charges.map(each => Payment { travel: each.journey.travel(tariff), cents: each.counted })
 }
 
 // A fare is cut only by a cap that applies to it, and only to what that cap has left.
@@ -102,22 +105,69 @@ pub spec fn are_within(charges: [Charge], most: [SettledJourney]) -> Bool {
 }
 
 pub spec fn paid_in(tariff: Tariff, week: Day, charges: [Charge]) -> Int {
-  charges.sum(each => if each.journey.travel(tariff).week == week { counted(each) } else { 0 })
+  charges.sum(each => if transfers.week_for(tariff, each.journey) == week {
+    each.counted
+  } else {
+    0
+  })
+}
+
+// What the transfers earlier in a journey's week have saved.
+spec fn savings_for(tariff: Tariff, earlier: [Charge], journey: Journey) -> Int {
+  week = transfers.week_for(tariff, journey)
+  transfers.week_without_transfers(tariff, week, earlier) - paid_in(tariff, week, earlier)
+}
+
+// That, and what these trips would come to separately.
+spec fn allowance(tariff: Tariff, earlier: [Charge], journey: Journey, legs: [Leg]) -> Int {
+  savings_for(tariff, earlier, journey)
+    + transfers.in_full_apart(tariff, transfers.without_transfers(tariff, earlier), legs)
 }
 
 // What's owed for a journey is exactly the least of its fare under the caps, its cost trip by trip,
 // and what its week has left of the cost without transfers. Its own agreement comes after those.
 pub spec fn owed_for(tariff: Tariff, earlier: [Charge], journey: Journey) -> Int {
   paid = payments(tariff, earlier)
-  travel = journey.travel(tariff)
-  apart = transfers.week_without_transfers(tariff, travel.week, journeys_of(earlier) + [journey])
   min(
-    caps.capped_fare(tariff, paid, travel),
+    caps.capped_fare(tariff, paid, journey.travel(tariff)),
     min(
       transfers.trip_by_trip(tariff, paid, journey.legs),
-      apart - paid_in(tariff, travel.week, earlier),
+      allowance(tariff, earlier, journey, journey.separate_legs()),
     ),
   )
+}
+
+// The same payments, for the journeys as they'd be without their overdue trips.
+spec fn payable_payments(charges: [Charge]) -> [Payment] {
+  last = charges.last() else return []
+  earlier = payable_payments(charges[..charges.size - 1])
+  leg = last.journey.payable_legs().last() else return earlier
+  earlier + [Payment { travel: leg.so_far, cents: min(last.counted, last.collectable) }]
+}
+
+// What would be owed for a journey if neither it nor the earlier ones had their overdue trips.
+spec fn payable_for(tariff: Tariff, earlier: [Charge], journey: Journey) -> Int {
+  min(
+    transfers.trip_by_trip(tariff, payable_payments(earlier), journey.payable_legs()),
+    allowance(tariff, earlier, journey, journey.payable_legs()),
+  )
+}
+
+pub spec fn owed(made: Charge) -> Int { made.charged + made.waived + made.forgiven }
+
+// What the journey is charged if no limit holds it lower.
+pub spec fn due(made: Charge) -> Int {
+  if made.agreed { made.charged + made.waived } else { made.collectable }
+}
+
+// What's charged counts as paid, and so does what's forgiven, unless an overdue trip or a straggler
+// added it.
+spec fn counts_what_is_paid(tariff: Tariff, earlier: [Charge], made: Charge) -> Bool {
+  unmarked = min(made.collectable, made.journey.unmarked_limit else made.collectable)
+  made.counted == max(made.charged, min(made.charged + made.forgiven, unmarked))
+    and Cents.of(savings_for(tariff, earlier, made.journey)) is some(savings)
+    and made.covered
+      == transfers.covered_by(made.journey.payable_legs(), made.counted, made.collectable, savings)
 }
 
 // All that's owed above an agreed charge is forgiven, and nothing else is.
@@ -129,10 +179,12 @@ pub spec fn forgives_excess(made: Charge) -> Bool {
 
 // Every cent of the fare is charged, waived, forgiven, or taken off by one of the tariff's rules.
 pub spec fn is_priced(tariff: Tariff, earlier: [Charge], next: Charge) -> Bool {
-  owed = next.charged + next.waived + next.forgiven
-  owed + next.transfer_discount + next.cap_discount == next.journey.fare
-    and owed == owed_for(tariff, earlier, next.journey)
+  owed(next) + next.transfer_discount + next.cap_discount == next.journey.fare
+    and owed(next) == owed_for(tariff, earlier, next.journey)
+    and next.collectable <= owed(next)
+    and next.charged <= due(next)
     and forgives_excess(next)
+    and counts_what_is_paid(tariff, earlier, next)
     and has_just_discount(tariff, earlier, next)
 }
 
@@ -140,12 +192,28 @@ pub spec fn are_priced(tariff: Tariff, charges: [Charge]) -> Bool {
   every i in 0..charges.size { is_priced(tariff, charges[..i], charges[i]) }
 }
 
+// All that's owed is collectable, but for what a rider's overdue trips add.
+spec fn are_collectable(tariff: Tariff, has_overdue: Bool, charges: [Charge]) -> Bool {
+  every i, each in charges {
+    each.collectable
+      == if has_overdue {
+        min(owed(each), payable_for(tariff, charges[..i], each.journey))
+      } else {
+        owed(each)
+      }
+  }
+}
+
+pub spec fn has_overdue_trip(charges: [Charge]) -> Bool {
+  charges.any(each => each.journey.payable is not none)
+}
+
 // The rider pays no more than if every trip were a journey by itself, in all and in each week.
 pub spec fn beats_separate_trips(tariff: Tariff, charges: [Charge]) -> Bool {
-  made = journeys_of(charges)
-  total(charges) <= transfers.cost_without_transfers(tariff, made) and every week: Day {
-    paid_in(tariff, week, charges) <= transfers.week_without_transfers(tariff, week, made)
-  }
+  charges.sum(each => each.counted) <= transfers.cost_without_transfers(tariff, charges)
+    and every week: Day {
+      paid_in(tariff, week, charges) <= transfers.week_without_transfers(tariff, week, charges)
+    }
 }
 
 // All that the tariff says about a rider's charges, apart from the deadline.
@@ -153,6 +221,7 @@ pub spec fn follow_tariff(tariff: Tariff, charges: [Charge]) -> Bool {
   opaque
   charges.all(each => has_right_fare(tariff, each.journey))
     and are_priced(tariff, charges)
+    and are_collectable(tariff, has_overdue_trip(charges), charges)
     and keeps_caps(tariff, charges)
     and beats_separate_trips(tariff, charges)
 }
@@ -174,10 +243,9 @@ pub fn charge(tariff: Tariff, journeys: [Journey], limits: [Cents]) -> List<Char
   claim keeps_caps(tariff, result)
   claim journeys_of(result) == journeys
   claim are_priced(tariff, result)
+  claim are_collectable(tariff, has_overdue_trip(result), result)
   claim beats_separate_trips(tariff, result)
-  claim every i in 0..result.size {
-    result[i].charged == min(result[i].charged + result[i].waived, limits[i])
-  }
+  claim every i in 0..result.size { result[i].charged == min(due(result[i]), limits[i]) }
 
   claim total(result) <= limits.sum()
 
@@ -193,49 +261,58 @@ pub fn charge(tariff: Tariff, journeys: [Journey], limits: [Cents]) -> List<Char
   for i, journey in journeys {
     invariant identical(meters.tariff, tariff) and meters.paid == payments(tariff, charges)
     invariant identical(apart.tariff, tariff)
-      and apart.paid == transfers.without_transfers(tariff, journeys[..i])
+      and apart.paid == transfers.without_transfers(tariff, charges)
     invariant journeys_of(charges) == journeys[..i]
-    invariant charges.sum(each => counted(each)) + saved.values().sum()
+    invariant charges.sum(each => each.counted) + saved.values().sum()
       == apart.paid.sum(each => each.cents)
     invariant every week: Day {
       paid_in(tariff, week, charges) + (saved.get(week) else 0)
-        == transfers.week_without_transfers(tariff, week, journeys[..i])
+        == transfers.week_without_transfers(tariff, week, charges)
     }
 
     invariant are_priced(tariff, charges)
+    invariant identical(if_lost.tariff, tariff)
+      and if has_overdue { if_lost.paid == payable_payments(charges) }
+    invariant are_collectable(tariff, has_overdue, charges)
 
-    travel = journey.travel(tariff)
+    (travel, payable) = (journey.travel(tariff), journey.payable_legs())
+    week = journey.payable_week() else travel.week
+    savings = saved.get(week) else 0
     (capped, capped_by) = meters.allowed(travel)
-    savings = saved.get(travel.week) else 0
-    without_overdue: Cents = if has_overdue {
-      legs = journey.payable_legs()
-      min(transfers.limit(if_lost, legs), savings + transfers.cost_apart(apart, legs))
-    } else {
-      capped
+    in_full = savings + transfers.cost_apart(apart, journey.separate_legs())
+    owing = min(capped, min(transfers.limit(meters, journey.legs), in_full))
+    var collectable: Cents = owing
+    if has_overdue {
+      separately = savings + transfers.cost_apart(apart, payable)
+      collectable = min(owing, min(transfers.limit(if_lost, payable), separately))
     }
 
-    allowance = savings + transfers.charge_apart(edit apart, journey.legs)
-    owed = min(capped, min(transfers.limit(meters, journey.legs), allowance))
-    collectable = min(owed, without_overdue)
-    due = min(owed, journey.agreed_charge else owed)
-    charged = min(if journey.agreed_charge is none { collectable } else { due }, limits[i])
-    forgiven = owed - due
-    meters.record(travel, charged + forgiven)
-    if has_overdue and journey.payable_legs().last() is some(leg) {
-      if_lost.record(leg.so_far, min(charged + forgiven, collectable))
+    unforgiven = min(owing, journey.agreed_charge else owing)
+    forgiven = owing - unforgiven
+    charged = min(if journey.agreed_charge is none { collectable } else { unforgiven }, limits[i])
+
+    unmarked = min(collectable, journey.unmarked_limit else collectable)
+    counted = max(charged, min(charged + forgiven, unmarked))
+    covered = transfers.covered_by(payable, counted, collectable, savings)
+    meters.record(travel, counted)
+    saved[week] =
+      savings + transfers.charge_apart(edit apart, journey.separate_legs(), covered) - counted
+    if has_overdue and payable.last() is some(leg) {
+      if_lost.record(leg.so_far, min(counted, collectable))
     }
 
-    saved[travel.week] = allowance - charged - forgiven
     charges.push(Charge {
       journey,
       capped_by,
       cap_discount: journey.fare - capped,
-      transfer_discount: capped - owed,
+      transfer_discount: capped - owing,
       agreed: journey.agreed_charge is not none,
       forgiven,
-      waived: due - charged,
+      waived: unforgiven - charged,
       charged,
       collectable,
+      counted,
+      covered,
     })
   }
 

@@ -253,7 +253,7 @@ fn recharge(
     }
   }
 
-  rebuilt = rebuild(tariff, past.settled, new_taps, missed.overdue)
+  rebuilt = rebuild(tariff, past.settled, new_taps, missed)
   limits = limits_for(tariff, past.settled, rebuilt, first_timely, missed, ceiling, second_ceiling)
   after = charges.charge(tariff, rebuilt, limits)
   proof flat_map_same(after, made => made.journey.taps, rebuilt, journey => journey.taps)
@@ -285,7 +285,7 @@ fn add_timely(
     }
   }
 
-  rebuilt = rebuild(tariff, past.settled, timely, missed.overdue)
+  rebuilt = rebuild(tariff, past.settled, timely, missed)
   var limits = limits_for(tariff, past.settled, rebuilt, first_timely, missed, ceiling, none)
   if not missed.overdue.is_empty() or not past.stragglers.is_empty() {
     limits = lower_of(limits, waivers.limits(tariff, past, timely, missed, rebuilt, limits))
@@ -302,13 +302,22 @@ pub fn lower_of(limits: [Cents], others: [Cents]) -> List<Cents> {
   List.filled_by(limits.size, i => min(limits[i], others[i]))
 }
 
-pub fn rebuild(
+// Returns the journeys that the new taps make, each knowing what its late taps mustn't count for.
+fn rebuild(
   tariff: Tariff,
   settled: [SettledJourney],
   new_taps: [Tap],
-  overdue: [Tap],
+  missed: Missed,
 ) -> List<Journey> {
-  payable.set_aside(tariff, agreements.with_new_taps(tariff, settled, new_taps), overdue)
+  marked = agreements.with_new_taps(tariff, settled, new_taps)
+  var rebuilt = payable.set_aside(tariff, marked, missed.overdue)
+  if missed.agreed.is_empty() { return rebuilt }
+
+  for i, most in week_ends.limits(tariff, rebuilt, Missed { ..missed, agreed: [] }) {
+    rebuilt[i].unmarked_limit = most
+  }
+
+  rebuilt
 }
 
 fn limits_for(

@@ -55,9 +55,31 @@ test "nor in the next week, whether it's overdue or a straggler" {
   expect outcome(run(account, timely)) == (-175, [475, 450, 300, 0])
 }
 
+test "nor in the price at the deadline of that week's last journey" {
+  var account = settled([(bus("11 03:40"), 200)] + full_week()[..2] + [(bus("18 03:40"), 200)])
+  account = run(account, uploaded(tram("11 04:10", "Airport"), "16 12:00")).account()
+  late = uploaded(tram("18 04:10", "Airport"), "23 12:00")
+  expect outcome(run(account, late)) == (0, [200, 450, 450, 200])
+}
+
 test "nor if its whole journey is waived" {
-  night = uploaded(bus("11 03:40") + tram("11 04:10", "Airport"), each("25 12:00", "16 12:00"))
-  expect outcome(run(settled(full_week()), night)) == (0, [0, 450, 450, 300])
+  night = bus("11 03:40") + tram("11 04:10", "Airport")
+  expect outcome(run(settled(full_week()), uploaded(night, "25 12:00"))) == (0, [0, 450, 450, 300])
+
+  // This tram is in time, and fills the cap by itself. The overdue ride can't raise the others
+  // again.
+  expect outcome(run(settled(full_week()), uploaded(night, "16 12:00"))).1 == [0, 450, 300, 0]
+}
+
+test "nor if an earlier transfer's saving paid for the ride that it joins" {
+  week = [
+    (bus("4 08:00") + bus("4 08:20") + bus("4 08:40"), 250),
+    (to_airport([5]), 450),
+    (bus("6 08:00"), 200),
+  ]
+  account = settled(week + [(bus("11 03:40"), 200)] + full_week())
+  late = uploaded(tram("11 04:10", "Airport"), each("25 12:00", "16 12:00"))
+  expect run(account, late).adjustment == 0
 }
 
 test "nor if it takes a journey and its saving out of that week" {
@@ -73,4 +95,15 @@ test "nor once the office has agreed its journey's charge" {
   week = settled([(bus("4 08:00"), 200), (to_airport([5]), 450), (to_airport([6]), 450)])
   joined = run(week, overdue_transfer()).account()
   expect outcome(run(agree(joined, 0, 0), next_day(to_airport([7])))) == (100, [0, 450, 450, 100])
+
+  late = uploaded(tram("11 04:10", "Airport"), each("25 12:00", "16 12:00"))
+  night = run(settled([(bus("11 03:40"), 200)] + full_week()), late).account()
+  expect run(agree(night, 0, 0), next_day(bus("15 08:00"))).adjustment == 0
+}
+
+test "a straggling transfer that was paid for still counts once it's forgiven" {
+  late = uploaded([off("11 04:05", "Station")] + tram("11 04:10", "Airport"), "16 12:00")
+  made = run(settled([([on("11 03:40", "Market")], 500)] + full_week()), late)
+  expect outcome(made).1 == [475, 450, 300, 0]
+  expect run(agree(made.account(), 0, 0), next_day(bus("15 08:00"))).adjustment == 0
 }

@@ -95,7 +95,11 @@ test "over many runs in any order, nobody pays more than if overdue taps had bee
       seen.filter(upload => not model.is_overdue(city, upload)).map(upload => upload.tap),
     )
     expect paid <= total(charges_in(without_overdue))
-    expect paid <= total(model.charges(city, timely))
+    in_time_uploads = seen.filter(upload => not model.is_overdue(city, upload))
+    if_lost = Account { ..account, journeys: account.without_overdue else account.journeys }
+    expect paid <= total(
+      model.charges(city, timely, model.with_stragglers(city, in_time_uploads, charges_in(if_lost)))
+    )
     expect Set.of(account.overdue_taps) == Set.of(late)
 
     // Overdue taps still take their place in the journeys.
@@ -113,8 +117,10 @@ test "over many runs in any order, no journey costs more than its price at its d
   rules = sample_tariff(city.rules)
   uploads = made_up.uploads(edit rng, made_up.taps(edit rng, city))
   timely = uploads.filter(upload => not model.is_overdue(city, upload))
-  prices = model.charges_by_deadline(city, timely)
   for batch in timely.chunks(1 + rng.below(20)) { account = run(rules, account, batch) }
+  lowered = model.with_stragglers(city, timely, charges_in(account))
+    .filter(each => model.has_late_tap_off(city, timely, each.0[0]))
+  prices = model.charges_by_deadline(city, timely, lowered)
   for journey in account.journeys {
     expect journey.charged <= model.paid_for(prices, journey.taps)
   }
@@ -296,9 +302,12 @@ test "a journey that overdue taps have never changed costs just what it does wit
   for _ in 0..10 {
     var account = no_travel(), changed = Set<Tap>()
     for batch in made_up.runs(edit rng, city) {
+      // A run's timely taps come first, so an earlier overdue tap may change a journey just until
+      // then.
+      midway = run(rules, account, batch.filter(upload => not model.is_overdue(city, upload)))
       account = run(rules, account, batch)
       if_lost = account.without_overdue else continue
-      for journey in account.journeys {
+      for journey in midway.journeys + account.journeys {
         if not if_lost.any(each => each.taps == journey.taps) { changed.extend(journey.taps) }
         expect if_lost.has(journey) or journey.taps.any(tap => changed.has(tap))
       }
@@ -306,32 +315,43 @@ test "a journey that overdue taps have never changed costs just what it does wit
   }
 }
 
-// It can still lower its own journey, or regroup others, which ends the comparison.
+fn journey_with(account: Account, tap: Tap) -> List<Tap> {
+  account.journeys.filter(journey => journey.taps.has(tap)).flat_map(journey => journey.taps)
+}
+
+// It can still reprice its own journey, regroup others, or leave a second half free when its
+// journey is split. Each of those ends the comparison.
 test "a trip that's known only from overdue taps changes no other journey's charge" (seed: u64) {
   set_time_limit(120s)
   var rng = random.new(seed)
   city = made_up.city(edit rng)
   rules = sample_tariff(city.rules)
+
+  // Overdue taps get runs of their own, so that no regrouping is hidden inside a run.
   runs = made_up.runs(edit rng, city)
+    .flat_map(batch => batch.group_by(upload => model.is_overdue(city, upload)).values())
   for trip in model.finished_trips(city, runs.flat_map(batch => batch.map(each => each.tap))) {
     var account = no_travel(), if_lost = no_travel()
     late = trip.map(tap => Upload { rider: "ann", tap, received: tap.at + 24h * 30 })
     found = rng.below(runs.size)
     for i, batch in runs {
       others = batch.filter(upload => not trip.has(upload.tap))
+      joined = journey_with(account, trip[0])
       account = run(rules, account, if i == found { others + late } else { others })
       if_lost = run(rules, if_lost, others)
+      if not joined.all(tap => journey_with(account, trip[0]).has(tap)) { break }
 
       actual = charges_in(account)
         .map(((taps, cents)) => (taps.filter(tap => not trip.has(tap)), cents))
         .filter(each => not each.0.is_empty())
       expected = charges_in(if_lost)
-      is_lowered = account.journeys.any(each => {
-        each.taps.has(trip[0]) and each.charged < model.paid_for(expected, each.taps)
-      })
+      if actual.map(each => each.0) != expected.map(each => each.0) { break }
+      (taps, cents) = actual.first_where(each => not expected.has(each)) else continue
 
-      if is_lowered or actual.map(each => each.0) != expected.map(each => each.0) { break }
-      expect actual == expected
+      // It may also undo what another overdue trip takes off, by drawing a journey into a full day.
+      expect taps.any(tap => journey_with(account, trip[0]).has(tap))
+        or (cents > model.paid_for(expected, taps) and account.overdue_taps.has(taps[0]))
+      break
     }
   }
 }

@@ -24,14 +24,16 @@ pub data Journey {
   fare: Cents,
   prices_from: Date?,  // the latest change that's in force on its day
   legs: List<Leg> = [],
-  agreed_charge: Cents? = none,  // if the office has agreed one for just these taps
-  payable: Payable? = none,      // if any of its trips is known only from overdue taps
+  agreed_charge: Cents? = none,   // if the office has agreed one for just these taps
+  payable: Payable? = none,       // if any of its trips is known only from overdue taps
+  unmarked_limit: Cents? = none,  // what stragglers would hold it to, if nothing were agreed
 }
 
 Journey is Json {
   skip legs
   skip agreed_charge
   skip payable
+  skip unmarked_limit
   writes_null = true
 }
 
@@ -44,6 +46,16 @@ pub fn Journey.travel(self, tariff: Tariff) -> Travel {
 
 pub fn Journey.payable_legs(self) -> [Leg] {
   if @payable is some(part) { part.legs[..part.count] } else { @legs }
+}
+
+// The order in which its trips are charged, when they're compared with separate ones.
+pub fn Journey.separate_legs(self) -> [Leg] {
+  if @payable is some(part) { part.legs } else { @legs }
+}
+
+// An overdue trip may have drawn the others into the week before their own.
+pub fn Journey.payable_week(self) -> Day? {
+  if @payable is none { none } else { @payable_legs().first()?.so_far.week }
 }
 
 fn travel_on(tariff: Tariff, day: Day, outcome: Outcome, zones: Zones, fare: Cents) -> Travel {

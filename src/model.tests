@@ -262,12 +262,17 @@ fn charges_within(city: City, taps: [Tap], limit: fn([Tap]) -> Int) -> List<Paid
     owed = min(entry.cents, saved + in_full[apart.size..].sum(trip => trip.cents))
     entry.cents = min(owed, limit(own))
 
-    // From the first trip that isn't paid for in full, only what's left of the charge counts.
-    var left = entry.cents, is_waived = false
+    // From the first trip that isn't paid for in full, each counts for what's paid for it. They
+    // also make up any of the charge that the week's savings don't.
+    var left = entry.cents - saved, is_waived = false
     for i, ride in journey {
-      var trip = capped(city, apart, [ride])
-      if entry.cents < min(owed, fare(city, journey[..i + 1])) { is_waived = true }
-      if is_waived { trip.cents = min(trip.cents, max(left, 0)) }
+      var trip = capped(city, apart, [ride]), part = 0
+      if not is_waived and entry.cents < min(owed, fare(city, journey[..i + 1])) {
+        is_waived = true
+        part = entry.cents - if i == 0 { 0 } else { fare(city, journey[..i]) }
+      }
+
+      if is_waived { trip.cents = min(trip.cents, max(part, left)) }
       left -= trip.cents
       apart.push(trip)
       owed_apart.push(Entry { ..trip, week: entry.week })
@@ -280,8 +285,21 @@ fn charges_within(city: City, taps: [Tap], limit: fn([Tap]) -> Int) -> List<Paid
   paid
 }
 
-pub fn charges(city: City, taps: [Tap]) -> List<Paid> {
-  charges_within(city, taps, _ => Int.max_value())
+// The `held` journeys are waived down to their charges.
+pub fn charges(city: City, taps: [Tap], held: [Paid] = []) -> List<Paid> {
+  charges_within(city, taps, own => held_to(held, own))
+}
+
+fn held_to(held: [Paid], taps: [Tap]) -> Int {
+  held.first_where(each => each.0 == taps).map(each => each.1) else Int.max_value()
+}
+
+// The journeys with a tap that missed their deadline. What's waived on those can depend on the
+// order of the runs, and it leaves room under the next week's caps.
+pub fn with_stragglers(city: City, uploads: [Upload], paid: [Paid]) -> List<Paid> {
+  paid.filter(((taps, _)) => uploads.any(upload => {
+    taps.has(upload.tap) and is_overdue(city, Upload { ..upload, tap: taps[0] })
+  }))
 }
 
 // What's paid for the journeys that begin with one of these taps.
@@ -290,17 +308,18 @@ pub fn paid_for(paid: [Paid], taps: [Tap]) -> Int {
 }
 
 // No journey costs more than it did with the taps that had arrived by its deadline.
-pub fn charges_by_deadline(city: City, uploads: [Upload]) -> List<Paid> {
+pub fn charges_by_deadline(city: City, uploads: [Upload], held: [Paid] = []) -> List<Paid> {
   var prices = Map<Size, List<Paid>>()  // by how many taps had arrived
   for upload in uploads {
     known = known_for(city, uploads, upload.tap)
     if known.size < uploads.size and not prices.has(known.size) {
-      prices[known.size] = charges_by_deadline(city, known)
+      prices[known.size] = charges_by_deadline(city, known, held)
     }
   }
 
   charges_within(city, uploads.map(upload => upload.tap), taps => {
-    paid_for(prices.get(known_for(city, uploads, taps[0]).size) else return Int.max_value(), taps)
+    priced = prices.get(known_for(city, uploads, taps[0]).size) else return Int.max_value()
+    min(paid_for(priced, taps), held_to(held, taps))
   })
 }
 

@@ -2,6 +2,7 @@
 // is never the higher one, but the joined journey may fall outside a cap that its trips are under.
 import ./calendar { Day }
 import ./caps { Meters, Payment, Pending, capped_fare }
+import ./charges { Charge }
 import ./journeys { Journey, Leg }
 import ./tariff { Cents, Tariff }
 
@@ -37,11 +38,43 @@ pub fn limit(meters: Meters, legs: [Leg]) -> Cents {
   owed
 }
 
+// How far a journey's trips count when they're charged separately. A waived one mustn't, since it
+// would bring a cap forward.
+pub data Covered {
+  trips: Size = 0,   // how many are paid for in full
+  part: Cents = 0,   // what's paid for the next one
+  least: Cents = 0,  // what they have to come to, since the week's savings don't pay for it
+}
+
+// Says which of a journey's payable trips are covered, if `paid` of what's collectable is paid.
+pub fn covered_by(legs: [Leg], paid: Cents, collectable: Cents, savings: Cents) -> Covered {
+  least = max(paid - savings, 0)
+  if paid >= collectable { return Covered { trips: legs.size, least } }
+
+  trips = legs.find_where(leg => leg.so_far.fare > paid) else legs.size
+  Covered { trips, part: paid - (legs.get(trips - 1)?.so_far.fare else 0), least }
+}
+
 // These payments, followed by one for each trip as if it were a journey by itself.
-pub spec fn paid_apart(tariff: Tariff, paid: [Payment], legs: [Leg]) -> [Payment] {
+pub spec fn paid_apart(
+  tariff: Tariff,
+  paid: [Payment],
+  legs: [Leg],
+  covered: Covered?,
+) -> [Payment] {
   last = legs.last() else return paid
-  before = paid_apart(tariff, paid, legs[..legs.size - 1])
-  before + [Payment { travel: last.alone, cents: capped_fare(tariff, before, last.alone) }]
+  before = paid_apart(tariff, paid, legs[..legs.size - 1], covered)
+  var cents = capped_fare(tariff, before, last.alone)
+  if covered is some(share) and legs.size > share.trips {
+    part = if legs.size - 1 == share.trips { share.part } else { 0 }
+    cents = min(cents, max(part, share.least - added(paid, before)))
+  }
+
+  before + [Payment { travel: last.alone, cents }]
+}
+
+pub spec fn in_full_apart(tariff: Tariff, paid: [Payment], legs: [Leg]) -> Int {
+  added(paid, paid_apart(tariff, paid, legs, none))
 }
 
 pub spec fn added(before: [Payment], after: [Payment]) -> Int {
@@ -49,33 +82,44 @@ pub spec fn added(before: [Payment], after: [Payment]) -> Int {
 }
 
 // What the rider would have paid for these journeys' trips if there were no transfers.
-pub spec fn without_transfers(tariff: Tariff, made: [Journey]) -> [Payment] {
+pub spec fn without_transfers(tariff: Tariff, made: [Charge]) -> [Payment] {
   last = made.last() else return []
-  paid_apart(tariff, without_transfers(tariff, made[..made.size - 1]), last.legs)
+  earlier = without_transfers(tariff, made[..made.size - 1])
+  paid_apart(tariff, earlier, last.journey.separate_legs(), last.covered)
 }
 
-pub spec fn cost_without_transfers(tariff: Tariff, made: [Journey]) -> Int {
+pub spec fn cost_without_transfers(tariff: Tariff, made: [Charge]) -> Int {
   without_transfers(tariff, made).sum(each => each.cents)
 }
 
+pub spec fn week_for(tariff: Tariff, journey: Journey) -> Day {
+  journey.payable_week() else journey.travel(tariff).week
+}
+
 // The part of that cost which is for the trips of one week's journeys.
-pub spec fn week_without_transfers(tariff: Tariff, week: Day, made: [Journey]) -> Int {
+pub spec fn week_without_transfers(tariff: Tariff, week: Day, made: [Charge]) -> Int {
   last = made.last() else return 0
   earlier = made[..made.size - 1]
   own = cost_without_transfers(tariff, made) - cost_without_transfers(tariff, earlier)
   week_without_transfers(tariff, week, earlier)
-    + if last.travel(tariff).week == week { own } else { 0 }
+    + if week_for(tariff, last.journey) == week { own } else { 0 }
 }
 
 // Charges each trip as if it were a journey by itself, and returns what they come to.
-pub fn charge_apart(edit meters: Meters, legs: [Leg]) -> Cents {
+pub fn charge_apart(edit meters: Meters, legs: [Leg], covered: Covered) -> Cents {
   claim identical(meters.tariff, old meters.tariff)
-  claim meters.paid == paid_apart(meters.tariff, old meters.paid, legs)
+  claim meters.paid == paid_apart(meters.tariff, old meters.paid, legs, covered)
   claim result == added(old meters.paid, meters.paid)
 
   var total = 0
-  for leg in legs {
-    (cents, _) = meters.allowed(leg.alone)
+  for i, leg in legs {
+    invariant identical(meters.tariff, old meters.tariff)
+      and total == added(old meters.paid, meters.paid)
+    invariant meters.paid == paid_apart(meters.tariff, old meters.paid, legs[..i], covered)
+
+    (capped, _) = meters.allowed(leg.alone)
+    part = if i == covered.trips { covered.part } else { 0 }
+    cents = if i < covered.trips { capped } else { min(capped, max(part, covered.least - total)) }
     meters.record(leg.alone, cents)
     total += cents
   }
@@ -85,12 +129,12 @@ pub fn charge_apart(edit meters: Meters, legs: [Leg]) -> Cents {
 
 // Returns what the trips would come to, without charging them.
 pub fn cost_apart(meters: Meters, legs: [Leg]) -> Cents {
-  claim result == added(meters.paid, paid_apart(meters.tariff, meters.paid, legs))
+  claim result == in_full_apart(meters.tariff, meters.paid, legs)
 
   var pending = List<Pending>()
   for i, leg in legs {
     invariant meters.paid + caps.as_paid(pending)
-      == paid_apart(meters.tariff, meters.paid, legs[..i])
+      == paid_apart(meters.tariff, meters.paid, legs[..i], none)
 
     pending.push(Pending { travel: leg.alone, cents: meters.allowed_after(pending, leg.alone) })
   }

@@ -126,17 +126,40 @@ spec fn had_arrived(tariff: Tariff, missed: Missed, traveled: Moment, tap: Tap) 
   }
 }
 
-// With just the `known` taps and nothing waived, the tariff charges this much for the journey's.
+type ByTap = Map<Tap, List<Arrival>>
+
+fn index(stragglers: [Arrival]) -> ByTap { stragglers.group_by(each => each.tap) }
+
+// Returns the journeys that the known taps make. Nothing is waived but what stragglers add to an
+// earlier week's, since that mustn't count toward this week's caps.
+fn priced_with(tariff: Tariff, known: [Tap], agreed: Index, by_tap: ByTap) -> List<SettledJourney> {
+  claim if trips.has_stops(tariff.rules, known) { succeeds }
+
+  rebuilt = agreements.rebuild(tariff, known, agreed)
+  late = Set.of(straggling_taps(tariff, rebuilt, known.flat_map(tap => by_tap.get(tap) else [])))
+  var most = charges.full_fares(rebuilt)
+  if not late.is_empty() {
+    without = charges.by_tariff(tariff, known.filter(tap => not late.has(tap)), agreed)
+    for i, share in deadlines.carried_over(without, rebuilt) {
+      if rebuilt[i].taps.any(tap => late.has(tap)) { most[i] = share }
+    }
+  }
+
+  charges.settle(charges.charge(tariff, rebuilt, most))
+}
+
+// With just the `known` taps, the tariff charges this much for the journey's.
 spec fn is_price_with(
   tariff: Tariff,
   known: [Tap],
   agreed: Index,
+  by_tap: ByTap,
   journey: Journey,
   cents: Int,
 ) -> Bool {
   opaque
   known.size <= 1 << 48  // The code's lists are no longer than this.
-    and charges.by_tariff(tariff, known, agreed) returns priced
+    and priced_with(tariff, known, agreed, by_tap) returns priced
     and cents == charged_for(priced, journey.taps)
 }
 
@@ -171,6 +194,7 @@ spec fn is_price_in(
       tariff,
       taps_at_deadline(tariff, missed, week[0].start(), beside),
       agreements.index(missed.agreed),
+      index(missed.stragglers),
       journey,
       cents,
     )
@@ -194,7 +218,7 @@ pub fn limits(tariff: Tariff, rebuilt: [Journey], missed: Missed) -> List<Cents>
 
   if missed.stragglers.is_empty() { return charges.full_fares(rebuilt) }
 
-  by_tap = missed.stragglers.group_by(each => each.tap)
+  by_tap = index(missed.stragglers)
   overdue = Set.of(missed.overdue)
   agreed = agreements.index(missed.agreed)
   weeks = rebuilt.chunks_by(journey => tariff.calendar.week_of(journey.start()))
@@ -216,9 +240,9 @@ pub fn limits(tariff: Tariff, rebuilt: [Journey], missed: Missed) -> List<Cents>
 
     (known, late) =
       split_at_deadline(tariff, week[0].start(), near, overdue, by_tap, proof_only(missed))
-    found = week_limits(tariff, week, known, agreed, late)
+    found = week_limits(tariff, week, known, agreed, by_tap, late)
     prove every at, journey in week {
-      if is_price_with(tariff, known, agreed, journey, found[at]) {
+      if is_price_with(tariff, known, agreed, by_tap, journey, found[at]) {
         is_price_in(tariff, weeks, i, missed, journey, found[at])
       }
     }
@@ -251,7 +275,7 @@ fn split_at_deadline(
   traveled: Moment,
   near: [Journey],
   overdue: Set<Tap>,
-  by_tap: Map<Tap, List<Arrival>>,
+  by_tap: ByTap,
   missed: ProofOnly<Missed>,
 ) -> (List<Tap>, List<Arrival>) {
   proved require every tap: Tap { overdue.has(tap) == missed.overdue.has(tap) }
@@ -317,6 +341,7 @@ fn week_limits(
   week: [Journey],
   known: [Tap],
   agreed: Index,
+  by_tap: ByTap,
   late: [Arrival],
 ) -> List<Cents> {
   claim if trips.has_stops(tariff.rules, known) { succeeds }
@@ -325,12 +350,12 @@ fn week_limits(
     every i, journey in week {
       result[i] == journey.fare
         or (has_straggler(tariff, journey, late)
-          and is_price_with(tariff, known, agreed, journey, result[i]))
+          and is_price_with(tariff, known, agreed, by_tap, journey, result[i]))
     }
   }
 
   first = late.min_by(each => each.tap.at) else return charges.full_fares(week)
-  at_deadline = charges.by_tariff(tariff, known, agreed)
+  at_deadline = priced_with(tariff, known, agreed, by_tap)
   shares = deadlines.carried_over(at_deadline, week)
   changed = first_changed(tariff, week, at_deadline, first, late) else week.size
   List.filled_by(week.size, i => {

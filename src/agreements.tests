@@ -257,3 +257,34 @@ test "an overdue transfer that's waived doesn't fill an agreed journey's cap" {
   late = uploaded(bus("4 08:00") + tram("4 08:20", "Airport"), "20 12:00")
   expect amounts(run(agree(week, 2, 400), late)) == [(200, 0, 275), (450, 0, 0), (400, 50, 0)]
 }
+
+fn older_ride() -> List<Upload> { uploaded(bus("12 08:00"), "13 12:00") }
+
+test "what's waived when a straggler ends an agreement isn't collected by an older upload" {
+  lone_taps =
+    settled([([on("11 03:40", "Market")], 500), ([on("11 04:20", "Station", "tram")], 500)])
+  first = run(agree(lone_taps, 1, 0), uploaded([off("11 04:05", "Station")], "16 12:00"))
+  expect first.adjustment == -300
+
+  second = run(first.account(), uploaded([off("11 04:30", "Airport", "tram")], "17 12:00"))
+  expect amounts(second) == [(200, 0, 275)]
+  expect outcome(run(second.account(), older_ride())) == (200, [200, 200])
+}
+
+test "a timely tap that ends an agreement near a straggler is charged for in its own run" {
+  account = run(settled([]), uploaded([on("11 03:25", "Market")], "25 12:00")).account()
+  taps_off = uploaded([off("11 03:45", "Station")], "13 12:00")
+    + uploaded([off("11 04:08", "Airport")], "17 12:00")
+  second = run(account, taps_off)
+  expect outcome(second).1 == [200, 500]
+
+  third = run(agree(second.account(), 0, 0), uploaded([on("11 03:48", "Airport")], "13 12:00"))
+  expect outcome(third) == (-100, [400]) and not third.after[0].agreed
+  expect run(third.account(), older_ride()).adjustment == 200
+}
+
+test "a timely tap that splits an agreed journey leaves it priced like any other" {
+  lifted = after_overdue(settled([(lone_tap(4), 500)]), bus("4 08:00"))
+  stray = next_day([on("4 08:05", "Market", "ferry")])
+  expect outcome(run(each(lifted, agree(lifted, 0, 0)), stray)).1 == [200, 500, 0]
+}

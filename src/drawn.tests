@@ -1,6 +1,7 @@
 // Runs the library on made-up tariffs and travel, against the model and the rules in NOTES.md.
 import random
 import ../fares { Account, SettledJourney, Tap, Tariff, Upload }
+import ./cases { agree }
 import ./helpers { in_time, january, off, on, sample_rules, sample_tariff, settled, uploaded }
 import ./made_up
 import ./model { Paid, total }
@@ -450,6 +451,72 @@ test "after any runs of drawn travel, an unrelated old upload raises no journey"
   for i, journey in run(rules, account, old_file()).journeys[1..] {
     expect journey.charged <= account.journeys[i].charged
   }
+}
+
+test "nor does it after appeals, whichever taps have ended them" (seed: u64) {
+  set_time_limit(120s)
+  var rng = random.new(seed)
+  city = made_up.city(edit rng)
+  rules = sample_tariff(city.rules)
+  for _ in 0..10 {
+    var account = no_travel()
+    for batch in made_up.runs(edit rng, city) {
+      made_up.appeals(edit rng, edit account.journeys)
+      account = run(rules, account, batch)
+    }
+
+    for i, journey in run(rules, account, old_file()).journeys[1..] {
+      expect journey.charged <= account.journeys[i].charged
+    }
+  }
+}
+
+test "nor after stragglers finish the trips around a week's end, whichever journey was agreed" {
+  set_time_limit(120s)
+  taps = [
+    off("11 04:05", "d"),
+    off("11 04:10"),
+    on("11 04:20", "b", "tram"),
+    off("11 04:30", "d", "tram"),
+  ]
+  var runs = List.filled(4, List<Upload>())
+  for tap in taps {
+    at = each(0..4)  // The last run is never made.
+    runs[at].extend(uploaded([tap], if at == 0 { in_time } else { "16 12:00" }))
+  }
+
+  rules = sample_tariff()
+  var account = settled([([on("11 03:40")], 500)])
+  (appeal_after, position) = (each(0..2), each(0..4))
+  for i, batch in runs[..3] {
+    account = run(rules, account, batch)
+    if i == appeal_after and position < account.journeys.size {
+      account = agree(account, position, 0)
+    }
+  }
+
+  expect charges_in(run(rules, account, old_file()))[1..] == charges_in(account)
+}
+
+test "a timely tap that ends an agreement leaves every charge as if there had been none" {
+  set_time_limit(120s)
+  var taps: List<Tap> = [
+    on("11 03:25"),
+    off("11 03:45", each("b", "d")),
+    on(each("11 03:35", "11 03:48"), "b", "tram"),
+    off(each("11 03:58", "11 04:08"), "d", "tram"),
+  ]
+  last = uploaded([taps.remove(each(0..4))], in_time)
+  rules = sample_tariff()
+  var account = no_travel()
+  for tap in taps {
+    account = run(rules, account, uploaded([tap], each(in_time, "16 12:00")))
+  }
+
+  at = each(0..account.journeys.size)
+  agreed = agree(account, at, each(0, account.journeys[at].charged / 2))
+  after = run(rules, agreed, last).journeys
+  expect after.any(each => each.agreed) or after == run(rules, account, last).journeys
 }
 
 // With the slack, a late tap off can finish a trip that comes before another of the same week.

@@ -82,9 +82,11 @@ There are none.
   at its price at the deadline.
 - An account without `stragglers` has none, so it doesn't know of a waiver from before that field.
 - A journey that overdue taps have lowered, or a penalty that a straggler could have lifted, rises
-  again only if it gains a tap that beat its deadline. Neither that nor any other journey near an
-  earlier run's straggler rises for a trip whose taps all missed the deadline. So such a
-  journey can stay below its price at the deadline, but is never waived below what was settled.
+  again only if it gains a tap that beat its deadline. So does a journey with a waiver, if a
+  straggler finished one of its trips. None of those, nor any other journey near an earlier run's
+  straggler, rises for a trip whose taps all missed the deadline. So such a journey can stay below
+  its price at the deadline, but is never waived below what was settled.
+- If a timely tap ends the agreement for such a journey, it goes by what it cost before the mark.
 - A timely trip that joins a journey that late taps have lowered is charged for.
 - An overcharge is refunded before overdue taps count, so their fares can't take its place.
 - An overdue tap leaves a rebuilt journey costing at most the earlier journeys whose first taps it

@@ -137,8 +137,10 @@ fn missed_by(tariff: Tariff, account: Account, batch: Batch) -> Missed {
     if result.stragglers.is_empty() {
       result.agreed.is_empty()
     } else {
-      others = deadlines.history_of(tariff, account).without_overdue
-      late_agreements.at_deadline(tariff, others, batch.timely, result.stragglers) returns marked
+      deadlines.before_timely(tariff, account, batch.timely, result.stragglers) returns others
+        and late_agreements.at_deadline(
+          tariff, others, batch.timely, result.stragglers,
+        ) returns marked
         and result.agreed == (account.lapsed_agreements else []) + marked
     }
   }
@@ -147,12 +149,7 @@ fn missed_by(tariff: Tariff, account: Account, batch: Batch) -> Missed {
   stragglers = account.stragglers + batch.timing.stragglers(tariff)
   if stragglers.is_empty() { return Missed { overdue, stragglers } }
 
-  others: [SettledJourney] = if account.overdue_taps.is_empty() {
-    account.journeys
-  } else {
-    deadlines.without_overdue(tariff, account)
-  }
-
+  others = deadlines.before_timely(tariff, account, batch.timely, stragglers)
   marked = late_agreements.at_deadline(tariff, others, batch.timely, stragglers)
   Missed { overdue, stragglers, agreed: (account.lapsed_agreements else []) + marked }
 }
@@ -180,7 +177,7 @@ fn lapsed_by(tariff: Tariff, account: Account, batch: Batch, missed: Missed) -> 
     if missed.agreed.is_empty() or batch.timely.is_empty() {
       result == account.lapsed_agreements
     } else {
-      deadlines.without_overdue(tariff, account) returns others
+      deadlines.before_timely(tariff, account, batch.timely, missed.stragglers) returns others
         and late_agreements.lapsed(
           tariff, account.lapsed_agreements, others, batch.timely, missed,
         ) returns all
@@ -190,7 +187,7 @@ fn lapsed_by(tariff: Tariff, account: Account, batch: Batch, missed: Missed) -> 
 
   if missed.agreed.is_empty() or batch.timely.is_empty() { return account.lapsed_agreements }
 
-  others = deadlines.without_overdue(tariff, account)
+  others = deadlines.before_timely(tariff, account, batch.timely, missed.stragglers)
   late_agreements.lapsed(tariff, account.lapsed_agreements, others, batch.timely, missed)
 }
 

@@ -303,7 +303,7 @@ pub fn lower_of(limits: [Cents], others: [Cents]) -> List<Cents> {
 }
 
 // Returns the journeys that the new taps make, each knowing what its late taps mustn't count for.
-fn rebuild(
+pub fn rebuild(
   tariff: Tariff,
   settled: [SettledJourney],
   new_taps: [Tap],
@@ -311,7 +311,7 @@ fn rebuild(
 ) -> List<Journey> {
   marked = agreements.with_new_taps(tariff, settled, new_taps)
   var rebuilt = payable.set_aside(tariff, marked, missed.overdue)
-  if missed.agreed.is_empty() { return rebuilt }
+  if missed.stragglers.is_empty() or not settled.any(each => each.agreed) { return rebuilt }
 
   for i, most in week_ends.limits(tariff, rebuilt, Missed { ..missed, agreed: [] }) {
     rebuilt[i].unmarked_limit = most
@@ -397,6 +397,22 @@ pub fn without_overdue(tariff: Tariff, account: Account) -> List<SettledJourney>
   late_agreements.with_edits(account, current)
 }
 
+// Returns the journeys that a run's timely taps would be added to, if every overdue tap were lost.
+pub fn before_timely(
+  tariff: Tariff,
+  account: Account,
+  timely: [Tap],
+  stragglers: [Arrival],
+) -> List<SettledJourney> {
+  late_agreements.without_ended(
+    tariff,
+    account,
+    without_overdue(tariff, account),
+    timely,
+    stragglers,
+  )
+}
+
 // Returns the journeys as they'd be settled after this run, if every overdue tap had been lost.
 inline fn if_overdue_lost(
   tariff: Tariff,
@@ -407,8 +423,9 @@ inline fn if_overdue_lost(
 ) -> List<SettledJourney> {
   if batch.timely.is_empty() { return before }
 
-  changed = late_agreements.without_ended(tariff, account, before, batch.timely, missed.stragglers)
-  past = history_if_lost(account, changed else before)
+  start =
+    late_agreements.without_ended(tariff, account, copy before, batch.timely, missed.stragglers)
+  past = history_if_lost(account, start)
   others = Missed { ..missed, overdue: [] }
   charges.settle(add_timely(tariff, past, batch.timely, batch.timing.first, others, none))
 }
@@ -490,34 +507,15 @@ pub fn apply(
   }
 
   claim if succeeds and result.1 is some(if_lost) {
-    before = history_of(tariff, account).without_overdue
     others = Missed { ..missed, overdue: [] }
-    if batch.timely.is_empty() {
-      if_lost == before
-    } else {
-      late_agreements.without_ended(
-        tariff, account, before, batch.timely, missed.stragglers,
-      ) returns changed
-        and add_timely(
-          tariff,
-          history_if_lost(account, changed else before),
-          batch.timely,
-          batch.timing.first,
-          others,
-          none,
-        ) returns after
-        and if_lost == charges.settle(after)
-    }
-  }
-
-  claim if succeeds
-      and result.1 is some(if_lost)
-      and not batch.timely.is_empty()
-      and not late_agreements.has_late_agreement(account) {
-    past = history_if_lost(account, history_of(tariff, account).without_overdue)
-    others = Missed { ..missed, overdue: [] }
-    add_timely(tariff, past, batch.timely, batch.timing.first, others, none) returns after
-      and if_lost == charges.settle(after)
+    before_timely(tariff, account, batch.timely, missed.stragglers) returns before
+      and if batch.timely.is_empty() {
+        if_lost == before
+      } else {
+        past = history_if_lost(account, before)
+        add_timely(tariff, past, batch.timely, batch.timing.first, others, none) returns after
+          and if_lost == charges.settle(after)
+      }
   }
 
   claim if succeeds and result.1 is none {

@@ -48,23 +48,25 @@ pub fn with_overdue_taps(settled: [SettledJourney], overdue: [Tap]) -> List<Agre
 }
 
 // A tap that beat its deadline may end such an agreement, and yet change none of the journeys
-// without overdue taps. If so, this returns those with its marks taken off.
+// without overdue taps. So this takes its marks off those.
 pub fn without_ended(
   tariff: Tariff,
   account: Account,
-  others: [SettledJourney],
+  take others: List<SettledJourney>,
   timely: [Tap],
   stragglers: [Arrival],
-) -> List<SettledJourney>? {
+) -> List<SettledJourney> {
   claim if trips.has_stops(tariff.rules, taps_in(account.journeys) + timely) { succeeds }
-  claim if not has_late_agreement(account) { succeeds and result is none }
+  claim if timely.is_empty() or not has_late_agreement(account) {
+    succeeds and result == old others
+  }
 
   agreed = with_overdue_taps(account.journeys, account.overdue_taps)
-  if agreed.is_empty() { return none }
+  if timely.is_empty() or agreed.is_empty() { return others }
 
   late = too_late(tariff, agreed, stragglers)
   ended = Set.of(ended_by(tariff, account.journeys, timely.filter(tap => not late.has(tap))))
-  if ended.is_empty() { none } else { unmarked(agreed.filter(each => ended.has(each)), others) }
+  unmarked(agreed.filter(each => ended.has(each)), others)
 }
 
 // Returns what's agreed for the journeys as they were at their deadlines. Stragglers may have

@@ -1,7 +1,8 @@
 // A journey that late taps have lowered costs less than it would without them. So the ceilings
 // leave room to collect what was waived on it, when an older upload opens its week again.
 import ./accounts { Arrival, SettledJourney, charged_for }
-import ./charges
+import ./agreements
+import ./charges { Charge }
 import ./deadlines { carried_over }
 import ./journeys { Journey }
 import ./late_agreements { is_agreed_late }
@@ -33,12 +34,98 @@ pub spec fn stays_lowered(
   late = week_ends.late_taps(tariff, rebuilt, missed)
   paid <= cents
     and (paid < charged_for(past.without_overdue, journey.taps)
-      or past.settled.any(
-        each => is_agreed_late(each, missed.overdue) and each.taps.any(tap => journey.taps.has(tap))
-      )
+      or was_lowered_unmarked(tariff, past, missed, journey, cents)
       or week_ends.has_straggler(tariff, journey, past.stragglers))
     and (journey.taps.all(tap => accounts.taps_in(past.settled).has(tap) or late.has(tap))
       or (journey.transfers > 0 and journeys.has_late_trip(journey, late)))
+}
+
+// This run has ended an agreement for a journey with overdue taps. With what was forgiven added
+// back, they had lowered it, and this is no less than it cost then.
+spec fn was_lowered_unmarked(
+  tariff: Tariff,
+  past: History,
+  missed: Missed,
+  journey: Journey,
+  cents: Int,
+) -> Bool {
+  journey.agreed_charge is none
+    and past.settled.any(
+      each => is_agreed_late(each, missed.overdue) and each.taps.any(tap => journey.taps.has(tap))
+    )
+    and unforgiven(tariff, past.settled, missed) returns paid
+    and unforgiven(tariff, past.without_overdue, missed) returns if_lost
+    and charged_for(paid, journey.taps) <= cents
+    and charged_for(paid, journey.taps) < charged_for(if_lost, journey.taps)
+}
+
+// Prices the settled journeys again, to see what had been forgiven or waived.
+fn as_settled(tariff: Tariff, settled: [SettledJourney], missed: Missed) -> List<Charge> {
+  claim if trips.has_stops(tariff.rules, accounts.taps_in(settled)) { succeeds }
+
+  made = deadlines.rebuild(tariff, settled, [], missed)
+  charges.charge(tariff, made, carried_over(settled, made))
+}
+
+// Returns the journeys at what counts as paid for them.
+fn unforgiven(tariff: Tariff, settled: [SettledJourney], missed: Missed) -> List<SettledJourney> {
+  claim if trips.has_stops(tariff.rules, accounts.taps_in(settled)) { succeeds }
+
+  as_settled(tariff, settled, missed)
+    .map(each => SettledJourney { taps: each.journey.taps, charged: each.counted })
+}
+
+// What a journey was paid before this run, and whether overdue taps had lowered it.
+data Standing { paid: Cents, is_lowered: Bool }
+
+// An agreement lowers both lists alike. So once it ends, its journey goes by what it would have
+// cost.
+fn standings(tariff: Tariff, past: History, missed: Missed, rebuilt: [Journey]) -> List<Standing> {
+  (paid, if_lost) =
+    (carried_over(past.settled, rebuilt), carried_over(past.without_overdue, rebuilt))
+  plain =
+    List.filled_by(rebuilt.size, i => Standing { paid: paid[i], is_lowered: paid[i] < if_lost[i] })
+  marked = Set.of(agreements.marked_in(past.settled).flat_map(each => each.taps))
+  if not rebuilt.any(journey => has_lost_mark(journey, marked)) { return plain }
+
+  agreed_late = late_agreements.with_overdue_taps(past.settled, missed.overdue)
+  marked_late = Set.of(agreed_late.flat_map(each => each.taps))
+  in_full = carried_over(unforgiven(tariff, past.settled, missed), rebuilt)
+  in_full_if_lost = carried_over(unforgiven(tariff, past.without_overdue, missed), rebuilt)
+  List.filled_by(rebuilt.size, i => {
+    if not has_lost_mark(rebuilt[i], marked) { return plain[i] }
+    is_hidden = has_lost_mark(rebuilt[i], marked_late) and in_full[i] < in_full_if_lost[i]
+    Standing { paid: max(paid[i], in_full[i]), is_lowered: plain[i].is_lowered or is_hidden }
+  })
+}
+
+fn has_lost_mark(journey: Journey, marked: Set<Tap>) -> Bool {
+  journey.agreed_charge is none and journey.taps.any(tap => marked.has(tap))
+}
+
+// A straggler that finishes a trip lifts a penalty, which is still in the price at the deadline. So
+// that price doesn't keep such a journey's waiver. This returns the taps of those that have one.
+fn waived_since_lifted(tariff: Tariff, past: History, missed: Missed) -> Set<Tap> {
+  claim if trips.has_stops(tariff.rules, accounts.taps_in(past.settled)) { succeeds }
+
+  if past.stragglers.is_empty() { return Set() }
+
+  waived = as_settled(tariff, past.settled, missed)
+    .filter(each => each.counted < each.collectable)
+    .map(each => each.journey)
+  late = Set.of(week_ends.straggling_taps(tariff, waived, past.stragglers))
+  Set.of(waived.filter(journey => has_half_trip(journey, late)).flat_map(journey => journey.taps))
+}
+
+fn has_half_trip(journey: Journey, late: Set<Tap>) -> Bool {
+  var from = 0
+  for leg in journey.legs {
+    count = journey.taps[from..from + leg.tap_count].count(tap => late.has(tap))
+    if 0 < count < leg.tap_count { return true }
+    from += leg.tap_count
+  }
+
+  false
 }
 
 // Returns the most that each journey may be charged, now that the timely taps have rebuilt it.
@@ -62,26 +149,15 @@ pub fn limits(
     }
   }
 
-  paid = carried_over(past.settled, rebuilt)
-  if_lost = carried_over(past.without_overdue, rebuilt)
+  before = standings(tariff, past, missed, rebuilt)
   are_reached = week_ends.are_reached(tariff, rebuilt, past.stragglers)
-
-  // An agreement lowers both lists alike, which hides what its overdue taps had taken off.
-  agreed = late_agreements.with_overdue_taps(past.settled, missed.overdue)
-  agreed_taps = Set.of(agreed.flat_map(each => each.taps))
-
+  waived = waived_since_lifted(tariff, past, missed)
   straggling = week_ends.straggling_taps(tariff, rebuilt, missed.stragglers)
   late = missed.overdue + straggling
   in_time = Set.of(timely).difference(Set.of(late))
 
   spec all_late = week_ends.late_taps(tariff, rebuilt, missed)
   prove every tap in late { all_late.has(tap) }
-  prove every tap: Tap {
-    if agreed_taps.has(tap) {
-      past.settled.any(each => is_agreed_late(each, missed.overdue) and each.taps.has(tap))
-    }
-  }
-
   prove every journey in rebuilt {
     every tap in journey.taps {
       in_time.has(tap) or accounts.taps_in(past.settled).has(tap) or all_late.has(tap)
@@ -89,14 +165,13 @@ pub fn limits(
   }
 
   are_lowered = List.filled_by(rebuilt.size, i => {
-    paid[i] < if_lost[i]
-      or rebuilt[i].taps.any(tap => agreed_taps.has(tap))
-      or (are_reached[i] and rebuilt[i].outcome is not :complete)
+    is_lifted = rebuilt[i].outcome is not :complete or rebuilt[i].taps.any(tap => waived.has(tap))
+    before[i].is_lowered or (are_reached[i] and is_lifted)
   })
 
   held: List<Cents> = List.filled_by(rebuilt.size, i => {
     stays = are_lowered[i] and not rebuilt[i].taps.any(tap => in_time.has(tap))
-    if stays { paid[i] } else { rebuilt[i].fare }
+    if stays { before[i].paid } else { rebuilt[i].fare }
   })
 
   if straggling.is_empty() { return held }
@@ -107,7 +182,7 @@ pub fn limits(
   List.filled_by(rebuilt.size, i => {
     has_late_transfer = rebuilt[i].transfers > 0 and on_time[i].payable is not none
     if has_late_transfer and (are_lowered[i] or are_reached[i]) {
-      max(paid[i], other_trips[i].charged)
+      max(before[i].paid, other_trips[i].charged)
     } else {
       held[i]
     }

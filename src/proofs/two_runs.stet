@@ -26,14 +26,6 @@ proof fn same_if_lost(
       if kept is some(journeys) { journeys == next } else { after == in_time }
     }
   }
-
-  prove deadlines.history_of(tariff, account).without_overdue == if_lost.journeys
-
-  if late_agreements.without_ended(
-    tariff, account, if_lost.journeys, batch.timely, missed.stragglers,
-  ) returns changed {
-    prove changed is none
-  }
 }
 
 proof fn record_is_kept(

@@ -160,8 +160,7 @@ pub spec fn due(made: Charge) -> Int {
   if made.agreed { made.charged + made.waived } else { made.collectable }
 }
 
-// What's charged counts as paid, and so does what's forgiven, unless an overdue trip or a straggler
-// added it.
+// What's charged counts as paid, and so does what's forgiven, unless it's what late taps added.
 spec fn counts_what_is_paid(tariff: Tariff, earlier: [Charge], made: Charge) -> Bool {
   unmarked = min(made.collectable, made.journey.unmarked_limit else made.collectable)
   made.counted == max(made.charged, min(made.charged + made.forgiven, unmarked))

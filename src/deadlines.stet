@@ -253,7 +253,7 @@ fn recharge(
     }
   }
 
-  rebuilt = rebuild(tariff, past.settled, new_taps, missed)
+  rebuilt = rebuild(tariff, past.settled, new_taps, missed, ceiling)
   limits = limits_for(tariff, past.settled, rebuilt, first_timely, missed, ceiling, second_ceiling)
   after = charges.charge(tariff, rebuilt, limits)
   proof flat_map_same(after, made => made.journey.taps, rebuilt, journey => journey.taps)
@@ -285,7 +285,7 @@ fn add_timely(
     }
   }
 
-  rebuilt = rebuild(tariff, past.settled, timely, missed)
+  rebuilt = rebuild(tariff, past.settled, timely, missed, ceiling)
   var limits = limits_for(tariff, past.settled, rebuilt, first_timely, missed, ceiling, none)
   if not missed.overdue.is_empty() or not past.stragglers.is_empty() {
     limits = lower_of(limits, waivers.limits(tariff, past, timely, missed, rebuilt, limits))
@@ -308,16 +308,30 @@ pub fn rebuild(
   settled: [SettledJourney],
   new_taps: [Tap],
   missed: Missed,
+  if_lost: [SettledJourney]?,
 ) -> List<Journey> {
   marked = agreements.with_new_taps(tariff, settled, new_taps)
   var rebuilt = payable.set_aside(tariff, marked, missed.overdue)
-  if missed.stragglers.is_empty() or not settled.any(each => each.agreed) { return rebuilt }
+  if missed.stragglers.is_empty() and if_lost is none { return rebuilt }
+  if rebuilt.all(journey => journey.agreed_charge is none) { return rebuilt }
 
-  for i, most in week_ends.limits(tariff, rebuilt, Missed { ..missed, agreed: [] }) {
+  for i, most in unmarked_limits(tariff, rebuilt, missed, if_lost) {
     rebuilt[i].unmarked_limit = most
   }
 
   rebuilt
+}
+
+// Returns what late taps would hold each journey to, if the office had agreed nothing.
+fn unmarked_limits(
+  tariff: Tariff,
+  rebuilt: [Journey],
+  missed: Missed,
+  if_lost: [SettledJourney]?,
+) -> List<Cents> {
+  at_deadline = week_ends.limits(tariff, rebuilt, Missed { ..missed, agreed: [] })
+  others = if_lost else return at_deadline
+  lower_of(at_deadline, carried_over(waivers.unforgiven(tariff, others, missed, none), rebuilt))
 }
 
 fn limits_for(

@@ -107,3 +107,11 @@ test "a straggling transfer that was paid for still counts once it's forgiven" {
   expect outcome(made).1 == [475, 450, 300, 0]
   expect run(agree(made.account(), 0, 0), next_day(bus("15 08:00"))).adjustment == 0
 }
+
+test "agreeing a second half that's free doesn't make its waived fare count" {
+  week =
+    settled([(bus("4 08:30", "Airport") + tram("4 09:20", "Airport"), 475), (to_airport([5]), 450)])
+  split = run(week, uploaded(bus("4 08:00"), "20 12:00"))
+  expect outcome(split).1 == [450, 0, 450]
+  expect run(agree(split.account(), 1, 0), next_day(bus("12 08:00"))).adjustment == 200
+}

@@ -26,7 +26,7 @@ pub data Journey {
   legs: List<Leg> = [],
   agreed_charge: Cents? = none,   // if the office has agreed one for just these taps
   payable: Payable? = none,       // if any of its trips is known only from overdue taps
-  unmarked_limit: Cents? = none,  // what stragglers would hold it to, if nothing were agreed
+  unmarked_limit: Cents? = none,  // what late taps would hold it to, if nothing were agreed
 }
 
 Journey is Json {

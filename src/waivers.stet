@@ -53,25 +53,35 @@ spec fn was_lowered_unmarked(
     and past.settled.any(
       each => is_agreed_late(each, missed.overdue) and each.taps.any(tap => journey.taps.has(tap))
     )
-    and unforgiven(tariff, past.settled, missed) returns paid
-    and unforgiven(tariff, past.without_overdue, missed) returns if_lost
+    and unforgiven(tariff, past.settled, missed, past.without_overdue) returns paid
+    and unforgiven(tariff, past.without_overdue, missed, none) returns if_lost
     and charged_for(paid, journey.taps) <= cents
     and charged_for(paid, journey.taps) < charged_for(if_lost, journey.taps)
 }
 
 // Prices the settled journeys again, to see what had been forgiven or waived.
-fn as_settled(tariff: Tariff, settled: [SettledJourney], missed: Missed) -> List<Charge> {
+fn as_settled(
+  tariff: Tariff,
+  settled: [SettledJourney],
+  missed: Missed,
+  if_lost: [SettledJourney]?,
+) -> List<Charge> {
   claim if trips.has_stops(tariff.rules, accounts.taps_in(settled)) { succeeds }
 
-  made = deadlines.rebuild(tariff, settled, [], missed)
+  made = deadlines.rebuild(tariff, settled, [], missed, if_lost)
   charges.charge(tariff, made, carried_over(settled, made))
 }
 
 // Returns the journeys at what counts as paid for them.
-fn unforgiven(tariff: Tariff, settled: [SettledJourney], missed: Missed) -> List<SettledJourney> {
+pub fn unforgiven(
+  tariff: Tariff,
+  settled: [SettledJourney],
+  missed: Missed,
+  if_lost: [SettledJourney]?,
+) -> List<SettledJourney> {
   claim if trips.has_stops(tariff.rules, accounts.taps_in(settled)) { succeeds }
 
-  as_settled(tariff, settled, missed)
+  as_settled(tariff, settled, missed, if_lost)
     .map(each => SettledJourney { taps: each.journey.taps, charged: each.counted })
 }
 
@@ -90,8 +100,8 @@ fn standings(tariff: Tariff, past: History, missed: Missed, rebuilt: [Journey]) 
 
   agreed_late = late_agreements.with_overdue_taps(past.settled, missed.overdue)
   marked_late = Set.of(agreed_late.flat_map(each => each.taps))
-  in_full = carried_over(unforgiven(tariff, past.settled, missed), rebuilt)
-  in_full_if_lost = carried_over(unforgiven(tariff, past.without_overdue, missed), rebuilt)
+  in_full = carried_over(unforgiven(tariff, past.settled, missed, past.without_overdue), rebuilt)
+  in_full_if_lost = carried_over(unforgiven(tariff, past.without_overdue, missed, none), rebuilt)
   List.filled_by(rebuilt.size, i => {
     if not has_lost_mark(rebuilt[i], marked) { return plain[i] }
     is_hidden = has_lost_mark(rebuilt[i], marked_late) and in_full[i] < in_full_if_lost[i]
@@ -110,7 +120,7 @@ fn waived_since_lifted(tariff: Tariff, past: History, missed: Missed) -> Set<Tap
 
   if past.stragglers.is_empty() { return Set() }
 
-  waived = as_settled(tariff, past.settled, missed)
+  waived = as_settled(tariff, past.settled, missed, none)
     .filter(each => each.counted < each.collectable)
     .map(each => each.journey)
   late = Set.of(week_ends.straggling_taps(tariff, waived, past.stragglers))

@@ -331,6 +331,13 @@ fn unmarked_limits(
 ) -> List<Cents> {
   at_deadline = week_ends.limits(tariff, rebuilt, Missed { ..missed, agreed: [] })
   others = if_lost else return at_deadline
+
+  // Pricing them again is slow, and overdue taps have seldom changed an agreed journey.
+  unchanged = Set.of(others.map(journey => journey.taps))
+  if rebuilt.all(each => each.agreed_charge is none or unchanged.has(each.taps)) {
+    return at_deadline
+  }
+
   lower_of(at_deadline, carried_over(waivers.unforgiven(tariff, others, missed, none), rebuilt))
 }
 

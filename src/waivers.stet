@@ -89,14 +89,25 @@ pub fn unforgiven(
 data Standing { paid: Cents, is_lowered: Bool }
 
 // An agreement lowers both lists alike. So once it ends, its journey goes by what it would have
-// cost.
-fn standings(tariff: Tariff, past: History, missed: Missed, rebuilt: [Journey]) -> List<Standing> {
+// cost. That's slow to work out, and doesn't matter for one with a tap that's `charged_anyway`.
+fn standings(
+  tariff: Tariff,
+  past: History,
+  missed: Missed,
+  rebuilt: [Journey],
+  charged_anyway: Set<Tap>,
+) -> List<Standing> {
   (paid, if_lost) =
     (carried_over(past.settled, rebuilt), carried_over(past.without_overdue, rebuilt))
   plain =
     List.filled_by(rebuilt.size, i => Standing { paid: paid[i], is_lowered: paid[i] < if_lost[i] })
   marked = Set.of(agreements.marked_in(past.settled).flat_map(each => each.taps))
-  if not rebuilt.any(journey => has_lost_mark(journey, marked)) { return plain }
+  if not rebuilt.any(
+    journey => has_lost_mark(journey, marked)
+      and not journey.taps.any(tap => charged_anyway.has(tap))
+  ) {
+    return plain
+  }
 
   agreed_late = late_agreements.with_overdue_taps(past.settled, missed.overdue)
   marked_late = Set.of(agreed_late.flat_map(each => each.taps))
@@ -115,16 +126,21 @@ fn has_lost_mark(journey: Journey, marked: Set<Tap>) -> Bool {
 
 // A straggler that finishes a trip lifts a penalty, which is still in the price at the deadline. So
 // that price doesn't keep such a journey's waiver. This returns the taps of those that have one.
-fn waived_since_lifted(tariff: Tariff, past: History, missed: Missed) -> Set<Tap> {
+fn waived_since_lifted(
+  tariff: Tariff,
+  past: History,
+  missed: Missed,
+  rebuilt: [Journey],
+) -> Set<Tap> {
   claim if trips.has_stops(tariff.rules, accounts.taps_in(past.settled)) { succeeds }
 
-  if past.stragglers.is_empty() { return Set() }
+  late = Set.of(week_ends.straggling_taps(tariff, rebuilt, past.stragglers))
+  lifted = rebuilt.filter(journey => has_half_trip(journey, late)).flat_map(journey => journey.taps)
+  if lifted.is_empty() { return Set() }
 
-  waived = as_settled(tariff, past.settled, missed, none)
-    .filter(each => each.counted < each.collectable)
-    .map(each => each.journey)
-  late = Set.of(week_ends.straggling_taps(tariff, waived, past.stragglers))
-  Set.of(waived.filter(journey => has_half_trip(journey, late)).flat_map(journey => journey.taps))
+  waived =
+    as_settled(tariff, past.settled, missed, none).filter(each => each.counted < each.collectable)
+  Set.of(lifted).intersection(Set.of(waived.flat_map(each => each.journey.taps)))
 }
 
 fn has_half_trip(journey: Journey, late: Set<Tap>) -> Bool {
@@ -159,12 +175,13 @@ pub fn limits(
     }
   }
 
-  before = standings(tariff, past, missed, rebuilt)
   are_reached = week_ends.are_reached(tariff, rebuilt, past.stragglers)
-  waived = waived_since_lifted(tariff, past, missed)
+  waived = waived_since_lifted(tariff, past, missed, rebuilt)
   straggling = week_ends.straggling_taps(tariff, rebuilt, missed.stragglers)
   late = missed.overdue + straggling
   in_time = Set.of(timely).difference(Set.of(late))
+  before =
+    standings(tariff, past, missed, rebuilt, if straggling.is_empty() { in_time } else { Set() })
 
   spec all_late = week_ends.late_taps(tariff, rebuilt, missed)
   prove every tap in late { all_late.has(tap) }

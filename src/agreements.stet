@@ -40,7 +40,9 @@ fn charge_for(by_taps: Index, taps: [Tap]) -> Cents? { by_taps.get(trips.by_time
 pub fn rebuild(tariff: Tariff, taps: [Tap], agreed: Index) -> List<Journey> {
   claim if trips.has_stops(tariff.rules, taps) { succeeds }
   claim if succeeds {
-    every journey in result { has_right_fare(tariff, journey) }
+    every journey in result {
+      has_right_fare(tariff, journey) and journey.unmarked_limit is none
+    }
   }
 
   claim if succeeds {
@@ -79,7 +81,9 @@ pub fn with_new_taps(tariff: Tariff, settled: [SettledJourney], new_taps: [Tap])
   spec taps = accounts.taps_in(settled) + new_taps
   claim if trips.has_stops(tariff.rules, taps) { succeeds }
   claim if succeeds {
-    every journey in result { has_right_fare(tariff, journey) }
+    every journey in result {
+      has_right_fare(tariff, journey) and journey.unmarked_limit is none
+    }
   }
 
   claim if succeeds {

@@ -10,6 +10,7 @@ import ./late_agreements
 import ./promises { is_new, is_overdue }
 import ./tariff { Cents, Tariff }
 import ./trips { Name, Tap }
+import ./waivers
 import ./week_ends { Missed }
 
 pub data Correction is Json {
@@ -41,6 +42,10 @@ pub fn correct_rider(tariff: Tariff, account: Account, uploads: [Upload]) -> Cor
   claim if succeeds and result is some(made) { promises.places_each_tap(account, uploads, made) }
   claim if succeeds and result is some(made) { charges.follow_tariff(tariff, made.after) }
   claim if succeeds and result is some(made) { promises.keeps_agreements(account, made.after) }
+  claim if succeeds and result is some(made) {
+    promises.allows_for_late_taps(tariff, made.after, made.overdue_taps, made.stragglers)
+  }
+
   claim if succeeds and result is some(made) {
     promises.keeps_deadlines(tariff, account, uploads, made)
   }
@@ -102,6 +107,33 @@ pub fn correct_rider(tariff: Tariff, account: Account, uploads: [Upload]) -> Cor
   proof stragglers_are_new(tariff, account, uploads, arrivals, batch)
 
   proof within_fares(tariff, after)
+  prove agreed_at_deadline(tariff, account, uploads) == missed.agreed
+  prove if batch.overdue.is_empty() {
+    earlier = Missed {
+      overdue: account.overdue_taps,
+      stragglers: missed.stragglers,
+      agreed: missed.agreed,
+    }
+
+    rebuilt = charges.journeys_of(after)
+    every each in after {
+      each.charged == charges.due(each)
+        or (not deadlines.is_open(tariff, each.journey, batch.timing.first)
+          and each.charged == accounts.charged_for(account.journeys, each.journey.taps))
+        or week_ends.is_price_at_deadline(tariff, rebuilt, earlier, each.journey, each.charged)
+        or waivers.stays_lowered(
+          tariff,
+          deadlines.history_of(tariff, account),
+          earlier,
+          rebuilt,
+          each.journey,
+          each.charged,
+        )
+        or (without_overdue is some(if_lost)
+          and each.charged == accounts.charged_for(if_lost, each.journey.taps))
+    }
+  }
+
   prove every each: Arrival {
     missed.stragglers.has(each)
       == (account.stragglers.has(each) or promises.is_new_straggler(tariff, account, uploads, each))
@@ -125,6 +157,24 @@ fn arrivals_of(account: Account, uploads: [Upload]) -> Map<Tap, Moment> {
   accounts.new_taps(account.taps(), uploads)
 }
 
+fn all_stragglers(tariff: Tariff, account: Account, batch: Batch) -> List<Arrival> {
+  account.stragglers + batch.timing.stragglers(tariff)
+}
+
+spec fn start_if_lost(
+  tariff: Tariff,
+  account: Account,
+  batch: Batch,
+  missed: Missed,
+) -> List<SettledJourney> {
+  if not account.overdue_taps.is_empty()
+      and deadlines.before_timely(tariff, account, batch.timely, missed.stragglers) returns others {
+    return others
+  }
+
+  account.journeys
+}
+
 fn missed_by(tariff: Tariff, account: Account, batch: Batch) -> Missed {
   claim if trips.has_stops(tariff.rules, taps_in(account.journeys) + batch.timely) { succeeds }
   claim if succeeds { deadlines.are_all_overdue(account, batch, result.overdue) }
@@ -137,16 +187,14 @@ fn missed_by(tariff: Tariff, account: Account, batch: Batch) -> Missed {
     if result.stragglers.is_empty() {
       result.agreed.is_empty()
     } else {
-      deadlines.before_timely(tariff, account, batch.timely, result.stragglers) returns others
-        and late_agreements.at_deadline(
-          tariff, others, batch.timely, result.stragglers,
-        ) returns marked
+      others = start_if_lost(tariff, account, batch, result)
+      late_agreements.at_deadline(tariff, others, batch.timely, result.stragglers) returns marked
         and result.agreed == (account.lapsed_agreements else []) + marked
     }
   }
 
   overdue = trips.in_order(tariff.rules, account.overdue_taps + batch.overdue)
-  stragglers = account.stragglers + batch.timing.stragglers(tariff)
+  stragglers = all_stragglers(tariff, account, batch)
   if stragglers.is_empty() { return Missed { overdue, stragglers } }
 
   others = deadlines.before_timely(tariff, account, batch.timely, stragglers)

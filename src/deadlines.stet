@@ -6,6 +6,7 @@ import ./charges { Charge }
 import ./journeys { Journey }
 import ./late_agreements
 import ./payable
+import ./promises
 import ./tariff { Cents, Tariff }
 import ./trips { Tap, are_distinct }
 import ./waivers { History }
@@ -196,7 +197,7 @@ pub spec fn is_held(
   made: Charge,
 ) -> Bool {
   ceilings = ceiling_for(tariff, settled, first_timely, ceiling, second_ceiling, made.journey)
-  most = min(made.charged + made.waived, ceilings)
+  most = min(charges.due(made), ceilings)
   made.charged == most
     or (made.charged < most
       and week_ends.is_price_at_deadline(
@@ -221,8 +222,23 @@ pub spec fn is_held_or_lowered(
   ceilings = ceiling_for(tariff, past.settled, first_timely, ceiling, none, made.journey)
   rebuilt = charges.journeys_of(after)
   is_held(tariff, past.settled, first_timely, missed, ceiling, none, after, made)
-    or (made.charged < min(made.charged + made.waived, ceilings)
+    or (made.charged < min(charges.due(made), ceilings)
       and waivers.stays_lowered(tariff, past, missed, rebuilt, made.journey, made.charged))
+}
+
+// Just the overdue trips are set aside, and only late taps limit how much that's forgiven counts.
+pub spec fn allow_for(
+  tariff: Tariff,
+  rebuilt: [Journey],
+  missed: Missed,
+  if_lost: [SettledJourney]?,
+) -> Bool {
+  every journey in rebuilt {
+    payable.is_set_aside(tariff, journey, missed.overdue)
+      and (journey.unmarked_limit is none
+        or not missed.stragglers.is_empty()
+        or if_lost is not none)
+  }
 }
 
 // Rebuilds the settled journeys with the new taps. None is charged more than a ceiling has for its
@@ -237,8 +253,12 @@ fn recharge(
   second_ceiling: [SettledJourney]? = none,
 ) -> List<Charge> {
   spec taps = taps_in(past.settled) + new_taps
-  claim if trips.has_stops(tariff.rules, taps) { succeeds }
+  claim if trips.has_stops(tariff.rules, taps + taps_in(ceiling else [])) { succeeds }
   claim if succeeds { charges.follow_tariff(tariff, result) }
+  claim if succeeds {
+    allow_for(tariff, charges.journeys_of(result), missed, ceiling)
+  }
+
   claim if succeeds { is_permutation(charges.taps_in(result), taps) }
   claim if succeeds {
     agreements.have_marks(past.settled, charges.journeys_of(result))
@@ -270,8 +290,13 @@ fn add_timely(
   ceiling: [SettledJourney]?,
 ) -> List<Charge> {
   spec taps = taps_in(past.settled) + timely
-  claim if trips.has_stops(tariff.rules, taps) { succeeds }
+  spec compared = taps_in(past.without_overdue) + taps_in(ceiling else [])
+  claim if trips.has_stops(tariff.rules, taps + compared) { succeeds }
   claim if succeeds { charges.follow_tariff(tariff, result) }
+  claim if succeeds {
+    allow_for(tariff, charges.journeys_of(result), missed, ceiling)
+  }
+
   claim if succeeds { is_permutation(charges.taps_in(result), taps) }
   claim if succeeds {
     agreements.have_marks(past.settled, charges.journeys_of(result))
@@ -310,15 +335,28 @@ pub fn rebuild(
   missed: Missed,
   if_lost: [SettledJourney]?,
 ) -> List<Journey> {
+  spec taps = taps_in(settled) + new_taps
+  claim if trips.has_stops(tariff.rules, taps + taps_in(if_lost else [])) { succeeds }
+  claim if succeeds {
+    result.all(journey => journeys.has_right_fare(tariff, journey))
+  }
+
+  claim if succeeds {
+    is_permutation(result.flat_map(journey => journey.taps), taps)
+  }
+
+  claim if succeeds { agreements.have_marks(settled, result) }
+  claim if succeeds { allow_for(tariff, result, missed, if_lost) }
+
   marked = agreements.with_new_taps(tariff, settled, new_taps)
   var rebuilt = payable.set_aside(tariff, marked, missed.overdue)
   if missed.stragglers.is_empty() and if_lost is none { return rebuilt }
   if rebuilt.all(journey => journey.agreed_charge is none) { return rebuilt }
 
-  for i, most in unmarked_limits(tariff, rebuilt, missed, if_lost) {
-    rebuilt[i].unmarked_limit = most
-  }
-
+  most = unmarked_limits(tariff, rebuilt, missed, if_lost)
+  spec plain = rebuilt
+  for i, edit journey in rebuilt { journey.unmarked_limit = most[i] }
+  proof flat_map_same(rebuilt, journey => journey.taps, plain, journey => journey.taps)
   rebuilt
 }
 
@@ -329,6 +367,10 @@ fn unmarked_limits(
   missed: Missed,
   if_lost: [SettledJourney]?,
 ) -> List<Cents> {
+  spec taps = rebuilt.flat_map(journey => journey.taps) + taps_in(if_lost else [])
+  claim if trips.has_stops(tariff.rules, taps) { succeeds }
+  claim if succeeds { result.size == rebuilt.size }
+
   at_deadline = week_ends.limits(tariff, rebuilt, Missed { ..missed, agreed: [] })
   others = if_lost else return at_deadline
 
@@ -425,13 +467,17 @@ pub fn before_timely(
   timely: [Tap],
   stragglers: [Arrival],
 ) -> List<SettledJourney> {
-  late_agreements.without_ended(
-    tariff,
-    account,
-    without_overdue(tariff, account),
-    timely,
-    stragglers,
-  )
+  claim if trips.has_stops(tariff.rules, taps_in(account.journeys) + timely) { succeeds }
+  claim if account.overdue_taps.is_empty() { succeeds and result == account.journeys }
+  claim if succeeds and accounts.has_no_agreement(account) { accounts.are_unmarked(result) }
+  claim if succeeds {
+    without_overdue(tariff, account) returns before
+      and late_agreements.without_ended(tariff, account, before, timely, stragglers) returns start
+      and result == start
+  }
+
+  before = without_overdue(tariff, account)
+  late_agreements.without_ended(tariff, account, before, timely, stragglers)
 }
 
 // Returns the journeys as they'd be settled after this run, if every overdue tap had been lost.
@@ -490,6 +536,10 @@ pub fn apply(
 
   claim if trips.has_stops(tariff.rules, taps) { succeeds }
   claim if succeeds { charges.follow_tariff(tariff, result.0) }
+  claim if succeeds {
+    promises.allows_for_late_taps(tariff, result.0, missed.overdue, missed.stragglers)
+  }
+
   claim if succeeds { is_permutation(charges.taps_in(result.0), taps) }
   claim if succeeds {
     agreements.have_marks(account.journeys, charges.journeys_of(result.0))
@@ -529,12 +579,21 @@ pub fn apply(
 
   claim if succeeds and result.1 is some(if_lost) {
     others = Missed { ..missed, overdue: [] }
-    before_timely(tariff, account, batch.timely, missed.stragglers) returns before
+    without_overdue(tariff, account) returns before
       and if batch.timely.is_empty() {
         if_lost == before
       } else {
-        past = history_if_lost(account, before)
-        add_timely(tariff, past, batch.timely, batch.timing.first, others, none) returns after
+        late_agreements.without_ended(
+          tariff, account, before, batch.timely, missed.stragglers,
+        ) returns start
+          and add_timely(
+            tariff,
+            history_if_lost(account, start),
+            batch.timely,
+            batch.timing.first,
+            others,
+            none,
+          ) returns after
           and if_lost == charges.settle(after)
       }
   }
@@ -578,7 +637,15 @@ pub fn apply(
   earlier = Missed { ..missed, overdue: account.overdue_taps }
   collectable = add_timely(tariff, past, batch.timely, batch.timing.first, earlier, ceiling)
 
-  if batch.overdue.is_empty() { return (collectable, if_lost) }
+  if batch.overdue.is_empty() {
+    proof payable.same_overdue(
+      tariff,
+      charges.journeys_of(collectable),
+      account.overdue_taps,
+      missed.overdue,
+    )
+    return (collectable, if_lost)
+  }
 
   // An overdue tap may split a journey that earlier ones joined, so the ceiling applies again.
   (new_taps, most) = (batch.timely + batch.overdue, charges.settle(collectable))

@@ -91,7 +91,7 @@ spec fn listed_fare(prices: Prices, zones: Zones) -> Int {
 }
 
 // A finished trip by itself goes by the day of its own first tap.
-spec fn is_priced_alone(tariff: Tariff, taps: [Tap], alone: Travel) -> Bool {
+pub spec fn is_priced_alone(tariff: Tariff, taps: [Tap], alone: Travel) -> Bool {
   first = taps.first() else return false
   prices = tariff.prices_on(tariff.calendar.day_of(first.at))
   alone.day == tariff.calendar.day_of(first.at)
@@ -102,7 +102,7 @@ spec fn is_priced_alone(tariff: Tariff, taps: [Tap], alone: Travel) -> Bool {
 }
 
 // With one more trip, a journey costs the lower of one fare with its fees, and the two fares apart.
-spec fn are_joined(tariff: Tariff, prices: Prices, taps: [Tap], legs: [Leg]) -> Bool {
+pub spec fn are_joined(tariff: Tariff, prices: Prices, taps: [Tap], legs: [Leg]) -> Bool {
   leg = legs.last() else return taps.is_empty()
   (earlier, from) = (legs[..legs.size - 1], taps.size - leg.tap_count)
   through = listed_fare(prices, leg.so_far.zones) + earlier.size * prices.transfers.fee
@@ -131,7 +131,9 @@ pub fn assemble(tariff: Tariff, taps: [Tap]) -> List<Journey> {
   claim if trips.has_stops(tariff.rules, taps) { succeeds }
   claim if succeeds {
     every journey in result {
-      has_right_fare(tariff, journey) and journey.agreed_charge is none
+      has_right_fare(tariff, journey)
+        and journey.agreed_charge is none
+        and journey.unmarked_limit is none
     }
   }
 
@@ -158,7 +160,9 @@ fn first_journey(tariff: Tariff, taps: [Tap]) -> Journey {
 
   claim if trips.has_stops(tariff.rules, taps) { succeeds }
   claim if succeeds {
-    has_right_fare(tariff, result) and result.agreed_charge is none
+    has_right_fare(tariff, result)
+      and result.agreed_charge is none
+      and result.unmarked_limit is none
   }
 
   claim if succeeds {

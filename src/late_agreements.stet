@@ -47,6 +47,21 @@ pub fn with_overdue_taps(settled: [SettledJourney], overdue: [Tap]) -> List<Agre
   marked.filter(each => each.has_any(late))
 }
 
+// The journeys are the same, but some may have lost the mark that such an agreement gave them.
+pub spec fn lack_late_marks(
+  account: Account,
+  before: [SettledJourney],
+  after: [SettledJourney],
+) -> Bool {
+  after.size == before.size and every i, journey in before {
+    after[i] == journey
+      or (after[i] == SettledJourney { ..journey, agreed: false }
+        and account.journeys.any(
+          each => is_agreed_late(each, account.overdue_taps) and each.taps.has(journey.first_tap())
+        ))
+  }
+}
+
 // A tap that beat its deadline may end such an agreement, and yet change none of the journeys
 // without overdue taps. So this takes its marks off those.
 pub fn without_ended(
@@ -60,6 +75,9 @@ pub fn without_ended(
   claim if timely.is_empty() or not has_late_agreement(account) {
     succeeds and result == old others
   }
+
+  claim if succeeds { lack_late_marks(account, old others, result) }
+  claim if succeeds { taps_in(result) == taps_in(old others) }
 
   agreed = with_overdue_taps(account.journeys, account.overdue_taps)
   if timely.is_empty() or agreed.is_empty() { return others }
@@ -145,6 +163,11 @@ pub fn shared(agreed: [Agreement], take others: List<SettledJourney>) -> List<Se
 
 fn unmarked(ended: [Agreement], others: [SettledJourney]) -> List<SettledJourney> {
   claim taps_in(result) == taps_in(others)
+  claim result.size == others.size and every i, journey in others {
+    result[i] == journey
+      or (result[i] == SettledJourney { ..journey, agreed: false }
+        and ended.any(each => each.taps.has(journey.first_tap())))
+  }
 
   taps = Set.of(ended.flat_map(each => each.taps))
   others.map(journey => {

@@ -1,41 +1,193 @@
 // Finds the trips that are known only from overdue taps, and prices each journey without them.
 // The other trips stay in their own journeys, so one can't turn into another's free transfer.
 import ./caps { Travel }
-import ./journeys { Journey, Leg, Payable }
-import ./tariff { Tariff }
-import ./trips { Tap }
+import ./journeys { Journey, Leg, Payable, are_joined, has_right_fare }
+import ./tariff { Prices, Tariff }
+import ./trips { Outcome, Tap }
+
+// The taps of the trips that aren't known only from overdue ones.
+spec fn other_taps(taps: [Tap], legs: [Leg], overdue: [Tap]) -> [Tap] {
+  leg = legs.last() else return []
+  from = taps.size - leg.tap_count
+  if from < 0 { return [] }
+
+  earlier = other_taps(taps[..from], legs[..legs.size - 1], overdue)
+  if taps[from..].all(tap => overdue.has(tap)) { earlier } else { earlier + taps[from..] }
+}
+
+// The legs are the tariff's for one journey of just these taps, on the day of the first.
+spec fn are_legs_of(tariff: Tariff, taps: [Tap], legs: [Leg]) -> Bool {
+  first = legs.first() else return taps.is_empty()
+  are_joined(tariff, tariff.prices_on(first.alone.day), taps, legs) and every leg in legs {
+    leg.so_far == Travel { ..first.alone, zones: leg.so_far.zones, fare: leg.so_far.fare }
+  }
+}
+
+spec fn count_of(legs: [Leg], trip: Travel) -> Int { legs.count(leg => leg.alone == trip) }
+
+// What's payable is the journey without just its overdue trips.
+pub spec fn is_payable(
+  tariff: Tariff,
+  taps: [Tap],
+  outcome: Outcome,
+  legs: [Leg],
+  overdue: [Tap],
+  found: Payable?,
+) -> Bool {
+  opaque
+  if not taps.any(tap => overdue.has(tap)) { return found is none }
+  if taps.all(tap => overdue.has(tap)) {
+    return found is some(whole) and whole.count == 0 and whole.legs == legs
+  }
+
+  if outcome is not :complete { return found is none }
+
+  others = other_taps(taps, legs, overdue)
+  part = found else return others == taps
+  (every trip: Travel { count_of(part.legs, trip) == count_of(legs, trip) })
+    and are_legs_of(tariff, others, part.legs[..part.count])
+}
+
+pub spec fn is_set_aside(tariff: Tariff, journey: Journey, overdue: [Tap]) -> Bool {
+  is_payable(tariff, journey.taps, journey.outcome, journey.legs, overdue, journey.payable)
+}
 
 // Says what's payable in each journey that has such a trip.
 pub fn set_aside(tariff: Tariff, take made: List<Journey>, overdue: [Tap]) -> List<Journey> {
-  if overdue.is_empty() { return made }
+  proved require every journey in made { has_right_fare(tariff, journey) }
+
+  claim if trips.has_stops(tariff.rules, (old made).flat_map(journey => journey.taps)) { succeeds }
+  claim if succeeds {
+    result.size == (old made).size and every i, journey in result {
+      journey == Journey { ..(old made)[i], payable: journey.payable }
+        and is_set_aside(tariff, journey, overdue)
+        and (journey.payable is none
+          or journey.transfers == 0
+          or journeys.has_late_trip((old made)[i], overdue))
+    }
+  }
+
+  claim if succeeds {
+    result.flat_map(journey => journey.taps) == (old made).flat_map(journey => journey.taps)
+  }
 
   late = Set.of(overdue)
-  for edit journey in made { journey.payable = payable_part(tariff, journey, late) }
+  for edit journey in made {
+    journey.payable = payable_part(tariff, journey, late, proof_only(overdue))
+  }
+
+  proof flat_map_same(made, journey => journey.taps, old made, journey => journey.taps)
   made
 }
 
-fn payable_part(tariff: Tariff, journey: Journey, overdue: Set<Tap>) -> Payable? {
+fn payable_part(
+  tariff: Tariff,
+  journey: Journey,
+  overdue: Set<Tap>,
+  listed: ProofOnly<[Tap]>,
+) -> Payable? {
+  proved require has_right_fare(tariff, journey)
+  proved require every tap: Tap { overdue.has(tap) == listed.has(tap) }
+
+  claim if trips.has_stops(tariff.rules, journey.taps) { succeeds }
+  claim if succeeds {
+    is_payable(tariff, journey.taps, journey.outcome, journey.legs, listed, result)
+  }
+
+  claim if succeeds {
+    result is none or journey.transfers == 0 or journeys.has_late_trip(journey, listed)
+  }
+
+  spec prices = tariff.prices_on(tariff.calendar.day_of(journey.start()))
+  proof each_trip(tariff, prices, journey.taps, journey.legs, 0)
   if not journey.taps.any(tap => overdue.has(tap)) { return none }
+  if journey.taps.all(tap => overdue.has(tap)) { return Payable { legs: journey.legs, count: 0 } }
+  if journey.outcome is not :complete { return none }
 
   var others = List<Leg>(), late = List<Leg>(), from = 0
-  for leg in journey.legs {
+  for i, leg in journey.legs {
+    spec kept = other_taps(journey.taps[..from], journey.legs[..i], listed)
+
+    invariant from == journey.legs[..i].sum(earlier => earlier.tap_count)
+      and 0 <= from <= journey.taps.size
+    invariant are_legs_of(tariff, kept, others)
+    invariant every trip: Travel {
+      count_of(others, trip) + count_of(late, trip) == count_of(journey.legs[..i], trip)
+    }
+
+    invariant if late.is_empty() {
+      kept == journey.taps[..from]
+    } else {
+      journeys.has_late_trip(journey, listed)
+    }
+
+    proof each_trip(tariff, prices, journey.taps, journey.legs, i)
     taps = journey.taps[from..from + leg.tap_count]
     from += leg.tap_count
     if taps.all(tap => overdue.has(tap)) {
       late.push(leg)
     } else {
-      others.push(Leg { ..leg, so_far: joined(tariff, others, taps, leg.alone) })
+      others.push(joined(tariff, others, taps, leg.alone, proof_only(kept)))
     }
   }
 
+  prove (others + late)[..others.size] == others
   if late.is_empty() { none } else { Payable { count: others.size, legs: others + late } }
 }
 
-// Returns the journey that the earlier legs make with one more trip.
-fn joined(tariff: Tariff, earlier: [Leg], trip: [Tap], alone: Travel) -> Travel {
-  so_far = earlier.last()?.so_far else return alone
+proof fn each_trip(tariff: Tariff, prices: Prices, taps: [Tap], legs: [Leg], i: Int) {
+  claim if are_joined(tariff, prices, taps, legs) { taps.size == legs.sum(leg => leg.tap_count) }
+  claim if are_joined(tariff, prices, taps, legs) and legs.get(i) is some(leg) {
+    from = legs[..i].sum(earlier => earlier.tap_count)
+    from + leg.tap_count <= taps.size
+      and journeys.is_priced_alone(tariff, taps[from..from + leg.tap_count], leg.alone)
+  }
+
+  if legs.last() is some(last) and last.tap_count <= taps.size {
+    each_trip(tariff, prices, taps[..taps.size - last.tap_count], legs[..legs.size - 1], i)
+  }
+}
+
+// Returns the leg that one more trip adds to the earlier ones.
+fn joined(
+  tariff: Tariff,
+  earlier: [Leg],
+  trip: [Tap],
+  alone: Travel,
+  earlier_taps: ProofOnly<[Tap]>,
+) -> Leg {
+  proved require are_legs_of(tariff, earlier_taps, earlier),
+    journeys.is_priced_alone(tariff, trip, alone)
+
+  claim if trips.has_stops(tariff.rules, trip) { succeeds }
+  claim if succeeds { result.alone == alone }
+  claim if succeeds { are_legs_of(tariff, earlier_taps + trip, earlier + [result]) }
+
+  prove (earlier_taps + trip)[..earlier_taps.size] == earlier_taps
+    and (earlier_taps + trip)[earlier_taps.size..] == trip
+  so_far = earlier.last()?.so_far else return Leg { tap_count: trip.size, alone, so_far: alone }
   prices = tariff.prices_on(so_far.day)
   zones = so_far.zones.widened(trips.zones_of(prices, trip))
+  prove so_far.day == earlier[0].alone.day
+  prove trips.spans(prices, earlier_taps, so_far.zones)
+  prove trips.spans(prices, earlier_taps + trip, zones)
   fare = journeys.joined_fare(prices, zones, earlier.size, so_far.fare + alone.fare)
-  Travel { ..so_far, zones, fare }
+  Leg { tap_count: trip.size, alone, so_far: Travel { ..so_far, zones, fare } }
+}
+
+// The order in which the overdue taps are listed doesn't matter.
+pub proof fn same_overdue(tariff: Tariff, made: [Journey], overdue: [Tap], same: [Tap]) {
+  require every tap: Tap { overdue.has(tap) == same.has(tap) }
+
+  claim every journey in made {
+    is_set_aside(tariff, journey, overdue) == is_set_aside(tariff, journey, same)
+  } by {
+    same_other_taps(journey.taps, journey.legs, overdue, same)
+  }
+}
+
+proof fn same_other_taps(taps: [Tap], legs: [Leg], overdue: [Tap], same: [Tap]) {
+  require every tap: Tap { overdue.has(tap) == same.has(tap) }
+
+  claim other_taps(taps, legs, overdue) == other_taps(taps, legs, same)
 }

@@ -5,6 +5,7 @@ import ./agreements { Agreement, is_mark_for }
 import ./charges { Charge }
 import ./corrections { Correction }
 import ./deadlines
+import ./payable
 import ./tariff { Tariff }
 import ./trips { Name, Tap }
 import ./waivers
@@ -114,6 +115,41 @@ proof fn counts_each(settled: [SettledJourney], taps: [Tap]) {
   }
 }
 
+// Just the trips that are known only from overdue taps are left out of what's collectable. And only
+// late taps limit how much of what's forgiven counts as paid.
+pub spec fn allows_for_late_taps(
+  tariff: Tariff,
+  after: [Charge],
+  overdue: [Tap],
+  stragglers: [Arrival],
+) -> Bool {
+  every each in after {
+    payable.is_set_aside(tariff, each.journey, overdue)
+      and (each.journey.unmarked_limit is none
+        or not overdue.is_empty()
+        or not stragglers.is_empty())
+  }
+}
+
+// What's waived never counts as paid. With no overdue taps, all that's owed is collectable, and
+// with no stragglers either, all that's forgiven counts.
+pub proof fn what_counts(tariff: Tariff, account: Account, uploads: [Upload], made: Correction) {
+  require are_kept(tariff, account, uploads, made)
+
+  claim every each in made.after { each.charged <= each.counted <= each.charged + each.forgiven }
+  claim every each in made.after { each.agreed or each.charged <= each.collectable }
+  claim if made.overdue_taps.is_empty() {
+    every each in made.after {
+      charges.due(each) == each.charged + each.waived
+        and (not made.stragglers.is_empty() or each.counted == each.charged + each.forgiven)
+    }
+  }
+
+  prove charges.follow_tariff(tariff, made.after)
+  prove allows_for_late_taps(tariff, made.after, made.overdue_taps, made.stragglers)
+  prove if made.overdue_taps.is_empty() { not charges.has_overdue_trip(made.after) }
+}
+
 pub spec fn lists_overdue_taps(
   tariff: Tariff,
   account: Account,
@@ -210,7 +246,7 @@ pub spec fn waives_no_more(
     upload => is_new(account, upload) and is_overdue(tariff, account, uploads, upload.tap)
   )
     or every each in made.after {
-      each.waived == 0
+      each.charged == charges.due(each)
         or is_left_as_settled(tariff, account, uploads, each)
         or is_priced_at_deadline(tariff, account.overdue_taps, agreed, made, each)
         or keeps_waiver(tariff, account, agreed, made, each)
@@ -232,6 +268,7 @@ pub spec fn are_kept(
     and keeps_taps(made)
     and charges.follow_tariff(tariff, made.after)
     and keeps_agreements(account, made.after)
+    and allows_for_late_taps(tariff, made.after, made.overdue_taps, made.stragglers)
     and keeps_deadlines(tariff, account, uploads, made)
     and lists_overdue_taps(tariff, account, uploads, made)
     and lists_stragglers(tariff, account, uploads, made)

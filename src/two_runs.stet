@@ -72,7 +72,7 @@ pub proof fn overdue_taps_raise_nothing(
       and (made.after == other.after or every each in made.after {
         most = accounts.charged_for(without, each.journey.taps)
         each.charged <= most
-          and (each.waived == 0
+          and (each.charged == charges.due(each)
             or each.charged == most
             or promises.is_left_as_settled(tariff, account, in_time, each)
             or (made.without_overdue is some(if_lost)
@@ -131,10 +131,23 @@ pub proof fn overdue_taps_raise_nothing(
   }
 }
 
+spec fn starts_from(tariff: Tariff, account: Account, uploads: [Upload], if_lost: Account) -> Bool {
+  if uploads.size <= 1 << 48
+      and arrivals_of(account, uploads) returns arrivals
+      and deadlines.split(tariff, arrivals) returns batch
+      and all_stragglers(tariff, account, batch) returns stragglers
+      and deadlines.before_timely(tariff, account, batch.timely, stragglers) returns before {
+    return if_lost.journeys == before
+  }
+
+  false
+}
+
 // Say that a rider's overdue taps are always lost, in this run and in those before it. Then their
 // account is the real one's `without_overdue`, after this run as it was before it, and they've paid
 // at least as much for each journey. So an overdue tap costs nothing in any later run.
-// That rider has no journey like one that the office agreed with overdue taps in it.
+// If the office agreed a journey with overdue taps, that rider's share of it is agreed too, until a
+// run's timely taps end the real one's agreement. `before_timely` then takes just those marks off.
 pub proof fn overdue_taps_never_cost(
   tariff: Tariff,
   account: Account,
@@ -146,8 +159,7 @@ pub proof fn overdue_taps_never_cost(
   require if_lost.rider == account.rider, if_lost.overdue_taps.is_empty()
   require if_lost.stragglers == account.stragglers
   require if_lost.lapsed_agreements == account.lapsed_agreements
-  require not late_agreements.has_late_agreement(account)
-  require deadlines.without_overdue(tariff, account) returns before and if_lost.journeys == before
+  require starts_from(tariff, account, uploads, if_lost)
 
   claim if correct_rider(tariff, account, uploads) returns some(made)
       and correct_rider(tariff, if_lost, in_time) returns other {
@@ -179,12 +191,14 @@ pub proof fn overdue_taps_never_cost(
       if correct_rider(tariff, account, uploads) returns some(made)
           and correct_rider(tariff, if_lost, in_time) returns other {
         prove (other is none) == batch.timely.is_empty()
+        prove deadlines.before_timely(
+          tariff, account, batch.timely, missed.stragglers,
+        ) returns before and before == if_lost.journeys
 
         if deadlines.apply(tariff, account, batch, missed) returns (after, kept) {
           prove made.after == after and made.without_overdue == kept
           if missed_by(tariff, if_lost, plain) returns plain_missed {
-            prove plain_missed.stragglers == missed.stragglers
-            prove plain_missed.agreed == missed.agreed
+            same_missed(tariff, account, batch, if_lost, plain, missed, plain_missed)
             same_if_lost(tariff, account, batch, if_lost, plain, missed, plain_missed)
           }
 

@@ -1,6 +1,6 @@
 // A journey that late taps have lowered costs less than it would without them. So the ceilings
 // leave room to collect what was waived on it, when an older upload opens its week again.
-import ./accounts { Arrival, SettledJourney, charged_for }
+import ./accounts { Arrival, SettledJourney, charged_for, taps_in }
 import ./agreements
 import ./charges { Charge }
 import ./deadlines { carried_over }
@@ -36,7 +36,7 @@ pub spec fn stays_lowered(
     and (paid < charged_for(past.without_overdue, journey.taps)
       or was_lowered_unmarked(tariff, past, missed, journey, cents)
       or week_ends.has_straggler(tariff, journey, past.stragglers))
-    and (journey.taps.all(tap => accounts.taps_in(past.settled).has(tap) or late.has(tap))
+    and (journey.taps.all(tap => taps_in(past.settled).has(tap) or late.has(tap))
       or (journey.transfers > 0 and journeys.has_late_trip(journey, late)))
 }
 
@@ -49,14 +49,17 @@ spec fn was_lowered_unmarked(
   journey: Journey,
   cents: Int,
 ) -> Bool {
-  journey.agreed_charge is none
-    and past.settled.any(
-      each => is_agreed_late(each, missed.overdue) and each.taps.any(tap => journey.taps.has(tap))
-    )
+  was_agreed_late(past, missed, journey)
     and unforgiven(tariff, past.settled, missed, past.without_overdue) returns paid
     and unforgiven(tariff, past.without_overdue, missed, none) returns if_lost
     and charged_for(paid, journey.taps) <= cents
     and charged_for(paid, journey.taps) < charged_for(if_lost, journey.taps)
+}
+
+spec fn was_agreed_late(past: History, missed: Missed, journey: Journey) -> Bool {
+  journey.agreed_charge is none and any tap in journey.taps {
+    past.settled.any(each => is_agreed_late(each, missed.overdue) and each.taps.has(tap))
+  }
 }
 
 // Prices the settled journeys again, to see what had been forgiven or waived.
@@ -66,7 +69,7 @@ fn as_settled(
   missed: Missed,
   if_lost: [SettledJourney]?,
 ) -> List<Charge> {
-  claim if trips.has_stops(tariff.rules, accounts.taps_in(settled)) { succeeds }
+  claim if trips.has_stops(tariff.rules, taps_in(settled) + taps_in(if_lost else [])) { succeeds }
 
   made = deadlines.rebuild(tariff, settled, [], missed, if_lost)
   charges.charge(tariff, made, carried_over(settled, made))
@@ -79,7 +82,7 @@ pub fn unforgiven(
   missed: Missed,
   if_lost: [SettledJourney]?,
 ) -> List<SettledJourney> {
-  claim if trips.has_stops(tariff.rules, accounts.taps_in(settled)) { succeeds }
+  claim if trips.has_stops(tariff.rules, taps_in(settled) + taps_in(if_lost else [])) { succeeds }
 
   as_settled(tariff, settled, missed, if_lost)
     .map(each => SettledJourney { taps: each.journey.taps, charged: each.counted })
@@ -97,6 +100,21 @@ fn standings(
   rebuilt: [Journey],
   charged_anyway: Set<Tap>,
 ) -> List<Standing> {
+  claim if trips.has_stops(tariff.rules, taps_in(past.settled) + taps_in(past.without_overdue)) {
+    succeeds
+  }
+
+  claim if succeeds { result.size == rebuilt.size }
+  claim if succeeds and trips.are_distinct(rebuilt.flat_map(journey => journey.taps)) {
+    every i, journey in rebuilt {
+      settled = charged_for(past.settled, journey.taps)
+      settled <= result[i].paid
+        and (not result[i].is_lowered
+          or settled < charged_for(past.without_overdue, journey.taps)
+          or was_lowered_unmarked(tariff, past, missed, journey, result[i].paid))
+    }
+  }
+
   (paid, if_lost) =
     (carried_over(past.settled, rebuilt), carried_over(past.without_overdue, rebuilt))
   plain =
@@ -111,6 +129,16 @@ fn standings(
 
   agreed_late = late_agreements.with_overdue_taps(past.settled, missed.overdue)
   marked_late = Set.of(agreed_late.flat_map(each => each.taps))
+  prove every tap: Tap {
+    if marked_late.has(tap) {
+      past.settled.any(each => is_agreed_late(each, missed.overdue) and each.taps.has(tap))
+    }
+  }
+
+  prove every journey in rebuilt {
+    if has_lost_mark(journey, marked_late) { was_agreed_late(past, missed, journey) }
+  }
+
   in_full = carried_over(unforgiven(tariff, past.settled, missed, past.without_overdue), rebuilt)
   in_full_if_lost = carried_over(unforgiven(tariff, past.without_overdue, missed, none), rebuilt)
   List.filled_by(rebuilt.size, i => {
@@ -132,7 +160,7 @@ fn waived_since_lifted(
   missed: Missed,
   rebuilt: [Journey],
 ) -> Set<Tap> {
-  claim if trips.has_stops(tariff.rules, accounts.taps_in(past.settled)) { succeeds }
+  claim if trips.has_stops(tariff.rules, taps_in(past.settled)) { succeeds }
 
   late = Set.of(week_ends.straggling_taps(tariff, rebuilt, past.stragglers))
   lifted = rebuilt.filter(journey => has_half_trip(journey, late)).flat_map(journey => journey.taps)
@@ -165,9 +193,16 @@ pub fn limits(
 ) -> List<Cents> {
   spec taps = rebuilt.flat_map(journey => journey.taps)
   require ceilings.size == rebuilt.size
-  proved require every tap in taps { accounts.taps_in(past.settled).has(tap) or timely.has(tap) }
+  proved require every journey in rebuilt { journeys.has_right_fare(tariff, journey) }
+  proved require every tap in taps { taps_in(past.settled).has(tap) or timely.has(tap) }
 
-  claim if trips.has_stops(tariff.rules, taps) { succeeds }
+  claim if trips.has_stops(
+    tariff.rules,
+    taps + taps_in(past.settled) + taps_in(past.without_overdue),
+  ) {
+    succeeds
+  }
+
   claim if succeeds { result.size == rebuilt.size }
   claim if succeeds and trips.are_distinct(taps) {
     every i, journey in rebuilt {
@@ -187,7 +222,7 @@ pub fn limits(
   prove every tap in late { all_late.has(tap) }
   prove every journey in rebuilt {
     every tap in journey.taps {
-      in_time.has(tap) or accounts.taps_in(past.settled).has(tap) or all_late.has(tap)
+      in_time.has(tap) or taps_in(past.settled).has(tap) or all_late.has(tap)
     }
   }
 
@@ -205,6 +240,16 @@ pub fn limits(
 
   // Where such a journey does rise, it's not for a trip whose taps all missed its deadline.
   on_time = payable.set_aside(tariff, copy rebuilt, late)
+  prove every journey in rebuilt {
+    if journeys.has_late_trip(journey, late) { journeys.has_late_trip(journey, all_late) }
+  }
+
+  prove every i, journey in rebuilt {
+    if journey.transfers > 0 and on_time[i].payable is not none {
+      journeys.has_late_trip(journey, all_late)
+    }
+  }
+
   other_trips = charges.charge(tariff, on_time, deadlines.lower_of(ceilings, held))
   List.filled_by(rebuilt.size, i => {
     has_late_transfer = rebuilt[i].transfers > 0 and on_time[i].payable is not none

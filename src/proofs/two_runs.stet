@@ -1,6 +1,39 @@
 // The lemmas behind two_runs.stet.
 part of corrections
 
+proof fn same_missed(
+  tariff: Tariff,
+  account: Account,
+  batch: Batch,
+  if_lost: Account,
+  plain: Batch,
+  missed: Missed,
+  plain_missed: Missed,
+) {
+  require plain.timely == batch.timely, plain.timing == batch.timing
+  require if_lost.overdue_taps.is_empty(), if_lost.stragglers == account.stragglers
+  require if_lost.lapsed_agreements == account.lapsed_agreements
+  require missed_by(tariff, account, batch) returns found and found == missed
+  require missed_by(tariff, if_lost, plain) returns found and found == plain_missed
+  require deadlines.before_timely(tariff, account, batch.timely, missed.stragglers) returns before
+    and before == if_lost.journeys
+
+  claim plain_missed.stragglers == missed.stragglers and plain_missed.agreed == missed.agreed
+
+  prove plain_missed.stragglers == missed.stragglers
+
+  if deadlines.before_timely(
+    tariff, if_lost, plain.timely, plain_missed.stragglers,
+  ) returns others {
+    prove others == if_lost.journeys
+    if late_agreements.at_deadline(tariff, others, batch.timely, missed.stragglers) returns marked
+        and not missed.stragglers.is_empty() {
+      prove missed.agreed == (account.lapsed_agreements else []) + marked
+      prove plain_missed.agreed == (account.lapsed_agreements else []) + marked
+    }
+  }
+}
+
 proof fn same_if_lost(
   tariff: Tariff,
   account: Account,
@@ -14,9 +47,9 @@ proof fn same_if_lost(
   require plain.timely == batch.timely, plain.timing == batch.timing, plain.overdue.is_empty()
   require if_lost.overdue_taps.is_empty(), if_lost.stragglers == account.stragglers
   require deadlines.are_all_overdue(account, batch, missed.overdue)
-  require not late_agreements.has_late_agreement(account)
   require plain_missed == Missed { ..missed, overdue: [] }
-  require deadlines.without_overdue(tariff, account) returns before and if_lost.journeys == before
+  require deadlines.before_timely(tariff, account, batch.timely, missed.stragglers) returns before
+    and if_lost.journeys == before
 
   claim if deadlines.apply(tariff, account, batch, missed) returns (after, kept) {
     if batch.timely.is_empty() {
@@ -147,5 +180,5 @@ proof fn same_in_time(
 proof fn within_fares(tariff: Tariff, after: [Charge]) {
   require charges.follow_tariff(tariff, after)
 
-  claim every each in after { each.charged + each.waived <= each.journey.fare }
+  claim every each in after { charges.due(each) <= each.journey.fare }
 }

@@ -2,6 +2,7 @@
 import random
 import ../fares { Account, SettledJourney, Tap, Tariff, Upload }
 import ./cases { agree }
+import ./deadlines
 import ./helpers { in_time, january, off, on, sample_rules, sample_tariff, settled, uploaded }
 import ./made_up
 import ./model { Paid, total }
@@ -240,6 +241,24 @@ test "with agreed journeys too, no later run costs more for an overdue tap" (see
     for journey in account.journeys {
       expect journey.charged <= model.paid_for(charges_in(if_lost), journey.taps)
     }
+  }
+}
+
+test "the journeys without overdue taps keep their marks until a real agreement ends" (seed: u64) {
+  var rng = random.new(seed), account = no_travel()
+  city = made_up.city(edit rng)
+  rules = sample_tariff(city.rules)
+  for batch in made_up.runs(edit rng, city) {
+    account = run(rules, account, batch.filter(upload => upload.received != upload.tap.at))
+    made_up.appeals(edit rng, edit account.journeys)
+    at_once = batch.filter(upload => upload.received == upload.tap.at)
+    next = run(rules, account, at_once)
+    if next.journeys.count(each => each.agreed) == account.journeys.count(each => each.agreed) {
+      expect deadlines.before_timely(rules, account, at_once.map(each => each.tap), next.stragglers)
+        == deadlines.without_overdue(rules, account)
+    }
+
+    account = next
   }
 }
 

@@ -85,6 +85,23 @@ def an_agreement_each_week(weeks):
     assert sum(each["forgiven"] for each in correction["after"]) == 150 * len(winter[1::2])
 
 
+def an_overdue_transfer_each_week(weeks):
+    # Overdue taps lift each Monday's penalty and add a transfer. Then every other one is agreed.
+    journeys = [{"taps": [tap(7 * week, 0, "on")], "charged": 500} for week in range(weeks)]
+    late_taps = [
+        ("ann", tap(7 * week, minute, kind), "9999-01-01T00:00:00Z")
+        for week in range(weeks)
+        for minute, kind in ((10, "off"), (20, "on"), (30, "off"))
+    ]
+    accounts = json.loads(run([{"rider": "ann", "journeys": journeys}], late_taps, "accounts"))
+    for journey in accounts[0]["journeys"][::2]:
+        journey.update(charged=50, agreed=True)
+
+    older = tap(-5, 0, "on")
+    [correction] = json.loads(run(accounts, [("ann", older, older["at"])], "json"))
+    assert [each["charged"] for each in correction["after"]] == [500] + [50, 200] * (weeks // 2)
+
+
 def an_early_tap_on_each_week(weeks):
     # The tram is boarded a minute before the bus is left, so four penalties become one journey.
     stamps = ((0, "on", "bus"), (9, "on", "tram"), (10, "off", "bus"), (20, "off", "tram"))
@@ -149,6 +166,7 @@ def a_change_each_day(days):
 one_long_history(20_000 * SCALE)
 a_straggler_each_week(20_000 * SCALE)
 an_agreement_each_week(20_000 * SCALE)
+an_overdue_transfer_each_week(20_000 * SCALE)
 an_early_tap_on_each_week(20_000 * SCALE)
 one_stuck_clock(20_000 * SCALE)
 one_long_journey(4_000 * SCALE)

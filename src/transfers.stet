@@ -48,6 +48,13 @@ pub data Covered {
 
 // Says which of a journey's payable trips are covered, if `paid` of what's collectable is paid.
 pub fn covered_by(legs: [Leg], paid: Cents, collectable: Cents, savings: Cents) -> Covered {
+  claim result.trips <= legs.size and result.part <= paid and result.least <= paid
+  claim if paid >= collectable {
+    result.trips == legs.size
+  } else {
+    legs[..result.trips].all(leg => leg.so_far.fare <= paid)
+  }
+
   least = max(paid - savings, 0)
   if paid >= collectable { return Covered { trips: legs.size, least } }
 

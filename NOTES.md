@@ -1,7 +1,17 @@
 # Notes
 
 ## Open questions
-There are none.
+Each says what the library does until the fare office answers.
+
+- **Is a straggler's waived transfer a timely one, that may bring the next week's cap forward?** It
+  isn't, by rule 10. It counts only as far as it's paid for.
+- **If the office agrees a journey that had a waiver, does all that's forgiven count as paid?** The
+  report calls it all forgiven, but by rule 10 the part that late taps added still doesn't count. It
+  does if stragglers had lifted a penalty on that journey, since no record says if it was paid.
+- **May an overdue ride be charged for in place of the trip that it splits off?** It isn't. So if a
+  ride and a tram cost 4.75, and an overdue ride before them splits the tram off, they cost 2.00.
+- **Should rides rise again when an overdue tap gets the timely fare that capped them waived?** They
+  don't, since an overdue tap raises nothing, though that fare then counts in spite of rule 10.
 
 ## Rules that must always hold
 1. Each of my taps is in exactly one journey, whatever the readers' clocks say.
@@ -91,7 +101,8 @@ There are none.
 - An overcharge is refunded before overdue taps count, so their fares can't take its place.
 - An overdue tap leaves a rebuilt journey costing at most the earlier journeys whose first taps it
   holds. So a wholly new journey is free, and so is the second half of one that's split.
-  A journey that would only have been a transfer, had part of the overdue taps been lost, isn't.
+  A run's timely taps come first, so that can be a journey that they've only just joined. A ride
+  that would be a transfer only if some of the overdue taps were lost isn't a second half.
 - No run charges a journey for a trip in it that's known only from overdue taps, unless its charge
   is agreed. So such a transfer doesn't use up the refund of a lifted penalty, or take the place of
   a trip that it splits off. Nor does another journey pay for the cap whose zones it leaves.

@@ -1,5 +1,8 @@
 # Reviews
 
+Bugs 1, 2, 3, 5 and 6 have since been fixed, and so has the appeal that was taken back. README.md
+gives bug 4 as a limit.
+
 ## 2027-01-08, of d4df096
 I found four bugs. Each needs a tap that missed a deadline, and only the first costs a rider money.
 

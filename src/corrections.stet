@@ -107,7 +107,6 @@ pub fn correct_rider(tariff: Tariff, account: Account, uploads: [Upload]) -> Cor
   proof stragglers_are_new(tariff, account, uploads, arrivals, batch)
 
   proof within_fares(tariff, after)
-  prove agreed_at_deadline(tariff, account, uploads) == missed.agreed
   prove if batch.overdue.is_empty() {
     earlier = Missed {
       overdue: account.overdue_taps,

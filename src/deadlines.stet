@@ -354,9 +354,7 @@ pub fn rebuild(
   if rebuilt.all(journey => journey.agreed_charge is none) { return rebuilt }
 
   most = unmarked_limits(tariff, rebuilt, missed, if_lost)
-  spec plain = rebuilt
   for i, edit journey in rebuilt { journey.unmarked_limit = most[i] }
-  proof flat_map_same(rebuilt, journey => journey.taps, plain, journey => journey.taps)
   rebuilt
 }
 

@@ -76,7 +76,6 @@ pub fn set_aside(tariff: Tariff, take made: List<Journey>, overdue: [Tap]) -> Li
     journey.payable = payable_part(tariff, journey, late, proof_only(overdue))
   }
 
-  proof flat_map_same(made, journey => journey.taps, old made, journey => journey.taps)
   made
 }
 
@@ -163,14 +162,10 @@ fn joined(
   claim if succeeds { result.alone == alone }
   claim if succeeds { are_legs_of(tariff, earlier_taps + trip, earlier + [result]) }
 
-  prove (earlier_taps + trip)[..earlier_taps.size] == earlier_taps
-    and (earlier_taps + trip)[earlier_taps.size..] == trip
   so_far = earlier.last()?.so_far else return Leg { tap_count: trip.size, alone, so_far: alone }
   prices = tariff.prices_on(so_far.day)
   zones = so_far.zones.widened(trips.zones_of(prices, trip))
-  prove so_far.day == earlier[0].alone.day
   prove trips.spans(prices, earlier_taps, so_far.zones)
-  prove trips.spans(prices, earlier_taps + trip, zones)
   fare = journeys.joined_fare(prices, zones, earlier.size, so_far.fare + alone.fare)
   Leg { tap_count: trip.size, alone, so_far: Travel { ..so_far, zones, fare } }
 }

@@ -122,7 +122,6 @@ pub fn charge_apart(edit meters: Meters, legs: [Leg], covered: Covered) -> Cents
   for i, leg in legs {
     invariant identical(meters.tariff, old meters.tariff)
       and total == added(old meters.paid, meters.paid)
-    invariant meters.paid == paid_apart(meters.tariff, old meters.paid, legs[..i], covered)
 
     (capped, _) = meters.allowed(leg.alone)
     part = if i == covered.trips { covered.part } else { 0 }

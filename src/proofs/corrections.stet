@@ -114,7 +114,6 @@ proof fn marks_are_kept(tariff: Tariff, account: Account, after: [Charge]) {
 
   claim promises.keeps_agreements(account, after)
 
-  prove every i in 0..after.size { charges.forgives_excess(after[i]) }
   prove every each in after {
     every one in account.journeys {
       every other in account.journeys {

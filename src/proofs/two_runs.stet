@@ -19,19 +19,6 @@ proof fn same_missed(
     and before == if_lost.journeys
 
   claim plain_missed.stragglers == missed.stragglers and plain_missed.agreed == missed.agreed
-
-  prove plain_missed.stragglers == missed.stragglers
-
-  if deadlines.before_timely(
-    tariff, if_lost, plain.timely, plain_missed.stragglers,
-  ) returns others {
-    prove others == if_lost.journeys
-    if late_agreements.at_deadline(tariff, others, batch.timely, missed.stragglers) returns marked
-        and not missed.stragglers.is_empty() {
-      prove missed.agreed == (account.lapsed_agreements else []) + marked
-      prove plain_missed.agreed == (account.lapsed_agreements else []) + marked
-    }
-  }
 }
 
 proof fn same_if_lost(

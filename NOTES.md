@@ -55,8 +55,8 @@ Each says what the library does until the fare office answers.
   even if a change was entered after its date. An overcharge is always refunded. An undercharge is
   collected only if one of the run's timely taps arrived before that week's deadline.
 - An agreed journey falls below its agreed charge where rule 3, 4 or 6 needs it to, as when an
-  earlier trip turns up and fills its cap. It keeps the mark, and the lower charge is then the agreed
-  one.
+  earlier trip turns up and fills its cap. It keeps the mark, and the lower charge is then the
+  agreed one.
 - A late tap that ends an agreement doesn't bring back the fare, even when an older upload opens
   that week again. The mark goes, and the fare is waived.
 - A mark also goes if a run groups its taps differently with no new tap among them.

@@ -21,7 +21,7 @@ the deadline. One lifts a penalty, and two show a trip that's too late to charge
 next run. The command exits with 1 if a rider's records are refused, 2 if an option or a file can't
 be used, and 3 if its output was lost. It holds everything in memory: 200,000 riders with 2.8
 million taps took 4 to 5 seconds and 2 GB, or up to 7 seconds and 2.5 GB if all had overdue taps.
-With nearly every journey agreed as well, that's 8 to 16 seconds and 3.3 GB.
+With nearly every journey agreed as well, that's up to 13 seconds and 3.3 GB.
 Fifty changes of prices add about 10%, and didn't double it even with a transfer window of years.
 With a slack, the time grows with the square of one card's taps within it: 40,000 took 5 seconds.
 It also grows with the square of one journey's transfers: 20,000 took a second.
@@ -79,9 +79,9 @@ If the office edits the accounts, there are three limits:
 - **The slack doesn't excuse a tap that's received before its stamp,** which refuses the batch.
 - **Names are compared exactly, spaces included.** A ride that's sent again with `bus ` for `bus`
   isn't a duplicate, and costs penalties.
-- **No other overlap is forgiven.** Taps go by their stamps, and can cost penalties, if one trip lies
-  inside another, both are on one vehicle, the tap on isn't after the first trip's own, or it comes
-  between a tap off and its repeat.
+- **No other overlap is forgiven.** Taps go by their stamps, and can cost penalties, if one trip
+  lies inside another, both are on one vehicle, the tap on isn't after the first trip's own, or it
+  comes between a tap off and its repeat.
 - A **journey** joins finished trips that follow each other, up to `max_count` transfers within
   `window_minutes` of its first tap. It costs the fare for the number of zones that it spans, plus
   a fee for each transfer, but no transfer adds more than that trip's own fare.
@@ -97,8 +97,8 @@ If the office edits the accounts, there are three limits:
   agreed. If an overdue tap splits a journey, the second half is free.
 - **A waived fare counts toward no cap,** nor in the comparison with separate trips. There are two
   limits. Rides that a timely fare had already capped don't rise again when an overdue tap gets that
-  fare waived. And if stragglers lift a penalty and add a transfer, that transfer counts as paid when
-  another straggler holds the next week's last journey to its price at the deadline.
+  fare waived. And if stragglers lift a penalty and add a transfer, that transfer counts as paid
+  when another straggler holds the next week's last journey to its price at the deadline.
 
 ## Agreeing a charge
 
@@ -113,8 +113,8 @@ mark it:
   changes them, the mark goes, and the journey is priced like any other in that run. If that tap
   missed the journey's deadline, what it would add is waived, and stays waived.
 - **Even a repeat of a tap ends an agreement,** since it changes the journey's taps.
-- **An agreed journey with late taps across a week's end can be waived further,** even to 0, and even
-  after its mark has gone. Agreeing it can also lower the journeys after it.
+- **An agreed journey with late taps across a week's end can be waived further,** even to 0, and
+  even after its mark has gone. Agreeing it can also lower the journeys after it.
 - The next accounts write the mark only where it's true. Left out, it's false, and any other value
   makes the file unusable. You needn't edit `without_overdue`, since the next run copies it there.
 - What the agreement takes off, after the caps and the transfer rules, is **forgiven**. The report
@@ -242,7 +242,7 @@ The proofs take the first three as given.
   journey already had overdue taps, and which agreements count in a price at the deadline.
 - For a rider with late taps, how much of what's forgiven counts toward caps, what a journey cost
   with no mark, and that an agreed charge isn't waived without need.
-- That new marks reach `without_overdue`, and how an agreed charge is shared there. That the marks of
-  a journey with an overdue tap come off there just when a timely tap ends its agreement.
+- That new marks reach `without_overdue`, and how an agreed charge is shared there. That the marks
+  of a journey with an overdue tap come off there just when a timely tap ends its agreement.
 - That bad records are refused, and with which message.
 - Checking a tariff, the files, the report, and calling the library from another project.

@@ -1,18 +1,5 @@
 # Notes
 
-## Open questions
-Each says what the library does until the fare office answers.
-
-- **Is a straggler's waived transfer a timely one, that may bring the next week's cap forward?** It
-  isn't, by rule 10. It counts only as far as it's paid for.
-- **If the office agrees a journey that had a waiver, does all that's forgiven count as paid?** The
-  report calls it all forgiven, but by rule 10 the part that late taps added still doesn't count. It
-  does if stragglers had lifted a penalty on that journey, since no record says if it was paid.
-- **May an overdue ride be charged for in place of the trip that it splits off?** It isn't. So if a
-  ride and a tram cost 4.75, and an overdue ride before them splits the tram off, they cost 2.00.
-- **Should rides rise again when an overdue tap gets the timely fare that capped them waived?** They
-  don't, since an overdue tap raises nothing, though that fare then counts in spite of rule 10.
-
 ## Rules that must always hold
 1. Each of my taps is in exactly one journey, whatever the readers' clocks say.
 2. A tap that's uploaded again changes nothing.
@@ -43,6 +30,8 @@ Each says what the library does until the fare office answers.
   the start of a week can bring the new week's cap forward, in the rider's favor. But a trip that's
   waived, for any reason, counts only as far as its journey's charge pays for it. And a journey is
   in the week of its first trip that isn't wholly overdue.
+- When the office agrees a journey that had a waiver, the report calls it all forgiven, but the part
+  that late taps added still counts toward no cap, unless stragglers had lifted a penalty on it.
 - Every tariff has to say whether caps cover penalties.
 - Two uploads are the same tap if they have the same rider, instant, kind, stop and vehicle.
 - Between runs, the office may add journeys and drop whole weeks. A dropped week's taps are

@@ -46,6 +46,13 @@ test "a refusal names the rider" {
   }
 }
 
+test "a rider with no upload keeps their journeys, even if their records are bad" {
+  bo = settled(List.filled(2, ([on("4 08:00", "Moon")], 500)), "bo")
+  made = correct(example(), [bo], uploaded(bus_ride("4 08:00"), "5 12:00"))
+  expect made.map(each => "{each.rider} {each.adjustment}") == ["ann 200"]
+  expect settle([bo], made)[0] == bo
+}
+
 test "a new rider gets one account, even if their corrections from two runs are settled together" {
   first = correct(sample_tariff(), [], uploaded([on("4 08:00")]))
   second = correct(sample_tariff(), settle([], first), uploaded([off("4 08:10")]))

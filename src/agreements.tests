@@ -288,3 +288,34 @@ test "a timely tap that splits an agreed journey leaves it priced like any other
   stray = next_day([on("4 08:05", "Market", "ferry")])
   expect outcome(run(each(lifted, agree(lifted, 0, 0)), stray)).1 == [200, 500, 0]
 }
+
+test "marks go when a run joins their journeys, though neither has a new tap" {
+  halves = settled([(lone_tap(4), 0), ([off("4 08:10", "Station")], 0)])
+  account = agree(agree(halves, 0, 0), 1, 0)
+  in_open_week = run(account, uploaded(bus("5 08:00"), "6 12:00"))
+  expect outcome(in_open_week) == (400, [200, 200]) and marks_written(in_open_week) == 0
+
+  in_closed_week = run(account, uploaded(bus("18 08:00"), "19 12:00"))
+  expect outcome(in_closed_week) == (200, [0, 200]) and marks_written(in_closed_week) == 0
+}
+
+test "the account keeps a straggler and the agreement that it ended, and needs them both" {
+  night_tram = uploaded(tram("11 04:10", "Airport"), "16 12:00")
+  var account = run(agreed_at(night_ride(), 50), night_tram).account()
+  file = json.encode(account)
+  arrivals = night_tram.map(
+    each => `{"tap":` + json.encode(each.tap) + `,"received":"2027-01-16T12:00:00.000Z"}`
+  )
+  expect file.contains(`"stragglers":[` + arrivals.join(",") + "]")
+  expect file.contains(
+    `"lapsed_agreements":[{"taps":` + json.encode(night_ride()) + `,"charged":50}]`
+  )
+  expect not file.contains("without_overdue") and not file.contains("copied_agreements")
+  expect run(account, older_ride()).adjustment == 200
+
+  account.lapsed_agreements = none
+  expect run(account, older_ride()).adjustment == 350
+
+  account.stragglers = []
+  expect run(account, older_ride()).adjustment == 625
+}

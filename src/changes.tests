@@ -3,7 +3,8 @@ import json
 import time
 import ../fares { Account, Correction, Tap, Upload }
 import ./helpers { in_january, off, on, ride, sample_tariff, settled, uploaded }
-import ./tariff { Cap, Change, Penalty, Price, Rules, Tariff, Transfers, Zone }
+import ./report
+import ./tariff { Cap, Change, Penalty, Price, Rules, Tariff, Transfers, Zone, Zones }
 
 const example_file: Str = embed "../example/tariff.json"
 
@@ -179,4 +180,26 @@ test "a tap that was run before a wider window was entered isn't known to be a s
   (aware, unaware) = (corrected(wider, settled([]), late), corrected([], settled([]), late))
   expect amounts(corrected(wider, aware.account(), uploaded(bus("11 03:40")))) == [200]
   expect amounts(corrected(wider, unaware.account(), uploaded(bus("11 03:40")))) == [475]
+}
+
+test "a weekly cap for some zones counts each journey by the zones of its own day" {
+  cap = Cap { period: :weekly, cents: 500, zones: Zones { first: 1, last: 2 } }
+  moved = Change { from: in_january(6), stops: Map.of_pairs([("Airport", 2)]) }
+  capped = sample_tariff(Rules { ..example([moved]).rules, caps: [cap] })
+  taps = [4, 6, 7].flat_map(day => bus("{day} 08:00", "Airport"))
+  made = fares.correct(capped, [], uploaded(taps, "8 12:00"))[0]
+  expect amounts(made) == [450, 300, 200]
+  expect report.explain(capped, made)
+    .ends_with("fare 3.00, 1.00 over the weekly cap for zones 1-2, prices from 2027-01-06\n")
+}
+
+test "a change that gives no setting is in force, and is named after what's waived" {
+  changes: List<Change> = [Change { from: in_january(5) }]
+  account = settled([(bus("4 08:00"), 200), (bus("5 08:00"), 200)])
+  made = corrected(changes, account, uploaded(bus("5 08:20") + bus("5 08:40"), "20 12:00"))
+  text = report.explain(example(changes), made)
+  expect text.starts_with("ann: nothing to pay or refund\n") and text.count("prices from") == 1
+  expect text.ends_with(
+    "fare 2.50, 2 transfers, 0.50 waived after the deadline, prices from 2027-01-05\n"
+  )
 }

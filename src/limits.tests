@@ -1,5 +1,7 @@
 // The limits that README.md gives. If one of these stops holding, take it out there too.
-import ./cases { agree, agreed_at, amounts, bus, lone_tap, next_day, run, to_airport, tram }
+import ./cases {
+  agree, agreed_at, amounts, bus, lone_tap, next_day, outcome, run, to_airport, tram,
+}
 import ./helpers { off, on, settled, uploaded }
 import ../fares { Refusal, Tap }
 
@@ -31,4 +33,29 @@ test "the slack doesn't excuse a tap that's received before its stamp" {
     rider: "ann",
     reason: :bad_record(:received_too_soon(_)),
   }
+}
+
+test "a charge that the office raises stays, if it's raised without the overdue taps too" {
+  var account = run(settled([(bus("12 08:00"), 50)]), uploaded(lone_tap(4), "14 12:00")).account()
+  expect account.journeys.map(journey => journey.charged) == [0, 50]
+
+  account.journeys[1].charged = 200
+  account.without_overdue = settled([(bus("12 08:00"), 200)]).journeys
+  expect outcome(run(account, uploaded(bus("23 08:00"), "24 12:00"))) == (200, [0, 200, 200])
+}
+
+test "with stragglers at both ends of a week, a waived transfer can count toward its cap" {
+  account = settled([
+    ([on("11 03:40", "Market")], 500),
+    (to_airport([12]), 450),
+    (to_airport([13]), 450),
+    (bus("18 03:40"), 200),
+  ])
+  lifted = run(account, uploaded([off("11 04:05", "Station")], "15 12:00"))
+  expect lifted.adjustment == -300
+
+  joined = run(lifted.account(), uploaded(tram("11 04:10", "Airport"), "16 12:00"))
+  expect joined.adjustment == 0
+  expect outcome(run(joined.account(), uploaded(tram("18 04:10", "Airport"), "23 12:00")))
+    == (-200, [200, 450, 450, 0])
 }

@@ -84,6 +84,24 @@ test "a file that can't be used exits with 2, and says where it's wrong" with sc
   })
 }
 
+test "a tariff with no stops or an unknown time zone exits with 2" with scenarios {
+  stops = `"Market": 1, "Station": 1, "Hospital": 2, "Airport": 3`
+  with_example(() => {
+    write_file("bad", tariff_file.replace(stops, ""))
+    expect run_command("bad settled late") == failure(2, "bad: there are no stops")
+
+    write_file("bad", tariff_file.replace("Europe/London", "Mars"))
+    expect run_command("bad settled late") == failure(2, `bad: there's no time zone "Mars"`)
+  })
+}
+
+test "an unknown kind of output exits with 2" with scenarios {
+  with_example(() => {
+    result = run_command("tariff settled late --print csv")
+    expect result.exit_code == 2 and result.stdout.is_empty()
+  })
+}
+
 // Marks Ann's second journey.
 fn write_mark(value: Str) {
   write_file(

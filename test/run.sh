@@ -9,3 +9,10 @@ grep -qF '"rider":"ann","adjustment":-475' first
 "$PROGRAM" "$example/tariff.json" "$example/settled.json" "$example/late.csv" --print accounts > next
 "$PROGRAM" "$example/tariff.json" next "$example/late.csv" --print json > second
 echo '[]' | diff - second
+
+# A full disk mustn't pass for a finished run.
+status=0
+"$PROGRAM" "$example/tariff.json" "$example/settled.json" "$example/late.csv" \
+  > /dev/full 2> message || status=$?
+test "$status" = 3
+grep -qF 'the output is incomplete' message

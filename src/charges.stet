@@ -235,6 +235,12 @@ proof fn meters_agree(tariff: Tariff, charges: [Charge], cap: Cap, period: Day) 
 // The limits under which nothing is waived.
 pub fn full_fares(journeys: [Journey]) -> List<Cents> { journeys.map(journey => journey.fare) }
 
+pub fn lower_of(limits: [Cents], others: [Cents]) -> List<Cents> {
+  require limits.size == others.size
+
+  List.filled_by(limits.size, i => min(limits[i], others[i]))
+}
+
 // Each journey has a limit, above which its fare is waived. What's waived counts toward no cap.
 pub fn charge(tariff: Tariff, journeys: [Journey], limits: [Cents]) -> List<Charge> {
   require limits.size == journeys.size

@@ -4,8 +4,9 @@ part two_runs, proofs/corrections, proofs/two_runs
 import json { Json }
 import ./accounts { Account, Arrival, SettledJourney, Upload, taps_in }
 import ./agreements { Agreement }
+import ./batches { Batch }
 import ./charges { Charge }
-import ./deadlines { Batch }
+import ./deadlines
 import ./late_agreements
 import ./promises { is_new, is_overdue }
 import ./tariff { Cents, Tariff }
@@ -72,7 +73,7 @@ pub fn correct_rider(tariff: Tariff, account: Account, uploads: [Upload]) -> Cor
 
   // Only the batch of new taps matters, which is what the rules in two_runs.stet rest on.
   claim if succeeds and result is some(made) {
-    batch = deadlines.split(tariff, arrivals_of(account, uploads))
+    batch = batches.split(tariff, arrivals_of(account, uploads))
     deadlines.fits(account, batch)
       and missed_by(tariff, account, batch) returns missed
       and deadlines.apply(tariff, account, batch, missed) returns (after, without_overdue)
@@ -97,7 +98,7 @@ pub fn correct_rider(tariff: Tariff, account: Account, uploads: [Upload]) -> Cor
     _ = total_paid(paid, kept)
   }
 
-  batch = deadlines.split(tariff, arrivals)
+  batch = batches.split(tariff, arrivals)
   proof batch_has_new_taps(tariff, account, uploads, arrivals, batch)
   missed = missed_by(tariff, account, batch)
   (after, without_overdue) = deadlines.apply(tariff, account, batch, missed)
@@ -210,7 +211,7 @@ pub spec fn agreed_at_deadline(
   opaque
   if uploads.size <= 1 << 48
       and arrivals_of(account, uploads) returns arrivals
-      and deadlines.split(tariff, arrivals) returns batch
+      and batches.split(tariff, arrivals) returns batch
       and missed_by(tariff, account, batch) returns missed {
     return missed.agreed
   }

@@ -2,7 +2,9 @@
 // that arrived after the collection deadline, never raises a charge.
 import ./accounts { Account, Arrival, SettledJourney, charged_for, taps_in, total }
 import ./agreements
-import ./charges { Charge }
+import ./batches { Batch }
+import ./carrying { carried_over }
+import ./charges { Charge, lower_of }
 import ./journeys { Journey }
 import ./late_agreements
 import ./payable
@@ -11,152 +13,6 @@ import ./tariff { Cents, Tariff }
 import ./trips { Tap, are_distinct }
 import ./waivers { History }
 import ./week_ends { Missed }
-
-// A run's new taps for one rider. They're sorted, so that the order of uploads can't matter.
-pub data Batch { timely: List<Tap>, overdue: List<Tap>, timing: Timing }
-
-// When the first of a run's timely taps arrived, and when each did.
-pub data Timing { first: Moment?, arrivals: List<Arrival> }
-
-pub fn Timing.stragglers(self, tariff: Tariff) -> List<Arrival> {
-  @arrivals.filter(each => week_ends.may_straggle(tariff, each.tap, each.received))
-}
-
-pub spec fn is_timely(tariff: Tariff, arrivals: Map<Tap, Moment>, tap: Tap) -> Bool {
-  arrivals.get(tap) is some(received) and not tariff.calendar.is_past_deadline(tap.at, received)
-}
-
-pub spec fn is_split(tariff: Tariff, arrivals: Map<Tap, Moment>, batch: Batch) -> Bool {
-  (every tap: Tap {
-    batch.timely.count_of(tap) == if is_timely(tariff, arrivals, tap) { 1 } else { 0 }
-  })
-    and (every tap: Tap {
-      is_overdue = arrivals.has(tap) and not is_timely(tariff, arrivals, tap)
-      batch.overdue.count_of(tap) == if is_overdue { 1 } else { 0 }
-    })
-    and batch.timing.arrivals.size == batch.timely.size
-    and (every i, each in batch.timing.arrivals {
-      each.tap == batch.timely[i] and arrivals.get(each.tap) == each.received
-    })
-    and if batch.timing.first is some(first) {
-      batch.timely.any(tap => arrivals.get(tap) == first)
-        and batch.timely.all(tap => arrivals.get(tap) is some(received) and first <= received)
-    } else {
-      batch.timely.is_empty()
-    }
-}
-
-pub fn split(tariff: Tariff, arrivals: Map<Tap, Moment>) -> Batch {
-  claim is_split(tariff, arrivals, result)
-  claim result.timely == trips.by_time(result.timely)
-    and result.overdue == trips.by_time(result.overdue)
-
-  var timely = List<Tap>(), overdue = List<Tap>()
-  var first_timely: Moment? = none
-  for tap, received in arrivals {
-    invariant every other: Tap {
-      is_done = arrivals.has(other) and not _rest.has(other)
-      timely.count_of(other) == (if is_done and is_timely(tariff, arrivals, other) { 1 } else { 0 })
-        and overdue.count_of(other)
-          == if is_done and not is_timely(tariff, arrivals, other) { 1 } else { 0 }
-    }
-
-    invariant every other in timely {
-      first_timely is some(first) and arrivals.get(other) is some(at) and first <= at
-    }
-
-    invariant if first_timely is some(first) { timely.any(other => arrivals.get(other) == first) }
-
-    if tariff.calendar.is_past_deadline(tap.at, received) {
-      overdue.push(tap)
-    } else {
-      timely.push(tap)
-      first_timely = min(first_timely else received, received)
-    }
-  }
-
-  proof trips.one_order(timely, trips.by_time(timely))
-  proof trips.one_order(overdue, trips.by_time(overdue))
-  sorted = trips.by_time(timely)
-  Batch {
-    timely: sorted,
-    overdue: trips.by_time(overdue),
-    timing: Timing {
-      first: first_timely,
-      arrivals: sorted.map(tap => Arrival { tap, received: arrivals[tap] }),
-    },
-  }
-}
-
-// Moves each earlier charge to the rebuilt journey that now has its first tap. So a journey that
-// joins two others gets both of their charges, and one that's wholly new gets nothing.
-pub fn carried_over(earlier: [SettledJourney], rebuilt: [Journey]) -> List<Cents> {
-  claim result.size == rebuilt.size
-  claim result.sum() <= total(earlier)
-  claim if are_distinct(rebuilt.flat_map(journey => journey.taps)) {
-    every i in 0..result.size { result[i] == charged_for(earlier, rebuilt[i].taps) }
-  }
-
-  var unclaimed = Map<Tap, Cents>()
-  for i, journey in earlier {
-    invariant unclaimed.values().sum() == total(earlier[..i])
-    invariant every tap: Tap {
-      (unclaimed.get(tap) else 0) == charged_for(earlier[..i], [tap])
-    }
-
-    unclaimed.get_or_insert(journey.first_tap(), 0) += journey.charged
-  }
-
-  spec is_once = are_distinct(rebuilt.flat_map(journey => journey.taps))
-  var shares = List<Cents>()
-  for i, journey in rebuilt {
-    spec seen = rebuilt[..i].flat_map(each => each.taps)
-
-    invariant shares.size == i and shares.sum() + unclaimed.values().sum() == total(earlier)
-    invariant every tap: Tap {
-      seen.has(tap) or (unclaimed.get(tap) else 0) == charged_for(earlier, [tap])
-    }
-
-    invariant if is_once {
-      every done in 0..i { shares[done] == charged_for(earlier, rebuilt[done].taps) }
-    }
-
-    prove if is_once { are_distinct(seen + journey.taps) } by {
-      flat_map_join(rebuilt[..i + 1], rebuilt[i + 1..], each => each.taps)
-      prove rebuilt[..i + 1] + rebuilt[i + 1..] == rebuilt
-    }
-
-    var share = 0
-    for at, tap in journey.taps {
-      invariant share >= 0 and shares.sum() + share + unclaimed.values().sum() == total(earlier)
-      invariant every other: Tap {
-        seen.has(other)
-          or journey.taps[..at].has(other)
-          or (unclaimed.get(other) else 0) == charged_for(earlier, [other])
-      }
-
-      invariant if is_once { share == charged_for(earlier, journey.taps[..at]) }
-
-      prove if is_once { not seen.has(tap) and not journey.taps[..at].has(tap) } by {
-        prove (seen + journey.taps).count_of(tap) <= 1
-      }
-
-      proof one_more_tap(earlier, journey.taps[..at], tap)
-      prove journey.taps[..at + 1] == journey.taps[..at] + [tap]
-      if unclaimed.swap_remove(tap) is some(charged) { share += charged }
-    }
-
-    shares.push(share)
-  }
-
-  shares
-}
-
-proof fn one_more_tap(settled: [SettledJourney], taps: [Tap], tap: Tap) {
-  claim if not taps.has(tap) {
-    charged_for(settled, taps + [tap]) == charged_for(settled, taps) + charged_for(settled, [tap])
-  }
-}
 
 // A week is open if one of the run's timely taps arrived before its deadline. So a tap that's in
 // time for its own week doesn't reopen an older one, and overdue taps open none.
@@ -319,12 +175,6 @@ fn add_timely(
   after = charges.charge(tariff, rebuilt, limits)
   proof flat_map_same(after, made => made.journey.taps, rebuilt, journey => journey.taps)
   after
-}
-
-pub fn lower_of(limits: [Cents], others: [Cents]) -> List<Cents> {
-  require limits.size == others.size
-
-  List.filled_by(limits.size, i => min(limits[i], others[i]))
 }
 
 // Returns the journeys that the new taps make, each knowing what its late taps mustn't count for.

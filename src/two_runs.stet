@@ -84,8 +84,8 @@ pub proof fn overdue_taps_raise_nothing(
   if arrivals_of(account, uploads) returns a and arrivals_of(account, in_time) returns b {
     only_timely(tariff, account, account, uploads, in_time, a, b)
     same_timely(tariff, a, b)
-    if deadlines.split(tariff, a) returns batch
-        and deadlines.split(tariff, b) returns plain
+    if batches.split(tariff, a) returns batch
+        and batches.split(tariff, b) returns plain
         and missed_by(tariff, account, batch) returns missed
         and missed_by(tariff, account, plain) returns plain_missed {
       no_overdue(tariff, b, plain)
@@ -134,7 +134,7 @@ pub proof fn overdue_taps_raise_nothing(
 spec fn starts_from(tariff: Tariff, account: Account, uploads: [Upload], if_lost: Account) -> Bool {
   if uploads.size <= 1 << 48
       and arrivals_of(account, uploads) returns arrivals
-      and deadlines.split(tariff, arrivals) returns batch
+      and batches.split(tariff, arrivals) returns batch
       and all_stragglers(tariff, account, batch) returns stragglers
       and deadlines.before_timely(tariff, account, batch.timely, stragglers) returns before {
     return if_lost.journeys == before
@@ -183,8 +183,8 @@ pub proof fn overdue_taps_never_cost(
   if arrivals_of(account, uploads) returns a and arrivals_of(if_lost, in_time) returns b {
     only_timely(tariff, account, if_lost, uploads, in_time, a, b)
     same_timely(tariff, a, b)
-    if deadlines.split(tariff, a) returns batch
-        and deadlines.split(tariff, b) returns plain
+    if batches.split(tariff, a) returns batch
+        and batches.split(tariff, b) returns plain
         and missed_by(tariff, account, batch) returns missed {
       no_overdue(tariff, b, plain)
 

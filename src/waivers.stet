@@ -2,8 +2,9 @@
 // leave room to collect what was waived on it, when an older upload opens its week again.
 import ./accounts { Arrival, SettledJourney, charged_for, taps_in }
 import ./agreements
+import ./carrying { carried_over }
 import ./charges { Charge }
-import ./deadlines { carried_over }
+import ./deadlines
 import ./journeys { Journey }
 import ./late_agreements { is_agreed_late }
 import ./payable
@@ -250,7 +251,7 @@ pub fn limits(
     }
   }
 
-  other_trips = charges.charge(tariff, on_time, deadlines.lower_of(ceilings, held))
+  other_trips = charges.charge(tariff, on_time, charges.lower_of(ceilings, held))
   List.filled_by(rebuilt.size, i => {
     has_late_transfer = rebuilt[i].transfers > 0 and on_time[i].payable is not none
     if has_late_transfer and (are_lowered[i] or are_reached[i]) {

@@ -2,8 +2,8 @@
 // It's a straggler if it arrives in time for its own week, but after that journey's deadline.
 import ./accounts { Arrival, SettledJourney, charged_for }
 import ./agreements { Agreement, Index }
+import ./carrying { carried_over }
 import ./charges
-import ./deadlines
 import ./journeys { Journey, Taps }
 import ./tariff { Cents, Rules, Tariff }
 import ./trips { Tap, are_distinct }
@@ -140,7 +140,7 @@ fn priced_with(tariff: Tariff, known: [Tap], agreed: Index, by_tap: ByTap) -> Li
   var most = charges.full_fares(rebuilt)
   if not late.is_empty() {
     without = charges.by_tariff(tariff, known.filter(tap => not late.has(tap)), agreed)
-    for i, share in deadlines.carried_over(without, rebuilt) {
+    for i, share in carried_over(without, rebuilt) {
       if rebuilt[i].taps.any(tap => late.has(tap)) { most[i] = share }
     }
   }
@@ -356,7 +356,7 @@ fn week_limits(
 
   first = late.min_by(each => each.tap.at) else return charges.full_fares(week)
   at_deadline = priced_with(tariff, known, agreed, by_tap)
-  shares = deadlines.carried_over(at_deadline, week)
+  shares = carried_over(at_deadline, week)
   changed = first_changed(tariff, week, at_deadline, first, late) else week.size
   List.filled_by(week.size, i => {
     is_reached = is_straggler(tariff, week[i], first.tap, first.received)

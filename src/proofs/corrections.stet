@@ -9,7 +9,7 @@ proof fn batch_has_new_taps(
   batch: Batch,
 ) {
   require accounts.are_arrivals(taps_in(account.journeys), uploads, arrivals)
-  require deadlines.is_split(tariff, arrivals, batch)
+  require batches.is_split(tariff, arrivals, batch)
 
   claim if promises.are_usable(tariff, account, uploads) {
     trips.has_stops(tariff.rules, taps_in(account.journeys) + batch.timely + batch.overdue)
@@ -45,7 +45,7 @@ proof fn open_weeks(
   after: [Charge],
 ) {
   require accounts.are_arrivals(taps_in(account.journeys), uploads, arrivals)
-  require deadlines.is_split(tariff, arrivals, batch)
+  require batches.is_split(tariff, arrivals, batch)
   require not arrivals.is_empty()
 
   claim every each in after {
@@ -78,7 +78,7 @@ proof fn stragglers_are_new(
   batch: Batch,
 ) {
   require accounts.are_arrivals(taps_in(account.journeys), uploads, arrivals)
-  require deadlines.is_split(tariff, arrivals, batch)
+  require batches.is_split(tariff, arrivals, batch)
 
   claim every each: Arrival {
     promises.is_new_straggler(tariff, account, uploads, each)

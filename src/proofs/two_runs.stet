@@ -80,9 +80,9 @@ proof fn record_is_kept(
 }
 
 proof fn no_overdue(tariff: Tariff, arrivals: Map<Tap, Moment>, batch: Batch) {
-  require deadlines.is_split(tariff, arrivals, batch)
+  require batches.is_split(tariff, arrivals, batch)
   require every tap: Tap {
-    arrivals.has(tap) == deadlines.is_timely(tariff, arrivals, tap)
+    arrivals.has(tap) == batches.is_timely(tariff, arrivals, tap)
   }
 
   claim batch.overdue.is_empty() and batch.timely.is_empty() == arrivals.is_empty()
@@ -107,24 +107,24 @@ proof fn only_timely(
   require accounts.are_arrivals(taps_in(other.journeys), in_time, b)
 
   claim every tap: Tap {
-    b.get(tap) == if deadlines.is_timely(tariff, a, tap) { a.get(tap) } else { none }
+    b.get(tap) == if batches.is_timely(tariff, a, tap) { a.get(tap) } else { none }
   }
 }
 
 proof fn same_timely(tariff: Tariff, a: Map<Tap, Moment>, b: Map<Tap, Moment>) {
   require every tap: Tap {
-    if deadlines.is_timely(tariff, a, tap) or deadlines.is_timely(tariff, b, tap) {
+    if batches.is_timely(tariff, a, tap) or batches.is_timely(tariff, b, tap) {
       a.get(tap) == b.get(tap)
     }
   }
 
-  claim if deadlines.split(tariff, a) returns one and deadlines.split(tariff, b) returns other {
+  claim if batches.split(tariff, a) returns one and batches.split(tariff, b) returns other {
     one.timely == other.timely
       and one.timing == other.timing
       and if every tap: Tap { a.has(tap) == b.has(tap) } { one.overdue == other.overdue }
   }
 
-  if deadlines.split(tariff, a) returns one and deadlines.split(tariff, b) returns other {
+  if batches.split(tariff, a) returns one and batches.split(tariff, b) returns other {
     prove every tap: Tap { one.timely.count_of(tap) == other.timely.count_of(tap) }
     trips.one_order(one.timely, other.timely)
     prove every i, tap in one.timely { one.timely.count_of(tap) > 0 and a.get(tap) == b.get(tap) }

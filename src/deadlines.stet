@@ -7,6 +7,7 @@ import ./carrying { carried_over }
 import ./charges { Charge, lower_of }
 import ./journeys { Journey }
 import ./late_agreements
+import ./late_terms { allow_for, rebuild }
 import ./payable
 import ./promises
 import ./tariff { Cents, Tariff }
@@ -80,21 +81,6 @@ pub spec fn is_held_or_lowered(
   is_held(tariff, past.settled, first_timely, missed, ceiling, none, after, made)
     or (made.charged < min(charges.due(made), ceilings)
       and waivers.stays_lowered(tariff, past, missed, rebuilt, made.journey, made.charged))
-}
-
-// Just the overdue trips are set aside, and only late taps limit how much that's forgiven counts.
-pub spec fn allow_for(
-  tariff: Tariff,
-  rebuilt: [Journey],
-  missed: Missed,
-  if_lost: [SettledJourney]?,
-) -> Bool {
-  every journey in rebuilt {
-    payable.is_set_aside(tariff, journey, missed.overdue)
-      and (journey.unmarked_limit is none
-        or not missed.stragglers.is_empty()
-        or if_lost is not none)
-  }
 }
 
 // Rebuilds the settled journeys with the new taps. None is charged more than a ceiling has for its
@@ -175,60 +161,6 @@ fn add_timely(
   after = charges.charge(tariff, rebuilt, limits)
   proof flat_map_same(after, made => made.journey.taps, rebuilt, journey => journey.taps)
   after
-}
-
-// Returns the journeys that the new taps make, each knowing what its late taps mustn't count for.
-pub fn rebuild(
-  tariff: Tariff,
-  settled: [SettledJourney],
-  new_taps: [Tap],
-  missed: Missed,
-  if_lost: [SettledJourney]?,
-) -> List<Journey> {
-  spec taps = taps_in(settled) + new_taps
-  claim if trips.has_stops(tariff.rules, taps + taps_in(if_lost else [])) { succeeds }
-  claim if succeeds {
-    result.all(journey => journeys.has_right_fare(tariff, journey))
-  }
-
-  claim if succeeds {
-    is_permutation(result.flat_map(journey => journey.taps), taps)
-  }
-
-  claim if succeeds { agreements.have_marks(settled, result) }
-  claim if succeeds { allow_for(tariff, result, missed, if_lost) }
-
-  marked = agreements.with_new_taps(tariff, settled, new_taps)
-  var rebuilt = payable.set_aside(tariff, marked, missed.overdue)
-  if missed.stragglers.is_empty() and if_lost is none { return rebuilt }
-  if rebuilt.all(journey => journey.agreed_charge is none) { return rebuilt }
-
-  most = unmarked_limits(tariff, rebuilt, missed, if_lost)
-  for i, edit journey in rebuilt { journey.unmarked_limit = most[i] }
-  rebuilt
-}
-
-// Returns what late taps would hold each journey to, if the office had agreed nothing.
-fn unmarked_limits(
-  tariff: Tariff,
-  rebuilt: [Journey],
-  missed: Missed,
-  if_lost: [SettledJourney]?,
-) -> List<Cents> {
-  spec taps = rebuilt.flat_map(journey => journey.taps) + taps_in(if_lost else [])
-  claim if trips.has_stops(tariff.rules, taps) { succeeds }
-  claim if succeeds { result.size == rebuilt.size }
-
-  at_deadline = week_ends.limits(tariff, rebuilt, Missed { ..missed, agreed: [] })
-  others = if_lost else return at_deadline
-
-  // Pricing them again is slow, and overdue taps have seldom changed an agreed journey.
-  unchanged = Set.of(others.map(journey => journey.taps))
-  if rebuilt.all(each => each.agreed_charge is none or unchanged.has(each.taps)) {
-    return at_deadline
-  }
-
-  lower_of(at_deadline, carried_over(waivers.unforgiven(tariff, others, missed, none), rebuilt))
 }
 
 fn limits_for(

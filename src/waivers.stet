@@ -3,10 +3,10 @@
 import ./accounts { Arrival, SettledJourney, charged_for, taps_in }
 import ./agreements
 import ./carrying { carried_over }
-import ./charges { Charge }
-import ./deadlines
+import ./charges
 import ./journeys { Journey }
 import ./late_agreements { is_agreed_late }
+import ./late_terms { as_counted, as_settled }
 import ./payable
 import ./tariff { Cents, Tariff }
 import ./trips { Tap }
@@ -51,8 +51,8 @@ spec fn was_lowered_unmarked(
   cents: Int,
 ) -> Bool {
   was_agreed_late(past, missed, journey)
-    and unforgiven(tariff, past.settled, missed, past.without_overdue) returns paid
-    and unforgiven(tariff, past.without_overdue, missed, none) returns if_lost
+    and as_counted(tariff, past.settled, missed, past.without_overdue) returns paid
+    and as_counted(tariff, past.without_overdue, missed, none) returns if_lost
     and charged_for(paid, journey.taps) <= cents
     and charged_for(paid, journey.taps) < charged_for(if_lost, journey.taps)
 }
@@ -61,32 +61,6 @@ spec fn was_agreed_late(past: History, missed: Missed, journey: Journey) -> Bool
   journey.agreed_charge is none and any tap in journey.taps {
     past.settled.any(each => is_agreed_late(each, missed.overdue) and each.taps.has(tap))
   }
-}
-
-// Prices the settled journeys again, to see what had been forgiven or waived.
-fn as_settled(
-  tariff: Tariff,
-  settled: [SettledJourney],
-  missed: Missed,
-  if_lost: [SettledJourney]?,
-) -> List<Charge> {
-  claim if trips.has_stops(tariff.rules, taps_in(settled) + taps_in(if_lost else [])) { succeeds }
-
-  made = deadlines.rebuild(tariff, settled, [], missed, if_lost)
-  charges.charge(tariff, made, carried_over(settled, made))
-}
-
-// Returns the journeys at what counts as paid for them.
-pub fn unforgiven(
-  tariff: Tariff,
-  settled: [SettledJourney],
-  missed: Missed,
-  if_lost: [SettledJourney]?,
-) -> List<SettledJourney> {
-  claim if trips.has_stops(tariff.rules, taps_in(settled) + taps_in(if_lost else [])) { succeeds }
-
-  as_settled(tariff, settled, missed, if_lost)
-    .map(each => SettledJourney { taps: each.journey.taps, charged: each.counted })
 }
 
 // What a journey was paid before this run, and whether overdue taps had lowered it.
@@ -140,8 +114,8 @@ fn standings(
     if has_lost_mark(journey, marked_late) { was_agreed_late(past, missed, journey) }
   }
 
-  in_full = carried_over(unforgiven(tariff, past.settled, missed, past.without_overdue), rebuilt)
-  in_full_if_lost = carried_over(unforgiven(tariff, past.without_overdue, missed, none), rebuilt)
+  in_full = carried_over(as_counted(tariff, past.settled, missed, past.without_overdue), rebuilt)
+  in_full_if_lost = carried_over(as_counted(tariff, past.without_overdue, missed, none), rebuilt)
   List.filled_by(rebuilt.size, i => {
     if not has_lost_mark(rebuilt[i], marked) { return plain[i] }
     is_hidden = has_lost_mark(rebuilt[i], marked_late) and in_full[i] < in_full_if_lost[i]

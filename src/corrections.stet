@@ -8,6 +8,7 @@ import ./batches { Batch }
 import ./charges { Charge }
 import ./deadlines
 import ./late_agreements
+import ./passes { Pass }
 import ./promises { is_new, is_overdue }
 import ./tariff { Cents, Tariff }
 import ./trips { Name, Tap }
@@ -118,7 +119,7 @@ pub fn correct_rider(tariff: Tariff, account: Account, uploads: [Upload]) -> Cor
     rebuilt = charges.journeys_of(after)
     every each in after {
       each.charged == charges.due(each)
-        or (not deadlines.is_open(tariff, each.journey, batch.timing.first)
+        or (not passes.is_open(tariff, each.journey, batch.timing.first)
           and each.charged == accounts.charged_for(account.journeys, each.journey.taps))
         or week_ends.is_price_at_deadline(tariff, rebuilt, earlier, each.journey, each.charged)
         or waivers.stays_lowered(

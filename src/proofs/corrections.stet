@@ -49,7 +49,7 @@ proof fn open_weeks(
   require not arrivals.is_empty()
 
   claim every each in after {
-    if deadlines.is_open(tariff, each.journey, batch.timing.first) {
+    if passes.is_open(tariff, each.journey, batch.timing.first) {
       any upload in uploads {
         is_new(account, upload)
           and not tariff.calendar.is_past_deadline(upload.tap.at, upload.received)
@@ -59,8 +59,7 @@ proof fn open_weeks(
   }
 
   claim every each in after {
-    if batch.overdue.is_empty()
-        and not deadlines.is_open(tariff, each.journey, batch.timing.first) {
+    if batch.overdue.is_empty() and not passes.is_open(tariff, each.journey, batch.timing.first) {
       any first in uploads {
         is_new(account, first)
           and tariff.calendar.is_past_deadline(each.journey.start(), first.received)

@@ -153,13 +153,13 @@ proof fn same_in_time(
   claim if deadlines.apply(tariff, account, batch, missed) returns (after, kept)
       and deadlines.apply(tariff, account, plain, plain_missed) returns (in_time, _)
       and charges.settle(in_time) returns without {
-    ceiling = if account.overdue_taps.is_empty() { none } else { kept }
+    first =
+      deadlines.timely_pass(account, deadlines.history_of(tariff, account), batch, missed, kept)
+    second = Pass { ..first, missed, stage: :overdue(batch.overdue, without) }
     charges.total(after) <= charges.total(in_time)
       and (after == in_time or every each in after {
         each.charged <= accounts.charged_for(without, each.journey.taps)
-          and deadlines.is_held(
-            tariff, account.journeys, batch.timing.first, missed, ceiling, without, after, each,
-          )
+          and second.is_held(tariff, after, each)
       })
   }
 }

@@ -14,6 +14,7 @@ import ./tariff { Cents, Tariff }
 import ./trips { Name, Tap }
 import ./waivers
 import ./week_ends { Missed }
+import ./without_overdue { lack_just_overdue, settled_without_overdue }
 
 pub data Correction is Json {
   rider: Name,
@@ -65,8 +66,8 @@ pub fn correct_rider(tariff: Tariff, account: Account, uploads: [Upload]) -> Cor
   }
 
   claim if succeeds and result is some(made) {
-    if made.without_overdue is some(kept) {
-      not made.overdue_taps.is_empty() and charges.are_within(made.after, kept)
+    if made.without_overdue is some(without_overdue) {
+      not made.overdue_taps.is_empty() and charges.are_within(made.after, without_overdue)
     } else {
       made.overdue_taps.is_empty()
     }
@@ -94,9 +95,9 @@ pub fn correct_rider(tariff: Tariff, account: Account, uploads: [Upload]) -> Cor
   check_settled_once(settled)
   check_arrivals(arrivals)
   paid = total_paid(0, account.journeys)
-  if account.without_overdue is some(kept) {
-    check_settled_once(accounts.list_taps(kept))
-    _ = total_paid(paid, kept)
+  if account.without_overdue is some(without_overdue) {
+    check_settled_once(accounts.list_taps(without_overdue))
+    _ = total_paid(paid, without_overdue)
   }
 
   batch = batches.split(tariff, arrivals)

@@ -13,45 +13,7 @@ import ./tariff { Cents, Tariff }
 import ./trips { Tap, are_distinct }
 import ./waivers { History }
 import ./week_ends { Missed }
-
-// The journeys have just those of the account's taps that aren't overdue.
-pub spec fn are_others(account: Account, others: [SettledJourney]) -> Bool {
-  every tap: Tap {
-    taps_in(others).has(tap)
-      == (taps_in(account.journeys).has(tap) and not account.overdue_taps.has(tap))
-  }
-}
-
-// Returns the account's journeys as they'd be settled if its overdue taps had been lost.
-pub fn without_overdue(tariff: Tariff, account: Account) -> List<SettledJourney> {
-  claim if trips.has_stops(tariff.rules, taps_in(account.journeys)) { succeeds }
-  claim if account.overdue_taps.is_empty() { succeeds and result == account.journeys }
-  claim if succeeds { are_others(account, result) }
-  claim if succeeds and accounts.has_no_agreement(account) { accounts.are_unmarked(result) }
-
-  // If the office has changed nothing, it's just what the last run left.
-  claim if not account.overdue_taps.is_empty()
-      and account.without_overdue is some(kept)
-      and are_others(account, kept)
-      and agreements.marked_in(account.journeys) == (account.copied_agreements else []) {
-    succeeds and result == kept
-  }
-
-  if account.overdue_taps.is_empty() { return account.journeys }
-  others = Set.of(account.taps()).difference(Set.of(account.overdue_taps))
-
-  // An account that lacks the record is taken to have been charged by the tariff.
-  kept = account.without_overdue else {
-    marked = agreements.marked_in(account.journeys)
-    priced = charges.by_tariff(tariff, others.keys(), agreements.index(marked))
-    return late_agreements.shared(marked, priced)
-  }
-
-  // Since the last run, the office may have dropped old weeks and settled new journeys.
-  added = others.difference(Set.of(accounts.list_taps(kept)))
-  current = accounts.only_taps(kept, others) + accounts.only_taps(account.journeys, added)
-  late_agreements.with_edits(account, current)
-}
+import ./without_overdue { settled_without_overdue }
 
 // Returns the journeys that a run's timely taps would be added to, if every overdue tap were lost.
 pub fn before_timely(
@@ -64,12 +26,12 @@ pub fn before_timely(
   claim if account.overdue_taps.is_empty() { succeeds and result == account.journeys }
   claim if succeeds and accounts.has_no_agreement(account) { accounts.are_unmarked(result) }
   claim if succeeds {
-    without_overdue(tariff, account) returns before
+    settled_without_overdue(tariff, account) returns before
       and late_agreements.without_ended(tariff, account, before, timely, stragglers) returns start
       and result == start
   }
 
-  before = without_overdue(tariff, account)
+  before = settled_without_overdue(tariff, account)
   late_agreements.without_ended(tariff, account, before, timely, stragglers)
 }
 
@@ -89,7 +51,8 @@ inline fn if_overdue_lost(
 }
 
 pub spec fn history_of(tariff: Tariff, account: Account) -> History {
-  if not account.overdue_taps.is_empty() and without_overdue(tariff, account) returns if_lost {
+  if not account.overdue_taps.is_empty()
+      and settled_without_overdue(tariff, account) returns if_lost {
     history(account, if_lost)
   } else {
     history(account, account.journeys)
@@ -195,7 +158,7 @@ pub fn apply(
   }
 
   claim if succeeds and result.1 is some(if_lost) {
-    without_overdue(tariff, account) returns before
+    settled_without_overdue(tariff, account) returns before
       and if batch.timely.is_empty() {
         if_lost == before
       } else {
@@ -234,7 +197,7 @@ pub fn apply(
 
   // The timely taps come first, which also refunds any overcharge. That's the only step that can
   // raise a charge, and it mustn't collect what an earlier run waived.
-  before = without_overdue(tariff, account)
+  before = settled_without_overdue(tariff, account)
   if_lost = if_overdue_lost(tariff, account, before, batch, missed)
   pass = timely_pass(account, history(account, before), batch, missed, if_lost)
   collectable = pass.charge(tariff)

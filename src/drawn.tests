@@ -6,6 +6,7 @@ import ./deadlines
 import ./helpers { in_time, january, off, on, sample_rules, sample_tariff, settled, uploaded }
 import ./made_up
 import ./model { Paid, total }
+import ./without_overdue { settled_without_overdue }
 
 fn charges_in(account: Account) -> List<Paid> {
   account.journeys.map(journey => (journey.taps, Int(journey.charged)))
@@ -255,7 +256,7 @@ test "the journeys without overdue taps keep their marks until a real agreement 
     next = run(rules, account, at_once)
     if next.journeys.count(each => each.agreed) == account.journeys.count(each => each.agreed) {
       expect deadlines.before_timely(rules, account, at_once.map(each => each.tap), next.stragglers)
-        == deadlines.without_overdue(rules, account)
+        == settled_without_overdue(rules, account)
     }
 
     account = next

@@ -9,21 +9,26 @@ import ./week_ends { Missed }
 
 // Brings the journeys without overdue taps up to date with the marks that the office has made or
 // taken off since the last run. Older marks are left to last or end by those journeys' own taps.
-pub fn with_edits(account: Account, take others: List<SettledJourney>) -> List<SettledJourney> {
-  claim taps_in(result) == taps_in(old others)
+pub fn with_edits(
+  account: Account,
+  take without_overdue: List<SettledJourney>,
+) -> List<SettledJourney> {
+  claim taps_in(result) == taps_in(old without_overdue)
   claim if marked_in(account.journeys) == (account.copied_agreements else []) {
-    result == old others
+    result == old without_overdue
   }
 
-  claim if are_unmarked(account.journeys) and are_unmarked(old others) { are_unmarked(result) }
+  claim if are_unmarked(account.journeys) and are_unmarked(old without_overdue) {
+    are_unmarked(result)
+  }
 
   (marked, copied) = (marked_in(account.journeys), account.copied_agreements else [])
-  if marked == copied { return others }
+  if marked == copied { return without_overdue }
 
   // What overdue taps had waived on a journey mustn't be collected along with what was forgiven.
   (now, before, overdue) = (Set.of(marked), Set.of(copied), Set.of(account.overdue_taps))
   withdrawn = copied.filter(each => not now.has(each) and not each.has_any(overdue))
-  shared(marked.filter(each => not before.has(each)), unmarked(withdrawn, others))
+  shared(marked.filter(each => not before.has(each)), unmarked(withdrawn, without_overdue))
 }
 
 // The office agreed the journey after overdue taps had changed it.
@@ -67,43 +72,43 @@ pub spec fn lack_late_marks(
 pub fn without_ended(
   tariff: Tariff,
   account: Account,
-  take others: List<SettledJourney>,
+  take without_overdue: List<SettledJourney>,
   timely: [Tap],
   stragglers: [Arrival],
 ) -> List<SettledJourney> {
   claim if trips.has_stops(tariff.rules, taps_in(account.journeys) + timely) { succeeds }
   claim if timely.is_empty() or not has_late_agreement(account) {
-    succeeds and result == old others
+    succeeds and result == old without_overdue
   }
 
-  claim if succeeds { lack_late_marks(account, old others, result) }
-  claim if succeeds { taps_in(result) == taps_in(old others) }
+  claim if succeeds { lack_late_marks(account, old without_overdue, result) }
+  claim if succeeds { taps_in(result) == taps_in(old without_overdue) }
 
   agreed = with_overdue_taps(account.journeys, account.overdue_taps)
-  if timely.is_empty() or agreed.is_empty() { return others }
+  if timely.is_empty() or agreed.is_empty() { return without_overdue }
 
   late = too_late(tariff, agreed, stragglers)
   ended = Set.of(ended_by(tariff, account.journeys, timely.filter(tap => not late.has(tap))))
-  unmarked(agreed.filter(each => ended.has(each)), others)
+  unmarked(agreed.filter(each => ended.has(each)), without_overdue)
 }
 
 // Returns what's agreed for the journeys as they were at their deadlines. Stragglers may have
 // changed one before the office agreed it.
 pub fn at_deadline(
   tariff: Tariff,
-  settled: [SettledJourney],
+  without_overdue: [SettledJourney],
   timely: [Tap],
   stragglers: [Arrival],
 ) -> List<Agreement> {
-  claim if trips.has_stops(tariff.rules, taps_in(settled) + timely) { succeeds }
-  claim if are_unmarked(settled) { succeeds and result.is_empty() }
+  claim if trips.has_stops(tariff.rules, taps_in(without_overdue) + timely) { succeeds }
+  claim if are_unmarked(without_overdue) { succeeds and result.is_empty() }
 
-  marked = marked_in(settled)
+  marked = marked_in(without_overdue)
   late = too_late(tariff, marked, stragglers)
   if late.is_empty() { return marked }
 
-  ended = Set.of(ended_by(tariff, settled, timely.filter(tap => not late.has(tap))))
-  known = accounts.list_taps(settled).filter(tap => not late.has(tap))
+  ended = Set.of(ended_by(tariff, without_overdue, timely.filter(tap => not late.has(tap))))
+  known = accounts.list_taps(without_overdue).filter(tap => not late.has(tap))
   priced = charges.by_tariff(tariff, known, agreements.index(marked))
   marked_in(shared(marked.filter(each => not ended.has(each)), priced)) + marked
 }
@@ -112,13 +117,13 @@ pub fn at_deadline(
 pub fn lapsed(
   tariff: Tariff,
   earlier: List<Agreement>?,
-  settled: [SettledJourney],
+  without_overdue: [SettledJourney],
   timely: [Tap],
   missed: Missed,
 ) -> List<Agreement>? {
-  claim if trips.has_stops(tariff.rules, taps_in(settled) + timely) { succeeds }
+  claim if trips.has_stops(tariff.rules, taps_in(without_overdue) + timely) { succeeds }
 
-  ended = Set.of(ended_by(tariff, settled, timely).flat_map(each => each.taps))
+  ended = Set.of(ended_by(tariff, without_overdue, timely).flat_map(each => each.taps))
   sorted = missed.stragglers.sorted_by(each => each.tap.at)
   found =
     missed.agreed.filter(each => each.has_any(ended) and week_ends.is_near(tariff, each, sorted))
@@ -140,37 +145,37 @@ fn ended_by(tariff: Tariff, settled: [SettledJourney], new_taps: [Tap]) -> List<
 }
 
 // Marks the journeys that begin with one of an agreement's taps, and divides its charge among them.
-pub fn shared(agreed: [Agreement], take others: List<SettledJourney>) -> List<SettledJourney> {
-  claim taps_in(result) == taps_in(old others)
-  claim if agreed.is_empty() { result == old others }
+pub fn shared(agreed: [Agreement], take settled: List<SettledJourney>) -> List<SettledJourney> {
+  claim taps_in(result) == taps_in(old settled)
+  claim if agreed.is_empty() { result == old settled }
 
   var positions = Map<Tap, Size>()
-  for at, journey in others { positions[journey.first_tap()] = at }
+  for at, journey in settled { positions[journey.first_tap()] = at }
 
   for agreement in agreed {
     pieces = agreement.taps.filter_map(tap => positions.get(tap)).sorted()
     var left = agreement.charged
     for i, at in pieces {
-      edit piece = others[at]
+      edit piece = settled[at]
       piece.charged = if i == pieces.size - 1 { left } else { min(piece.charged, left) }
       piece.agreed = true
       left -= piece.charged
     }
   }
 
-  others
+  settled
 }
 
-fn unmarked(ended: [Agreement], others: [SettledJourney]) -> List<SettledJourney> {
-  claim taps_in(result) == taps_in(others)
-  claim result.size == others.size and every i, journey in others {
+fn unmarked(ended: [Agreement], settled: [SettledJourney]) -> List<SettledJourney> {
+  claim taps_in(result) == taps_in(settled)
+  claim result.size == settled.size and every i, journey in settled {
     result[i] == journey
       or (result[i] == SettledJourney { ..journey, agreed: false }
         and ended.any(each => each.taps.has(journey.first_tap())))
   }
 
   taps = Set.of(ended.flat_map(each => each.taps))
-  others.map(journey => {
+  settled.map(journey => {
     SettledJourney { ..journey, agreed: journey.agreed and not taps.has(journey.first_tap()) }
   })
 }

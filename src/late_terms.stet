@@ -14,13 +14,13 @@ pub spec fn allow_for(
   tariff: Tariff,
   rebuilt: [Journey],
   missed: Missed,
-  if_lost: [SettledJourney]?,
+  without_overdue: [SettledJourney]?,
 ) -> Bool {
   every journey in rebuilt {
     payable.is_set_aside(tariff, journey, missed.overdue)
       and (journey.unmarked_limit is none
         or not missed.stragglers.is_empty()
-        or if_lost is not none)
+        or without_overdue is not none)
   }
 }
 
@@ -30,10 +30,10 @@ pub fn rebuild(
   settled: [SettledJourney],
   new_taps: [Tap],
   missed: Missed,
-  if_lost: [SettledJourney]?,
+  without_overdue: [SettledJourney]?,
 ) -> List<Journey> {
   spec taps = taps_in(settled) + new_taps
-  claim if trips.has_stops(tariff.rules, taps + taps_in(if_lost else [])) { succeeds }
+  claim if trips.has_stops(tariff.rules, taps + taps_in(without_overdue else [])) { succeeds }
   claim if succeeds {
     result.all(journey => journeys.has_right_fare(tariff, journey))
   }
@@ -43,14 +43,14 @@ pub fn rebuild(
   }
 
   claim if succeeds { agreements.have_marks(settled, result) }
-  claim if succeeds { allow_for(tariff, result, missed, if_lost) }
+  claim if succeeds { allow_for(tariff, result, missed, without_overdue) }
 
   marked = agreements.with_new_taps(tariff, settled, new_taps)
   var rebuilt = payable.set_aside(tariff, marked, missed.overdue)
-  if missed.stragglers.is_empty() and if_lost is none { return rebuilt }
+  if missed.stragglers.is_empty() and without_overdue is none { return rebuilt }
   if rebuilt.all(journey => journey.agreed_charge is none) { return rebuilt }
 
-  most = unmarked_limits(tariff, rebuilt, missed, if_lost)
+  most = unmarked_limits(tariff, rebuilt, missed, without_overdue)
   for i, edit journey in rebuilt { journey.unmarked_limit = most[i] }
   rebuilt
 }
@@ -60,22 +60,22 @@ fn unmarked_limits(
   tariff: Tariff,
   rebuilt: [Journey],
   missed: Missed,
-  if_lost: [SettledJourney]?,
+  without_overdue: [SettledJourney]?,
 ) -> List<Cents> {
-  spec taps = rebuilt.flat_map(journey => journey.taps) + taps_in(if_lost else [])
+  spec taps = rebuilt.flat_map(journey => journey.taps) + taps_in(without_overdue else [])
   claim if trips.has_stops(tariff.rules, taps) { succeeds }
   claim if succeeds { result.size == rebuilt.size }
 
   at_deadline = week_ends.limits(tariff, rebuilt, Missed { ..missed, agreed: [] })
-  others = if_lost else return at_deadline
+  settled = without_overdue else return at_deadline
 
-  // Pricing them again is slow, and overdue taps have seldom changed an agreed journey.
-  unchanged = Set.of(others.map(journey => journey.taps))
+  // Pricing those again is slow, and overdue taps have seldom changed an agreed journey.
+  unchanged = Set.of(settled.map(journey => journey.taps))
   if rebuilt.all(each => each.agreed_charge is none or unchanged.has(each.taps)) {
     return at_deadline
   }
 
-  lower_of(at_deadline, carried_over(as_counted(tariff, others, missed, none), rebuilt))
+  lower_of(at_deadline, carried_over(as_counted(tariff, settled, missed, none), rebuilt))
 }
 
 // Prices the settled journeys again, to see what had been forgiven or waived.
@@ -83,11 +83,13 @@ pub fn as_settled(
   tariff: Tariff,
   settled: [SettledJourney],
   missed: Missed,
-  if_lost: [SettledJourney]?,
+  without_overdue: [SettledJourney]?,
 ) -> List<Charge> {
-  claim if trips.has_stops(tariff.rules, taps_in(settled) + taps_in(if_lost else [])) { succeeds }
+  claim if trips.has_stops(tariff.rules, taps_in(settled) + taps_in(without_overdue else [])) {
+    succeeds
+  }
 
-  made = rebuild(tariff, settled, [], missed, if_lost)
+  made = rebuild(tariff, settled, [], missed, without_overdue)
   charges.charge(tariff, made, carried_over(settled, made))
 }
 
@@ -96,10 +98,12 @@ pub fn as_counted(
   tariff: Tariff,
   settled: [SettledJourney],
   missed: Missed,
-  if_lost: [SettledJourney]?,
+  without_overdue: [SettledJourney]?,
 ) -> List<SettledJourney> {
-  claim if trips.has_stops(tariff.rules, taps_in(settled) + taps_in(if_lost else [])) { succeeds }
+  claim if trips.has_stops(tariff.rules, taps_in(settled) + taps_in(without_overdue else [])) {
+    succeeds
+  }
 
-  as_settled(tariff, settled, missed, if_lost)
+  as_settled(tariff, settled, missed, without_overdue)
     .map(each => SettledJourney { taps: each.journey.taps, charged: each.counted })
 }

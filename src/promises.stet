@@ -251,8 +251,8 @@ pub spec fn waives_no_more(
         or is_priced_at_deadline(tariff, account.overdue_taps, agreed, made, each)
         or keeps_waiver(tariff, account, agreed, made, each)
         or (not account.overdue_taps.is_empty()
-          and made.without_overdue is some(if_lost)
-          and each.charged == charged_for(if_lost, each.journey.taps))
+          and made.without_overdue is some(without_overdue)
+          and each.charged == charged_for(without_overdue, each.journey.taps))
     }
 }
 
@@ -277,10 +277,10 @@ pub spec fn are_kept(
 
 // Records like these are never refused.
 pub spec fn are_usable(tariff: Tariff, account: Account, uploads: [Upload]) -> Bool {
-  kept = account.without_overdue else []
+  without_overdue = account.without_overdue else []
   trips.are_distinct(taps_in(account.journeys))
-    and trips.are_distinct(taps_in(kept))
-    and accounts.total(account.journeys) + accounts.total(kept) <= Int.max_value()
+    and trips.are_distinct(taps_in(without_overdue))
+    and accounts.total(account.journeys) + accounts.total(without_overdue) <= Int.max_value()
     and trips.has_stops(tariff.rules, taps_in(account.journeys))
     and every upload in uploads {
       tariff.rules.stops.has(upload.tap.stop) and upload.tap.at <= upload.received

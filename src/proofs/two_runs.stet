@@ -66,7 +66,7 @@ proof fn record_is_kept(
 
   claim if deadlines.apply(tariff, account, batch, missed) returns (after, some(kept))
       and taps_in(next.journeys) == charges.taps_in(after) {
-    deadlines.are_others(next, kept)
+    lack_just_overdue(next, kept)
   }
 
   prove every tap: Tap {

@@ -6,15 +6,13 @@ import ./accounts { Account, Arrival, SettledJourney, Upload, taps_in }
 import ./agreements { Agreement }
 import ./batches { Batch }
 import ./charges { Charge }
-import ./deadlines
-import ./late_agreements
-import ./passes { Pass }
+import ./passes
 import ./promises { is_new, is_overdue }
+import ./runs { Run }
 import ./tariff { Cents, Tariff }
 import ./trips { Name, Tap }
-import ./waivers
-import ./week_ends { Missed }
-import ./without_overdue { lack_just_overdue, settled_without_overdue }
+import ./week_ends
+import ./without_overdue { WithoutOverdue, lack_just_overdue, settled_without_overdue }
 
 pub data Correction is Json {
   rider: Name,
@@ -76,15 +74,9 @@ pub fn correct_rider(tariff: Tariff, account: Account, uploads: [Upload]) -> Cor
   // Only the batch of new taps matters, which is what the rules in two_runs.stet rest on.
   claim if succeeds and result is some(made) {
     batch = batches.split(tariff, arrivals_of(account, uploads))
-    deadlines.fits(account, batch)
-      and missed_by(tariff, account, batch) returns missed
-      and deadlines.apply(tariff, account, batch, missed) returns (after, without_overdue)
-      and made.after == after
-      and made.without_overdue == without_overdue
-      and made.overdue_taps == missed.overdue
-      and made.stragglers == missed.stragglers
-      and lapsed_by(tariff, account, batch, missed) returns lapsed
-      and made.lapsed_agreements == lapsed
+    runs.fits(account, batch)
+      and Run.new(tariff, account, batch) returns run
+      and is_made_by(tariff, run, made)
   }
 
   arrivals = arrivals_of(account, uploads)
@@ -102,55 +94,32 @@ pub fn correct_rider(tariff: Tariff, account: Account, uploads: [Upload]) -> Cor
 
   batch = batches.split(tariff, arrivals)
   proof batch_has_new_taps(tariff, account, uploads, arrivals, batch)
-  missed = missed_by(tariff, account, batch)
-  (after, without_overdue) = deadlines.apply(tariff, account, batch, missed)
+  run = Run.new(tariff, account, batch)
+  without_overdue = run.next_without_overdue(tariff)
+  after = run.charge(tariff, without_overdue)
   proof placed_once(account, uploads, batch, after)
   proof marks_are_kept(tariff, account, after)
   proof open_weeks(tariff, account, uploads, arrivals, batch, after)
   proof stragglers_are_new(tariff, account, uploads, arrivals, batch)
-
-  proof within_fares(tariff, after)
-  prove if batch.overdue.is_empty() {
-    earlier = Missed {
-      overdue: account.overdue_taps,
-      stragglers: missed.stragglers,
-      agreed: missed.agreed,
-    }
-
-    rebuilt = charges.journeys_of(after)
-    every each in after {
-      each.charged == charges.due(each)
-        or (not passes.is_open(tariff, each.journey, batch.timing.first)
-          and each.charged == accounts.charged_for(account.journeys, each.journey.taps))
-        or week_ends.is_price_at_deadline(tariff, rebuilt, earlier, each.journey, each.charged)
-        or waivers.stays_lowered(
-          tariff,
-          deadlines.history_of(tariff, account),
-          earlier,
-          rebuilt,
-          each.journey,
-          each.charged,
-        )
-        or (without_overdue is some(if_lost)
-          and each.charged == accounts.charged_for(if_lost, each.journey.taps))
-    }
-  }
-
   prove every each: Arrival {
-    missed.stragglers.has(each)
+    run.stragglers.has(each)
       == (account.stragglers.has(each) or promises.is_new_straggler(tariff, account, uploads, each))
   }
 
-  Correction {
+  spec whole_run = run  // The correction takes its lists.
+  made = Correction {
     rider: account.rider,
     adjustment: after.sum(charge => charge.charged) - paid,
     before: account.journeys,
     after,
-    overdue_taps: missed.overdue,
+    overdue_taps: run.overdue,
     without_overdue,
-    stragglers: missed.stragglers,
-    lapsed_agreements: lapsed_by(tariff, account, batch, missed),
+    stragglers: run.stragglers,
+    lapsed_agreements: run.lapsed_agreements(tariff),
   }
+
+  proof waivers_are_bounded(tariff, account, uploads, whole_run, made)
+  made
 }
 
 fn arrivals_of(account: Account, uploads: [Upload]) -> Map<Tap, Moment> {
@@ -159,49 +128,16 @@ fn arrivals_of(account: Account, uploads: [Upload]) -> Map<Tap, Moment> {
   accounts.new_taps(account.taps(), uploads)
 }
 
-fn all_stragglers(tariff: Tariff, account: Account, batch: Batch) -> List<Arrival> {
-  account.stragglers + batch.timing.stragglers(tariff)
-}
-
-spec fn start_if_lost(
-  tariff: Tariff,
-  account: Account,
-  batch: Batch,
-  missed: Missed,
-) -> List<SettledJourney> {
-  if not account.overdue_taps.is_empty()
-      and deadlines.before_timely(tariff, account, batch.timely, missed.stragglers) returns others {
-    return others
-  }
-
-  account.journeys
-}
-
-fn missed_by(tariff: Tariff, account: Account, batch: Batch) -> Missed {
-  claim if trips.has_stops(tariff.rules, taps_in(account.journeys) + batch.timely) { succeeds }
-  claim if succeeds { deadlines.are_all_overdue(account, batch, result.overdue) }
-  claim if succeeds and accounts.has_no_agreement(account) { result.agreed.is_empty() }
-  claim if succeeds {
-    result.stragglers == account.stragglers + batch.timing.stragglers(tariff)
-  }
-
-  claim if succeeds {
-    if result.stragglers.is_empty() {
-      result.agreed.is_empty()
-    } else {
-      others = start_if_lost(tariff, account, batch, result)
-      late_agreements.at_deadline(tariff, others, batch.timely, result.stragglers) returns marked
-        and result.agreed == (account.lapsed_agreements else []) + marked
-    }
-  }
-
-  overdue = trips.in_order(tariff.rules, account.overdue_taps + batch.overdue)
-  stragglers = all_stragglers(tariff, account, batch)
-  if stragglers.is_empty() { return Missed { overdue, stragglers } }
-
-  others = deadlines.before_timely(tariff, account, batch.timely, stragglers)
-  marked = late_agreements.at_deadline(tariff, others, batch.timely, stragglers)
-  Missed { overdue, stragglers, agreed: (account.lapsed_agreements else []) + marked }
+// The correction holds just what the run gives.
+spec fn is_made_by(tariff: Tariff, run: Run, made: Correction) -> Bool {
+  made.overdue_taps == run.overdue
+    and made.stragglers == run.stragglers
+    and run.next_without_overdue(tariff) returns without_overdue
+    and made.without_overdue == without_overdue
+    and run.charge(tariff, without_overdue) returns after
+    and made.after == after
+    and run.lapsed_agreements(tariff) returns lapsed
+    and made.lapsed_agreements == lapsed
 }
 
 // The agreements that count in this run's prices at the deadline.
@@ -214,31 +150,12 @@ pub spec fn agreed_at_deadline(
   if uploads.size <= 1 << 48
       and arrivals_of(account, uploads) returns arrivals
       and batches.split(tariff, arrivals) returns batch
-      and missed_by(tariff, account, batch) returns missed {
-    return missed.agreed
+      and runs.fits(account, batch)
+      and Run.new(tariff, account, batch) returns run {
+    return run.agreed_at_deadline
   }
 
   []
-}
-
-fn lapsed_by(tariff: Tariff, account: Account, batch: Batch, missed: Missed) -> List<Agreement>? {
-  claim if trips.has_stops(tariff.rules, taps_in(account.journeys) + batch.timely) { succeeds }
-  claim if succeeds {
-    if missed.agreed.is_empty() or batch.timely.is_empty() {
-      result == account.lapsed_agreements
-    } else {
-      deadlines.before_timely(tariff, account, batch.timely, missed.stragglers) returns others
-        and late_agreements.lapsed(
-          tariff, account.lapsed_agreements, others, batch.timely, missed,
-        ) returns all
-        and result == all
-    }
-  }
-
-  if missed.agreed.is_empty() or batch.timely.is_empty() { return account.lapsed_agreements }
-
-  others = deadlines.before_timely(tariff, account, batch.timely, missed.stragglers)
-  late_agreements.lapsed(tariff, account.lapsed_agreements, others, batch.timely, missed)
 }
 
 // The account to keep once the adjustment is made, and to pass in with the next late taps.

@@ -1,4 +1,5 @@
 // Trips that are known only from overdue taps, on the example tariff.
+import ../fares { Tap, Tariff, Upload }
 import ./cases {
   agree, amounts, bus, example_file, lone_tap, next_day, outcome, run, to_airport, tram,
 }
@@ -10,7 +11,7 @@ fn capped_penalties() -> Tariff {
 }
 
 // These finish the lone tap's ride on the 4th, and take it on to the airport.
-fn overdue_transfer() -> List<accounts.Upload> {
+fn overdue_transfer() -> List<Upload> {
   uploaded([off("4 08:10", "Station")] + tram("4 08:20", "Airport"), "20 12:00")
 }
 

@@ -2,11 +2,10 @@
 import random
 import ../fares { Account, SettledJourney, Tap, Tariff, Upload }
 import ./cases { agree }
-import ./deadlines
 import ./helpers { in_time, january, off, on, sample_rules, sample_tariff, settled, uploaded }
 import ./made_up
 import ./model { Paid, total }
-import ./without_overdue { settled_without_overdue }
+import ./without_overdue { WithoutOverdue, settled_without_overdue }
 
 fn charges_in(account: Account) -> List<Paid> {
   account.journeys.map(journey => (journey.taps, Int(journey.charged)))
@@ -255,7 +254,8 @@ test "the journeys without overdue taps keep their marks until a real agreement 
     at_once = batch.filter(upload => upload.received == upload.tap.at)
     next = run(rules, account, at_once)
     if next.journeys.count(each => each.agreed) == account.journeys.count(each => each.agreed) {
-      expect deadlines.before_timely(rules, account, at_once.map(each => each.tap), next.stragglers)
+      timely = at_once.map(each => each.tap)
+      expect WithoutOverdue.of(rules, account, timely, next.stragglers).before_timely()
         == settled_without_overdue(rules, account)
     }
 

@@ -5,7 +5,7 @@ import ./agreements { Agreement, marked_in }
 import ./charges
 import ./tariff { Tariff }
 import ./trips { Tap }
-import ./week_ends { Missed }
+import ./week_ends
 
 // Brings the journeys without overdue taps up to date with the marks that the office has made or
 // taken off since the last run. Older marks are left to last or end by those journeys' own taps.
@@ -119,14 +119,14 @@ pub fn lapsed(
   earlier: List<Agreement>?,
   without_overdue: [SettledJourney],
   timely: [Tap],
-  missed: Missed,
+  stragglers: [Arrival],
+  agreed: [Agreement],
 ) -> List<Agreement>? {
   claim if trips.has_stops(tariff.rules, taps_in(without_overdue) + timely) { succeeds }
 
   ended = Set.of(ended_by(tariff, without_overdue, timely).flat_map(each => each.taps))
-  sorted = missed.stragglers.sorted_by(each => each.tap.at)
-  found =
-    missed.agreed.filter(each => each.has_any(ended) and week_ends.is_near(tariff, each, sorted))
+  sorted = stragglers.sorted_by(each => each.tap.at)
+  found = agreed.filter(each => each.has_any(ended) and week_ends.is_near(tariff, each, sorted))
   if found.is_empty() { earlier } else { agreements.latest((earlier else []) + found) }
 }
 

@@ -4,12 +4,12 @@ import ./accounts { Account, Arrival, SettledJourney, Upload, charged_for, taps_
 import ./agreements { Agreement, is_mark_for }
 import ./charges { Charge }
 import ./corrections { Correction }
-import ./deadlines
 import ./payable
 import ./tariff { Tariff }
 import ./trips { Name, Tap }
-import ./waivers
+import ./waivers { History }
 import ./week_ends { Missed }
+import ./without_overdue { settled_without_overdue }
 
 pub spec fn is_new(account: Account, upload: Upload) -> Bool {
   not taps_in(account.journeys).has(upload.tap)
@@ -226,7 +226,14 @@ spec fn keeps_waiver(
   made: Correction,
   each: Charge,
 ) -> Bool {
-  past = deadlines.history_of(tariff, account)
+  without_overdue = if not account.overdue_taps.is_empty()
+      and settled_without_overdue(tariff, account) returns found {
+    found
+  } else {
+    account.journeys
+  }
+
+  past = History { settled: account.journeys, without_overdue, stragglers: account.stragglers }
   missed = Missed { overdue: account.overdue_taps, stragglers: made.stragglers, agreed }
   rebuilt = charges.journeys_of(made.after)
   waivers.stays_lowered(tariff, past, missed, rebuilt, each.journey, each.charged)

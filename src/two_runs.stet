@@ -66,17 +66,17 @@ pub proof fn overdue_taps_raise_nothing(
 
   claim if correct_rider(tariff, account, uploads) returns some(made)
       and correct_rider(tariff, account, in_time) returns some(other)
-      and charges.settle(other.after) returns without {
+      and charges.settle(other.after) returns after_timely {
     agreed = agreed_at_deadline(tariff, account, uploads)
     made.adjustment <= other.adjustment
       and (made.after == other.after or every each in made.after {
-        most = accounts.charged_for(without, each.journey.taps)
+        most = accounts.charged_for(after_timely, each.journey.taps)
         each.charged <= most
           and (each.charged == charges.due(each)
             or each.charged == most
             or promises.is_left_as_settled(tariff, account, in_time, each)
-            or (made.without_overdue is some(if_lost)
-              and each.charged == accounts.charged_for(if_lost, each.journey.taps))
+            or (made.without_overdue is some(without_overdue)
+              and each.charged == accounts.charged_for(without_overdue, each.journey.taps))
             or promises.is_priced_at_deadline(tariff, made.overdue_taps, agreed, made, each))
       })
   }
@@ -85,59 +85,34 @@ pub proof fn overdue_taps_raise_nothing(
     only_timely(tariff, account, account, uploads, in_time, a, b)
     same_timely(tariff, a, b)
     if batches.split(tariff, a) returns batch
-        and batches.split(tariff, b) returns plain
-        and missed_by(tariff, account, batch) returns missed
-        and missed_by(tariff, account, plain) returns plain_missed {
-      no_overdue(tariff, b, plain)
-      prove plain_missed.agreed == missed.agreed
-      prove plain_missed.stragglers == missed.stragglers
-      if deadlines.fits(account, batch) and deadlines.fits(account, plain) {
-        same_in_time(tariff, account, batch, plain, missed, plain_missed)
-        if correct_rider(tariff, account, uploads) returns some(made)
-            and correct_rider(tariff, account, in_time) returns some(other)
-            and charges.settle(other.after) returns _ {
-          prove deadlines.apply(tariff, account, batch, missed) returns (after, kept)
-            and after == made.after
-            and kept == made.without_overdue
-          prove deadlines.apply(tariff, account, plain, plain_missed) returns (after, _)
-            and after == other.after
-          prove agreed_at_deadline(tariff, account, uploads) == missed.agreed
-          prove promises.explains_adjustment(account, made)
-            and promises.explains_adjustment(account, other)
-          prove charges.total(made.after) <= charges.total(other.after)
-          prove made.adjustment <= other.adjustment
-          open_weeks(tariff, account, in_time, b, plain, made.after)
-          prove missed == Missed {
-            overdue: made.overdue_taps,
-            stragglers: made.stragglers,
-            agreed: missed.agreed,
-          }
-
-          prove every each in made.after {
-            promises.is_priced_at_deadline(tariff, made.overdue_taps, missed.agreed, made, each)
-              == week_ends.is_price_at_deadline(
-                tariff,
-                charges.journeys_of(made.after),
-                missed,
-                each.journey,
-                each.charged,
-              )
-          }
-
-          within_fares(tariff, made.after)
-        }
-      }
+        and batches.split(tariff, b) returns timely
+        and correct_rider(tariff, account, uploads) returns some(made)
+        and correct_rider(tariff, account, in_time) returns some(other)
+        and Run.new(tariff, account, batch) returns run
+        and Run.new(tariff, account, timely) returns plain {
+      no_overdue(tariff, b, timely)
+      same_after_timely(tariff, run, made, plain, other)
+      prove agreed_at_deadline(tariff, account, uploads) == run.agreed_at_deadline
+      prove promises.explains_adjustment(account, made)
+        and promises.explains_adjustment(account, other)
+      open_weeks(tariff, account, in_time, b, timely, made.after)
+      within_fares(tariff, made.after)
     }
   }
 }
 
-spec fn starts_from(tariff: Tariff, account: Account, uploads: [Upload], if_lost: Account) -> Bool {
+spec fn starts_from(
+  tariff: Tariff,
+  account: Account,
+  uploads: [Upload],
+  without_overdue: Account,
+) -> Bool {
   if uploads.size <= 1 << 48
       and arrivals_of(account, uploads) returns arrivals
       and batches.split(tariff, arrivals) returns batch
-      and all_stragglers(tariff, account, batch) returns stragglers
-      and deadlines.before_timely(tariff, account, batch.timely, stragglers) returns before {
-    return if_lost.journeys == before
+      and runs.all_stragglers(tariff, account, batch) returns stragglers
+      and WithoutOverdue.of(tariff, account, batch.timely, stragglers) returns found {
+    return without_overdue.journeys == found.before_timely()
   }
 
   false
@@ -152,18 +127,18 @@ pub proof fn overdue_taps_never_cost(
   tariff: Tariff,
   account: Account,
   uploads: [Upload],
-  if_lost: Account,
+  without_overdue: Account,
   in_time: [Upload],
 ) {
   require are_for(account, uploads), lacks_overdue(tariff, account, uploads, in_time)
-  require if_lost.rider == account.rider, if_lost.overdue_taps.is_empty()
-  require if_lost.stragglers == account.stragglers
-  require if_lost.lapsed_agreements == account.lapsed_agreements
-  require starts_from(tariff, account, uploads, if_lost)
+  require without_overdue.rider == account.rider, without_overdue.overdue_taps.is_empty()
+  require without_overdue.stragglers == account.stragglers
+  require without_overdue.lapsed_agreements == account.lapsed_agreements
+  require starts_from(tariff, account, uploads, without_overdue)
 
   claim if correct_rider(tariff, account, uploads) returns some(made)
-      and correct_rider(tariff, if_lost, in_time) returns other {
-    next = if other is some(found) { found.account() } else { if_lost }
+      and correct_rider(tariff, without_overdue, in_time) returns other {
+    next = if other is some(found) { found.account() } else { without_overdue }
     next.overdue_taps.is_empty()
       and next.stragglers == made.stragglers
       and next.lapsed_agreements == made.lapsed_agreements
@@ -174,34 +149,26 @@ pub proof fn overdue_taps_never_cost(
 
   // A run that has no news for the real account has none for the other.
   claim if correct_rider(tariff, account, uploads) returns none
-      and correct_rider(tariff, if_lost, in_time) returns other {
+      and correct_rider(tariff, without_overdue, in_time) returns other {
     other is none
   }
 
-  if arrivals_of(account, uploads) returns a and arrivals_of(if_lost, in_time) returns b {
-    only_timely(tariff, account, if_lost, uploads, in_time, a, b)
+  if arrivals_of(account, uploads) returns a and arrivals_of(without_overdue, in_time) returns b {
+    only_timely(tariff, account, without_overdue, uploads, in_time, a, b)
     same_timely(tariff, a, b)
-    if batches.split(tariff, a) returns batch
-        and batches.split(tariff, b) returns plain
-        and missed_by(tariff, account, batch) returns missed {
-      no_overdue(tariff, b, plain)
+    if batches.split(tariff, a) returns batch and batches.split(tariff, b) returns timely {
+      no_overdue(tariff, b, timely)
 
       if correct_rider(tariff, account, uploads) returns some(made)
-          and correct_rider(tariff, if_lost, in_time) returns other {
+          and correct_rider(tariff, without_overdue, in_time) returns other
+          and Run.new(tariff, account, batch) returns run {
         prove (other is none) == batch.timely.is_empty()
-        prove deadlines.before_timely(
-          tariff, account, batch.timely, missed.stragglers,
-        ) returns before and before == if_lost.journeys
-
-        if deadlines.apply(tariff, account, batch, missed) returns (after, kept) {
-          prove made.after == after and made.without_overdue == kept
-          if missed_by(tariff, if_lost, plain) returns plain_missed {
-            same_missed(tariff, account, batch, if_lost, plain, missed, plain_missed)
-            same_if_lost(tariff, account, batch, if_lost, plain, missed, plain_missed)
-          }
-
-          record_is_kept(tariff, account, batch, missed, made.account())
+        prove run.without_overdue.before_timely() == without_overdue.journeys
+        if other is some(found) and Run.new(tariff, without_overdue, timely) returns plain {
+          same_without_overdue(tariff, run, made, plain, found)
         }
+
+        record_is_kept(tariff, run, made, made.account())
       }
     }
   }

@@ -1,11 +1,65 @@
 // A rider never pays more than if their overdue taps had been lost. So the account keeps the
 // journeys as they'd be settled without those taps, and each run brings that record up to date.
-import ./accounts { Account, SettledJourney, taps_in }
+import ./accounts { Account, Arrival, SettledJourney, taps_in }
 import ./agreements
 import ./charges
 import ./late_agreements
 import ./tariff { Tariff }
 import ./trips { Tap }
+
+// Those journeys as a run finds them. For most riders they're the account's own, and aren't copied.
+pub type WithoutOverdue =
+  | same([SettledJourney])
+  | apart(settled: List<SettledJourney>, before_timely: List<SettledJourney>)
+
+pub fn WithoutOverdue.of(
+  tariff: Tariff,
+  account: Account,
+  timely: [Tap],
+  stragglers: [Arrival],
+) -> WithoutOverdue {
+  from account
+
+  claim if trips.has_stops(tariff.rules, taps_in(account.journeys) + timely) { succeeds }
+  claim if succeeds { lack_just_overdue(account, result.settled()) }
+  claim if succeeds { taps_in(result.before_timely()) == taps_in(result.settled()) }
+  claim if succeeds and accounts.has_no_agreement(account) {
+    accounts.are_unmarked(result.before_timely())
+  }
+
+  claim if account.overdue_taps.is_empty() {
+    succeeds and result.settled() == account.journeys and result.before_timely() == account.journeys
+  } else if succeeds {
+    settled_without_overdue(tariff, account) returns settled
+      and result.settled() == settled
+      and late_agreements.without_ended(
+        tariff, account, settled, timely, stragglers,
+      ) returns before_timely
+      and result.before_timely() == before_timely
+  }
+
+  if account.overdue_taps.is_empty() { return :same(account.journeys) }
+
+  settled = settled_without_overdue(tariff, account)
+  before_timely = late_agreements.without_ended(tariff, account, copy settled, timely, stragglers)
+  :apart(settled, before_timely)
+}
+
+// As the last run and the office have left them.
+pub fn WithoutOverdue.settled(self) -> [SettledJourney] {
+  match self {
+    :same(journeys) => journeys
+    :apart(settled, _) => settled
+  }
+}
+
+// The same, less the marks of any agreement that only the real journeys show this run to end.
+pub fn WithoutOverdue.before_timely(self) -> [SettledJourney] {
+  match self {
+    :same(journeys) => journeys
+    :apart(_, before_timely) => before_timely
+  }
+}
 
 // The journeys have just those of the account's taps that aren't overdue.
 pub spec fn lack_just_overdue(account: Account, without_overdue: [SettledJourney]) -> Bool {

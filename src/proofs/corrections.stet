@@ -142,3 +142,40 @@ proof fn in_one_journey(settled: [SettledJourney], tap: Tap) {
     prove if last.taps.has(tap) { not taps_in(earlier).has(tap) }
   }
 }
+
+spec fn is_run_for(tariff: Tariff, account: Account, uploads: [Upload], run: Run) -> Bool {
+  if uploads.size <= 1 << 48
+      and arrivals_of(account, uploads) returns arrivals
+      and batches.split(tariff, arrivals) returns batch
+      and runs.fits(account, batch)
+      and Run.new(tariff, account, batch) returns found {
+    return not arrivals.is_empty() and found == run
+  }
+
+  false
+}
+
+proof fn waivers_are_bounded(
+  tariff: Tariff,
+  account: Account,
+  uploads: [Upload],
+  run: Run,
+  made: Correction,
+) {
+  require is_run_for(tariff, account, uploads, run), is_made_by(tariff, run, made)
+
+  claim promises.waives_no_more(tariff, account, uploads, made)
+
+  if arrivals_of(account, uploads) returns arrivals {
+    batch_has_new_taps(tariff, account, uploads, arrivals, run.batch)
+    open_weeks(tariff, account, uploads, arrivals, run.batch, made.after)
+    within_fares(tariff, made.after)
+    prove agreed_at_deadline(tariff, account, uploads) == run.agreed_at_deadline
+  }
+}
+
+proof fn within_fares(tariff: Tariff, after: [Charge]) {
+  require charges.follow_tariff(tariff, after)
+
+  claim every each in after { charges.due(each) <= each.journey.fare }
+}

@@ -1,81 +1,56 @@
 // The lemmas behind two_runs.stet.
 part of corrections
 
-proof fn same_missed(
-  tariff: Tariff,
-  account: Account,
-  batch: Batch,
-  if_lost: Account,
-  plain: Batch,
-  missed: Missed,
-  plain_missed: Missed,
-) {
-  require plain.timely == batch.timely, plain.timing == batch.timing
-  require if_lost.overdue_taps.is_empty(), if_lost.stragglers == account.stragglers
-  require if_lost.lapsed_agreements == account.lapsed_agreements
-  require missed_by(tariff, account, batch) returns found and found == missed
-  require missed_by(tariff, if_lost, plain) returns found and found == plain_missed
-  require deadlines.before_timely(tariff, account, batch.timely, missed.stragglers) returns before
-    and before == if_lost.journeys
-
-  claim plain_missed.stragglers == missed.stragglers and plain_missed.agreed == missed.agreed
+// The runs have the same timely taps and start from the same journeys without overdue taps, but
+// `plain` has no new overdue tap.
+spec fn differ_by_overdue(run: Run, plain: Run) -> Bool {
+  plain.batch.timely == run.batch.timely
+    and plain.batch.timing == run.batch.timing
+    and plain.batch.overdue.is_empty()
+    and plain.account.stragglers == run.account.stragglers
+    and plain.account.lapsed_agreements == run.account.lapsed_agreements
+    and plain.stragglers == run.stragglers
+    and plain.without_overdue.before_timely() == run.without_overdue.before_timely()
+    and plain.agreed_at_deadline == run.agreed_at_deadline
 }
 
-proof fn same_if_lost(
+proof fn same_without_overdue(
   tariff: Tariff,
-  account: Account,
-  batch: Batch,
-  if_lost: Account,
-  plain: Batch,
-  missed: Missed,
-  plain_missed: Missed,
+  run: Run,
+  made: Correction,
+  plain: Run,
+  other: Correction,
 ) {
-  require deadlines.fits(account, batch), plain.timely.is_empty() or deadlines.fits(if_lost, plain)
-  require plain.timely == batch.timely, plain.timing == batch.timing, plain.overdue.is_empty()
-  require if_lost.overdue_taps.is_empty(), if_lost.stragglers == account.stragglers
-  require deadlines.are_all_overdue(account, batch, missed.overdue)
-  require plain_missed == Missed { ..missed, overdue: [] }
-  require deadlines.before_timely(tariff, account, batch.timely, missed.stragglers) returns before
-    and if_lost.journeys == before
+  require differ_by_overdue(run, plain), plain.overdue.is_empty(), not run.batch.timely.is_empty()
+  require is_made_by(tariff, run, made), is_made_by(tariff, plain, other)
 
-  claim if deadlines.apply(tariff, account, batch, missed) returns (after, kept) {
-    if batch.timely.is_empty() {
-      kept is none or kept == if_lost.journeys
-    } else if deadlines.apply(tariff, if_lost, plain, plain_missed) returns (in_time, _)
-        and charges.settle(in_time) returns next {
-      if kept is some(journeys) { journeys == next } else { after == in_time }
-    }
+  claim made.lapsed_agreements == other.lapsed_agreements
+  claim if made.without_overdue is some(without_overdue) {
+    without_overdue == charges.settle(other.after)
+  } else {
+    made.after == other.after
   }
+
+  prove plain.timely_pass(none) == run.pass_without_overdue()
 }
 
-proof fn record_is_kept(
-  tariff: Tariff,
-  account: Account,
-  batch: Batch,
-  missed: Missed,
-  next: Account,
-) {
-  require deadlines.fits(account, batch), deadlines.are_all_overdue(account, batch, missed.overdue)
+proof fn record_is_kept(tariff: Tariff, run: Run, made: Correction, next: Account) {
+  spec settled = taps_in(run.account.journeys)
+
+  require is_made_by(tariff, run, made)
+  require taps_in(next.journeys) == charges.taps_in(made.after), next.overdue_taps == run.overdue
   require every tap: Tap {
-    not (batch.timely.has(tap) and account.overdue_taps.has(tap))
+    not (run.batch.timely.has(tap) and run.account.overdue_taps.has(tap))
   }
 
-  require every tap: Tap {
-    next.overdue_taps.has(tap) == (account.overdue_taps.has(tap) or batch.overdue.has(tap))
-  }
-
-  claim if deadlines.apply(tariff, account, batch, missed) returns (after, some(kept))
-      and taps_in(next.journeys) == charges.taps_in(after) {
-    lack_just_overdue(next, kept)
+  claim if made.without_overdue is some(without_overdue) {
+    lack_just_overdue(next, without_overdue)
   }
 
   prove every tap: Tap {
-    taps_in(account.journeys).count_of(tap)
-        + batch.timely.count_of(tap)
-        + batch.overdue.count_of(tap)
-      <= 1
+    settled.count_of(tap) + run.batch.timely.count_of(tap) + run.batch.overdue.count_of(tap) <= 1
   } by {
-    prove (taps_in(account.journeys) + batch.timely + batch.overdue).count_of(tap) <= 1
+    prove (settled + run.batch.timely + run.batch.overdue).count_of(tap) <= 1
   }
 }
 
@@ -136,36 +111,26 @@ proof fn same_timely(tariff: Tariff, a: Map<Tap, Moment>, b: Map<Tap, Moment>) {
   }
 }
 
-proof fn same_in_time(
+proof fn same_after_timely(
   tariff: Tariff,
-  account: Account,
-  batch: Batch,
-  plain: Batch,
-  missed: Missed,
-  plain_missed: Missed,
+  run: Run,
+  made: Correction,
+  plain: Run,
+  other: Correction,
 ) {
-  require deadlines.are_all_overdue(account, batch, missed.overdue)
-  require deadlines.are_all_overdue(account, plain, plain_missed.overdue)
-  require plain_missed == Missed { ..missed, overdue: plain_missed.overdue }
-  require deadlines.fits(account, batch), deadlines.fits(account, plain)
-  require plain.timely == batch.timely, plain.timing == batch.timing, plain.overdue.is_empty()
+  require differ_by_overdue(run, plain)
+  require plain.account == run.account, plain.without_overdue == run.without_overdue
+  require is_made_by(tariff, run, made), is_made_by(tariff, plain, other)
 
-  claim if deadlines.apply(tariff, account, batch, missed) returns (after, kept)
-      and deadlines.apply(tariff, account, plain, plain_missed) returns (in_time, _)
-      and charges.settle(in_time) returns without {
-    first =
-      deadlines.timely_pass(account, deadlines.history_of(tariff, account), batch, missed, kept)
-    second = Pass { ..first, missed, stage: :overdue(batch.overdue, without) }
-    charges.total(after) <= charges.total(in_time)
-      and (after == in_time or every each in after {
-        each.charged <= accounts.charged_for(without, each.journey.taps)
-          and second.is_held(tariff, after, each)
+  claim if charges.settle(other.after) returns after_timely {
+    pass = run.overdue_pass(made.without_overdue, after_timely)
+    charges.total(made.after) <= charges.total(other.after)
+      and (made.after == other.after or every each in made.after {
+        each.charged <= accounts.charged_for(after_timely, each.journey.taps)
+          and pass.is_held(tariff, made.after, each)
       })
   }
-}
 
-proof fn within_fares(tariff: Tariff, after: [Charge]) {
-  require charges.follow_tariff(tariff, after)
-
-  claim every each in after { charges.due(each) <= each.journey.fare }
+  prove plain.pass_without_overdue() == run.pass_without_overdue()
+  prove plain.timely_pass(other.without_overdue) == run.timely_pass(made.without_overdue)
 }

@@ -7,19 +7,19 @@ import ./journeys { Journey }
 import ./payable
 import ./tariff { Cents, Tariff }
 import ./trips { Tap }
-import ./week_ends { Missed }
+import ./week_ends { LateTaps }
 
 // Just the overdue trips are set aside, and only late taps limit how much that's forgiven counts.
 pub spec fn allow_for(
   tariff: Tariff,
   rebuilt: [Journey],
-  missed: Missed,
+  late: LateTaps,
   without_overdue: [SettledJourney]?,
 ) -> Bool {
   every journey in rebuilt {
-    payable.is_set_aside(tariff, journey, missed.overdue)
+    payable.is_set_aside(tariff, journey, late.overdue)
       and (journey.unmarked_limit is none
-        or not missed.stragglers.is_empty()
+        or not late.stragglers.is_empty()
         or without_overdue is not none)
   }
 }
@@ -29,7 +29,7 @@ pub fn rebuild(
   tariff: Tariff,
   settled: [SettledJourney],
   new_taps: [Tap],
-  missed: Missed,
+  late: LateTaps,
   without_overdue: [SettledJourney]?,
 ) -> List<Journey> {
   spec taps = taps_in(settled) + new_taps
@@ -43,14 +43,14 @@ pub fn rebuild(
   }
 
   claim if succeeds { agreements.have_marks(settled, result) }
-  claim if succeeds { allow_for(tariff, result, missed, without_overdue) }
+  claim if succeeds { allow_for(tariff, result, late, without_overdue) }
 
   marked = agreements.with_new_taps(tariff, settled, new_taps)
-  var rebuilt = payable.set_aside(tariff, marked, missed.overdue)
-  if missed.stragglers.is_empty() and without_overdue is none { return rebuilt }
+  var rebuilt = payable.set_aside(tariff, marked, late.overdue)
+  if late.stragglers.is_empty() and without_overdue is none { return rebuilt }
   if rebuilt.all(journey => journey.agreed_charge is none) { return rebuilt }
 
-  most = unmarked_limits(tariff, rebuilt, missed, without_overdue)
+  most = unmarked_limits(tariff, rebuilt, late, without_overdue)
   for i, edit journey in rebuilt { journey.unmarked_limit = most[i] }
   rebuilt
 }
@@ -59,14 +59,14 @@ pub fn rebuild(
 fn unmarked_limits(
   tariff: Tariff,
   rebuilt: [Journey],
-  missed: Missed,
+  late: LateTaps,
   without_overdue: [SettledJourney]?,
 ) -> List<Cents> {
   spec taps = rebuilt.flat_map(journey => journey.taps) + taps_in(without_overdue else [])
   claim if trips.has_stops(tariff.rules, taps) { succeeds }
   claim if succeeds { result.size == rebuilt.size }
 
-  at_deadline = week_ends.limits(tariff, rebuilt, Missed { ..missed, agreed: [] })
+  at_deadline = week_ends.straggler_limits(tariff, rebuilt, late, [])
   settled = without_overdue else return at_deadline
 
   // Pricing those again is slow, and overdue taps have seldom changed an agreed journey.
@@ -75,21 +75,21 @@ fn unmarked_limits(
     return at_deadline
   }
 
-  lower_of(at_deadline, carried_over(as_counted(tariff, settled, missed, none), rebuilt))
+  lower_of(at_deadline, carried_over(as_counted(tariff, settled, late, none), rebuilt))
 }
 
 // Prices the settled journeys again, to see what had been forgiven or waived.
 pub fn as_settled(
   tariff: Tariff,
   settled: [SettledJourney],
-  missed: Missed,
+  late: LateTaps,
   without_overdue: [SettledJourney]?,
 ) -> List<Charge> {
   claim if trips.has_stops(tariff.rules, taps_in(settled) + taps_in(without_overdue else [])) {
     succeeds
   }
 
-  made = rebuild(tariff, settled, [], missed, without_overdue)
+  made = rebuild(tariff, settled, [], late, without_overdue)
   charges.charge(tariff, made, carried_over(settled, made))
 }
 
@@ -97,13 +97,13 @@ pub fn as_settled(
 pub fn as_counted(
   tariff: Tariff,
   settled: [SettledJourney],
-  missed: Missed,
+  late: LateTaps,
   without_overdue: [SettledJourney]?,
 ) -> List<SettledJourney> {
   claim if trips.has_stops(tariff.rules, taps_in(settled) + taps_in(without_overdue else [])) {
     succeeds
   }
 
-  as_settled(tariff, settled, missed, without_overdue)
+  as_settled(tariff, settled, late, without_overdue)
     .map(each => SettledJourney { taps: each.journey.taps, charged: each.counted })
 }

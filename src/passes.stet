@@ -1,7 +1,7 @@
 // A pass adds new taps to a rider's settled journeys, and charges the rebuilt ones within the
 // limits that the deadlines set.
 import ./accounts { SettledJourney, charged_for, taps_in, total }
-import ./agreements
+import ./agreements { Agreement }
 import ./carrying { carried_over }
 import ./charges { Charge, lower_of }
 import ./journeys { Journey }
@@ -9,14 +9,15 @@ import ./late_terms
 import ./tariff { Cents, Tariff }
 import ./trips { Tap, are_distinct }
 import ./waivers { History }
-import ./week_ends { Missed }
+import ./week_ends { LateTaps }
 
 pub data Pass {
   past: History,
   timely: [Tap],
   first_timely: Moment?,  // when the first of those arrived
   stage: Stage,
-  missed: Missed,
+  late: LateTaps,
+  agreed_at_deadline: [Agreement],
   // What this run charges if every overdue tap is lost. No journey may cost more.
   without_overdue: [SettledJourney]?,
 }
@@ -64,6 +65,16 @@ spec fn Pass.allows_total(self, cents: Int) -> Bool {
     and (@first_timely is not none or cents <= total(@past.settled))
 }
 
+spec fn Pass.is_price_at_deadline(
+  self,
+  tariff: Tariff,
+  rebuilt: [Journey],
+  journey: Journey,
+  cents: Int,
+) -> Bool {
+  week_ends.is_price_at_deadline(tariff, rebuilt, @late, @agreed_at_deadline, journey, cents)
+}
+
 // The journey is charged all that's due, up to that. Only its price at the deadline can hold it
 // lower, or where just timely taps are added, an earlier waiver.
 pub spec fn Pass.is_held(self, tariff: Tariff, after: [Charge], made: Charge) -> Bool {
@@ -71,9 +82,9 @@ pub spec fn Pass.is_held(self, tariff: Tariff, after: [Charge], made: Charge) ->
   (rebuilt, cents) = (charges.journeys_of(after), made.charged)
   cents == most
     or (cents < most
-      and (week_ends.is_price_at_deadline(tariff, rebuilt, @missed, made.journey, cents)
+      and (@is_price_at_deadline(tariff, rebuilt, made.journey, cents)
         or (@stage is :timely
-          and waivers.stays_lowered(tariff, @past, @missed, rebuilt, made.journey, cents))))
+          and waivers.stays_lowered(tariff, @past, @late, rebuilt, made.journey, cents))))
 }
 
 pub fn Pass.charge(self, tariff: Tariff) -> List<Charge> {
@@ -82,7 +93,7 @@ pub fn Pass.charge(self, tariff: Tariff) -> List<Charge> {
   claim if trips.has_stops(tariff.rules, taps + compared) { succeeds }
   claim if succeeds { charges.follow_tariff(tariff, result) }
   claim if succeeds {
-    late_terms.allow_for(tariff, charges.journeys_of(result), @missed, @without_overdue)
+    late_terms.allow_for(tariff, charges.journeys_of(result), @late, @without_overdue)
   }
 
   claim if succeeds { is_permutation(charges.taps_in(result), taps) }
@@ -96,12 +107,12 @@ pub fn Pass.charge(self, tariff: Tariff) -> List<Charge> {
   }
 
   new_taps = @timely + @new_overdue()
-  rebuilt = late_terms.rebuild(tariff, @past.settled, new_taps, @missed, @without_overdue)
+  rebuilt = late_terms.rebuild(tariff, @past.settled, new_taps, @late, @without_overdue)
   var limits = @deadline_limits(tariff, rebuilt)
 
   // The overdue stage is held to the timely one's charges, and so keeps the same waivers.
-  if @stage is :timely and (not @missed.overdue.is_empty() or not @past.stragglers.is_empty()) {
-    limits = lower_of(limits, waivers.limits(tariff, @past, @timely, @missed, rebuilt, limits))
+  if @stage is :timely and (not @late.overdue.is_empty() or not @past.stragglers.is_empty()) {
+    limits = lower_of(limits, waivers.limits(tariff, @past, @timely, @late, rebuilt, limits))
   }
 
   after = charges.charge(tariff, rebuilt, limits)
@@ -118,9 +129,7 @@ fn Pass.deadline_limits(self, tariff: Tariff, rebuilt: [Journey]) -> List<Cents>
   claim if succeeds and are_distinct(taps) {
     every i, journey in rebuilt {
       (cents, most) = (min(result[i], journey.fare), @most_for(tariff, journey))
-      cents == most
-        or (cents < most
-          and week_ends.is_price_at_deadline(tariff, rebuilt, @missed, journey, cents))
+      cents == most or (cents < most and @is_price_at_deadline(tariff, rebuilt, journey, cents))
     }
   }
 
@@ -136,7 +145,7 @@ fn Pass.deadline_limits(self, tariff: Tariff, rebuilt: [Journey]) -> List<Cents>
     :overdue(_, earlier) => carried_over(earlier, rebuilt)
   }
 
-  at_deadline = week_ends.limits(tariff, rebuilt, @missed)
+  at_deadline = week_ends.straggler_limits(tariff, rebuilt, @late, @agreed_at_deadline)
   List.filled_by(rebuilt.size, i => {
     most = min(at_deadline[i], min(without_overdue[i], after_timely[i]))
     if is_open(tariff, rebuilt[i], @first_timely) { most } else { min(most, settled[i]) }

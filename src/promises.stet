@@ -8,7 +8,7 @@ import ./payable
 import ./tariff { Tariff }
 import ./trips { Name, Tap }
 import ./waivers { History }
-import ./week_ends { Missed }
+import ./week_ends { LateTaps }
 import ./without_overdue { settled_without_overdue }
 
 pub spec fn is_new(account: Account, upload: Upload) -> Bool {
@@ -212,20 +212,14 @@ pub spec fn is_priced_at_deadline(
   made: Correction,
   each: Charge,
 ) -> Bool {
-  missed = Missed { overdue, stragglers: made.stragglers, agreed }
+  late = LateTaps { overdue, stragglers: made.stragglers }
   rebuilt = charges.journeys_of(made.after)
-  week_ends.is_price_at_deadline(tariff, rebuilt, missed, each.journey, each.charged)
+  week_ends.is_price_at_deadline(tariff, rebuilt, late, agreed, each.journey, each.charged)
 }
 
 // An earlier run's late taps may have lowered the journey, and it costs no less than was settled.
 // It has no new tap that beat its deadline, unless it has a late transfer.
-spec fn keeps_waiver(
-  tariff: Tariff,
-  account: Account,
-  agreed: List<Agreement>,
-  made: Correction,
-  each: Charge,
-) -> Bool {
+spec fn keeps_waiver(tariff: Tariff, account: Account, made: Correction, each: Charge) -> Bool {
   without_overdue = if not account.overdue_taps.is_empty()
       and settled_without_overdue(tariff, account) returns found {
     found
@@ -234,9 +228,9 @@ spec fn keeps_waiver(
   }
 
   past = History { settled: account.journeys, without_overdue, stragglers: account.stragglers }
-  missed = Missed { overdue: account.overdue_taps, stragglers: made.stragglers, agreed }
+  late = LateTaps { overdue: account.overdue_taps, stragglers: made.stragglers }
   rebuilt = charges.journeys_of(made.after)
-  waivers.stays_lowered(tariff, past, missed, rebuilt, each.journey, each.charged)
+  waivers.stays_lowered(tariff, past, late, rebuilt, each.journey, each.charged)
 }
 
 // When no new tap is overdue, a fare is waived only down to what was settled for it after its
@@ -256,7 +250,7 @@ pub spec fn waives_no_more(
       each.charged == charges.due(each)
         or is_left_as_settled(tariff, account, uploads, each)
         or is_priced_at_deadline(tariff, account.overdue_taps, agreed, made, each)
-        or keeps_waiver(tariff, account, agreed, made, each)
+        or keeps_waiver(tariff, account, made, each)
         or (not account.overdue_taps.is_empty()
           and made.without_overdue is some(without_overdue)
           and each.charged == charged_for(without_overdue, each.journey.taps))

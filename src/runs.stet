@@ -15,7 +15,7 @@ import ./promises
 import ./tariff { Tariff }
 import ./trips { Tap }
 import ./waivers { History }
-import ./week_ends { Missed }
+import ./week_ends { LateTaps }
 import ./without_overdue { WithoutOverdue, lack_just_overdue }
 
 // All that the passes start from, which is worked out once.
@@ -96,7 +96,8 @@ pub fn Run.pass_without_overdue(self) -> Pass {
     timely: @batch.timely,
     first_timely: @batch.timing.first,
     stage: :timely,
-    missed: Missed { overdue: [], stragglers: @stragglers, agreed: @agreed_at_deadline },
+    late: LateTaps { overdue: [], stragglers: @stragglers },
+    agreed_at_deadline: @agreed_at_deadline,
     without_overdue: none,
   }
 }
@@ -112,11 +113,8 @@ pub fn Run.timely_pass(self, without_overdue: [SettledJourney]?) -> Pass {
     timely: @batch.timely,
     first_timely: @batch.timing.first,
     stage: :timely,
-    missed: Missed {
-      overdue: @account.overdue_taps,
-      stragglers: @stragglers,
-      agreed: @agreed_at_deadline,
-    },
+    late: LateTaps { overdue: @account.overdue_taps, stragglers: @stragglers },
+    agreed_at_deadline: @agreed_at_deadline,
     without_overdue: if @account.overdue_taps.is_empty() { none } else { without_overdue },
   }
 }
@@ -130,7 +128,7 @@ pub fn Run.overdue_pass(
   Pass {
     ..@timely_pass(without_overdue),
     stage: :overdue(@batch.overdue, after_timely),
-    missed: Missed { overdue: @overdue, stragglers: @stragglers, agreed: @agreed_at_deadline },
+    late: LateTaps { overdue: @overdue, stragglers: @stragglers },
   }
 }
 

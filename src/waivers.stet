@@ -10,7 +10,7 @@ import ./late_terms { as_counted, as_settled }
 import ./payable
 import ./tariff { Cents, Tariff }
 import ./trips { Tap }
-import ./week_ends { Missed }
+import ./week_ends { LateTaps }
 
 // What the earlier runs have left. For a rider with no overdue taps, the two lists are the same.
 pub data History {
@@ -25,20 +25,20 @@ pub data History {
 pub spec fn stays_lowered(
   tariff: Tariff,
   past: History,
-  missed: Missed,
+  late: LateTaps,
   rebuilt: [Journey],
   journey: Journey,
   cents: Int,
 ) -> Bool {
   opaque
   paid = charged_for(past.settled, journey.taps)
-  late = week_ends.late_taps(tariff, rebuilt, missed)
+  too_late = week_ends.late_taps(tariff, rebuilt, late)
   paid <= cents
     and (paid < charged_for(past.without_overdue, journey.taps)
-      or was_lowered_unmarked(tariff, past, missed, journey, cents)
+      or was_lowered_unmarked(tariff, past, late, journey, cents)
       or week_ends.has_straggler(tariff, journey, past.stragglers))
-    and (journey.taps.all(tap => taps_in(past.settled).has(tap) or late.has(tap))
-      or (journey.transfers > 0 and journeys.has_late_trip(journey, late)))
+    and (journey.taps.all(tap => taps_in(past.settled).has(tap) or too_late.has(tap))
+      or (journey.transfers > 0 and journeys.has_late_trip(journey, too_late)))
 }
 
 // This run has ended an agreement for a journey with overdue taps. With what was forgiven added
@@ -46,20 +46,20 @@ pub spec fn stays_lowered(
 spec fn was_lowered_unmarked(
   tariff: Tariff,
   past: History,
-  missed: Missed,
+  late: LateTaps,
   journey: Journey,
   cents: Int,
 ) -> Bool {
-  was_agreed_late(past, missed, journey)
-    and as_counted(tariff, past.settled, missed, past.without_overdue) returns paid
-    and as_counted(tariff, past.without_overdue, missed, none) returns if_lost
+  was_agreed_late(past, late, journey)
+    and as_counted(tariff, past.settled, late, past.without_overdue) returns paid
+    and as_counted(tariff, past.without_overdue, late, none) returns if_lost
     and charged_for(paid, journey.taps) <= cents
     and charged_for(paid, journey.taps) < charged_for(if_lost, journey.taps)
 }
 
-spec fn was_agreed_late(past: History, missed: Missed, journey: Journey) -> Bool {
+spec fn was_agreed_late(past: History, late: LateTaps, journey: Journey) -> Bool {
   journey.agreed_charge is none and any tap in journey.taps {
-    past.settled.any(each => is_agreed_late(each, missed.overdue) and each.taps.has(tap))
+    past.settled.any(each => is_agreed_late(each, late.overdue) and each.taps.has(tap))
   }
 }
 
@@ -71,7 +71,7 @@ data Standing { paid: Cents, is_lowered: Bool }
 fn standings(
   tariff: Tariff,
   past: History,
-  missed: Missed,
+  late: LateTaps,
   rebuilt: [Journey],
   charged_anyway: Set<Tap>,
 ) -> List<Standing> {
@@ -86,7 +86,7 @@ fn standings(
       settled <= result[i].paid
         and (not result[i].is_lowered
           or settled < charged_for(past.without_overdue, journey.taps)
-          or was_lowered_unmarked(tariff, past, missed, journey, result[i].paid))
+          or was_lowered_unmarked(tariff, past, late, journey, result[i].paid))
     }
   }
 
@@ -102,20 +102,20 @@ fn standings(
     return plain
   }
 
-  agreed_late = late_agreements.with_overdue_taps(past.settled, missed.overdue)
+  agreed_late = late_agreements.with_overdue_taps(past.settled, late.overdue)
   marked_late = Set.of(agreed_late.flat_map(each => each.taps))
   prove every tap: Tap {
     if marked_late.has(tap) {
-      past.settled.any(each => is_agreed_late(each, missed.overdue) and each.taps.has(tap))
+      past.settled.any(each => is_agreed_late(each, late.overdue) and each.taps.has(tap))
     }
   }
 
   prove every journey in rebuilt {
-    if has_lost_mark(journey, marked_late) { was_agreed_late(past, missed, journey) }
+    if has_lost_mark(journey, marked_late) { was_agreed_late(past, late, journey) }
   }
 
-  in_full = carried_over(as_counted(tariff, past.settled, missed, past.without_overdue), rebuilt)
-  in_full_if_lost = carried_over(as_counted(tariff, past.without_overdue, missed, none), rebuilt)
+  in_full = carried_over(as_counted(tariff, past.settled, late, past.without_overdue), rebuilt)
+  in_full_if_lost = carried_over(as_counted(tariff, past.without_overdue, late, none), rebuilt)
   List.filled_by(rebuilt.size, i => {
     if not has_lost_mark(rebuilt[i], marked) { return plain[i] }
     is_hidden = has_lost_mark(rebuilt[i], marked_late) and in_full[i] < in_full_if_lost[i]
@@ -132,24 +132,25 @@ fn has_lost_mark(journey: Journey, marked: Set<Tap>) -> Bool {
 fn waived_since_lifted(
   tariff: Tariff,
   past: History,
-  missed: Missed,
+  late: LateTaps,
   rebuilt: [Journey],
 ) -> Set<Tap> {
   claim if trips.has_stops(tariff.rules, taps_in(past.settled)) { succeeds }
 
-  late = Set.of(week_ends.straggling_taps(tariff, rebuilt, past.stragglers))
-  lifted = rebuilt.filter(journey => has_half_trip(journey, late)).flat_map(journey => journey.taps)
+  too_late = Set.of(week_ends.straggling_taps(tariff, rebuilt, past.stragglers))
+  lifted =
+    rebuilt.filter(journey => has_half_trip(journey, too_late)).flat_map(journey => journey.taps)
   if lifted.is_empty() { return Set() }
 
   waived =
-    as_settled(tariff, past.settled, missed, none).filter(each => each.counted < each.collectable)
+    as_settled(tariff, past.settled, late, none).filter(each => each.counted < each.collectable)
   Set.of(lifted).intersection(Set.of(waived.flat_map(each => each.journey.taps)))
 }
 
-fn has_half_trip(journey: Journey, late: Set<Tap>) -> Bool {
+fn has_half_trip(journey: Journey, too_late: Set<Tap>) -> Bool {
   var from = 0
   for leg in journey.legs {
-    count = journey.taps[from..from + leg.tap_count].count(tap => late.has(tap))
+    count = journey.taps[from..from + leg.tap_count].count(tap => too_late.has(tap))
     if 0 < count < leg.tap_count { return true }
     from += leg.tap_count
   }
@@ -162,7 +163,7 @@ pub fn limits(
   tariff: Tariff,
   past: History,
   timely: [Tap],
-  missed: Missed,
+  late: LateTaps,
   rebuilt: [Journey],
   ceilings: [Cents],
 ) -> List<Cents> {
@@ -181,20 +182,20 @@ pub fn limits(
   claim if succeeds { result.size == rebuilt.size }
   claim if succeeds and trips.are_distinct(taps) {
     every i, journey in rebuilt {
-      result[i] == journey.fare or stays_lowered(tariff, past, missed, rebuilt, journey, result[i])
+      result[i] == journey.fare or stays_lowered(tariff, past, late, rebuilt, journey, result[i])
     }
   }
 
   are_reached = week_ends.are_reached(tariff, rebuilt, past.stragglers)
-  waived = waived_since_lifted(tariff, past, missed, rebuilt)
-  straggling = week_ends.straggling_taps(tariff, rebuilt, missed.stragglers)
-  late = missed.overdue + straggling
-  in_time = Set.of(timely).difference(Set.of(late))
+  waived = waived_since_lifted(tariff, past, late, rebuilt)
+  straggling = week_ends.straggling_taps(tariff, rebuilt, late.stragglers)
+  too_late = late.overdue + straggling
+  in_time = Set.of(timely).difference(Set.of(too_late))
   before =
-    standings(tariff, past, missed, rebuilt, if straggling.is_empty() { in_time } else { Set() })
+    standings(tariff, past, late, rebuilt, if straggling.is_empty() { in_time } else { Set() })
 
-  spec all_late = week_ends.late_taps(tariff, rebuilt, missed)
-  prove every tap in late { all_late.has(tap) }
+  spec all_late = week_ends.late_taps(tariff, rebuilt, late)
+  prove every tap in too_late { all_late.has(tap) }
   prove every journey in rebuilt {
     every tap in journey.taps {
       in_time.has(tap) or taps_in(past.settled).has(tap) or all_late.has(tap)
@@ -214,9 +215,9 @@ pub fn limits(
   if straggling.is_empty() { return held }
 
   // Where such a journey does rise, it's not for a trip whose taps all missed its deadline.
-  on_time = payable.set_aside(tariff, copy rebuilt, late)
+  on_time = payable.set_aside(tariff, copy rebuilt, too_late)
   prove every journey in rebuilt {
-    if journeys.has_late_trip(journey, late) { journeys.has_late_trip(journey, all_late) }
+    if journeys.has_late_trip(journey, too_late) { journeys.has_late_trip(journey, all_late) }
   }
 
   prove every i, journey in rebuilt {

@@ -8,12 +8,8 @@ import ./journeys { Journey, Taps }
 import ./tariff { Cents, Rules, Tariff }
 import ./trips { Tap, are_distinct }
 
-// All of a rider's taps that missed a deadline, in this run or an earlier one.
-pub data Missed {
-  overdue: List<Tap>,
-  stragglers: List<Arrival>,
-  agreed: List<Agreement> = [],  // what would be agreed, had they been lost
-}
+// A rider's taps that missed a deadline, in this run or an earlier one.
+pub data LateTaps { overdue: [Tap], stragglers: [Arrival] }
 
 // No tap that's longer than this after a journey's start can change its fare.
 fn reach(rules: Rules, window_minutes: u32) -> Duration {
@@ -100,9 +96,9 @@ pub fn is_near(tariff: Tariff, agreement: Agreement, sorted: [Arrival]) -> Bool 
 }
 
 // The taps that missed their own deadline, or that of the journey that they're in.
-pub spec fn late_taps(tariff: Tariff, made: [Journey], missed: Missed) -> [Tap] {
-  missed.overdue + made.flat_map(journey => journey.taps.filter(tap => {
-    missed.stragglers.any(
+pub spec fn late_taps(tariff: Tariff, made: [Journey], late: LateTaps) -> [Tap] {
+  late.overdue + made.flat_map(journey => journey.taps.filter(tap => {
+    late.stragglers.any(
       each => each.tap == tap and is_straggler(tariff, journey, tap, each.received)
     )
   }))
@@ -111,7 +107,7 @@ pub spec fn late_taps(tariff: Tariff, made: [Journey], missed: Missed) -> [Tap] 
 // Returns the taps that are stragglers for the journey that they're in.
 pub fn straggling_taps(tariff: Tariff, made: [Journey], stragglers: [Arrival]) -> List<Tap> {
   claim every tap in result {
-    late_taps(tariff, made, Missed { overdue: [], stragglers }).has(tap)
+    late_taps(tariff, made, LateTaps { overdue: [], stragglers }).has(tap)
   }
 
   arrivals = Map.of(stragglers, each => (each.tap, each.received))
@@ -120,8 +116,8 @@ pub fn straggling_taps(tariff: Tariff, made: [Journey], stragglers: [Arrival]) -
   }))
 }
 
-spec fn had_arrived(tariff: Tariff, missed: Missed, traveled: Moment, tap: Tap) -> Bool {
-  not missed.overdue.has(tap) and every each in missed.stragglers {
+spec fn had_arrived(tariff: Tariff, late: LateTaps, traveled: Moment, tap: Tap) -> Bool {
+  not late.overdue.has(tap) and every each in late.stragglers {
     each.tap != tap or not tariff.calendar.is_past_deadline(traveled, each.received)
   }
 }
@@ -136,12 +132,13 @@ fn priced_with(tariff: Tariff, known: [Tap], agreed: Index, by_tap: ByTap) -> Li
   claim if trips.has_stops(tariff.rules, known) { succeeds }
 
   rebuilt = agreements.rebuild(tariff, known, agreed)
-  late = Set.of(straggling_taps(tariff, rebuilt, known.flat_map(tap => by_tap.get(tap) else [])))
+  straggling =
+    Set.of(straggling_taps(tariff, rebuilt, known.flat_map(tap => by_tap.get(tap) else [])))
   var most = charges.full_fares(rebuilt)
-  if not late.is_empty() {
-    without = charges.by_tariff(tariff, known.filter(tap => not late.has(tap)), agreed)
+  if not straggling.is_empty() {
+    without = charges.by_tariff(tariff, known.filter(tap => not straggling.has(tap)), agreed)
     for i, share in carried_over(without, rebuilt) {
-      if rebuilt[i].taps.any(tap => late.has(tap)) { most[i] = share }
+      if rebuilt[i].taps.any(tap => straggling.has(tap)) { most[i] = share }
     }
   }
 
@@ -164,25 +161,28 @@ spec fn is_price_with(
 }
 
 // The journey has a straggler, and this is its price at the deadline: the tariff's, with the taps
-// of its week and the two beside it that had arrived by then. Keep it apart from `limits`.
+// of its week and the two beside it that had arrived by then. Keep it apart from
+// `straggler_limits`.
 pub spec fn is_price_at_deadline(
   tariff: Tariff,
   rebuilt: [Journey],
-  missed: Missed,
+  late: LateTaps,
+  agreed: [Agreement],
   journey: Journey,
   cents: Int,
 ) -> Bool {
   opaque
   weeks = rebuilt.chunks_by(each => tariff.calendar.week_of(each.start()))
-  has_straggler(tariff, journey, missed.stragglers)
-    and any i in 0..weeks.size { is_price_in(tariff, weeks, i, missed, journey, cents) }
+  has_straggler(tariff, journey, late.stragglers)
+    and any i in 0..weeks.size { is_price_in(tariff, weeks, i, late, agreed, journey, cents) }
 }
 
 spec fn is_price_in(
   tariff: Tariff,
   weeks: [[Journey]],
   i: Int,
-  missed: Missed,
+  late: LateTaps,
+  agreed: [Agreement],
   journey: Journey,
   cents: Int,
 ) -> Bool {
@@ -192,9 +192,9 @@ spec fn is_price_in(
   week.has(journey)
     and is_price_with(
       tariff,
-      taps_at_deadline(tariff, missed, week[0].start(), beside),
-      agreements.index(missed.agreed),
-      index(missed.stragglers),
+      taps_at_deadline(tariff, late, week[0].start(), beside),
+      agreements.index(agreed),
+      index(late.stragglers),
       journey,
       cents,
     )
@@ -202,29 +202,35 @@ spec fn is_price_in(
 
 spec fn taps_at_deadline(
   tariff: Tariff,
-  missed: Missed,
+  late: LateTaps,
   traveled: Moment,
   made: [Journey],
 ) -> [Tap] {
-  taps_of(made).filter(tap => had_arrived(tariff, missed, traveled, tap))
+  taps_of(made).filter(tap => had_arrived(tariff, late, traveled, tap))
 }
 
 spec fn taps_of(made: [Journey]) -> [Tap] { made.flat_map(journey => journey.taps) }
 
-// Returns the most that each journey may be charged, so that no straggler raises it.
-pub fn limits(tariff: Tariff, rebuilt: [Journey], missed: Missed) -> List<Cents> {
+// Returns the most that each journey may be charged, so that no straggler raises it. The
+// agreements are those that count in a price at the deadline.
+pub fn straggler_limits(
+  tariff: Tariff,
+  rebuilt: [Journey],
+  late: LateTaps,
+  agreed: [Agreement],
+) -> List<Cents> {
   claim if has_stops(tariff, rebuilt) { succeeds }
-  claim if succeeds { are_limits(tariff, rebuilt, missed, rebuilt, result) }
+  claim if succeeds { are_limits(tariff, rebuilt, late, agreed, rebuilt, result) }
 
-  if missed.stragglers.is_empty() { return charges.full_fares(rebuilt) }
+  if late.stragglers.is_empty() { return charges.full_fares(rebuilt) }
 
-  by_tap = index(missed.stragglers)
-  overdue = Set.of(missed.overdue)
-  agreed = agreements.index(missed.agreed)
+  by_tap = index(late.stragglers)
+  overdue = Set.of(late.overdue)
+  agreed_charges = agreements.index(agreed)
   weeks = rebuilt.chunks_by(journey => tariff.calendar.week_of(journey.start()))
   var most = List<Cents>()
   for i, week in weeks {
-    invariant are_limits(tariff, rebuilt, missed, weeks[..i].flat_map(run => run), most)
+    invariant are_limits(tariff, rebuilt, late, agreed, weeks[..i].flat_map(run => run), most)
 
     // Only its neighbors can change a week's journeys or their caps.
     near = weeks[max(i - 1, 0)..min(i + 2, weeks.size)].flat_map(run => run)
@@ -238,27 +244,29 @@ pub fn limits(tariff: Tariff, rebuilt: [Journey], missed: Missed) -> List<Cents>
       part_is_distinct(weeks[..i].flat_map(run => run), week, weeks[i + 1..].flat_map(run => run))
     }
 
-    (known, late) =
-      split_at_deadline(tariff, week[0].start(), near, overdue, by_tap, proof_only(missed))
-    found = week_limits(tariff, week, known, agreed, by_tap, late)
+    (known, too_late) =
+      split_at_deadline(tariff, week[0].start(), near, overdue, by_tap, proof_only(late))
+    found = week_at_deadline(tariff, week, known, agreed_charges, by_tap, too_late)
     prove every at, journey in week {
-      if is_price_with(tariff, known, agreed, by_tap, journey, found[at]) {
-        is_price_in(tariff, weeks, i, missed, journey, found[at])
+      if is_price_with(tariff, known, agreed_charges, by_tap, journey, found[at]) {
+        is_price_in(tariff, weeks, i, late, agreed, journey, found[at])
       }
     }
 
     prove every journey in week {
-      if has_straggler(tariff, journey, late) { has_straggler(tariff, journey, missed.stragglers) }
-    }
-
-    prove every at, journey in week {
-      if has_straggler(tariff, journey, missed.stragglers)
-          and is_price_in(tariff, weeks, i, missed, journey, found[at]) {
-        is_price_at_deadline(tariff, rebuilt, missed, journey, found[at])
+      if has_straggler(tariff, journey, too_late) {
+        has_straggler(tariff, journey, late.stragglers)
       }
     }
 
-    prove are_limits(tariff, rebuilt, missed, week, found)
+    prove every at, journey in week {
+      if has_straggler(tariff, journey, late.stragglers)
+          and is_price_in(tariff, weeks, i, late, agreed, journey, found[at]) {
+        is_price_at_deadline(tariff, rebuilt, late, agreed, journey, found[at])
+      }
+    }
+
+    prove are_limits(tariff, rebuilt, late, agreed, week, found)
     most.append(found)
   }
 
@@ -276,43 +284,43 @@ fn split_at_deadline(
   near: [Journey],
   overdue: Set<Tap>,
   by_tap: ByTap,
-  missed: ProofOnly<Missed>,
+  late: ProofOnly<LateTaps>,
 ) -> (List<Tap>, List<Arrival>) {
-  proved require every tap: Tap { overdue.has(tap) == missed.overdue.has(tap) }
+  proved require every tap: Tap { overdue.has(tap) == late.overdue.has(tap) }
   proved require every tap: Tap {
-    (by_tap.get(tap) else []) == missed.stragglers.filter(each => each.tap == tap)
+    (by_tap.get(tap) else []) == late.stragglers.filter(each => each.tap == tap)
   }
 
-  claim result.0 == taps_at_deadline(tariff, missed, traveled, near)
+  claim result.0 == taps_at_deadline(tariff, late, traveled, near)
   claim if has_stops(tariff, near) { trips.has_stops(tariff.rules, result.0) }
-  claim every each in result.1 { missed.stragglers.has(each) }
+  claim every each in result.1 { late.stragglers.has(each) }
 
   taps = near.flat_map(journey => journey.taps)
   prove if has_stops(tariff, near) { trips.has_stops(tariff.rules, taps) }
-  late = taps
+  too_late = taps
     .flat_map(tap => by_tap.get(tap) else [])
     .filter(each => tariff.calendar.is_past_deadline(traveled, each.received))
   prove every each: Arrival {
-    late.has(each)
+    too_late.has(each)
       == (taps.has(each.tap)
-        and missed.stragglers.has(each)
+        and late.stragglers.has(each)
         and tariff.calendar.is_past_deadline(traveled, each.received))
   }
 
-  unknown = Set.of(late.map(each => each.tap))
+  unknown = Set.of(too_late.map(each => each.tap))
   prove every tap in taps {
-    unknown.has(tap) == any each in missed.stragglers {
+    unknown.has(tap) == any each in late.stragglers {
       each.tap == tap and tariff.calendar.is_past_deadline(traveled, each.received)
     }
   } by {
-    prove unknown.has(tap) == late.any(each => each.tap == tap)
+    prove unknown.has(tap) == too_late.any(each => each.tap == tap)
   }
 
   prove every tap in taps {
-    had_arrived(tariff, missed, traveled, tap) == (not overdue.has(tap) and not unknown.has(tap))
+    had_arrived(tariff, late, traveled, tap) == (not overdue.has(tap) and not unknown.has(tap))
   }
 
-  (taps.filter(tap => not overdue.has(tap) and not unknown.has(tap)), late)
+  (taps.filter(tap => not overdue.has(tap) and not unknown.has(tap)), too_late)
 }
 
 spec fn has_stops(tariff: Tariff, made: [Journey]) -> Bool {
@@ -322,42 +330,44 @@ spec fn has_stops(tariff: Tariff, made: [Journey]) -> Bool {
 spec fn are_limits(
   tariff: Tariff,
   rebuilt: [Journey],
-  missed: Missed,
+  late: LateTaps,
+  agreed: [Agreement],
   made: [Journey],
   most: [Cents],
 ) -> Bool {
   most.size == made.size
     and if are_distinct(taps_of(rebuilt)) {
       every i, journey in made {
-        most[i] == journey.fare or is_price_at_deadline(tariff, rebuilt, missed, journey, most[i])
+        most[i] == journey.fare
+          or is_price_at_deadline(tariff, rebuilt, late, agreed, journey, most[i])
       }
     }
 }
 
 // A journey that stragglers have changed costs at most what its taps did at the deadline. So do the
 // ones after it, since it may have made room under their caps.
-fn week_limits(
+fn week_at_deadline(
   tariff: Tariff,
   week: [Journey],
   known: [Tap],
   agreed: Index,
   by_tap: ByTap,
-  late: [Arrival],
+  too_late: [Arrival],
 ) -> List<Cents> {
   claim if trips.has_stops(tariff.rules, known) { succeeds }
   claim if succeeds { result.size == week.size }
   claim if succeeds and are_distinct(taps_of(week)) {
     every i, journey in week {
       result[i] == journey.fare
-        or (has_straggler(tariff, journey, late)
+        or (has_straggler(tariff, journey, too_late)
           and is_price_with(tariff, known, agreed, by_tap, journey, result[i]))
     }
   }
 
-  first = late.min_by(each => each.tap.at) else return charges.full_fares(week)
+  first = too_late.min_by(each => each.tap.at) else return charges.full_fares(week)
   at_deadline = priced_with(tariff, known, agreed, by_tap)
   shares = carried_over(at_deadline, week)
-  changed = first_changed(tariff, week, at_deadline, first, late) else week.size
+  changed = first_changed(tariff, week, at_deadline, first, too_late) else week.size
   List.filled_by(week.size, i => {
     is_reached = is_straggler(tariff, week[i], first.tap, first.received)
     if is_reached and i >= changed { shares[i] } else { week[i].fare }
@@ -371,12 +381,12 @@ fn first_changed(
   week: [Journey],
   at_deadline: [SettledJourney],
   first: Arrival,
-  late: [Arrival],
+  too_late: [Arrival],
 ) -> Size? {
   var positions = Map<Taps, Size>()
   for at, journey in at_deadline { positions[journey.taps] = at }
 
-  reached = are_reached(tariff, week, late)
+  reached = are_reached(tariff, week, too_late)
   for i, journey in week {
     if not is_straggler(tariff, journey, first.tap, first.received) { continue }
     at = positions.get(journey.taps) else return i

@@ -11,8 +11,10 @@ import ./src/caps
 import ./src/charges
 import ./src/corrections
 import ./src/journeys
+import ./src/payable
 import ./src/promises { account_of, are_kept, are_usable, has_news, uploads_of }
 import ./src/tariff
+import ./src/terms
 import ./src/transfers
 import ./src/trips { UnknownStop }
 
@@ -55,7 +57,8 @@ pub type Charge = charges.Charge
 pub type Covered = transfers.Covered
 pub type Journey = journeys.Journey
 pub type Leg = journeys.Leg
-pub type Payable = journeys.Payable
+pub type Payable = payable.Payable
+pub type Terms = terms.Terms
 pub type Travel = caps.Travel
 pub type Outcome = trips.Outcome
 

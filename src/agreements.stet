@@ -1,8 +1,8 @@
 // The charges that the office has agreed with a rider, and which rebuilt journeys they're for.
 import json { Json }
 import ./accounts { SettledJourney }
-import ./journeys { Journey, Taps, has_right_fare }
-import ./tariff { Cents, Tariff }
+import ./journeys { Journey, Taps }
+import ./tariff { Cents }
 import ./trips { Tap }
 
 pub data Agreement is Json { taps: Taps, charged: Cents }
@@ -34,65 +34,33 @@ pub fn latest(agreed: [Agreement]) -> List<Agreement> {
   index(agreed).map((taps, charged) => Agreement { taps, charged })
 }
 
-fn charge_for(by_taps: Index, taps: [Tap]) -> Cents? { by_taps.get(trips.by_time(taps)) }
+// Returns each journey's agreed charge, if it has just an agreement's taps.
+pub fn charges_for(agreed: Index, made: [Journey]) -> List<Cents?> {
+  claim result.size == made.size
+  claim every i, journey in made { result[i] == agreed.get(trips.by_time(journey.taps)) }
 
-// Returns the journeys that the taps make. One that has just an agreement's taps gets its charge.
-pub fn rebuild(tariff: Tariff, taps: [Tap], agreed: Index) -> List<Journey> {
-  claim if trips.has_stops(tariff.rules, taps) { succeeds }
-  claim if succeeds {
-    every journey in result {
-      has_right_fare(tariff, journey) and journey.unmarked_limit is none
-    }
-  }
-
-  claim if succeeds {
-    is_permutation(result.flat_map(journey => journey.taps), taps)
-  }
-
-  claim if succeeds {
-    every journey in result { journey.agreed_charge == charge_for(agreed, journey.taps) }
-  }
-
-  rebuilt = journeys.assemble(tariff, taps)
-  if agreed.is_empty() { return rebuilt }
-
-  marked = rebuilt.map(each => Journey { ..each, agreed_charge: charge_for(agreed, each.taps) })
-  proof flat_map_same(marked, journey => journey.taps, rebuilt, journey => journey.taps)
-  marked
+  if agreed.is_empty() { return List.filled(made.size, none) }
+  made.map(journey => agreed.get(trips.by_time(journey.taps)))
 }
 
 pub spec fn is_mark_for(marked: SettledJourney, journey: Journey) -> Bool {
   marked.agreed and is_permutation(marked.taps, journey.taps)
 }
 
-pub spec fn have_marks(settled: [SettledJourney], rebuilt: [Journey]) -> Bool {
+pub spec fn is_agreed_charge(settled: [SettledJourney], journey: Journey, agreed: Cents?) -> Bool {
   opaque
-  every journey in rebuilt {
-    if journey.agreed_charge is some(cents) {
-      settled.any(each => is_mark_for(each, journey) and each.charged == cents)
-    } else {
-      not settled.any(each => is_mark_for(each, journey))
-    }
+  if agreed is some(cents) {
+    settled.any(each => is_mark_for(each, journey) and each.charged == cents)
+  } else {
+    not settled.any(each => is_mark_for(each, journey))
   }
 }
 
-// Rebuilds the settled journeys, with the marks of those that the new taps leave alone.
-pub fn with_new_taps(tariff: Tariff, settled: [SettledJourney], new_taps: [Tap]) -> List<Journey> {
-  spec taps = accounts.taps_in(settled) + new_taps
-  claim if trips.has_stops(tariff.rules, taps) { succeeds }
-  claim if succeeds {
-    every journey in result {
-      has_right_fare(tariff, journey) and journey.unmarked_limit is none
-    }
-  }
+// Returns each rebuilt journey's agreed charge, if it has just the taps of a marked one.
+pub fn lasting_charges(settled: [SettledJourney], rebuilt: [Journey]) -> List<Cents?> {
+  claim result.size == rebuilt.size
+  claim every i, journey in rebuilt { is_agreed_charge(settled, journey, result[i]) }
 
-  claim if succeeds {
-    is_permutation(result.flat_map(journey => journey.taps), taps)
-  }
-
-  claim if succeeds { have_marks(settled, result) }
-
-  rebuilt = rebuild(tariff, accounts.list_taps(settled) + new_taps, index(marked_in(settled)))
   prove every journey in rebuilt {
     every each in settled {
       is_permutation(each.taps, journey.taps)
@@ -102,7 +70,7 @@ pub fn with_new_taps(tariff: Tariff, settled: [SettledJourney], new_taps: [Tap])
     same_key(each.taps, journey.taps)
   }
 
-  rebuilt
+  charges_for(index(marked_in(settled)), rebuilt)
 }
 
 proof fn same_key(one: [Tap], other: [Tap]) {

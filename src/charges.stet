@@ -6,6 +6,7 @@ import ./calendar { Day }
 import ./caps { Meters, Payment }
 import ./journeys { Journey, Leg, has_right_fare }
 import ./tariff { Cap, Cents, Tariff }
+import ./terms { Rebuilt, Terms }
 import ./transfers { Covered }
 import ./trips { Tap }
 
@@ -19,12 +20,14 @@ pub data Charge {
   forgiven: Cents,  // owed, but above the agreed charge
   waived: Cents,    // owed, but found out too late to collect
   charged: Cents,
+  terms: Terms = Terms {},
   collectable: Cents = 0,  // as much of what's owed as would be without any overdue trips
   counted: Cents = 0,      // what counts as paid
   covered: Covered = Covered {},
 }
 
 Charge is Json {
+  skip terms
   skip collectable
   skip counted
   skip covered
@@ -97,6 +100,14 @@ pub spec fn journeys_of(charges: [Charge]) -> [Journey] { charges.map(each => ea
 
 pub spec fn taps_in(charges: [Charge]) -> [Tap] { charges.flat_map(each => each.journey.taps) }
 
+// Each journey is charged under the mark that the settled ones have for its taps, if there is one.
+pub spec fn keep_marks(settled: [SettledJourney], charges: [Charge]) -> Bool {
+  opaque
+  every each in charges {
+    agreements.is_agreed_charge(settled, each.journey, each.terms.agreed_charge)
+  }
+}
+
 // Neither the total nor any journey costs more than `most` has for its taps.
 pub spec fn are_within(charges: [Charge], most: [SettledJourney]) -> Bool {
   total(charges) <= accounts.total(most) and every each in charges {
@@ -105,7 +116,7 @@ pub spec fn are_within(charges: [Charge], most: [SettledJourney]) -> Bool {
 }
 
 pub spec fn paid_in(tariff: Tariff, week: Day, charges: [Charge]) -> Int {
-  charges.sum(each => if transfers.week_for(tariff, each.journey) == week {
+  charges.sum(each => if transfers.week_for(tariff, each.journey, each.terms) == week {
     each.counted
   } else {
     0
@@ -113,26 +124,32 @@ pub spec fn paid_in(tariff: Tariff, week: Day, charges: [Charge]) -> Int {
 }
 
 // What the transfers earlier in a journey's week have saved.
-spec fn savings_for(tariff: Tariff, earlier: [Charge], journey: Journey) -> Int {
-  week = transfers.week_for(tariff, journey)
+spec fn savings_for(tariff: Tariff, earlier: [Charge], journey: Journey, terms: Terms) -> Int {
+  week = transfers.week_for(tariff, journey, terms)
   transfers.week_without_transfers(tariff, week, earlier) - paid_in(tariff, week, earlier)
 }
 
 // That, and what these trips would come to separately.
-spec fn allowance(tariff: Tariff, earlier: [Charge], journey: Journey, legs: [Leg]) -> Int {
-  savings_for(tariff, earlier, journey)
+spec fn allowance(
+  tariff: Tariff,
+  earlier: [Charge],
+  journey: Journey,
+  terms: Terms,
+  legs: [Leg],
+) -> Int {
+  savings_for(tariff, earlier, journey, terms)
     + transfers.in_full_apart(tariff, transfers.without_transfers(tariff, earlier), legs)
 }
 
 // What's owed for a journey is exactly the least of its fare under the caps, its cost trip by trip,
 // and what its week has left of the cost without transfers. Its own agreement comes after those.
-pub spec fn owed_for(tariff: Tariff, earlier: [Charge], journey: Journey) -> Int {
+pub spec fn owed_for(tariff: Tariff, earlier: [Charge], journey: Journey, terms: Terms) -> Int {
   paid = payments(tariff, earlier)
   min(
     caps.capped_fare(tariff, paid, journey.travel(tariff)),
     min(
       transfers.trip_by_trip(tariff, paid, journey.legs),
-      allowance(tariff, earlier, journey, journey.separate_legs()),
+      allowance(tariff, earlier, journey, terms, terms.separate_legs(journey)),
     ),
   )
 }
@@ -141,15 +158,15 @@ pub spec fn owed_for(tariff: Tariff, earlier: [Charge], journey: Journey) -> Int
 spec fn payable_payments(charges: [Charge]) -> [Payment] {
   last = charges.last() else return []
   earlier = payable_payments(charges[..charges.size - 1])
-  leg = last.journey.payable_legs().last() else return earlier
+  leg = last.terms.payable_legs(last.journey).last() else return earlier
   earlier + [Payment { travel: leg.so_far, cents: min(last.counted, last.collectable) }]
 }
 
 // What would be owed for a journey if neither it nor the earlier ones had their overdue trips.
-spec fn payable_for(tariff: Tariff, earlier: [Charge], journey: Journey) -> Int {
+spec fn payable_for(tariff: Tariff, earlier: [Charge], journey: Journey, terms: Terms) -> Int {
   min(
-    transfers.trip_by_trip(tariff, payable_payments(earlier), journey.payable_legs()),
-    allowance(tariff, earlier, journey, journey.payable_legs()),
+    transfers.trip_by_trip(tariff, payable_payments(earlier), terms.payable_legs(journey)),
+    allowance(tariff, earlier, journey, terms, terms.payable_legs(journey)),
   )
 }
 
@@ -162,16 +179,20 @@ pub spec fn due(made: Charge) -> Int {
 
 // What's charged counts as paid, and so does what's forgiven, unless it's what late taps added.
 spec fn counts_what_is_paid(tariff: Tariff, earlier: [Charge], made: Charge) -> Bool {
-  unmarked = min(made.collectable, made.journey.unmarked_limit else made.collectable)
+  unmarked = min(made.collectable, made.terms.unmarked_limit else made.collectable)
   made.counted == max(made.charged, min(made.charged + made.forgiven, unmarked))
-    and Cents.of(savings_for(tariff, earlier, made.journey)) is some(savings)
-    and made.covered
-      == transfers.covered_by(made.journey.payable_legs(), made.counted, made.collectable, savings)
+    and Cents.of(savings_for(tariff, earlier, made.journey, made.terms)) is some(savings)
+    and made.covered == transfers.covered_by(
+      made.terms.payable_legs(made.journey),
+      made.counted,
+      made.collectable,
+      savings,
+    )
 }
 
 // All that's owed above an agreed charge is forgiven, and nothing else is.
 pub spec fn forgives_excess(made: Charge) -> Bool {
-  most = made.journey.agreed_charge else return not made.agreed and made.forgiven == 0
+  most = made.terms.agreed_charge else return not made.agreed and made.forgiven == 0
   made.agreed
     and made.charged + made.waived == min(made.charged + made.waived + made.forgiven, most)
 }
@@ -179,7 +200,7 @@ pub spec fn forgives_excess(made: Charge) -> Bool {
 // Every cent of the fare is charged, waived, forgiven, or taken off by one of the tariff's rules.
 pub spec fn is_priced(tariff: Tariff, earlier: [Charge], next: Charge) -> Bool {
   owed(next) + next.transfer_discount + next.cap_discount == next.journey.fare
-    and owed(next) == owed_for(tariff, earlier, next.journey)
+    and owed(next) == owed_for(tariff, earlier, next.journey, next.terms)
     and next.collectable <= owed(next)
     and next.charged <= due(next)
     and forgives_excess(next)
@@ -196,7 +217,7 @@ spec fn are_collectable(tariff: Tariff, has_overdue: Bool, charges: [Charge]) ->
   every i, each in charges {
     each.collectable
       == if has_overdue {
-        min(owed(each), payable_for(tariff, charges[..i], each.journey))
+        min(owed(each), payable_for(tariff, charges[..i], each.journey, each.terms))
       } else {
         owed(each)
       }
@@ -204,7 +225,7 @@ spec fn are_collectable(tariff: Tariff, has_overdue: Bool, charges: [Charge]) ->
 }
 
 pub spec fn has_overdue_trip(charges: [Charge]) -> Bool {
-  charges.any(each => each.journey.payable is not none)
+  charges.any(each => each.terms.payable is not none)
 }
 
 // The rider pays no more than if every trip were a journey by itself, in all and in each week.
@@ -242,11 +263,12 @@ pub fn lower_of(limits: [Cents], others: [Cents]) -> List<Cents> {
 }
 
 // Each journey has a limit, above which its fare is waived. What's waived counts toward no cap.
-pub fn charge(tariff: Tariff, journeys: [Journey], limits: [Cents]) -> List<Charge> {
-  require limits.size == journeys.size
+pub fn charge(tariff: Tariff, rebuilt: Rebuilt, limits: [Cents]) -> List<Charge> {
+  require limits.size == rebuilt.journeys.size
 
   claim keeps_caps(tariff, result)
-  claim journeys_of(result) == journeys
+  claim journeys_of(result) == rebuilt.journeys
+  claim every i, made in result { made.terms == rebuilt.terms[i] }
   claim are_priced(tariff, result)
   claim are_collectable(tariff, has_overdue_trip(result), result)
   claim beats_separate_trips(tariff, result)
@@ -258,16 +280,17 @@ pub fn charge(tariff: Tariff, journeys: [Journey], limits: [Cents]) -> List<Char
 
   // An overdue trip can take a journey out of a cap's zones, so these meters leave such trips out.
   var if_lost = Meters(tariff)
-  has_overdue = journeys.any(journey => journey.payable is not none)
+  has_overdue = rebuilt.terms.any(terms => terms.payable is not none)
 
   // A transfer can also keep a cap from filling, and so make a later journey dearer. So the trips
   // are charged separately too, and no week's journeys get ahead of what their trips came to.
   var apart = Meters(tariff), saved = Map<Day, Cents>()
-  for i, journey in journeys {
+  for i, journey in rebuilt.journeys {
     invariant identical(meters.tariff, tariff) and meters.paid == payments(tariff, charges)
     invariant identical(apart.tariff, tariff)
       and apart.paid == transfers.without_transfers(tariff, charges)
-    invariant journeys_of(charges) == journeys[..i]
+    invariant journeys_of(charges) == rebuilt.journeys[..i]
+    invariant every at, made in charges { made.terms == rebuilt.terms[at] }
     invariant charges.sum(each => each.counted) + saved.values().sum()
       == apart.paid.sum(each => each.cents)
     invariant every week: Day {
@@ -280,11 +303,12 @@ pub fn charge(tariff: Tariff, journeys: [Journey], limits: [Cents]) -> List<Char
       and if has_overdue { if_lost.paid == payable_payments(charges) }
     invariant are_collectable(tariff, has_overdue, charges)
 
-    (travel, payable) = (journey.travel(tariff), journey.payable_legs())
-    week = journey.payable_week() else travel.week
+    terms = rebuilt.terms[i]
+    (travel, payable) = (journey.travel(tariff), terms.payable_legs(journey))
+    week = terms.payable_week() else travel.week
     savings = saved.get(week) else 0
     (capped, capped_by) = meters.allowed(travel)
-    in_full = savings + transfers.cost_apart(apart, journey.separate_legs())
+    in_full = savings + transfers.cost_apart(apart, terms.separate_legs(journey))
     owing = min(capped, min(transfers.limit(meters, journey.legs), in_full))
     var collectable: Cents = owing
     if has_overdue {
@@ -292,16 +316,16 @@ pub fn charge(tariff: Tariff, journeys: [Journey], limits: [Cents]) -> List<Char
       collectable = min(owing, min(transfers.limit(if_lost, payable), separately))
     }
 
-    unforgiven = min(owing, journey.agreed_charge else owing)
+    unforgiven = min(owing, terms.agreed_charge else owing)
     forgiven = owing - unforgiven
-    charged = min(if journey.agreed_charge is none { collectable } else { unforgiven }, limits[i])
+    charged = min(if terms.agreed_charge is none { collectable } else { unforgiven }, limits[i])
 
-    unmarked = min(collectable, journey.unmarked_limit else collectable)
+    unmarked = min(collectable, terms.unmarked_limit else collectable)
     counted = max(charged, min(charged + forgiven, unmarked))
     covered = transfers.covered_by(payable, counted, collectable, savings)
     meters.record(travel, counted)
     saved[week] =
-      savings + transfers.charge_apart(edit apart, journey.separate_legs(), covered) - counted
+      savings + transfers.charge_apart(edit apart, terms.separate_legs(journey), covered) - counted
     if has_overdue and payable.last() is some(leg) {
       if_lost.record(leg.so_far, min(counted, collectable))
     }
@@ -311,10 +335,11 @@ pub fn charge(tariff: Tariff, journeys: [Journey], limits: [Cents]) -> List<Char
       capped_by,
       cap_discount: journey.fare - capped,
       transfer_discount: capped - owing,
-      agreed: journey.agreed_charge is not none,
+      agreed: terms.agreed_charge is not none,
       forgiven,
       waived: unforgiven - charged,
       charged,
+      terms,
       collectable,
       counted,
       covered,
@@ -330,8 +355,8 @@ pub fn by_tariff(tariff: Tariff, taps: [Tap], agreed: Index) -> List<SettledJour
   claim if succeeds { is_permutation(accounts.taps_in(result), taps) }
   claim if succeeds and agreed.is_empty() { accounts.are_unmarked(result) }
 
-  rebuilt = agreements.rebuild(tariff, taps, agreed)
-  priced = charge(tariff, rebuilt, full_fares(rebuilt))
-  proof flat_map_same(priced, made => made.journey.taps, rebuilt, journey => journey.taps)
+  rebuilt = Rebuilt.in_time(tariff, taps, agreed)
+  priced = charge(tariff, rebuilt, full_fares(rebuilt.journeys))
+  proof flat_map_same(priced, made => made.journey.taps, rebuilt.journeys, journey => journey.taps)
   settle(priced)
 }

@@ -1,12 +1,11 @@
 import ./helpers { on, ride, rides, sample_rules, sample_tariff }
-import ./journeys { assemble }
 import ./tariff { Penalty, Rules, Zones }
 import ./trips { Tap }
 
 fn charges_for(taps: [Tap], rules: Rules = sample_rules()) -> List<Charge> {
   tariff = sample_tariff(rules)
-  rebuilt = assemble(tariff, taps)
-  charge(tariff, rebuilt, full_fares(rebuilt))
+  rebuilt = Rebuilt.in_time(tariff, taps, Index())
+  charge(tariff, rebuilt, full_fares(rebuilt.journeys))
 }
 
 fn amounts(taps: [Tap], rules: Rules = sample_rules()) -> List<Int> {

@@ -11,9 +11,6 @@ pub type Taps = List<Tap> where it.size > 0, "can't be empty"
 // One of a journey's trips by itself, and the journey as it would be if it ended with that trip.
 pub data Leg { tap_count: Size, alone: Travel, so_far: Travel }
 
-// The first `count` legs are a journey as it would be without its overdue trips, which follow them.
-pub data Payable { legs: List<Leg>, count: Size } where count <= legs.size
-
 // One or more trips that are paid for together. An unfinished trip is always a journey by itself,
 // whose fare is the penalty.
 pub data Journey {
@@ -24,16 +21,10 @@ pub data Journey {
   fare: Cents,
   prices_from: Date?,  // the latest change that's in force on its day
   legs: List<Leg> = [],
-  agreed_charge: Cents? = none,   // if the office has agreed one for just these taps
-  payable: Payable? = none,       // if any of its trips is known only from overdue taps
-  unmarked_limit: Cents? = none,  // what late taps would hold it to, if nothing were agreed
 }
 
 Journey is Json {
   skip legs
-  skip agreed_charge
-  skip payable
-  skip unmarked_limit
   writes_null = true
 }
 
@@ -42,20 +33,6 @@ pub fn Journey.start(self) -> Moment { @taps[0].at }
 
 pub fn Journey.travel(self, tariff: Tariff) -> Travel {
   travel_on(tariff, tariff.calendar.day_of(@start()), @outcome, @zones, @fare)
-}
-
-pub fn Journey.payable_legs(self) -> [Leg] {
-  if @payable is some(part) { part.legs[..part.count] } else { @legs }
-}
-
-// The order in which its trips are charged, when they're compared with separate ones.
-pub fn Journey.separate_legs(self) -> [Leg] {
-  if @payable is some(part) { part.legs } else { @legs }
-}
-
-// An overdue trip may have drawn the others into the week before their own.
-pub fn Journey.payable_week(self) -> Day? {
-  if @payable is none { none } else { @payable_legs().first()?.so_far.week }
 }
 
 fn travel_on(tariff: Tariff, day: Day, outcome: Outcome, zones: Zones, fare: Cents) -> Travel {
@@ -130,11 +107,7 @@ pub spec fn has_late_trip(journey: Journey, late: [Tap]) -> Bool {
 pub fn assemble(tariff: Tariff, taps: [Tap]) -> List<Journey> {
   claim if trips.has_stops(tariff.rules, taps) { succeeds }
   claim if succeeds {
-    every journey in result {
-      has_right_fare(tariff, journey)
-        and journey.agreed_charge is none
-        and journey.unmarked_limit is none
-    }
+    every journey in result { has_right_fare(tariff, journey) }
   }
 
   claim if succeeds {
@@ -159,11 +132,7 @@ fn first_journey(tariff: Tariff, taps: [Tap]) -> Journey {
   require taps.size > 0
 
   claim if trips.has_stops(tariff.rules, taps) { succeeds }
-  claim if succeeds {
-    has_right_fare(tariff, result)
-      and result.agreed_charge is none
-      and result.unmarked_limit is none
-  }
+  claim if succeeds { has_right_fare(tariff, result) }
 
   claim if succeeds {
     result.taps.size <= taps.size and result.taps == taps[..result.taps.size]

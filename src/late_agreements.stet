@@ -4,6 +4,7 @@ import ./accounts { Account, Arrival, SettledJourney, are_unmarked, taps_in }
 import ./agreements { Agreement, marked_in }
 import ./charges
 import ./tariff { Tariff }
+import ./terms { Rebuilt }
 import ./trips { Tap }
 import ./week_ends
 
@@ -139,9 +140,9 @@ fn too_late(tariff: Tariff, agreed: [Agreement], stragglers: [Arrival]) -> Set<T
 fn ended_by(tariff: Tariff, settled: [SettledJourney], new_taps: [Tap]) -> List<Agreement> {
   claim if trips.has_stops(tariff.rules, taps_in(settled) + new_taps) { succeeds }
 
-  rebuilt = agreements.with_new_taps(tariff, settled, new_taps)
-  lasting = Set.of(rebuilt.filter(each => each.agreed_charge is not none).map(each => each.taps[0]))
-  marked_in(settled).filter(each => not each.has_any(lasting))
+  (marked, taps) = (marked_in(settled), accounts.list_taps(settled) + new_taps)
+  lasting = Rebuilt.in_time(tariff, taps, agreements.index(marked)).agreed_starts()
+  marked.filter(each => not each.has_any(lasting))
 }
 
 // Marks the journeys that begin with one of an agreement's taps, and divides its charge among them.

@@ -6,76 +6,82 @@ import ./charges { Charge, lower_of }
 import ./journeys { Journey }
 import ./payable
 import ./tariff { Cents, Tariff }
+import ./terms { Rebuilt, Terms }
 import ./trips { Tap }
 import ./week_ends { LateTaps }
 
 // Just the overdue trips are set aside, and only late taps limit how much that's forgiven counts.
 pub spec fn allow_for(
   tariff: Tariff,
-  rebuilt: [Journey],
+  journey: Journey,
+  terms: Terms,
   late: LateTaps,
   without_overdue: [SettledJourney]?,
 ) -> Bool {
-  every journey in rebuilt {
-    payable.is_set_aside(tariff, journey, late.overdue)
-      and (journey.unmarked_limit is none
-        or not late.stragglers.is_empty()
-        or without_overdue is not none)
-  }
+  payable.is_payable(tariff, journey, late.overdue, terms.payable)
+    and (terms.unmarked_limit is none
+      or not late.stragglers.is_empty()
+      or without_overdue is not none)
 }
 
-// Returns the journeys that the new taps make, each knowing what its late taps mustn't count for.
-pub fn rebuild(
+// Adds the new taps to the settled journeys, and works out the terms of those that they make.
+pub fn with_new_taps(
   tariff: Tariff,
   settled: [SettledJourney],
   new_taps: [Tap],
   late: LateTaps,
   without_overdue: [SettledJourney]?,
-) -> List<Journey> {
+) -> Rebuilt {
   spec taps = taps_in(settled) + new_taps
   claim if trips.has_stops(tariff.rules, taps + taps_in(without_overdue else [])) { succeeds }
   claim if succeeds {
-    result.all(journey => journeys.has_right_fare(tariff, journey))
+    result.journeys.all(journey => journeys.has_right_fare(tariff, journey))
   }
 
+  claim if succeeds { is_permutation(result.taps(), taps) }
   claim if succeeds {
-    is_permutation(result.flat_map(journey => journey.taps), taps)
+    every i, journey in result.journeys {
+      agreements.is_agreed_charge(settled, journey, result.terms[i].agreed_charge)
+        and allow_for(tariff, journey, result.terms[i], late, without_overdue)
+    }
   }
 
-  claim if succeeds { agreements.have_marks(settled, result) }
-  claim if succeeds { allow_for(tariff, result, late, without_overdue) }
-
-  marked = agreements.with_new_taps(tariff, settled, new_taps)
-  var rebuilt = payable.set_aside(tariff, marked, late.overdue)
+  made = journeys.assemble(tariff, accounts.list_taps(settled) + new_taps)
+  agreed = agreements.lasting_charges(settled, made)
+  parts = payable.parts(tariff, made, late.overdue)
+  terms = List.filled_by(made.size, i => Terms { agreed_charge: agreed[i], payable: parts[i] })
+  var rebuilt = Rebuilt { journeys: made, terms }
   if late.stragglers.is_empty() and without_overdue is none { return rebuilt }
-  if rebuilt.all(journey => journey.agreed_charge is none) { return rebuilt }
+  if agreed.all(charge => charge is none) { return rebuilt }
 
-  most = unmarked_limits(tariff, rebuilt, late, without_overdue)
-  for i, edit journey in rebuilt { journey.unmarked_limit = most[i] }
+  limits = unmarked_limits(tariff, rebuilt, late, without_overdue)
+  for i, edit each in rebuilt.terms { each.unmarked_limit = limits[i] }
   rebuilt
 }
 
 // Returns what late taps would hold each journey to, if the office had agreed nothing.
 fn unmarked_limits(
   tariff: Tariff,
-  rebuilt: [Journey],
+  rebuilt: Rebuilt,
   late: LateTaps,
   without_overdue: [SettledJourney]?,
 ) -> List<Cents> {
-  spec taps = rebuilt.flat_map(journey => journey.taps) + taps_in(without_overdue else [])
+  spec taps = rebuilt.taps() + taps_in(without_overdue else [])
   claim if trips.has_stops(tariff.rules, taps) { succeeds }
-  claim if succeeds { result.size == rebuilt.size }
+  claim if succeeds { result.size == rebuilt.journeys.size }
 
   at_deadline = week_ends.straggler_limits(tariff, rebuilt, late, [])
   settled = without_overdue else return at_deadline
 
   // Pricing those again is slow, and overdue taps have seldom changed an agreed journey.
   unchanged = Set.of(settled.map(journey => journey.taps))
-  if rebuilt.all(each => each.agreed_charge is none or unchanged.has(each.taps)) {
-    return at_deadline
+  for i, journey in rebuilt.journeys {
+    if rebuilt.terms[i].agreed_charge is none or unchanged.has(journey.taps) { continue }
+    counted = as_counted(tariff, settled, late, none)
+    return lower_of(at_deadline, carried_over(counted, rebuilt.journeys))
   }
 
-  lower_of(at_deadline, carried_over(as_counted(tariff, settled, late, none), rebuilt))
+  at_deadline
 }
 
 // Prices the settled journeys again, to see what had been forgiven or waived.
@@ -89,8 +95,8 @@ pub fn as_settled(
     succeeds
   }
 
-  made = rebuild(tariff, settled, [], late, without_overdue)
-  charges.charge(tariff, made, carried_over(settled, made))
+  rebuilt = with_new_taps(tariff, settled, [], late, without_overdue)
+  charges.charge(tariff, rebuilt, carried_over(settled, rebuilt.journeys))
 }
 
 // Returns the journeys at what counts as paid for them, which includes what was forgiven.

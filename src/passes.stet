@@ -7,6 +7,7 @@ import ./charges { Charge, lower_of }
 import ./journeys { Journey }
 import ./late_terms
 import ./tariff { Cents, Tariff }
+import ./terms { Rebuilt }
 import ./trips { Tap, are_distinct }
 import ./waivers { History }
 import ./week_ends { LateTaps }
@@ -93,13 +94,13 @@ pub fn Pass.charge(self, tariff: Tariff) -> List<Charge> {
   claim if trips.has_stops(tariff.rules, taps + compared) { succeeds }
   claim if succeeds { charges.follow_tariff(tariff, result) }
   claim if succeeds {
-    late_terms.allow_for(tariff, charges.journeys_of(result), @late, @without_overdue)
+    every made in result {
+      late_terms.allow_for(tariff, made.journey, made.terms, @late, @without_overdue)
+    }
   }
 
   claim if succeeds { is_permutation(charges.taps_in(result), taps) }
-  claim if succeeds {
-    agreements.have_marks(@past.settled, charges.journeys_of(result))
-  }
+  claim if succeeds { charges.keep_marks(@past.settled, result) }
 
   claim if succeeds { @allows_total(charges.total(result)) }
   claim if succeeds and are_distinct(taps) {
@@ -107,7 +108,7 @@ pub fn Pass.charge(self, tariff: Tariff) -> List<Charge> {
   }
 
   new_taps = @timely + @new_overdue()
-  rebuilt = late_terms.rebuild(tariff, @past.settled, new_taps, @late, @without_overdue)
+  rebuilt = late_terms.with_new_taps(tariff, @past.settled, new_taps, @late, @without_overdue)
   var limits = @deadline_limits(tariff, rebuilt)
 
   // The overdue stage is held to the timely one's charges, and so keeps the same waivers.
@@ -116,38 +117,38 @@ pub fn Pass.charge(self, tariff: Tariff) -> List<Charge> {
   }
 
   after = charges.charge(tariff, rebuilt, limits)
-  proof flat_map_same(after, made => made.journey.taps, rebuilt, journey => journey.taps)
+  proof flat_map_same(after, made => made.journey.taps, rebuilt.journeys, journey => journey.taps)
   after
 }
 
 // Returns the most that each journey may be charged, so that no tap raises it after its deadline.
-fn Pass.deadline_limits(self, tariff: Tariff, rebuilt: [Journey]) -> List<Cents> {
-  spec taps = rebuilt.flat_map(journey => journey.taps)
-  claim if trips.has_stops(tariff.rules, taps) { succeeds }
-  claim if succeeds { result.size == rebuilt.size }
+fn Pass.deadline_limits(self, tariff: Tariff, rebuilt: Rebuilt) -> List<Cents> {
+  claim if trips.has_stops(tariff.rules, rebuilt.taps()) { succeeds }
+  claim if succeeds { result.size == rebuilt.journeys.size }
   claim if succeeds { @allows_total(result.sum()) }
-  claim if succeeds and are_distinct(taps) {
-    every i, journey in rebuilt {
+  claim if succeeds and are_distinct(rebuilt.taps()) {
+    every i, journey in rebuilt.journeys {
       (cents, most) = (min(result[i], journey.fare), @most_for(tariff, journey))
-      cents == most or (cents < most and @is_price_at_deadline(tariff, rebuilt, journey, cents))
+      cents == most
+        or (cents < most and @is_price_at_deadline(tariff, rebuilt.journeys, journey, cents))
     }
   }
 
-  settled = carried_over(@past.settled, rebuilt)
+  settled = carried_over(@past.settled, rebuilt.journeys)
   without_overdue = if @without_overdue is some(earlier) {
-    carried_over(earlier, rebuilt)
+    carried_over(earlier, rebuilt.journeys)
   } else {
-    charges.full_fares(rebuilt)
+    charges.full_fares(rebuilt.journeys)
   }
 
   after_timely = match @stage {
-    :timely => charges.full_fares(rebuilt)
-    :overdue(_, earlier) => carried_over(earlier, rebuilt)
+    :timely => charges.full_fares(rebuilt.journeys)
+    :overdue(_, earlier) => carried_over(earlier, rebuilt.journeys)
   }
 
   at_deadline = week_ends.straggler_limits(tariff, rebuilt, @late, @agreed_at_deadline)
-  List.filled_by(rebuilt.size, i => {
+  List.filled_by(rebuilt.journeys.size, i => {
     most = min(at_deadline[i], min(without_overdue[i], after_timely[i]))
-    if is_open(tariff, rebuilt[i], @first_timely) { most } else { min(most, settled[i]) }
+    if is_open(tariff, rebuilt.journeys[i], @first_timely) { most } else { min(most, settled[i]) }
   })
 }

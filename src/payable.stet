@@ -1,9 +1,12 @@
 // Finds the trips that are known only from overdue taps, and prices each journey without them.
 // The other trips stay in their own journeys, so one can't turn into another's free transfer.
 import ./caps { Travel }
-import ./journeys { Journey, Leg, Payable, are_joined, has_right_fare }
+import ./journeys { Journey, Leg, are_joined, has_right_fare }
 import ./tariff { Prices, Tariff }
-import ./trips { Outcome, Tap }
+import ./trips { Tap }
+
+// The first `count` legs are a journey as it would be without its overdue trips, which follow them.
+pub data Payable { legs: List<Leg>, count: Size } where count <= legs.size
 
 // The taps of the trips that aren't known only from overdue ones.
 spec fn other_taps(taps: [Tap], legs: [Leg], overdue: [Tap]) -> [Tap] {
@@ -26,21 +29,15 @@ spec fn are_legs_of(tariff: Tariff, taps: [Tap], legs: [Leg]) -> Bool {
 spec fn count_of(legs: [Leg], trip: Travel) -> Int { legs.count(leg => leg.alone == trip) }
 
 // What's payable is the journey without just its overdue trips.
-pub spec fn is_payable(
-  tariff: Tariff,
-  taps: [Tap],
-  outcome: Outcome,
-  legs: [Leg],
-  overdue: [Tap],
-  found: Payable?,
-) -> Bool {
+pub spec fn is_payable(tariff: Tariff, journey: Journey, overdue: [Tap], found: Payable?) -> Bool {
   opaque
+  (taps, legs) = (journey.taps, journey.legs)
   if not taps.any(tap => overdue.has(tap)) { return found is none }
   if taps.all(tap => overdue.has(tap)) {
     return found is some(whole) and whole.count == 0 and whole.legs == legs
   }
 
-  if outcome is not :complete { return found is none }
+  if journey.outcome is not :complete { return found is none }
 
   others = other_taps(taps, legs, overdue)
   part = found else return others == taps
@@ -48,35 +45,27 @@ pub spec fn is_payable(
     and are_legs_of(tariff, others, part.legs[..part.count])
 }
 
-pub spec fn is_set_aside(tariff: Tariff, journey: Journey, overdue: [Tap]) -> Bool {
-  is_payable(tariff, journey.taps, journey.outcome, journey.legs, overdue, journey.payable)
-}
-
-// Says what's payable in each journey that has such a trip.
-pub fn set_aside(tariff: Tariff, take made: List<Journey>, overdue: [Tap]) -> List<Journey> {
+// Returns what's payable in each journey, or none where it has no such trip.
+pub fn parts(tariff: Tariff, made: [Journey], overdue: [Tap]) -> List<Payable?> {
   proved require every journey in made { has_right_fare(tariff, journey) }
 
-  claim if trips.has_stops(tariff.rules, (old made).flat_map(journey => journey.taps)) { succeeds }
+  claim if trips.has_stops(tariff.rules, made.flat_map(journey => journey.taps)) { succeeds }
   claim if succeeds {
-    result.size == (old made).size and every i, journey in result {
-      journey == Journey { ..(old made)[i], payable: journey.payable }
-        and is_set_aside(tariff, journey, overdue)
-        and (journey.payable is none
+    result.size == made.size and every i, journey in made {
+      is_payable(tariff, journey, overdue, result[i])
+        and (result[i] is none
           or journey.transfers == 0
-          or journeys.has_late_trip((old made)[i], overdue))
+          or journeys.has_late_trip(journey, overdue))
     }
   }
 
-  claim if succeeds {
-    result.flat_map(journey => journey.taps) == (old made).flat_map(journey => journey.taps)
-  }
-
   late = Set.of(overdue)
-  for edit journey in made {
-    journey.payable = payable_part(tariff, journey, late, proof_only(overdue))
+  var found = List<Payable?>()
+  for journey in made {
+    found.push(payable_part(tariff, journey, late, proof_only(overdue)))
   }
 
-  made
+  found
 }
 
 fn payable_part(
@@ -89,9 +78,7 @@ fn payable_part(
   proved require every tap: Tap { overdue.has(tap) == listed.has(tap) }
 
   claim if trips.has_stops(tariff.rules, journey.taps) { succeeds }
-  claim if succeeds {
-    is_payable(tariff, journey.taps, journey.outcome, journey.legs, listed, result)
-  }
+  claim if succeeds { is_payable(tariff, journey, listed, result) }
 
   claim if succeeds {
     result is none or journey.transfers == 0 or journeys.has_late_trip(journey, listed)
@@ -175,7 +162,9 @@ pub proof fn same_overdue(tariff: Tariff, made: [Journey], overdue: [Tap], same:
   require every tap: Tap { overdue.has(tap) == same.has(tap) }
 
   claim every journey in made {
-    is_set_aside(tariff, journey, overdue) == is_set_aside(tariff, journey, same)
+    every found: Payable? {
+      is_payable(tariff, journey, overdue, found) == is_payable(tariff, journey, same, found)
+    }
   } by {
     same_other_taps(journey.taps, journey.legs, overdue, same)
   }

@@ -124,10 +124,8 @@ pub spec fn allows_for_late_taps(
   stragglers: [Arrival],
 ) -> Bool {
   every each in after {
-    payable.is_set_aside(tariff, each.journey, overdue)
-      and (each.journey.unmarked_limit is none
-        or not overdue.is_empty()
-        or not stragglers.is_empty())
+    payable.is_payable(tariff, each.journey, overdue, each.terms.payable)
+      and (each.terms.unmarked_limit is none or not overdue.is_empty() or not stragglers.is_empty())
   }
 }
 

@@ -171,9 +171,7 @@ pub fn Run.charge(self, tariff: Tariff, without_overdue: List<SettledJourney>?) 
   }
 
   claim if succeeds { is_permutation(charges.taps_in(result), taps) }
-  claim if succeeds {
-    agreements.have_marks(@account.journeys, charges.journeys_of(result))
-  }
+  claim if succeeds { charges.keep_marks(@account.journeys, result) }
 
   claim if succeeds { @raises_only_open_weeks(tariff, result) }
   claim if succeeds and without_overdue is some(most) { charges.are_within(result, most) }

@@ -5,6 +5,7 @@ import ./caps { Meters, Payment, Pending, capped_fare }
 import ./charges { Charge }
 import ./journeys { Journey, Leg }
 import ./tariff { Cents, Tariff }
+import ./terms { Terms }
 
 // What a journey may cost after these payments, if no transfer adds more than the caps would let
 // that trip be charged as a new journey.
@@ -92,15 +93,15 @@ pub spec fn added(before: [Payment], after: [Payment]) -> Int {
 pub spec fn without_transfers(tariff: Tariff, made: [Charge]) -> [Payment] {
   last = made.last() else return []
   earlier = without_transfers(tariff, made[..made.size - 1])
-  paid_apart(tariff, earlier, last.journey.separate_legs(), last.covered)
+  paid_apart(tariff, earlier, last.terms.separate_legs(last.journey), last.covered)
 }
 
 pub spec fn cost_without_transfers(tariff: Tariff, made: [Charge]) -> Int {
   without_transfers(tariff, made).sum(each => each.cents)
 }
 
-pub spec fn week_for(tariff: Tariff, journey: Journey) -> Day {
-  journey.payable_week() else journey.travel(tariff).week
+pub spec fn week_for(tariff: Tariff, journey: Journey, terms: Terms) -> Day {
+  terms.payable_week() else journey.travel(tariff).week
 }
 
 // The part of that cost which is for the trips of one week's journeys.
@@ -109,7 +110,7 @@ pub spec fn week_without_transfers(tariff: Tariff, week: Day, made: [Charge]) ->
   earlier = made[..made.size - 1]
   own = cost_without_transfers(tariff, made) - cost_without_transfers(tariff, earlier)
   week_without_transfers(tariff, week, earlier)
-    + if week_for(tariff, last.journey) == week { own } else { 0 }
+    + if week_for(tariff, last.journey, last.terms) == week { own } else { 0 }
 }
 
 // Charges each trip as if it were a journey by itself, and returns what they come to.

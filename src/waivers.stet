@@ -9,6 +9,7 @@ import ./late_agreements { is_agreed_late }
 import ./late_terms { as_counted, as_settled }
 import ./payable
 import ./tariff { Cents, Tariff }
+import ./terms { Rebuilt, Terms }
 import ./trips { Tap }
 import ./week_ends { LateTaps }
 
@@ -58,7 +59,7 @@ spec fn was_lowered_unmarked(
 }
 
 spec fn was_agreed_late(past: History, late: LateTaps, journey: Journey) -> Bool {
-  journey.agreed_charge is none and any tap in journey.taps {
+  agreements.is_agreed_charge(past.settled, journey, none) and any tap in journey.taps {
     past.settled.any(each => is_agreed_late(each, late.overdue) and each.taps.has(tap))
   }
 }
@@ -72,16 +73,16 @@ fn standings(
   tariff: Tariff,
   past: History,
   late: LateTaps,
-  rebuilt: [Journey],
+  rebuilt: Rebuilt,
   charged_anyway: Set<Tap>,
 ) -> List<Standing> {
   claim if trips.has_stops(tariff.rules, taps_in(past.settled) + taps_in(past.without_overdue)) {
     succeeds
   }
 
-  claim if succeeds { result.size == rebuilt.size }
-  claim if succeeds and trips.are_distinct(rebuilt.flat_map(journey => journey.taps)) {
-    every i, journey in rebuilt {
+  claim if succeeds { result.size == rebuilt.journeys.size }
+  claim if succeeds and trips.are_distinct(rebuilt.journeys.flat_map(journey => journey.taps)) {
+    every i, journey in rebuilt.journeys {
       settled = charged_for(past.settled, journey.taps)
       settled <= result[i].paid
         and (not result[i].is_lowered
@@ -90,15 +91,19 @@ fn standings(
     }
   }
 
-  (paid, if_lost) =
-    (carried_over(past.settled, rebuilt), carried_over(past.without_overdue, rebuilt))
-  plain =
-    List.filled_by(rebuilt.size, i => Standing { paid: paid[i], is_lowered: paid[i] < if_lost[i] })
+  (paid, if_lost) = (
+    carried_over(past.settled, rebuilt.journeys),
+    carried_over(past.without_overdue, rebuilt.journeys),
+  )
+  plain = List.filled_by(rebuilt.journeys.size, i => Standing {
+    paid: paid[i],
+    is_lowered: paid[i] < if_lost[i],
+  })
+
   marked = Set.of(agreements.marked_in(past.settled).flat_map(each => each.taps))
-  if not rebuilt.any(
-    journey => has_lost_mark(journey, marked)
-      and not journey.taps.any(tap => charged_anyway.has(tap))
-  ) {
+  if not any i, journey in rebuilt.journeys {
+    has_lost_mark(rebuilt, i, marked) and not journey.taps.any(tap => charged_anyway.has(tap))
+  } {
     return plain
   }
 
@@ -110,21 +115,23 @@ fn standings(
     }
   }
 
-  prove every journey in rebuilt {
-    if has_lost_mark(journey, marked_late) { was_agreed_late(past, late, journey) }
+  prove every i, journey in rebuilt.journeys {
+    if has_lost_mark(rebuilt, i, marked_late) { was_agreed_late(past, late, journey) }
   }
 
-  in_full = carried_over(as_counted(tariff, past.settled, late, past.without_overdue), rebuilt)
-  in_full_if_lost = carried_over(as_counted(tariff, past.without_overdue, late, none), rebuilt)
-  List.filled_by(rebuilt.size, i => {
-    if not has_lost_mark(rebuilt[i], marked) { return plain[i] }
-    is_hidden = has_lost_mark(rebuilt[i], marked_late) and in_full[i] < in_full_if_lost[i]
+  in_full =
+    carried_over(as_counted(tariff, past.settled, late, past.without_overdue), rebuilt.journeys)
+  in_full_if_lost =
+    carried_over(as_counted(tariff, past.without_overdue, late, none), rebuilt.journeys)
+  List.filled_by(rebuilt.journeys.size, i => {
+    if not has_lost_mark(rebuilt, i, marked) { return plain[i] }
+    is_hidden = has_lost_mark(rebuilt, i, marked_late) and in_full[i] < in_full_if_lost[i]
     Standing { paid: max(paid[i], in_full[i]), is_lowered: plain[i].is_lowered or is_hidden }
   })
 }
 
-fn has_lost_mark(journey: Journey, marked: Set<Tap>) -> Bool {
-  journey.agreed_charge is none and journey.taps.any(tap => marked.has(tap))
+fn has_lost_mark(rebuilt: Rebuilt, i: Int, marked: Set<Tap>) -> Bool {
+  rebuilt.terms[i].agreed_charge is none and rebuilt.journeys[i].taps.any(tap => marked.has(tap))
 }
 
 // A straggler that finishes a trip lifts a penalty, which is still in the price at the deadline. So
@@ -164,12 +171,12 @@ pub fn limits(
   past: History,
   timely: [Tap],
   late: LateTaps,
-  rebuilt: [Journey],
+  rebuilt: Rebuilt,
   ceilings: [Cents],
 ) -> List<Cents> {
-  spec taps = rebuilt.flat_map(journey => journey.taps)
-  require ceilings.size == rebuilt.size
-  proved require every journey in rebuilt { journeys.has_right_fare(tariff, journey) }
+  spec taps = rebuilt.journeys.flat_map(journey => journey.taps)
+  require ceilings.size == rebuilt.journeys.size
+  proved require every journey in rebuilt.journeys { journeys.has_right_fare(tariff, journey) }
   proved require every tap in taps { taps_in(past.settled).has(tap) or timely.has(tap) }
 
   claim if trips.has_stops(
@@ -179,56 +186,58 @@ pub fn limits(
     succeeds
   }
 
-  claim if succeeds { result.size == rebuilt.size }
+  claim if succeeds { result.size == rebuilt.journeys.size }
   claim if succeeds and trips.are_distinct(taps) {
-    every i, journey in rebuilt {
-      result[i] == journey.fare or stays_lowered(tariff, past, late, rebuilt, journey, result[i])
+    every i, journey in rebuilt.journeys {
+      result[i] == journey.fare
+        or stays_lowered(tariff, past, late, rebuilt.journeys, journey, result[i])
     }
   }
 
-  are_reached = week_ends.are_reached(tariff, rebuilt, past.stragglers)
-  waived = waived_since_lifted(tariff, past, late, rebuilt)
-  straggling = week_ends.straggling_taps(tariff, rebuilt, late.stragglers)
+  are_reached = week_ends.are_reached(tariff, rebuilt.journeys, past.stragglers)
+  waived = waived_since_lifted(tariff, past, late, rebuilt.journeys)
+  straggling = week_ends.straggling_taps(tariff, rebuilt.journeys, late.stragglers)
   too_late = late.overdue + straggling
   in_time = Set.of(timely).difference(Set.of(too_late))
   before =
     standings(tariff, past, late, rebuilt, if straggling.is_empty() { in_time } else { Set() })
 
-  spec all_late = week_ends.late_taps(tariff, rebuilt, late)
+  spec all_late = week_ends.late_taps(tariff, rebuilt.journeys, late)
   prove every tap in too_late { all_late.has(tap) }
-  prove every journey in rebuilt {
+  prove every journey in rebuilt.journeys {
     every tap in journey.taps {
       in_time.has(tap) or taps_in(past.settled).has(tap) or all_late.has(tap)
     }
   }
 
-  are_lowered = List.filled_by(rebuilt.size, i => {
-    is_lifted = rebuilt[i].outcome is not :complete or rebuilt[i].taps.any(tap => waived.has(tap))
+  are_lowered = List.filled_by(rebuilt.journeys.size, i => {
+    is_lifted = rebuilt.journeys[i].outcome is not :complete
+      or rebuilt.journeys[i].taps.any(tap => waived.has(tap))
     before[i].is_lowered or (are_reached[i] and is_lifted)
   })
 
-  held: List<Cents> = List.filled_by(rebuilt.size, i => {
-    stays = are_lowered[i] and not rebuilt[i].taps.any(tap => in_time.has(tap))
-    if stays { before[i].paid } else { rebuilt[i].fare }
+  held: List<Cents> = List.filled_by(rebuilt.journeys.size, i => {
+    stays = are_lowered[i] and not rebuilt.journeys[i].taps.any(tap => in_time.has(tap))
+    if stays { before[i].paid } else { rebuilt.journeys[i].fare }
   })
 
   if straggling.is_empty() { return held }
 
   // Where such a journey does rise, it's not for a trip whose taps all missed its deadline.
-  on_time = payable.set_aside(tariff, copy rebuilt, too_late)
-  prove every journey in rebuilt {
+  parts = payable.parts(tariff, rebuilt.journeys, too_late)
+  terms = List.filled_by(parts.size, i => Terms { ..rebuilt.terms[i], payable: parts[i] })
+  on_time = Rebuilt { journeys: rebuilt.journeys, terms }
+  prove every journey in rebuilt.journeys {
     if journeys.has_late_trip(journey, too_late) { journeys.has_late_trip(journey, all_late) }
   }
 
-  prove every i, journey in rebuilt {
-    if journey.transfers > 0 and on_time[i].payable is not none {
-      journeys.has_late_trip(journey, all_late)
-    }
+  prove every i, journey in rebuilt.journeys {
+    if journey.transfers > 0 and parts[i] is not none { journeys.has_late_trip(journey, all_late) }
   }
 
   other_trips = charges.charge(tariff, on_time, charges.lower_of(ceilings, held))
-  List.filled_by(rebuilt.size, i => {
-    has_late_transfer = rebuilt[i].transfers > 0 and on_time[i].payable is not none
+  List.filled_by(rebuilt.journeys.size, i => {
+    has_late_transfer = rebuilt.journeys[i].transfers > 0 and parts[i] is not none
     if has_late_transfer and (are_lowered[i] or are_reached[i]) {
       max(before[i].paid, other_trips[i].charged)
     } else {

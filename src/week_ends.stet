@@ -6,6 +6,7 @@ import ./carrying { carried_over }
 import ./charges
 import ./journeys { Journey, Taps }
 import ./tariff { Cents, Rules, Tariff }
+import ./terms { Rebuilt }
 import ./trips { Tap, are_distinct }
 
 // A rider's taps that missed a deadline, in this run or an earlier one.
@@ -131,14 +132,15 @@ fn index(stragglers: [Arrival]) -> ByTap { stragglers.group_by(each => each.tap)
 fn priced_with(tariff: Tariff, known: [Tap], agreed: Index, by_tap: ByTap) -> List<SettledJourney> {
   claim if trips.has_stops(tariff.rules, known) { succeeds }
 
-  rebuilt = agreements.rebuild(tariff, known, agreed)
-  straggling =
-    Set.of(straggling_taps(tariff, rebuilt, known.flat_map(tap => by_tap.get(tap) else [])))
-  var most = charges.full_fares(rebuilt)
+  rebuilt = Rebuilt.in_time(tariff, known, agreed)
+  straggling = Set.of(
+    straggling_taps(tariff, rebuilt.journeys, known.flat_map(tap => by_tap.get(tap) else []))
+  )
+  var most = charges.full_fares(rebuilt.journeys)
   if not straggling.is_empty() {
     without = charges.by_tariff(tariff, known.filter(tap => not straggling.has(tap)), agreed)
-    for i, share in carried_over(without, rebuilt) {
-      if rebuilt[i].taps.any(tap => straggling.has(tap)) { most[i] = share }
+    for i, share in carried_over(without, rebuilt.journeys) {
+      if rebuilt.journeys[i].taps.any(tap => straggling.has(tap)) { most[i] = share }
     }
   }
 
@@ -215,46 +217,55 @@ spec fn taps_of(made: [Journey]) -> [Tap] { made.flat_map(journey => journey.tap
 // agreements are those that count in a price at the deadline.
 pub fn straggler_limits(
   tariff: Tariff,
-  rebuilt: [Journey],
+  rebuilt: Rebuilt,
   late: LateTaps,
   agreed: [Agreement],
 ) -> List<Cents> {
-  claim if has_stops(tariff, rebuilt) { succeeds }
-  claim if succeeds { are_limits(tariff, rebuilt, late, agreed, rebuilt, result) }
+  claim if has_stops(tariff, rebuilt.journeys) { succeeds }
+  claim if succeeds {
+    are_limits(tariff, rebuilt.journeys, late, agreed, rebuilt.journeys, result)
+  }
 
-  if late.stragglers.is_empty() { return charges.full_fares(rebuilt) }
+  if late.stragglers.is_empty() { return charges.full_fares(rebuilt.journeys) }
 
   by_tap = index(late.stragglers)
   overdue = Set.of(late.overdue)
   agreed_charges = agreements.index(agreed)
-  weeks = rebuilt.chunks_by(journey => tariff.calendar.week_of(journey.start()))
+  still_agreed = rebuilt.agreed_starts()
+  weeks = rebuilt.journeys.chunks_by(journey => tariff.calendar.week_of(journey.start()))
   var most = List<Cents>()
   for i, week in weeks {
-    invariant are_limits(tariff, rebuilt, late, agreed, weeks[..i].flat_map(run => run), most)
+    invariant are_limits(
+      tariff,
+      rebuilt.journeys,
+      late,
+      agreed,
+      weeks[..i].flat_map(run => run),
+      most,
+    )
 
     // Only its neighbors can change a week's journeys or their caps.
     near = weeks[max(i - 1, 0)..min(i + 2, weeks.size)].flat_map(run => run)
-    prove if has_stops(tariff, rebuilt) { has_stops(tariff, near) } by {
+    prove if has_stops(tariff, rebuilt.journeys) { has_stops(tariff, near) } by {
       prove every run in weeks { has_stops(tariff, run) }
     }
 
-    prove if are_distinct(taps_of(rebuilt)) { are_distinct(taps_of(week)) } by {
+    prove if are_distinct(taps_of(rebuilt.journeys)) { are_distinct(taps_of(week)) } by {
       prove weeks[..i + 1] + weeks[i + 1..] == weeks
       flat_map_join(weeks[..i + 1], weeks[i + 1..], run => run)
       part_is_distinct(weeks[..i].flat_map(run => run), week, weeks[i + 1..].flat_map(run => run))
     }
 
-    (known, too_late) =
-      split_at_deadline(tariff, week[0].start(), near, overdue, by_tap, proof_only(late))
-    found = week_at_deadline(tariff, week, known, agreed_charges, by_tap, too_late)
+    split = split_at_deadline(tariff, week[0].start(), near, overdue, by_tap, proof_only(late))
+    found = week_at_deadline(tariff, week, split, agreed_charges, by_tap, still_agreed)
     prove every at, journey in week {
-      if is_price_with(tariff, known, agreed_charges, by_tap, journey, found[at]) {
+      if is_price_with(tariff, split.known, agreed_charges, by_tap, journey, found[at]) {
         is_price_in(tariff, weeks, i, late, agreed, journey, found[at])
       }
     }
 
     prove every journey in week {
-      if has_straggler(tariff, journey, too_late) {
+      if has_straggler(tariff, journey, split.too_late) {
         has_straggler(tariff, journey, late.stragglers)
       }
     }
@@ -262,11 +273,11 @@ pub fn straggler_limits(
     prove every at, journey in week {
       if has_straggler(tariff, journey, late.stragglers)
           and is_price_in(tariff, weeks, i, late, agreed, journey, found[at]) {
-        is_price_at_deadline(tariff, rebuilt, late, agreed, journey, found[at])
+        is_price_at_deadline(tariff, rebuilt.journeys, late, agreed, journey, found[at])
       }
     }
 
-    prove are_limits(tariff, rebuilt, late, agreed, week, found)
+    prove are_limits(tariff, rebuilt.journeys, late, agreed, week, found)
     most.append(found)
   }
 
@@ -277,7 +288,9 @@ proof fn part_is_distinct(before: [Journey], week: [Journey], after: [Journey]) 
   claim if are_distinct(taps_of(before + week + after)) { are_distinct(taps_of(week)) }
 }
 
-// Returns the taps that had arrived by the deadline for `traveled`, and the stragglers that hadn't.
+// The taps that had arrived by a deadline, and the stragglers that hadn't.
+data Split { known: List<Tap>, too_late: List<Arrival> }
+
 fn split_at_deadline(
   tariff: Tariff,
   traveled: Moment,
@@ -285,15 +298,15 @@ fn split_at_deadline(
   overdue: Set<Tap>,
   by_tap: ByTap,
   late: ProofOnly<LateTaps>,
-) -> (List<Tap>, List<Arrival>) {
+) -> Split {
   proved require every tap: Tap { overdue.has(tap) == late.overdue.has(tap) }
   proved require every tap: Tap {
     (by_tap.get(tap) else []) == late.stragglers.filter(each => each.tap == tap)
   }
 
-  claim result.0 == taps_at_deadline(tariff, late, traveled, near)
-  claim if has_stops(tariff, near) { trips.has_stops(tariff.rules, result.0) }
-  claim every each in result.1 { late.stragglers.has(each) }
+  claim result.known == taps_at_deadline(tariff, late, traveled, near)
+  claim if has_stops(tariff, near) { trips.has_stops(tariff.rules, result.known) }
+  claim every each in result.too_late { late.stragglers.has(each) }
 
   taps = near.flat_map(journey => journey.taps)
   prove if has_stops(tariff, near) { trips.has_stops(tariff.rules, taps) }
@@ -320,7 +333,7 @@ fn split_at_deadline(
     had_arrived(tariff, late, traveled, tap) == (not overdue.has(tap) and not unknown.has(tap))
   }
 
-  (taps.filter(tap => not overdue.has(tap) and not unknown.has(tap)), too_late)
+  Split { known: taps.filter(tap => not overdue.has(tap) and not unknown.has(tap)), too_late }
 }
 
 spec fn has_stops(tariff: Tariff, made: [Journey]) -> Bool {
@@ -349,25 +362,26 @@ spec fn are_limits(
 fn week_at_deadline(
   tariff: Tariff,
   week: [Journey],
-  known: [Tap],
+  split: Split,
   agreed: Index,
   by_tap: ByTap,
-  too_late: [Arrival],
+  still_agreed: Set<Tap>,
 ) -> List<Cents> {
-  claim if trips.has_stops(tariff.rules, known) { succeeds }
+  claim if trips.has_stops(tariff.rules, split.known) { succeeds }
   claim if succeeds { result.size == week.size }
   claim if succeeds and are_distinct(taps_of(week)) {
     every i, journey in week {
       result[i] == journey.fare
-        or (has_straggler(tariff, journey, too_late)
-          and is_price_with(tariff, known, agreed, by_tap, journey, result[i]))
+        or (has_straggler(tariff, journey, split.too_late)
+          and is_price_with(tariff, split.known, agreed, by_tap, journey, result[i]))
     }
   }
 
-  first = too_late.min_by(each => each.tap.at) else return charges.full_fares(week)
-  at_deadline = priced_with(tariff, known, agreed, by_tap)
+  first = split.too_late.min_by(each => each.tap.at) else return charges.full_fares(week)
+  at_deadline = priced_with(tariff, split.known, agreed, by_tap)
   shares = carried_over(at_deadline, week)
-  changed = first_changed(tariff, week, at_deadline, first, too_late) else week.size
+  changed =
+    first_changed(tariff, week, at_deadline, first, split.too_late, still_agreed) else week.size
   List.filled_by(week.size, i => {
     is_reached = is_straggler(tariff, week[i], first.tap, first.received)
     if is_reached and i >= changed { shares[i] } else { week[i].fare }
@@ -382,6 +396,7 @@ fn first_changed(
   at_deadline: [SettledJourney],
   first: Arrival,
   too_late: [Arrival],
+  still_agreed: Set<Tap>,
 ) -> Size? {
   var positions = Map<Taps, Size>()
   for at, journey in at_deadline { positions[journey.taps] = at }
@@ -392,7 +407,7 @@ fn first_changed(
     at = positions.get(journey.taps) else return i
 
     // Stragglers can end an agreement in one run, and give the journey its old taps in the next.
-    if at_deadline[at].agreed and journey.agreed_charge is none { return i }
+    if at_deadline[at].agreed and not still_agreed.has(journey.taps[0]) { return i }
 
     // A penalty that was lifted in an earlier run stays lower, even if it's a penalty again.
     if reached[i] and journey.outcome is not :complete { return i }

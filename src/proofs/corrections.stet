@@ -109,7 +109,7 @@ proof fn placed_once(account: Account, uploads: [Upload], batch: Batch, after: [
 
 proof fn marks_are_kept(tariff: Tariff, account: Account, after: [Charge]) {
   require trips.are_distinct(taps_in(account.journeys)), charges.follow_tariff(tariff, after)
-  require agreements.have_marks(account.journeys, charges.journeys_of(after))
+  require charges.keep_marks(account.journeys, after)
 
   claim promises.keeps_agreements(account, after)
 

@@ -180,7 +180,7 @@ pub fn Run.charge(self, tariff: Tariff, without_overdue: List<SettledJourney>?) 
   // The timely taps come first, so an overcharge is refunded before an overdue fare can fill it.
   after_timely = @timely_pass(without_overdue).charge(tariff)
   if @batch.overdue.is_empty() {
-    proof payable.same_overdue(
+    proof payable.same_late_taps(
       tariff,
       charges.journeys_of(after_timely),
       @account.overdue_taps,

@@ -13,18 +13,18 @@ pub data Terms {
 }
 
 pub fn Terms.payable_legs(self, journey: Journey) -> [Leg] {
-  if @payable is some(part) { part.legs[..part.count] } else { journey.legs }
+  if @payable is some(part) { part.legs } else { journey.legs }
 }
 
 // The order in which the journey's trips are charged, when they're compared with separate ones.
-pub fn Terms.separate_legs(self, journey: Journey) -> [Leg] {
-  if @payable is some(part) { part.legs } else { journey.legs }
+pub fn Terms.separate_legs(self, journey: Journey) -> List<Leg> {
+  if @payable is some(part) { part.legs + part.set_aside } else { journey.legs }
 }
 
 // A late trip may have drawn the others into the week before their own.
 pub fn Terms.payable_week(self) -> Day? {
   part = try @payable
-  part.legs[..part.count].first()?.so_far.week
+  part.legs.first()?.so_far.week
 }
 
 // A rider's journeys in order of time, and the terms for each.

@@ -1,11 +1,8 @@
 // Stops a transfer from costing more than separate trips once the caps are counted. A joined fare
 // is never the higher one, but the joined journey may fall outside a cap that its trips are under.
-import ./calendar { Day }
 import ./caps { Meters, Payment, Pending, capped_fare }
-import ./charges { Charge }
-import ./journeys { Journey, Leg }
+import ./journeys { Leg }
 import ./tariff { Cents, Tariff }
-import ./terms { Terms }
 
 // What a journey may cost after these payments, if no transfer adds more than the caps would let
 // that trip be charged as a new journey.
@@ -87,30 +84,6 @@ pub spec fn in_full_apart(tariff: Tariff, paid: [Payment], legs: [Leg]) -> Int {
 
 pub spec fn added(before: [Payment], after: [Payment]) -> Int {
   after.sum(each => each.cents) - before.sum(each => each.cents)
-}
-
-// What the rider would have paid for these journeys' trips if there were no transfers.
-pub spec fn without_transfers(tariff: Tariff, made: [Charge]) -> [Payment] {
-  last = made.last() else return []
-  earlier = without_transfers(tariff, made[..made.size - 1])
-  paid_apart(tariff, earlier, last.terms.separate_legs(last.journey), last.covered)
-}
-
-pub spec fn cost_without_transfers(tariff: Tariff, made: [Charge]) -> Int {
-  without_transfers(tariff, made).sum(each => each.cents)
-}
-
-pub spec fn week_for(tariff: Tariff, journey: Journey, terms: Terms) -> Day {
-  terms.payable_week() else journey.travel(tariff).week
-}
-
-// The part of that cost which is for the trips of one week's journeys.
-pub spec fn week_without_transfers(tariff: Tariff, week: Day, made: [Charge]) -> Int {
-  last = made.last() else return 0
-  earlier = made[..made.size - 1]
-  own = cost_without_transfers(tariff, made) - cost_without_transfers(tariff, earlier)
-  week_without_transfers(tariff, week, earlier)
-    + if week_for(tariff, last.journey, last.terms) == week { own } else { 0 }
 }
 
 // Charges each trip as if it were a journey by itself, and returns what they come to.

@@ -5,7 +5,7 @@ import json { Json }
 import ./accounts { SettledJourney }
 import ./agreements { Index }
 import ./calendar { Day }
-import ./caps { Meters, Payment }
+import ./caps { Meters, Payment, Travel }
 import ./journeys { Journey, Leg, has_right_fare }
 import ./tariff { Cap, Cents, Tariff }
 import ./terms { Rebuilt, Terms }
@@ -23,7 +23,7 @@ pub data Charge {
   waived: Cents,    // owed, but found out too late to collect
   charged: Cents,
   terms: Terms = Terms {},
-  collectable: Cents = 0,  // as much of what's owed as would be without any overdue trips
+  collectable: Cents = 0,  // as much of what's owed as would be without any late trips
   counted: Cents = 0,      // what counts as paid
   covered: Covered = Covered {},
 }
@@ -64,79 +64,25 @@ pub fn charge(tariff: Tariff, rebuilt: Rebuilt, limits: [Cents]) -> List<Charge>
   claim journeys_of(result) == rebuilt.journeys
   claim every i, made in result { made.terms == rebuilt.terms[i] }
   claim are_priced(tariff, result)
-  claim are_collectable(tariff, has_overdue_trip(result), result)
+  claim are_collectable(tariff, have_late_trip(result), result)
   claim beats_separate_trips(tariff, result)
   claim every i in 0..result.size { result[i].charged == min(due(result[i]), limits[i]) }
 
   claim total(result) <= limits.sum()
 
-  var meters = Meters(tariff), charges = List<Charge>()
-
-  // An overdue trip can take a journey out of a cap's zones, so these meters leave such trips out.
-  var if_lost = Meters(tariff)
-  has_overdue = rebuilt.terms.any(terms => terms.payable is not none)
-
-  // A transfer can also keep a cap from filling, and so make a later journey dearer. So the trips
-  // are charged separately too, and no week's journeys get ahead of what their trips came to.
-  var apart = Meters(tariff), saved = Map<Day, Cents>()
+  has_late_trip = rebuilt.terms.any(terms => terms.payable is not none)
+  var ledger = Ledger(tariff, has_late_trip), charges = List<Charge>()
   for i, journey in rebuilt.journeys {
-    invariant identical(meters.tariff, tariff) and meters.paid == payments(tariff, charges)
-    invariant identical(apart.tariff, tariff) and apart.paid == without_transfers(tariff, charges)
+    invariant ledger.holds(tariff, charges) and ledger.has_late_trip == has_late_trip
     invariant journeys_of(charges) == rebuilt.journeys[..i]
     invariant every at, made in charges { made.terms == rebuilt.terms[at] }
-    invariant charges.sum(each => each.counted) + saved.values().sum()
-      == apart.paid.sum(each => each.cents)
-    invariant every week: Day {
-      paid_in(tariff, week, charges) + (saved.get(week) else 0)
-        == week_without_transfers(tariff, week, charges)
-    }
-
     invariant are_priced(tariff, charges)
-    invariant identical(if_lost.tariff, tariff)
-      and if has_overdue { if_lost.paid == payable_payments(charges) }
-    invariant are_collectable(tariff, has_overdue, charges)
+    invariant are_collectable(tariff, has_late_trip, charges)
 
-    terms = rebuilt.terms[i]
-    (travel, payable) = (journey.travel(tariff), terms.payable_legs(journey))
-    week = terms.payable_week() else travel.week
-    savings = saved.get(week) else 0
-    (capped, capped_by) = meters.allowed(travel)
-    in_full = savings + transfers.cost_apart(apart, terms.separate_legs(journey))
-    owing = min(capped, min(transfers.limit(meters, journey.legs), in_full))
-    var collectable: Cents = owing
-    if has_overdue {
-      separately = savings + transfers.cost_apart(apart, payable)
-      collectable = min(owing, min(transfers.limit(if_lost, payable), separately))
-    }
-
-    unforgiven = min(owing, terms.agreed_charge else owing)
-    forgiven = owing - unforgiven
-    charged = min(if terms.agreed_charge is none { collectable } else { unforgiven }, limits[i])
-
-    unmarked = min(collectable, terms.unmarked_limit else collectable)
-    counted = max(charged, min(charged + forgiven, unmarked))
-    covered = transfers.covered_by(payable, counted, collectable, savings)
-    meters.record(travel, counted)
-    saved[week] =
-      savings + transfers.charge_apart(edit apart, terms.separate_legs(journey), covered) - counted
-    if has_overdue and payable.last() is some(leg) {
-      if_lost.record(leg.so_far, min(counted, collectable))
-    }
-
-    charges.push(Charge {
-      journey,
-      capped_by,
-      cap_discount: journey.fare - capped,
-      transfer_discount: capped - owing,
-      agreed: terms.agreed_charge is not none,
-      forgiven,
-      waived: unforgiven - charged,
-      charged,
-      terms,
-      collectable,
-      counted,
-      covered,
-    })
+    entry = Entry(tariff, journey, rebuilt.terms[i])
+    made = ledger.price(entry, limits[i])
+    ledger.record(entry, made)
+    charges.push(made)
   }
 
   charges
@@ -152,4 +98,102 @@ pub fn by_tariff(tariff: Tariff, taps: [Tap], agreed: Index) -> List<SettledJour
   priced = charge(tariff, rebuilt, full_fares(rebuilt.journeys))
   proof flat_map_same(priced, made => made.journey.taps, rebuilt.journeys, journey => journey.taps)
   settle(priced)
+}
+
+// A journey that's about to be charged, and where it goes in the ledger.
+data Entry {
+  journey: read Journey,
+  terms: read Terms,
+  travel: Travel,
+  week: Day,  // the one in which it's compared with separate trips
+  separate_legs: List<Leg>,
+}
+
+fn Entry.new(tariff: Tariff, journey: Journey, terms: Terms) -> Entry {
+  travel = journey.travel(tariff)
+  week = terms.payable_week() else travel.week
+  Entry { journey, terms, travel, week, separate_legs: terms.separate_legs(journey) }
+}
+
+// What a rider has paid so far, counted in each of the ways that a rule needs.
+type Ledger {
+  journeys: Meters,
+  // A late trip can take a journey out of a cap's zones, so these meters leave such trips out.
+  // They're used only if the rider has one.
+  payable: Meters,
+  has_late_trip: Bool,
+  // A transfer can keep a cap from filling, and so make a later journey dearer. So the trips are
+  // charged separately too, and no week's journeys get ahead of what their trips came to.
+  separate: Meters,
+  saved: Map<Day, Cents>,  // how far each week's journeys are behind that
+}
+
+fn Ledger.new(tariff: Tariff, has_late_trip: Bool) -> Ledger {
+  Ledger {
+    journeys: Meters(tariff),
+    payable: Meters(tariff),
+    has_late_trip,
+    separate: Meters(tariff),
+    saved: Map(),
+  }
+}
+
+fn Ledger.savings(self, week: Day) -> Cents { @saved.get(week) else 0 }
+
+// The most that these trips may cost, if their week isn't to get ahead of separate trips.
+fn Ledger.allowance(self, week: Day, legs: [Leg]) -> Cents {
+  @savings(week) + transfers.cost_apart(@separate, legs)
+}
+
+// Returns what the transfer rules leave of the capped fare.
+fn Ledger.owed(self, entry: Entry, capped: Cents) -> Cents {
+  trip_by_trip = transfers.limit(@journeys, entry.journey.legs)
+  min(capped, min(trip_by_trip, @allowance(entry.week, entry.separate_legs)))
+}
+
+// Returns as much of that as would be owed if the rider had no late trips.
+fn Ledger.collectable(self, entry: Entry, owed: Cents) -> Cents {
+  if not @has_late_trip { return owed }
+
+  legs = entry.terms.payable_legs(entry.journey)
+  min(owed, min(transfers.limit(@payable, legs), @allowance(entry.week, legs)))
+}
+
+// What's owed is forgiven above an agreed charge, waived above the limit, and otherwise charged.
+fn Ledger.price(self, entry: Entry, limit: Cents) -> Charge {
+  (journey, terms) = (entry.journey, entry.terms)
+  (capped, capped_by) = @journeys.allowed(entry.travel)
+  owed = @owed(entry, capped)
+  collectable = @collectable(entry, owed)
+  forgiven = terms.forgiven(owed)
+  charged = min(terms.due(owed, collectable), limit)
+  counted = terms.counted(charged, forgiven, collectable)
+  Charge {
+    journey,
+    capped_by,
+    cap_discount: journey.fare - capped,
+    transfer_discount: capped - owed,
+    agreed: terms.agreed_charge is not none,
+    forgiven,
+    waived: owed - forgiven - charged,
+    charged,
+    terms,
+    collectable,
+    counted,
+    covered: transfers.covered_by(
+      terms.payable_legs(journey),
+      counted,
+      collectable,
+      @savings(entry.week),
+    ),
+  }
+}
+
+inline fn Ledger.record(edit self, entry: Entry, made: Charge) {
+  @journeys.record(entry.travel, made.counted)
+  separately = transfers.charge_apart(edit @separate, entry.separate_legs, made.covered)
+  @saved[entry.week] = @savings(entry.week) + separately - made.counted
+  if @has_late_trip and entry.terms.payable_legs(entry.journey).last() is some(leg) {
+    @payable.record(leg.so_far, min(made.counted, made.collectable))
+  }
 }

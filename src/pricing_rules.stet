@@ -135,7 +135,7 @@ pub spec fn owed_for(tariff: Tariff, earlier: [Charge], journey: Journey, terms:
   )
 }
 
-// The same payments, for the journeys as they'd be without their overdue trips.
+// The same payments, for the journeys as they'd be without their late trips.
 spec fn payable_payments(charges: [Charge]) -> [Payment] {
   last = charges.last() else return []
   earlier = payable_payments(charges[..charges.size - 1])
@@ -143,7 +143,7 @@ spec fn payable_payments(charges: [Charge]) -> [Payment] {
   earlier + [Payment { travel: leg.so_far, cents: min(last.counted, last.collectable) }]
 }
 
-// What would be owed for a journey if neither it nor the earlier ones had their overdue trips.
+// What would be owed for a journey if neither it nor the earlier ones had their late trips.
 spec fn payable_for(tariff: Tariff, earlier: [Charge], journey: Journey, terms: Terms) -> Int {
   min(
     transfers.trip_by_trip(tariff, payable_payments(earlier), terms.payable_legs(journey)),
@@ -193,11 +193,11 @@ pub spec fn are_priced(tariff: Tariff, charges: [Charge]) -> Bool {
   every i in 0..charges.size { is_priced(tariff, charges[..i], charges[i]) }
 }
 
-// All that's owed is collectable, but for what a rider's overdue trips add.
-spec fn are_collectable(tariff: Tariff, has_overdue: Bool, charges: [Charge]) -> Bool {
+// All that's owed is collectable, but for what a rider's late trips add.
+spec fn are_collectable(tariff: Tariff, has_late_trip: Bool, charges: [Charge]) -> Bool {
   every i, each in charges {
     each.collectable
-      == if has_overdue {
+      == if has_late_trip {
         min(owed(each), payable_for(tariff, charges[..i], each.journey, each.terms))
       } else {
         owed(each)
@@ -205,7 +205,7 @@ spec fn are_collectable(tariff: Tariff, has_overdue: Bool, charges: [Charge]) ->
   }
 }
 
-pub spec fn has_overdue_trip(charges: [Charge]) -> Bool {
+pub spec fn have_late_trip(charges: [Charge]) -> Bool {
   charges.any(each => each.terms.payable is not none)
 }
 
@@ -221,9 +221,25 @@ pub spec fn follow_tariff(tariff: Tariff, charges: [Charge]) -> Bool {
   opaque
   charges.all(each => has_right_fare(tariff, each.journey))
     and are_priced(tariff, charges)
-    and are_collectable(tariff, has_overdue_trip(charges), charges)
+    and are_collectable(tariff, have_late_trip(charges), charges)
     and keeps_caps(tariff, charges)
     and beats_separate_trips(tariff, charges)
+}
+
+// The ledger has recorded just these charges.
+spec fn Ledger.holds(self, tariff: Tariff, charges: [Charge]) -> Bool {
+  identical(@journeys.tariff, tariff)
+    and identical(@payable.tariff, tariff)
+    and identical(@separate.tariff, tariff)
+    and @journeys.paid == payments(tariff, charges)
+    and (not @has_late_trip or @payable.paid == payable_payments(charges))
+    and @separate.paid == without_transfers(tariff, charges)
+    and charges.sum(each => each.counted) + @saved.values().sum()
+      == @separate.paid.sum(each => each.cents)
+    and every week: Day {
+      paid_in(tariff, week, charges) + (@saved.get(week) else 0)
+        == week_without_transfers(tariff, week, charges)
+    }
 }
 
 // The meters count just what the claims' own statement of the caps does.

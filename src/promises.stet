@@ -145,7 +145,7 @@ pub proof fn what_counts(tariff: Tariff, account: Account, uploads: [Upload], ma
 
   prove charges.follow_tariff(tariff, made.after)
   prove allows_for_late_taps(tariff, made.after, made.overdue_taps, made.stragglers)
-  prove if made.overdue_taps.is_empty() { not charges.has_overdue_trip(made.after) }
+  prove if made.overdue_taps.is_empty() { not charges.have_late_trip(made.after) }
 }
 
 pub spec fn lists_overdue_taps(

@@ -12,6 +12,21 @@ pub data Terms {
   unmarked_limit: Cents? = none,  // what late taps would hold it to, if nothing were agreed
 }
 
+pub fn Terms.forgiven(self, owed: Cents) -> Cents {
+  if @agreed_charge is some(agreed) { max(owed - agreed, 0) } else { 0 }
+}
+
+// Returns what's charged if no limit holds it lower. An agreed charge may cover a late trip.
+pub fn Terms.due(self, owed: Cents, collectable: Cents) -> Cents {
+  if @agreed_charge is some(agreed) { min(owed, agreed) } else { collectable }
+}
+
+// Returns what counts as paid. What's forgiven does, as far as it would be charged with no mark.
+pub fn Terms.counted(self, charged: Cents, forgiven: Cents, collectable: Cents) -> Cents {
+  if_unmarked = min(collectable, @unmarked_limit else collectable)
+  max(charged, min(charged + forgiven, if_unmarked))
+}
+
 pub fn Terms.payable_legs(self, journey: Journey) -> [Leg] {
   if @payable is some(part) { part.legs } else { journey.legs }
 }

@@ -113,7 +113,8 @@ pub fn Pass.charge(self, tariff: Tariff) -> List<Charge> {
 
   // The overdue stage is held to the timely one's charges, and so keeps the same waivers.
   if @stage is :timely and (not @late.overdue.is_empty() or not @past.stragglers.is_empty()) {
-    limits = lower_of(limits, waivers.limits(tariff, @past, @timely, @late, rebuilt, limits))
+    held = waivers.limits_keeping_waivers(tariff, @past, @timely, @late, rebuilt, limits)
+    limits = lower_of(limits, held)
   }
 
   after = charges.charge(tariff, rebuilt, limits)

@@ -75,3 +75,15 @@ pub fn Rebuilt.in_time(tariff: Tariff, taps: [Tap], agreed: Index) -> Rebuilt {
   terms = agreements.charges_for(agreed, made).map(agreed_charge => Terms { agreed_charge })
   Rebuilt { journeys: made, terms }
 }
+
+// Returns the same journeys, with the trips that are known only from these taps set aside.
+pub fn Rebuilt.setting_aside(self, tariff: Tariff, late: [Tap]) -> Rebuilt {
+  proved require every journey in @journeys { journeys.has_right_fare(tariff, journey) }
+
+  claim if trips.has_stops(tariff.rules, @taps()) { succeeds }
+  claim if succeeds { result.journeys == @journeys }
+
+  parts = payable.parts(tariff, @journeys, late)
+  terms = List.filled_by(parts.size, i => Terms { ..@terms[i], payable: parts[i] })
+  Rebuilt { journeys: @journeys, terms }
+}

@@ -1,5 +1,6 @@
-// A journey that late taps have lowered costs less than it would without them. So the ceilings
-// leave room to collect what was waived on it, when an older upload opens its week again.
+// Keeps what an earlier run waived from being collected when an older upload opens its week again.
+// The deadlines' limits aren't enough for that, since a journey that late taps have lowered costs
+// less than it would without them.
 import ./accounts { Arrival, SettledJourney, charged_for, taps_in }
 import ./agreements
 import ./carrying { carried_over }
@@ -7,9 +8,8 @@ import ./charges
 import ./journeys { Journey }
 import ./late_agreements { is_agreed_late }
 import ./late_terms { as_counted, as_settled }
-import ./payable
 import ./tariff { Cents, Tariff }
-import ./terms { Rebuilt, Terms }
+import ./terms { Rebuilt }
 import ./trips { Tap }
 import ./week_ends { LateTaps }
 
@@ -19,6 +19,8 @@ pub data History {
   without_overdue: [SettledJourney],
   stragglers: [Arrival],
 }
+
+spec fn History.taps(self) -> [Tap] { taps_in(@settled) + taps_in(@without_overdue) }
 
 // An earlier run's late taps may have lowered the journey, and this is no less than was settled.
 // That's no reason to waive anything on a journey that gains a tap which beat its deadline, unless
@@ -64,48 +66,216 @@ spec fn was_agreed_late(past: History, late: LateTaps, journey: Journey) -> Bool
   }
 }
 
-// What a journey was paid before this run, and whether overdue taps had lowered it.
-data Standing { paid: Cents, is_lowered: Bool }
+// What earlier runs and this one have done to a rebuilt journey.
+data Standing {
+  paid: Cents,
+  is_lowered_by_overdue: Bool,  // it was paid less than its taps cost without the overdue ones
+  is_near_straggler: Bool,      // an earlier run's straggler could have changed it
+  is_penalty: Bool,
+  is_waived_since_lifted: Bool,  // it has a waiver, and a straggler finished one of its trips
+  gains_timely_tap: Bool,        // this run adds a tap that beat the journey's deadline
+  has_late_transfer: Bool,       // it has several trips, and all of one's taps missed a deadline
+}
 
-// An agreement lowers both lists alike. So once it ends, its journey goes by what it would have
-// cost. That's slow to work out, and doesn't matter for one with a tap that's `charged_anyway`.
-fn standings(
+// No record says whether a straggler had lifted a penalty before another tap brought it back, so
+// any penalty near one is taken to have been lowered.
+fn Standing.is_lowered(self) -> Bool {
+  @is_lowered_by_overdue or (@is_near_straggler and (@is_penalty or @is_waived_since_lifted))
+}
+
+// A journey that late taps have lowered rises again only if it gains a tap that beat its deadline.
+fn Standing.stays_as_paid(self) -> Bool { @is_lowered() and not @gains_timely_tap }
+
+// Neither that nor any other journey near a straggler rises for a late transfer.
+fn Standing.is_spared_transfer(self) -> Bool {
+  @has_late_transfer and (@is_lowered() or @is_near_straggler)
+}
+
+// Says whether either of those two rules would apply, if the journey had been lowered.
+fn Standing.can_be_held(self) -> Bool { not @gains_timely_tap or @has_late_transfer }
+
+// Returns the most that each journey may be charged, now that the timely taps have rebuilt it. The
+// other limits decide how much room the earlier journeys leave under the caps.
+pub fn limits_keeping_waivers(
+  tariff: Tariff,
+  past: History,
+  timely: [Tap],
+  late: LateTaps,
+  rebuilt: Rebuilt,
+  other_limits: [Cents],
+) -> List<Cents> {
+  require other_limits.size == rebuilt.journeys.size
+  proved require are_rebuilt_from(tariff, past, timely, rebuilt)
+
+  claim if trips.has_stops(tariff.rules, rebuilt.taps() + past.taps()) { succeeds }
+  claim if succeeds { result.size == rebuilt.journeys.size }
+  claim if succeeds and trips.are_distinct(rebuilt.taps()) {
+    every i, journey in rebuilt.journeys {
+      result[i] == journey.fare
+        or stays_lowered(tariff, past, late, rebuilt.journeys, journey, result[i])
+    }
+  }
+
+  straggling = week_ends.straggling_taps(tariff, rebuilt.journeys, late.stragglers)
+  settled = standings_as_settled(tariff, past, timely, late, straggling, rebuilt.journeys)
+  standings = before_ended_marks(tariff, past, late, rebuilt, settled)
+  held: List<Cents> = List.filled_by(standings.size, i => {
+    if standings[i].stays_as_paid() { standings[i].paid } else { rebuilt.journeys[i].fare }
+  })
+
+  if not standings.any(standing => standing.is_spared_transfer()) { return held }
+
+  // A journey that's spared its late transfer may still rise to what its other trips cost.
+  in_time = rebuilt.setting_aside(tariff, late.overdue + straggling)
+  other_trips = charges.charge(tariff, in_time, charges.lower_of(other_limits, held))
+  List.filled_by(standings.size, i => {
+    standing = standings[i]
+    if standing.is_spared_transfer() { max(standing.paid, other_trips[i].charged) } else { held[i] }
+  })
+}
+
+spec fn are_rebuilt_from(tariff: Tariff, past: History, timely: [Tap], rebuilt: Rebuilt) -> Bool {
+  every i, journey in rebuilt.journeys {
+    journeys.has_right_fare(tariff, journey)
+      and agreements.is_agreed_charge(past.settled, journey, rebuilt.terms[i].agreed_charge)
+      and journey.taps.all(tap => taps_in(past.settled).has(tap) or timely.has(tap))
+  }
+}
+
+fn standings_as_settled(
+  tariff: Tariff,
+  past: History,
+  timely: [Tap],
+  late: LateTaps,
+  straggling: [Tap],
+  rebuilt: [Journey],
+) -> List<Standing> {
+  claim if trips.has_stops(tariff.rules, taps_in(past.settled)) { succeeds }
+  claim if succeeds { result.size == rebuilt.size }
+  claim if succeeds and trips.are_distinct(rebuilt.flat_map(journey => journey.taps)) {
+    every i, journey in rebuilt {
+      result[i].paid == charged_for(past.settled, journey.taps)
+        and result[i].is_lowered_by_overdue
+          == (result[i].paid < charged_for(past.without_overdue, journey.taps))
+    }
+  }
+
+  claim if succeeds {
+    missed = late.overdue + straggling
+    every i, journey in rebuilt {
+      (not result[i].is_near_straggler or week_ends.has_straggler(tariff, journey, past.stragglers))
+        and (result[i].gains_timely_tap
+          or journey.taps.all(tap => not timely.has(tap) or missed.has(tap)))
+        and (not result[i].has_late_transfer
+          or (journey.transfers > 0 and journeys.has_late_trip(journey, missed)))
+    }
+  }
+
+  paid = carried_over(past.settled, rebuilt)
+  without_overdue = carried_over(past.without_overdue, rebuilt)
+  are_reached = week_ends.are_reached(tariff, rebuilt, past.stragglers)
+  waived = waived_since_lifted(tariff, past, late, rebuilt)
+  too_late = Set.of(late.overdue + straggling)
+  in_time = Set.of(timely).difference(too_late)
+  List.filled_by(rebuilt.size, i => {
+    journey = rebuilt[i]
+    Standing {
+      paid: paid[i],
+      is_lowered_by_overdue: paid[i] < without_overdue[i],
+      is_near_straggler: are_reached[i],
+      is_penalty: journey.outcome is not :complete,
+      is_waived_since_lifted: journey.taps.any(tap => waived.has(tap)),
+      gains_timely_tap: journey.taps.any(tap => in_time.has(tap)),
+      // With no straggler, every late trip is an overdue one, which the terms already set aside.
+      has_late_transfer: not straggling.is_empty() and has_late_transfer(journey, too_late),
+    }
+  })
+}
+
+fn has_late_transfer(journey: Journey, too_late: Set<Tap>) -> Bool {
+  claim if result {
+    journey.transfers > 0 and journeys.has_late_trip(journey, too_late.keys())
+  }
+
+  if journey.transfers == 0 { return false }
+
+  var from = 0
+  for i, leg in journey.legs {
+    invariant from == journey.legs[..i].sum(earlier => earlier.tap_count)
+
+    if journey.taps[from..from + leg.tap_count].all(tap => too_late.has(tap)) { return true }
+    from += leg.tap_count
+  }
+
+  false
+}
+
+// A straggler that finishes a trip lifts a penalty, which is still in the price at the deadline. So
+// that price doesn't keep such a journey's waiver. This returns the taps of those that have one.
+fn waived_since_lifted(
+  tariff: Tariff,
+  past: History,
+  late: LateTaps,
+  rebuilt: [Journey],
+) -> Set<Tap> {
+  claim if trips.has_stops(tariff.rules, taps_in(past.settled)) { succeeds }
+
+  straggling = Set.of(week_ends.straggling_taps(tariff, rebuilt, past.stragglers))
+  lifted =
+    rebuilt.filter(journey => has_half_trip(journey, straggling)).flat_map(journey => journey.taps)
+  if lifted.is_empty() { return Set() }
+
+  waived =
+    as_settled(tariff, past.settled, late, none).filter(each => each.counted < each.collectable)
+  Set.of(lifted).intersection(Set.of(waived.flat_map(each => each.journey.taps)))
+}
+
+fn has_half_trip(journey: Journey, straggling: Set<Tap>) -> Bool {
+  var from = 0
+  for leg in journey.legs {
+    count = journey.taps[from..from + leg.tap_count].count(tap => straggling.has(tap))
+    if 0 < count < leg.tap_count { return true }
+    from += leg.tap_count
+  }
+
+  false
+}
+
+// An agreement lowers a journey both with and without its overdue taps, and so hides whether those
+// had lowered it. So once it ends, the journey goes by what it would have cost with no mark.
+fn before_ended_marks(
   tariff: Tariff,
   past: History,
   late: LateTaps,
   rebuilt: Rebuilt,
-  charged_anyway: Set<Tap>,
+  take standings: List<Standing>,
 ) -> List<Standing> {
-  claim if trips.has_stops(tariff.rules, taps_in(past.settled) + taps_in(past.without_overdue)) {
-    succeeds
+  require standings.size == rebuilt.journeys.size
+  proved require every i, journey in rebuilt.journeys {
+    agreements.is_agreed_charge(past.settled, journey, rebuilt.terms[i].agreed_charge)
   }
 
+  claim if trips.has_stops(tariff.rules, past.taps()) { succeeds }
   claim if succeeds { result.size == rebuilt.journeys.size }
-  claim if succeeds and trips.are_distinct(rebuilt.journeys.flat_map(journey => journey.taps)) {
+  claim if succeeds and trips.are_distinct(rebuilt.taps()) {
     every i, journey in rebuilt.journeys {
-      settled = charged_for(past.settled, journey.taps)
-      settled <= result[i].paid
-        and (not result[i].is_lowered
-          or settled < charged_for(past.without_overdue, journey.taps)
-          or was_lowered_unmarked(tariff, past, late, journey, result[i].paid))
+      (was, now) = ((old standings)[i], result[i])
+      now == Standing { ..was, paid: now.paid, is_lowered_by_overdue: now.is_lowered_by_overdue }
+        and was.paid <= now.paid
+        and (now.is_lowered_by_overdue == was.is_lowered_by_overdue
+          or was_lowered_unmarked(tariff, past, late, journey, now.paid))
     }
   }
 
-  (paid, if_lost) = (
-    carried_over(past.settled, rebuilt.journeys),
-    carried_over(past.without_overdue, rebuilt.journeys),
-  )
-  plain = List.filled_by(rebuilt.journeys.size, i => Standing {
-    paid: paid[i],
-    is_lowered: paid[i] < if_lost[i],
-  })
-
   marked = Set.of(agreements.marked_in(past.settled).flat_map(each => each.taps))
-  if not any i, journey in rebuilt.journeys {
-    has_lost_mark(rebuilt, i, marked) and not journey.taps.any(tap => charged_anyway.has(tap))
-  } {
-    return plain
+  if marked.is_empty() { return standings }
+
+  // Pricing the settled journeys again is slow, so it's done only if it can change a limit.
+  matters = any i, standing in standings {
+    standing.can_be_held() and has_lost_mark(rebuilt, i, marked)
   }
+
+  if not matters { return standings }
 
   agreed_late = late_agreements.with_overdue_taps(past.settled, late.overdue)
   marked_late = Set.of(agreed_late.flat_map(each => each.taps))
@@ -119,129 +289,23 @@ fn standings(
     if has_lost_mark(rebuilt, i, marked_late) { was_agreed_late(past, late, journey) }
   }
 
-  in_full =
+  paid =
     carried_over(as_counted(tariff, past.settled, late, past.without_overdue), rebuilt.journeys)
-  in_full_if_lost =
+  without_overdue =
     carried_over(as_counted(tariff, past.without_overdue, late, none), rebuilt.journeys)
-  List.filled_by(rebuilt.journeys.size, i => {
-    if not has_lost_mark(rebuilt, i, marked) { return plain[i] }
-    is_hidden = has_lost_mark(rebuilt, i, marked_late) and in_full[i] < in_full_if_lost[i]
-    Standing { paid: max(paid[i], in_full[i]), is_lowered: plain[i].is_lowered or is_hidden }
+  List.filled_by(standings.size, i => {
+    standing = standings[i]
+    if not has_lost_mark(rebuilt, i, marked) { return standing }
+
+    was_lowered = has_lost_mark(rebuilt, i, marked_late) and paid[i] < without_overdue[i]
+    Standing {
+      ..standing,
+      paid: max(standing.paid, paid[i]),
+      is_lowered_by_overdue: standing.is_lowered_by_overdue or was_lowered,
+    }
   })
 }
 
 fn has_lost_mark(rebuilt: Rebuilt, i: Int, marked: Set<Tap>) -> Bool {
   rebuilt.terms[i].agreed_charge is none and rebuilt.journeys[i].taps.any(tap => marked.has(tap))
-}
-
-// A straggler that finishes a trip lifts a penalty, which is still in the price at the deadline. So
-// that price doesn't keep such a journey's waiver. This returns the taps of those that have one.
-fn waived_since_lifted(
-  tariff: Tariff,
-  past: History,
-  late: LateTaps,
-  rebuilt: [Journey],
-) -> Set<Tap> {
-  claim if trips.has_stops(tariff.rules, taps_in(past.settled)) { succeeds }
-
-  too_late = Set.of(week_ends.straggling_taps(tariff, rebuilt, past.stragglers))
-  lifted =
-    rebuilt.filter(journey => has_half_trip(journey, too_late)).flat_map(journey => journey.taps)
-  if lifted.is_empty() { return Set() }
-
-  waived =
-    as_settled(tariff, past.settled, late, none).filter(each => each.counted < each.collectable)
-  Set.of(lifted).intersection(Set.of(waived.flat_map(each => each.journey.taps)))
-}
-
-fn has_half_trip(journey: Journey, too_late: Set<Tap>) -> Bool {
-  var from = 0
-  for leg in journey.legs {
-    count = journey.taps[from..from + leg.tap_count].count(tap => too_late.has(tap))
-    if 0 < count < leg.tap_count { return true }
-    from += leg.tap_count
-  }
-
-  false
-}
-
-// Returns the most that each journey may be charged, now that the timely taps have rebuilt it.
-pub fn limits(
-  tariff: Tariff,
-  past: History,
-  timely: [Tap],
-  late: LateTaps,
-  rebuilt: Rebuilt,
-  ceilings: [Cents],
-) -> List<Cents> {
-  spec taps = rebuilt.journeys.flat_map(journey => journey.taps)
-  require ceilings.size == rebuilt.journeys.size
-  proved require every journey in rebuilt.journeys { journeys.has_right_fare(tariff, journey) }
-  proved require every tap in taps { taps_in(past.settled).has(tap) or timely.has(tap) }
-
-  claim if trips.has_stops(
-    tariff.rules,
-    taps + taps_in(past.settled) + taps_in(past.without_overdue),
-  ) {
-    succeeds
-  }
-
-  claim if succeeds { result.size == rebuilt.journeys.size }
-  claim if succeeds and trips.are_distinct(taps) {
-    every i, journey in rebuilt.journeys {
-      result[i] == journey.fare
-        or stays_lowered(tariff, past, late, rebuilt.journeys, journey, result[i])
-    }
-  }
-
-  are_reached = week_ends.are_reached(tariff, rebuilt.journeys, past.stragglers)
-  waived = waived_since_lifted(tariff, past, late, rebuilt.journeys)
-  straggling = week_ends.straggling_taps(tariff, rebuilt.journeys, late.stragglers)
-  too_late = late.overdue + straggling
-  in_time = Set.of(timely).difference(Set.of(too_late))
-  before =
-    standings(tariff, past, late, rebuilt, if straggling.is_empty() { in_time } else { Set() })
-
-  spec all_late = week_ends.late_taps(tariff, rebuilt.journeys, late)
-  prove every tap in too_late { all_late.has(tap) }
-  prove every journey in rebuilt.journeys {
-    every tap in journey.taps {
-      in_time.has(tap) or taps_in(past.settled).has(tap) or all_late.has(tap)
-    }
-  }
-
-  are_lowered = List.filled_by(rebuilt.journeys.size, i => {
-    is_lifted = rebuilt.journeys[i].outcome is not :complete
-      or rebuilt.journeys[i].taps.any(tap => waived.has(tap))
-    before[i].is_lowered or (are_reached[i] and is_lifted)
-  })
-
-  held: List<Cents> = List.filled_by(rebuilt.journeys.size, i => {
-    stays = are_lowered[i] and not rebuilt.journeys[i].taps.any(tap => in_time.has(tap))
-    if stays { before[i].paid } else { rebuilt.journeys[i].fare }
-  })
-
-  if straggling.is_empty() { return held }
-
-  // Where such a journey does rise, it's not for a trip whose taps all missed its deadline.
-  parts = payable.parts(tariff, rebuilt.journeys, too_late)
-  terms = List.filled_by(parts.size, i => Terms { ..rebuilt.terms[i], payable: parts[i] })
-  on_time = Rebuilt { journeys: rebuilt.journeys, terms }
-  prove every journey in rebuilt.journeys {
-    if journeys.has_late_trip(journey, too_late) { journeys.has_late_trip(journey, all_late) }
-  }
-
-  prove every i, journey in rebuilt.journeys {
-    if journey.transfers > 0 and parts[i] is not none { journeys.has_late_trip(journey, all_late) }
-  }
-
-  other_trips = charges.charge(tariff, on_time, charges.lower_of(ceilings, held))
-  List.filled_by(rebuilt.journeys.size, i => {
-    has_late_transfer = rebuilt.journeys[i].transfers > 0 and parts[i] is not none
-    if has_late_transfer and (are_lowered[i] or are_reached[i]) {
-      max(before[i].paid, other_trips[i].charged)
-    } else {
-      held[i]
-    }
-  })
 }

@@ -8,6 +8,7 @@ import ./batches { Batch }
 import ./charges { Charge }
 import ./passes
 import ./promises { is_new, is_overdue }
+import ./proofs/lists { max_list_size }
 import ./runs { Run }
 import ./tariff { Cents, Tariff }
 import ./trips { Name, Tap }
@@ -147,7 +148,7 @@ pub spec fn agreed_at_deadline(
   uploads: [Upload],
 ) -> List<Agreement> {
   opaque
-  if uploads.size <= 1 << 48
+  if uploads.size <= max_list_size
       and arrivals_of(account, uploads) returns arrivals
       and batches.split(tariff, arrivals) returns batch
       and runs.fits(account, batch)

@@ -1,5 +1,11 @@
-// The rules of NOTES.md, as the claims state them. Nothing here is run. Each rule is worded from a
-// rider's account and uploads, and not from the code that corrects them.
+// The rules of NOTES.md, as the claims state them. Nothing here is run.
+//
+// Most are worded from a rider's account, their uploads and the calendar. Two also take terms from
+// the code that corrects them, and so say nothing about whether that code is right:
+// - `lists_stragglers` takes which taps could be stragglers from `week_ends.may_straggle`.
+// - `waives_no_more` takes the agreements that count at a deadline from `Run.new`, and the settled
+//   journeys without overdue taps from `settled_without_overdue`. It takes a straggler's reach and
+//   the pricing at the deadline from week_ends.stet, and a cost with no mark from `as_counted`.
 import ./accounts { Account, Arrival, SettledJourney, Upload, charged_for, taps_in }
 import ./agreements { Agreement, is_mark_for }
 import ./charges { Charge }

@@ -107,7 +107,7 @@ spec fn starts_from(
   uploads: [Upload],
   without_overdue: Account,
 ) -> Bool {
-  if uploads.size <= 1 << 48
+  if uploads.size <= max_list_size
       and arrivals_of(account, uploads) returns arrivals
       and batches.split(tariff, arrivals) returns batch
       and runs.all_stragglers(tariff, account, batch) returns stragglers

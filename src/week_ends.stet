@@ -5,6 +5,7 @@ import ./agreements { Agreement, Index }
 import ./carrying { carried_over }
 import ./charges
 import ./journeys { Journey, Taps }
+import ./proofs/lists { max_list_size }
 import ./tariff { Cents, Rules, Tariff }
 import ./terms { Rebuilt }
 import ./trips { Tap, are_distinct }
@@ -157,7 +158,7 @@ spec fn is_price_with(
   cents: Int,
 ) -> Bool {
   opaque
-  known.size <= 1 << 48  // The code's lists are no longer than this.
+  known.size <= max_list_size
     and priced_with(tariff, known, agreed, by_tap) returns priced
     and cents == charged_for(priced, journey.taps)
 }

@@ -144,7 +144,7 @@ proof fn in_one_journey(settled: [SettledJourney], tap: Tap) {
 }
 
 spec fn is_run_for(tariff: Tariff, account: Account, uploads: [Upload], run: Run) -> Bool {
-  if uploads.size <= 1 << 48
+  if uploads.size <= max_list_size
       and arrivals_of(account, uploads) returns arrivals
       and batches.split(tariff, arrivals) returns batch
       and runs.fits(account, batch)

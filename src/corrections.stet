@@ -13,7 +13,9 @@ import ./runs { Run }
 import ./tariff { Cents, Tariff }
 import ./trips { Name, Tap }
 import ./week_ends
-import ./without_overdue { WithoutOverdue, lack_just_overdue, settled_without_overdue }
+import ./without_overdue {
+  WithoutOverdue, journeys_without_overdue, lack_just_overdue, settled_without_overdue,
+}
 
 pub data Correction is Json {
   rider: Name,
@@ -97,6 +99,10 @@ pub fn correct_rider(tariff: Tariff, account: Account, uploads: [Upload]) -> Cor
   proof batch_has_new_taps(tariff, account, uploads, arrivals, batch)
   run = Run.new(tariff, account, batch)
   without_overdue = run.next_without_overdue(tariff)
+  prove if promises.are_usable(tariff, account, uploads) and without_overdue is some(journeys) {
+    trips.has_stops(tariff.rules, taps_in(journeys))
+  }
+
   after = run.charge(tariff, without_overdue)
   proof placed_once(account, uploads, batch, after)
   proof marks_are_kept(tariff, account, after)
@@ -131,14 +137,17 @@ fn arrivals_of(account: Account, uploads: [Upload]) -> Map<Tap, Moment> {
 
 // The correction holds just what the run gives.
 spec fn is_made_by(tariff: Tariff, run: Run, made: Correction) -> Bool {
-  made.overdue_taps == run.overdue
-    and made.stragglers == run.stragglers
-    and run.next_without_overdue(tariff) returns without_overdue
-    and made.without_overdue == without_overdue
-    and run.charge(tariff, without_overdue) returns after
-    and made.after == after
-    and run.lapsed_agreements(tariff) returns lapsed
-    and made.lapsed_agreements == lapsed
+  if run.next_without_overdue(tariff) returns without_overdue
+      and run.charge(tariff, without_overdue) returns after
+      and run.lapsed_agreements(tariff) returns lapsed {
+    return made.after == after
+      and made.overdue_taps == run.overdue
+      and made.without_overdue == without_overdue
+      and made.stragglers == run.stragglers
+      and made.lapsed_agreements == lapsed
+  }
+
+  false
 }
 
 // The agreements that count in this run's prices at the deadline.

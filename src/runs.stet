@@ -16,7 +16,7 @@ import ./tariff { Tariff }
 import ./trips { Tap }
 import ./waivers { History }
 import ./week_ends { LateTaps }
-import ./without_overdue { WithoutOverdue, lack_just_overdue }
+import ./without_overdue { WithoutOverdue, journeys_without_overdue, lack_just_overdue }
 
 // All that the passes start from, which is worked out once.
 pub type Run {
@@ -58,6 +58,7 @@ pub fn Run.new(tariff: Tariff, account: Account, batch: Batch) -> Run {
   claim if succeeds {
     WithoutOverdue.of(tariff, account, batch.timely, result.stragglers) returns without_overdue
       and result.without_overdue == without_overdue
+      and result.without_overdue.settled() == journeys_without_overdue(tariff, account)
   }
 
   claim if succeeds and accounts.has_no_agreement(account) { result.agreed_at_deadline.is_empty() }
@@ -159,12 +160,10 @@ pub fn Run.next_without_overdue(self, tariff: Tariff) -> List<SettledJourney>? {
   charges.settle(@pass_without_overdue().charge(tariff))
 }
 
-// Returns the rider's real journeys, with their new charges.
+// Returns the rider's real journeys, with their new charges. Pass it `next_without_overdue`.
 pub fn Run.charge(self, tariff: Tariff, without_overdue: List<SettledJourney>?) -> List<Charge> {
   spec taps = taps_in(@account.journeys) + @batch.timely + @batch.overdue
-  proved require @next_without_overdue(tariff) returns next and next == without_overdue
-
-  claim if trips.has_stops(tariff.rules, taps) { succeeds }
+  claim if trips.has_stops(tariff.rules, taps + taps_in(without_overdue else [])) { succeeds }
   claim if succeeds { charges.follow_tariff(tariff, result) }
   claim if succeeds {
     promises.allows_for_late_taps(tariff, result, @overdue, @stragglers)
@@ -174,8 +173,17 @@ pub fn Run.charge(self, tariff: Tariff, without_overdue: List<SettledJourney>?) 
   claim if succeeds { charges.keep_marks(@account.journeys, result) }
 
   claim if succeeds { @raises_only_open_weeks(tariff, result) }
-  claim if succeeds and without_overdue is some(most) { charges.are_within(result, most) }
   claim if succeeds { @follows_timely_pass(tariff, without_overdue, result) }
+  claim if succeeds
+      and @next_without_overdue(tariff) returns some(next)
+      and without_overdue == next {
+    charges.are_within(result, next)
+  }
+
+  prove every tap in taps_in(@without_overdue.settled()) { taps_in(@account.journeys).has(tap) }
+  prove if @account.overdue_taps.is_empty() {
+    @timely_pass(without_overdue) == @pass_without_overdue()
+  }
 
   // The timely taps come first, so an overcharge is refunded before an overdue fare can fill it.
   after_timely = @timely_pass(without_overdue).charge(tariff)

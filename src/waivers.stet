@@ -119,6 +119,23 @@ pub fn limits_keeping_waivers(
   straggling = week_ends.straggling_taps(tariff, rebuilt.journeys, late.stragglers)
   settled = standings_as_settled(tariff, past, timely, late, straggling, rebuilt.journeys)
   standings = before_ended_marks(tariff, past, late, rebuilt, settled)
+
+  spec all_late = week_ends.late_taps(tariff, rebuilt.journeys, late)
+  prove every tap in late.overdue + straggling { all_late.has(tap) }
+  prove every journey in rebuilt.journeys {
+    if journeys.has_late_trip(journey, late.overdue + straggling) {
+      journeys.has_late_trip(journey, all_late)
+    }
+  }
+
+  prove if trips.are_distinct(rebuilt.taps()) {
+    every i, journey in rebuilt.journeys {
+      if standings[i].has_late_transfer {
+        journey.transfers > 0 and journeys.has_late_trip(journey, all_late)
+      }
+    }
+  }
+
   held: List<Cents> = List.filled_by(standings.size, i => {
     if standings[i].stays_as_paid() { standings[i].paid } else { rebuilt.journeys[i].fare }
   })

@@ -21,6 +21,10 @@ pub fn WithoutOverdue.of(
   from account
 
   claim if trips.has_stops(tariff.rules, taps_in(account.journeys) + timely) { succeeds }
+  claim if succeeds {
+    result.settled() == journeys_without_overdue(tariff, account)
+  }
+
   claim if succeeds { lack_just_overdue(account, result.settled()) }
   claim if succeeds { taps_in(result.before_timely()) == taps_in(result.settled()) }
   claim if succeeds and accounts.has_no_agreement(account) {
@@ -90,14 +94,25 @@ pub fn settled_without_overdue(tariff: Tariff, account: Account) -> List<Settled
   // An account that lacks the record is taken to have been charged by the tariff.
   without_overdue = account.without_overdue else {
     marked = agreements.marked_in(account.journeys)
-    priced = charges.by_tariff(tariff, taps.keys(), agreements.index(marked))
+    agreed = agreements.index(marked)
+    prove if accounts.has_no_agreement(account) { marked.is_empty() and agreed.is_empty() }
+    priced = charges.by_tariff(tariff, taps.keys(), agreed)
     return late_agreements.shared(marked, priced)
   }
 
   // Since the last run, the office may have dropped old weeks and settled new journeys.
   added = taps.difference(Set.of(accounts.list_taps(without_overdue)))
-  late_agreements.with_edits(
-    account,
-    accounts.only_taps(without_overdue, taps) + accounts.only_taps(account.journeys, added),
-  )
+  current = accounts.only_taps(without_overdue, taps) + accounts.only_taps(account.journeys, added)
+  prove lack_just_overdue(account, current)
+  late_agreements.with_edits(account, current)
+}
+
+// The same for the claims, which need a value even for an account that's refused.
+pub spec fn journeys_without_overdue(tariff: Tariff, account: Account) -> List<SettledJourney> {
+  if not account.overdue_taps.is_empty()
+      and settled_without_overdue(tariff, account) returns settled {
+    return settled
+  }
+
+  account.journeys
 }

@@ -59,6 +59,7 @@ pub fn lower_of(limits: [Cents], others: [Cents]) -> List<Cents> {
 // Each journey has a limit, above which its fare is waived. What's waived counts toward no cap.
 pub fn charge(tariff: Tariff, rebuilt: Rebuilt, limits: [Cents]) -> List<Charge> {
   require limits.size == rebuilt.journeys.size
+  proved require every journey in rebuilt.journeys { has_right_fare(tariff, journey) }
 
   claim keeps_caps(tariff, result)
   claim journeys_of(result) == rebuilt.journeys
@@ -79,7 +80,8 @@ pub fn charge(tariff: Tariff, rebuilt: Rebuilt, limits: [Cents]) -> List<Charge>
     invariant are_priced(tariff, charges)
     invariant are_collectable(tariff, has_late_trip, charges)
 
-    entry = Entry(tariff, journey, rebuilt.terms[i])
+    entry = Entry(journey, rebuilt.terms[i])
+    prove entry.travel == journey.travel(tariff)
     made = ledger.price(entry, limits[i])
     ledger.record(entry, made)
     charges.push(made)
@@ -109,8 +111,8 @@ data Entry {
   separate_legs: List<Leg>,
 }
 
-fn Entry.new(tariff: Tariff, journey: Journey, terms: Terms) -> Entry {
-  travel = journey.travel(tariff)
+fn Entry.new(journey: Journey, terms: Terms) -> Entry {
+  travel = journey.legs[journey.transfers].so_far
   week = terms.payable_week() else travel.week
   Entry { journey, terms, travel, week, separate_legs: terms.separate_legs(journey) }
 }

@@ -49,7 +49,12 @@ pub fn with_new_taps(
   made = journeys.assemble(tariff, accounts.list_taps(settled) + new_taps)
   agreed = agreements.lasting_charges(settled, made)
   parts = payable.parts(tariff, made, late.overdue)
-  terms = List.filled_by(made.size, i => Terms { agreed_charge: agreed[i], payable: parts[i] })
+  var terms = List<Terms>()
+  terms.reserve(made.size)
+  for i, part in take parts {
+    terms.push(Terms { agreed_charge: agreed[i], payable: part })
+  }
+
   var rebuilt = Rebuilt { journeys: made, terms }
   if late.stragglers.is_empty() and without_overdue is none { return rebuilt }
   if agreed.all(charge => charge is none) { return rebuilt }

@@ -1,10 +1,7 @@
+import ./src/cases {
+  after_run, bus, example, itemized, night_ride, night_tram, run, straggling_tram, tariff_file,
+}
 import ./src/helpers { in_time, off, on, overdue, ride, sample_tariff, settled, uploaded }
-
-const example_file: Str = embed "example/tariff.json"
-
-fn example() -> Tariff { Tariff.new(json.decode_strict<Rules>(example_file)) }
-
-fn bus_ride(at: Str) -> List<Tap> { ride(at, "Market", "Station") }
 
 fn three_accounts() -> List<Account> {
   ["cy", "ann", "di"].map(rider => settled([([on("4 08:00")], 500)], rider))
@@ -48,7 +45,7 @@ test "a refusal names the rider" {
 
 test "a rider with no upload keeps their journeys, even if their records are bad" {
   bo = settled(List.filled(2, ([on("4 08:00", "Moon")], 500)), "bo")
-  made = correct(example(), [bo], uploaded(bus_ride("4 08:00"), "5 12:00"))
+  made = correct(example(), [bo], uploaded(bus("4 08:00"), "5 12:00"))
   expect made.map(each => "{each.rider} {each.adjustment}") == ["ann 200"]
   expect settle([bo], made)[0] == bo
 }
@@ -76,8 +73,8 @@ test "a refusal says what's wrong with a rider's records" {
 }
 
 test "of two corrections that were made from the same accounts, only one can be settled" {
-  monday = correct(example(), [], uploaded(bus_ride("4 08:00"), "8 12:00"))
-  other_depot = uploaded(bus_ride("5 08:00"), "8 12:00")
+  monday = correct(example(), [], uploaded(bus("4 08:00"), "8 12:00"))
+  other_depot = uploaded(bus("5 08:00"), "8 12:00")
   tuesday = correct(example(), [], other_depot)
   kept = settle([], monday)
   expect settle(kept, tuesday) fails Refusal { rider: "ann", reason: :stale_correction }
@@ -86,7 +83,7 @@ test "of two corrections that were made from the same accounts, only one can be 
   expect settle([], monday + monday) fails Refusal { rider: "ann", reason: :stale_correction }
 
   expect settle([], monday + correct(example(), kept, other_depot))
-    == [settled([(bus_ride("4 08:00"), 200), (bus_ride("5 08:00"), 200)])]
+    == [settled([(bus("4 08:00"), 200), (bus("5 08:00"), 200)])]
 }
 
 test "a correction is refused if its rider's journeys or charges have changed in any way" {
@@ -104,108 +101,84 @@ test "a correction is refused if its rider's journeys or charges have changed in
   expect message == `rider "cy": the account isn't the one that this correction was made from`
 }
 
-// Returns the adjustment, and each journey's transfers, charge and waiver.
-fn outcome(
-  account: Account,
-  late: [Upload],
-  rules: Tariff = example(),
-) -> (Int, List<(Int, Int, Int)>) {
-  made = correct(rules, [account], late)[0]
-  (made.adjustment, made.after.map(each => (each.journey.transfers, each.charged, each.waived)))
-}
-
 fn tram_to_hospital(boarded: Str) -> List<Tap> {
   [on(boarded, "Station", "tram"), off("4 08:20", "Hospital", "tram")]
 }
 
 test "a tap on that's stamped within the slack before the last trip's tap off is a transfer" {
-  account = settled([(bus_ride("4 08:00"), 200)])
+  account = settled([(bus("4 08:00"), 200)])
   repeats = [on("4 08:10:05", "Station", "tram"), off("4 08:10:10", "Station")]
   taps = each(
     tram_to_hospital("4 08:09:55"),
     tram_to_hospital("4 08:08:00"),
     tram_to_hospital("4 08:09:55") + repeats,
   )
-  expect outcome(account, uploaded(taps, "8 12:00")) == (125, [(1, 325, 0)])
+  expect itemized(run(account, uploaded(taps, "8 12:00"))) == (125, [(1, 325, 0)])
 }
 
 test "beyond the slack, or without the setting, it costs four penalties" {
-  account = settled([(bus_ride("4 08:00"), 200)])
+  account = settled([(bus("4 08:00"), 200)])
   penalties = List.filled(4, (0, 500, 0))
-  expect outcome(account, uploaded(tram_to_hospital("4 08:07:59"), "8 12:00")) == (1800, penalties)
+  expect itemized(run(account, uploaded(tram_to_hospital("4 08:07:59"), "8 12:00")))
+    == (1800, penalties)
 
-  strict = json.decode_strict<Rules>(example_file.replace(`"clock_slack_seconds": 120,`, ""))
+  strict = json.decode_strict<Rules>(tariff_file.replace(`"clock_slack_seconds": 120,`, ""))
   late = uploaded(tram_to_hospital("4 08:09:55"), "8 12:00")
-  expect outcome(account, late, Tariff.new(strict)) == (1800, penalties)
+  expect itemized(run(account, late, Tariff.new(strict))) == (1800, penalties)
 }
 
 test "overdue taps get the slack too, and their transfer is waived" {
   late = uploaded([off("4 08:10", "Station")] + tram_to_hospital("4 08:09:55"), "20 12:00")
   account = settled([([on("4 08:00", "Market")], 500)])
-  expect outcome(account, late) == (-300, [(1, 200, 125)])
-  expect outcome(after_run(account, late), uploaded(bus_ride("12 08:00")))
+  expect itemized(run(account, late)) == (-300, [(1, 200, 125)])
+  expect itemized(run(after_run(account, late), uploaded(bus("12 08:00"))))
     == (200, [(1, 200, 125), (0, 200, 0)])
 }
 
 test "the slack is a whole number from 0 up" {
-  bad = example_file.replace(": 120,", each(": -1,", ": 1.5,", `: "120",`))
+  bad = tariff_file.replace(": 120,", each(": -1,", ": 1.5,", `: "120",`))
   expect json.decode_strict<Rules>(bad) fails json.Error { .. }
 
-  widest = json.decode_strict<Rules>(example_file.replace(": 120,", ": {Int.max_value()},"))
-  late = uploaded(bus_ride("4 08:00") + tram_to_hospital("4 08:00:01"))
-  expect outcome(settled([]), late, Tariff.new(widest)) == (325, [(1, 325, 0)])
-}
-
-// The fare week ends between these two, and the transfer arrives after that week's deadline.
-fn night_ride() -> List<Tap> { bus_ride("11 03:40") }
-
-fn tram_to_airport(day: Int) -> List<Tap> {
-  [on("{day} 04:10", "Station", "tram"), off("{day} 04:20", "Airport", "tram")]
-}
-
-fn late_transfer() -> List<Upload> { uploaded(tram_to_airport(11), "16 12:00") }
-
-// Returns the account that a run passes on, by way of its file.
-fn after_run(account: Account, late: [Upload]) -> Account {
-  kept = settle([account], correct(example(), [account], late))
-  json.decode_strict<Account>(json.encode(kept[0]))
+  widest = json.decode_strict<Rules>(tariff_file.replace(": 120,", ": {Int.max_value()},"))
+  late = uploaded(bus("4 08:00") + tram_to_hospital("4 08:00:01"))
+  expect itemized(run(settled([]), late, Tariff.new(widest))) == (325, [(1, 325, 0)])
 }
 
 test "what's waived for a straggler stays waived when an older upload is run" {
   account = settled([(night_ride(), 200)])
-  expect outcome(account, late_transfer()) == (0, [(1, 200, 275)])
+  expect itemized(run(account, straggling_tram())) == (0, [(1, 200, 275)])
 
-  kept = after_run(account, late_transfer())
-  expect outcome(kept, uploaded(bus_ride("12 08:00"))) == (200, [(1, 200, 275), (0, 200, 0)])
-  expect outcome(kept, uploaded(bus_ride("10 12:00"))) == (200, [(0, 200, 0), (1, 200, 275)])
+  kept = after_run(account, straggling_tram())
+  expect itemized(run(kept, uploaded(bus("12 08:00")))) == (200, [(1, 200, 275), (0, 200, 0)])
+  expect itemized(run(kept, uploaded(bus("10 12:00")))) == (200, [(0, 200, 0), (1, 200, 275)])
 }
 
 test "a tap that beat the deadline still raises or lowers a journey that has a straggler" {
-  kept = after_run(settled([(night_ride(), 200)]), late_transfer())
-  expect outcome(kept, uploaded(bus_ride("11 03:20"))) == (25, [(2, 225, 275)])
+  kept = after_run(settled([(night_ride(), 200)]), straggling_tram())
+  expect itemized(run(kept, uploaded(bus("11 03:20")))) == (25, [(2, 225, 275)])
 
-  sunday = ["10 08:00", "10 12:00"].flat_map(at => bus_ride(at))
-  expect outcome(kept, uploaded(sunday)) == (350, [(0, 200, 0), (0, 200, 0), (1, 150, 325)])
+  sunday = ["10 08:00", "10 12:00"].flat_map(at => bus(at))
+  expect itemized(run(kept, uploaded(sunday))) == (350, [(0, 200, 0), (0, 200, 0), (1, 150, 325)])
 }
 
 test "a straggler is waived even if it's run before the ride that it extends" {
-  kept = after_run(settled([]), late_transfer())
-  expect outcome(kept, uploaded(night_ride())) == (-250, [(1, 200, 275)])
+  kept = after_run(settled([]), straggling_tram())
+  expect itemized(run(kept, uploaded(night_ride()))) == (-250, [(1, 200, 275)])
 }
 
 test "a waiver on a journey whose penalty was lifted late survives an older upload" {
   overdue_transfer = [on("11 03:52", "Station", "tram"), off("11 03:58", "Airport", "tram")]
   (left, transfer) = each(
-    ("11 04:05", late_transfer()),
-    ("11 03:50", late_transfer()),
+    ("11 04:05", straggling_tram()),
+    ("11 03:50", straggling_tram()),
     ("11 03:50", uploaded(overdue_transfer, "16 12:00")),
   )
   tap_off = uploaded([off(left, "Station")], "15 12:00")
   kept = after_run(after_run(settled([(night_ride()[..1], 500)]), tap_off), transfer)
   expect kept.journeys.map(journey => journey.charged) == [200]
 
-  expect outcome(kept, uploaded(bus_ride("12 08:00"))) == (200, [(1, 200, 275), (0, 200, 0)])
-  expect outcome(kept, uploaded(bus_ride("11 03:20"))) == (25, [(2, 225, 275)])
+  expect itemized(run(kept, uploaded(bus("12 08:00")))) == (200, [(1, 200, 275), (0, 200, 0)])
+  expect itemized(run(kept, uploaded(bus("11 03:20")))) == (25, [(2, 225, 275)])
 }
 
 test "an older upload doesn't bring back a penalty that was lifted and then waived" {
@@ -213,25 +186,25 @@ test "an older upload doesn't bring back a penalty that was lifted and then waiv
   var kept = settled([(night_ride()[..1], 500)])
   kept = after_run(kept, uploaded([off(left, "Station")], "15 12:00"))
   kept = after_run(kept, uploaded([on(stray, "Station", "tram")], "16 12:00"))
-  (adjustment, charged) = outcome(kept, uploaded(bus_ride("12 08:00")))
+  (adjustment, charged) = itemized(run(kept, uploaded(bus("12 08:00"))))
   expect adjustment == 200 and charged[0] == (0, 200, 300)
 }
 
 test "a straggler's journey still rises to its price at the deadline, if it was below that" {
-  undercharged = after_run(settled([(night_ride(), 50)]), late_transfer())
-  expect outcome(undercharged, uploaded(bus_ride("12 08:00")))
+  undercharged = after_run(settled([(night_ride(), 50)]), straggling_tram())
+  expect itemized(run(undercharged, uploaded(bus("12 08:00"))))
     == (350, [(1, 200, 275), (0, 200, 0)])
 
   // The stray tap turns a capped fare into penalties, which makes room under the day's cap.
-  full = settled([(bus_ride("10 08:00"), 200), (bus_ride("10 12:00"), 200), (night_ride(), 150)])
+  full = settled([(bus("10 08:00"), 200), (bus("10 12:00"), 200), (night_ride(), 150)])
   stray = uploaded([on("10 08:05", "Market", "tram")])
-  expect outcome(after_run(full, late_transfer()), stray).1.last() == (1, 200, 275)
+  expect itemized(run(after_run(full, straggling_tram()), stray)).1.last() == (1, 200, 275)
 }
 
 test "a timely transfer is charged for, on a journey whose penalty an overdue tap lifted" {
   account = settled([([on("4 08:00", "Market")], 500)])
   kept = after_run(account, uploaded([off("4 08:10", "Station")], "20 12:00"))
-  expect outcome(kept, uploaded(tram_to_hospital("4 08:12"))) == (125, [(1, 325, 0)])
+  expect itemized(run(kept, uploaded(tram_to_hospital("4 08:12")))) == (125, [(1, 325, 0)])
 }
 
 // Monday's ride stays at 2.00, though it's now known to have gone to the airport.
@@ -244,7 +217,7 @@ test "a fare that stays waived doesn't fill a cap against a timely transfer" {
   kept = after_run(kept, uploaded([off("4 08:10", "Station"), off("6 08:10", "Station")], overdue))
   kept = after_run(kept, uploaded([off("4 08:05", "Airport")], overdue))
   late = uploaded(ride("6 08:20", "Station", "Hospital"))
-  expect outcome(kept, late) == (125, [(0, 200, 250), (0, 0, 500), (0, 450, 0), (1, 325, 0)])
+  expect itemized(run(kept, late)) == (125, [(0, 200, 250), (0, 0, 500), (0, 450, 0), (1, 325, 0)])
 }
 
 // The transfer on the 4th counts toward the cap of the night ride's week, so the price at the
@@ -252,16 +225,16 @@ test "a fare that stays waived doesn't fill a cap against a timely transfer" {
 test "a straggler doesn't raise a ride that a transfer from the week before made free" {
   to_airport = [5, 6].map(day => [on("{day} 08:00", "Market"), off("{day} 08:40", "Airport")])
   account = settled([
-    (bus_ride("4 03:40") + tram_to_airport(4), 475),
+    (bus("4 03:40") + night_tram(4), 475),
     (to_airport[0], 450),
     (to_airport[1], 300),
     (night_ride(), 0),
   ])
-  (adjustment, after) = outcome(account, late_transfer() + uploaded(bus_ride("12 08:00")))
+  (adjustment, after) = itemized(run(account, straggling_tram() + uploaded(bus("12 08:00"))))
   expect (adjustment, after.map(each => each.1)) == (200, [475, 450, 300, 0, 200])
 }
 
 test "a straggler's journey is waived only down to its price at the deadline" {
-  late = late_transfer() + uploaded(bus_ride("12 08:00"))
-  expect outcome(settled([(night_ride(), 200)]), late) == (200, [(1, 200, 275), (0, 200, 0)])
+  late = straggling_tram() + uploaded(bus("12 08:00"))
+  expect itemized(run(settled([(night_ride(), 200)]), late)) == (200, [(1, 200, 275), (0, 200, 0)])
 }

@@ -1,8 +1,8 @@
 // The tests that are named by a number are the cases of the ticket that added agreed charges.
 import ../fares { Account, Correction, Upload }
 import ./cases {
-  agree, agreed_at, amounts, bus, example, example_file, lone_tap, next_day, outcome, run,
-  to_airport, tram,
+  agree, agreed_at, amounts, bus, example, lone_tap, next_day, night_ride, outcome, run,
+  straggling_tram, tariff_file, to_airport, tram,
 }
 import ./formats
 import ./helpers { off, on, settled, uploaded }
@@ -45,7 +45,7 @@ test "4: a transfer ends the agreement for a ride" {
 
 test "5: what's forgiven goes by its day's prices, and isn't called waived in a closed week" {
   change = `"changes": [{"from": "2027-01-04", "penalty": {"cents": 800, "is_capped": false}}]`
-  dearer = formats.read_tariff(example_file.replace(`"fares"`, change + `, "fares"`))
+  dearer = formats.read_tariff(tariff_file.replace(`"fares"`, change + `, "fares"`))
   made = run(agreed_at(lone_tap(4), 200), next_day(bus("18 08:00")), dearer)
   expect made.adjustment == 200 and amounts(made)[0] == (200, 600, 0)
   expect report.explain(dearer, made)
@@ -176,14 +176,15 @@ test "a mark that only an overdue tap has kept doesn't raise the journeys after 
   expect account.journeys.map(journey => journey.charged) == [0, 0, 500, 300, 450, 0]
 }
 
-// The fare week ends between the ride and the tram, which arrives after that week's deadline.
-fn night_ride() -> List<Tap> { bus("11 03:40") }
-
-fn straggler(at: Str = "11 04:10") -> List<Upload> { uploaded(tram(at), "16 12:00") }
+// This is in time for the tram's week, but not for the night ride's.
+fn straggler_to_hospital(at: Str = "11 04:10") -> List<Upload> { uploaded(tram(at), "16 12:00") }
 
 test "a straggler ends an agreement, but neither its run nor a later one collects for that" {
   (account, older) = (agreed_at(night_ride(), 50), next_day(bus("12 08:00")))
-  made = each(run(account, straggler() + older), run(run(account, straggler()).account(), older))
+  made = each(
+    run(account, straggler_to_hospital() + older),
+    run(run(account, straggler_to_hospital()).account(), older),
+  )
   expect amounts(made) == [(50, 0, 275), (200, 0, 0)] and marks_written(made) == 0
 
   // A tap that beat the deadline would have ended it anyway.
@@ -191,25 +192,26 @@ test "a straggler ends an agreement, but neither its run nor a later one collect
 }
 
 test "nor do stragglers that join an agreed journey to a trip, and later part them" {
-  var account = run(agreed_at(night_ride(), 50), straggler()).account()
+  var account = run(agreed_at(night_ride(), 50), straggler_to_hospital()).account()
   account = run(account, uploaded([on("11 04:05", "Market", "ferry")], "16 12:00")).account()
   expect amounts(run(account, next_day(bus("12 08:00"))))[0] == (50, 0, 150)
 }
 
 test "nor does one raise a journey that the office agreed after an earlier straggler" {
-  account = agree(run(settled([(night_ride(), 200)]), straggler()).account(), 0, 50)
+  account = agree(run(settled([(night_ride(), 200)]), straggler_to_hospital()).account(), 0, 50)
   older = next_day(bus("12 08:00"))
   expect amounts(run(account, older))[0] == (50, 275, 0)
-  expect amounts(run(run(account, straggler("11 04:30")).account(), older))[0] == (50, 0, 300)
+  expect amounts(run(run(account, straggler_to_hospital("11 04:30")).account(), older))[0]
+    == (50, 0, 300)
 }
 
 test "what's forgiven counts toward caps in a price at the deadline" {
   full = [(to_airport([4]), 450), (to_airport([5]), 450), (to_airport([6]), 450)]
   account = agree(settled(full + [(night_ride(), 200)]), 0, 0)
-  expect amounts(run(account, straggler()))[3] == (0, 0, 0)
+  expect amounts(run(account, straggler_to_hospital()))[3] == (0, 0, 0)
 
   sunday = settled([(bus("10 08:00"), 200), (bus("10 12:00"), 200), (night_ride(), 150)])
-  late = straggler() + next_day(bus("12 08:00"))
+  late = straggler_to_hospital() + next_day(bus("12 08:00"))
   expect amounts(run(agree(sunday, 0, 0), late))[2] == (150, 0, 175)
 }
 
@@ -300,12 +302,10 @@ test "marks go when a run joins their journeys, though neither has a new tap" {
 }
 
 test "the account keeps a straggler and the agreement that it ended, and needs them both" {
-  night_tram = uploaded(tram("11 04:10", "Airport"), "16 12:00")
-  var account = run(agreed_at(night_ride(), 50), night_tram).account()
+  var account = run(agreed_at(night_ride(), 50), straggling_tram()).account()
   file = json.encode(account)
-  arrivals = night_tram.map(
-    each => `{"tap":` + json.encode(each.tap) + `,"received":"2027-01-16T12:00:00.000Z"}`
-  )
+  arrivals = straggling_tram()
+    .map(each => `{"tap":` + json.encode(each.tap) + `,"received":"2027-01-16T12:00:00.000Z"}`)
   expect file.contains(`"stragglers":[` + arrivals.join(",") + "]")
   expect file.contains(
     `"lapsed_agreements":[{"taps":` + json.encode(night_ride()) + `,"charged":50}]`

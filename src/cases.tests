@@ -1,18 +1,27 @@
-// Shorthand for the tickets' cases, which use the example tariff.
+// Shorthand for travel on the example tariff, for running the library, and for reading its answers.
 import json
-import ../fares { Account, Cents, Correction, Tap, Tariff, Upload }
+import ../fares { Account, Cents, Change, Correction, Rules, Tap, Tariff, Upload }
 import ./formats
-import ./helpers { on, ride, settled }
+import ./helpers { on, ride, sample_tariff, settled, uploaded }
 
-pub const example_file: Str = embed "../example/tariff.json"
+pub const tariff_file: Str = embed "../example/tariff.json"
 
-pub fn example() -> Tariff { formats.read_tariff(example_file) }
+pub fn example(changes: List<Change> = []) -> Tariff {
+  sample_tariff(Rules { ..json.decode_strict<Rules>(tariff_file), changes })
+}
 
 pub fn bus(at: Str, to: Str = "Station") -> List<Tap> { ride(at, "Market", to) }
 
 pub fn tram(at: Str, to: Str = "Hospital") -> List<Tap> {
   ride(at, "Station", to).map(tap => Tap { ..tap, vehicle: "tram" })
 }
+
+// A fare week ends between these two, on the 11th at 04:00.
+pub fn night_ride() -> List<Tap> { bus("11 03:40") }
+pub fn night_tram(day: Int = 11) -> List<Tap> { tram("{day} 04:10", "Airport") }
+
+// This is in time for the tram's week, but not for the ride's.
+pub fn straggling_tram() -> List<Upload> { uploaded(night_tram(), "16 12:00") }
 
 pub fn lone_tap(day: Int) -> List<Tap> { [on("{day} 08:00", "Market")] }
 
@@ -33,10 +42,30 @@ pub fn agreed_at(taps: List<Tap>, charged: Cents) -> Account {
   agree(settled([(taps, 0)]), 0, charged)
 }
 
-// The account goes by way of its file.
-pub fn run(account: Account, late: [Upload], tariff: Tariff = example()) -> Correction {
-  fares.correct(tariff, formats.read_accounts(json.encode([account])), late)[0]
+fn by_way_of_file(account: Account) -> List<Account> {
+  formats.read_accounts(json.encode([account]))
 }
+
+pub fn run(account: Account, late: [Upload], tariff: Tariff = example()) -> Correction {
+  fares.correct(tariff, by_way_of_file(account), late)[0]
+}
+
+pub fn run_on_sample(account: Account, late: [Upload]) -> Correction {
+  run(account, late, sample_tariff())
+}
+
+// Returns the account that a run leaves, even with no new tap, and checks that the adjustment
+// explains the change.
+pub fn after_run(account: Account, late: [Upload], tariff: Tariff = example()) -> Account {
+  made = fares.correct(tariff, by_way_of_file(account), late)
+  next = fares.settle([account], made)[0]
+  expect made.sum(each => each.adjustment) == total_charged(next) - total_charged(account)
+  next
+}
+
+pub fn total_charged(account: Account) -> Int { account.journeys.sum(journey => journey.charged) }
+
+pub fn charged(made: Correction) -> List<Int> { made.after.map(each => each.charged) }
 
 // What's charged, forgiven and waived on each journey.
 pub fn amounts(made: Correction) -> List<(Int, Int, Int)> {
@@ -44,6 +73,9 @@ pub fn amounts(made: Correction) -> List<(Int, Int, Int)> {
 }
 
 // The adjustment, and what each journey is charged afterward.
-pub fn outcome(made: Correction) -> (Int, List<Int>) {
-  (made.adjustment, made.after.map(each => each.charged))
+pub fn outcome(made: Correction) -> (Int, List<Int>) { (made.adjustment, charged(made)) }
+
+// The adjustment, and each journey's number of transfers, its charge and what's waived on it.
+pub fn itemized(made: Correction) -> (Int, List<(Int, Int, Int)>) {
+  (made.adjustment, made.after.map(each => (each.journey.transfers, each.charged, each.waived)))
 }

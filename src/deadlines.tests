@@ -1,13 +1,14 @@
 // Trips that are known only from overdue taps, on the example tariff.
 import ../fares { Tap, Tariff, Upload }
 import ./cases {
-  agree, amounts, bus, example_file, lone_tap, next_day, outcome, run, to_airport, tram,
+  agree, amounts, bus, lone_tap, next_day, night_ride, night_tram, outcome, run, straggling_tram,
+  tariff_file, to_airport, tram,
 }
 import ./formats
 import ./helpers { off, on, settled, uploaded }
 
 fn capped_penalties() -> Tariff {
-  formats.read_tariff(example_file.replace(`"is_capped": false`, `"is_capped": true`))
+  formats.read_tariff(tariff_file.replace(`"is_capped": false`, `"is_capped": true`))
 }
 
 // These finish the lone tap's ride on the 4th, and take it on to the airport.
@@ -48,23 +49,23 @@ fn full_week() -> List<(List<Tap>, Int)> {
 }
 
 test "nor in the next week, whether it's overdue or a straggler" {
-  account = settled([(bus("11 03:40"), 200)] + full_week())
-  late = uploaded(tram("11 04:10", "Airport"), each("25 12:00", "16 12:00"))
+  account = settled([(night_ride(), 200)] + full_week())
+  late = uploaded(night_tram(), each("25 12:00", "16 12:00"))
   expect outcome(run(account, late)) == (0, [200, 450, 450, 300])
 
-  timely = uploaded(tram("11 04:10", "Airport"), "13 12:00")
+  timely = uploaded(night_tram(), "13 12:00")
   expect outcome(run(account, timely)) == (-175, [475, 450, 300, 0])
 }
 
 test "nor in the price at the deadline of that week's last journey" {
-  var account = settled([(bus("11 03:40"), 200)] + full_week()[..2] + [(bus("18 03:40"), 200)])
-  account = run(account, uploaded(tram("11 04:10", "Airport"), "16 12:00")).account()
-  late = uploaded(tram("18 04:10", "Airport"), "23 12:00")
+  var account = settled([(night_ride(), 200)] + full_week()[..2] + [(bus("18 03:40"), 200)])
+  account = run(account, straggling_tram()).account()
+  late = uploaded(night_tram(18), "23 12:00")
   expect outcome(run(account, late)) == (0, [200, 450, 450, 200])
 }
 
 test "nor if its whole journey is waived" {
-  night = bus("11 03:40") + tram("11 04:10", "Airport")
+  night = night_ride() + night_tram()
   expect outcome(run(settled(full_week()), uploaded(night, "25 12:00"))) == (0, [0, 450, 450, 300])
 
   // This tram is in time, and fills the cap by itself. The overdue ride can't raise the others
@@ -78,8 +79,8 @@ test "nor if an earlier transfer's saving paid for the ride that it joins" {
     (to_airport([5]), 450),
     (bus("6 08:00"), 200),
   ]
-  account = settled(week + [(bus("11 03:40"), 200)] + full_week())
-  late = uploaded(tram("11 04:10", "Airport"), each("25 12:00", "16 12:00"))
+  account = settled(week + [(night_ride(), 200)] + full_week())
+  late = uploaded(night_tram(), each("25 12:00", "16 12:00"))
   expect run(account, late).adjustment == 0
 }
 
@@ -89,7 +90,7 @@ test "nor if it takes a journey and its saving out of that week" {
     (to_airport([12]), 450),
     (to_airport([13]), 450),
   ])
-  expect outcome(run(account, uploaded(bus("11 03:40"), "25 12:00"))) == (0, [225, 450, 450])
+  expect outcome(run(account, uploaded(night_ride(), "25 12:00"))) == (0, [225, 450, 450])
 }
 
 test "nor once the office has agreed its journey's charge" {
@@ -97,13 +98,13 @@ test "nor once the office has agreed its journey's charge" {
   joined = run(week, overdue_transfer()).account()
   expect outcome(run(agree(joined, 0, 0), next_day(to_airport([7])))) == (100, [0, 450, 450, 100])
 
-  late = uploaded(tram("11 04:10", "Airport"), each("25 12:00", "16 12:00"))
-  night = run(settled([(bus("11 03:40"), 200)] + full_week()), late).account()
+  late = uploaded(night_tram(), each("25 12:00", "16 12:00"))
+  night = run(settled([(night_ride(), 200)] + full_week()), late).account()
   expect run(agree(night, 0, 0), next_day(bus("15 08:00"))).adjustment == 0
 }
 
 test "a straggling transfer that was paid for still counts once it's forgiven" {
-  late = uploaded([off("11 04:05", "Station")] + tram("11 04:10", "Airport"), "16 12:00")
+  late = uploaded([off("11 04:05", "Station")] + night_tram(), "16 12:00")
   made = run(settled([([on("11 03:40", "Market")], 500)] + full_week()), late)
   expect outcome(made).1 == [475, 450, 300, 0]
   expect run(agree(made.account(), 0, 0), next_day(bus("15 08:00"))).adjustment == 0

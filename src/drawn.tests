@@ -1,7 +1,7 @@
 // Runs the library on made-up tariffs and travel, against the model and the rules in NOTES.md.
 import random
 import ../fares { Account, SettledJourney, Tap, Tariff, Upload }
-import ./cases { agree }
+import ./cases { after_run, agree, total_charged }
 import ./helpers { in_time, january, off, on, sample_rules, sample_tariff, settled, uploaded }
 import ./made_up
 import ./model { Paid, total }
@@ -11,30 +11,20 @@ fn charges_in(account: Account) -> List<Paid> {
   account.journeys.map(journey => (journey.taps, Int(journey.charged)))
 }
 
-// Returns the account after a run, having checked that the adjustment explains the change.
-fn run(rules: Tariff, account: Account, uploads: [Upload]) -> Account {
-  made = fares.correct(rules, [account], uploads)
-  next = fares.settle([account], made)[0]
-  expect made.sum(each => each.adjustment) == total(charges_in(next)) - total(charges_in(account))
-  next
-}
-
-fn no_travel() -> Account { Account { rider: "ann", journeys: [] } }
-
 test "taps that come in time are charged as the model says, however they're batched" (seed: u64) {
-  var rng = random.new(seed), account = no_travel(), city = made_up.city(edit rng)
+  var rng = random.new(seed), account = settled([]), city = made_up.city(edit rng)
   city.rules.calendar.collection_days = 30  // so that every week is open in every run
   rules = sample_tariff(city.rules)
   taps = made_up.taps(edit rng, city)
   uploads = taps.map(tap => Upload { rider: "ann", tap, received: city.place.change + 24h * 10 })
-  for batch in uploads.chunks(1 + rng.below(30)) { account = run(rules, account, batch) }
+  for batch in uploads.chunks(1 + rng.below(30)) { account = after_run(account, batch, rules) }
 
   expect charges_in(account) == model.charges(city, taps)
 }
 
 test "agreed journeys keep their marks, and the others cost what they would with none" (seed: u64) {
   set_time_limit(120s)
-  var rng = random.new(seed), account = no_travel(), city = made_up.city(edit rng)
+  var rng = random.new(seed), account = settled([]), city = made_up.city(edit rng)
   city.rules.calendar.collection_days = 30
   rules = sample_tariff(city.rules)
   for taps in made_up.taps(edit rng, city).chunks(5 + rng.below(15)) {
@@ -43,7 +33,7 @@ test "agreed journeys keep their marks, and the others cost what they would with
       charges_in(Account { ..account, journeys: account.journeys.filter(each => each.agreed) })
     unmarked = model.charges(city, account.taps() + taps)
     received = city.place.change + 24h * 10
-    account = run(rules, account, taps.map(tap => Upload { rider: "ann", tap, received }))
+    account = after_run(account, taps.map(tap => Upload { rider: "ann", tap, received }), rules)
 
     expect account.journeys == unmarked.map(((own, cents)) => {
       mark = agreed.first_where(each => Set.of(each.0) == Set.of(own)).map(each => each.1)
@@ -53,14 +43,14 @@ test "agreed journeys keep their marks, and the others cost what they would with
 }
 
 test "after any runs, no appeal is taken back from another journey" (seed: u64) {
-  var rng = random.new(seed), account = no_travel()
+  var rng = random.new(seed), account = settled([])
   city = made_up.city(edit rng)
   rules = sample_tariff(city.rules)
   uploads = made_up.uploads(edit rng, made_up.taps(edit rng, city))
-  for batch in uploads.chunks(1 + rng.below(20)) { account = run(rules, account, batch) }
+  for batch in uploads.chunks(1 + rng.below(20)) { account = after_run(account, batch, rules) }
 
   made_up.appeals(edit rng, edit account.journeys)
-  for i, journey in run(rules, account, old_file()).journeys[1..] {
+  for i, journey in after_run(account, old_file(), rules).journeys[1..] {
     expect journey.charged <= account.journeys[i].charged
   }
 }
@@ -73,7 +63,7 @@ test "one batch of timely taps over several weeks is charged as the model says" 
   at_once = taps.map(tap => Upload { rider: "ann", tap, received: tap.at })
   delayed = made_up.uploads(edit rng, taps).filter(upload => not model.is_overdue(city, upload))
   for uploads in [at_once, delayed] {
-    account = run(sample_tariff(city.rules), no_travel(), uploads)
+    account = after_run(settled([]), uploads, sample_tariff(city.rules))
     expect charges_in(account) == model.charges_by_deadline(city, uploads)
   }
 }
@@ -81,22 +71,23 @@ test "one batch of timely taps over several weeks is charged as the model says" 
 test "over many runs in any order, nobody pays more than if overdue taps had been lost" (
   seed: u64,
 ) {
-  var rng = random.new(seed), account = no_travel(), seen = List<Upload>()
+  var rng = random.new(seed), account = settled([]), seen = List<Upload>()
   city = made_up.city(edit rng)
   rules = sample_tariff(city.rules)
   var uploads = made_up.uploads(edit rng, made_up.taps(edit rng, city))
   if rng.below(2) == 0 { uploads.sort_by(upload => upload.received) }
   for batch in uploads.chunks(1 + rng.below(20)) {
-    without_overdue = run(rules, account, batch.filter(each => not model.is_overdue(city, each)))
-    account = run(rules, account, batch)
+    without_overdue =
+      after_run(account, batch.filter(each => not model.is_overdue(city, each)), rules)
+    account = after_run(account, batch, rules)
     seen.extend(batch)
 
-    paid = total(charges_in(account))
+    paid = total_charged(account)
     (late, timely) = (
       seen.filter(upload => model.is_overdue(city, upload)).map(upload => upload.tap),
       seen.filter(upload => not model.is_overdue(city, upload)).map(upload => upload.tap),
     )
-    expect paid <= total(charges_in(without_overdue))
+    expect paid <= total_charged(without_overdue)
     in_time_uploads = seen.filter(upload => not model.is_overdue(city, upload))
     if_lost = Account { ..account, journeys: account.without_overdue else account.journeys }
     expect paid <= total(
@@ -114,12 +105,12 @@ test "over many runs in any order, no journey costs more than its price at its d
   seed: u64,
 ) {
   set_time_limit(120s)
-  var rng = random.new(seed), account = no_travel()
+  var rng = random.new(seed), account = settled([])
   city = made_up.city(edit rng)
   rules = sample_tariff(city.rules)
   uploads = made_up.uploads(edit rng, made_up.taps(edit rng, city))
   timely = uploads.filter(upload => not model.is_overdue(city, upload))
-  for batch in timely.chunks(1 + rng.below(20)) { account = run(rules, account, batch) }
+  for batch in timely.chunks(1 + rng.below(20)) { account = after_run(account, batch, rules) }
   lowered = model.with_stragglers(city, timely, charges_in(account))
     .filter(each => model.has_late_tap_off(city, timely, each.0[0]))
   prices = model.charges_by_deadline(city, timely, lowered)
@@ -128,7 +119,7 @@ test "over many runs in any order, no journey costs more than its price at its d
   }
 
   // A file from before all of the deadlines collects just those prices, but takes back no refund.
-  reopened = charges_in(run(rules, account, old_file()))[1..]
+  reopened = charges_in(after_run(account, old_file(), rules))[1..]
   expect reopened.map(each => each.0) == prices.map(each => each.0)
   for i, (taps, cents) in reopened {
     expect cents == prices[i].1
@@ -148,7 +139,7 @@ test "neither duplicates nor the order of uploads change a correction" (seed: u6
   rules = sample_tariff(city.rules)
   uploads = made_up.uploads(edit rng, made_up.taps(edit rng, city))
   half = uploads.size / 2
-  account = run(rules, no_travel(), uploads[..half])
+  account = after_run(settled([]), uploads[..half], rules)
 
   var noisy = uploads + uploads.map(upload => Upload { ..upload, received: upload.received + 240h })
   rng.shuffle(edit noisy)
@@ -159,11 +150,11 @@ test "nobody pays more than under the same tariff with no transfers" (seed: u64)
   var rng = random.new(seed), city = made_up.city(edit rng)
   taps = made_up.taps(edit rng, city)
   uploads = taps.map(tap => Upload { rider: "ann", tap, received: tap.at })
-  account = run(sample_tariff(city.rules), no_travel(), uploads)
+  account = after_run(settled([]), uploads, sample_tariff(city.rules))
 
   city.rules.transfers.max_count = 0
   for edit change in city.rules.changes { change.transfers = none }
-  expect total(charges_in(account)) <= total(model.charges(city, taps))
+  expect total_charged(account) <= total(model.charges(city, taps))
 }
 
 test "no change of prices, whatever it is, reprices a journey that was over before it began" (
@@ -177,10 +168,10 @@ test "no change of prices, whatever it is, reprices a journey that was over befo
   city.rules.changes.push(made_up.change(edit rng, city.rules, from))
   with_change = sample_tariff(city.rules)
 
-  var account = no_travel(), unchanged = no_travel(), unfinished = List<Moment>()
+  var account = settled([]), unchanged = settled([]), unfinished = List<Moment>()
   for batch in made_up.uploads(edit rng, taps).chunks(1 + rng.below(40)) {
-    account = run(with_change, account, batch)
-    unchanged = run(without, unchanged, batch)
+    account = after_run(account, batch, with_change)
+    unchanged = after_run(unchanged, batch, without)
 
     // A journey that ran on past the change wasn't over, even if a late tap then cuts it up.
     for journey in account.journeys + (account.without_overdue else []) {
@@ -210,16 +201,16 @@ test "on accounts that were settled anyhow, no later run costs more for an overd
   if rng.below(2) == 0 { uploads.sort_by(upload => upload.received) }
 
   // The second account is the same rider's, in a world where the overdue uploads were lost.
-  var account = no_travel(), if_lost = no_travel()
+  var account = settled([]), if_lost = settled([])
   for batch in uploads.chunks(1 + rng.below(6)) {
     // The office goes on settling journeys of its own between the runs.
     added = by_office.split_off(rng.below(by_office.size + 1) / 2)
     account.journeys.extend(added)
     if_lost.journeys.extend(added)
 
-    account = run(rules, account, batch)
-    if_lost = run(rules, if_lost, batch.filter(upload => not model.is_overdue(city, upload)))
-    expect total(charges_in(account)) <= total(charges_in(if_lost))
+    account = after_run(account, batch, rules)
+    if_lost = after_run(if_lost, batch.filter(upload => not model.is_overdue(city, upload)), rules)
+    expect total_charged(account) <= total_charged(if_lost)
     expect (account.without_overdue else account.journeys) == if_lost.journeys
   }
 }
@@ -230,13 +221,14 @@ test "with agreed journeys too, no later run costs more for an overdue tap" (see
   rules = sample_tariff(city.rules)
   var uploads = made_up.uploads(edit rng, made_up.taps(edit rng, city))
   later = uploads.split_off(rng.below(uploads.size + 1))
-  var account = run(rules, no_travel(), uploads.filter(each => not model.is_overdue(city, each)))
+  var account =
+    after_run(settled([]), uploads.filter(each => not model.is_overdue(city, each)), rules)
   made_up.appeals(edit rng, edit account.journeys)
 
   var if_lost = copy account
   for batch in later.chunks(1 + rng.below(6)) {
-    account = run(rules, account, batch)
-    if_lost = run(rules, if_lost, batch.filter(upload => not model.is_overdue(city, upload)))
+    account = after_run(account, batch, rules)
+    if_lost = after_run(if_lost, batch.filter(upload => not model.is_overdue(city, upload)), rules)
     expect (account.without_overdue else account.journeys) == if_lost.journeys
     for journey in account.journeys {
       expect journey.charged <= model.paid_for(charges_in(if_lost), journey.taps)
@@ -245,14 +237,14 @@ test "with agreed journeys too, no later run costs more for an overdue tap" (see
 }
 
 test "the journeys without overdue taps keep their marks until a real agreement ends" (seed: u64) {
-  var rng = random.new(seed), account = no_travel()
+  var rng = random.new(seed), account = settled([])
   city = made_up.city(edit rng)
   rules = sample_tariff(city.rules)
   for batch in made_up.runs(edit rng, city) {
-    account = run(rules, account, batch.filter(upload => upload.received != upload.tap.at))
+    account = after_run(account, batch.filter(upload => upload.received != upload.tap.at), rules)
     made_up.appeals(edit rng, edit account.journeys)
     at_once = batch.filter(upload => upload.received == upload.tap.at)
-    next = run(rules, account, at_once)
+    next = after_run(account, at_once, rules)
     if next.journeys.count(each => each.agreed) == account.journeys.count(each => each.agreed) {
       timely = at_once.map(each => each.tap)
       expect WithoutOverdue.of(rules, account, timely, next.stragglers).before_timely()
@@ -266,14 +258,14 @@ test "the journeys without overdue taps keep their marks until a real agreement 
 test "whatever arrives, an agreed journey keeps its mark and never rises while its taps last" (
   seed: u64,
 ) {
-  var rng = random.new(seed), account = no_travel()
+  var rng = random.new(seed), account = settled([])
   city = made_up.city(edit rng)
   rules = sample_tariff(city.rules)
   uploads = made_up.uploads(edit rng, made_up.taps(edit rng, city))
   for batch in (uploads + old_file()).chunks(1 + rng.below(20)) {
     made_up.appeals(edit rng, edit account.journeys)
     agreed = account.journeys.filter(each => each.agreed)
-    account = run(rules, account, batch)
+    account = after_run(account, batch, rules)
     for journey in account.journeys {
       before = agreed.first_where(each => Set.of(each.taps) == Set.of(journey.taps))
       expect journey.agreed == (before is not none)
@@ -285,12 +277,12 @@ test "whatever arrives, an agreed journey keeps its mark and never rises while i
 test "after any runs and appeals, an unrelated upload waives nothing on an agreed journey" (
   seed: u64,
 ) {
-  var rng = random.new(seed), account = no_travel()
+  var rng = random.new(seed), account = settled([])
   city = made_up.city(edit rng)
   rules = sample_tariff(city.rules)
   uploads = made_up.uploads(edit rng, made_up.taps(edit rng, city))
   for batch in uploads.chunks(1 + rng.below(20)) {
-    account = run(rules, account, batch)
+    account = after_run(account, batch, rules)
     made_up.appeals(edit rng, edit account.journeys)
   }
 
@@ -300,11 +292,11 @@ test "after any runs and appeals, an unrelated upload waives nothing on an agree
 }
 
 test "no run charges a journey for a trip that's known only from overdue taps" (seed: u64) {
-  var rng = random.new(seed), account = no_travel()
+  var rng = random.new(seed), account = settled([])
   city = made_up.city(edit rng)
   rules = sample_tariff(city.rules)
   for batch in made_up.runs(edit rng, city) + [old_file()] {
-    account = run(rules, account, batch)
+    account = after_run(account, batch, rules)
     most = model.fares_without(city, account.taps(), account.overdue_taps)
     for i, journey in account.journeys { expect journey.agreed or journey.charged <= most[i] }
     if rng.below(4) == 0 { made_up.appeals(edit rng, edit account.journeys) }
@@ -321,12 +313,12 @@ test "a journey that overdue taps have never changed costs just what it does wit
   for edit change in city.rules.changes { change.caps = none }
   rules = sample_tariff(city.rules)
   for _ in 0..10 {
-    var account = no_travel(), changed = Set<Tap>()
+    var account = settled([]), changed = Set<Tap>()
     for batch in made_up.runs(edit rng, city) {
       // A run's timely taps come first, so an earlier overdue tap may change a journey just until
       // then.
-      midway = run(rules, account, batch.filter(upload => not model.is_overdue(city, upload)))
-      account = run(rules, account, batch)
+      midway = after_run(account, batch.filter(upload => not model.is_overdue(city, upload)), rules)
+      account = after_run(account, batch, rules)
       if_lost = account.without_overdue else continue
       for journey in midway.journeys + account.journeys {
         if not if_lost.any(each => each.taps == journey.taps) { changed.extend(journey.taps) }
@@ -352,14 +344,14 @@ test "a trip that's known only from overdue taps changes no other journey's char
   runs = made_up.runs(edit rng, city)
     .flat_map(batch => batch.group_by(upload => model.is_overdue(city, upload)).values())
   for trip in model.finished_trips(city, runs.flat_map(batch => batch.map(each => each.tap))) {
-    var account = no_travel(), if_lost = no_travel()
+    var account = settled([]), if_lost = settled([])
     late = trip.map(tap => Upload { rider: "ann", tap, received: tap.at + 24h * 30 })
     found = rng.below(runs.size)
     for i, batch in runs {
       others = batch.filter(upload => not trip.has(upload.tap))
       joined = journey_with(account, trip[0])
-      account = run(rules, account, if i == found { others + late } else { others })
-      if_lost = run(rules, if_lost, others)
+      account = after_run(account, if i == found { others + late } else { others }, rules)
+      if_lost = after_run(if_lost, others, rules)
       if not joined.all(tap => journey_with(account, trip[0]).has(tap)) { break }
 
       actual = charges_in(account)
@@ -390,7 +382,7 @@ test "no later run costs more for an overdue tap when journeys cross the end of 
     off("11 04:05", "a", "tram"),
     on("11 04:10", "a", "tram"),
   ]
-  var account = no_travel(), runs = [List<Upload>(), List<Upload>()]
+  var account = settled([]), runs = [List<Upload>(), List<Upload>()]
   for tap in taps {
     match each(Fate.all) {
       :settled_free => account.journeys.push(SettledJourney { taps: [tap], charged: 0 })
@@ -403,9 +395,9 @@ test "no later run costs more for an overdue tap when journeys cross the end of 
   rules = sample_tariff()
   var if_lost = copy account
   for batch in runs {
-    account = run(rules, account, batch)
-    if_lost = run(rules, if_lost, batch.filter(upload => upload.tap.at >= taps[4].at))
-    expect total(charges_in(account)) <= total(charges_in(if_lost))
+    account = after_run(account, batch, rules)
+    if_lost = after_run(if_lost, batch.filter(upload => upload.tap.at >= taps[4].at), rules)
+    expect total_charged(account) <= total_charged(if_lost)
   }
 }
 
@@ -422,7 +414,7 @@ test "no tap of the next week raises a journey once that journey's deadline has 
     off("11 04:30", "d", "tram"),
   ]
   (charged, agreed) = each((0, false), (500, false), (100, true))
-  var account = no_travel(), early = uploaded([on("12 08:00")], in_time), late = List<Upload>()
+  var account = settled([]), early = uploaded([on("12 08:00")], in_time), late = List<Upload>()
   for tap in taps {
     match each(Known.all) {
       :never_known => {}
@@ -432,9 +424,9 @@ test "no tap of the next week raises a journey once that journey's deadline has 
     }
   }
 
-  at_deadline = charges_in(run(sample_tariff(), account, early))
-  late_first = run(sample_tariff(), run(sample_tariff(), account, late), early)
-  for journey in run(sample_tariff(), account, early + late).journeys + late_first.journeys {
+  at_deadline = charges_in(after_run(account, early, sample_tariff()))
+  late_first = after_run(after_run(account, late, sample_tariff()), early, sample_tariff())
+  for journey in after_run(account, early + late, sample_tariff()).journeys + late_first.journeys {
     if journey.taps[0].at < week_end {
       expect journey.charged <= model.paid_for(at_deadline, journey.taps)
     }
@@ -450,25 +442,25 @@ test "whenever the taps around a week's end arrived, an unrelated old upload rai
     on("11 04:40", "d", "ferry"),
   ]
   times = [in_time, "15 12:00", "16 12:00"]
-  var uploads = List<Upload>(), account = no_travel()
+  var uploads = List<Upload>(), account = settled([])
   for tap in taps { uploads.extend(uploaded([tap], times[each(0..3)])) }
 
   rules = sample_tariff()
   for time in times {
-    account = run(rules, account, uploads.filter(upload => upload.received == january(time)))
+    account = after_run(account, uploads.filter(upload => upload.received == january(time)), rules)
   }
 
-  expect charges_in(run(rules, account, old_file()))[1..] == charges_in(account)
+  expect charges_in(after_run(account, old_file(), rules))[1..] == charges_in(account)
 }
 
 test "after any runs of drawn travel, an unrelated old upload raises no journey" (seed: u64) {
-  var rng = random.new(seed), account = no_travel()
+  var rng = random.new(seed), account = settled([])
   city = made_up.city(edit rng)
   rules = sample_tariff(city.rules)
   uploads = made_up.uploads(edit rng, made_up.taps(edit rng, city))
-  for batch in uploads.chunks(1 + rng.below(20)) { account = run(rules, account, batch) }
+  for batch in uploads.chunks(1 + rng.below(20)) { account = after_run(account, batch, rules) }
 
-  for i, journey in run(rules, account, old_file()).journeys[1..] {
+  for i, journey in after_run(account, old_file(), rules).journeys[1..] {
     expect journey.charged <= account.journeys[i].charged
   }
 }
@@ -479,13 +471,13 @@ test "nor does it after appeals, whichever taps have ended them" (seed: u64) {
   city = made_up.city(edit rng)
   rules = sample_tariff(city.rules)
   for _ in 0..10 {
-    var account = no_travel()
+    var account = settled([])
     for batch in made_up.runs(edit rng, city) {
       made_up.appeals(edit rng, edit account.journeys)
-      account = run(rules, account, batch)
+      account = after_run(account, batch, rules)
     }
 
-    for i, journey in run(rules, account, old_file()).journeys[1..] {
+    for i, journey in after_run(account, old_file(), rules).journeys[1..] {
       expect journey.charged <= account.journeys[i].charged
     }
   }
@@ -509,13 +501,13 @@ test "nor after stragglers finish the trips around a week's end, whichever journ
   var account = settled([([on("11 03:40")], 500)])
   (appeal_after, position) = (each(0..2), each(0..4))
   for i, batch in runs[..3] {
-    account = run(rules, account, batch)
+    account = after_run(account, batch, rules)
     if i == appeal_after and position < account.journeys.size {
       account = agree(account, position, 0)
     }
   }
 
-  expect charges_in(run(rules, account, old_file()))[1..] == charges_in(account)
+  expect charges_in(after_run(account, old_file(), rules))[1..] == charges_in(account)
 }
 
 test "a timely tap that ends an agreement leaves every charge as if there had been none" {
@@ -528,15 +520,15 @@ test "a timely tap that ends an agreement leaves every charge as if there had be
   ]
   last = uploaded([taps.remove(each(0..4))], in_time)
   rules = sample_tariff()
-  var account = no_travel()
+  var account = settled([])
   for tap in taps {
-    account = run(rules, account, uploaded([tap], each(in_time, "16 12:00")))
+    account = after_run(account, uploaded([tap], each(in_time, "16 12:00")), rules)
   }
 
   at = each(0..account.journeys.size)
   agreed = agree(account, at, each(0, account.journeys[at].charged / 2))
-  after = run(rules, agreed, last).journeys
-  expect after.any(each => each.agreed) or after == run(rules, account, last).journeys
+  after = after_run(agreed, last, rules).journeys
+  expect after.any(each => each.agreed) or after == after_run(account, last, rules).journeys
 }
 
 // With the slack, a late tap off can finish a trip that comes before another of the same week.
@@ -548,7 +540,7 @@ test "a straggler that makes room under a cap doesn't raise the journey after it
   tram = [on("11 03:59:55", "b", "tram"), off("11 04:10", "a", "tram")]
   account = settled([([on("10 08:00", "d")], 500), ([on("11 03:50")], 500), (tram, 0)])
   late = uploaded([off("11 04:00:05")], "16 12:00") + uploaded([on("12 08:00")], in_time)
-  expect charges_in(run(sample_tariff(rules), account, late)).map(each => each.1)
+  expect charges_in(after_run(account, late, sample_tariff(rules))).map(each => each.1)
     == [500, 200, 0, 500]
 }
 
@@ -558,7 +550,8 @@ test "a straggler that reorders two taps at one instant doesn't move a charge be
   rules.penalty.is_capped = true
   account = settled([([on("11 03:50")], 500), ([on("11 03:50", "a", "tram")], 50)])
   late = uploaded([off("11 04:10")], "16 12:00") + uploaded([on("12 08:00")], in_time)
-  expect charges_in(run(sample_tariff(rules), account, late)).map(each => each.1) == [50, 200, 500]
+  expect charges_in(after_run(account, late, sample_tariff(rules))).map(each => each.1)
+    == [50, 200, 500]
 }
 
 // The stray tap parts the ride from its straggling tap off, but the penalty doesn't come back.
@@ -566,7 +559,8 @@ test "a penalty that a straggler had lifted doesn't leave its room under a cap t
   var rules = sample_rules()
   rules.penalty.is_capped = true
   tariff = sample_tariff(rules)
-  lifted = run(tariff, settled([([on("11 03:50")], 500)]), uploaded([off("11 04:10")], "16 12:00"))
+  lifted =
+    after_run(settled([([on("11 03:50")], 500)]), uploaded([off("11 04:10")], "16 12:00"), tariff)
   stray = uploaded([off("11 03:55", "a", "tram")], in_time)
-  expect charges_in(run(tariff, lifted, stray)).map(each => each.1)[..2] == [200, 50]
+  expect charges_in(after_run(lifted, stray, tariff)).map(each => each.1)[..2] == [200, 50]
 }

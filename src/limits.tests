@@ -1,9 +1,10 @@
 // The limits that README.md gives. If one of these stops holding, take it out there too.
+import ../fares { Refusal, Tap }
 import ./cases {
-  agree, agreed_at, amounts, bus, lone_tap, next_day, outcome, run, to_airport, tram,
+  agree, agreed_at, amounts, bus, lone_tap, next_day, night_ride, night_tram, outcome, run,
+  straggling_tram, to_airport, tram,
 }
 import ./helpers { off, on, settled, uploaded }
-import ../fares { Refusal, Tap }
 
 test "an agreed journey with late taps across a week's end can be waived further" {
   var account = run(settled([]), uploaded(tram("11 04:20"), "12 12:00")).account()
@@ -22,7 +23,7 @@ test "names are compared exactly, spaces included" {
 }
 
 test "dropping a week whose last journey runs into the next can raise that week's fares" {
-  taps = bus("11 03:40") + tram("11 04:10", "Airport") + to_airport([12, 13])
+  taps = night_ride() + night_tram() + to_airport([12, 13])
   var account = run(settled([]), next_day(taps)).account()
   account.journeys.remove(0)
   expect run(account, next_day(bus("18 08:00"))).adjustment == 350
@@ -54,8 +55,8 @@ test "with stragglers at both ends of a week, a waived transfer can count toward
   lifted = run(account, uploaded([off("11 04:05", "Station")], "15 12:00"))
   expect lifted.adjustment == -300
 
-  joined = run(lifted.account(), uploaded(tram("11 04:10", "Airport"), "16 12:00"))
+  joined = run(lifted.account(), straggling_tram())
   expect joined.adjustment == 0
-  expect outcome(run(joined.account(), uploaded(tram("18 04:10", "Airport"), "23 12:00")))
+  expect outcome(run(joined.account(), uploaded(night_tram(18), "23 12:00")))
     == (-200, [200, 450, 450, 0])
 }

@@ -1,9 +1,9 @@
 // These tests run the real main on a simulated machine, with the files in example/.
 import server/scenarios { CommandResult, run_command, write_file }
 import ../fares { Correction }
-import ./helpers { on, ride, settled }
+import ./cases { bus, tariff_file }
+import ./helpers { on, settled }
 
-const tariff_file: Str = embed "../example/tariff.json"
 const settled_file: Str = embed "../example/settled.json"
 const late_file: Str = embed "../example/late.csv"
 const report_file: Str = embed "../example/report.txt"
@@ -141,7 +141,7 @@ const fourth_zone = `{"from": "2027-01-06", "stops": {"Airport": 4}, "fares": [2
 test "only a journey that has a change in force names its date" with scenarios {
   with_example(() => {
     write_changes([`{"from": "2027-01-11", "fares": [220, 330, 500]}`])
-    paid = ["4 08:00", "5 08:00"].map(at => (ride(at, "Market", "Station"), 200))
+    paid = ["4 08:00", "5 08:00"].map(at => (bus(at), 200))
     write_file("settled", json.encode([settled(paid)]))
     rows = ["08:00:00Z,on,Market", "08:10:00Z,off,Station"].map(
       tap => "ann,2027-01-12T{tap},bus,2027-01-13T12:00:00Z\n"

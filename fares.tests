@@ -116,7 +116,7 @@ test "a tap on that's stamped within the slack before the last trip's tap off is
   expect itemized(run(account, uploaded(taps, "8 12:00"))) == (125, [(1, 325, 0)])
 }
 
-test "beyond the slack, or without the setting, it costs four penalties" {
+test "beyond the slack, or without the setting, an early tap on costs four penalties" {
   account = settled([(bus("4 08:00"), 200)])
   penalties = List.filled(4, (0, 500, 0))
   expect itemized(run(account, uploaded(tram_to_hospital("4 08:07:59"), "8 12:00")))

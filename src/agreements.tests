@@ -1,4 +1,4 @@
-// The tests that are named by a number are the cases of the ticket that added agreed charges.
+// Charges that the office has agreed, on the example tariff.
 import ../fares { Account, Correction, Upload }
 import ./cases {
   agree, agreed_at, amounts, bus, example, lone_tap, next_day, night_ride, outcome, run,
@@ -10,7 +10,7 @@ import ./report
 
 fn marks_written(made: Correction) -> Int { json.encode(made.account()).count("agreed") }
 
-test "1: a forgiven penalty isn't collected by later rides" {
+test "a forgiven penalty isn't collected by later rides" {
   made = run(agreed_at(lone_tap(4), 0), next_day(bus("5 08:00")))
   expect made.adjustment == 200
   lines = report.explain(example(), made).lines()
@@ -22,7 +22,7 @@ test "1: a forgiven penalty isn't collected by later rides" {
   expect run(settled([(lone_tap(4), 0)]), next_day(bus("5 08:00"))).adjustment == 700
 }
 
-test "2: what's forgiven counts toward a cap, whatever order its taps are in" {
+test "what's forgiven counts toward a cap, whatever order its taps are in" {
   late = uploaded(to_airport([5, 6, 7]), "8 12:00")
   made = run(agreed_at(to_airport([4]).reversed(), 100), late)
   expect made.adjustment == 750
@@ -31,19 +31,19 @@ test "2: what's forgiven counts toward a cap, whatever order its taps are in" {
   expect json.encode(made).count(`"agreed":false,"forgiven":0,`) == 3
 }
 
-test "3: a tap off ends the agreement for a lone tap" {
+test "a tap off ends the agreement for a lone tap" {
   made = run(agreed_at(lone_tap(4), 0), uploaded([off("4 08:10", "Station")], "6 12:00"))
   expect made.adjustment == 200 and marks_written(made) == 0
   expect report.explain(example(), made).ends_with("fare 2.00\n")
 }
 
-test "4: a transfer ends the agreement for a ride" {
+test "a transfer ends the agreement for a ride" {
   made = run(agreed_at(bus("4 08:00"), 50), uploaded(tram("4 08:20"), "6 12:00"))
   expect made.adjustment == 275 and marks_written(made) == 0
   expect amounts(made) == [(325, 0, 0)]
 }
 
-test "5: what's forgiven goes by its day's prices, and isn't called waived in a closed week" {
+test "what's forgiven goes by its day's prices, and isn't called waived in a closed week" {
   change = `"changes": [{"from": "2027-01-04", "penalty": {"cents": 800, "is_capped": false}}]`
   dearer = formats.read_tariff(tariff_file.replace(`"fares"`, change + `, "fares"`))
   made = run(agreed_at(lone_tap(4), 200), next_day(bus("18 08:00")), dearer)
@@ -112,7 +112,7 @@ test "what's forgiven doesn't pay for a dearer transfer later that week" {
   expect made.adjustment == 850 and amounts(made)[4] == (125, 0, 0)
 }
 
-test "what an agreed journey's own transfer saved still does" {
+test "what an agreed journey's own transfer saved can pay for a dearer transfer" {
   account = agreed_at(bus("4 08:00") + bus("4 08:30"), each(0, 225))
   expect run(account, next_day(dear_transfer())).adjustment == 875
 }
@@ -127,7 +127,7 @@ fn after_overdue(account: Account, taps: [Tap]) -> Account {
   run(account, uploaded(taps, "20 12:00")).account()
 }
 
-test "6: the office needn't mark the journeys without overdue taps" {
+test "the office needn't mark the journeys without overdue taps" {
   account = agree(after_overdue(settled([(lone_tap(5), 500)]), bus("4 08:00")), 1, 100)
   made = run(account, uploaded(bus("6 08:00"), "7 12:00"))
   expect made.adjustment == 200
@@ -141,7 +141,7 @@ test "what's forgiven counts toward caps for a rider with overdue taps" {
     == [(100, 350, 0), (450, 0, 0), (300, 0, 0), (0, 0, 0), (0, 0, 500)]
 }
 
-test "for such a rider too, the office can change an agreed charge or take the mark off" {
+test "for a rider with overdue taps, the office can change an agreed charge or take a mark off" {
   var account = after_overdue(agreed_at(lone_tap(5), 100), bus("4 08:00"))
   cents = each(0, 300)
   later = next_day(bus(each("6 08:00", "25 08:00")))
@@ -191,13 +191,13 @@ test "a straggler ends an agreement, but neither its run nor a later one collect
   expect amounts(run(made.account(), next_day(bus("11 03:20"))))[0] == (225, 0, 125)
 }
 
-test "nor do stragglers that join an agreed journey to a trip, and later part them" {
+test "stragglers that join an agreed journey to a trip, and later part them, don't raise it" {
   var account = run(agreed_at(night_ride(), 50), straggler_to_hospital()).account()
   account = run(account, uploaded([on("11 04:05", "Market", "ferry")], "16 12:00")).account()
   expect amounts(run(account, next_day(bus("12 08:00"))))[0] == (50, 0, 150)
 }
 
-test "nor does one raise a journey that the office agreed after an earlier straggler" {
+test "a straggler doesn't raise a journey that the office agreed after an earlier straggler" {
   account = agree(run(settled([(night_ride(), 200)]), straggler_to_hospital()).account(), 0, 50)
   older = next_day(bus("12 08:00"))
   expect amounts(run(account, older))[0] == (50, 275, 0)
@@ -221,7 +221,7 @@ test "what's forgiven on a journey that has overdue taps counts toward caps" {
     == [(100, 375, 0), (450, 0, 0), (300, 0, 0), (0, 0, 0)]
 }
 
-test "a timely tap ends such an agreement, and the journey is priced like any other" {
+test "a journey with overdue taps is priced like any other once a timely tap ends its agreement" {
   lifted = after_overdue(settled([(lone_tap(4), 500)]), bus("4 08:00") + each([], tram("4 08:20")))
   var account = agree(lifted, 0, 0)
   if each(false, true) { account = run(account, next_day(bus("5 08:00"))).account() }
@@ -231,7 +231,7 @@ test "a timely tap ends such an agreement, and the journey is priced like any ot
   expect run(account, earlier).adjustment == 225
 }
 
-test "an overdue tap that ends it, or taking its mark off, brings back nothing that was waived" {
+test "no waiver is lost when an overdue tap ends an agreement, or the office takes its mark off" {
   lifted = after_overdue(settled([(lone_tap(4), 500)]), bus("4 08:00") + tram("4 08:20"))
   var account = run(agree(lifted, 0, 50), next_day(bus("5 08:00"))).account()
   if each(false, true) {

@@ -69,7 +69,7 @@ test "a transfer into a capped day costs no more than the separate trip would" {
   expect costs(taps) == [225, 200, 200, 125]
 }
 
-test "nor does a transfer into a capped week" {
+test "a transfer into a capped week costs no more than the separate trip would" {
   week = ["12", "13", "14", "15"].flat_map(day => ride("{day} 08:00", "a", "d"))
   expect costs(rides(["11 02:30", "11 04:10"]) + week) == [200, 200, 450, 450, 400, 0]
   expect costs(rides(["11 03:50", "11 04:10"]) + week) == [225, 450, 450, 400, 0]

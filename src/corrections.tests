@@ -198,7 +198,7 @@ test "an overdue transfer isn't set against the penalty that another overdue tap
   expect outcome(run_on_sample(run_on_sample(account, trip).account(), tap_off)) == (-300, [200])
 }
 
-test "nor does it take the completed trip out of a full cap's zones" {
+test "an overdue transfer doesn't take a newly finished trip out of a full cap's zones" {
   account = settled([
     (ride("4 08:00"), 200),
     (ride("4 10:00"), 200),

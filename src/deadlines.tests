@@ -26,7 +26,7 @@ test "an overdue transfer isn't charged for when a timely tap makes room under a
   expect second.adjustment == -150 and amounts(second) == [(200, 0, 0), (200, 0, 275)]
 }
 
-test "nor is it charged for in place of a trip that it splits off" {
+test "an overdue ride isn't charged for in place of a trip that it splits off" {
   account = settled([(bus("4 08:30") + tram("4 09:20", "Airport"), 475)])
   expect outcome(run(account, uploaded(bus("4 08:00", "Airport"), "20 12:00"))) == (-275, [200, 0])
 }
@@ -48,7 +48,7 @@ fn full_week() -> List<(List<Tap>, Int)> {
   [(to_airport([12]), 450), (to_airport([13]), 450), (to_airport([14]), 300)]
 }
 
-test "nor in the next week, whether it's overdue or a straggler" {
+test "a waived transfer fills no cap in the next week, whether it's overdue or a straggler" {
   account = settled([(night_ride(), 200)] + full_week())
   late = uploaded(night_tram(), each("25 12:00", "16 12:00"))
   expect outcome(run(account, late)) == (0, [200, 450, 450, 300])
@@ -57,14 +57,14 @@ test "nor in the next week, whether it's overdue or a straggler" {
   expect outcome(run(account, timely)) == (-175, [475, 450, 300, 0])
 }
 
-test "nor in the price at the deadline of that week's last journey" {
+test "a waived transfer fills no cap in the next week's price at the deadline" {
   var account = settled([(night_ride(), 200)] + full_week()[..2] + [(bus("18 03:40"), 200)])
   account = run(account, straggling_tram()).account()
   late = uploaded(night_tram(18), "23 12:00")
   expect outcome(run(account, late)) == (0, [200, 450, 450, 200])
 }
 
-test "nor if its whole journey is waived" {
+test "a wholly waived journey fills no cap, but the rides that its timely trip capped stay so" {
   night = night_ride() + night_tram()
   expect outcome(run(settled(full_week()), uploaded(night, "25 12:00"))) == (0, [0, 450, 450, 300])
 
@@ -73,7 +73,7 @@ test "nor if its whole journey is waived" {
   expect outcome(run(settled(full_week()), uploaded(night, "16 12:00"))).1 == [0, 450, 300, 0]
 }
 
-test "nor if an earlier transfer's saving paid for the ride that it joins" {
+test "a waived transfer fills no cap if an earlier one's saving paid for the ride that it joins" {
   week = [
     (bus("4 08:00") + bus("4 08:20") + bus("4 08:40"), 250),
     (to_airport([5]), 450),
@@ -84,7 +84,7 @@ test "nor if an earlier transfer's saving paid for the ride that it joins" {
   expect run(account, late).adjustment == 0
 }
 
-test "nor if it takes a journey and its saving out of that week" {
+test "a waived ride fills no cap by drawing a journey and its saving into the week before" {
   account = settled([
     (bus("11 04:10") + bus("11 04:30"), 225),
     (to_airport([12]), 450),
@@ -93,7 +93,7 @@ test "nor if it takes a journey and its saving out of that week" {
   expect outcome(run(account, uploaded(night_ride(), "25 12:00"))) == (0, [225, 450, 450])
 }
 
-test "nor once the office has agreed its journey's charge" {
+test "a waived transfer fills no cap once the office has agreed its journey's charge" {
   week = settled([(bus("4 08:00"), 200), (to_airport([5]), 450), (to_airport([6]), 450)])
   joined = run(week, overdue_transfer()).account()
   expect outcome(run(agree(joined, 0, 0), next_day(to_airport([7])))) == (100, [0, 450, 450, 100])

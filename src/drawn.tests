@@ -215,7 +215,7 @@ test "on accounts that were settled anyhow, no later run costs more for an overd
   }
 }
 
-test "with agreed journeys too, no later run costs more for an overdue tap" (seed: u64) {
+test "for a rider with agreed journeys, no later run costs more for an overdue tap" (seed: u64) {
   var rng = random.new(seed)
   city = made_up.city(edit rng)
   rules = sample_tariff(city.rules)
@@ -465,7 +465,9 @@ test "after any runs of drawn travel, an unrelated old upload raises no journey"
   }
 }
 
-test "nor does it after appeals, whichever taps have ended them" (seed: u64) {
+test "an unrelated old upload raises no journey after appeals, whichever taps have ended them" (
+  seed: u64,
+) {
   set_time_limit(120s)
   var rng = random.new(seed)
   city = made_up.city(edit rng)
@@ -483,7 +485,7 @@ test "nor does it after appeals, whichever taps have ended them" (seed: u64) {
   }
 }
 
-test "nor after stragglers finish the trips around a week's end, whichever journey was agreed" {
+test "an old upload raises no journey after stragglers finish trips, whichever one was agreed" {
   set_time_limit(120s)
   taps = [
     off("11 04:05", "d"),

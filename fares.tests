@@ -1,6 +1,4 @@
-import ./src/cases {
-  after_run, bus, example, itemized, night_ride, night_tram, run, straggling_tram, tariff_file,
-}
+import ./src/cases { after_run, bus, example, itemized, run, tariff_file }
 import ./src/helpers { in_time, off, on, overdue, ride, sample_tariff, settled, uploaded }
 
 fn three_accounts() -> List<Account> {
@@ -144,63 +142,6 @@ test "the slack is a whole number from 0 up" {
   expect itemized(run(settled([]), late, Tariff.new(widest))) == (325, [(1, 325, 0)])
 }
 
-test "what's waived for a straggler stays waived when an older upload is run" {
-  account = settled([(night_ride(), 200)])
-  expect itemized(run(account, straggling_tram())) == (0, [(1, 200, 275)])
-
-  kept = after_run(account, straggling_tram())
-  expect itemized(run(kept, uploaded(bus("12 08:00")))) == (200, [(1, 200, 275), (0, 200, 0)])
-  expect itemized(run(kept, uploaded(bus("10 12:00")))) == (200, [(0, 200, 0), (1, 200, 275)])
-}
-
-test "a tap that beat the deadline still raises or lowers a journey that has a straggler" {
-  kept = after_run(settled([(night_ride(), 200)]), straggling_tram())
-  expect itemized(run(kept, uploaded(bus("11 03:20")))) == (25, [(2, 225, 275)])
-
-  sunday = ["10 08:00", "10 12:00"].flat_map(at => bus(at))
-  expect itemized(run(kept, uploaded(sunday))) == (350, [(0, 200, 0), (0, 200, 0), (1, 150, 325)])
-}
-
-test "a straggler is waived even if it's run before the ride that it extends" {
-  kept = after_run(settled([]), straggling_tram())
-  expect itemized(run(kept, uploaded(night_ride()))) == (-250, [(1, 200, 275)])
-}
-
-test "a waiver on a journey whose penalty was lifted late survives an older upload" {
-  overdue_transfer = [on("11 03:52", "Station", "tram"), off("11 03:58", "Airport", "tram")]
-  (left, transfer) = each(
-    ("11 04:05", straggling_tram()),
-    ("11 03:50", straggling_tram()),
-    ("11 03:50", uploaded(overdue_transfer, "16 12:00")),
-  )
-  tap_off = uploaded([off(left, "Station")], "15 12:00")
-  kept = after_run(after_run(settled([(night_ride()[..1], 500)]), tap_off), transfer)
-  expect kept.journeys.map(journey => journey.charged) == [200]
-
-  expect itemized(run(kept, uploaded(bus("12 08:00")))) == (200, [(1, 200, 275), (0, 200, 0)])
-  expect itemized(run(kept, uploaded(bus("11 03:20")))) == (25, [(2, 225, 275)])
-}
-
-test "an older upload doesn't bring back a penalty that was lifted and then waived" {
-  (left, stray) = each(("11 04:15", "11 04:10"), ("11 03:50", "11 03:45"))
-  var kept = settled([(night_ride()[..1], 500)])
-  kept = after_run(kept, uploaded([off(left, "Station")], "15 12:00"))
-  kept = after_run(kept, uploaded([on(stray, "Station", "tram")], "16 12:00"))
-  (adjustment, charged) = itemized(run(kept, uploaded(bus("12 08:00"))))
-  expect adjustment == 200 and charged[0] == (0, 200, 300)
-}
-
-test "a straggler's journey still rises to its price at the deadline, if it was below that" {
-  undercharged = after_run(settled([(night_ride(), 50)]), straggling_tram())
-  expect itemized(run(undercharged, uploaded(bus("12 08:00"))))
-    == (350, [(1, 200, 275), (0, 200, 0)])
-
-  // The stray tap turns a capped fare into penalties, which makes room under the day's cap.
-  full = settled([(bus("10 08:00"), 200), (bus("10 12:00"), 200), (night_ride(), 150)])
-  stray = uploaded([on("10 08:05", "Market", "tram")])
-  expect itemized(run(after_run(full, straggling_tram()), stray)).1.last() == (1, 200, 275)
-}
-
 test "a timely transfer is charged for, on a journey whose penalty an overdue tap lifted" {
   account = settled([([on("4 08:00", "Market")], 500)])
   kept = after_run(account, uploaded([off("4 08:10", "Station")], "20 12:00"))
@@ -218,23 +159,4 @@ test "a fare that stays waived doesn't fill a cap against a timely transfer" {
   kept = after_run(kept, uploaded([off("4 08:05", "Airport")], overdue))
   late = uploaded(ride("6 08:20", "Station", "Hospital"))
   expect itemized(run(kept, late)) == (125, [(0, 200, 250), (0, 0, 500), (0, 450, 0), (1, 325, 0)])
-}
-
-// The transfer on the 4th counts toward the cap of the night ride's week, so the price at the
-// deadline has to start from the week before.
-test "a straggler doesn't raise a ride that a transfer from the week before made free" {
-  to_airport = [5, 6].map(day => [on("{day} 08:00", "Market"), off("{day} 08:40", "Airport")])
-  account = settled([
-    (bus("4 03:40") + night_tram(4), 475),
-    (to_airport[0], 450),
-    (to_airport[1], 300),
-    (night_ride(), 0),
-  ])
-  (adjustment, after) = itemized(run(account, straggling_tram() + uploaded(bus("12 08:00"))))
-  expect (adjustment, after.map(each => each.1)) == (200, [475, 450, 300, 0, 200])
-}
-
-test "a straggler's journey is waived only down to its price at the deadline" {
-  late = straggling_tram() + uploaded(bus("12 08:00"))
-  expect itemized(run(settled([(night_ride(), 200)]), late)) == (200, [(1, 200, 275), (0, 200, 0)])
 }

@@ -31,6 +31,12 @@ pub fn next_day(taps: [Tap]) -> List<Upload> {
   taps.map(tap => Upload { rider: "ann", tap, received: tap.at + 24h })
 }
 
+// One tap on the sample tariff that's older than all other travel, and so opens every week.
+pub fn old_file() -> List<Upload> {
+  long_ago = Moment.epoch() - 24h * 100
+  [Upload { rider: "ann", tap: Tap { ..on("4 08:00"), at: long_ago }, received: long_ago }]
+}
+
 // The office marks one journey, and touches nothing else.
 pub fn agree(take account: Account, at: Size, charged: Cents) -> Account {
   account.journeys[at].charged = charged
@@ -64,6 +70,10 @@ pub fn after_run(account: Account, late: [Upload], tariff: Tariff = example()) -
 }
 
 pub fn total_charged(account: Account) -> Int { account.journeys.sum(journey => journey.charged) }
+
+pub fn charges_in(account: Account) -> List<(List<Tap>, Int)> {
+  account.journeys.map(journey => (journey.taps, Int(journey.charged)))
+}
 
 pub fn charged(made: Correction) -> List<Int> { made.after.map(each => each.charged) }
 

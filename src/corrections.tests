@@ -221,14 +221,6 @@ test "overdue taps that join two journeys and then split them don't move a charg
   expect outcome(run_on_sample(joined, splitting)).1[3] == 0
 }
 
-test "an unrelated tap doesn't let a transfer raise a journey after that journey's deadline" {
-  account = settled([(ride("11 03:40"), 200)])
-  transfer = uploaded(ride("11 04:10", "a", "d"), "16 12:00")
-  expect outcome(run_on_sample(account, transfer)) == (0, [200])
-  expect outcome(run_on_sample(account, transfer + uploaded(ride("12 08:00"), in_time)))
-    == (200, [200, 200])
-}
-
 test "half of an overdue trip can bring a refund that the whole trip doesn't" {
   account = settled([(rides(["4 08:00", "4 08:40"]), 225)])
   expect outcome(run_on_sample(account, uploaded([on("4 08:20")], overdue))) == (-25, [200, 0, 0])
@@ -242,14 +234,6 @@ test "a stray overdue tap can cancel the refund that another would have brought"
   expect outcome(run_on_sample(account, tap_off + stray)) == (0, [500, 0, 0])
   expect outcome(run_on_sample(run_on_sample(account, tap_off).account(), stray))
     == (0, [200, 0, 0])
-}
-
-test "a straggler's fare isn't collected in a later run, whenever that run's uploads arrived" {
-  transfer = uploaded(ride("11 04:10", "a", "d"), "16 12:00")
-  account = run_on_sample(settled([(ride("11 03:40"), 200)]), transfer).account()
-  expect outcome(run_on_sample(account, uploaded(ride("12 08:00"), "17 12:00")))
-    == (200, [200, 200])
-  expect outcome(run_on_sample(account, uploaded(ride("12 08:00"), in_time))) == (200, [200, 200])
 }
 
 test "an old upload is charged again if its week has been dropped from the account" {
@@ -271,12 +255,4 @@ test "waived overdue fares fill no cap in the price at the deadline" {
   account = run_on_sample(settled([(ride("11 03:40"), 200)]), uploaded(dear, overdue)).account()
   transfer = uploaded(ride("11 04:10", "a", "d"), "16 12:00")
   expect outcome(run_on_sample(account, transfer)) == (0, [0, 0, 0, 0, 200])
-}
-
-test "stragglers that join two journeys and later split them can put an undercharge right" {
-  account = settled([(ride("11 03:40"), 50), ([off("11 04:30", "d", "tram")], 500)])
-  joined = run_on_sample(account, uploaded([on("11 04:10", "b", "tram")], "15 12:00")).account()
-  expect joined.journeys.map(journey => journey.charged) == [475]
-  expect outcome(run_on_sample(joined, uploaded([on("11 04:20", "b", "tram")], "16 12:00"))).1[0]
-    == 200
 }

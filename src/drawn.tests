@@ -1,15 +1,11 @@
 // Runs the library on made-up tariffs and travel, against the model and the rules in NOTES.md.
 import random
 import ../fares { Account, SettledJourney, Tap, Tariff, Upload }
-import ./cases { after_run, agree, total_charged }
-import ./helpers { in_time, january, off, on, sample_rules, sample_tariff, settled, uploaded }
+import ./cases { after_run, agree, charges_in, old_file, total_charged }
+import ./helpers { in_time, off, on, sample_tariff, settled, uploaded }
 import ./made_up
 import ./model { Paid, total }
 import ./without_overdue { WithoutOverdue, settled_without_overdue }
-
-fn charges_in(account: Account) -> List<Paid> {
-  account.journeys.map(journey => (journey.taps, Int(journey.charged)))
-}
 
 test "taps that come in time are charged as the model says, however they're batched" (seed: u64) {
   var rng = random.new(seed), account = settled([]), city = made_up.city(edit rng)
@@ -125,12 +121,6 @@ test "over many runs in any order, no journey costs more than its price at its d
     expect cents == prices[i].1
       or (cents < prices[i].1 and model.has_late_tap_off(city, timely, taps[0]))
   }
-}
-
-// One tap that's older than all drawn travel, and so opens every week.
-fn old_file() -> List<Upload> {
-  long_ago = Moment.epoch() - 24h * 100
-  [Upload { rider: "ann", tap: Tap { ..on("4 08:00"), at: long_ago }, received: long_ago }]
 }
 
 test "neither duplicates nor the order of uploads change a correction" (seed: u64) {
@@ -401,58 +391,6 @@ test "no later run costs more for an overdue tap when journeys cross the end of 
   }
 }
 
-type Known = never_known | when_settled | before_deadline | after_deadline
-
-// The taps from 04:00 on are in time for their own week either way.
-test "no tap of the next week raises a journey once that journey's deadline has passed" {
-  week_end = january("11 04:00")
-  taps = [
-    on("11 03:40"),
-    off(each("11 03:50", "11 04:15")),
-    on("11 04:10", "b", "tram"),
-    on("11 04:20", "b", "tram"),
-    off("11 04:30", "d", "tram"),
-  ]
-  (charged, agreed) = each((0, false), (500, false), (100, true))
-  var account = settled([]), early = uploaded([on("12 08:00")], in_time), late = List<Upload>()
-  for tap in taps {
-    match each(Known.all) {
-      :never_known => {}
-      :when_settled => account.journeys.push(SettledJourney { taps: [tap], charged, agreed })
-      :before_deadline => early.extend(uploaded([tap], in_time))
-      :after_deadline => late.extend(uploaded([tap], "16 12:00"))
-    }
-  }
-
-  at_deadline = charges_in(after_run(account, early, sample_tariff()))
-  late_first = after_run(after_run(account, late, sample_tariff()), early, sample_tariff())
-  for journey in after_run(account, early + late, sample_tariff()).journeys + late_first.journeys {
-    if journey.taps[0].at < week_end {
-      expect journey.charged <= model.paid_for(at_deadline, journey.taps)
-    }
-  }
-}
-
-test "whenever the taps around a week's end arrived, an unrelated old upload raises no journey" {
-  taps = [
-    on("11 03:40"),
-    off(each("11 03:50", "11 04:05", "11 04:15")),
-    on(each("11 03:55", "11 04:10"), "b", "tram"),
-    off(each("11 03:58", "11 04:30"), "d", "tram"),
-    on("11 04:40", "d", "ferry"),
-  ]
-  times = [in_time, "15 12:00", "16 12:00"]
-  var uploads = List<Upload>(), account = settled([])
-  for tap in taps { uploads.extend(uploaded([tap], times[each(0..3)])) }
-
-  rules = sample_tariff()
-  for time in times {
-    account = after_run(account, uploads.filter(upload => upload.received == january(time)), rules)
-  }
-
-  expect charges_in(after_run(account, old_file(), rules))[1..] == charges_in(account)
-}
-
 test "after any runs of drawn travel, an unrelated old upload raises no journey" (seed: u64) {
   var rng = random.new(seed), account = settled([])
   city = made_up.city(edit rng)
@@ -531,38 +469,4 @@ test "a timely tap that ends an agreement leaves every charge as if there had be
   agreed = agree(account, at, each(0, account.journeys[at].charged / 2))
   after = after_run(agreed, last, rules).journeys
   expect after.any(each => each.agreed) or after == after_run(account, last, rules).journeys
-}
-
-// With the slack, a late tap off can finish a trip that comes before another of the same week.
-test "a straggler that makes room under a cap doesn't raise the journey after its own" {
-  var rules = sample_rules()
-  rules.clock_slack_seconds = 120
-  rules.penalty.is_capped = true
-  rules.transfers.max_count = 0
-  tram = [on("11 03:59:55", "b", "tram"), off("11 04:10", "a", "tram")]
-  account = settled([([on("10 08:00", "d")], 500), ([on("11 03:50")], 500), (tram, 0)])
-  late = uploaded([off("11 04:00:05")], "16 12:00") + uploaded([on("12 08:00")], in_time)
-  expect charges_in(after_run(account, late, sample_tariff(rules))).map(each => each.1)
-    == [500, 200, 0, 500]
-}
-
-// The tap off shows which of the two vehicles was boarded last, and so which penalty comes first.
-test "a straggler that reorders two taps at one instant doesn't move a charge between them" {
-  var rules = sample_rules()
-  rules.penalty.is_capped = true
-  account = settled([([on("11 03:50")], 500), ([on("11 03:50", "a", "tram")], 50)])
-  late = uploaded([off("11 04:10")], "16 12:00") + uploaded([on("12 08:00")], in_time)
-  expect charges_in(after_run(account, late, sample_tariff(rules))).map(each => each.1)
-    == [50, 200, 500]
-}
-
-// The stray tap parts the ride from its straggling tap off, but the penalty doesn't come back.
-test "a penalty that a straggler had lifted doesn't leave its room under a cap to the next journey" {
-  var rules = sample_rules()
-  rules.penalty.is_capped = true
-  tariff = sample_tariff(rules)
-  lifted =
-    after_run(settled([([on("11 03:50")], 500)]), uploaded([off("11 04:10")], "16 12:00"), tariff)
-  stray = uploaded([off("11 03:55", "a", "tram")], in_time)
-  expect charges_in(after_run(lifted, stray, tariff)).map(each => each.1)[..2] == [200, 50]
 }

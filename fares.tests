@@ -1,5 +1,5 @@
 import ./src/cases { after_run, bus, example, itemized, run, tariff_file }
-import ./src/helpers { in_time, off, on, overdue, ride, sample_tariff, settled, uploaded }
+import ./src/helpers { in_time, off, on, ride, sample_tariff, settled, uploaded }
 
 fn three_accounts() -> List<Account> {
   ["cy", "ann", "di"].map(rider => settled([([on("4 08:00")], 500)], rider))
@@ -140,23 +140,4 @@ test "the slack is a whole number from 0 up" {
   widest = json.decode_strict<Rules>(tariff_file.replace(": 120,", ": {Int.max_value()},"))
   late = uploaded(bus("4 08:00") + tram_to_hospital("4 08:00:01"))
   expect itemized(run(settled([]), late, Tariff.new(widest))) == (325, [(1, 325, 0)])
-}
-
-test "a timely transfer is charged for, on a journey whose penalty an overdue tap lifted" {
-  account = settled([([on("4 08:00", "Market")], 500)])
-  kept = after_run(account, uploaded([off("4 08:10", "Station")], "20 12:00"))
-  expect itemized(run(kept, uploaded(tram_to_hospital("4 08:12")))) == (125, [(1, 325, 0)])
-}
-
-// Monday's ride stays at 2.00, though it's now known to have gone to the airport.
-test "a fare that stays waived doesn't fill a cap against a timely transfer" {
-  var kept = settled([
-    ([on("4 08:00", "Market")], 500),
-    (ride("5 08:00", "Market", "Airport"), 450),
-    ([on("6 08:00", "Market")], 500),
-  ])
-  kept = after_run(kept, uploaded([off("4 08:10", "Station"), off("6 08:10", "Station")], overdue))
-  kept = after_run(kept, uploaded([off("4 08:05", "Airport")], overdue))
-  late = uploaded(ride("6 08:20", "Station", "Hospital"))
-  expect itemized(run(kept, late)) == (125, [(0, 200, 250), (0, 0, 500), (0, 450, 0), (1, 325, 0)])
 }

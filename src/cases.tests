@@ -2,7 +2,7 @@
 import json
 import ../fares { Account, Cents, Change, Correction, Rules, Tap, Tariff, Upload }
 import ./formats
-import ./helpers { on, ride, sample_tariff, settled, uploaded }
+import ./helpers { off, on, ride, sample_tariff, settled, uploaded }
 
 pub const tariff_file: Str = embed "../example/tariff.json"
 
@@ -24,6 +24,11 @@ pub fn night_tram(day: Int = 11) -> List<Tap> { tram("{day} 04:10", "Airport") }
 pub fn straggling_tram() -> List<Upload> { uploaded(night_tram(), "16 12:00") }
 
 pub fn lone_tap(day: Int) -> List<Tap> { [on("{day} 08:00", "Market")] }
+
+// These finish the lone tap's ride on the 4th, and take it on to the airport.
+pub fn overdue_transfer() -> List<Upload> {
+  uploaded([off("4 08:10", "Station")] + tram("4 08:20", "Airport"), "20 12:00")
+}
 
 pub fn to_airport(days: [Int]) -> List<Tap> { days.flat_map(day => bus("{day} 08:00", "Airport")) }
 

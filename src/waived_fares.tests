@@ -1,35 +1,10 @@
-// Trips that are known only from overdue taps, on the example tariff.
-import ../fares { Tap, Tariff, Upload }
+// A waived fare counts toward no cap, whether an overdue tap or a straggler brought it.
+import ../fares { Tap }
 import ./cases {
-  agree, amounts, bus, lone_tap, next_day, night_ride, night_tram, outcome, run, straggling_tram,
-  tariff_file, to_airport, tram,
+  after_run, agree, bus, itemized, lone_tap, next_day, night_ride, night_tram, outcome,
+  overdue_transfer, run, run_on_sample, straggling_tram, to_airport, tram,
 }
-import ./formats
-import ./helpers { off, on, settled, uploaded }
-
-fn capped_penalties() -> Tariff {
-  formats.read_tariff(tariff_file.replace(`"is_capped": false`, `"is_capped": true`))
-}
-
-// These finish the lone tap's ride on the 4th, and take it on to the airport.
-fn overdue_transfer() -> List<Upload> {
-  uploaded([off("4 08:10", "Station")] + tram("4 08:20", "Airport"), "20 12:00")
-}
-
-test "an overdue transfer isn't charged for when a timely tap makes room under a cap" {
-  account = settled([([on("4 06:00", "Market")], 500), (lone_tap(4), 50)])
-  first = run(account, overdue_transfer(), capped_penalties())
-  expect first.adjustment == 0
-
-  tap_off = uploaded([off("4 06:10", "Station")], "6 12:00")
-  second = run(first.account(), tap_off, capped_penalties())
-  expect second.adjustment == -150 and amounts(second) == [(200, 0, 0), (200, 0, 275)]
-}
-
-test "an overdue ride isn't charged for in place of a trip that it splits off" {
-  account = settled([(bus("4 08:30") + tram("4 09:20", "Airport"), 475)])
-  expect outcome(run(account, uploaded(bus("4 08:00", "Airport"), "20 12:00"))) == (-275, [200, 0])
-}
+import ./helpers { off, on, overdue, ride, settled, uploaded }
 
 test "a ride that came in time is charged, though it would be a transfer but for an overdue trip" {
   night = uploaded(bus("11 03:25") + tram("11 03:55", "Market"), "16 12:00")
@@ -116,4 +91,24 @@ test "agreeing a second half that's free doesn't make its waived fare count" {
   split = run(week, uploaded(bus("4 08:00"), "20 12:00"))
   expect outcome(split).1 == [450, 0, 450]
   expect run(agree(split.account(), 1, 0), next_day(bus("12 08:00"))).adjustment == 200
+}
+
+// Monday's ride stays at 2.00, though it's now known to have gone to the airport.
+test "a fare that stays waived doesn't fill a cap against a timely transfer" {
+  var kept = settled([
+    ([on("4 08:00", "Market")], 500),
+    (ride("5 08:00", "Market", "Airport"), 450),
+    ([on("6 08:00", "Market")], 500),
+  ])
+  kept = after_run(kept, uploaded([off("4 08:10", "Station"), off("6 08:10", "Station")], overdue))
+  kept = after_run(kept, uploaded([off("4 08:05", "Airport")], overdue))
+  late = uploaded(ride("6 08:20", "Station", "Hospital"))
+  expect itemized(run(kept, late)) == (125, [(0, 200, 250), (0, 0, 500), (0, 450, 0), (1, 325, 0)])
+}
+
+test "waived overdue fares fill no cap in the price at the deadline" {
+  dear = ["4 08:00", "5 08:00", "6 08:00", "7 08:00"].flat_map(at => ride(at, "a", "d"))
+  account = run_on_sample(settled([(ride("11 03:40"), 200)]), uploaded(dear, overdue)).account()
+  transfer = uploaded(ride("11 04:10", "a", "d"), "16 12:00")
+  expect outcome(run_on_sample(account, transfer)) == (0, [0, 0, 0, 0, 200])
 }

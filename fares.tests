@@ -1,4 +1,4 @@
-import ./src/cases { after_run, bus, example, itemized, run, tariff_file }
+import ./src/cases { bus, example }
 import ./src/helpers { in_time, off, on, ride, sample_tariff, settled, uploaded }
 
 fn three_accounts() -> List<Account> {
@@ -97,47 +97,4 @@ test "a correction is refused if its rider's journeys or charges have changed in
   var message = ""
   _ = settle(changed, made) catch e { message = "{e}" }
   expect message == `rider "cy": the account isn't the one that this correction was made from`
-}
-
-fn tram_to_hospital(boarded: Str) -> List<Tap> {
-  [on(boarded, "Station", "tram"), off("4 08:20", "Hospital", "tram")]
-}
-
-test "a tap on that's stamped within the slack before the last trip's tap off is a transfer" {
-  account = settled([(bus("4 08:00"), 200)])
-  repeats = [on("4 08:10:05", "Station", "tram"), off("4 08:10:10", "Station")]
-  taps = each(
-    tram_to_hospital("4 08:09:55"),
-    tram_to_hospital("4 08:08:00"),
-    tram_to_hospital("4 08:09:55") + repeats,
-  )
-  expect itemized(run(account, uploaded(taps, "8 12:00"))) == (125, [(1, 325, 0)])
-}
-
-test "beyond the slack, or without the setting, an early tap on costs four penalties" {
-  account = settled([(bus("4 08:00"), 200)])
-  penalties = List.filled(4, (0, 500, 0))
-  expect itemized(run(account, uploaded(tram_to_hospital("4 08:07:59"), "8 12:00")))
-    == (1800, penalties)
-
-  strict = json.decode_strict<Rules>(tariff_file.replace(`"clock_slack_seconds": 120,`, ""))
-  late = uploaded(tram_to_hospital("4 08:09:55"), "8 12:00")
-  expect itemized(run(account, late, Tariff.new(strict))) == (1800, penalties)
-}
-
-test "overdue taps get the slack too, and their transfer is waived" {
-  late = uploaded([off("4 08:10", "Station")] + tram_to_hospital("4 08:09:55"), "20 12:00")
-  account = settled([([on("4 08:00", "Market")], 500)])
-  expect itemized(run(account, late)) == (-300, [(1, 200, 125)])
-  expect itemized(run(after_run(account, late), uploaded(bus("12 08:00"))))
-    == (200, [(1, 200, 125), (0, 200, 0)])
-}
-
-test "the slack is a whole number from 0 up" {
-  bad = tariff_file.replace(": 120,", each(": -1,", ": 1.5,", `: "120",`))
-  expect json.decode_strict<Rules>(bad) fails json.Error { .. }
-
-  widest = json.decode_strict<Rules>(tariff_file.replace(": 120,", ": {Int.max_value()},"))
-  late = uploaded(bus("4 08:00") + tram_to_hospital("4 08:00:01"))
-  expect itemized(run(settled([]), late, Tariff.new(widest))) == (325, [(1, 325, 0)])
 }

@@ -94,3 +94,6 @@ pub fn outcome(made: Correction) -> (Int, List<Int>) { (made.adjustment, charged
 pub fn itemized(made: Correction) -> (Int, List<(Int, Int, Int)>) {
   (made.adjustment, made.after.map(each => (each.journey.transfers, each.charged, each.waived)))
 }
+
+// How many marks the next account's file has.
+pub fn marks_written(made: Correction) -> Int { json.encode(made.account()).count("agreed") }

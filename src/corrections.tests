@@ -1,5 +1,5 @@
 import ./cases { outcome, run_on_sample }
-import ./helpers { off, on, overdue, ride, sample_tariff, settled, uploaded }
+import ./helpers { off, on, ride, sample_tariff, settled, uploaded }
 
 test "a late tap completes an unfinished journey" {
   account = settled([([on("4 08:00")], 500)])
@@ -73,18 +73,4 @@ test "a transfer out of a full cap's zones collects no more than a separate trip
     == (300, [200, 200, 150, 300])
   expect outcome(run_on_sample(account, uploaded(ride("4 18:20", "b", "c"))))
     == (300, [200, 200, 150, 0, 300])
-}
-
-test "an old upload is charged again if its week has been dropped from the account" {
-  uploads = uploaded(ride("4 08:00")) + uploaded(ride("20 08:00"), "21 12:00")
-  var account = run_on_sample(settled([]), uploads).account()
-  account.journeys.remove(0)
-  expect outcome(run_on_sample(account, uploads)) == (200, [200, 200])
-}
-
-test "a charge that the office raises is refunded after its deadline, if a tap was ever overdue" {
-  undercharged = settled([(ride("12 08:00"), 50)])
-  var account = run_on_sample(undercharged, uploaded([on("4 08:00")], overdue)).account()
-  account.journeys = settled([(ride("12 08:00"), 200)]).journeys
-  expect outcome(run_on_sample(account, uploaded(ride("23 08:00"), "24 12:00"))) == (50, [50, 200])
 }

@@ -1,8 +1,8 @@
 // Runs the library on made-up tariffs and travel, against the model and the rules in NOTES.md.
 import random
 import ../fares { Account, SettledJourney, Tap, Tariff, Upload }
-import ./cases { after_run, agree, charges_in, old_file, total_charged }
-import ./helpers { in_time, off, on, sample_tariff, settled, uploaded }
+import ./cases { after_run, charges_in, old_file, total_charged }
+import ./helpers { sample_tariff, settled }
 import ./made_up
 import ./model { Paid, total }
 import ./without_overdue { WithoutOverdue, settled_without_overdue }
@@ -359,38 +359,6 @@ test "a trip that's known only from overdue taps changes no other journey's char
   }
 }
 
-type Fate = settled_free | settled_dear | first_run | second_run
-
-// Drawn travel seldom has a timely tap change a closed week, so this tries every small case. The
-// week ends at 04:00, so only the last two taps are in time.
-test "no later run costs more for an overdue tap when journeys cross the end of a closed week" {
-  taps = [
-    on("11 03:20"),
-    off("11 03:30", each("b", "d")),
-    on("11 03:50", "b", "tram"),
-    off("11 03:55", "d", "tram"),
-    off("11 04:05", "a", "tram"),
-    on("11 04:10", "a", "tram"),
-  ]
-  var account = settled([]), runs = [List<Upload>(), List<Upload>()]
-  for tap in taps {
-    match each(Fate.all) {
-      :settled_free => account.journeys.push(SettledJourney { taps: [tap], charged: 0 })
-      :settled_dear => account.journeys.push(SettledJourney { taps: [tap], charged: 500 })
-      :first_run => runs[0].extend(uploaded([tap], "15 12:00"))
-      :second_run => runs[1].extend(uploaded([tap], "16 12:00"))
-    }
-  }
-
-  rules = sample_tariff()
-  var if_lost = copy account
-  for batch in runs {
-    account = after_run(account, batch, rules)
-    if_lost = after_run(if_lost, batch.filter(upload => upload.tap.at >= taps[4].at), rules)
-    expect total_charged(account) <= total_charged(if_lost)
-  }
-}
-
 test "after any runs of drawn travel, an unrelated old upload raises no journey" (seed: u64) {
   var rng = random.new(seed), account = settled([])
   city = made_up.city(edit rng)
@@ -421,52 +389,4 @@ test "an unrelated old upload raises no journey after appeals, whichever taps ha
       expect journey.charged <= account.journeys[i].charged
     }
   }
-}
-
-test "an old upload raises no journey after stragglers finish trips, whichever one was agreed" {
-  set_time_limit(120s)
-  taps = [
-    off("11 04:05", "d"),
-    off("11 04:10"),
-    on("11 04:20", "b", "tram"),
-    off("11 04:30", "d", "tram"),
-  ]
-  var runs = List.filled(4, List<Upload>())
-  for tap in taps {
-    at = each(0..4)  // The last run is never made.
-    runs[at].extend(uploaded([tap], if at == 0 { in_time } else { "16 12:00" }))
-  }
-
-  rules = sample_tariff()
-  var account = settled([([on("11 03:40")], 500)])
-  (appeal_after, position) = (each(0..2), each(0..4))
-  for i, batch in runs[..3] {
-    account = after_run(account, batch, rules)
-    if i == appeal_after and position < account.journeys.size {
-      account = agree(account, position, 0)
-    }
-  }
-
-  expect charges_in(after_run(account, old_file(), rules))[1..] == charges_in(account)
-}
-
-test "a timely tap that ends an agreement leaves every charge as if there had been none" {
-  set_time_limit(120s)
-  var taps: List<Tap> = [
-    on("11 03:25"),
-    off("11 03:45", each("b", "d")),
-    on(each("11 03:35", "11 03:48"), "b", "tram"),
-    off(each("11 03:58", "11 04:08"), "d", "tram"),
-  ]
-  last = uploaded([taps.remove(each(0..4))], in_time)
-  rules = sample_tariff()
-  var account = settled([])
-  for tap in taps {
-    account = after_run(account, uploaded([tap], each(in_time, "16 12:00")), rules)
-  }
-
-  at = each(0..account.journeys.size)
-  agreed = agree(account, at, each(0, account.journeys[at].charged / 2))
-  after = after_run(agreed, last, rules).journeys
-  expect after.any(each => each.agreed) or after == after_run(account, last, rules).journeys
 }

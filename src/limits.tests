@@ -2,9 +2,9 @@
 import ../fares { Refusal, Tap }
 import ./cases {
   agree, agreed_at, amounts, bus, lone_tap, next_day, night_ride, night_tram, outcome, run,
-  straggling_tram, to_airport, tram,
+  run_on_sample, straggling_tram, to_airport, tram,
 }
-import ./helpers { off, on, settled, uploaded }
+import ./helpers { off, on, overdue, ride, settled, uploaded }
 
 test "an agreed journey with late taps across a week's end can be waived further" {
   var account = run(settled([]), uploaded(tram("11 04:20"), "12 12:00")).account()
@@ -15,6 +15,14 @@ test "an agreed journey with late taps across a week's end can be waived further
 
 test "even a repeat of a tap ends an agreement" {
   expect run(agreed_at(lone_tap(4), 0), next_day([on("4 08:00:05", "Market")])).adjustment == 500
+}
+
+test "a tap on between a tap off and its repeat costs three penalties" {
+  tram = [on("4 08:10:20", "Station", "tram"), off("4 08:20", "Hospital", "tram")]
+  expect run(settled([]), next_day(bus("4 08:00") + tram)).adjustment == 325
+
+  repeat = off("4 08:10:30", "Station")
+  expect run(settled([]), next_day(bus("4 08:00") + tram + [repeat])).adjustment == 1700
 }
 
 test "names are compared exactly, spaces included" {
@@ -34,6 +42,13 @@ test "the slack doesn't excuse a tap that's received before its stamp" {
     rider: "ann",
     reason: :bad_record(:received_too_soon(_)),
   }
+}
+
+test "a charge that the office raises is refunded after its deadline, if a tap was ever overdue" {
+  undercharged = settled([(ride("12 08:00"), 50)])
+  var account = run_on_sample(undercharged, uploaded([on("4 08:00")], overdue)).account()
+  account.journeys = settled([(ride("12 08:00"), 200)]).journeys
+  expect outcome(run_on_sample(account, uploaded(ride("23 08:00"), "24 12:00"))) == (50, [50, 200])
 }
 
 test "a charge that the office raises stays, if it's raised without the overdue taps too" {
@@ -59,4 +74,11 @@ test "with stragglers at both ends of a week, a waived transfer can count toward
   expect joined.adjustment == 0
   expect outcome(run(joined.account(), uploaded(night_tram(18), "23 12:00")))
     == (-200, [200, 450, 450, 0])
+}
+
+test "an old upload is charged again if its week has been dropped from the account" {
+  uploads = uploaded(ride("4 08:00")) + uploaded(ride("20 08:00"), "21 12:00")
+  var account = run_on_sample(settled([]), uploads).account()
+  account.journeys.remove(0)
+  expect outcome(run_on_sample(account, uploads)) == (200, [200, 200])
 }

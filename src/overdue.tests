@@ -1,6 +1,7 @@
 // Taps that arrive after their own week's deadline, in their run and in later ones.
-import ./cases { after_run, itemized, outcome, run, run_on_sample }
-import ./helpers { in_time, off, on, overdue, ride, rides, settled, uploaded }
+import ../fares { SettledJourney, Upload }
+import ./cases { after_run, itemized, outcome, run, run_on_sample, total_charged }
+import ./helpers { in_time, off, on, overdue, ride, rides, sample_tariff, settled, uploaded }
 
 test "an overdue tap may lower a charge" {
   account = settled([([on("4 08:00")], 500), (ride("4 08:30"), 200)])
@@ -92,4 +93,36 @@ test "a timely transfer is charged for, on a journey whose penalty an overdue ta
   kept = after_run(account, uploaded([off("4 08:10", "Station")], "20 12:00"))
   transfer = [on("4 08:12", "Station", "tram"), off("4 08:20", "Hospital", "tram")]
   expect itemized(run(kept, uploaded(transfer))) == (125, [(1, 325, 0)])
+}
+
+type Fate = settled_free | settled_dear | first_run | second_run
+
+// Drawn travel seldom has a timely tap change a closed week, so this tries every small case. The
+// week ends at 04:00, so only the last two taps are in time.
+test "no later run costs more for an overdue tap when journeys cross the end of a closed week" {
+  taps = [
+    on("11 03:20"),
+    off("11 03:30", each("b", "d")),
+    on("11 03:50", "b", "tram"),
+    off("11 03:55", "d", "tram"),
+    off("11 04:05", "a", "tram"),
+    on("11 04:10", "a", "tram"),
+  ]
+  var account = settled([]), runs = [List<Upload>(), List<Upload>()]
+  for tap in taps {
+    match each(Fate.all) {
+      :settled_free => account.journeys.push(SettledJourney { taps: [tap], charged: 0 })
+      :settled_dear => account.journeys.push(SettledJourney { taps: [tap], charged: 500 })
+      :first_run => runs[0].extend(uploaded([tap], "15 12:00"))
+      :second_run => runs[1].extend(uploaded([tap], "16 12:00"))
+    }
+  }
+
+  rules = sample_tariff()
+  var if_lost = copy account
+  for batch in runs {
+    account = after_run(account, batch, rules)
+    if_lost = after_run(if_lost, batch.filter(upload => upload.tap.at >= taps[4].at), rules)
+    expect total_charged(account) <= total_charged(if_lost)
+  }
 }

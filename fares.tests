@@ -1,3 +1,4 @@
+// Batches of several riders, their refusals, and settling them.
 import ./src/cases { bus, example }
 import ./src/helpers { in_time, off, on, ride, sample_tariff, settled, uploaded }
 

@@ -1,3 +1,4 @@
+// One rider's correction when the taps come in time, on the sample tariff.
 import ./cases { outcome, run_on_sample }
 import ./helpers { off, on, ride, sample_tariff, settled, uploaded }
 

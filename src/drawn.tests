@@ -1,94 +1,89 @@
 // Runs the library on made-up tariffs and travel, against the model and the rules in NOTES.md.
-import random
-import ../fares { Account, SettledJourney, Tap, Tariff, Upload }
-import ./cases { after_run, charges_in, old_file, total_charged }
+import ../fares { Account, SettledJourney, Tap, Upload }
+import ./cases { after_run, charges_in, old_file, run, total_charged }
+import ./drawn_rider { Rider }
 import ./helpers { sample_tariff, settled }
 import ./made_up
-import ./model { Paid, total }
+import ./model { total }
 import ./without_overdue { WithoutOverdue, settled_without_overdue }
 
-test "taps that come in time are charged as the model says, however they're batched" (seed: u64) {
-  var rng = random.new(seed), account = settled([]), city = made_up.city(edit rng)
-  city.rules.calendar.collection_days = 30  // so that every week is open in every run
-  rules = sample_tariff(city.rules)
-  taps = made_up.taps(edit rng, city)
-  uploads = taps.map(tap => Upload { rider: "ann", tap, received: city.place.change + 24h * 10 })
-  for batch in uploads.chunks(1 + rng.below(30)) { account = after_run(account, batch, rules) }
+// Every week is open in every run, if the taps are uploaded by `after_all_travel`.
+fn rider_with_open_weeks(seed: u64) -> Rider {
+  Rider.with_rules(seed, (edit rules) => { rules.calendar.collection_days = 30 })
+}
 
-  expect charges_in(account) == model.charges(city, taps)
+fn after_all_travel(rider: Rider, taps: [Tap]) -> List<Upload> {
+  taps.map(tap => Upload { rider: "ann", tap, received: rider.city.place.change + 24h * 10 })
+}
+
+fn at_once(taps: [Tap]) -> List<Upload> {
+  taps.map(tap => Upload { rider: "ann", tap, received: tap.at })
+}
+
+fn check_old_file_raises_nothing(rider: Rider) {
+  for i, journey in rider.after(old_file()).journeys[1..] {
+    expect journey.charged <= rider.account.journeys[i].charged
+  }
+}
+
+test "taps that come in time are charged as the model says, however they're batched" (seed: u64) {
+  var rider = rider_with_open_weeks(seed)
+  taps = rider.draw_taps()
+  rider.receive_each(rider.batched(after_all_travel(rider, taps), 30))
+  expect charges_in(rider.account) == model.charges(rider.city, taps)
 }
 
 test "agreed journeys keep their marks, and the others cost what they would with none" (seed: u64) {
   set_time_limit(120s)
-  var rng = random.new(seed), account = settled([]), city = made_up.city(edit rng)
-  city.rules.calendar.collection_days = 30
-  rules = sample_tariff(city.rules)
-  for taps in made_up.taps(edit rng, city).chunks(5 + rng.below(15)) {
-    made_up.appeals(edit rng, edit account.journeys)
-    agreed =
-      charges_in(Account { ..account, journeys: account.journeys.filter(each => each.agreed) })
-    unmarked = model.charges(city, account.taps() + taps)
-    received = city.place.change + 24h * 10
-    account = after_run(account, taps.map(tap => Upload { rider: "ann", tap, received }), rules)
+  var rider = rider_with_open_weeks(seed)
+  for taps in rider.draw_taps().chunks(5 + rider.rng.below(15)) {
+    rider.appeal()
+    agreed = rider.account.journeys.filter(each => each.agreed)
+    unmarked = model.charges(rider.city, rider.account.taps() + taps)
+    rider.receive(after_all_travel(rider, taps))
 
-    expect account.journeys == unmarked.map(((own, cents)) => {
-      mark = agreed.first_where(each => Set.of(each.0) == Set.of(own)).map(each => each.1)
+    expect rider.account.journeys == unmarked.map(((own, cents)) => {
+      mark = agreed.first_where(each => Set.of(each.taps) == Set.of(own)).map(each => each.charged)
       SettledJourney { taps: own, charged: min(cents, mark else cents), agreed: mark is not none }
     })
   }
 }
 
 test "after any runs, no appeal is taken back from another journey" (seed: u64) {
-  var rng = random.new(seed), account = settled([])
-  city = made_up.city(edit rng)
-  rules = sample_tariff(city.rules)
-  uploads = made_up.uploads(edit rng, made_up.taps(edit rng, city))
-  for batch in uploads.chunks(1 + rng.below(20)) { account = after_run(account, batch, rules) }
-
-  made_up.appeals(edit rng, edit account.journeys)
-  for i, journey in after_run(account, old_file(), rules).journeys[1..] {
-    expect journey.charged <= account.journeys[i].charged
-  }
+  var rider = Rider(seed)
+  rider.receive_each(rider.draw_batches())
+  rider.appeal()
+  check_old_file_raises_nothing(rider)
 }
 
 test "one batch of timely taps over several weeks is charged as the model says" (seed: u64) {
   set_time_limit(120s)
-  var rng = random.new(seed)
-  city = made_up.city(edit rng)
-  taps = made_up.taps(edit rng, city)
-  at_once = taps.map(tap => Upload { rider: "ann", tap, received: tap.at })
-  delayed = made_up.uploads(edit rng, taps).filter(upload => not model.is_overdue(city, upload))
-  for uploads in [at_once, delayed] {
-    account = after_run(settled([]), uploads, sample_tariff(city.rules))
-    expect charges_in(account) == model.charges_by_deadline(city, uploads)
+  var rider = Rider(seed)
+  taps = rider.draw_taps()
+  delayed = made_up.uploads(edit rider.rng, taps)
+  for uploads in [at_once(taps), rider.timely(delayed)] {
+    expect charges_in(rider.after(uploads)) == model.charges_by_deadline(rider.city, uploads)
   }
 }
 
 test "over many runs in any order, nobody pays more than if overdue taps had been lost" (
   seed: u64,
 ) {
-  var rng = random.new(seed), account = settled([]), seen = List<Upload>()
-  city = made_up.city(edit rng)
-  rules = sample_tariff(city.rules)
-  var uploads = made_up.uploads(edit rng, made_up.taps(edit rng, city))
-  if rng.below(2) == 0 { uploads.sort_by(upload => upload.received) }
-  for batch in uploads.chunks(1 + rng.below(20)) {
-    without_overdue =
-      after_run(account, batch.filter(each => not model.is_overdue(city, each)), rules)
-    account = after_run(account, batch, rules)
+  var rider = Rider(seed), seen = List<Upload>()
+  var uploads = rider.draw_uploads()
+  if rider.rng.below(2) == 0 { uploads.sort_by(upload => upload.received) }
+  for batch in rider.batched(uploads, 20) {
+    after_timely = rider.after(rider.timely(batch))
+    rider.receive(batch)
     seen.extend(batch)
 
-    paid = total_charged(account)
-    (late, timely) = (
-      seen.filter(upload => model.is_overdue(city, upload)).map(upload => upload.tap),
-      seen.filter(upload => not model.is_overdue(city, upload)).map(upload => upload.tap),
-    )
-    expect paid <= total_charged(without_overdue)
-    in_time_uploads = seen.filter(upload => not model.is_overdue(city, upload))
-    if_lost = Account { ..account, journeys: account.without_overdue else account.journeys }
-    expect paid <= total(
-      model.charges(city, timely, model.with_stragglers(city, in_time_uploads, charges_in(if_lost)))
-    )
+    (city, account, timely_uploads) = (rider.city, rider.account, rider.timely(seen))
+    timely = timely_uploads.map(upload => upload.tap)
+    late = seen.filter(upload => model.is_overdue(city, upload)).map(upload => upload.tap)
+    without_overdue = Account { ..account, journeys: account.without_overdue else account.journeys }
+    held = model.with_stragglers(city, timely_uploads, charges_in(without_overdue))
+    expect total_charged(account) <= total_charged(after_timely)
+    expect total_charged(account) <= total(model.charges(city, timely, held))
     expect Set.of(account.overdue_taps) == Set.of(late)
 
     // Overdue taps still take their place in the journeys.
@@ -101,76 +96,74 @@ test "over many runs in any order, no journey costs more than its price at its d
   seed: u64,
 ) {
   set_time_limit(120s)
-  var rng = random.new(seed), account = settled([])
-  city = made_up.city(edit rng)
-  rules = sample_tariff(city.rules)
-  uploads = made_up.uploads(edit rng, made_up.taps(edit rng, city))
-  timely = uploads.filter(upload => not model.is_overdue(city, upload))
-  for batch in timely.chunks(1 + rng.below(20)) { account = after_run(account, batch, rules) }
-  lowered = model.with_stragglers(city, timely, charges_in(account))
-    .filter(each => model.has_late_tap_off(city, timely, each.0[0]))
-  prices = model.charges_by_deadline(city, timely, lowered)
-  for journey in account.journeys {
+  var rider = Rider(seed)
+  timely = rider.timely(rider.draw_uploads())
+  rider.receive_each(rider.batched(timely, 20))
+  lowered = model.with_stragglers(rider.city, timely, charges_in(rider.account))
+    .filter(each => model.has_late_tap_off(rider.city, timely, each.0[0]))
+  prices = model.charges_by_deadline(rider.city, timely, lowered)
+  for journey in rider.account.journeys {
     expect journey.charged <= model.paid_for(prices, journey.taps)
   }
 
   // A file from before all of the deadlines collects just those prices, but takes back no refund.
-  reopened = charges_in(after_run(account, old_file(), rules))[1..]
+  reopened = charges_in(rider.after(old_file()))[1..]
   expect reopened.map(each => each.0) == prices.map(each => each.0)
   for i, (taps, cents) in reopened {
     expect cents == prices[i].1
-      or (cents < prices[i].1 and model.has_late_tap_off(city, timely, taps[0]))
+      or (cents < prices[i].1 and model.has_late_tap_off(rider.city, timely, taps[0]))
   }
 }
 
 test "neither duplicates nor the order of uploads change a correction" (seed: u64) {
-  var rng = random.new(seed)
-  city = made_up.city(edit rng)
-  rules = sample_tariff(city.rules)
-  uploads = made_up.uploads(edit rng, made_up.taps(edit rng, city))
+  var rider = Rider(seed)
+  uploads = rider.draw_uploads()
   half = uploads.size / 2
-  account = after_run(settled([]), uploads[..half], rules)
+  rider.receive(uploads[..half])
 
   var noisy = uploads + uploads.map(upload => Upload { ..upload, received: upload.received + 240h })
-  rng.shuffle(edit noisy)
-  expect fares.correct(rules, [account], noisy) == fares.correct(rules, [account], uploads[half..])
+  rider.rng.shuffle(edit noisy)
+  expect fares.correct(rider.tariff, [rider.account], noisy)
+    == fares.correct(rider.tariff, [rider.account], uploads[half..])
 }
 
 test "nobody pays more than under the same tariff with no transfers" (seed: u64) {
-  var rng = random.new(seed), city = made_up.city(edit rng)
-  taps = made_up.taps(edit rng, city)
-  uploads = taps.map(tap => Upload { rider: "ann", tap, received: tap.at })
-  account = after_run(settled([]), uploads, sample_tariff(city.rules))
+  var rider = Rider(seed)
+  taps = rider.draw_taps()
+  rider.receive(at_once(taps))
 
+  var city = copy rider.city
   city.rules.transfers.max_count = 0
   for edit change in city.rules.changes { change.transfers = none }
-  expect total_charged(account) <= total(model.charges(city, taps))
+  expect total_charged(rider.account) <= total(model.charges(city, taps))
 }
 
 test "no change of prices, whatever it is, reprices a journey that was over before it began" (
   seed: u64,
 ) {
-  var rng = random.new(seed), city = made_up.city(edit rng)
-  taps = made_up.taps(edit rng, city)
-  from = model.day(city, (taps.first() else return).at)
-  city.rules.changes.retain(change => change.from.is_before(from))
-  without = sample_tariff(city.rules)
-  city.rules.changes.push(made_up.change(edit rng, city.rules, from))
-  with_change = sample_tariff(city.rules)
+  var rider = Rider(seed)
+  taps = rider.draw_taps()
+  from = model.day(rider.city, (taps.first() else return).at)
+  var rules = copy rider.city.rules
+  rules.changes.retain(change => change.from.is_before(from))
+  without_change = sample_tariff(rules)
+  rules.changes.push(made_up.change(edit rider.rng, rules, from))
+  rider.tariff = sample_tariff(rules)
 
-  var account = settled([]), unchanged = settled([]), unfinished = List<Moment>()
-  for batch in made_up.uploads(edit rng, taps).chunks(1 + rng.below(40)) {
-    account = after_run(account, batch, with_change)
-    unchanged = after_run(unchanged, batch, without)
+  var unchanged = settled([]), unfinished = List<Moment>()
+  uploads = made_up.uploads(edit rider.rng, taps)
+  for batch in rider.batched(uploads, 40) {
+    rider.receive(batch)
+    unchanged = after_run(unchanged, batch, without_change)
 
     // A journey that ran on past the change wasn't over, even if a late tap then cuts it up.
-    for journey in account.journeys + (account.without_overdue else []) {
-      if journey.taps.any(tap => not model.day(city, tap.at).is_before(from)) {
+    for journey in rider.account.journeys + (rider.account.without_overdue else []) {
+      if journey.taps.any(tap => not model.day(rider.city, tap.at).is_before(from)) {
         unfinished.push(journey.taps[0].at)
       }
     }
 
-    for i, journey in account.journeys {
+    for i, journey in rider.account.journeys {
       if unfinished.all(start => journey.taps[0].at < start) {
         expect journey == unchanged.journeys[i]
       }
@@ -181,82 +174,74 @@ test "no change of prices, whatever it is, reprices a journey that was over befo
 test "on accounts that were settled anyhow, no later run costs more for an overdue tap" (
   seed: u64,
 ) {
-  var rng = random.new(seed)
-  city = made_up.city(edit rng)
-  rules = sample_tariff(city.rules)
-  taps = made_up.taps(edit rng, city)
-  settled_count = rng.below(taps.size + 1)
-  var by_office = made_up.settled_anyhow(edit rng, taps[..settled_count])
-  var uploads = made_up.uploads(edit rng, taps[settled_count..])
-  if rng.below(2) == 0 { uploads.sort_by(upload => upload.received) }
+  var rider = Rider(seed)
+  taps = rider.draw_taps()
+  settled_count = rider.rng.below(taps.size + 1)
+  var by_office = made_up.settled_anyhow(edit rider.rng, taps[..settled_count])
+  var uploads = made_up.uploads(edit rider.rng, taps[settled_count..])
+  if rider.rng.below(2) == 0 { uploads.sort_by(upload => upload.received) }
 
-  // The second account is the same rider's, in a world where the overdue uploads were lost.
-  var account = settled([]), if_lost = settled([])
-  for batch in uploads.chunks(1 + rng.below(6)) {
+  // This is the same rider, in a world where the overdue uploads were lost.
+  var without_overdue = copy rider
+  for batch in rider.batched(uploads, 6) {
     // The office goes on settling journeys of its own between the runs.
-    added = by_office.split_off(rng.below(by_office.size + 1) / 2)
-    account.journeys.extend(added)
-    if_lost.journeys.extend(added)
+    added = by_office.split_off(rider.rng.below(by_office.size + 1) / 2)
+    rider.account.journeys.extend(added)
+    without_overdue.account.journeys.extend(added)
 
-    account = after_run(account, batch, rules)
-    if_lost = after_run(if_lost, batch.filter(upload => not model.is_overdue(city, upload)), rules)
-    expect total_charged(account) <= total_charged(if_lost)
-    expect (account.without_overdue else account.journeys) == if_lost.journeys
+    rider.receive(batch)
+    without_overdue.receive(rider.timely(batch))
+    expect total_charged(rider.account) <= total_charged(without_overdue.account)
+    expect (rider.account.without_overdue else rider.account.journeys)
+      == without_overdue.account.journeys
   }
 }
 
 test "for a rider with agreed journeys, no later run costs more for an overdue tap" (seed: u64) {
-  var rng = random.new(seed)
-  city = made_up.city(edit rng)
-  rules = sample_tariff(city.rules)
-  var uploads = made_up.uploads(edit rng, made_up.taps(edit rng, city))
-  later = uploads.split_off(rng.below(uploads.size + 1))
-  var account =
-    after_run(settled([]), uploads.filter(each => not model.is_overdue(city, each)), rules)
-  made_up.appeals(edit rng, edit account.journeys)
+  var rider = Rider(seed)
+  var uploads = rider.draw_uploads()
+  later = uploads.split_off(rider.rng.below(uploads.size + 1))
+  rider.receive(rider.timely(uploads))
+  rider.appeal()
 
-  var if_lost = copy account
-  for batch in later.chunks(1 + rng.below(6)) {
-    account = after_run(account, batch, rules)
-    if_lost = after_run(if_lost, batch.filter(upload => not model.is_overdue(city, upload)), rules)
-    expect (account.without_overdue else account.journeys) == if_lost.journeys
-    for journey in account.journeys {
-      expect journey.charged <= model.paid_for(charges_in(if_lost), journey.taps)
+  var without_overdue = copy rider
+  for batch in rider.batched(later, 6) {
+    rider.receive(batch)
+    without_overdue.receive(rider.timely(batch))
+    expect (rider.account.without_overdue else rider.account.journeys)
+      == without_overdue.account.journeys
+    for journey in rider.account.journeys {
+      expect journey.charged <= model.paid_for(charges_in(without_overdue.account), journey.taps)
     }
   }
 }
 
 test "the journeys without overdue taps keep their marks until a real agreement ends" (seed: u64) {
-  var rng = random.new(seed), account = settled([])
-  city = made_up.city(edit rng)
-  rules = sample_tariff(city.rules)
-  for batch in made_up.runs(edit rng, city) {
-    account = after_run(account, batch.filter(upload => upload.received != upload.tap.at), rules)
-    made_up.appeals(edit rng, edit account.journeys)
-    at_once = batch.filter(upload => upload.received == upload.tap.at)
-    next = after_run(account, at_once, rules)
-    if next.journeys.count(each => each.agreed) == account.journeys.count(each => each.agreed) {
-      timely = at_once.map(each => each.tap)
-      expect WithoutOverdue.of(rules, account, timely, next.stragglers).before_timely()
-        == settled_without_overdue(rules, account)
+  var rider = Rider(seed)
+  for batch in rider.draw_runs() {
+    rider.receive(batch.filter(upload => upload.received != upload.tap.at))
+    rider.appeal()
+    before = copy rider.account
+    timely = batch.filter(upload => upload.received == upload.tap.at).map(upload => upload.tap)
+    rider.receive(at_once(timely))
+    if rider.account.journeys.count(each => each.agreed)
+        == before.journeys.count(each => each.agreed) {
+      without_overdue = WithoutOverdue.of(rider.tariff, before, timely, rider.account.stragglers)
+      expect without_overdue.before_timely() == settled_without_overdue(rider.tariff, before)
     }
-
-    account = next
   }
 }
 
 test "whatever arrives, an agreed journey keeps its mark and never rises while its taps last" (
   seed: u64,
 ) {
-  var rng = random.new(seed), account = settled([])
-  city = made_up.city(edit rng)
-  rules = sample_tariff(city.rules)
-  uploads = made_up.uploads(edit rng, made_up.taps(edit rng, city))
-  for batch in (uploads + old_file()).chunks(1 + rng.below(20)) {
-    made_up.appeals(edit rng, edit account.journeys)
-    agreed = account.journeys.filter(each => each.agreed)
-    account = after_run(account, batch, rules)
-    for journey in account.journeys {
+  var rider = Rider(seed)
+  uploads = rider.draw_uploads() + old_file()
+  for batch in rider.batched(uploads, 20) {
+    rider.appeal()
+    agreed = rider.account.journeys.filter(each => each.agreed)
+    rider.receive(batch)
+    for journey in rider.account.journeys {
       before = agreed.first_where(each => Set.of(each.taps) == Set.of(journey.taps))
       expect journey.agreed == (before is not none)
       if before is some(marked) { expect journey.charged <= marked.charged }
@@ -267,29 +252,24 @@ test "whatever arrives, an agreed journey keeps its mark and never rises while i
 test "after any runs and appeals, an unrelated upload waives nothing on an agreed journey" (
   seed: u64,
 ) {
-  var rng = random.new(seed), account = settled([])
-  city = made_up.city(edit rng)
-  rules = sample_tariff(city.rules)
-  uploads = made_up.uploads(edit rng, made_up.taps(edit rng, city))
-  for batch in uploads.chunks(1 + rng.below(20)) {
-    account = after_run(account, batch, rules)
-    made_up.appeals(edit rng, edit account.journeys)
+  var rider = Rider(seed)
+  for batch in rider.draw_batches() {
+    rider.receive(batch)
+    rider.appeal()
   }
 
-  for made in fares.correct(rules, [account], old_file())[0].after {
+  for made in run(rider.account, old_file(), rider.tariff).after {
     if made.agreed { expect made.waived == 0 }
   }
 }
 
 test "no run charges a journey for a trip that's known only from overdue taps" (seed: u64) {
-  var rng = random.new(seed), account = settled([])
-  city = made_up.city(edit rng)
-  rules = sample_tariff(city.rules)
-  for batch in made_up.runs(edit rng, city) + [old_file()] {
-    account = after_run(account, batch, rules)
-    most = model.fares_without(city, account.taps(), account.overdue_taps)
-    for i, journey in account.journeys { expect journey.agreed or journey.charged <= most[i] }
-    if rng.below(4) == 0 { made_up.appeals(edit rng, edit account.journeys) }
+  var rider = Rider(seed)
+  for batch in rider.draw_runs() + [old_file()] {
+    rider.receive(batch)
+    most = model.fares_without(rider.city, rider.account.taps(), rider.account.overdue_taps)
+    for i, journey in rider.account.journeys { expect journey.agreed or journey.charged <= most[i] }
+    if rider.rng.below(4) == 0 { rider.appeal() }
   }
 }
 
@@ -298,21 +278,26 @@ test "a journey that overdue taps have never changed costs just what it does wit
   seed: u64,
 ) {
   set_time_limit(120s)
-  var rng = random.new(seed), city = made_up.city(edit rng)
-  city.rules.caps = []
-  for edit change in city.rules.changes { change.caps = none }
-  rules = sample_tariff(city.rules)
+  var rider = Rider.with_rules(seed, (edit rules) => {
+    rules.caps = []
+    for edit change in rules.changes { change.caps = none }
+  })
+
   for _ in 0..10 {
-    var account = settled([]), changed = Set<Tap>()
-    for batch in made_up.runs(edit rng, city) {
+    rider.account = settled([])
+    var changed = Set<Tap>()
+    for batch in rider.draw_runs() {
       // A run's timely taps come first, so an earlier overdue tap may change a journey just until
       // then.
-      midway = after_run(account, batch.filter(upload => not model.is_overdue(city, upload)), rules)
-      account = after_run(account, batch, rules)
-      if_lost = account.without_overdue else continue
-      for journey in midway.journeys + account.journeys {
-        if not if_lost.any(each => each.taps == journey.taps) { changed.extend(journey.taps) }
-        expect if_lost.has(journey) or journey.taps.any(tap => changed.has(tap))
+      midway = rider.after(rider.timely(batch))
+      rider.receive(batch)
+      without_overdue = rider.account.without_overdue else continue
+      for journey in midway.journeys + rider.account.journeys {
+        if not without_overdue.any(each => each.taps == journey.taps) {
+          changed.extend(journey.taps)
+        }
+
+        expect without_overdue.has(journey) or journey.taps.any(tap => changed.has(tap))
       }
     }
   }
@@ -326,28 +311,29 @@ fn journey_with(account: Account, tap: Tap) -> List<Tap> {
 // journey is split. Each of those ends the comparison.
 test "a trip that's known only from overdue taps changes no other journey's charge" (seed: u64) {
   set_time_limit(120s)
-  var rng = random.new(seed)
-  city = made_up.city(edit rng)
-  rules = sample_tariff(city.rules)
+  var rider = Rider(seed)
 
   // Overdue taps get runs of their own, so that no regrouping is hidden inside a run.
-  runs = made_up.runs(edit rng, city)
-    .flat_map(batch => batch.group_by(upload => model.is_overdue(city, upload)).values())
-  for trip in model.finished_trips(city, runs.flat_map(batch => batch.map(each => each.tap))) {
-    var account = settled([]), if_lost = settled([])
+  runs = rider.draw_runs()
+    .flat_map(batch => batch.group_by(upload => model.is_overdue(rider.city, upload)).values())
+  for trip in model.finished_trips(
+    rider.city,
+    runs.flat_map(batch => batch.map(each => each.tap)),
+  ) {
+    var account = settled([]), without_overdue = settled([])
     late = trip.map(tap => Upload { rider: "ann", tap, received: tap.at + 24h * 30 })
-    found = rng.below(runs.size)
+    found = rider.rng.below(runs.size)
     for i, batch in runs {
       others = batch.filter(upload => not trip.has(upload.tap))
       joined = journey_with(account, trip[0])
-      account = after_run(account, if i == found { others + late } else { others }, rules)
-      if_lost = after_run(if_lost, others, rules)
+      account = after_run(account, if i == found { others + late } else { others }, rider.tariff)
+      without_overdue = after_run(without_overdue, others, rider.tariff)
       if not joined.all(tap => journey_with(account, trip[0]).has(tap)) { break }
 
       actual = charges_in(account)
         .map(((taps, cents)) => (taps.filter(tap => not trip.has(tap)), cents))
         .filter(each => not each.0.is_empty())
-      expected = charges_in(if_lost)
+      expected = charges_in(without_overdue)
       if actual.map(each => each.0) != expected.map(each => each.0) { break }
       (taps, cents) = actual.first_where(each => not expected.has(each)) else continue
 
@@ -360,33 +346,23 @@ test "a trip that's known only from overdue taps changes no other journey's char
 }
 
 test "after any runs of drawn travel, an unrelated old upload raises no journey" (seed: u64) {
-  var rng = random.new(seed), account = settled([])
-  city = made_up.city(edit rng)
-  rules = sample_tariff(city.rules)
-  uploads = made_up.uploads(edit rng, made_up.taps(edit rng, city))
-  for batch in uploads.chunks(1 + rng.below(20)) { account = after_run(account, batch, rules) }
-
-  for i, journey in after_run(account, old_file(), rules).journeys[1..] {
-    expect journey.charged <= account.journeys[i].charged
-  }
+  var rider = Rider(seed)
+  rider.receive_each(rider.draw_batches())
+  check_old_file_raises_nothing(rider)
 }
 
 test "an unrelated old upload raises no journey after appeals, whichever taps have ended them" (
   seed: u64,
 ) {
   set_time_limit(120s)
-  var rng = random.new(seed)
-  city = made_up.city(edit rng)
-  rules = sample_tariff(city.rules)
+  var rider = Rider(seed)
   for _ in 0..10 {
-    var account = settled([])
-    for batch in made_up.runs(edit rng, city) {
-      made_up.appeals(edit rng, edit account.journeys)
-      account = after_run(account, batch, rules)
+    rider.account = settled([])
+    for batch in rider.draw_runs() {
+      rider.appeal()
+      rider.receive(batch)
     }
 
-    for i, journey in after_run(account, old_file(), rules).journeys[1..] {
-      expect journey.charged <= account.journeys[i].charged
-    }
+    check_old_file_raises_nothing(rider)
   }
 }

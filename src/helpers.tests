@@ -1,4 +1,4 @@
-// The tariff and the shorthand that the tests share.
+// The sample tariff, and shorthand for taps and accounts. cases.tests has that for whole runs.
 import time
 import ./accounts { Account, SettledJourney, Upload }
 import ./calendar { CalendarRules }

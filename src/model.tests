@@ -1,5 +1,5 @@
-// A slow model of what a rider pays when every tap comes in time. It calls none of the library's
-// code.
+// A slow model of fare days, trips, journeys and charges, and of the limits that overdue taps and
+// stragglers put on them. It calls none of the library's code, so that one slip can't change both.
 import time
 import ../fares { Rules, Tap, Upload }
 import ./made_up { City }

@@ -14,7 +14,7 @@ import ./tariff { Cents, Tariff }
 import ./trips { Name, Tap }
 import ./week_ends
 import ./without_overdue {
-  WithoutOverdue, journeys_without_overdue, lack_just_overdue, settled_without_overdue,
+  WithoutOverdue, without_overdue_for_claims, lack_just_overdue, settled_without_overdue,
 }
 
 pub data Correction is Json {

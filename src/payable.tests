@@ -56,3 +56,11 @@ test "an overdue ride isn't charged for in place of a trip that it splits off" {
   account = settled([(bus("4 08:30") + tram("4 09:20", "Airport"), 475)])
   expect outcome(run(account, uploaded(bus("4 08:00", "Airport"), "20 12:00"))) == (-275, [200, 0])
 }
+
+test "a ride that came in time is charged, though it would be a transfer but for an overdue trip" {
+  night = uploaded(bus("11 03:25") + tram("11 03:55", "Market"), "16 12:00")
+  last = uploaded(bus("11 04:40"), "16 12:00")
+  made = each(run(settled([]), night + last), run(run(settled([]), night).account(), last))
+  expect outcome(made) == (200, [0, 200])
+  expect outcome(run(made.account(), uploaded(lone_tap(5), "18 12:00"))) == (0, [0, 0, 200])
+}

@@ -15,7 +15,7 @@ import ./tariff { Tariff }
 import ./trips { Name, Tap }
 import ./waivers { History }
 import ./week_ends { LateTaps }
-import ./without_overdue { journeys_without_overdue }
+import ./without_overdue { without_overdue_for_claims }
 
 pub spec fn is_new(account: Account, upload: Upload) -> Bool {
   not taps_in(account.journeys).has(upload.tap)
@@ -224,7 +224,7 @@ pub spec fn is_priced_at_deadline(
 // An earlier run's late taps may have lowered the journey, and it costs no less than was settled.
 // It has no new tap that beat its deadline, unless it has a late transfer.
 spec fn keeps_waiver(tariff: Tariff, account: Account, made: Correction, each: Charge) -> Bool {
-  without_overdue = journeys_without_overdue(tariff, account)
+  without_overdue = without_overdue_for_claims(tariff, account)
   past = History { settled: account.journeys, without_overdue, stragglers: account.stragglers }
   late = LateTaps { overdue: account.overdue_taps, stragglers: made.stragglers }
   rebuilt = charges.journeys_of(made.after)

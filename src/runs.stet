@@ -16,7 +16,7 @@ import ./tariff { Tariff }
 import ./trips { Tap }
 import ./waivers { History }
 import ./week_ends { LateTaps }
-import ./without_overdue { WithoutOverdue, journeys_without_overdue, lack_just_overdue }
+import ./without_overdue { WithoutOverdue, without_overdue_for_claims, lack_just_overdue }
 
 // All that the passes start from, which is worked out once.
 pub type Run {
@@ -58,7 +58,7 @@ pub fn Run.new(tariff: Tariff, account: Account, batch: Batch) -> Run {
   claim if succeeds {
     WithoutOverdue.of(tariff, account, batch.timely, result.stragglers) returns without_overdue
       and result.without_overdue == without_overdue
-      and result.without_overdue.settled() == journeys_without_overdue(tariff, account)
+      and result.without_overdue.settled() == without_overdue_for_claims(tariff, account)
   }
 
   claim if succeeds and accounts.has_no_agreement(account) { result.agreed_at_deadline.is_empty() }
@@ -103,7 +103,7 @@ pub fn Run.pass_without_overdue(self) -> Pass {
   }
 }
 
-// Until the account has an overdue tap, this is the same as that pass, and so isn't held to it.
+// Until the account has an overdue tap, this is just `pass_without_overdue`, and isn't held to it.
 pub fn Run.timely_pass(self, without_overdue: [SettledJourney]?) -> Pass {
   Pass {
     past: History {

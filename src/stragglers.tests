@@ -108,7 +108,7 @@ test "a straggler that reorders two taps at one instant doesn't move a charge be
 }
 
 // The stray tap parts the ride from its straggling tap off, but the penalty doesn't come back.
-test "a penalty that a straggler had lifted doesn't leave its room under a cap to the next journey" {
+test "a penalty that a straggler lifted doesn't leave its room under a cap to the next journey" {
   var rules = sample_rules()
   rules.penalty.is_capped = true
   tariff = sample_tariff(rules)

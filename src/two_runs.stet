@@ -144,7 +144,9 @@ pub proof fn overdue_taps_never_cost(
       and next.lapsed_agreements == made.lapsed_agreements
       and charges.total(made.after) <= accounts.total(next.journeys)
       and (made.overdue_taps.is_empty() or charges.are_within(made.after, next.journeys))
-      and if settled_without_overdue(tariff, made.account()) returns kept { kept == next.journeys }
+      and if settled_without_overdue(tariff, made.account()) returns settled {
+        settled == next.journeys
+      }
   }
 
   // A run that has no news for the real account has none for the other.

@@ -6,14 +6,6 @@ import ./cases {
 }
 import ./helpers { off, on, overdue, ride, settled, uploaded }
 
-test "a ride that came in time is charged, though it would be a transfer but for an overdue trip" {
-  night = uploaded(bus("11 03:25") + tram("11 03:55", "Market"), "16 12:00")
-  last = uploaded(bus("11 04:40"), "16 12:00")
-  made = each(run(settled([]), night + last), run(run(settled([]), night).account(), last))
-  expect outcome(made) == (200, [0, 200])
-  expect outcome(run(made.account(), uploaded(lone_tap(5), "18 12:00"))) == (0, [0, 0, 200])
-}
-
 test "a waived transfer fills no cap in its own week" {
   week = settled([(lone_tap(4), 500), (to_airport([5]), 450), (to_airport([6]), 450)])
   expect outcome(run(week, overdue_transfer())) == (-300, [200, 450, 450])

@@ -55,9 +55,9 @@ spec fn was_lowered_unmarked(
 ) -> Bool {
   was_agreed_late(past, late, journey)
     and as_counted(tariff, past.settled, late, past.without_overdue) returns paid
-    and as_counted(tariff, past.without_overdue, late, none) returns if_lost
+    and as_counted(tariff, past.without_overdue, late, none) returns without_overdue
     and charged_for(paid, journey.taps) <= cents
-    and charged_for(paid, journey.taps) < charged_for(if_lost, journey.taps)
+    and charged_for(paid, journey.taps) < charged_for(without_overdue, journey.taps)
 }
 
 spec fn was_agreed_late(past: History, late: LateTaps, journey: Journey) -> Bool {

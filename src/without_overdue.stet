@@ -22,7 +22,7 @@ pub fn WithoutOverdue.of(
 
   claim if trips.has_stops(tariff.rules, taps_in(account.journeys) + timely) { succeeds }
   claim if succeeds {
-    result.settled() == journeys_without_overdue(tariff, account)
+    result.settled() == without_overdue_for_claims(tariff, account)
   }
 
   claim if succeeds { lack_just_overdue(account, result.settled()) }
@@ -108,7 +108,7 @@ pub fn settled_without_overdue(tariff: Tariff, account: Account) -> List<Settled
 }
 
 // The same for the claims, which need a value even for an account that's refused.
-pub spec fn journeys_without_overdue(tariff: Tariff, account: Account) -> List<SettledJourney> {
+pub spec fn without_overdue_for_claims(tariff: Tariff, account: Account) -> List<SettledJourney> {
   if not account.overdue_taps.is_empty()
       and settled_without_overdue(tariff, account) returns settled {
     return settled

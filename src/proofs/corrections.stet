@@ -171,7 +171,7 @@ proof fn waivers_are_bounded(
     open_weeks(tariff, account, uploads, arrivals, run.batch, made.after)
     within_fares(tariff, made.after)
     prove agreed_at_deadline(tariff, account, uploads) == run.agreed_at_deadline
-    prove run.without_overdue.settled() == journeys_without_overdue(tariff, account)
+    prove run.without_overdue.settled() == without_overdue_for_claims(tariff, account)
   }
 }
 

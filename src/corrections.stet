@@ -98,6 +98,12 @@ pub fn correct_rider(tariff: Tariff, account: Account, uploads: [Upload]) -> Cor
   batch = batches.split(tariff, arrivals)
   proof batch_has_new_taps(tariff, account, uploads, arrivals, batch)
   run = Run.new(tariff, account, batch)
+  proof stragglers_are_new(tariff, account, uploads, arrivals, batch)
+  prove every each: Arrival {
+    run.stragglers.has(each)
+      == (account.stragglers.has(each) or promises.is_new_straggler(tariff, account, uploads, each))
+  }
+
   without_overdue = run.next_without_overdue(tariff)
   prove if promises.are_usable(tariff, account, uploads) and without_overdue is some(journeys) {
     trips.has_stops(tariff.rules, taps_in(journeys))
@@ -107,11 +113,6 @@ pub fn correct_rider(tariff: Tariff, account: Account, uploads: [Upload]) -> Cor
   proof placed_once(account, uploads, batch, after)
   proof marks_are_kept(tariff, account, after)
   proof open_weeks(tariff, account, uploads, arrivals, batch, after)
-  proof stragglers_are_new(tariff, account, uploads, arrivals, batch)
-  prove every each: Arrival {
-    run.stragglers.has(each)
-      == (account.stragglers.has(each) or promises.is_new_straggler(tariff, account, uploads, each))
-  }
 
   spec whole_run = run  // The correction takes its lists.
   made = Correction {

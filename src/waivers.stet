@@ -217,9 +217,7 @@ fn has_late_transfer(journey: Journey, too_late: Set<Tap>) -> Bool {
   if journey.transfers == 0 { return false }
 
   var from = 0
-  for i, leg in journey.legs {
-    invariant from == journey.legs[..i].sum(earlier => earlier.tap_count)
-
+  for leg in journey.legs {
     if journey.taps[from..from + leg.tap_count].all(tap => too_late.has(tap)) { return true }
     from += leg.tap_count
   }

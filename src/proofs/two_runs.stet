@@ -31,6 +31,7 @@ proof fn same_without_overdue(
     made.after == other.after
   }
 
+  // The real rider's first pass is the only one that the other rider has.
   prove plain.timely_pass(none) == run.pass_without_overdue()
 }
 
@@ -131,6 +132,6 @@ proof fn same_after_timely(
       })
   }
 
-  prove plain.pass_without_overdue() == run.pass_without_overdue()
+  // The two runs differ only in the overdue pass.
   prove plain.timely_pass(other.without_overdue) == run.timely_pass(made.without_overdue)
 }

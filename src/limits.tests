@@ -1,8 +1,8 @@
 // The limits that README.md gives. If one of these stops holding, take it out there too.
 import ../fares { Refusal, Tap }
 import ./cases {
-  agree, agreed_at, amounts, bus, lone_tap, next_day, night_ride, night_tram, outcome, run,
-  run_on_sample, straggling_tram, to_airport, tram,
+  after_run, agree, agreed_at, amounts, bus, lone_tap, next_day, night_ride, night_tram, outcome,
+  run, run_on_sample, straggling_tram, to_airport, tram,
 }
 import ./helpers { off, on, overdue, ride, settled, uploaded }
 
@@ -81,4 +81,14 @@ test "an old upload is charged again if its week has been dropped from the accou
   var account = run_on_sample(settled([]), uploads).account()
   account.journeys.remove(0)
   expect outcome(run_on_sample(account, uploads)) == (200, [200, 200])
+}
+
+test "a waived transfer counts once its journey is agreed, if a straggler had lifted its penalty" {
+  var account =
+    settled([(night_ride()[..1], 500), (to_airport([12]), 450), (to_airport([13]), 450)])
+  account = after_run(account, uploaded([off("11 04:05", "Station")], "15 12:00"))
+  account = after_run(account, straggling_tram())
+  later = next_day(bus("19 08:00"))
+  expect outcome(run(account, later)) == (200, [200, 450, 450, 200])
+  expect outcome(run(agree(account, 0, 0), later)) == (50, [0, 450, 300, 200])
 }

@@ -105,10 +105,6 @@ pub fn correct_rider(tariff: Tariff, account: Account, uploads: [Upload]) -> Cor
   }
 
   without_overdue = run.next_without_overdue(tariff)
-  prove if promises.are_usable(tariff, account, uploads) and without_overdue is some(journeys) {
-    trips.has_stops(tariff.rules, taps_in(journeys))
-  }
-
   after = run.charge(tariff, without_overdue)
   proof placed_once(account, uploads, batch, after)
   proof marks_are_kept(tariff, account, after)

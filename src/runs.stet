@@ -136,7 +136,6 @@ pub fn Run.overdue_pass(
 // Returns the journeys as this run would leave them if every overdue tap had been lost, or none if
 // the rider has no such tap.
 pub fn Run.next_without_overdue(self, tariff: Tariff) -> List<SettledJourney>? {
-  claim if trips.has_stops(tariff.rules, taps_in(@account.journeys) + @batch.timely) { succeeds }
   claim if succeeds { (result is none) == @overdue.is_empty() }
   claim if succeeds and result is some(without_overdue) {
     every tap: Tap {
@@ -144,6 +143,10 @@ pub fn Run.next_without_overdue(self, tariff: Tariff) -> List<SettledJourney>? {
         == (@batch.timely.has(tap)
           or (taps_in(@account.journeys).has(tap) and not @account.overdue_taps.has(tap)))
     }
+  }
+
+  claim if trips.has_stops(tariff.rules, taps_in(@account.journeys) + @batch.timely) {
+    succeeds and trips.has_stops(tariff.rules, taps_in(result else []))
   }
 
   claim if succeeds and result is some(without_overdue) {
